@@ -1,0 +1,210 @@
+// Reads one line of an address list, and separates its house number, street and apartment.
+// A line that could mean two things is refused, since a guess could send someone to the wrong door.
+import unicode
+import ./door { Building, Door, HouseNumber }
+import ./street_name { is_street_type, plain_words }
+
+// A longer run of apartments on one line is taken for a slip of the keys.
+const max_units_in_range = 500
+
+pub table Unreadable | reason: Str {
+  no_address         | "Needs a house number and then a street"
+  unclear_number     | "The house number could mean more than one thing"
+  unclear_unit       | "The apartment is missing or unclear"
+  several_addresses  | "Put each address on a line of its own"
+}
+
+// Returns the line's door, or several for a range such as "Apts 1-12".
+pub fn read(line: Str) -> List<Door> {
+  parts = comma_parts(line)
+  at = parts.find_where(part => house_position(part) is not none) else fail Unreadable.no_address
+  if parts[..at].any(is_bare_number) or parts[at + 1..].any(is_another_address) {
+    fail Unreadable.several_addresses
+  }
+
+  (building, inner_unit) = read_street_part(parts[at])
+  before = parts[..at].filter(is_unit_part).flatten()
+  after = unit_after(parts[at + 1..])
+  read_units(before + inner_unit + after).map(unit => Door { building, unit })
+}
+
+// Splits a line into the words between its commas or tabs. Brackets and dashes set off a part too.
+fn comma_parts(line: Str) -> List<List<Text>> {
+  var text = without_note(line).replace("\"", "")
+  for separator in ["\t", ";", "(", ")", " - ", " – ", " — "] {
+    text = text.replace(separator, ",")
+  }
+
+  var parts = List<List<Text>>()
+  for part in text.split(',') {
+    words = plain_words(part)
+    if words.is_empty() { continue }
+
+    // A spreadsheet may have the number in one column and the street in the next.
+    if parts is [first] and is_bare_number(first) and is_street_part(words) {
+      parts[0].extend(words)
+    } else {
+      parts.push(words)
+    }
+  }
+
+  parts
+}
+
+// Removes a note in brackets, such as "(2 dogs)", but not an apartment such as "(unit 3)".
+fn without_note(line: Str) -> Text {
+  (before, some(rest)) = line.cut('(') else return line
+  (inside, after) = rest.cut(')')
+  if is_unit_part(plain_words(inside)) { line } else { "{before} {after else ""}" }
+}
+
+// The house number comes first, unless it follows an apartment, as in "Apt 3 12 Oak St".
+fn house_position(words: [Text]) -> Size? {
+  at: Size = if is_unit_word(try words.first()) { 2 } else { 0 }
+  is_house = at + 1 < words.size and starts_with_digit(words[at]) and not is_ordinal(words[at])
+  if is_house { at } else { none }
+}
+
+// Returns the building, and the words on either side of it that name an apartment.
+fn read_street_part(words: [Text]) -> (Building, List<Text>) {
+  at = house_position(words) else fail Unreadable.no_address
+  var unit: List<Text> = words[..at]
+  var house: Str = words[at]
+
+  // "3/12 Oak St" is apartment 3 at number 12.
+  if words[at].cut('/') is (apartment, some(rest)) {
+    unit.push(apartment)
+    house = rest
+  }
+
+  (number, letter) = read_house(house) else fail Unreadable.unclear_number
+  is_half = words[at + 1] == "1/2"
+  rest = words[at + 1 + Int(is_half)..]
+  street = rest[..street_length(rest)]
+  if street.is_empty() { fail Unreadable.no_address }
+  if hides_another_address(street) { fail Unreadable.several_addresses }
+
+  suffix = if is_half { letter + "½" } else { letter }
+  (Building { street: street_name.spell(street), number, suffix }, unit + rest[street.size..])
+}
+
+// Reads "12", "12a" or "12-a". It refuses "12-14", which is a range in one town and a unit in
+// another.
+fn read_house(word: Str) -> (HouseNumber, Text)? {
+  (digits, rest) = unicode.split_prefix_where(word, c => c.is_digit())
+  letter = rest.strip_prefix("-") else rest
+  if not (letter.is_empty() or is_letter(letter)) { return none }
+  (try HouseNumber.of(try digits.to_int()), letter.upper_ascii())
+}
+
+// Returns how many of the words name the street. Any that are left name an apartment.
+fn street_length(words: [Text]) -> Size {
+  // The search starts after the street's type, so that "Flat Rock Rd" and "N Front St" stay whole.
+  from = (words.find_last_where(word => is_street_type(word)) else 0) + 1
+  for at in from..words.size {
+    if is_unit_word(words[at]) or is_position(words[at]) { return at }
+
+    // The 3B of "Oak St 3B" is an apartment, but the 9 of "County Rd 9" isn't.
+    ends_street =
+      at >= 2 and is_street_type(words[at - 1]) and words[at - 2] is not "county" | "state"
+    if ends_street and has_digit(words[at]) and words[at].size <= 4 { return at }
+  }
+
+  words.size
+}
+
+// Collects the apartment from the parts after the street, and drops a town, a postcode or a note.
+fn unit_after(parts: [List<Text>]) -> List<Text> {
+  end = parts.find_where(part => not is_unit_part(part)) else parts.size
+  parts[..end].flatten() + parts[end..].filter(names_unit).flatten()
+}
+
+fn read_units(words: [Text]) -> List<Text> {
+  if words.is_empty() { return [""] }
+  names = words.filter(word => not is_unit_word(word))
+  if words.any(word => is_plural(word)) {
+    return unit_range(names.join("")) else fail Unreadable.unclear_unit
+  }
+
+  // "Floor 2 Apt 3" is one door, but "Apt 3 and 4" may be two.
+  positions = names.count(word => is_position(word))
+  if names.is_empty() or names.size > 2 * positions + 1 { fail Unreadable.unclear_unit }
+  [names.map(word => spell_unit(word)).join(" ")]
+}
+
+fn unit_range(text: Str) -> List<Text>? {
+  (from, some(to)) = text.cut('-') else return none
+  (first, last) = (try HouseNumber.of(try from.to_int()), try HouseNumber.of(try to.to_int()))
+  if not (first <= last < first + max_units_in_range) { return none }
+  List.filled_by(last - first + 1, step => "{first + step}")
+}
+
+// Gives "03-b" and "3B" the same spelling. The hyphen of "1-2" stays, since that isn't
+// apartment 12.
+fn spell_unit(word: Str) -> Text {
+  if position(word) is some(name) { return name }
+  (before, after) = word.cut('-')
+  joined = if is_letter(before) or is_letter(after else "") {
+    word.replace("-", "")
+  } else {
+    Text(word)
+  }
+
+  (_, unpadded) = unicode.split_prefix_where(joined, c => c == '0')
+  unicode.upper(if starts_with_digit(unpadded) { unpadded } else { joined })
+}
+
+fn is_street_part(words: [Text]) -> Bool {
+  house_position(words) is none and not is_unit_part(words)
+}
+
+fn is_unit_part(words: [Text]) -> Bool {
+  names_unit(words) or words.all(word => is_position(word) or is_unit_name(word))
+}
+
+fn names_unit(words: [Text]) -> Bool { words is [first, ..] and is_unit_word(first) }
+
+fn is_another_address(words: [Text]) -> Bool {
+  at = house_position(words) else return false
+  not is_unit_part(words[at + 1..])
+}
+
+fn is_bare_number(words: [Text]) -> Bool { words is [word] and starts_with_digit(word) }
+
+// Spots the street of "12 and 14 Oak St" or of "12 Oak St 14 Oak St".
+fn hides_another_address(street: [Text]) -> Bool {
+  street.size > 2 and street[..street.size - 2].any(word => word.to_int() is not none)
+}
+
+fn is_unit_word(word: Str) -> Bool {
+  is_plural(word) or word is "#" | "apt" | "apartment" | "unit" | "flat" | "suite" | "ste"
+}
+
+fn is_plural(word: Str) -> Bool { word is "apts" | "apartments" | "units" | "flats" }
+
+fn is_unit_name(word: Str) -> Bool { is_letter(word) or (has_digit(word) and word.size <= 4) }
+
+fn is_position(word: Str) -> Bool { position(word) is not none }
+
+table position(word: Str) -> Str? {
+  "front"                 => "Front"
+  "rear"                  => "Rear"
+  "upper" or "upstairs"   => "Upper"
+  "lower" or "downstairs" => "Lower"
+  "basement" or "bsmt"    => "Basement"
+  "floor"                 => "Floor"
+  "room" or "rm"          => "Room"
+  "building" or "bldg"    => "Bldg"
+  "lot"                   => "Lot"
+  else                    => none
+}
+
+fn is_ordinal(word: Str) -> Bool {
+  ["st", "nd", "rd", "th"].any(ending => word.ends_with(ending))
+}
+
+fn is_letter(word: Str) -> Bool { word.size == 1 and word[0] is 'a'..='z' }
+
+fn starts_with_digit(word: Str) -> Bool { word.size > 0 and word[0].is_digit() }
+
+fn has_digit(word: Str) -> Bool { word.bytes.any(byte => byte.is_digit()) }

@@ -1,0 +1,96 @@
+fn labels(line: Str) -> Text { read(line).map(door => door.label()).join("; ") }
+
+test "a house is the same door however it's written" {
+  line = each(
+    "12 Oak St",
+    " 12  OAK STREET. ",
+    "012 oak st",
+    "12\tOak St\tFairhaven",
+    "\"12 Oak St\",Fairhaven",
+    "12 Oak St, Fairhaven, FL 33101",
+    "12 Oak St, Hartford, CT 06101",
+    "12 Oak St, 33101",
+    "12 Oak St, Carlton, 3053",
+    "Ann Lee, 12 Oak St",
+    "12 Oak St (2 dogs)",
+    "12 Oak St - asked us not to call",
+  )
+  expect read(line) == [Door { building: Building { street: "Oak St", number: 12 } }]
+}
+
+test "an apartment is separated from its house number" {
+  line = each(
+    "12 Oak St Apt 3B",
+    "12 Oak St., Apt. #3b",
+    "12 Oak St #3-B",
+    "Flat 3B, 12 Oak Street",
+    "Apt 3B 12 Oak St",
+    "3b/12 Oak St",
+    "12 Oak St 3B",
+    "12 Oak St, 03B, Fairhaven",
+    "12 Oak St (unit 3B)",
+    "12 Oak St, Fairhaven, Apt 3B",
+  )
+  expect read(line) == [Door { building: Building { street: "Oak St", number: 12 }, unit: "3B" }]
+}
+
+test "a letter or a half makes another house" {
+  expect labels("12a Oak St") == "12A Oak St"
+  expect labels(each("12 1/2 Oak St", "12½ Oak St")) == "12½ Oak St"
+}
+
+test "a street's name may look like an apartment or a number" {
+  street = each(
+    "Flat Rock Rd",
+    "N Front St",
+    "County Rd 9",
+    "2nd Ave",
+    "42 St",
+    "Broadway",
+    "Ave B",
+    "Oak St N",
+  )
+  expect labels("12 {street}") == "12 {street}"
+  expect labels("12 {street} apt 4") == "12 {street} #4"
+}
+
+test "doors that differ stay different" {
+  expect labels("12 Oak St rear") == "12 Oak St #Rear"
+  expect labels("12 Oak St, Bldg 2, Apt 3") == "12 Oak St #Bldg 2 3"
+  expect labels("12 Oak St Apt 1-2") == "12 Oak St #1-2"
+}
+
+expect labels("12 Oak St, Apts 9-11") == "12 Oak St #9; 12 Oak St #10; 12 Oak St #11"
+expect read("12 Oak St Apts 1-500").size == 500
+
+test "a line that needs a guess is refused" {
+  expect read(each("", "Oak St", "12", "PO Box 7", "2nd Ave", "12 1/2")) fails Unreadable.no_address
+  expect read(each("12-14 Oak St", "99999999999999999999 Oak St")) fails Unreadable.unclear_number
+}
+
+test "an unclear apartment is refused" {
+  unit = each("Apt", "Apt 3, 4", "Apt 3 and 4", "Apts 9-2", "Apts 1-501", "Apts A-F")
+  expect read("12 Oak St {unit}") fails Unreadable.unclear_unit
+}
+
+test "a second address on a line is never dropped in silence" {
+  line = each(
+    "12 Oak St, 14 Oak St",
+    "12 and 14 Oak St",
+    "12 Oak St 14 Oak St",
+    "12, 14 Oak St",
+    "12 - 14 Oak St",
+    "12 Broadway; 14 Broadway",
+  )
+  expect read(line) fails Unreadable.several_addresses
+}
+
+const pieces: List<Text> = [
+  "12", "3b", "1/2", "1-4", "oak", "st", "apt", "apts", "#", ",", "rear", "é", "-", "/",
+]
+
+test "any jumble of words is either read or refused" (picks: List<u8>, tail: Text) {
+  line = picks.map(pick => pieces[pick % pieces.size]).join(" ") + tail
+  doors = read(line) catch _ { return }
+  expect doors.size > 0 and doors.all(door => not door.building.street.is_empty())
+}

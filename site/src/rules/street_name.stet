@@ -1,0 +1,73 @@
+// Gives each street one spelling, so that "north oak street" and "N. Oak St" are the same street.
+import unicode
+
+// Splits text into lowercase words, without the periods and apostrophes that people often omit.
+pub fn plain_words(text: Str) -> List<Text> {
+  plain = unicode.lower(unicode.nfc(text)).replace("'", "").replace("’", "")
+  spaced = plain.replace(".", " ").replace("#", " # ").replace("–", "-").replace("½", " 1/2")
+  unicode.words(spaced).map(word => Text(word))
+}
+
+// Returns the usual spelling of the street that these plain words name.
+pub fn spell(words: [Text]) -> Text {
+  words.map(word => capitalized(street_type(word) else abbreviation(word) else word)).join(" ")
+}
+
+pub fn is_street_type(word: Str) -> Bool { street_type(word) is not none }
+
+pub fn capitalized(word: Str) -> Text {
+  if word is "ne" | "nw" | "se" | "sw" { return word.upper_ascii() }
+  first = unicode.first_graphemes(word, 1)
+  unicode.upper(first) + word[first.size..]
+}
+
+table street_type(word: Str) -> Str? {
+  "street" or "st" or "str"    => "st"
+  "avenue" or "ave" or "av"    => "ave"
+  "road" or "rd"               => "rd"
+  "lane" or "ln"               => "ln"
+  "drive" or "dr"              => "dr"
+  "court" or "ct"              => "ct"
+  "place" or "pl"              => "pl"
+  "boulevard" or "blvd"        => "blvd"
+  "terrace" or "ter" or "terr" => "ter"
+  "crescent" or "cres"         => "cres"
+  "circle" or "cir"            => "cir"
+  "square" or "sq"             => "sq"
+  "parkway" or "pkwy"          => "pkwy"
+  "trail" or "trl"             => "trl"
+  "close" or "cl"              => "close"
+  "way" or "wy"                => "way"
+  else                         => none
+}
+
+table abbreviation(word: Str) -> Str? {
+  "north"     => "n"
+  "south"     => "s"
+  "east"      => "e"
+  "west"      => "w"
+  "northeast" => "ne"
+  "northwest" => "nw"
+  "southeast" => "se"
+  "southwest" => "sw"
+  "saint"     => "st"
+  "mount"     => "mt"
+  "highway"   => "hwy"
+  "first"     => "1st"
+  "second"    => "2nd"
+  "third"     => "3rd"
+  "fourth"    => "4th"
+  "fifth"     => "5th"
+  "sixth"     => "6th"
+  "seventh"   => "7th"
+  "eighth"    => "8th"
+  "ninth"     => "9th"
+  "tenth"     => "10th"
+  else        => none
+}
+
+expect spell(plain_words(" NORTH  oak Street")) == "N Oak St"
+expect spell(plain_words("N.\u{a0}Oak St.")) == "N Oak St"
+expect spell(plain_words("Saint Ann’s road northwest")) == "St Anns Rd NW"
+expect spell(plain_words("Second Av")) == "2nd Ave"
+expect spell(plain_words("e\u{301}cole way")) == "École Way"
