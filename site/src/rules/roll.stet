@@ -1,0 +1,83 @@
+// Works out which doors are eligible for a leaflet, from the addresses and the do-not-leaflet list.
+import ./address { Unreadable }
+import ./door { Door }
+import ./street_name { plain_words }
+
+// A line of a pasted list. Lines count from 1.
+pub data Line { number: Size, text: Text }
+pub data Entry { line: Line, door: Door }
+pub data Unread { line: Line, why: Unreadable }
+
+// A pasted list of addresses, with each line either read or set aside.
+pub data Listing { entries: List<Entry> = [], unread: List<Unread> = [] }
+
+// Returns the lines that aren't blank.
+pub fn lines_of(text: Str) -> List<Line> {
+  var lines = List<Line>()
+  for index, line in text.lines() {
+    if not plain_words(line).is_empty() { lines.push(Line { number: index + 1, text: line }) }
+  }
+
+  lines
+}
+
+pub fn Listing.read(text: Str) -> Listing {
+  var listing = Listing {}
+  for line in lines_of(text) {
+    doors = address.read(line.text) catch why {
+      listing.unread.push(Unread { line, why })
+      continue
+    }
+
+    for door in doors { listing.entries.push(Entry { line, door }) }
+  }
+
+  listing
+}
+
+pub fn Listing.doors(self) -> List<Door> { @entries.map(entry => entry.door) }
+
+// An exclusion that names no apartment covers its whole building.
+pub spec fn is_excluded(door: Door, exclusions: [Door]) -> Bool {
+  any exclusion in exclusions {
+    exclusion.building == door.building and (exclusion.unit == "" or exclusion.unit == door.unit)
+  }
+}
+
+// Returns each listed door that isn't excluded, once.
+pub fn eligible(listed: [Door], exclusions: [Door]) -> List<Door> {
+  claim every door: Door {
+    result.count_of(door) == Int(listed.has(door) and not is_excluded(door, exclusions))
+  }
+
+  banned = Set.of(exclusions)
+  var doors = List<Door>(), seen = Set<Door>()
+  for door in listed {
+    if seen.has(door) or banned.has(door) or banned.has(whole_building(door)) { continue }
+    seen.add(door)
+    doors.push(door)
+  }
+
+  doors
+}
+
+fn whole_building(door: Door) -> Door { Door { building: door.building } }
+
+// Returns the lines of exclusions that keep no door out, which often means that one is misspelled.
+pub fn idle_exclusions(listed: Listing, excluded: Listing) -> List<Line> {
+  known = Set.of(listed.entries.flat_map(entry => [entry.door, whole_building(entry.door)]))
+  working = Set.of(excluded.entries.filter(entry => known.has(entry.door)).map(entry => entry.line))
+  var idle = List<Line>()
+  for entry in excluded.entries {
+    if not working.has(entry.line) and idle.last() != entry.line { idle.push(entry.line) }
+  }
+
+  idle
+}
+
+// Returns the unreadable lines of one list that the other doesn't have in the same words. That lets
+// an exclusion keep even an unreadable address off the unplaced list.
+pub fn Listing.unread_except(self, other: Listing) -> List<Unread> {
+  theirs = Set.of(other.unread.map(unread => plain_words(unread.line.text)))
+  @unread.filter(unread => not theirs.has(plain_words(unread.line.text)))
+}
