@@ -82,7 +82,7 @@ fn read_street_part(words: [Text]) -> (Building, List<Text>) {
   rest = words[at + 1 + Int(is_half)..]
   street = rest[..street_length(rest)]
   if street.is_empty() { fail Unreadable.no_address }
-  if hides_another_address(street) { fail Unreadable.several_addresses }
+  if street_name.has_house_number(street) { fail Unreadable.several_addresses }
 
   suffix = if is_half { letter + "½" } else { letter }
   (Building { street: street_name.spell(street), number, suffix }, unit + rest[street.size..])
@@ -170,11 +170,6 @@ fn is_another_address(words: [Text]) -> Bool {
 }
 
 fn is_bare_number(words: [Text]) -> Bool { words is [word] and starts_with_digit(word) }
-
-// Spots the street of "12 and 14 Oak St" or of "12 Oak St 14 Oak St".
-fn hides_another_address(street: [Text]) -> Bool {
-  street.size > 2 and street[..street.size - 2].any(word => word.to_int() is not none)
-}
 
 fn is_unit_word(word: Str) -> Bool {
   is_plural(word) or word is "#" | "apt" | "apartment" | "unit" | "flat" | "suite" | "ste"

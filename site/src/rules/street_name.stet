@@ -15,7 +15,12 @@ pub fn spell(words: [Text]) -> Text {
 
 pub fn is_street_type(word: Str) -> Bool { street_type(word) is not none }
 
-pub fn capitalized(word: Str) -> Text {
+// Spots a name that has run on into another address, as in "Oak St and 14 Elm St".
+pub fn has_house_number(words: [Text]) -> Bool {
+  words.size > 2 and words[..words.size - 2].any(word => word.to_int() is not none)
+}
+
+fn capitalized(word: Str) -> Text {
   if word is "ne" | "nw" | "se" | "sw" { return word.upper_ascii() }
   first = unicode.first_graphemes(word, 1)
   unicode.upper(first) + word[first.size..]

@@ -1,0 +1,76 @@
+// Reads the list of junctions. Each line names the blocks that meet at one, and a bar marks a
+// barrier that runs through it:
+//
+//     100 Oak St, 200 Oak St, 100 Elm Ave
+//     Railway: 200 Oak St | 300 Oak St, 100 Pine Ave
+import ./block { Block, BlockId }
+import ./roll { Line, lines_of }
+
+// A junction with no barrier has just one side.
+pub data Junction { line: Line, name: Text, sides: List<List<BlockId>> }
+
+pub data StreetList {
+  blocks: List<Block> = [],
+  junctions: List<Junction> = [],
+  unread: List<Line> = [],
+}
+
+pub fn Junction.has_barrier(self) -> Bool { @sides.size > 1 }
+
+pub fn StreetList.read(text: Str) -> StreetList {
+  var list = StreetList {}, ids = Map<Block, BlockId>()
+  for line in lines_of(text) {
+    if line.text.trim().starts_with("#") { continue }
+    (name, rest) = match line.text.cut(':') {
+      (before, some(after)) => (before.trim(), after)
+      (whole, none) => ("", whole)
+    }
+
+    sides = read_sides(rest) else {
+      list.unread.push(line)
+      continue
+    }
+
+    numbered = sides.map(side => side.map(block => id_of(block, edit ids)))
+    list.junctions.push(Junction { line, name, sides: numbered })
+  }
+
+  list.blocks = ids.keys()
+  list
+}
+
+fn id_of(block: Block, edit ids: Map<Block, BlockId>) -> BlockId {
+  next = ids.size
+  ids.get_or_insert(block, next)
+}
+
+fn read_sides(text: Str) -> List<List<Block>>? {
+  var sides = List<List<Block>>()
+  for side in text.split('|') { sides.push(try read_blocks(side)) }
+  sides
+}
+
+fn read_blocks(text: Str) -> List<Block>? {
+  var blocks = List<Block>()
+  for name in text.replace("&", ",").replace(";", ",").replace("\t", ",").split(',') {
+    if name.is_blank() { continue }
+    block = try Block.read(name)
+    if not blocks.has(block) { blocks.push(block) }
+  }
+
+  if blocks.is_empty() { none } else { blocks }
+}
+
+test "junctions name their blocks by number, on each side of any barrier" {
+  list = StreetList.read(
+    "# North\n100 Oak St & 200 Oak St\nCanal: 200 oak street | 300 Oak St, 1 Elm Ave"
+  )
+  expect list.blocks.map(block => block.low) == [100, 200, 300, 0]
+  expect list.junctions.map(junction => junction.name) == ["", "Canal"]
+  expect list.junctions[0].sides == [[0, 1]] and list.junctions[1].sides == [[1], [2, 3]]
+}
+
+test "none of a line is used unless all of it can be read" {
+  list = StreetList.read(each("100 Oak St, Elm Ave", "100 Oak St |", "100 Oak St 200 Oak St"))
+  expect list.blocks.is_empty() and list.junctions.is_empty() and list.unread.size == 1
+}
