@@ -56,7 +56,7 @@ fn divide(survey: Survey, crew: Crew, edit rng: Rng) -> List<Territory> {
     group = nearby_group(survey, territories, edit rng)
     before = group.map(at => territories[at])
     mark(edit is_taken, before, false)
-    after = regrown(survey, before, is_taken, edit rng) else before
+    after = regrown(survey, before, is_taken, edit rng) else copy before
 
     tolerance = first_tolerance * (1.0 - F64(round) / F64(rounds)).pow(2.0)
     is_kept = cost(survey, after, fair_share) <= cost(survey, before, fair_share) + tolerance

@@ -17,6 +17,13 @@ pub data StreetList {
 
 pub fn Junction.has_barrier(self) -> Bool { @sides.size > 1 }
 
+// Returns the blocks on all sides, once each and in order.
+pub fn Junction.blocks(self) -> List<BlockId> {
+  var blocks = @sides.flatten().sorted()
+  blocks.dedup()
+  blocks
+}
+
 pub fn StreetList.read(text: Str) -> StreetList {
   var list = StreetList {}, ids = Map<Block, BlockId>()
   for line in lines_of(text) {
