@@ -37,8 +37,8 @@ pub fn Block.holds(self, building: Building) -> Bool {
   @low <= building.number <= @high and @street == building.street
 }
 
-pub fn Block.overlaps(self, other: Block) -> Bool {
-  @low <= other.high and other.low <= @high and @street == other.street
+pub fn Block.clashes_with(self, other: Block) -> Bool {
+  @low <= other.high and other.low <= @high and @street == other.street and self != other
 }
 
 pub fn Block.label(self) -> Text { "{@low}–{@high} {@street}" }

@@ -13,6 +13,8 @@ pub data StreetList {
   blocks: List<Block> = [],
   junctions: List<Junction> = [],
   unread: List<Line> = [],
+  // Lines that aren't used since they'd put a house on two blocks, with the block that came first.
+  overlapping: List<(Line, Block)> = [],
 }
 
 pub fn Junction.has_barrier(self) -> Bool { @sides.size > 1 }
@@ -38,12 +40,25 @@ pub fn StreetList.read(text: Str) -> StreetList {
       continue
     }
 
+    if overlapped(sides.flatten(), ids) is some(earlier) {
+      list.overlapping.push((line, earlier))
+      continue
+    }
+
     numbered = sides.map(side => side.map(block => id_of(block, edit ids)))
     list.junctions.push(Junction { line, name, sides: numbered })
   }
 
   list.blocks = ids.keys()
   list
+}
+
+fn overlapped(named: [Block], ids: Map<Block, BlockId>) -> Block? {
+  for known, _ in ids {
+    if named.any(block => block.clashes_with(known)) { return known }
+  }
+
+  named.first_where(first => named.any(block => block.clashes_with(first)))
 }
 
 fn id_of(block: Block, edit ids: Map<Block, BlockId>) -> BlockId {
@@ -80,4 +95,10 @@ test "junctions name their blocks by number, on each side of any barrier" {
 test "none of a line is used unless all of it can be read" {
   list = StreetList.read(each("100 Oak St, Elm Ave", "100 Oak St |", "100 Oak St 200 Oak St"))
   expect list.blocks.is_empty() and list.junctions.is_empty() and list.unread.size == 1
+}
+
+test "no house number is on two blocks" {
+  list = StreetList.read("100 Oak St, 100 Elm Ave\n199-210 Oak St\n1-9 Ash Rd, 5-20 Ash Rd")
+  expect list.blocks.size == 2
+  expect list.overlapping.map(((_, block)) => block.label()) == ["100–199 Oak St", "1–9 Ash Rd"]
 }

@@ -1,6 +1,7 @@
 // Says which blocks a volunteer can walk between.
 import ./block { Block, BlockId }
 import ./door { Building }
+import ./roll { Line }
 import ./street_list { Junction, StreetList }
 
 // Some line of the list has these blocks on opposite sides of a barrier.
@@ -30,8 +31,8 @@ pub spec fn meet(junctions: [Junction], a: BlockId, b: BlockId) -> Bool {
 pub type Town {
   pub readonly blocks: List<Block>,
   pub readonly junctions: List<Junction>,
-  // The open sides of the junctions.
-  pub readonly corners: List<List<BlockId>>,
+  // The lines with a side that's closed because it contradicts a barrier.
+  pub readonly overruled: List<Line>,
   pub readonly neighbors: List<List<BlockId>>,
 }
   claim @neighbors.size == @blocks.size
@@ -42,12 +43,15 @@ pub type Town {
 pub fn Town.new(list: StreetList) -> Town {
   claim result.blocks == list.blocks and identical(result.junctions, list.junctions)
 
-  var corners = List<List<BlockId>>()
+  var overruled = List<Line>()
   var neighbors = List.filled(list.blocks.size, List<BlockId>())
   for junction in list.junctions {
     for side in junction.sides {
-      if list.junctions.any(other => separates(other, side)) { continue }
-      corners.push(side)
+      if list.junctions.any(other => separates(other, side)) {
+        overruled.push(junction.line)
+        continue
+      }
+
       for a in side {
         for b in side {
           if a != b and not neighbors[a].has(b) { neighbors[a].push(b) }
@@ -56,7 +60,7 @@ pub fn Town.new(list: StreetList) -> Town {
     }
   }
 
-  Town { blocks: list.blocks, junctions: list.junctions, corners, neighbors }
+  Town { blocks: list.blocks, junctions: list.junctions, overruled, neighbors }
 }
 
 // Whether the junction has some of these blocks on one side, and some on another.
@@ -70,7 +74,6 @@ fn separates(junction: Junction, blocks: [BlockId]) -> Bool {
   false
 }
 
-// If the blocks' numbers overlap, a building belongs to the first that was listed.
 pub fn Town.block_of(self, building: Building) -> BlockId? {
   @blocks.find_where(block => block.holds(building))
 }

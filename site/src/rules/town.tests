@@ -24,3 +24,8 @@ test "a building is on the block that has its street and number" {
     [99, 100, 199, 200, 300].map(number => blocks.block_of(Building { street: "Oak St", number }))
   expect found == [none, 0, 0, 1, none]
 }
+
+test "the line that a barrier overrules is reported" {
+  overruled = town("100 Oak St | 200 Oak St\n100 Oak St, 200 Oak St").overruled
+  expect overruled.map(line => line.number) == [2]
+}
