@@ -10,17 +10,25 @@ pub type Volunteers = Int where 1 <= it <= 99, "Give a number from 1 to 99."
 // The search regrows about this many blocks in all, which keeps a large town from stalling the
 // page.
 const search_budget = 400_000
-const max_rounds_per_volunteer = 1_000
 
 // Early on, the search accepts a step that costs this much more, so that it can leave a dead end.
 const first_tolerance = 60.0
 const compactness_weight = 8.0
 
 // Proposes a territory for each volunteer, or fewer if there aren't enough blocks with doors.
-// The same arguments always give the same answer.
-pub fn propose(survey: Survey, volunteers: Volunteers, seed: Int) -> List<Territory> {
+// The same arguments always give the same answer. `rounds` limits the regrowings per volunteer.
+pub fn propose(
+  survey: Survey,
+  volunteers: Volunteers,
+  seed: Int,
+  rounds: Int = 1_000,
+) -> List<Territory> {
   var rng = random.new(seed), territories = List<Territory>()
-  for crew in crews(survey, volunteers) { territories.append(divide(survey, crew, edit rng)) }
+  affordable = min(rounds, search_budget / (2 * survey.town.blocks.size + 1))
+  for crew in crews(survey, volunteers) {
+    territories.append(divide(survey, crew, crew.size * affordable, edit rng))
+  }
+
   territories.sorted_by(territory => territory.min() else 0)
 }
 
@@ -44,14 +52,13 @@ fn crews(survey: Survey, volunteers: Volunteers) -> List<Crew> {
   all.filter(crew => crew.size > 0)
 }
 
-fn divide(survey: Survey, crew: Crew, edit rng: Rng) -> List<Territory> {
+fn divide(survey: Survey, crew: Crew, rounds: Int, edit rng: Rng) -> List<Territory> {
   var is_taken = none_taken(survey)
   var territories = grow_from(survey, rng.sample(crew.starts, crew.size), is_taken)
   if crew.size == 1 { return territories }
 
   mark(edit is_taken, territories, true)
   fair_share = F64(crew.effort) / F64(crew.size)
-  rounds = crew.size * min(max_rounds_per_volunteer, search_budget / (2 * is_taken.size))
   for round in 0..rounds {
     group = nearby_group(survey, territories, edit rng)
     before = group.map(at => territories[at])

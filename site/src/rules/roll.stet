@@ -38,7 +38,7 @@ pub fn Listing.read(text: Str) -> Listing {
 pub fn Listing.doors(self) -> List<Door> { @entries.map(entry => entry.door) }
 
 // An exclusion that names no apartment covers its whole building.
-pub spec fn is_excluded(door: Door, exclusions: [Door]) -> Bool {
+spec fn is_excluded(door: Door, exclusions: [Door]) -> Bool {
   any exclusion in exclusions {
     exclusion.building == door.building and (exclusion.unit == "" or exclusion.unit == door.unit)
   }
