@@ -1,0 +1,54 @@
+// The page's state: the saved campaign, and each stage that's worked out from it.
+import storage
+import widgets/dialog
+import ./example
+import ./rules/campaign { Campaign }
+import ./rules/problems
+import ./rules/roll { Listing }
+import ./rules/street_list { StreetList }
+import ./rules/survey { Survey }
+import ./rules/town { Town }
+
+const example_campaign = example.campaign()
+
+live slot = storage.slot("campaign", example_campaign)
+
+pub live saved = @slot.value
+pub live is_example = @saved.has_lists_of(example_campaign)
+
+// Each stage reads only its own part, so that typing a title doesn't redo the whole plan.
+live addresses = @saved.addresses
+live exclusions = @saved.exclusions
+live streets = @saved.streets
+pub live pace = @saved.pace
+
+pub live listed = Listing.read(@addresses)
+pub live excluded = Listing.read(@exclusions)
+pub live eligible = roll.eligible(@listed.doors(), @excluded.doors())
+live street_lines = StreetList.read(@streets)
+pub live town = Town(@street_lines)
+pub live survey = Survey(@town, @eligible, @pace)
+
+pub live address_problems = problems.in_addresses(@listed)
+pub live exclusion_problems = problems.in_exclusions(@listed, @excluded)
+pub live street_problems = problems.in_streets(@street_lines, @survey)
+
+pub fn change(make_change: pure fn(edit Campaign)) { @slot.change(make_change) }
+
+pub fn start_afresh() { replace_campaign(Campaign {}) }
+
+pub fn load_example() { replace_campaign(example_campaign) }
+
+action replace_campaign(next: Campaign) {
+  skip if running
+
+  has_nothing_to_lose = @is_example or @saved.has_lists_of(Campaign {})
+  is_agreed = has_nothing_to_lose
+    or await dialog.confirm(
+      "Discard your lists?",
+      detail: "Your addresses, junctions, exclusions and territories will be removed from this browser.",
+      accept: "Discard",
+      is_destructive: true,
+    )
+  if is_agreed { @slot.set(next) }
+}

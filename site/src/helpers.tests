@@ -1,0 +1,39 @@
+import test_tabs { BrowserTab, open_tab }
+
+// A village that's small enough to work out by hand. The canal cuts off the 300 block.
+pub const village_streets = """
+  100 Oak St, 200 Oak St, 1-49 Elm Ave
+  Canal: 200 Oak St | 300 Oak St
+  """
+
+pub const village_addresses = """
+  104 Oak St
+  203 Oak St Apt 10
+  101 oak street
+  7 Elm Ave
+  Apt 2, 203 Oak St
+  102 Oak St
+  The Old Mill
+  111 Oak St
+  101 Oak St.
+  203 Oak St #3
+  301 Oak St
+  9 Ferry Rd
+  8 Elm Ave
+  206 Oak St
+  """
+
+pub const village_exclusions = "8 Elm Avenue\n203 Oak St Apt 3"
+
+pub fn open_lists(addresses: Str, streets: Str, exclusions: Str = "") -> BrowserTab {
+  tab = open_tab("/")
+  tab.click("Use my own lists")
+  tab.type("Addresses", addresses)
+  tab.type("Junctions", streets)
+  tab.type("Do not leaflet", exclusions)
+  tab
+}
+
+pub fn open_village() -> BrowserTab {
+  open_lists(village_addresses, village_streets, village_exclusions)
+}

@@ -1,0 +1,58 @@
+import test_tabs { css, open_tab }
+import ../example
+import ../helpers { open_lists, open_village, village_addresses }
+
+with test_tabs
+
+test "each list says what it holds, and is still there after a reload" {
+  tab = open_village()
+  tab.reload()
+  tab.click("Lists")
+  expect tab.value("Addresses") == village_addresses
+  expect tab.texts(css(".badge")) == ["13 doors", "4 blocks, 1 barrier", "2 addresses"]
+  expect tab.texts(css(".problems b")) == ["Line 7: The Old Mill"]
+}
+
+test "mistakes in the junctions and exclusions are explained" {
+  streets = "100 Oak St, 200 Oak St\nOak & Elm\n150-160 Oak St\n100 Oak St | 200 Oak St\n100 Oak St | 0 Oka St"
+  tab = open_lists("101 Oak St", streets, "101 Oka St\nthe vicarage")
+  expect tab.texts(css(".problems span")) == [
+    "Closed, since it joins blocks that a barrier parts. Put a | between its sides.",
+    "Not used. Write each block as 300 Oak St or 1-48 Oak St, with commas between.",
+    "Not used, since its numbers overlap 100–199 Oak St.",
+    "Nothing else mentions 0–99 Oka St. Check its spelling.",
+    "Matches no address, so it keeps nothing out.",
+    "Needs a house number and then a street.",
+  ]
+}
+
+test "your own lists are only discarded once you agree" {
+  tab = open_village()
+  button = each("Clear all", "Load the example")
+  tab.click(button)
+  tab.press("escape")
+  expect tab.value("Addresses") == village_addresses
+  tab.click(button)
+  tab.click("Discard")
+  expect tab.value("Addresses")
+    == if button == "Clear all" { "" } else { example.campaign().addresses }
+}
+
+test "a file is added to what's there, unless it isn't text" {
+  tab = open_lists("1 Oak St", "")
+  tab.add_file("more.csv", "text/csv", "3 Oak St".bytes)
+  tab.add_file("sheet.xlsx", "text/csv", [0xff, 0xfe])
+  chooser = css(".pasted-list:first-child input[type=file]")
+  tab.type(chooser, "more.csv")
+  tab.type(chooser, "sheet.xlsx")
+  expect tab.value("Addresses") == "1 Oak St\n3 Oak St"
+  expect tab.has_text(css(".toasts"), "That file isn't plain text.")
+}
+
+test "two tabs can each edit a list without losing the other's work" {
+  (first, second) = (open_village(), open_tab("/"))
+  second.click("Lists")
+  first.type("Addresses", "1 Oak St")
+  second.type("Junctions", "0 Oak St")
+  expect first.value("Junctions") == "0 Oak St" and second.value("Addresses") == "1 Oak St"
+}
