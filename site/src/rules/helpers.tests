@@ -22,3 +22,20 @@ pub fn houses(street: Str, counts: [Size]) -> Text {
 
   text
 }
+
+// The junctions of a grid, whose streets are named "R0 St" and so on, and its avenues "C0 Ave".
+pub fn grid(rows: Size, columns: Size) -> Text {
+  var text = ""
+  for row in 0..rows {
+    for column in 0..columns {
+      for at in max(column - 1, 0)..min(column + 1, columns - 1) {
+        text.add("{100 * at} R{row} St, ")
+      }
+
+      for at in max(row - 1, 0)..min(row + 1, rows - 1) { text.add("{100 * at} C{column} Ave, ") }
+      text.add("\n")
+    }
+  }
+
+  text
+}
