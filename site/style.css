@@ -58,6 +58,21 @@ main, [role=tabpanel] { display: grid; grid-template-columns: minmax(0, 1fr); ga
 .stage-heading hgroup { flex: 1 1 20rem; }
 .stage-heading h2 { font-size: 1.6rem; }
 
+.packet-number {
+  display: inline-grid;
+  flex: none;
+  place-items: center;
+  width: 2em;
+  height: 2em;
+  min-height: 0;
+  padding: 0;
+  border-radius: 50%;
+  background: var(--packet);
+  color: white;
+  font-weight: 700;
+  print-color-adjust: exact;
+}
+
 @media screen and (max-width: 40rem) {
   .masthead [role=tablist] { gap: 0; }
   .masthead [role=tab] { padding-inline: 0.6rem; }

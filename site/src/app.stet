@@ -5,12 +5,14 @@ import widgets/tabs
 import widgets/toasts
 import ./desk
 import ./views/lists { Lists }
+import ./views/territories { Territories }
 
-table Stage | label: Str {
-  lists     | "Lists"
+table Stage   | label: Str {
+  lists       | "Lists"
+  territories | "Territories"
 }
 
-var stage = Stage.lists
+var stage = Stage.territories
 
 view Page() {
   <header class="masthead">
@@ -30,6 +32,7 @@ view Page() {
     <tabs.Panel id="stages">
       match @stage {
         :lists => <Lists/>
+        :territories => <Territories/>
       }
     </tabs.Panel>
   </main>

@@ -3,6 +3,10 @@ import storage
 import widgets/dialog
 import ./example
 import ./rules/campaign { Campaign }
+import ./rules/balance
+import ./rules/corners { Corners }
+import ./rules/plan { Plan }
+import ./rules/report
 import ./rules/problems
 import ./rules/roll { Listing }
 import ./rules/street_list { StreetList }
@@ -21,6 +25,8 @@ live addresses = @saved.addresses
 live exclusions = @saved.exclusions
 live streets = @saved.streets
 pub live pace = @saved.pace
+live volunteers = @saved.volunteers
+live seed = @saved.seed
 
 pub live listed = Listing.read(@addresses)
 pub live excluded = Listing.read(@exclusions)
@@ -28,6 +34,16 @@ pub live eligible = roll.eligible(@listed.doors(), @excluded.doors())
 live street_lines = StreetList.read(@streets)
 pub live town = Town(@street_lines)
 pub live survey = Survey(@town, @eligible, @pace)
+pub live corners = Corners(@town)
+live territories = balance.propose(@survey, @volunteers, @seed)
+pub live plan = Plan(@town, @corners, @eligible, @territories)
+
+pub live summaries = report.summaries(@survey, @plan)
+live unread = @listed.unread_except(@excluded)
+pub live unplaced = report.unplaced(@town, @plan, @unread)
+
+pub live excluded_count =
+  (Set.of(@listed.doors()).size - @eligible.size) + (@listed.unread.size - @unread.size)
 
 pub live address_problems = problems.in_addresses(@listed)
 pub live exclusion_problems = problems.in_exclusions(@listed, @excluded)

@@ -31,7 +31,11 @@ const exclusions = """
   """
 
 pub fn campaign() -> Campaign {
-  Campaign { title: "Rosa Okafor for Mayor", addresses: addresses(), streets, exclusions }
+  names = "Amara Ben Carmen Dev Elif Femi Grace Hugo Ines Jun Kofi Lena".words()
+    .list()
+    .map(name => Text(name))
+
+  Campaign { title: "Rosa Okafor for Mayor", addresses: addresses(), streets, exclusions, names }
 }
 
 fn addresses() -> Text {

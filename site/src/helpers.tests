@@ -37,3 +37,16 @@ pub fn open_lists(addresses: Str, streets: Str, exclusions: Str = "") -> Browser
 pub fn open_village() -> BrowserTab {
   open_lists(village_addresses, village_streets, village_exclusions)
 }
+
+pub fn share_among(tab: BrowserTab, volunteers: Int) {
+  tab.click("Territories")
+  tab.type("Volunteers", "{volunteers}")
+  tab.press("enter")
+}
+
+// With two volunteers, the first has all of the village on this side of the canal.
+pub fn village_for(volunteers: Int) -> BrowserTab {
+  tab = open_village()
+  share_among(tab, volunteers)
+  tab
+}

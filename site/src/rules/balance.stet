@@ -12,7 +12,7 @@ pub type Volunteers = Int where 1 <= it <= 99, "Give a number from 1 to 99."
 const search_budget = 400_000
 
 // Early on, the search accepts a step that costs this much more, so that it can leave a dead end.
-const first_tolerance = 60.0
+const first_tolerance = 600.0
 const compactness_weight = 8.0
 
 // Proposes a territory for each volunteer, or fewer if there aren't enough blocks with doors.

@@ -24,6 +24,13 @@ pub fn Tally.from_doors(doors: [Door]) -> Tally {
   Tally { houses: doors.size - apartments, buildings: buildings.size, apartments }
 }
 
+pub fn Tally.in_words(self) -> Text {
+  houses = @houses.with_noun("house", "houses")
+  apartments = @apartments.with_noun("apartment", "apartments")
+  inside = "{apartments} in {@buildings.with_noun("building", "buildings")}"
+  if @buildings == 0 { houses } else if @houses == 0 { inside } else { "{houses}, and {inside}" }
+}
+
 fn apartment_buildings(doors: [Door]) -> Set<Building> {
   Set.of(doors.filter(door => door.unit != "").map(door => door.building))
 }
@@ -41,3 +48,8 @@ pub fn duration(seconds: Int) -> Text {
 
 expect [89, 90, 3569, 3570, 7500].map(duration)
   == ["1 min", "2 min", "59 min", "1 h 00 min", "2 h 05 min"]
+
+test "a tally leaves out what it has none of" {
+  expect Tally { houses: 1 }.in_words() == "1 house"
+  expect Tally { buildings: 1, apartments: 8 }.in_words() == "8 apartments in 1 building"
+}

@@ -1,0 +1,63 @@
+// The figures and lists that describe a plan to the organizer.
+import extra/text_order
+import ./block { BlockId }
+import ./door { Door }
+import ./effort { Tally }
+import ./plan { Packet, Plan }
+import ./roll { Unread }
+import ./survey { Survey }
+import ./town { Town }
+
+// A packet at a glance. Its index counts from 0, and the number that people see from 1.
+pub data Summary { key index: Size, streets: List<Text>, doors: Int, tally: Tally, seconds: Int }
+
+pub fn Summary.number(self) -> Int { @index + 1 }
+
+pub fn summaries(survey: Survey, plan: Plan) -> List<Summary> {
+  List.filled_by(plan.packets.size, index => {
+    packet = plan.packets[index]
+    doors = packet.doors()
+    Summary {
+      index,
+      streets: streets_of(survey.town, packet),
+      doors: doors.size,
+      tally: Tally.from_doors(doors),
+      seconds: survey.effort(packet.blocks),
+    }
+  })
+}
+
+fn streets_of(town: Town, packet: Packet) -> List<Text> {
+  var streets = List<Text>()
+  for leg in packet.legs {
+    street = town.blocks[leg.step.block].street
+    if not streets.has(street) { streets.push(street) }
+  }
+
+  streets
+}
+
+pub fn owner_of(plan: Plan, block: BlockId) -> Size? {
+  plan.packets.find_where(packet => packet.blocks.has(block))
+}
+
+pub data Unplaced { address: Text, reason: Text }
+
+// Lists the doors that are in no packet, and then the lines that couldn't be read as doors.
+pub fn unplaced(town: Town, plan: Plan, unread: [Unread]) -> List<Unplaced> {
+  var doors = copy plan.unplaced
+  text_order.sort_by(edit doors, door => "{door.building.street} {door.label()}")
+  doors.map(door => Unplaced { address: door.label(), reason: why_unplaced(town, door) })
+    + unread.map(it => Unplaced { address: it.line.text, reason: it.why.reason })
+}
+
+fn why_unplaced(town: Town, door: Door) -> Text {
+  street = door.building.street
+  if town.block_of(door.building) is not none {
+    "Its block is cut off from every territory"
+  } else if town.blocks.any(block => block.street == street) {
+    "No block of {street} has this number"
+  } else {
+    "{street} isn't in the junctions"
+  }
+}

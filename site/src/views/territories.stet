@@ -1,0 +1,74 @@
+// The stage where the town is shared out among the volunteers.
+import icons { Icon }
+import ../desk
+import ../rules/effort { duration }
+import ../rules/growth
+import ./roster { Roster }
+import ./unplaced { UnplacedList }
+
+pub view Territories() {
+  <header class="stage-heading">
+    <Totals/>
+    <label class="volunteers">
+      "Volunteers"
+      <input
+        type="number"
+        min="1"
+        max="99"
+        value={desk.saved.volunteers}
+        on.change={desk.change(it => it.volunteers = value)}
+      />
+    </label>
+    <button on.click={desk.change(it => it.seed = it.seed +% 1)}>
+      <Icon name={icons.shuffle}/>"Try another split"
+    </button>
+  </header>
+  if desk.summaries.is_empty() {
+    <p class="card empty">
+      "There's nothing to share out yet. Under Lists, paste some addresses and the junctions of their streets."
+    </p>
+  } else {
+    <Advice/>
+    <div class="board">
+      <Roster/>
+    </div>
+  }
+  if not desk.unplaced.is_empty() {
+    <section class="card stack">
+      <h3>"Unplaced"</h3>
+      <UnplacedList/>
+    </section>
+  }
+}
+
+view Totals() {
+  live times = desk.summaries.map(summary => summary.seconds)
+
+  <dl class="totals">
+    <div>
+      <dt>"Doors in packets"</dt>
+      <dd>{desk.summaries.sum(summary => summary.doors).with_commas()}</dd>
+    </div>
+    <div><dt>"Unplaced"</dt><dd>{desk.unplaced.size.with_commas()}</dd></div>
+    <div><dt>"Excluded"</dt><dd>{desk.excluded_count.with_commas()}</dd></div>
+    <div><dt>"Shortest walk"</dt><dd>{duration(@times.min() else 0)}</dd></div>
+    <div><dt>"Longest walk"</dt><dd>{duration(@times.max() else 0)}</dd></div>
+  </dl>
+}
+
+// Explains a split that the town itself has made uneven.
+view Advice() {
+  live spare = desk.saved.volunteers - desk.summaries.count(summary => summary.doors > 0)
+  live districts = growth.districts(desk.survey).size
+
+  if @spare > 0 {
+    <p class="alert advice">
+      "{@spare.with_noun("volunteer has", "volunteers have")} no doors, since a block is never shared."
+    </p>
+  }
+  if @districts > 1 {
+    <p class="alert advice">
+      "The doors are in {@districts} areas with no way between them, so each area needs its own volunteers."
+    </p>
+  }
+}
