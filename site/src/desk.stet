@@ -2,6 +2,8 @@
 import storage
 import widgets/dialog
 import ./example
+import ./map/drawing
+import ./map/road
 import ./rules/campaign { Campaign }
 import ./rules/balance
 import ./rules/corners { Corners }
@@ -44,6 +46,9 @@ pub live unplaced = report.unplaced(@town, @plan, @unread)
 
 pub live excluded_count =
   (Set.of(@listed.doors()).size - @eligible.size) + (@listed.unread.size - @unread.size)
+
+pub live roads = road.roads(@town, @corners)
+pub live barriers = drawing.barriers(@town, @corners, @roads)
 
 pub live address_problems = problems.in_addresses(@listed)
 pub live exclusion_problems = problems.in_exclusions(@listed, @excluded)

@@ -1,4 +1,4 @@
-import test_tabs { BrowserTab, open_tab }
+import test_tabs { BrowserTab, open_blank_tab }
 
 // A village that's small enough to work out by hand. The canal cuts off the 300 block.
 pub const village_streets = """
@@ -26,8 +26,11 @@ pub const village_addresses = """
 pub const village_exclusions = "8 Elm Avenue\n203 Oak St Apt 3"
 
 pub fn open_lists(addresses: Str, streets: Str, exclusions: Str = "") -> BrowserTab {
-  tab = open_tab("/")
-  tab.click("Use my own lists")
+  // Starting from an empty campaign spares each test from planning the example town.
+  tab = open_blank_tab()
+  tab.store(:local, "campaign", `{}`)
+  tab.visit("/")
+  tab.click("Lists")
   tab.type("Addresses", addresses)
   tab.type("Junctions", streets)
   tab.type("Do not leaflet", exclusions)

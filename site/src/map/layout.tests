@@ -1,4 +1,4 @@
-import ../rules/helpers { grid }
+import ../rules/helpers { grid, straight_street }
 import ../rules/street_list { StreetList }
 
 fn placed(streets: Str) -> List<Point> {
@@ -12,6 +12,10 @@ test "a grid comes out as the grid that it is" {
     expected = Point { x: F64(corner % columns), y: F64(corner / columns) }
     expect place.minus(expected).length() < 0.05
   }
+}
+
+test "a lone street is drawn straight" {
+  expect placed(straight_street("Oak St", each(2..12))).all(place => place.y.abs() < 0.05)
 }
 
 test "corners stay apart in a town that's no grid" {

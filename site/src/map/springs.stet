@@ -72,7 +72,7 @@ fn far_springs(corner_count: Size, links: [Link]) -> List<Spring> {
       hops = paths.cost(corner) else panic("the piece is connected")
       nearest[corner] = min(nearest[corner], hops)
       if hops > 2 {
-        springs.push(Spring { moved: corner, anchor: landmark, length: 0.85 * F64(hops) })
+        springs.push(Spring { moved: corner, anchor: landmark, length: F64(hops) })
       }
     }
   }

@@ -56,3 +56,10 @@ test "two tabs can each edit a list without losing the other's work" {
   second.type("Junctions", "0 Oak St")
   expect first.value("Junctions") == "0 Oak St" and second.value("Addresses") == "1 Oak St"
 }
+
+test "the example makes way for your own lists" {
+  tab = open_tab("/")
+  tab.click("Use my own lists")
+  expect ["Addresses", "Junctions", "Do not leaflet"].all(list => tab.value(list) == "")
+  expect not tab.is_visible("Use my own lists")
+}

@@ -6,7 +6,7 @@ li {
   align-items: center;
   gap: 0 0.6rem;
   margin: 0;
-  padding: 0.25rem 0.5rem 0.45rem;
+  padding: 0.4rem 0.5rem 0.6rem;
   border-radius: var(--radius);
   font-variant-numeric: tabular-nums;
 }

@@ -4,6 +4,7 @@ import ../desk
 import ../rules/effort { duration }
 import ../rules/growth
 import ./roster { Roster }
+import ./town_map { TownMap }
 import ./unplaced { UnplacedList }
 
 pub view Territories() {
@@ -30,6 +31,7 @@ pub view Territories() {
   } else {
     <Advice/>
     <div class="board">
+      <TownMap/>
       <Roster/>
     </div>
   }

@@ -57,3 +57,13 @@ test "empty lists get a sentence about what to do" {
   tab.click("Territories")
   expect tab.has_text(css(".empty"), "There's nothing to share out yet.")
 }
+
+test "another split has the same doors, and a reload gives it again" {
+  tab = open_tab("/")
+  first = tab.texts(css(".roster .doors"))
+  tab.click("Try another split")
+  second = tab.texts(css(".roster .doors"))
+  expect second != first and tab.texts(css(".totals dd"))[0] == "970"
+  tab.reload()
+  expect tab.texts(css(".roster .doors")) == second
+}

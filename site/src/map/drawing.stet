@@ -1,0 +1,86 @@
+// Works out the shapes that the maps draw.
+import ../rules/block { BlockId }
+import ../rules/corners { CornerId, Corners }
+import ../rules/door { Door, Side }
+import ../rules/stop
+import ../rules/street_list { Junction }
+import ../rules/town { Town }
+import ./point { Frame, Point }
+import ./road { Road }
+
+pub fn view_box(roads: [Road], margin: F64) -> Text {
+  frame = Frame.around(roads.flat_map(road => road.points), margin)
+  "{coordinates(frame.corner)} {coordinates(frame.size)}"
+}
+
+// Returns the SVG path through these points.
+pub fn path(points: [Point]) -> Text { "M{points.map(coordinates).join("L")}" }
+
+fn coordinates(place: Point) -> Text { "{place.x.to_fixed(1)} {place.y.to_fixed(1)}" }
+
+// A block's color only runs into a corner where its territory carries on from there.
+pub fn painted(
+  town: Town,
+  corners: Corners,
+  road: Road,
+  block: BlockId,
+  territory: [BlockId],
+) -> Text {
+  gaps = [corners.low_end(block), corners.high_end(block)].map(corner => {
+    carries_on =
+      corners.blocks[corner].any(other => territory.has(other) and town.neighbors[block].has(other))
+    if carries_on or corners.blocks[corner].size == 1 { 0.0 } else { 0.17 }
+  })
+
+  path(road.between(gaps[0], 1.0 - gaps[1]))
+}
+
+// Returns a rectangle for each building on a block. One with apartments reaches further back.
+pub fn buildings(road: Road, doors: [Door]) -> Text {
+  var shapes = ""
+  for side in Side.all {
+    on_side = doors.filter(door => door.building.side() == side)
+    stops = stop.stops(on_side.sorted_by(door => (door.building.number, door.building.suffix[..])))
+    slot = 0.52 / F64(max(stops.size, 1))
+    outward = if side == :odd { 1.0 } else { -1.0 }
+    for at, it in stops {
+      (middle, half) = (0.24 + slot * (F64(at) + 0.5), min(0.37 * slot, 0.03))
+      back = 18.0 + min(F64(it.units.size), 36.0) * 0.55
+      outline = [(-half, 13.0), (half, 13.0), (half, back), (-half, back)]
+      shapes.add(path(outline.map(((along, out)) => road.at(middle + along, outward * out))) + "Z")
+    }
+  }
+
+  shapes
+}
+
+// The packet's number goes on whichever of its block ends is nearest its middle.
+pub fn badge_place(roads: [Road], territory: [BlockId]) -> Point? {
+  middle = point.middle(territory.map(block => roads[block].at(0.5)))
+  territory
+    .flat_map(block => [roads[block].at(0.12), roads[block].at(0.88)])
+    .min_by(place => place.minus(middle).length())
+}
+
+pub data Barrier { name: Text, across: List<Point> }
+
+// Draws a bar across each block that a barrier shuts off from the larger side of its junction.
+pub fn barriers(town: Town, corners: Corners, roads: [Road]) -> List<Barrier> {
+  var bars = List<Barrier>()
+  for junction in town.junctions {
+    name: Text = if junction.name.is_empty() { "Barrier" } else { junction.name }
+    for block in junction.sides.sorted_by(side => -side.size)[1..].flatten() {
+      share = if is_at(junction, corners, corners.low_end(block)) { 0.13 } else { 0.87 }
+      bars.push(Barrier {
+        name,
+        across: [roads[block].at(share, -16.0), roads[block].at(share, 16.0)],
+      })
+    }
+  }
+
+  bars
+}
+
+fn is_at(junction: Junction, corners: Corners, corner: CornerId) -> Bool {
+  junction.blocks().all(block => corners.blocks[corner].has(block))
+}

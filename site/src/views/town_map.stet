@@ -1,0 +1,84 @@
+// The whole town, with each block in the color of its packet.
+import extra/zoomable { Zoomable }
+import ../desk
+import ../map/drawing
+import ../rules/block { BlockId }
+import ../rules/report
+import ./colors
+
+pub view TownMap() {
+  <figure class="card town-map">
+    <div class="frame">
+      <Zoomable label="Map of the territories" fills={true}>
+        <svg viewBox={drawing.view_box(desk.roads, 32.0)} role="group" aria-label="Blocks">
+          <path class="ground" d={desk.roads.map(road => drawing.path(road.points)).join("")}/>
+          for block in 0..desk.roads.size { <BlockShape block={block}/> }
+          for block in 0..desk.roads.size { <StreetName block={block}/> }
+          <Barriers/>
+          for index in 0..desk.plan.packets.size { <Badge index={index}/> }
+        </svg>
+      </Zoomable>
+    </div>
+    <figcaption class="muted">
+      <span class="key house">"House"</span>
+      <span class="key apartments">"Apartments"</span>
+      <span class="key bar">"Barrier"</span>
+      <span>"A diagram of your junctions, not to scale."</span>
+    </figcaption>
+  </figure>
+}
+
+view BlockShape(block: BlockId) {
+  live owner = report.owner_of(desk.plan, block)
+  live territory: List<BlockId> = if @owner is some(index) {
+    desk.plan.packets[index].blocks
+  } else {
+    []
+  }
+
+  <g
+    class="block"
+    aria-label={desk.town.blocks[block].label()}
+    style.--packet={@owner.map(index => colors.of_packet(index))}
+  >
+    <path class="buildings" d={drawing.buildings(desk.roads[block], desk.survey.doors[block])}/>
+    <path
+      class="road"
+      d={drawing.painted(desk.town, desk.corners, desk.roads[block], block, @territory)}
+    />
+  </g>
+}
+
+pub view StreetName(block: BlockId) {
+  middle = desk.roads[block].at(0.5)
+
+  <text
+    class="street-name"
+    transform="translate({middle.x} {middle.y}) rotate({desk.roads[block].label_angle()})"
+  >
+    {desk.town.blocks[block].street}
+  </text>
+}
+
+pub view Barriers() {
+  for at, barrier in desk.barriers key at {
+    <g class="barrier">
+      <title>{barrier.name}</title>
+      <path d={drawing.path(barrier.across)}/>
+      <path class="stripes" d={drawing.path(barrier.across)}/>
+    </g>
+  }
+}
+
+view Badge(index: Size) {
+  place = drawing.badge_place(desk.roads, desk.plan.packets[index].blocks) else return
+
+  <g
+    class="marker"
+    style.--packet={colors.of_packet(index)}
+    transform="translate({place.x} {place.y})"
+  >
+    <circle r="11"/>
+    <text>"{index + 1}"</text>
+  </g>
+}
