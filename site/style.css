@@ -78,3 +78,26 @@ main, [role=tabpanel] { display: grid; grid-template-columns: minmax(0, 1fr); ga
   .masthead [role=tab] { padding-inline: 0.6rem; }
   .masthead [role=tab]::before { content: none; }
 }
+
+.paper { font-size: 0.85rem; }
+.paper > * + * { margin-top: 0.7rem; }
+.paper h3 { font: 700 1.6rem / 1.2 var(--font-heading); }
+
+@media screen {
+  .paper {
+    max-width: 52rem;
+    margin: 0 auto 1.5rem;
+    padding: clamp(1rem, 4vw, 2.5rem);
+    background: white;
+    color: var(--foreground);
+    box-shadow: 0 1px 2px #0002, 0 6px 20px #0001;
+  }
+}
+
+@page { margin: 12mm; }
+
+@media print {
+  .masthead, .example-notice, .stage-heading, .list-warning { display: none; }
+  main, [role=tabpanel] { display: block; }
+  .paper + .paper { break-before: page; }
+}

@@ -5,11 +5,13 @@ import widgets/tabs
 import widgets/toasts
 import ./desk
 import ./views/lists { Lists }
+import ./views/sheets { Sheets }
 import ./views/territories { Territories }
 
 table Stage   | label: Str {
   lists       | "Lists"
   territories | "Territories"
+  sheets      | "Sheets"
 }
 
 var stage = Stage.territories
@@ -29,10 +31,12 @@ view Page() {
   </header>
   <main>
     if desk.is_example { <ExampleNotice/> }
+    if @stage != :lists { <ListWarning/> }
     <tabs.Panel id="stages">
       match @stage {
         :lists => <Lists/>
         :territories => <Territories/>
+        :sheets => <Sheets/>
       }
     </tabs.Panel>
   </main>
@@ -53,4 +57,18 @@ view ExampleNotice() {
     </p>
     <button class="small" on.click={begin()}>"Use my own lists"</button>
   </aside>
+}
+
+// A bad address shows up as unplaced, but a bad exclusion or barrier would otherwise go unnoticed.
+view ListWarning() {
+  count = desk.exclusion_problems.size + desk.street_problems.size
+
+  if count == 0 { return }
+  <div class="alert warning row list-warning">
+    <p>
+      "{count.with_noun("line needs", "lines need")} a look before you print. "
+      "An exclusion, a junction or a barrier may not be taking effect."
+    </p>
+    <button class="small end" on.click={@stage = :lists}>"Check the lists"</button>
+  </div>
 }

@@ -5,6 +5,7 @@ import ../rules/door { Door, Side }
 import ../rules/stop
 import ../rules/street_list { Junction }
 import ../rules/town { Town }
+import ../rules/walk { Step }
 import ./point { Frame, Point }
 import ./road { Road }
 
@@ -83,4 +84,26 @@ pub fn barriers(town: Town, corners: Corners, roads: [Road]) -> List<Barrier> {
 
 fn is_at(junction: Junction, corners: Corners, corner: CornerId) -> Bool {
   junction.blocks().all(block => corners.blocks[corner].has(block))
+}
+
+// The walk is drawn along the curb, just outside the road.
+const curb = 10.0
+
+pub fn route(roads: [Road], steps: [Step]) -> Text {
+  path(
+    steps.flat_map(
+      step => [0.15, 0.5, 0.85].map(share => roads[step.block].beside(step.side, share, curb))
+    )
+  )
+}
+
+// Returns an arrowhead for each step, which points the way that it's walked.
+pub fn arrows(roads: [Road], steps: [Step]) -> Text {
+  outline = [(0.72, -3.2), (0.8, 0.0), (0.72, 3.2)]
+  steps
+    .map(step => {
+      path(outline.map(((share, out)) => roads[step.block].beside(step.side, share, curb + out)))
+        + "Z"
+    })
+    .join("")
 }

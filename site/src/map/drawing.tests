@@ -19,3 +19,10 @@ test "a crescent isn't hidden under the block that it leaves and rejoins" {
   roads = road.roads(town, Corners(town))
   expect roads[0].at(0.5).minus(roads[1].at(0.5)).length() > 30.0
 }
+
+test "a route goes up one curb and back down the other, and its arrows point that way" {
+  roads = [Road { points: [Point {}, Point { x: 100.0 }] }]
+  steps = [Step { block: 0, side: :odd }, Step { block: 0, side: :even }]
+  expect route(roads, steps) == "M15.0 10.0L50.0 10.0L85.0 10.0L85.0 -10.0L50.0 -10.0L15.0 -10.0"
+  expect arrows(roads, steps[1..]) == "M28.0 -6.8L20.0 -10.0L28.0 -13.2Z"
+}

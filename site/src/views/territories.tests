@@ -4,7 +4,7 @@ import ../helpers { open_lists, share_among, village_for }
 with test_tabs
 
 test "the packets' doors and times are those worked out by hand" {
-  // 100 Oak takes 315 seconds, Elm 225, 200 Oak 435 and 300 Oak 225.
+  // 100 Oak takes 360 seconds, Elm 225, 200 Oak 435 and 300 Oak 225.
   tab = village_for(3)
   expect tab.texts(css(".roster .doors")) == ["5 doors", "3 doors", "1 door"]
   expect tab.texts(css(".roster .time")) == ["10 min", "7 min", "4 min"]

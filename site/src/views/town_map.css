@@ -19,3 +19,13 @@ figcaption { display: flex; flex-wrap: wrap; gap: 0.2rem 1.2rem; margin: 0; padd
 .key::before { content: ""; display: inline-block; width: 0.5rem; height: 0.5rem; margin-right: 0.4rem; background: #938d82; }
 .key.apartments::before { width: 1.3rem; }
 .key.bar::before { width: 1.5rem; border: 1px solid #26221e; background: repeating-linear-gradient(90deg, #ffd23f 0 4px, #26221e 4px 9px); }
+
+.route { fill: none; stroke: var(--packet, var(--foreground)); stroke-width: 1.6; stroke-linejoin: round; pointer-events: none; }
+.arrows { fill: var(--packet, var(--foreground)); pointer-events: none; }
+
+.packet-map { --street-name: var(--foreground); height: 18rem; border: 1px solid var(--border); border-radius: var(--radius); }
+.nearby { fill: none; stroke: var(--border); stroke-width: 4; }
+.leg-marker circle { fill: var(--card); stroke: var(--foreground); stroke-width: 0.8; }
+.leg-marker text { fill: var(--foreground); font-size: 8px; font-weight: 700; }
+.leg-marker.first circle { fill: var(--foreground); }
+.leg-marker.first text { fill: var(--card); }

@@ -3,6 +3,7 @@ import extra/zoomable { Zoomable }
 import ../desk
 import ../map/drawing
 import ../rules/block { BlockId }
+import ../rules/plan { Packet }
 import ../rules/report
 import ./colors
 
@@ -49,7 +50,7 @@ view BlockShape(block: BlockId) {
   </g>
 }
 
-pub view StreetName(block: BlockId) {
+view StreetName(block: BlockId) {
   middle = desk.roads[block].at(0.5)
 
   <text
@@ -60,7 +61,7 @@ pub view StreetName(block: BlockId) {
   </text>
 }
 
-pub view Barriers() {
+view Barriers() {
   for at, barrier in desk.barriers key at {
     <g class="barrier">
       <title>{barrier.name}</title>
@@ -81,4 +82,38 @@ view Badge(index: Size) {
     <circle r="11"/>
     <text>"{index + 1}"</text>
   </g>
+}
+
+// One territory, for its sheet, with a number beside each leg of the walk.
+pub view PacketMap(packet: Packet) {
+  own_roads = packet.blocks.map(block => desk.roads[block])
+  nearby = packet.blocks.flat_map(block => desk.town.neighbors[block])
+
+  <svg
+    class="packet-map"
+    viewBox={drawing.view_box(own_roads, 34.0)}
+    role="img"
+    aria-label="Map of the walk"
+  >
+    <path class="nearby" d={nearby.map(block => drawing.path(desk.roads[block].points)).join("")}/>
+    <path class="ground" d={own_roads.map(road => drawing.path(road.points)).join("")}/>
+    for block in packet.blocks { <StreetName block={block}/> }
+    <Barriers/>
+    <Route packet={packet}/>
+    for at, leg in packet.legs key at {
+      place = desk.roads[leg.step.block].beside(leg.step.side, 0.45, 19.0)
+      <g class="leg-marker" class.first={at == 0} transform="translate({place.x} {place.y})">
+        <circle r="7"/>
+        <text>"{at + 1}"</text>
+      </g>
+    }
+  </svg>
+}
+
+view Route(packet: Packet) {
+  steps = packet.legs.map(leg => leg.step)
+
+  if steps.is_empty() { return }
+  <path class="route" d={drawing.route(desk.roads, steps)}/>
+  <path class="arrows" d={drawing.arrows(desk.roads, steps)}/>
 }

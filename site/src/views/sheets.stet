@@ -1,0 +1,51 @@
+// The last stage, where the sheets are checked and printed.
+import icons { Icon }
+import ../desk
+import ./sheet { Sheet }
+import ./unplaced { UnplacedList }
+
+pub view Sheets() {
+  // The number of the one packet to show, or none for all of them.
+  var only: Int? = none
+  live walked = desk.summaries.filter(summary => summary.doors > 0)
+  live shown = @walked.filter(summary => @only is none or @only == summary.number())
+
+  <header class="stage-heading">
+    <hgroup>
+      <h2>"Print the sheets"</h2>
+      <p>"Each packet starts a new page. Anything unplaced goes on a last page, for you."</p>
+    </hgroup>
+    <label>
+      "Campaign"
+      <input value={desk.saved.title} on.input={desk.change(it => it.title = copy value)}/>
+    </label>
+    <label>
+      "Show"
+      <select value={edit @only}>
+        <option value="">"All packets"</option>
+        for summary in @walked {
+          <option value="{summary.number()}">"Packet {summary.number()}"</option>
+        }
+      </select>
+    </label>
+    <button class="primary" disabled={@shown.is_empty()} on.click={Window.print()}>
+      <Icon name={icons.printer}/>"Print"
+    </button>
+  </header>
+  if @walked.is_empty() {
+    <p class="card empty">"There are no sheets yet. Start by pasting your lists."</p>
+  }
+  <div class="papers">
+    for summary in @shown {
+      packet = desk.plan.packets.get(summary.index) else continue
+      <Sheet summary={summary} packet={packet}/>
+    }
+    if @only is none and not desk.unplaced.is_empty() {
+      <article class="paper light">
+        <h3>"Unplaced"</h3>
+        <p class="muted">"These addresses are in no packet."</p>
+        <UnplacedList/>
+      </article>
+    }
+  </div>
+}

@@ -1,0 +1,50 @@
+import test_tabs { css, open_tab }
+import ../helpers { open_lists, village_for }
+
+with test_tabs
+
+test "a sheet goes up one side and back down the other, without the excluded doors" {
+  tab = village_for(2)
+  tab.click("Sheets")
+  expect tab.texts(css("#sheet-1 li")) == [
+    "1 Up Oak St, odd side 100–199 101 111",
+    "2 Up Oak St, odd side 200–299, from Elm Ave Building 203: #2 #10",
+    "3 Down Oak St, even side 200–299 206",
+    "4 Up Elm Ave, odd side 1–49, from Oak St 7",
+    "5 Down Elm Ave, even side 1–49 No doors. Walk on.",
+    "6 Down Oak St, even side 100–199, from Elm Ave 104 102",
+  ]
+  expect tab.texts(css(".load")) == [
+    "8 leaflets, about 17 min 6 houses, and 2 apartments in 1 building",
+    "1 leaflet, about 4 min 1 house",
+  ]
+  expect tab.texts(css("#sheet-2 .leg-marker")) == ["1", "2"]
+}
+
+test "all the sheets are printed, or just one, with no controls" {
+  tab = village_for(2)
+  tab.type("Volunteer for packet 2", "Ada")
+  tab.click("Sheets")
+  expect tab.texts(css(".paper h3")) == ["Packet 1", "Ada", "Unplaced"]
+  tab.type("Campaign", "Vote Lee")
+  tab.type("Show", "Packet 2")
+  expect tab.is_visible("Print")
+  tab.set_printing(true)
+  expect tab.texts(css(".who")) == ["Ada Vote Lee"] and tab.count(css(".paper")) == 1
+  expect not tab.is_visible("Print")
+}
+
+test "an exclusion that isn't working is pointed out before printing" {
+  tab = open_lists("1 Oak St", "0 Oak St", "1 Oka St")
+  tab.click("Sheets")
+  tab.click("Check the lists")
+  tab.type("Do not leaflet", "1 Oak St")
+  tab.click("Sheets")
+  expect not tab.is_visible("Check the lists") and tab.is_disabled("Print")
+}
+
+test "the example's sheets have a box for each of its doors" {
+  tab = open_tab("/")
+  tab.click("Sheets")
+  expect tab.count(css(".door")) == 970
+}
