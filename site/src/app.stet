@@ -3,6 +3,7 @@ import icons { Icon }
 import widgets/dialog
 import widgets/tabs
 import widgets/toasts
+import widgets/tooltips
 import ./desk
 import ./views/lists { Lists }
 import ./views/sheets { Sheets }
@@ -41,6 +42,7 @@ view Page() {
     </tabs.Panel>
   </main>
   <toasts.ToastList/>
+  <tooltips.Tooltips/>
   <dialog.ConfirmDialog/>
 }
 

@@ -7,6 +7,7 @@ import ./map/road
 import ./rules/campaign { Campaign }
 import ./rules/balance
 import ./rules/corners { Corners }
+import ./rules/locked
 import ./rules/plan { Plan }
 import ./rules/report
 import ./rules/problems
@@ -29,6 +30,7 @@ live streets = @saved.streets
 pub live pace = @saved.pace
 live volunteers = @saved.volunteers
 live seed = @saved.seed
+live locked_blocks = @saved.locked
 
 pub live listed = Listing.read(@addresses)
 pub live excluded = Listing.read(@exclusions)
@@ -37,7 +39,9 @@ live street_lines = StreetList.read(@streets)
 pub live town = Town(@street_lines)
 pub live survey = Survey(@town, @eligible, @pace)
 pub live corners = Corners(@town)
-live territories = balance.propose(@survey, @volunteers, @seed)
+live restored = locked.restore(@survey, @locked_blocks)
+pub live is_locked = @restored is not none
+live territories = @restored else balance.propose(@survey, @volunteers, @seed)
 pub live plan = Plan(@town, @corners, @eligible, @territories)
 
 pub live summaries = report.summaries(@survey, @plan)
@@ -55,6 +59,22 @@ pub live exclusion_problems = problems.in_exclusions(@listed, @excluded)
 pub live street_problems = problems.in_streets(@street_lines, @survey)
 
 pub fn change(make_change: pure fn(edit Campaign)) { @slot.change(make_change) }
+
+pub fn lock() {
+  blocks = locked.by_name(@town, @territories)
+  change(it => it.locked = copy blocks)
+}
+
+pub action unlock() {
+  skip if running
+
+  is_agreed = await dialog.confirm(
+    "Share the town out afresh?",
+    detail: "Blocks may change hands, so sheets that you've printed may no longer match.",
+    accept: "Share afresh",
+  )
+  if is_agreed { change(it => it.locked = []) }
+}
 
 pub fn start_afresh() { replace_campaign(Campaign {}) }
 

@@ -1,8 +1,11 @@
 // A block is a stretch of one street, with the buildings on both of its sides.
+import json { Json }
 import ./door { Building, HouseNumber }
 import ./street_name { plain_words }
 
 pub data Block { street: Text, low: Int, high: Int }
+
+pub Block is Json
 
 // A block's position in its town's list of blocks.
 pub type BlockId = Size

@@ -1,6 +1,7 @@
 // All that the organizer has entered. The rest of the page is worked out from this.
 import json { Json }
 import ./balance { Volunteers }
+import ./block { Block }
 import ./effort { Pace }
 
 pub data Campaign {
@@ -14,6 +15,8 @@ pub data Campaign {
   names: List<Text> = [],
   // Each seed gives another split of the same town.
   seed: u32 = 0,
+  // Each packet's blocks while the territories are locked, and otherwise empty.
+  locked: List<List<Block>> = [],
 }
 
 pub Campaign is Json

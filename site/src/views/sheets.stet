@@ -10,10 +10,20 @@ pub view Sheets() {
   live walked = desk.summaries.filter(summary => summary.doors > 0)
   live shown = @walked.filter(summary => @only is none or @only == summary.number())
 
+  // The browser's own Print command locks the territories too.
+  task lock_when_printed {
+    loop {
+      await Window.wait_for(["beforeprint"])
+      desk.lock()
+    }
+  }
+
   <header class="stage-heading">
     <hgroup>
       <h2>"Print the sheets"</h2>
-      <p>"Each packet starts a new page. Anything unplaced goes on a last page, for you."</p>
+      <p>
+        "Printing locks the territories, so a late change to the lists won't reshuffle everyone."
+      </p>
     </hgroup>
     <label>
       "Campaign"

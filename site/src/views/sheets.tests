@@ -1,5 +1,5 @@
 import test_tabs { css, open_tab }
-import ../helpers { open_lists, village_for }
+import ../helpers { open_lists, village_addresses, village_for }
 
 with test_tabs
 
@@ -47,4 +47,24 @@ test "the example's sheets have a box for each of its doors" {
   tab = open_tab("/")
   tab.click("Sheets")
   expect tab.count(css(".door")) == 970
+}
+
+test "printed territories stay put when the lists change, until they're unlocked" {
+  tab = village_for(3)
+  tab.click("Sheets")
+  tab.set_printing(true)
+  tab.set_printing(false)
+  tab.click("Lists")
+  tab.type("Addresses", "{village_addresses}\n9 Elm Ave Apts 1-50")
+  tab.type("Do not leaflet", "203 Oak St")
+  tab.reload()
+  expect tab.texts(css(".roster .doors")) == ["56 doors", "1 door", "1 door"]
+  expect tab.is_disabled("Volunteers") and tab.is_disabled("Try another split")
+
+  tab.click("Unlock")
+  tab.press("escape")
+  expect tab.is_disabled("Volunteers")
+  tab.click("Unlock")
+  tab.click("Share afresh")
+  expect tab.texts(css(".roster .doors")) == ["5 doors", "52 doors", "1 door"]
 }

@@ -10,19 +10,7 @@ import ./unplaced { UnplacedList }
 pub view Territories() {
   <header class="stage-heading">
     <Totals/>
-    <label class="volunteers">
-      "Volunteers"
-      <input
-        type="number"
-        min="1"
-        max="99"
-        value={desk.saved.volunteers}
-        on.change={desk.change(it => it.volunteers = value)}
-      />
-    </label>
-    <button on.click={desk.change(it => it.seed = it.seed +% 1)}>
-      <Icon name={icons.shuffle}/>"Try another split"
-    </button>
+    <SplitControls/>
   </header>
   if desk.summaries.is_empty() {
     <p class="card empty">
@@ -41,6 +29,31 @@ pub view Territories() {
       <UnplacedList/>
     </section>
   }
+}
+
+view SplitControls() {
+  <label class="volunteers">
+    "Volunteers"
+    <input
+      type="number"
+      min="1"
+      max="99"
+      disabled={desk.is_locked}
+      value={desk.saved.volunteers}
+      on.change={desk.change(it => it.volunteers = value)}
+    />
+  </label>
+  <button disabled={desk.is_locked} on.click={desk.change(it => it.seed = it.seed +% 1)}>
+    <Icon name={icons.shuffle}/>"Try another split"
+  </button>
+  <button
+    data-tip="Locked territories stay put when the lists change"
+    disabled={desk.summaries.is_empty()}
+    on.click={if desk.is_locked { desk.unlock() } else { desk.lock() }}
+  >
+    <Icon name={if desk.is_locked { icons.lock } else { icons.lock_open }}/>
+    if desk.is_locked { "Unlock" } else { "Lock" }
+  </button>
 }
 
 view Totals() {
@@ -65,7 +78,12 @@ view Advice() {
 
   if @spare > 0 {
     <p class="alert advice">
-      "{@spare.with_noun("volunteer has", "volunteers have")} no doors, since a block is never shared."
+      "{@spare.with_noun("volunteer has", "volunteers have")} no doors, "
+      if desk.is_locked {
+        "and the territories are locked."
+      } else {
+        "since a block is never shared."
+      }
     </p>
   }
   if @districts > 1 {

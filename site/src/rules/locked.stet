@@ -1,0 +1,33 @@
+// Once sheets are printed, a late change to the lists mustn't reshuffle everyone. So territories
+// can be locked, which saves their blocks by name.
+import ./block { Block, BlockId }
+import ./growth { Territory, grow, none_taken, trimmed }
+import ./survey { Survey }
+import ./territory { connected_part }
+import ./town { Town }
+
+pub fn by_name(town: Town, territories: [Territory]) -> List<List<Block>> {
+  territories.map(territory => territory.map(block => town.blocks[block]))
+}
+
+// Fits locked territories to the lists as they are now. One that has been cut in two keeps its
+// larger part, and any block that's left over joins a territory beside it. Returns none if nothing
+// is locked, or if the lists are now of another town.
+pub fn restore(survey: Survey, locked: [List<Block>]) -> List<Territory>? {
+  cores = locked.map(
+    blocks => largest_part(survey, blocks.filter_map(block => survey.town.blocks.find(block)))
+  )
+  if cores.all(core => core.is_empty()) { return none }
+  grow(survey, cores, none_taken(survey)).map(territory => trimmed(survey, territory))
+}
+
+fn largest_part(survey: Survey, take blocks: List<BlockId>) -> Territory {
+  var largest = Territory()
+  while not blocks.is_empty() {
+    part = connected_part(survey.town, blocks)
+    blocks.retain(block => not part.has(block))
+    if survey.effort(part) > survey.effort(largest) { largest = part }
+  }
+
+  largest
+}

@@ -1,0 +1,20 @@
+import ./helpers { houses, straight_street, survey_of }
+
+// Locks an uneven split of a street's first four blocks, and fits it to these junctions.
+fn restored(streets: Str) -> List<Territory>? {
+  addresses = houses("Oak", [1, 1, 1, 1, 1])
+  locked = by_name(survey_of(straight_street("Oak", 4), addresses).town, [[0, 1, 2], [3]])
+  restore(survey_of(streets, addresses), locked)
+}
+
+test "locked territories stay as they are, and a new block joins its neighbor" {
+  expect restored(straight_street("Oak", 4)) == [[0, 1, 2], [3]]
+  expect restored(straight_street("Oak", 5)) == [[0, 1, 2], [3, 4]]
+}
+
+test "a new barrier wins over the lock" {
+  expect restored("0 Oak, 100 Oak\n100 Oak | 200 Oak\n200 Oak, 300 Oak") == [[0, 1], [3, 2]]
+  expect restored("0 Oak | 100 Oak\n100 Oak, 200 Oak\n200 Oak, 300 Oak") == [[1, 2], [3]]
+}
+
+expect restored(straight_street("Elm", 4)) is none
