@@ -7,6 +7,8 @@ import ./map/road
 import ./rules/campaign { Campaign }
 import ./rules/balance
 import ./rules/corners { Corners }
+import ./rules/block { BlockId }
+import ./rules/handover
 import ./rules/locked
 import ./rules/plan { Plan }
 import ./rules/report
@@ -60,8 +62,19 @@ pub live street_problems = problems.in_streets(@street_lines, @survey)
 
 pub fn change(make_change: pure fn(edit Campaign)) { @slot.change(make_change) }
 
-pub fn lock() {
-  blocks = locked.by_name(@town, @territories)
+pub fn can_hand_over(block: BlockId, to: Size) -> Bool {
+  handover.moved(@survey, @territories, block, to) is not none
+}
+
+// A move locks the territories, or the next search would undo it.
+pub fn hand_over(block: BlockId, to: Size) {
+  lock_as(handover.moved(@survey, @territories, block, to) else return)
+}
+
+pub fn lock() { lock_as(@territories) }
+
+fn lock_as(chosen: [List<BlockId>]) {
+  blocks = locked.by_name(@town, chosen)
   change(it => it.locked = copy blocks)
 }
 

@@ -3,6 +3,7 @@ import ../desk
 import ../rules/effort { duration }
 import ../rules/report { Summary }
 import ./colors
+import ./selection
 
 pub view Roster() {
   live longest = desk.summaries.map(summary => summary.seconds).max() else 0
@@ -15,13 +16,22 @@ pub view Roster() {
 }
 
 view Row(summary: Summary, percent: Int) {
+  live is_chosen = selection.packet == summary.index
+
   fn rename(name: Str) {
     index = summary.index
     desk.change(it => it.set_name(index, name))
   }
 
-  <li style.--packet={colors.of_packet(summary.index)}>
-    <span class="packet-number">"{summary.number()}"</span>
+  <li class.chosen={@is_chosen} style.--packet={colors.of_packet(summary.index)}>
+    <button
+      class="packet-number"
+      aria-label="Show packet {summary.number()}"
+      aria-pressed={@is_chosen}
+      on.click={selection.toggle(:packet(summary.index))}
+    >
+      "{summary.number()}"
+    </button>
     <input
       aria-label="Volunteer for packet {summary.number()}"
       placeholder="Add a name"

@@ -4,6 +4,7 @@ import ../desk
 import ../rules/effort { duration }
 import ../rules/growth
 import ./roster { Roster }
+import ./selection
 import ./town_map { TownMap }
 import ./unplaced { UnplacedList }
 
@@ -18,7 +19,7 @@ pub view Territories() {
     </p>
   } else {
     <Advice/>
-    <div class="board">
+    <div class="board" on.keydown.escape={selection.clear()}>
       <TownMap/>
       <Roster/>
     </div>

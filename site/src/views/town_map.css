@@ -29,3 +29,9 @@ figcaption { display: flex; flex-wrap: wrap; gap: 0.2rem 1.2rem; margin: 0; padd
 .leg-marker text { fill: var(--foreground); font-size: 8px; font-weight: 700; }
 .leg-marker.first circle { fill: var(--foreground); }
 .leg-marker.first text { fill: var(--card); }
+
+.block { cursor: pointer; outline: none; transition: opacity 0.2s; }
+.faded { opacity: 0.4; }
+.halo { fill: none; stroke: transparent; stroke-width: 44; }
+.block:hover .halo, .block[aria-pressed=true] .halo { stroke: light-dark(#ffe9a3, #5a4a1c); }
+.block:focus-visible { opacity: 1; outline: 1.5px solid var(--foreground); }

@@ -6,9 +6,12 @@ import ../rules/block { BlockId }
 import ../rules/plan { Packet }
 import ../rules/report
 import ./colors
+import ./inspector { Inspector }
+import ./selection
 
 pub view TownMap() {
   <figure class="card town-map">
+    <Inspector/>
     <div class="frame">
       <Zoomable label="Map of the territories" fills={true}>
         <svg viewBox={drawing.view_box(desk.roads, 32.0)} role="group" aria-label="Blocks">
@@ -16,6 +19,7 @@ pub view TownMap() {
           for block in 0..desk.roads.size { <BlockShape block={block}/> }
           for block in 0..desk.roads.size { <StreetName block={block}/> }
           <Barriers/>
+          if selection.packet is some(index) { <Route packet={desk.plan.packets[index]}/> }
           for index in 0..desk.plan.packets.size { <Badge index={index}/> }
         </svg>
       </Zoomable>
@@ -37,11 +41,21 @@ view BlockShape(block: BlockId) {
     []
   }
 
+  fn pick() { selection.toggle(:block(desk.town.blocks[block])) }
+
   <g
     class="block"
+    class.faded={selection.packet is not none and selection.packet != @owner}
+    role="button"
+    tabindex="0"
+    aria-pressed={selection.block == block}
+    on.click={pick()}
+    on.keydown.enter={pick()}
+    on.keydown.space.prevent={pick()}
     aria-label={desk.town.blocks[block].label()}
     style.--packet={@owner.map(index => colors.of_packet(index))}
   >
+    <path class="halo" d={drawing.path(desk.roads[block].between(0.18, 0.82))}/>
     <path class="buildings" d={drawing.buildings(desk.roads[block], desk.survey.doors[block])}/>
     <path
       class="road"
