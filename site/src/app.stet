@@ -5,12 +5,14 @@ import widgets/tabs
 import widgets/toasts
 import widgets/tooltips
 import ./desk
+import ./views/doors { Doors }
 import ./views/lists { Lists }
 import ./views/sheets { Sheets }
 import ./views/territories { Territories }
 
 table Stage   | label: Str {
   lists       | "Lists"
+  doors | "Doors"
   territories | "Territories"
   sheets      | "Sheets"
 }
@@ -36,6 +38,7 @@ view Page() {
     <tabs.Panel id="stages">
       match @stage {
         :lists => <Lists/>
+        :doors => <Doors/>
         :territories => <Territories/>
         :sheets => <Sheets/>
       }

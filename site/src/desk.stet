@@ -9,6 +9,7 @@ import ./rules/balance
 import ./rules/corners { Corners }
 import ./rules/block { BlockId }
 import ./rules/handover
+import ./rules/ledger
 import ./rules/locked
 import ./rules/plan { Plan }
 import ./rules/report
@@ -50,6 +51,7 @@ pub live summaries = report.summaries(@survey, @plan)
 live unread = @listed.unread_except(@excluded)
 pub live unplaced = report.unplaced(@town, @plan, @unread)
 
+pub live ledger_rows = ledger.rows(@listed, @plan, @unread)
 pub live excluded_count =
   (Set.of(@listed.doors()).size - @eligible.size) + (@listed.unread.size - @unread.size)
 
