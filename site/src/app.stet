@@ -5,6 +5,7 @@ import widgets/tabs
 import widgets/toasts
 import widgets/tooltips
 import ./desk
+import ./views/blocks { Blocks }
 import ./views/doors { Doors }
 import ./views/lists { Lists }
 import ./views/sheets { Sheets }
@@ -12,7 +13,8 @@ import ./views/territories { Territories }
 
 table Stage   | label: Str {
   lists       | "Lists"
-  doors | "Doors"
+  doors       | "Doors"
+  effort      | "Effort"
   territories | "Territories"
   sheets      | "Sheets"
 }
@@ -39,6 +41,7 @@ view Page() {
       match @stage {
         :lists => <Lists/>
         :doors => <Doors/>
+        :effort => <Blocks/>
         :territories => <Territories/>
         :sheets => <Sheets/>
       }

@@ -52,6 +52,7 @@ live unread = @listed.unread_except(@excluded)
 pub live unplaced = report.unplaced(@town, @plan, @unread)
 
 pub live ledger_rows = ledger.rows(@listed, @plan, @unread)
+
 pub live excluded_count =
   (Set.of(@listed.doors()).size - @eligible.size) + (@listed.unread.size - @unread.size)
 
