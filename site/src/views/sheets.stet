@@ -1,6 +1,8 @@
 // The last stage, where the sheets are checked and printed.
+import browser
 import icons { Icon }
 import ../desk
+import ../rules/spreadsheet
 import ./sheet { Sheet }
 import ./unplaced { UnplacedList }
 
@@ -38,6 +40,7 @@ pub view Sheets() {
         }
       </select>
     </label>
+    <button on.click={download()}><Icon name={icons.download}/>"Download all as CSV"</button>
     <button class="primary" disabled={@shown.is_empty()} on.click={Window.print()}>
       <Icon name={icons.printer}/>"Print"
     </button>
@@ -58,4 +61,9 @@ pub view Sheets() {
       </article>
     }
   </div>
+}
+
+fn download() {
+  text = spreadsheet.of_plan(desk.saved, desk.plan, desk.unplaced)
+  Files.download(File([text], "walking-packets.csv"))
 }

@@ -68,3 +68,24 @@ test "printed territories stay put when the lists change, until they're unlocked
   tab.click("Share afresh")
   expect tab.texts(css(".roster .doors")) == ["5 doors", "52 doors", "1 door"]
 }
+
+test "the spreadsheet has the same walks" {
+  tab = village_for(2)
+  tab.type("Volunteer for packet 2", "Ada")
+  tab.click("Sheets")
+  tab.click("Download all as CSV")
+  expect tab.downloads()[0].text().lines() == [
+    "Packet,Volunteer,Leg,Address,Note",
+    "1,,1,101 Oak St,",
+    "1,,1,111 Oak St,",
+    "1,,2,203 Oak St #2,",
+    "1,,2,203 Oak St #10,",
+    "1,,3,206 Oak St,",
+    "1,,4,7 Elm Ave,",
+    "1,,6,104 Oak St,",
+    "1,,6,102 Oak St,",
+    "2,Ada,1,301 Oak St,",
+    "Unplaced,,,9 Ferry Rd,Ferry Rd isn't in the junctions",
+    "Unplaced,,,The Old Mill,Needs a house number and then a street",
+  ]
+}

@@ -1,0 +1,20 @@
+// The plan as CSV, with a row for each door in walking order, and then for each unplaced address.
+import csv
+import ./campaign { Campaign }
+import ./plan { Plan }
+import ./report { Unplaced }
+
+pub fn of_plan(campaign: Campaign, plan: Plan, unplaced: [Unplaced]) -> Text {
+  var out = csv.Writer.for_people(',')
+  out.write_row(["Packet", "Volunteer", "Leg", "Address", "Note"])
+  for index, packet in plan.packets {
+    for at, leg in packet.legs {
+      for door in leg.doors {
+        out.write_row(["{index + 1}", campaign.name(index), "{at + 1}", door.label(), ""])
+      }
+    }
+  }
+
+  for it in unplaced { out.write_row(["Unplaced", "", "", it.address, it.reason]) }
+  out.take_text()
+}
