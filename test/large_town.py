@@ -1,0 +1,59 @@
+#!/usr/bin/env python3
+"""Opens the built page in Chromium with a large town saved, and reads back its packets."""
+import functools, http.server, json, os, random, re, shutil, subprocess, tempfile, threading, time
+
+CORNERS = 21  # A grid with this many corners each way has 840 blocks.
+
+
+def large_town():
+    rng = random.Random(1)
+    junctions, addresses = [], []
+    for row in range(CORNERS):
+        for column in range(CORNERS):
+            blocks = [f"{100 * at} R{row} St" for at in (column - 1, column) if 0 <= at < CORNERS - 1]
+            blocks += [f"{100 * at} C{column} Ave" for at in (row - 1, row) if 0 <= at < CORNERS - 1]
+            junctions.append(", ".join(blocks))
+        for street in (f"R{row} St", f"C{row} Ave"):
+            for at in range(CORNERS - 1):
+                addresses += [f"{100 * at + house} {street}" for house in range(rng.randrange(50))]
+    rng.shuffle(addresses)
+    return addresses, junctions
+
+
+def page_with(campaign):
+    saved = json.dumps(json.dumps(campaign))
+    seed = f"<script>localStorage.campaign = {saved}; location.replace('/')</script>"
+
+    class Site(http.server.SimpleHTTPRequestHandler):
+        def do_GET(self):
+            if self.path != "/seed":
+                return super().do_GET()
+            self.send_response(200)
+            self.send_header("Content-Type", "text/html")
+            self.end_headers()
+            self.wfile.write(seed.encode())
+
+        def log_message(self, *_):
+            pass
+
+    handler = functools.partial(Site, directory=os.environ["SITE"])
+    server = http.server.ThreadingHTTPServer(("127.0.0.1", 0), handler)
+    threading.Thread(target=server.serve_forever, daemon=True).start()
+    with tempfile.TemporaryDirectory(ignore_cleanup_errors=True) as profile:
+        command = [
+            os.environ.get("CHROME_PATH") or shutil.which("chromium"),
+            "--headless", "--no-sandbox", f"--user-data-dir={profile}", "--virtual-time-budget=5000",
+            "--dump-dom", f"http://127.0.0.1:{server.server_port}/seed",
+        ]
+        return subprocess.run(command, capture_output=True, text=True, timeout=240).stdout
+
+
+addresses, junctions = large_town()
+began = time.time()
+page = page_with({"addresses": "\n".join(addresses), "streets": "\n".join(junctions)})
+doors = [int(count.replace(",", "")) for count in re.findall(r">([\d,]+) doors<", page)]
+minutes = [60 * int(hours) + int(rest) for hours, rest in re.findall(r">(\d+) h (\d+) min<", page)]
+print(f"{len(addresses)} doors in {time.time() - began:.1f} s, with walks of {minutes} minutes")
+
+assert len(doors) == 12 and sum(doors) == len(addresses), doors
+assert max(minutes) <= 1.1 * min(minutes), minutes
