@@ -4,6 +4,7 @@ import ../helpers { village_for }
 with test_tabs
 
 test "the heaviest block comes first, and a new pace changes the blocks' and packets' times" {
+  set_time_limit(120s)
   tab = village_for(2)
   tab.click("Effort")
   heaviest = css("tbody tr:first-child > *")

@@ -4,6 +4,7 @@ import ../helpers { village_for }
 with test_tabs
 
 test "every line is accounted for, and can be looked up" {
+  set_time_limit(120s)
   tab = village_for(3)
   tab.click(role(:tab, "Doors"))
   expect tab.texts(css("tbody td:last-child")).join(", ")

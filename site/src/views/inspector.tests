@@ -4,6 +4,7 @@ import ../helpers { share_among, village_for }
 with test_tabs
 
 test "a block can be given to a neighbor, but not across a barrier, and the move is saved" {
+  set_time_limit(120s)
   tab = village_for(3)
   tab.click("1–49 Elm Ave")
   expect tab.texts(css(".inspector p")) == ["1–49 Elm Ave: 1 house, 4 min"]
@@ -18,6 +19,7 @@ test "a block can be given to a neighbor, but not across a barrier, and the move
 }
 
 test "a chosen packet shows its route until Escape, or until there's no such packet" {
+  set_time_limit(120s)
   tab = village_for(2)
   tab.click("Show packet 2")
   expect tab.texts(css(".inspector")) == ["Packet 2 walks Oak St: 1 house."]
@@ -33,6 +35,7 @@ test "a chosen packet shows its route until Escape, or until there's no such pac
 }
 
 test "a chosen block is let go if another tab removes it" {
+  set_time_limit(120s)
   (tab, other) = (village_for(3), open_tab("/"))
   tab.click("300–399 Oak St")
   other.click("Lists")

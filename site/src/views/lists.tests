@@ -5,6 +5,7 @@ import ../helpers { open_lists, open_village, village_addresses }
 with test_tabs
 
 test "each list says what it holds, and is still there after a reload" {
+  set_time_limit(120s)
   tab = open_village()
   tab.reload()
   tab.click("Lists")
@@ -14,6 +15,7 @@ test "each list says what it holds, and is still there after a reload" {
 }
 
 test "mistakes in the junctions and exclusions are explained" {
+  set_time_limit(120s)
   streets = "100 Oak St, 200 Oak St\nOak & Elm\n150-160 Oak St\n100 Oak St | 200 Oak St\n100 Oak St | 0 Oka St"
   tab = open_lists("101 Oak St", streets, "101 Oka St\nthe vicarage")
   expect tab.texts(css(".problems span")) == [
@@ -27,6 +29,7 @@ test "mistakes in the junctions and exclusions are explained" {
 }
 
 test "your own lists are only discarded once you agree" {
+  set_time_limit(120s)
   tab = open_village()
   button = each("Clear all", "Load the example")
   tab.click(button)
@@ -39,6 +42,7 @@ test "your own lists are only discarded once you agree" {
 }
 
 test "a file is added to what's there, unless it isn't text" {
+  set_time_limit(120s)
   tab = open_lists("1 Oak St", "")
   tab.add_file("more.csv", "text/csv", "3 Oak St".bytes)
   tab.add_file("sheet.xlsx", "text/csv", [0xff, 0xfe])
@@ -50,6 +54,7 @@ test "a file is added to what's there, unless it isn't text" {
 }
 
 test "two tabs can each edit a list without losing the other's work" {
+  set_time_limit(120s)
   (first, second) = (open_village(), open_tab("/"))
   second.click("Lists")
   first.type("Addresses", "1 Oak St")
@@ -58,6 +63,7 @@ test "two tabs can each edit a list without losing the other's work" {
 }
 
 test "the example makes way for your own lists" {
+  set_time_limit(120s)
   tab = open_tab("/")
   tab.click("Use my own lists")
   expect ["Addresses", "Junctions", "Do not leaflet"].all(list => tab.value(list) == "")

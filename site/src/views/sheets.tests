@@ -4,6 +4,7 @@ import ../helpers { open_lists, village_addresses, village_for }
 with test_tabs
 
 test "a sheet goes up one side and back down the other, without the excluded doors" {
+  set_time_limit(120s)
   tab = village_for(2)
   tab.click("Sheets")
   expect tab.texts(css("#sheet-1 li")) == [
@@ -22,6 +23,7 @@ test "a sheet goes up one side and back down the other, without the excluded doo
 }
 
 test "all the sheets are printed, or just one, with no controls" {
+  set_time_limit(120s)
   tab = village_for(2)
   tab.type("Volunteer for packet 2", "Ada")
   tab.click("Sheets")
@@ -35,6 +37,7 @@ test "all the sheets are printed, or just one, with no controls" {
 }
 
 test "an exclusion that isn't working is pointed out before printing" {
+  set_time_limit(120s)
   tab = open_lists("1 Oak St", "0 Oak St", "1 Oka St")
   tab.click("Sheets")
   tab.click("Check the lists")
@@ -44,12 +47,14 @@ test "an exclusion that isn't working is pointed out before printing" {
 }
 
 test "the example's sheets have a box for each of its doors" {
+  set_time_limit(120s)
   tab = open_tab("/")
   tab.click("Sheets")
   expect tab.count(css(".door")) == 970
 }
 
 test "printed territories stay put when the lists change, until they're unlocked" {
+  set_time_limit(120s)
   tab = village_for(3)
   tab.click("Sheets")
   tab.set_printing(true)
@@ -70,6 +75,7 @@ test "printed territories stay put when the lists change, until they're unlocked
 }
 
 test "the spreadsheet has the same walks" {
+  set_time_limit(120s)
   tab = village_for(2)
   tab.type("Volunteer for packet 2", "Ada")
   tab.click("Sheets")

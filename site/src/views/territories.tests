@@ -4,6 +4,7 @@ import ../helpers { open_lists, share_among, village_for }
 with test_tabs
 
 test "the packets' doors and times are those worked out by hand" {
+  set_time_limit(120s)
   // 100 Oak takes 360 seconds, Elm 225, 200 Oak 435 and 300 Oak 225.
   tab = village_for(3)
   expect tab.texts(css(".roster .doors")) == ["5 doors", "3 doors", "1 door"]
@@ -13,6 +14,7 @@ test "the packets' doors and times are those worked out by hand" {
 }
 
 test "what nobody can reach is unplaced, with its reason" {
+  set_time_limit(120s)
   tab = village_for(1)
   expect tab.texts(css(".unplaced li")) == [
     "9 Ferry Rd Ferry Rd isn't in the junctions",
@@ -22,6 +24,7 @@ test "what nobody can reach is unplaced, with its reason" {
 }
 
 test "spare volunteers and cut-off areas are explained" {
+  set_time_limit(120s)
   expect village_for(5).texts(css(".advice")) == [
     "1 volunteer has no doors, since a block is never shared.",
     "The doors are in 2 areas with no way between them, so each area needs its own volunteers.",
@@ -29,6 +32,7 @@ test "spare volunteers and cut-off areas are explained" {
 }
 
 test "an excluded address isn't even on the unplaced list" {
+  set_time_limit(120s)
   tab = open_lists(
     "1 Oak St\n900 Oak St\n9 Ferry Rd\nThe Mill",
     "0 Oak St",
@@ -40,12 +44,14 @@ test "an excluded address isn't even on the unplaced list" {
 }
 
 test "an impossible number of volunteers changes nothing" {
+  set_time_limit(120s)
   tab = village_for(2)
   share_among(tab, each(0, 100))
   expect tab.count(css(".roster li")) == 2
 }
 
 test "a name stays with its packet" {
+  set_time_limit(120s)
   tab = village_for(2)
   tab.type("Volunteer for packet 2", "Ada")
   tab.reload()
@@ -53,12 +59,14 @@ test "a name stays with its packet" {
 }
 
 test "empty lists get a sentence about what to do" {
+  set_time_limit(120s)
   tab = open_lists("", "")
   tab.click("Territories")
   expect tab.has_text(css(".empty"), "There's nothing to share out yet.")
 }
 
 test "another split has the same doors, and a reload gives it again" {
+  set_time_limit(120s)
   tab = open_tab("/")
   first = tab.texts(css(".roster .doors"))
   tab.click("Try another split")

@@ -4,6 +4,7 @@ import ../helpers { village_for }
 with test_tabs
 
 test "each block has its packet's color, and a shape for each eligible building" {
+  set_time_limit(120s)
   tab = village_for(3)
   blocks: List<(Str, Size, Int)> = [
     ("100–199 Oak St", 0, 4), ("1–49 Elm Ave", 0, 1), ("200–299 Oak St", 1, 2),

@@ -1,0 +1,19 @@
+import test_tabs { css, role }
+import ./helpers { village_for }
+
+with test_tabs
+
+test "every stage fits a phone" {
+  set_time_limit(120s)
+  tab = village_for(3)
+  tab.resize(390, 800)
+  for stage in Stage.all {
+    tab.click(role(:tab, stage.label))
+    expect not tab.overflows_horizontally(css("html"))
+  }
+}
+
+test "clicking and typing at random never breaks the page" {
+  set_time_limit(180s)
+  village_for(3).run_random_steps(60)
+}
