@@ -95,7 +95,7 @@ view PaceField(label: Str, seconds: Seconds, on.set: Seconds) {
         value={seconds}
         on.change={on.set(value)}
       />
-      "seconds"
+      <span>"seconds"</span>
     </span>
   </label>
 }

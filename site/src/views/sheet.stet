@@ -31,7 +31,8 @@ pub view Sheet(summary: Summary, packet: Packet) {
     </header>
     <PacketMap packet={packet}/>
     <p class="muted">
-      "Start at 1 and follow the numbers. Leaflet only the doors that are listed here."
+      "Start at 1 and follow the numbers. Leaflet only the doors that are listed here. "
+      "The map is a sketch, and may be mirrored."
     </p>
     <ol>
       for at, leg in packet.legs key at { <LegRow number={at + 1} leg={leg}/> }

@@ -24,7 +24,7 @@ pub view Sheets() {
     <hgroup>
       <h2>"Print the sheets"</h2>
       <p>
-        "Printing locks the territories, so a late change to the lists won't reshuffle everyone."
+        "Printing or downloading locks the territories, so a late change won't reshuffle everyone."
       </p>
     </hgroup>
     <label>
@@ -64,6 +64,7 @@ pub view Sheets() {
 }
 
 fn download() {
+  desk.lock()
   text = spreadsheet.of_plan(desk.saved, desk.plan, desk.unplaced)
   Files.download(File([text], "walking-packets.csv"))
 }

@@ -94,4 +94,7 @@ test "the spreadsheet has the same walks" {
     "Unplaced,,,9 Ferry Rd,Ferry Rd isn't in the junctions",
     "Unplaced,,,The Old Mill,Needs a house number and then a street",
   ]
+
+  tab.click("Territories")
+  expect tab.is_visible("Unlock")
 }

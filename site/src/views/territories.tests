@@ -5,6 +5,7 @@ with test_tabs
 
 test "the packets' doors and times are those worked out by hand" {
   set_time_limit(120s)
+
   // 100 Oak takes 360 seconds, Elm 225, 200 Oak 435 and 300 Oak 225.
   tab = village_for(3)
   expect tab.texts(css(".roster .doors")) == ["5 doors", "3 doors", "1 door"]

@@ -24,7 +24,7 @@ figcaption { display: flex; flex-wrap: wrap; gap: 0.2rem 1.2rem; margin: 0; padd
 .arrows { fill: var(--packet, var(--foreground)); pointer-events: none; }
 
 .packet-map { --street-name: var(--foreground); height: 18rem; border: 1px solid var(--border); border-radius: var(--radius); }
-.nearby { fill: none; stroke: var(--border); stroke-width: 4; }
+.nearby { fill: none; stroke: #f4f1ea; stroke-width: 12; stroke-linecap: round; }
 .leg-marker circle { fill: var(--card); stroke: var(--foreground); stroke-width: 0.8; }
 .leg-marker text { fill: var(--foreground); font-size: 8px; font-weight: 700; }
 .leg-marker.first circle { fill: var(--foreground); }

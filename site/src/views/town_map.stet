@@ -112,6 +112,9 @@ pub view PacketMap(packet: Packet) {
     <path class="nearby" d={nearby.map(block => drawing.path(desk.roads[block].points)).join("")}/>
     <path class="ground" d={own_roads.map(road => drawing.path(road.points)).join("")}/>
     for block in packet.blocks { <StreetName block={block}/> }
+    <g class="faded">
+      for block in Set.of(nearby) if not packet.blocks.has(block) { <StreetName block={block}/> }
+    </g>
     <Barriers/>
     <Route packet={packet}/>
     for at, leg in packet.legs key at {
