@@ -28,6 +28,13 @@ pub fn read(line: Str) -> List<Door> {
   read_units(before + inner_unit + after).map(unit => Door { building, unit })
 }
 
+// Returns the building on a line, even if its apartment can't be read.
+pub fn building_of(line: Str) -> Building? {
+  part = try comma_parts(line).first_where(words => house_position(words) is not none)
+  (building, _) = read_street_part(part) catch _ { return none }
+  building
+}
+
 // Splits a line into the words between its commas or tabs. Brackets and dashes set off a part too.
 fn comma_parts(line: Str) -> List<List<Text>> {
   var text = without_note(line).replace("\"", "")
@@ -162,7 +169,11 @@ fn is_unit_part(words: [Text]) -> Bool {
   names_unit(words) or words.all(word => is_position(word) or is_unit_name(word))
 }
 
-fn names_unit(words: [Text]) -> Bool { words is [first, ..] and is_unit_word(first) }
+// Spots "Apt 3", and also "garden flat" and "ground floor".
+fn names_unit(words: [Text]) -> Bool {
+  last = words.last() else return false
+  is_unit_word(words[0]) or last is "flat" | "apartment" | "floor"
+}
 
 fn is_another_address(words: [Text]) -> Bool {
   at = house_position(words) else return false
@@ -191,6 +202,7 @@ table position(word: Str) -> Str? {
   "room" or "rm"          => "Room"
   "building" or "bldg"    => "Bldg"
   "lot"                   => "Lot"
+  "penthouse" or "ph"     => "Penthouse"
   else                    => none
 }
 

@@ -55,6 +55,8 @@ test "a street's name may look like an apartment or a number" {
 }
 
 test "doors that differ stay different" {
+  expect labels("12 Oak St, garden flat") == "12 Oak St #GARDEN"
+  expect labels("12 Oak St, PH") == "12 Oak St #Penthouse"
   expect labels("12 Oak St rear") == "12 Oak St #Rear"
   expect labels("12 Oak St, Bldg 2, Apt 3") == "12 Oak St #Bldg 2 3"
   expect labels("12 Oak St Apt 1-2") == "12 Oak St #1-2"

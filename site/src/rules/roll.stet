@@ -75,9 +75,17 @@ pub fn idle_exclusions(listed: Listing, excluded: Listing) -> List<Line> {
   idle
 }
 
-// Returns the unreadable lines of one list that the other doesn't have in the same words. That lets
-// an exclusion keep even an unreadable address off the unplaced list.
-pub fn Listing.unread_except(self, other: Listing) -> List<Unread> {
-  theirs = Set.of(other.unread.map(unread => plain_words(unread.line.text)))
-  @unread.filter(unread => not theirs.has(plain_words(unread.line.text)))
+// Returns the unreadable lines that aren't excluded, either in the same words or by their building.
+pub fn Listing.unread_except(self, excluded: Listing) -> List<Unread> {
+  wordings = Set.of(excluded.unread.map(unread => plain_words(unread.line.text)))
+  banned = Set.of(excluded.doors())
+  @unread.filter(
+    unread => not wordings.has(plain_words(unread.line.text))
+      and not is_in_banned_building(unread, banned)
+  )
+}
+
+fn is_in_banned_building(unread: Unread, banned: Set<Door>) -> Bool {
+  building = address.building_of(unread.line.text) else return false
+  unread.why == :unclear_unit and banned.has(Door { building })
 }

@@ -30,3 +30,9 @@ test "an unreadable address can be excluded in the same words" {
   unread = Listing.read("The Mill\nThe Forge").unread_except(Listing.read("the  mill"))
   expect unread.map(it => it.line.text) == ["The Forge"]
 }
+
+test "an unclear apartment is excluded with its building" {
+  unread =
+    Listing.read("1 Oak St Apts A-F\n3 Oak St Apts A-F").unread_except(Listing.read("1 Oak St"))
+  expect unread.map(it => it.line.number) == [2]
+}
