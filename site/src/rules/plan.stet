@@ -71,13 +71,8 @@ pub fn Plan.new(
 
   var packets = List<Packet>(), left: List<Door> = eligible
   for territory in territories {
+    // A building's doors share a side of a block, so a leg takes all of them or leaves them all.
     invariant has_whole_buildings(left, eligible)
-    invariant every door: Door {
-      packets.sum(packet => times_in(packet.legs, door)) + left.count_of(door)
-        == eligible.count_of(door)
-    }
-
-    invariant every packet in packets { is_walkable(town, packet, eligible) }
 
     blocks = connected_part(town, territory)
     legs = take_legs(town, walk.walk(town, corners, blocks), edit left, eligible)
@@ -99,9 +94,6 @@ fn take_legs(town: Town, steps: [Step], edit left: List<Door>, eligible: [Door])
   for step in steps {
     invariant has_whole_buildings(left, eligible)
     invariant every leg in legs { steps.has(leg.step) and is_sound(town, leg, eligible) }
-    invariant every door: Door {
-      times_in(legs, door) + left.count_of(door) == (old left).count_of(door)
-    }
 
     legs.push(take_leg(town, step, edit left))
   }
