@@ -65,3 +65,9 @@ test "a door is only unplaced for want of a block or a volunteer" (
     expect plan.unplaced == doors.filter(door => town.block_of(door.building) is none)
   }
 }
+
+test "a block that's entered at its middle is left by both ends" {
+  streets = "100 Elm, 0 Oak, 200 Elm\n100 Oak, 200 Elm\n0 Elm, 200 Elm"
+  plan = plan_of(streets, "0 Oak; 0 Elm", [[1, 2, 4]])
+  expect plan.packets[0].legs.size == 6 and plan.unplaced.is_empty()
+}

@@ -60,9 +60,8 @@ fn Walker.walk_street(edit self, town: Town, corners: Corners, out: Step) {
     }
 
     @steps.push(step.opposite())
+    @walk_turnings(town, corners, step.block, step.from(corners))
   }
-
-  @walk_turnings(town, corners, out.block, out.from(corners))
 }
 
 fn Walker.walk_turnings(edit self, town: Town, corners: Corners, block: BlockId, corner: CornerId) {
