@@ -97,6 +97,7 @@ main, [role=tabpanel] { display: grid; grid-template-columns: minmax(0, 1fr); ga
 @page { margin: 12mm; }
 
 @media print {
+  html, body { background: white; }
   .masthead, .example-notice, .stage-heading, .list-warning { display: none; }
   main, [role=tabpanel] { display: block; }
   .paper + .paper { break-before: page; }

@@ -63,7 +63,7 @@ pub fn badge_place(roads: [Road], territory: [BlockId]) -> Point? {
     .min_by(place => place.minus(middle).length())
 }
 
-pub data Barrier { name: Text, across: List<Point> }
+pub data Barrier { name: Text, block: BlockId, across: List<Point> }
 
 // Draws a bar across each block that a barrier shuts off from the larger side of its junction.
 pub fn barriers(town: Town, corners: Corners, roads: [Road]) -> List<Barrier> {
@@ -74,6 +74,7 @@ pub fn barriers(town: Town, corners: Corners, roads: [Road]) -> List<Barrier> {
       share = if is_at(junction, corners, corners.low_end(block)) { 0.13 } else { 0.87 }
       bars.push(Barrier {
         name,
+        block,
         across: [roads[block].at(share, -16.0), roads[block].at(share, 16.0)],
       })
     }

@@ -18,7 +18,7 @@ pub view TownMap() {
           <path class="ground" d={desk.roads.map(road => drawing.path(road.points)).join("")}/>
           for block in 0..desk.roads.size { <BlockShape block={block}/> }
           for block in 0..desk.roads.size { <StreetName block={block}/> }
-          <Barriers/>
+          <Barriers shown={desk.barriers}/>
           if selection.packet is some(index) { <Route packet={desk.plan.packets[index]}/> }
           for index in 0..desk.plan.packets.size { <Badge index={index}/> }
         </svg>
@@ -75,8 +75,8 @@ view StreetName(block: BlockId) {
   </text>
 }
 
-view Barriers() {
-  for at, barrier in desk.barriers key at {
+view Barriers(shown: [drawing.Barrier]) {
+  for at, barrier in shown key at {
     <g class="barrier">
       <title>{barrier.name}</title>
       <path d={drawing.path(barrier.across)}/>
@@ -101,7 +101,9 @@ view Badge(index: Size) {
 // One territory, for its sheet, with a number beside each leg of the walk.
 pub view PacketMap(packet: Packet) {
   own_roads = packet.blocks.map(block => desk.roads[block])
-  nearby = packet.blocks.flat_map(block => desk.town.neighbors[block])
+  nearby = packet.blocks
+    .flat_map(block => desk.corners.along[block])
+    .flat_map(corner => desk.corners.blocks[corner])
 
   <svg
     class="packet-map"
@@ -115,7 +117,7 @@ pub view PacketMap(packet: Packet) {
     <g class="faded">
       for block in Set.of(nearby) if not packet.blocks.has(block) { <StreetName block={block}/> }
     </g>
-    <Barriers/>
+    <Barriers shown={desk.barriers.filter(barrier => nearby.has(barrier.block))}/>
     <Route packet={packet}/>
     for at, leg in packet.legs key at {
       place = desk.roads[leg.step.block].beside(leg.step.side, 0.45, 19.0)
