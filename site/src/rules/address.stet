@@ -3,6 +3,10 @@
 import unicode
 import ./door { Building, Door, HouseNumber }
 import ./street_name { is_street_type, plain_words }
+import ./unit_words {
+  has_digit, is_letter, is_ordinal, is_plural, is_position, is_unit_part, is_unit_word, names_unit,
+  position, starts_with_digit,
+}
 
 // A longer run of apartments on one line is taken for a slip of the keys.
 const max_units_in_range = 500
@@ -165,53 +169,9 @@ fn is_street_part(words: [Text]) -> Bool {
   house_position(words) is none and not is_unit_part(words)
 }
 
-fn is_unit_part(words: [Text]) -> Bool {
-  names_unit(words) or words.all(word => is_position(word) or is_unit_name(word))
-}
-
-// Spots "Apt 3", and also "garden flat" and "ground floor".
-fn names_unit(words: [Text]) -> Bool {
-  last = words.last() else return false
-  is_unit_word(words[0]) or last is "flat" | "apartment" | "floor"
-}
-
 fn is_another_address(words: [Text]) -> Bool {
   at = house_position(words) else return false
   not is_unit_part(words[at + 1..])
 }
 
 fn is_bare_number(words: [Text]) -> Bool { words is [word] and starts_with_digit(word) }
-
-fn is_unit_word(word: Str) -> Bool {
-  is_plural(word) or word is "#" | "apt" | "apartment" | "unit" | "flat" | "suite" | "ste"
-}
-
-fn is_plural(word: Str) -> Bool { word is "apts" | "apartments" | "units" | "flats" }
-
-fn is_unit_name(word: Str) -> Bool { is_letter(word) or (has_digit(word) and word.size <= 4) }
-
-fn is_position(word: Str) -> Bool { position(word) is not none }
-
-table position(word: Str) -> Str? {
-  "front"                 => "Front"
-  "rear"                  => "Rear"
-  "upper" or "upstairs"   => "Upper"
-  "lower" or "downstairs" => "Lower"
-  "basement" or "bsmt"    => "Basement"
-  "floor"                 => "Floor"
-  "room" or "rm"          => "Room"
-  "building" or "bldg"    => "Bldg"
-  "lot"                   => "Lot"
-  "penthouse" or "ph"     => "Penthouse"
-  else                    => none
-}
-
-fn is_ordinal(word: Str) -> Bool {
-  ["st", "nd", "rd", "th"].any(ending => word.ends_with(ending))
-}
-
-fn is_letter(word: Str) -> Bool { word.size == 1 and word[0] is 'a'..='z' }
-
-fn starts_with_digit(word: Str) -> Bool { word.size > 0 and word[0].is_digit() }
-
-fn has_digit(word: Str) -> Bool { word.bytes.any(byte => byte.is_digit()) }
