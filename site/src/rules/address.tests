@@ -18,6 +18,43 @@ test "a house is the same door however it's written" {
   expect read(line) == [Door { building: Building { street: "Oak St", number: 12 } }]
 }
 
+test "a town, a postcode or a note may look like an apartment" {
+  rest = each(
+    ", FL",
+    ", FL 33101-1234",
+    ", FL33101",
+    ", Miami FL",
+    ", Miami, FL USA",
+    ", Miami, FL - 33101",
+    ", Space Coast",
+    ", Trailer Park",
+    ", Ste-Foy",
+    ", Unity",
+    ", Aptos",
+    ", Romford, RM1 1AA",
+    ", Fairhaven, Ward 4",
+    ", PO Box 7",
+    ", has 2 dogs",
+    ", no answer",
+    ", no-one home",
+    ", no 2nd visit",
+    ", lot 4 is vacant",
+    ", leave with apt 3",
+    " (no 2 dogs)",
+    " (trailer)",
+    " (trailer in the yard)",
+    " (rear unit)",
+    " (flat-coated retriever)",
+    " (dog on floor 2)",
+    " (gate 4)",
+    " (dog) (gate 4)",
+    " - gate 4",
+    " - space 4 parking",
+    " - 2nd floor is vacant",
+  )
+  expect labels("12 Oak St{rest}") == "12 Oak St"
+}
+
 test "an apartment is separated from its house number" {
   line = each(
     "12 Oak St Apt 3B",
@@ -49,6 +86,12 @@ test "a street's name may look like an apartment or a number" {
     "Broadway",
     "Ave B",
     "Oak St N",
+    "No 5 Rd",
+    "County Rd No 9",
+    "Hwy No 7",
+    "W Fl-44",
+    "Space Center Blvd",
+    "Green Space",
   )
   expect labels("12 {street}") == "12 {street}"
   expect labels("12 {street} apt 4") == "12 {street} #4"
