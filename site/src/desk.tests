@@ -4,8 +4,8 @@ import ./helpers { open_lists, share_among }
 
 with test_tabs
 
-fn open_oak_street(addresses: [Text], exclusions: Str = "") -> BrowserTab {
-  tab = open_lists(addresses.join("\n"), "0 Oak St", exclusions)
+fn open_oak_street(lines: [Text], kept_out: Str = "") -> BrowserTab {
+  tab = open_lists(lines.join("\n"), "0 Oak St", kept_out)
   share_among(tab, 1)
   tab
 }
@@ -31,4 +31,34 @@ test "a town, a state, a postcode or a note leaves a house a house" {
   ])
   expect totals(tab) == ["8", "0", "0"]
   expect sheet(tab) == ["16 14 12 10 8 6 4 2"]
+}
+
+test "forty spaces are forty doors" {
+  set_time_limit(120s)
+  tab = open_oak_street(List.filled_by(40, at => "12 Oak St, Spc {at + 1}"))
+  expect totals(tab) == ["40", "0", "0"]
+  expect sheet(tab) == ["Building 12: " + List.filled_by(40, at => "#{at + 1}").join(" ")]
+  expect tab.texts(css(".load b")) == ["40 leaflets, about 16 min"]
+}
+
+test "an apartment has its own box, whichever word names it" {
+  set_time_limit(120s)
+  tab = open_oak_street([
+    "20 Oak St, Apt12B", "20 Oak St Apt14B", "20 Oak St, Unit5", "20 Oak St, No. 6",
+    "20 Oak St Trlr 7",
+  ])
+  expect sheet(tab) == ["Building 20: #5 #6 #7 #12B #14B"]
+}
+
+test "an excluded apartment stays out however it's joined to its number" {
+  set_time_limit(120s)
+  lines: List<Text> = [
+    "18 Oak St, Apt 3", "18 Oak St, Apt3", "18 Oak St Apt-3", "18 Oak St, Apt: 3",
+    "18 Oak St, Apt 4",
+  ]
+  tab = open_oak_street(lines, each("18 Oak St Apt 3", "18 oak street unit3"))
+  expect totals(tab) == ["1", "0", "1"]
+  expect sheet(tab) == ["Building 18: #4"]
+  tab.click("Download all as CSV")
+  expect tab.downloads()[0].text().lines()[1..] == ["1,,2,18 Oak St #4,"]
 }
