@@ -1,0 +1,122 @@
+// Starts from a door, writes it as some hand might, and expects the page to get that door back.
+import ./address
+import ./roll { Listing }
+
+table Word  | text: Str {
+  apt       | "Apt"
+  apt_dot   | "Apt."
+  apartment | "Apartment"
+  unit      | "Unit"
+  flat      | "Flat"
+  suite     | "Suite"
+  ste       | "Ste"
+  spc       | "Spc"
+  space     | "Space"
+  trlr      | "Trlr"
+  trailer   | "Trailer"
+  no        | "No"
+  no_dot    | "No."
+  apt_no    | "Apt No"
+  hash      | "#"
+}
+
+table Joint   | text: Str {
+  space       | " "
+  nothing     | ""
+  hyphen      | "-"
+  dash        | " - "
+  colon       | ":"
+  colon_space | ": "
+  hash        | " #"
+}
+
+// Where the door's name goes, as the text before it and after it. STREET stands for "12 Oak St".
+table Place   | before: Str           | after: Str {
+  next        | "STREET "             | ""
+  comma       | "STREET, "            | ""
+  tab         | "STREET\t"            | ""
+  before_town | "STREET, "            | ", Miami, FL 33101"
+  after_town  | "STREET, Fairhaven, " | ""
+  before_note | "STREET "             | " (2 dogs)"
+  brackets    | "STREET ("            | ")"
+  dash        | "STREET - "           | ""
+  first       | ""                    | ", STREET"
+  first_bare  | ""                    | " STREET"
+}
+
+type Case = mixed | lower | upper
+
+// There are few numbers, so that two lines often name one door.
+table Number | text: Str {
+  two        | "2"
+  twelve_b   | "12B"
+  high       | "1204"
+}
+
+type Name = whole_building | apartment(Word, Joint, Number)
+
+data Written { is_next_door: Bool = false, name: Name, place: Place, case: Case }
+
+fn Written.building(self) -> Text {
+  if @is_next_door { "14 Oak St" } else { "12 Oak St" }
+}
+
+fn Written.line(self) -> Text {
+  name = match @name {
+    :whole_building => return @building()
+    :apartment(word, joint, number) => "{word.text}{joint.text}{number.text}"
+  }
+
+  line = "{@place.before}{name}{@place.after}".replace("STREET", @building())
+  match @case {
+    :mixed => line
+    :lower => line.lower_ascii()
+    :upper => line.upper_ascii()
+  }
+}
+
+// The door that the writer had in mind, as the page shows it.
+fn Written.meant(self) -> Text {
+  match @name {
+    :whole_building => @building()
+    :apartment(_, _, number) => "{@building()} #{number.text}"
+  }
+}
+
+fn Written.keeps_out(self, other: Written) -> Bool {
+  @meant() == other.meant() or (@name == :whole_building and @building() == other.building())
+}
+
+// Returns the lines, out of all the ways to place this name, that aren't read as they're meant.
+fn misread(name: Name) -> List<Text> {
+  Place.all
+    .flat_map(place => Case.all.map(case => Written { name, place, case }))
+    .filter(
+      it => (address.read(it.line()).map(door => door.label()) catch _ { [] }) != [it.meant()]
+    )
+    .map(it => it.line())
+}
+
+test "every spelling of an apartment is read as that apartment" {
+  for word in Word.all {
+    for joint in Joint.all {
+      for number in Number.all { expect misread(:apartment(word, joint, number)) == [] }
+    }
+  }
+}
+
+test "the doors to leaflet are those that were meant, less those that were meant to be kept out" (
+  listed: List<Written>,
+  excluded: List<Written>,
+) {
+  var wanted = List<Text>()
+  for it in listed {
+    is_out = excluded.any(exclusion => exclusion.keeps_out(it))
+    if not is_out and not wanted.has(it.meant()) { wanted.push(it.meant()) }
+  }
+
+  addresses = Listing.read(listed.map(it => it.line()).join("\n"))
+  exclusions = Listing.read(excluded.map(it => it.line()).join("\n"))
+  expect roll.eligible(addresses.doors(), exclusions.doors()).map(door => door.label()) == wanted
+  expect addresses.unread_except(exclusions) == []
+}
