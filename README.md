@@ -26,6 +26,21 @@ junction is a line with the blocks that meet there, and a `|` marks a barrier th
 `100 Oak St` is the numbers from 100 to 199. Printing, downloading or moving a block locks the
 territories, so that a late change to the lists doesn't reshuffle everyone.
 
+## The words for a door
+
+These are known in both lists, in any letter case, and with or without a comma after the street.
+
+| Written | Shown as |
+|-|-|
+| `Apt`, `Apartment`, `Unit`, `Flat`, `Suite`, `Ste`, `Spc`, `Space`, `Trlr`, `Trailer`, `#`, and `No` or `No.` before a number | `#3` |
+| `Apts`, `Apartments`, `Units` or `Flats`, with a range | a door for each number |
+| `Room` or `Rm`, `Building` or `Bldg`, `Lot` | `#Room 3`, `#Bldg 3`, `#Lot 3` |
+| `Front`, `Rear`, `Upper` or `Upstairs`, `Lower` or `Downstairs`, `Basement` or `Bsmt`, `Penthouse` or `PH` | `#Rear` and so on |
+
+A word may run into its number, or be joined to it by a hyphen or a colon, as in `Apt3`, `Apt-3` and
+`Apt: 3`. `Space` and `Trailer` need a number or a letter or two, so `Space Coast` is a town. In
+brackets or after a dash, `(no 2 dogs)` and `- space 4 parking` are notes.
+
 ## The rules
 
 These are proved of the doors and junctions as they were read, for any territories that the search or

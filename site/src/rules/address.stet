@@ -4,8 +4,8 @@ import unicode
 import ./door { Building, Door, HouseNumber }
 import ./street_name { is_street_type, plain_words }
 import ./unit_words {
-  has_digit, is_letter, is_ordinal, is_plural, is_position, is_unit_part, is_unit_word, names_unit,
-  position, starts_with_digit,
+  first_label, has_digit, is_letter, is_ordinal, is_plural, is_position, is_unit_part, is_unit_word,
+  names_unit, position, respelled, starts_like_unit, starts_with_digit,
 }
 
 // A longer run of apartments on one line is taken for a slip of the keys.
@@ -18,48 +18,63 @@ pub table Unreadable | reason: Str {
   several_addresses  | "Put each address on a line of its own"
 }
 
+// The words between two commas. An aside is set off by a bracket or a dash, as a note often is.
+data Part { words: List<Text>, is_aside: Bool }
+
 // Returns the line's door, or several for a range such as "Apts 1-12".
 pub fn read(line: Str) -> List<Door> {
   parts = comma_parts(line)
-  at = parts.find_where(part => house_position(part) is not none) else fail Unreadable.no_address
-  if parts[..at].any(is_bare_number) or parts[at + 1..].any(is_another_address) {
-    fail Unreadable.several_addresses
-  }
+  at = parts.find_where(part => house_position(part.words) is not none)
+    else fail Unreadable.no_address
+  has_several = parts[..at].any(part => is_bare_number(part.words))
+    or parts[at + 1..].any(part => is_another_address(part.words))
+  if has_several { fail Unreadable.several_addresses }
 
-  (building, inner_unit) = read_street_part(parts[at])
-  before = parts[..at].filter(is_unit_part).flatten()
+  (building, inner_unit) = read_street_part(parts[at].words)
+  before = unit_in(parts[..at].filter(part => part.is_unit()))
   after = unit_after(parts[at + 1..])
   read_units(before + inner_unit + after).map(unit => Door { building, unit })
 }
 
 // Returns the building on a line, even if its apartment can't be read.
 pub fn building_of(line: Str) -> Building? {
-  part = try comma_parts(line).first_where(words => house_position(words) is not none)
-  (building, _) = read_street_part(part) catch _ { return none }
+  part = try comma_parts(line).first_where(it => house_position(it.words) is not none)
+  (building, _) = read_street_part(part.words) catch _ { return none }
   building
 }
 
 // Splits a line into the words between its commas or tabs. Brackets and dashes set off a part too.
-fn comma_parts(line: Str) -> List<List<Text>> {
-  var text = without_note(line).replace("\"", "")
-  for separator in ["\t", ";", "(", ")", " - ", " – ", " — "] {
-    text = text.replace(separator, ",")
-  }
+fn comma_parts(line: Str) -> List<Part> {
+  var text = without_note(line).replace("\"", "").replace("\t", ",").replace(";", ",")
+  for separator in [")", " - ", " – ", " — "] { text = text.replace(separator, "(") }
 
-  var parts = List<List<Text>>()
-  for part in text.split(',') {
-    words = plain_words(part)
-    if words.is_empty() { continue }
-
-    // A spreadsheet may have the number in one column and the street in the next.
-    if parts is [first] and is_bare_number(first) and is_street_part(words) {
-      parts[0].extend(words)
-    } else {
-      parts.push(words)
+  var parts = List<Part>()
+  for field in text.split(',') {
+    for at, piece in field.split('(').list() {
+      part = Part { words: plain_words(piece), is_aside: at > 0 }
+      if part.words.is_empty() { continue }
+      if carries_on(parts, part) {
+        parts[parts.size - 1].words.extend(part.words)
+      } else {
+        parts.push(part)
+      }
     }
   }
 
   parts
+}
+
+// Spots a part that belongs with the one before it.
+fn carries_on(earlier: [Part], part: Part) -> Bool {
+  // A spreadsheet may have the number in one column and the street in the next.
+  if earlier is [first] and is_bare_number(first.words) { return is_street_part(part.words) }
+
+  // The dash of "Space - 4" is a hyphen, but that of "Parking lot - 12 Oak St" isn't.
+  word = earlier.last()?.words.last() else return false
+  rest = part.words[1..]
+  part.is_aside
+    and first_label([word, part.words[0]])?.size == 2
+    and (is_unit_part(rest) or house_position(rest) is not none)
 }
 
 // Removes a note in brackets, such as "(2 dogs)", but not an apartment such as "(unit 3)".
@@ -71,7 +86,7 @@ fn without_note(line: Str) -> Text {
 
 // The house number comes first, unless it follows an apartment, as in "Apt 3 12 Oak St".
 fn house_position(words: [Text]) -> Size? {
-  at: Size = if is_unit_word(try words.first()) { 2 } else { 0 }
+  at: Size = first_label(words)?.size else (if is_unit_word(try words.first()) { 2 } else { 0 })
   is_house = at + 1 < words.size and starts_with_digit(words[at]) and not is_ordinal(words[at])
   if is_house { at } else { none }
 }
@@ -79,7 +94,7 @@ fn house_position(words: [Text]) -> Size? {
 // Returns the building, and the words on either side of it that name an apartment.
 fn read_street_part(words: [Text]) -> (Building, List<Text>) {
   at = house_position(words) else fail Unreadable.no_address
-  var unit: List<Text> = words[..at]
+  var unit = respelled(words[..at])
   var house: Str = words[at]
 
   // "3/12 Oak St" is apartment 3 at number 12.
@@ -96,7 +111,10 @@ fn read_street_part(words: [Text]) -> (Building, List<Text>) {
   if street_name.has_house_number(street) { fail Unreadable.several_addresses }
 
   suffix = if is_half { letter + "½" } else { letter }
-  (Building { street: street_name.spell(street), number, suffix }, unit + rest[street.size..])
+  (
+    Building { street: street_name.spell(street), number, suffix },
+    unit + respelled(rest[street.size..]),
+  )
 }
 
 // Reads "12", "12a" or "12-a". It refuses "12-14", which is a range in one town and a unit in
@@ -114,6 +132,7 @@ fn street_length(words: [Text]) -> Size {
   from = (words.find_last_where(word => is_street_type(word)) else 0) + 1
   for at in from..words.size {
     if is_unit_word(words[at]) or is_position(words[at]) { return at }
+    if first_label(words[at..]) is not none and not is_in_street(words, at) { return at }
 
     // The 3B of "Oak St 3B" is an apartment, but the 9 of "County Rd 9" isn't.
     ends_street =
@@ -124,10 +143,30 @@ fn street_length(words: [Text]) -> Size {
   words.size
 }
 
+// Spots a word of the street that looks like an apartment's, as in "County Rd No 9" or
+// "Green Space Apt 4".
+fn is_in_street(words: [Text], at: Size) -> Bool {
+  match words[at..] {
+    ["no", ..] =>
+      street_name.spell(words[..at]) is "Rd" | "Hwy" | "Route" | "County Rd" | "State Rd"
+    ["space", next, ..] => next != "#" and is_unit_word(next) and not is_street_type(words[at - 1])
+    else => false
+  }
+}
+
 // Collects the apartment from the parts after the street, and drops a town, a postcode or a note.
-fn unit_after(parts: [List<Text>]) -> List<Text> {
-  end = parts.find_where(part => not is_unit_part(part)) else parts.size
-  parts[..end].flatten() + parts[end..].filter(names_unit).flatten()
+fn unit_after(parts: [Part]) -> List<Text> {
+  end = parts.find_where(part => not part.is_unit()) else parts.size
+  unit_in(parts[..end]) + unit_in(parts[end..].filter(part => part.names_unit()))
+}
+
+fn unit_in(parts: [Part]) -> List<Text> { parts.flat_map(part => respelled(part.words)) }
+
+fn Part.is_unit(self) -> Bool { is_unit_part(@words) or @names_unit() }
+
+// An aside such as "(no 2 dogs)" is a note, though it starts like an apartment.
+fn Part.names_unit(self) -> Bool {
+  names_unit(@words) or (not @is_aside and starts_like_unit(@words))
 }
 
 fn read_units(words: [Text]) -> List<Text> {

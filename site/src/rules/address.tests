@@ -67,6 +67,8 @@ test "an apartment is separated from its house number" {
     "12 Oak St, 03B, Fairhaven",
     "12 Oak St (unit 3B)",
     "12 Oak St, Fairhaven, Apt 3B",
+    "12 Oak St, Trailer Space 3B",
+    "12\tOak St\tSpace\t3B",
   )
   expect read(line) == [Door { building: Building { street: "Oak St", number: 12 }, unit: "3B" }]
 }
@@ -105,6 +107,17 @@ test "doors that differ stay different" {
   expect labels("12 Oak St Apt 1-2") == "12 Oak St #1-2"
 }
 
+test "a letter, a lot, a room or a building may be joined to its word too" {
+  expect labels("12 Oak St, {each("AptB", "UnitB", "Apt-B", "Space B")}") == "12 Oak St #B"
+  expect labels("12 Oak St, {each("Apt: AA", "Trailer AA")}") == "12 Oak St #AA"
+  expect labels("12 Oak St, {each("Lot12", "Lot No. 12", "Fairhaven, Lot 12")}")
+    == "12 Oak St #Lot 12"
+  expect labels("12 Oak St {each("Rm4", "Room: 4")}") == "12 Oak St #Room 4"
+  expect labels("12 Oak St, {each("Bldg 2 Apt 3", "Bldg2 Spc3")}") == "12 Oak St #Bldg 2 3"
+  expect labels("12 Oak St, Apts:1-2") == "12 Oak St #1; 12 Oak St #2"
+}
+
+expect labels("Parking lot - 12 Oak St") == "12 Oak St"
 expect labels("12 Oak St, Apts 9-11") == "12 Oak St #9; 12 Oak St #10; 12 Oak St #11"
 expect read("12 Oak St Apts 1-500").size == 500
 
@@ -116,6 +129,11 @@ test "a line that needs a guess is refused" {
 test "an unclear apartment is refused" {
   unit = each("Apt", "Apt 3, 4", "Apt 3 and 4", "Apts 9-2", "Apts 1-501", "Apts A-F")
   expect read("12 Oak St {unit}") fails Unreadable.unclear_unit
+}
+
+test "a space or a trailer is as unclear as an apartment would be" {
+  unit = each("Spc", "Trailer", "Spc 3 and 4", "Space 3 and 4", "No 3 & 4", "Apt3 and 4")
+  expect read("12 Oak St, {unit}") fails Unreadable.unclear_unit
 }
 
 test "a second address on a line is never dropped in silence" {

@@ -1,18 +1,108 @@
 // Knows the words that name one door of a building. They're given as plain words, in lowercase.
+import unicode
 
-pub fn is_unit_part(words: [Text]) -> Bool {
-  names_unit(words) or words.all(word => is_position(word) or is_unit_name(word))
+const joints = ascii_set("-:#")
+
+// A word such as "apt" with the number or letter that it introduces, however the two are joined.
+// Its size is how many words it was written in.
+pub data Label { word: Text, name: Text, size: Size }
+
+// Returns the label that these words begin with, as in "Apt3", "Apt: 3" or "Apt No. 3".
+pub fn first_label(words: [Text]) -> Label? {
+  (word, joined) = split_word(try words.first())
+  if not (is_apartment_word(word) or is_numbered_position(word)) { return none }
+  for at in 0..words.size {
+    name = bare_name(if at == 0 { joined } else { words[at] })
+    if name.is_empty() { continue }
+    if not can_name(word, name, is_last: at + 1 == words.size) { return none }
+    return Label { word, name, size: at + 1 }
+  }
+
+  none
 }
 
-// Spots "Apt 3", and also "garden flat" and "ground floor".
+// Splits "apt12b" or "apt-3" after its letters, and "aptb" before its last.
+fn split_word(word: Str) -> (Str, Str) {
+  if word == "#" { return (word, "") }
+  (letters, rest) = unicode.split_prefix_where(word, c => c is 'a'..='z')
+  if letters.is_empty() or letters.ends_with("s") or letters == "unity" { return (letters, rest) }
+  stem = letters[..letters.size - 1]
+  if is_unit_word(stem) and stem != "ste" { (stem, word[stem.size..]) } else { (letters, rest) }
+}
+
+// Removes what may come between a word and its name: a joint, or the "No" of "Apt No 3".
+fn bare_name(word: Str) -> Str {
+  (letters, rest) = split_word(word.trim_start_chars(joints))
+  (if is_apartment_word(letters) { rest } else { word }).trim_start_chars(joints)
+}
+
+// Tells "Space 4" from "Space Coast", and "No 6" from "no junk mail".
+fn can_name(word: Str, name: Str, is_last: Bool) -> Bool {
+  if starts_with_digit(name) { return not is_ordinal(name) }
+  word != "no"
+    and (has_digit(name) or is_letter(name) or is_position(name) or (is_last and name.size == 2))
+}
+
+// Writes each label as two words, with "apt" for any that means an apartment.
+pub fn respelled(words: [Text]) -> List<Text> {
+  var plain = List<Text>(), at: Size = 0
+  while at < words.size {
+    if first_label(words[at..]) is some(label) {
+      plain.push(if is_plural(label.word) or is_position(label.word) { label.word } else { "apt" })
+      plain.push(label.name)
+      at += label.size
+    } else {
+      plain.push(if is_everyday_word(words[at]) { "apt" } else { words[at] })
+      at += 1
+    }
+  }
+
+  plain
+}
+
+pub fn is_unit_part(words: [Text]) -> Bool { names_unit(words) or has_only_unit(words) }
+
+// Spots "Apt 3", "Apt3" and "Space 4", and also "garden flat" and "ground floor".
 pub fn names_unit(words: [Text]) -> Bool {
   last = words.last() else return false
-  is_unit_word(words[0]) or last is "flat" | "apartment" | "floor"
+  if is_unit_word(words[0]) or last is "flat" | "apartment" | "floor" { return true }
+  label = first_label(words) else return false
+
+  // RM1 is a postcode too.
+  is_postcode = label.word == "rm" and label.size == 1
+  is_unit_word(label.word) or (has_only_unit(words) and not is_postcode)
+}
+
+// Spots a door's name that's incomplete or has other words after it, as in "Space 3 and 4".
+pub fn starts_like_unit(words: [Text]) -> Bool {
+  label = first_label(words) else return words is [word] and is_everyday_word(word)
+  not is_numbered_position(label.word)
+}
+
+fn has_only_unit(words: [Text]) -> Bool {
+  var at: Size = 0
+  while at < words.size {
+    label = first_label(words[at..])
+    if label is none and not (is_position(words[at]) or is_unit_name(words[at])) { return false }
+    at += label?.size else 1
+  }
+
+  true
+}
+
+fn is_apartment_word(word: Str) -> Bool {
+  is_unit_word(word) or is_everyday_word(word) or word == "no"
 }
 
 pub fn is_unit_word(word: Str) -> Bool {
-  is_plural(word) or word is "#" | "apt" | "apartment" | "unit" | "flat" | "suite" | "ste"
+  is_plural(word)
+    or word is "#" | "apt" | "apartment" | "unit" | "flat" | "suite" | "ste" | "spc" | "trlr"
 }
+
+// These mean an apartment, but turn up in towns and notes too.
+fn is_everyday_word(word: Str) -> Bool { word is "space" | "trailer" }
+
+fn is_numbered_position(word: Str) -> Bool { position(word) is some("Room" | "Bldg" | "Lot") }
 
 pub fn is_plural(word: Str) -> Bool { word is "apts" | "apartments" | "units" | "flats" }
 
