@@ -1,5 +1,5 @@
 // Follows pasted lines through all the stages, on one block with one volunteer.
-import test_tabs { BrowserTab, css }
+import test_tabs { BrowserTab, css, role }
 import ./helpers { open_lists, share_among }
 
 with test_tabs
@@ -61,4 +61,26 @@ test "an excluded apartment stays out however it's joined to its number" {
   expect sheet(tab) == ["Building 18: #4"]
   tab.click("Download all as CSV")
   expect tab.downloads()[0].text().lines()[1..] == ["1,,2,18 Oak St #4,"]
+}
+
+test "a floor is one door however it's written, and isn't the apartment of that number" {
+  set_time_limit(120s)
+  tab = open_oak_street([
+    "14 Oak St, Fl 2", "14 OAK ST FL 3", "14 Oak St, 2nd floor", "14 Oak St 3rd Fl",
+    "14 Oak St, second floor", "14 Oak St Apt 2",
+  ])
+  expect sheet(tab) == ["Building 14: #2 #Floor 2 #Floor 3"]
+  tab.click(role(:tab, "Doors"))
+  expect tab.texts(css("tbody td:last-child"))
+    == ["Packet 1", "Packet 1", "Duplicate", "Duplicate", "Duplicate", "Packet 1"]
+}
+
+test "excluding a floor keeps it out, and leaves the floor above" {
+  set_time_limit(120s)
+  tab = open_oak_street(
+    ["14 Oak St, Floor 2", "14 Oak St, 2nd floor", "14 Oak St, Floor 3"],
+    each("14 Oak St, Fl 2", "14 Oak St, Floor 2"),
+  )
+  expect sheet(tab) == ["Building 14: #Floor 3"]
+  expect not tab.is_visible("Check the lists")
 }
