@@ -53,7 +53,24 @@ table Number | text: Str {
   high       | "1204"
 }
 
-type Name = whole_building | apartment(Word, Joint, Number)
+table FloorWord | text: Str {
+  floor         | "Floor"
+  fl            | "Fl"
+  fl_dot        | "Fl."
+}
+
+table Level  | number: Int | short: Str | long: Str {
+  two        | 2           | "2nd"      | "Second"
+  three      | 3           | "3rd"      | "Third"
+  twelve     | 12          | "12th"     | "Twelfth"
+  twenty_one | 21          | "21st"     | "Twenty-first"
+}
+
+type Name =
+  | whole_building
+  | apartment(Word, Joint, Number)
+  | floor(FloorWord, Joint, Level)
+  | ordinal_floor(FloorWord, Level, is_long: Bool, has_hyphen: Bool)
 
 data Written { is_next_door: Bool = false, name: Name, place: Place, case: Case }
 
@@ -65,6 +82,8 @@ fn Written.line(self) -> Text {
   name = match @name {
     :whole_building => return @building()
     :apartment(word, joint, number) => "{word.text}{joint.text}{number.text}"
+    :floor(word, joint, level) => "{word.text}{joint.text}{level.number}"
+    :ordinal_floor(word, level, is_long, has_hyphen) => "{if is_long { level.long } else { level.short }}{if has_hyphen { "-" } else { " " }}{word.text}"
   }
 
   line = "{@place.before}{name}{@place.after}".replace("STREET", @building())
@@ -80,6 +99,7 @@ fn Written.meant(self) -> Text {
   match @name {
     :whole_building => @building()
     :apartment(_, _, number) => "{@building()} #{number.text}"
+    :floor(_, _, level) | :ordinal_floor(_, level, _, _) => "{@building()} #Floor {level.number}"
   }
 }
 
@@ -101,6 +121,19 @@ test "every spelling of an apartment is read as that apartment" {
   for word in Word.all {
     for joint in Joint.all {
       for number in Number.all { expect misread(:apartment(word, joint, number)) == [] }
+    }
+  }
+}
+
+test "every spelling of a floor is read as that floor" {
+  for word in FloorWord.all {
+    for level in Level.all {
+      for joint in Joint.all { expect misread(:floor(word, joint, level)) == [] }
+      for is_long in [false, true] {
+        for has_hyphen in [false, true] {
+          expect misread(:ordinal_floor(word, level, is_long, has_hyphen)) == []
+        }
+      }
     }
   }
 }
