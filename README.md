@@ -34,12 +34,14 @@ These are known in both lists, in any letter case, and with or without a comma a
 |-|-|
 | `Apt`, `Apartment`, `Unit`, `Flat`, `Suite`, `Ste`, `Spc`, `Space`, `Trlr`, `Trailer`, `#`, and `No` or `No.` before a number | `#3` |
 | `Apts`, `Apartments`, `Units` or `Flats`, with a range | a door for each number |
+| `Fl 2`, `Floor 2`, `2nd Fl`, `2nd floor`, `second floor` | `#Floor 2`, which isn't `#2` |
 | `Room` or `Rm`, `Building` or `Bldg`, `Lot` | `#Room 3`, `#Bldg 3`, `#Lot 3` |
 | `Front`, `Rear`, `Upper` or `Upstairs`, `Lower` or `Downstairs`, `Basement` or `Bsmt`, `Penthouse` or `PH` | `#Rear` and so on |
 
 A word may run into its number, or be joined to it by a hyphen or a colon, as in `Apt3`, `Apt-3` and
 `Apt: 3`. `Space` and `Trailer` need a number or a letter or two, so `Space Coast` is a town. In
-brackets or after a dash, `(no 2 dogs)` and `- space 4 parking` are notes.
+brackets or after a dash, `(no 2 dogs)` and `- space 4 parking` are notes. `FL` alone, or before a
+postcode, is the state.
 
 ## The rules
 

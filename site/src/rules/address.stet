@@ -4,8 +4,8 @@ import unicode
 import ./door { Building, Door, HouseNumber }
 import ./street_name { is_street_type, plain_words }
 import ./unit_words {
-  first_label, has_digit, is_letter, is_ordinal, is_plural, is_position, is_unit_part, is_unit_word,
-  names_unit, position, respelled, starts_like_unit, starts_with_digit,
+  first_label, has_digit, is_letter, is_ordinal, is_plural, is_position, is_state, is_unit_part,
+  is_unit_word, names_unit, position, respelled, starts_like_unit, starts_with_digit,
 }
 
 // A longer run of apartments on one line is taken for a slip of the keys.
@@ -45,7 +45,9 @@ pub fn building_of(line: Str) -> Building? {
 
 // Splits a line into the words between its commas or tabs. Brackets and dashes set off a part too.
 fn comma_parts(line: Str) -> List<Part> {
-  var text = without_note(line).replace("\"", "").replace("\t", ",").replace(";", ",")
+  // Without its period, "Fl.-2" would be the "Fl -2" that's below ground.
+  var text = without_note(line).lower_ascii().replace("fl.-", "fl-")
+  text = text.replace("\"", "").replace("\t", ",").replace(";", ",")
   for separator in [")", " - ", " – ", " — "] { text = text.replace(separator, "(") }
 
   var parts = List<Part>()
@@ -111,10 +113,8 @@ fn read_street_part(words: [Text]) -> (Building, List<Text>) {
   if street_name.has_house_number(street) { fail Unreadable.several_addresses }
 
   suffix = if is_half { letter + "½" } else { letter }
-  (
-    Building { street: street_name.spell(street), number, suffix },
-    unit + respelled(rest[street.size..]),
-  )
+  if not is_state(rest[street.size..]) { unit.extend(respelled(rest[street.size..])) }
+  (Building { street: street_name.spell(street), number, suffix }, unit)
 }
 
 // Reads "12", "12a" or "12-a". It refuses "12-14", which is a range in one town and a unit in
@@ -126,12 +126,12 @@ fn read_house(word: Str) -> (HouseNumber, Text)? {
   (try HouseNumber.of(try digits.to_int()), letter.upper_ascii())
 }
 
-// Returns how many of the words name the street. Any that are left name an apartment.
+// Returns how many of the words name the street. Any that are left name a door or the state.
 fn street_length(words: [Text]) -> Size {
   // The search starts after the street's type, so that "Flat Rock Rd" and "N Front St" stay whole.
   from = (words.find_last_where(word => is_street_type(word)) else 0) + 1
   for at in from..words.size {
-    if is_unit_word(words[at]) or is_position(words[at]) { return at }
+    if is_unit_word(words[at]) or is_position(words[at]) or is_state(words[at..]) { return at }
     if first_label(words[at..]) is not none and not is_in_street(words, at) { return at }
 
     // The 3B of "Oak St 3B" is an apartment, but the 9 of "County Rd 9" isn't.
@@ -143,14 +143,14 @@ fn street_length(words: [Text]) -> Size {
   words.size
 }
 
-// Spots a word of the street that looks like an apartment's, as in "County Rd No 9" or
+// Spots a word of the street that looks like a door's, as in "W 42nd Fl 3", "County Rd No 9" or
 // "Green Space Apt 4".
 fn is_in_street(words: [Text], at: Size) -> Bool {
+  so_far = street_name.spell(words[..at])
   match words[at..] {
-    ["no", ..] =>
-      street_name.spell(words[..at]) is "Rd" | "Hwy" | "Route" | "County Rd" | "State Rd"
+    ["no", ..] => so_far is "Rd" | "Hwy" | "Route" | "County Rd" | "State Rd"
     ["space", next, ..] => next != "#" and is_unit_word(next) and not is_street_type(words[at - 1])
-    else => false
+    else => so_far is "N" | "S" | "E" | "W" | "NE" | "NW" | "SE" | "SW"
   }
 }
 
@@ -213,4 +213,6 @@ fn is_another_address(words: [Text]) -> Bool {
   not is_unit_part(words[at + 1..])
 }
 
-fn is_bare_number(words: [Text]) -> Bool { words is [word] and starts_with_digit(word) }
+fn is_bare_number(words: [Text]) -> Bool {
+  words is [word] and starts_with_digit(word) and first_label(words) is none
+}

@@ -21,6 +21,8 @@ test "a house is the same door however it's written" {
 test "a town, a postcode or a note may look like an apartment" {
   rest = each(
     ", FL",
+    " FL",
+    " FL 33101",
     ", FL 33101-1234",
     ", FL33101",
     ", Miami FL",
@@ -115,6 +117,21 @@ test "a letter, a lot, a room or a building may be joined to its word too" {
   expect labels("12 Oak St {each("Rm4", "Room: 4")}") == "12 Oak St #Room 4"
   expect labels("12 Oak St, {each("Bldg 2 Apt 3", "Bldg2 Spc3")}") == "12 Oak St #Bldg 2 3"
   expect labels("12 Oak St, Apts:1-2") == "12 Oak St #1; 12 Oak St #2"
+}
+
+test labels {
+  "12 Oak St, Fl 2 Apt 3"        => "12 Oak St #Floor 2 3"
+  "12 Oak St 2nd Fl, Apt3"       => "12 Oak St #Floor 2 3"
+  "12 Oak St, Apt 3 2nd floor"   => "12 Oak St #3 Floor 2"
+  "12 Oak St, second floor flat" => "12 Oak St #Floor 2"
+  "12 Oak St, thirtieth floor"   => "12 Oak St #Floor 30"
+  "12 Oak St, Fl -1"             => "12 Oak St #Floor -1"
+  "12 Oak St, Fl G"              => "12 Oak St #Floor G"
+  "12 Oak St, ground floor"      => "12 Oak St #GROUND Floor"
+  "12 Oak St, Apt 3, FL"         => "12 Oak St #3"
+  "12 Second Ave second floor"   => "12 2nd Ave #Floor 2"
+  "12 Broadway 2nd Fl"           => "12 Broadway #Floor 2"
+  "12 W 42nd Fl 3"               => "12 W 42nd #Floor 3"
 }
 
 expect labels("Parking lot - 12 Oak St") == "12 Oak St"

@@ -3,19 +3,55 @@ import unicode
 
 const joints = ascii_set("-:#")
 
+const ordinals: List<Text> = [
+  "first", "second", "third", "fourth", "fifth", "sixth", "seventh", "eighth", "ninth", "tenth",
+  "eleventh", "twelfth", "thirteenth", "fourteenth", "fifteenth", "sixteenth", "seventeenth",
+  "eighteenth", "nineteenth",
+]
+
+const tens: List<Text> = ["twent", "thirt", "fort", "fift", "sixt", "sevent", "eight", "ninet"]
+
 // A word such as "apt" with the number or letter that it introduces, however the two are joined.
 // Its size is how many words it was written in.
 pub data Label { word: Text, name: Text, size: Size }
 
-// Returns the label that these words begin with, as in "Apt3", "Apt: 3" or "Apt No. 3".
+// Returns the label that these words begin with, as in "Apt3", "Apt No. 3" or "second floor".
 pub fn first_label(words: [Text]) -> Label? {
-  (word, joined) = split_word(try words.first())
-  if not (is_apartment_word(word) or is_numbered_position(word)) { return none }
+  if ordinal_floor(words) is some(label) { return label }
+  (written, joined) = split_word(try words.first())
+  word = if written == "fl" { "floor" } else { written }
+  if not (is_apartment_word(word) or word == "floor" or is_numbered_position(word)) { return none }
   for at in 0..words.size {
-    name = bare_name(if at == 0 { joined } else { words[at] })
+    rest = if at == 0 { joined } else { words[at] }
+    is_underground = word == "floor" and at > 0 and (rest.to_int() else 0) < 0
+    name = if is_underground { rest } else { bare_name(rest) }
     if name.is_empty() { continue }
     if not can_name(word, name, is_last: at + 1 == words.size) { return none }
     return Label { word, name, size: at + 1 }
+  }
+
+  none
+}
+
+// Reads "2nd fl", "second floor" or "second-floor".
+fn ordinal_floor(words: [Text]) -> Label? {
+  (ordinal, size): (Str, Size) = match words {
+    [first, "floor" | "fl", ..] => (first, 2)
+    [first, ..] => (try (first.strip_suffix("floor") else first.strip_suffix("fl")), 1)
+    [] => return none
+  }
+
+  Label { word: "floor", name: "{try ordinal_number(ordinal.trim_suffix("-"))}", size }
+}
+
+fn ordinal_number(word: Str) -> Int? {
+  if starts_with_digit(word) and is_ordinal(word) { return word[..word.size - 2].to_int() }
+  if ordinals.find(word) is some(at) { return at + 1 }
+  for at, stem in tens {
+    if word == "{stem}ieth" { return 10 * (at + 2) }
+    if word.strip_prefix("{stem}y-") is some(ones) {
+      return 10 * (at + 2) + (try ordinals.find(ones)) + 1
+    }
   }
 
   none
@@ -36,11 +72,14 @@ fn bare_name(word: Str) -> Str {
   (if is_apartment_word(letters) { rest } else { word }).trim_start_chars(joints)
 }
 
-// Tells "Space 4" from "Space Coast", and "No 6" from "no junk mail".
+// Tells "Space 4" from "Space Coast", "No 6" from "no junk mail", and "Fl 2" from "FL 33101".
 fn can_name(word: Str, name: Str, is_last: Bool) -> Bool {
-  if starts_with_digit(name) { return not is_ordinal(name) }
-  word != "no"
-    and (has_digit(name) or is_letter(name) or is_position(name) or (is_last and name.size == 2))
+  if starts_with_digit(name) and is_ordinal(name) { return false }
+  match word {
+    "no" => starts_with_digit(name)
+    "floor" => is_letter(name) or (has_digit(name) and name.size <= 3)
+    else => has_digit(name) or is_letter(name) or is_position(name) or (is_last and name.size == 2)
+  }
 }
 
 // Writes each label as two words, with "apt" for any that means an apartment.
@@ -77,6 +116,15 @@ pub fn names_unit(words: [Text]) -> Bool {
 pub fn starts_like_unit(words: [Text]) -> Bool {
   label = first_label(words) else return words is [word] and is_everyday_word(word)
   not is_numbered_position(label.word)
+}
+
+// Spots Florida, alone or before its postcode.
+pub fn is_state(words: [Text]) -> Bool {
+  match words {
+    ["fl"] => true
+    ["fl", postcode] => postcode.cut('-').0.size == 5 and starts_with_digit(postcode)
+    else => false
+  }
 }
 
 fn has_only_unit(words: [Text]) -> Bool {
