@@ -84,3 +84,19 @@ test "excluding a floor keeps it out, and leaves the floor above" {
   expect sheet(tab) == ["Building 14: #Floor 3"]
   expect not tab.is_visible("Check the lists")
 }
+
+test "a door with an unknown word is unplaced, and as an exclusion keeps its building out" {
+  set_time_limit(120s)
+  lines: List<Text> = ["12 Oak St, Berth 4", "12 Oak St, Berth 5", "12 Oak St Apt 1", "14 Oak St"]
+  tab = open_oak_street(lines)
+  expect sheet(tab) == ["14 Building 12: #1"]
+  expect tab.texts(css(".unplaced li")) == [
+    "12 Oak St, Berth 4 The apartment is missing or unclear",
+    "12 Oak St, Berth 5 The apartment is missing or unclear",
+  ]
+
+  tab.click("Lists")
+  tab.type("Do not leaflet", "12 Oak St, Berth 4")
+  expect totals(tab) == ["1", "0", "3"]
+  expect sheet(tab) == ["14"] and not tab.is_visible("Check the lists")
+}
