@@ -153,3 +153,21 @@ test "the doors to leaflet are those that were meant, less those that were meant
   expect roll.eligible(addresses.doors(), exclusions.doors()).map(door => door.label()) == wanted
   expect addresses.unread_except(exclusions) == []
 }
+
+type Letter = u8 where 'a' <= it <= 'z'
+type ShortNumber = Int where 0 <= it <= 999
+
+test "a numbered door with any other word is set aside, and never merged with another" (
+  ending: List<Letter>,
+  number: ShortNumber,
+) {
+  // No word that the page knows begins like these.
+  word = each("Berth", "Étage", "Boat-slip") + ending.map(letter => "{Char(letter)}").join("")
+  door = "{word}{each(" ", "", "-", ": ", " #", " No. ")}{number}"
+  for line in ["12 Oak St, {door}", "12 Oak St (dog), {door}, Miami", "12\tOak St\t{door}"] {
+    listing = Listing.read(line)
+    expect listing.entries == []
+    expect listing.unread.map(it => it.why.reason) == ["The apartment is missing or unclear"]
+    expect listing.unread_except(Listing.read("12 Oak St")) == []
+  }
+}
