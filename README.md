@@ -43,6 +43,14 @@ A word may run into its number, or be joined to it by a hyphen or a colon, as in
 brackets or after a dash, `(no 2 dogs)` and `- space 4 parking` are notes. `FL` alone, or before a
 postcode, is the state.
 
+The page can't know every word. If the first thing after the street's comma is one unknown word and a
+number of one to three digits, as in `12 Oak St, Berth 4`, the line is unplaced as an unclear apartment.
+Under Do not leaflet, it keeps its whole building out. That goes for a district such as `Dublin 4` too.
+
+Anything else that's unknown after a comma is still ignored as a town or a note, so lines that differ
+only there are one door. That includes `Berth 4B`, `Berth 1000`, `Boat Slip 4`, `Spaces 1-40`, a
+`Berth 4` that follows a town or an apartment, and `Sunny Acres Spc 4` with no comma before `Spc`.
+
 ## The rules
 
 These are proved of the doors and junctions as they were read, for any territories that the search or

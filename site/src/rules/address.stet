@@ -15,8 +15,11 @@ pub table Unreadable | reason: Str {
   no_address         | "Needs a house number and then a street"
   unclear_number     | "The house number could mean more than one thing"
   unclear_unit       | "The apartment is missing or unclear"
+  unknown_unit_word  | "The apartment is missing or unclear"
   several_addresses  | "Put each address on a line of its own"
 }
+
+pub fn Unreadable.is_about_unit(self) -> Bool { self is :unclear_unit | :unknown_unit_word }
 
 // The words between two commas. An aside is set off by a bracket or a dash, as a note often is.
 data Part { words: List<Text>, is_aside: Bool }
@@ -30,16 +33,20 @@ pub fn read(line: Str) -> List<Door> {
     or parts[at + 1..].any(part => is_another_address(part.words))
   if has_several { fail Unreadable.several_addresses }
 
-  (building, inner_unit) = read_street_part(parts[at].words)
+  (building, leading, trailing) = read_street_part(parts[at].words)
+  if trailing.is_empty() and parts.get(at + 1) is some(next) and next.has_unknown_word() {
+    fail Unreadable.unknown_unit_word
+  }
+
   before = unit_in(parts[..at].filter(part => part.is_unit()))
   after = unit_after(parts[at + 1..])
-  read_units(before + inner_unit + after).map(unit => Door { building, unit })
+  read_units(before + leading + trailing + after).map(unit => Door { building, unit })
 }
 
 // Returns the building on a line, even if its apartment can't be read.
 pub fn building_of(line: Str) -> Building? {
   part = try comma_parts(line).first_where(it => house_position(it.words) is not none)
-  (building, _) = read_street_part(part.words) catch _ { return none }
+  (building, _, _) = read_street_part(part.words) catch _ { return none }
   building
 }
 
@@ -93,8 +100,8 @@ fn house_position(words: [Text]) -> Size? {
   if is_house { at } else { none }
 }
 
-// Returns the building, and the words on either side of it that name an apartment.
-fn read_street_part(words: [Text]) -> (Building, List<Text>) {
+// Returns the building, and the words before it and after it that name an apartment.
+fn read_street_part(words: [Text]) -> (Building, List<Text>, List<Text>) {
   at = house_position(words) else fail Unreadable.no_address
   var unit = respelled(words[..at])
   var house: Str = words[at]
@@ -113,8 +120,8 @@ fn read_street_part(words: [Text]) -> (Building, List<Text>) {
   if street_name.has_house_number(street) { fail Unreadable.several_addresses }
 
   suffix = if is_half { letter + "½" } else { letter }
-  if not is_state(rest[street.size..]) { unit.extend(respelled(rest[street.size..])) }
-  (Building { street: street_name.spell(street), number, suffix }, unit)
+  trailing = if is_state(rest[street.size..]) { [] } else { respelled(rest[street.size..]) }
+  (Building { street: street_name.spell(street), number, suffix }, unit, trailing)
 }
 
 // Reads "12", "12a" or "12-a". It refuses "12-14", which is a range in one town and a unit in
@@ -167,6 +174,11 @@ fn Part.is_unit(self) -> Bool { is_unit_part(@words) or @names_unit() }
 // An aside such as "(no 2 dogs)" is a note, though it starts like an apartment.
 fn Part.names_unit(self) -> Bool {
   names_unit(@words) or (not @is_aside and starts_like_unit(@words))
+}
+
+// "Berth 4" may be a door, or a district such as "Dublin 4".
+fn Part.has_unknown_word(self) -> Bool {
+  not @is_aside and not @is_unit() and unit_words.is_word_and_number(@words)
 }
 
 fn read_units(words: [Text]) -> List<Text> {

@@ -128,6 +128,8 @@ test labels {
   "12 Oak St, Fl -1"             => "12 Oak St #Floor -1"
   "12 Oak St, Fl G"              => "12 Oak St #Floor G"
   "12 Oak St, ground floor"      => "12 Oak St #GROUND Floor"
+  "12 Oak St, Apt 3, Ward 4"     => "12 Oak St #3"
+  "12 Oak St Apt 3, Ward 4"      => "12 Oak St #3"
   "12 Oak St, Apt 3, FL"         => "12 Oak St #3"
   "12 Second Ave second floor"   => "12 2nd Ave #Floor 2"
   "12 Broadway 2nd Fl"           => "12 Broadway #Floor 2"

@@ -35,6 +35,27 @@ pub fn Listing.read(text: Str) -> Listing {
   listing
 }
 
+// Reads the do-not-leaflet list, where a line such as "12 Oak St, Berth 4" stands for its building.
+pub fn Listing.read_exclusions(text: Str) -> Listing {
+  read = Listing.read(text)
+  var listing = Listing { entries: read.entries }
+  for unread in read.unread {
+    if unread.why == :unknown_unit_word and unread.building() is some(door) {
+      listing.entries.push(Entry { line: unread.line, door })
+    } else {
+      listing.unread.push(unread)
+    }
+  }
+
+  listing
+}
+
+// Returns the whole building, for a line that can be read apart from its apartment.
+fn Unread.building(self) -> Door? {
+  if not @why.is_about_unit() { return none }
+  Door { building: try address.building_of(@line.text) }
+}
+
 pub fn Listing.doors(self) -> List<Door> { @entries.map(entry => entry.door) }
 
 // An exclusion that names no apartment covers its whole building.
@@ -65,7 +86,10 @@ fn whole_building(door: Door) -> Door { Door { building: door.building } }
 
 // Returns the lines of exclusions that keep no door out, which often means that one is misspelled.
 pub fn idle_exclusions(listed: Listing, excluded: Listing) -> List<Line> {
-  known = Set.of(listed.entries.flat_map(entry => [entry.door, whole_building(entry.door)]))
+  known = Set.of(
+    listed.entries.flat_map(entry => [entry.door, whole_building(entry.door)])
+      + listed.unread.filter_map(unread => unread.building())
+  )
   working = Set.of(excluded.entries.filter(entry => known.has(entry.door)).map(entry => entry.line))
   var idle = List<Line>()
   for entry in excluded.entries {
@@ -86,6 +110,5 @@ pub fn Listing.unread_except(self, excluded: Listing) -> List<Unread> {
 }
 
 fn is_in_banned_building(unread: Unread, banned: Set<Door>) -> Bool {
-  building = address.building_of(unread.line.text) else return false
-  unread.why == :unclear_unit and banned.has(Door { building })
+  unread.building() is some(building) and banned.has(building)
 }

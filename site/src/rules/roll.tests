@@ -1,5 +1,6 @@
 fn eligible_labels(listed: Str, excluded: Str) -> List<Text> {
-  eligible(Listing.read(listed).doors(), Listing.read(excluded).doors()).map(door => door.label())
+  eligible(Listing.read(listed).doors(), Listing.read_exclusions(excluded).doors())
+    .map(door => door.label())
 }
 
 test "each line is read or set aside, under its own number" {
@@ -22,17 +23,26 @@ test "excluding an apartment leaves its neighbors" {
 
 test "an exclusion that matches nothing is noticed, once" {
   listed = Listing.read("1 Oak St Apts 1-3\n5 Oak St")
-  excluded = Listing.read("1 Oak St\n5 Oka St\n1 Oak St Apts 3-9\n5 Oak St Apts 1-2")
+  excluded = Listing.read_exclusions("1 Oak St\n5 Oka St\n1 Oak St Apts 3-9\n5 Oak St Apts 1-2")
   expect idle_exclusions(listed, excluded).map(line => line.number) == [2, 4]
 }
 
 test "an unreadable address can be excluded in the same words" {
-  unread = Listing.read("The Mill\nThe Forge").unread_except(Listing.read("the  mill"))
+  unread = Listing.read("The Mill\nThe Forge").unread_except(Listing.read_exclusions("the  mill"))
   expect unread.map(it => it.line.text) == ["The Forge"]
 }
 
 test "an unclear apartment is excluded with its building" {
-  unread =
-    Listing.read("1 Oak St Apts A-F\n3 Oak St Apts A-F").unread_except(Listing.read("1 Oak St"))
+  unread = Listing.read("1 Oak St Apts A-F\n3 Oak St Apts A-F")
+    .unread_except(Listing.read_exclusions("1 Oak St"))
   expect unread.map(it => it.line.number) == [2]
+}
+
+test "an exclusion with an unknown word keeps its building out, and isn't idle" {
+  expect eligible_labels("1 Oak St Apts 1-3\n3 Oak St", "1 Oak St, Berth 4") == ["3 Oak St"]
+
+  listed = Listing.read("1 Oak St, Berth 5")
+  excluded = Listing.read_exclusions("1 Oak St, Berth 4")
+  expect listed.unread_except(excluded) == []
+  expect excluded.unread == [] and idle_exclusions(listed, excluded) == []
 }

@@ -1,7 +1,7 @@
 // Knows the words that name one door of a building. They're given as plain words, in lowercase.
 import unicode
 
-const joints = ascii_set("-:#")
+const joints = ascii_set(" -:#")
 
 const ordinals: List<Text> = [
   "first", "second", "third", "fourth", "fifth", "sixth", "seventh", "eighth", "ninth", "tenth",
@@ -116,6 +116,16 @@ pub fn names_unit(words: [Text]) -> Bool {
 pub fn starts_like_unit(words: [Text]) -> Bool {
   label = first_label(words) else return words is [word] and is_everyday_word(word)
   not is_numbered_position(label.word)
+}
+
+// Spots any one word and then a number of up to three digits, however the two are joined.
+pub fn is_word_and_number(words: [Text]) -> Bool {
+  text = words.join(" ")
+  (before, number) = unicode.split_suffix_where(text, c => c.is_digit())
+  word = before.trim_end_chars(joints).trim_suffix(" no")
+  1 <= number.size <= 3
+    and word.char_list().any(unicode.is_letter)
+    and not (word.has(' ') or has_digit(word))
 }
 
 // Spots Florida, alone or before its postcode.

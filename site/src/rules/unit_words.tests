@@ -149,7 +149,7 @@ test "the doors to leaflet are those that were meant, less those that were meant
   }
 
   addresses = Listing.read(listed.map(it => it.line()).join("\n"))
-  exclusions = Listing.read(excluded.map(it => it.line()).join("\n"))
+  exclusions = Listing.read_exclusions(excluded.map(it => it.line()).join("\n"))
   expect roll.eligible(addresses.doors(), exclusions.doors()).map(door => door.label()) == wanted
   expect addresses.unread_except(exclusions) == []
 }
@@ -168,6 +168,7 @@ test "a numbered door with any other word is set aside, and never merged with an
     listing = Listing.read(line)
     expect listing.entries == []
     expect listing.unread.map(it => it.why.reason) == ["The apartment is missing or unclear"]
-    expect listing.unread_except(Listing.read("12 Oak St")) == []
+    expect listing.unread_except(Listing.read_exclusions("12 Oak St")) == []
+    expect Listing.read_exclusions(line).doors().map(it => it.label()) == ["12 Oak St"]
   }
 }
