@@ -46,3 +46,9 @@ test "an exclusion with an unknown word keeps its building out, and isn't idle" 
   expect listed.unread_except(excluded) == []
   expect excluded.unread == [] and idle_exclusions(listed, excluded) == []
 }
+
+test "an unreadable address is excluded though its apartment is written another way" {
+  listed = Listing.read("12-14 Oak St, Apt3\n12-14 Oak St, Apt4")
+  unread = listed.unread_except(Listing.read_exclusions("12-14 Oak St Apt 3"))
+  expect unread.map(it => it.line.text) == ["12-14 Oak St, Apt4"]
+}
