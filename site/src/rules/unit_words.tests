@@ -172,3 +172,15 @@ test "a numbered door with any other word is set aside, and never merged with an
     expect Listing.read_exclusions(line).doors().map(it => it.label()) == ["12 Oak St"]
   }
 }
+
+test "an unreadable address is excluded by just the lines that name the same door" (
+  listed: Name,
+  excluded: Name,
+  case: Case,
+) {
+  entry = Written { name: listed, place: :comma, case }
+  exclusion = Written { name: excluded, place: each(Place.next, Place.comma), case: :mixed }
+  unread = Listing.read("12-{entry.line()}")
+    .unread_except(Listing.read_exclusions("12-{exclusion.line()}"))
+  expect unread.is_empty() == (entry.meant() == exclusion.meant())
+}
