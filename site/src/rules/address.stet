@@ -50,17 +50,21 @@ pub fn building_of(line: Str) -> Building? {
   building
 }
 
+// Gives a line's words with one spelling for its apartment, to compare lines that can't be read.
+pub fn wording(line: Str) -> List<Text> { respelled(words_of(line.replace(",", " "))) }
+
+// If its period became a space, "Fl.-2" would be the "Fl -2" that's below ground.
+fn words_of(text: Str) -> List<Text> { plain_words(text.lower_ascii().replace("fl.-", "fl-")) }
+
 // Splits a line into the words between its commas or tabs. Brackets and dashes set off a part too.
 fn comma_parts(line: Str) -> List<Part> {
-  // Without its period, "Fl.-2" would be the "Fl -2" that's below ground.
-  var text = without_note(line).lower_ascii().replace("fl.-", "fl-")
-  text = text.replace("\"", "").replace("\t", ",").replace(";", ",")
+  var text = without_note(line).replace("\"", "").replace("\t", ",").replace(";", ",")
   for separator in [")", " - ", " – ", " — "] { text = text.replace(separator, "(") }
 
   var parts = List<Part>()
   for field in text.split(',') {
     for at, piece in field.split('(').list() {
-      part = Part { words: plain_words(piece), is_aside: at > 0 }
+      part = Part { words: words_of(piece), is_aside: at > 0 }
       if part.words.is_empty() { continue }
       if carries_on(parts, part) {
         parts[parts.size - 1].words.extend(part.words)
@@ -90,7 +94,7 @@ fn carries_on(earlier: [Part], part: Part) -> Bool {
 fn without_note(line: Str) -> Text {
   (before, some(rest)) = line.cut('(') else return line
   (inside, after) = rest.cut(')')
-  if is_unit_part(plain_words(inside)) { line } else { "{before} {after else ""}" }
+  if is_unit_part(words_of(inside)) { line } else { "{before} {after else ""}" }
 }
 
 // The house number comes first, unless it follows an apartment, as in "Apt 3 12 Oak St".

@@ -101,10 +101,10 @@ pub fn idle_exclusions(listed: Listing, excluded: Listing) -> List<Line> {
 
 // Returns the unreadable lines that aren't excluded, either in the same words or by their building.
 pub fn Listing.unread_except(self, excluded: Listing) -> List<Unread> {
-  wordings = Set.of(excluded.unread.map(unread => plain_words(unread.line.text)))
+  wordings = Set.of(excluded.unread.map(unread => address.wording(unread.line.text)))
   banned = Set.of(excluded.doors())
   @unread.filter(
-    unread => not wordings.has(plain_words(unread.line.text))
+    unread => not wordings.has(address.wording(unread.line.text))
       and not is_in_banned_building(unread, banned)
   )
 }
