@@ -1,4 +1,4 @@
-import test_tabs { BrowserTab, open_blank_tab }
+import test_tabs { BrowserTab, css, open_blank_tab }
 
 // A village that's small enough to work out by hand. The canal cuts off the 300 block.
 pub const village_streets = """
@@ -52,4 +52,22 @@ pub fn village_for(volunteers: Int) -> BrowserTab {
   tab = open_village()
   share_among(tab, volunteers)
   tab
+}
+
+// Returns the street names that reach past an edge of the map with this selector.
+pub fn cut_names(tab: BrowserTab, map: Str) -> List<Text> {
+  frame = tab.bounding_box(css(map))
+  names = tab.texts(css("{map} .street-name"))
+  expect not names.is_empty()
+
+  var cut = List<Text>()
+  for at, box in tab.bounding_boxes(css("{map} .street-name")) {
+    is_whole = frame.x <= box.x
+      and frame.y <= box.y
+      and box.x + box.width <= frame.x + frame.width
+      and box.y + box.height <= frame.y + frame.height
+    if not is_whole { cut.push(names[at]) }
+  }
+
+  cut
 }

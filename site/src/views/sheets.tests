@@ -1,5 +1,5 @@
 import test_tabs { css, open_tab }
-import ../helpers { open_lists, village_addresses, village_for }
+import ../helpers { cut_names, open_lists, village_addresses, village_for }
 
 with test_tabs
 
@@ -97,4 +97,12 @@ test "the spreadsheet has the same walks" {
 
   tab.click("Territories")
   expect tab.is_visible("Unlock")
+}
+
+test "no street name is cut by the edge of the map on any of the example's sheets" {
+  set_time_limit(120s)
+  tab = open_tab("/")
+  expect tab.texts(css(".totals dd"))[..3] == ["970", "3", "10"]
+  tab.click("Sheets")
+  for sheet in 1..=12 { expect cut_names(tab, "#sheet-{sheet} .packet-map") == [] }
 }
