@@ -1,5 +1,6 @@
 import test_tabs { css }
-import ../helpers { village_for }
+import ../helpers { cut_names, open_lists, share_among, village_for }
+import ../rules/helpers as towns
 
 with test_tabs
 
@@ -20,4 +21,23 @@ test "each block has its packet's color, and a shape for each eligible building"
   expect tab.texts(css(".marker")) == ["1", "2", "3"]
   expect tab.texts(css(".street-name")) == ["Oak St", "Oak St", "Elm Ave", "Oak St"]
   expect tab.count(css(".barrier")) == 1
+}
+
+test "every name on every map is whole, whatever its length and the width of the page" {
+  set_time_limit(180s)
+  name = each("", "Doctor Martin Luther King Junior Memorial ", "W".repeat(24) + " ")
+  streets = towns.grid(3, 4).replace(" R", " {name}R").replace(" C", " {name}C")
+  addresses = ["1 R0 St", "201 R2 St", "101 C1 Ave", "1 C3 Ave"].map(
+    line => line.replace(" R", " {name}R").replace(" C", " {name}C")
+  )
+  tab = open_lists(addresses.join("\n"), streets)
+  share_among(tab, 3)
+  expect cut_names(tab, "svg[aria-label=Blocks]") == []
+
+  tab.click("Sheets")
+  for (width, is_printing) in [(1280, false), (320, false), (700, true)] {
+    tab.resize(width, 800)
+    tab.set_printing(is_printing)
+    for sheet in 1..=3 { expect cut_names(tab, "#sheet-{sheet} .packet-map") == [] }
+  }
 }
