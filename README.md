@@ -84,7 +84,8 @@ These are only tested:
 - A line that could mean two things, such as `12-14 Oak St`, is unplaced and not guessed at.
 - Addresses are taken to be in one town, with the number before the street, and odd and even numbers
   on opposite sides. A town or a postcode after a comma is ignored.
-- The lists have no coordinates, so a map is a diagram, and may be turned or mirrored.
+- The lists have no coordinates, so a map is a diagram, and may be turned or mirrored. It names all of its
+  own blocks, and the nearby ones whose names fit whole.
 
 ## The code
 

@@ -9,10 +9,7 @@ import ../rules/walk { Step }
 import ./point { Frame, Point }
 import ./road { Road }
 
-pub fn view_box(roads: [Road], margin: F64) -> Text {
-  frame = Frame.around(roads.flat_map(road => road.points), margin)
-  "{coordinates(frame.corner)} {coordinates(frame.size)}"
-}
+pub fn view_box(frame: Frame) -> Text { "{coordinates(frame.corner)} {coordinates(frame.size)}" }
 
 // Returns the SVG path through these points.
 pub fn path(points: [Point]) -> Text { "M{points.map(coordinates).join("L")}" }

@@ -41,3 +41,19 @@ pub fn Frame.around(points: [Point], margin: F64 = 0.0) -> Frame {
   border = Point { x: margin, y: margin }
   Frame { corner: low.minus(border), size: high.minus(low).plus(border.times(2.0)) }
 }
+
+fn Frame.far_corner(self) -> Point { @corner.plus(@size) }
+
+pub fn Frame.holds(self, point: Point) -> Bool {
+  @corner.x <= point.x <= @far_corner().x and @corner.y <= point.y <= @far_corner().y
+}
+
+pub fn Frame.grown_to(self, points: [Point]) -> Frame {
+  Frame.around(points + [@corner, @far_corner()])
+}
+
+// Grows the frame about its middle, until it's `shape` times as wide as it's high.
+pub fn Frame.with_shape(self, shape: F64) -> Frame {
+  size = Point { x: max(@size.x, @size.y * shape), y: max(@size.y, @size.x / shape) }
+  Frame { corner: @corner.minus(size.minus(@size).times(0.5)), size }
+}

@@ -105,4 +105,10 @@ test "no street name is cut by the edge of the map on any of the example's sheet
   expect tab.texts(css(".totals dd"))[..3] == ["970", "3", "10"]
   tab.click("Sheets")
   for sheet in 1..=12 { expect cut_names(tab, "#sheet-{sheet} .packet-map") == [] }
+
+  // The nearby streets that there's room for are still named.
+  expect tab.texts(css("#sheet-7 .faded .street-name")).sorted() == [
+    "Birch St", "Birch St", "Main St", "Main St", "Orchard St", "Orchard St", "Station Rd",
+    "Station Rd",
+  ]
 }

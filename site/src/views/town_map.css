@@ -7,7 +7,7 @@ text { text-anchor: middle; dominant-baseline: central; pointer-events: none; }
 .ground { stroke: light-dark(#e7e1d4, #3a3733); }
 .road { stroke: var(--packet, #938d82); transition: stroke 0.3s; }
 .buildings { fill: var(--packet, #938d82); opacity: 0.6; transition: fill 0.3s; }
-.street-name { fill: var(--street-name, white); font-size: 8.5px; font-weight: 600; }
+.street-name { fill: var(--street-name, white); font-weight: 600; }
 
 .barrier path { stroke: #26221e; stroke-width: 6.5; stroke-linecap: square; }
 .barrier .stripes { stroke: #ffd23f; stroke-width: 4; stroke-linecap: butt; stroke-dasharray: 4.6; }

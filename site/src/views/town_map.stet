@@ -2,6 +2,7 @@
 import extra/zoomable { Zoomable }
 import ../desk
 import ../map/drawing
+import ../map/framing { Framing, name_size }
 import ../rules/block { BlockId }
 import ../rules/plan { Packet }
 import ../rules/report
@@ -10,11 +11,14 @@ import ./inspector { Inspector }
 import ./selection
 
 pub view TownMap() {
+  live every_block = List.filled_by(desk.roads.size, block => BlockId(block))
+  live frame = Framing(desk.town, desk.roads, @every_block, [], 32.0).frame
+
   <figure class="card town-map">
     <Inspector/>
     <div class="frame">
       <Zoomable label="Map of the territories" fills={true}>
-        <svg viewBox={drawing.view_box(desk.roads, 32.0)} role="group" aria-label="Blocks">
+        <svg viewBox={drawing.view_box(@frame)} role="group" aria-label="Blocks">
           <path class="ground" d={desk.roads.map(road => drawing.path(road.points)).join("")}/>
           for block in 0..desk.roads.size { <BlockShape block={block}/> }
           for block in 0..desk.roads.size { <StreetName block={block}/> }
@@ -69,6 +73,7 @@ view StreetName(block: BlockId) {
 
   <text
     class="street-name"
+    font-size="{name_size}"
     transform="translate({middle.x} {middle.y}) rotate({desk.roads[block].label_angle()})"
   >
     {desk.town.blocks[block].street}
@@ -104,10 +109,11 @@ pub view PacketMap(packet: Packet) {
   nearby = packet.blocks
     .flat_map(block => desk.corners.along[block])
     .flat_map(corner => desk.corners.blocks[corner])
+  shown = Framing(desk.town, desk.roads, packet.blocks, nearby, 34.0)
 
   <svg
     class="packet-map"
-    viewBox={drawing.view_box(own_roads, 34.0)}
+    viewBox={drawing.view_box(shown.frame)}
     role="img"
     aria-label="Map of the walk"
   >
@@ -115,7 +121,7 @@ pub view PacketMap(packet: Packet) {
     <path class="ground" d={own_roads.map(road => drawing.path(road.points)).join("")}/>
     for block in packet.blocks { <StreetName block={block}/> }
     <g class="faded">
-      for block in Set.of(nearby) if not packet.blocks.has(block) { <StreetName block={block}/> }
+      for block in shown.named_nearby { <StreetName block={block}/> }
     </g>
     <Barriers shown={desk.barriers.filter(barrier => nearby.has(barrier.block))}/>
     <Route packet={packet}/>
