@@ -66,8 +66,9 @@ the organizer proposes. The claims are in site/src/rules.
 
 These are only tested:
 
-- Reading the lists, which includes knowing that two spellings are one address. The page warns of an
-  exclusion that it can't read or that matches nothing.
+- Reading the lists, which includes knowing that two spellings are one address. Generated lists try
+  the words for an apartment or a floor, with each way of joining and placing them. The page warns of
+  an exclusion that it can't read or that matches nothing.
 - That the search leaves a door unplaced only if it has no block, or there are more cut-off areas than
   volunteers. The proofs alone would allow a plan that placed nothing.
 - The estimates and the balance. Each walk in the example is within a tenth of the average, but no
@@ -82,8 +83,11 @@ These are only tested:
 - A barrier wins over a line that joins the same blocks. That corner is closed and reported.
 - Each cut-off area gets a volunteer, however small it is, before any area gets a second.
 - A line that could mean two things, such as `12-14 Oak St`, is unplaced and not guessed at.
+- After a comma, whatever begins like an apartment or a floor is taken for one. So `No 3 and 4` and
+  `2nd floor is vacant` are unclear apartments, which as exclusions give a warning and keep nothing out.
+- A door's parts keep their order, so `Fl 2, Apt 3` and `Apt 3, Fl 2` are two doors.
 - Addresses are taken to be in one town, with the number before the street, and odd and even numbers
-  on opposite sides. A town or a postcode after a comma is ignored.
+  on opposite sides. A town or a postcode after a comma is ignored, unless it looks like `Berth 4`.
 - The lists have no coordinates, so a map is a diagram, and may be turned or mirrored. It names all of its
   own blocks, and the nearby ones whose names fit whole.
 

@@ -79,15 +79,19 @@ fn comma_parts(line: Str) -> List<Part> {
 
 // Spots a part that belongs with the one before it.
 fn carries_on(earlier: [Part], part: Part) -> Bool {
-  // A spreadsheet may have the number in one column and the street in the next.
-  if earlier is [first] and is_bare_number(first.words) { return is_street_part(part.words) }
+  previous = earlier.last() else return false
 
-  // The dash of "Space - 4" is a hyphen, but that of "Parking lot - 12 Oak St" isn't.
-  word = earlier.last()?.words.last() else return false
-  rest = part.words[1..]
-  part.is_aside
-    and first_label([word, part.words[0]])?.size == 2
-    and (is_unit_part(rest) or house_position(rest) is not none)
+  // A spreadsheet may have the number in one column and the street in the next.
+  if earlier.size == 1 and is_bare_number(previous.words) { return is_street_part(part.words) }
+  part.is_aside and is_split_label(previous.words, part.words)
+}
+
+// The dash of "Space - 4" is a hyphen, but not that of "garden flat - 2" or "Trailer - 12 Oak St".
+fn is_split_label(before: [Text], after: [Text]) -> Bool {
+  starts_with_digit(after[0])
+    and first_label(before[before.size - 1..] + after[..1])?.size == 2
+    and (house_position(before) is not none or is_unit_part(before + after[..1]))
+    and (is_unit_part(after[1..]) or house_position(after[1..]) is not none)
 }
 
 // Removes a note in brackets, such as "(2 dogs)", but not an apartment such as "(unit 3)".
@@ -160,7 +164,8 @@ fn is_in_street(words: [Text], at: Size) -> Bool {
   so_far = street_name.spell(words[..at])
   match words[at..] {
     ["no", ..] => so_far is "Rd" | "Hwy" | "Route" | "County Rd" | "State Rd"
-    ["space", next, ..] => next != "#" and is_unit_word(next) and not is_street_type(words[at - 1])
+    ["space" | "trailer", next, ..] =>
+      next != "#" and is_unit_word(next) and not is_street_type(words[at - 1])
     else => so_far is "N" | "S" | "E" | "W" | "NE" | "NW" | "SE" | "SW"
   }
 }
@@ -173,7 +178,10 @@ fn unit_after(parts: [Part]) -> List<Text> {
 
 fn unit_in(parts: [Part]) -> List<Text> { parts.flat_map(part => respelled(part.words)) }
 
-fn Part.is_unit(self) -> Bool { is_unit_part(@words) or @names_unit() }
+fn Part.is_unit(self) -> Bool {
+  lacks_number = not @is_aside and @words is [word] and unit_words.is_everyday_word(word)
+  lacks_number or is_unit_part(@words) or @names_unit()
+}
 
 // An aside such as "(no 2 dogs)" is a note, though it starts like an apartment.
 fn Part.names_unit(self) -> Bool {

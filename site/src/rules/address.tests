@@ -37,6 +37,7 @@ test "a town, a postcode or a note may look like an apartment" {
     ", Fairhaven, Ward 4",
     ", PO Box 7",
     ", has 2 dogs",
+    ", dog, trailer",
     ", no answer",
     ", no-one home",
     ", no 2nd visit",
@@ -96,6 +97,7 @@ test "a street's name may look like an apartment or a number" {
     "W Fl-44",
     "Space Center Blvd",
     "Green Space",
+    "Old Trailer",
   )
   expect labels("12 {street}") == "12 {street}"
   expect labels("12 {street} apt 4") == "12 {street} #4"
@@ -136,7 +138,14 @@ test labels {
   "12 W 42nd Fl 3"               => "12 W 42nd #Floor 3"
 }
 
-expect labels("Parking lot - 12 Oak St") == "12 Oak St"
+test "a word and what follows a dash or the state aren't always one name" {
+  expect labels("Parking lot - 12 Oak St") == "12 Oak St"
+  expect labels("12 Oak St, garden flat (rear)") == "12 Oak St #GARDEN Rear"
+  expect labels("12 Oak St, ground floor - 2") == "12 Oak St #GROUND Floor 2"
+  expect labels("12 Oak St{each(", Miami FL (Apt3)", ", Miami, FL - Apt3", " FL Apt 3")}")
+    == "12 Oak St #3"
+}
+
 expect labels("12 Oak St, Apts 9-11") == "12 Oak St #9; 12 Oak St #10; 12 Oak St #11"
 expect read("12 Oak St Apts 1-500").size == 500
 

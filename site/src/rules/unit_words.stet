@@ -18,6 +18,13 @@ pub data Label { word: Text, name: Text, size: Size }
 // Returns the label that these words begin with, as in "Apt3", "Apt No. 3" or "second floor".
 pub fn first_label(words: [Text]) -> Label? {
   if ordinal_floor(words) is some(label) { return label }
+
+  // In "FL Apt 3", the number is the apartment's and FL is the state.
+  if words is ["fl", next, ..] and next != "#" and is_unit_word(split_word(next).0) {
+    label = try first_label(words[1..])
+    return Label { ..label, size: label.size + 1 }
+  }
+
   (written, joined) = split_word(try words.first())
   word = if written == "fl" { "floor" } else { written }
   if not (is_apartment_word(word) or word == "floor" or is_numbered_position(word)) { return none }
@@ -112,10 +119,9 @@ pub fn names_unit(words: [Text]) -> Bool {
   is_unit_word(label.word) or (has_only_unit(words) and not is_postcode)
 }
 
-// Spots a door's name that's incomplete or has other words after it, as in "Space 3 and 4".
+// Spots a door's name that may have other words after it, as in "Space 3 and 4".
 pub fn starts_like_unit(words: [Text]) -> Bool {
-  label = first_label(words) else return words is [word] and is_everyday_word(word)
-  not is_numbered_position(label.word)
+  first_label(words) is some(label) and not is_numbered_position(label.word)
 }
 
 // Spots any one word and then a number of up to three digits, however the two are joined.
@@ -158,7 +164,7 @@ pub fn is_unit_word(word: Str) -> Bool {
 }
 
 // These mean an apartment, but turn up in towns and notes too.
-fn is_everyday_word(word: Str) -> Bool { word is "space" | "trailer" }
+pub fn is_everyday_word(word: Str) -> Bool { word is "space" | "trailer" }
 
 fn is_numbered_position(word: Str) -> Bool { position(word) is some("Room" | "Bldg" | "Lot") }
 
