@@ -41,13 +41,14 @@ fn name_outline(town: Town, roads: [Road], block: BlockId) -> List<Point> {
   width = name_size * town.blocks[block].street.char_list().sum(widest)
   (along, across) = (width / 2.0 + 2.0, name_size)
   angle = roads[block].label_angle().to_radians()
-  [(-along, -across), (along, -across), (along, across), (-along, across)]
-    .map(((x, y)) => roads[block].at(0.5).plus(Point { x, y }.rotated(angle)))
+  [(-along, -across), (along, -across), (along, across), (-along, across)].map(
+    ((x, y)) => roads[block].at(0.5).plus(Point { x, y }.rotated(angle))
+  )
 }
 
 // The font is the reader's own, so these are shares of its size that a wide, bold one stays within.
 table widest(letter: Char) -> F64 {
-  'm' or 'w' => 1.15
+  'm' or 'w'                    => 1.15
   'a'..='z' or '0'..='9' or ' ' => 0.72
-  else => 1.15
+  else                          => 1.15
 }
