@@ -38,10 +38,10 @@ These are known in both lists, in any letter case, and with or without a comma a
 | `Room` or `Rm`, `Building` or `Bldg`, `Lot` | `#Room 3`, `#Bldg 3`, `#Lot 3` |
 | `Front`, `Rear`, `Upper` or `Upstairs`, `Lower` or `Downstairs`, `Basement` or `Bsmt`, `Penthouse` or `PH` | `#Rear` and so on |
 
-A word may run into its number, or be joined to it by a hyphen or a colon, as in `Apt3`, `Apt-3` and
-`Apt: 3`. `Space` and `Trailer` need a number or a letter or two, so `Space Coast` is a town. In
-brackets or after a dash, `(no 2 dogs)` and `- space 4 parking` are notes. `FL` alone, or before a
-postcode, is the state.
+A word in the first four rows may run into its number, or be joined to it by a hyphen or a colon, as in
+`Apt3`, `Apt-3` and `Apt: 3`. `Space` and `Trailer` need a number or a letter or two, so `Space Coast`
+is a town. In brackets or after a dash, `(no 2 dogs)` and `- space 4 parking` are notes. `FL` alone, or
+before a postcode, is the state.
 
 The page can't know every word. If the first thing after the street's comma is one unknown word and a
 number of one to three digits, as in `12 Oak St, Berth 4`, the line is unplaced as an unclear apartment.
