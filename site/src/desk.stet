@@ -77,7 +77,7 @@ pub fn hand_over(block: BlockId, to: Size) {
 pub fn lock() { lock_as(@territories) }
 
 fn lock_as(chosen: [List<BlockId>]) {
-  blocks = locked.by_name(@town, chosen)
+  blocks = locked.renewed(@town, chosen, @locked_blocks)
   change(it => it.locked = copy blocks)
 }
 

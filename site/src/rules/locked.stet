@@ -6,7 +6,14 @@ import ./survey { Survey }
 import ./territory { connected_part }
 import ./town { Town }
 
-pub fn by_name(town: Town, territories: [Territory]) -> List<List<Block>> {
+// Returns what to save in place of the earlier lock. That stays if there are no blocks to lock,
+// since an empty lock counts as none, and the town would be shared out afresh.
+pub fn renewed(town: Town, territories: [Territory], earlier: [List<Block>]) -> List<List<Block>> {
+  if territories.all(territory => territory.is_empty()) { return earlier }
+  by_name(town, territories)
+}
+
+fn by_name(town: Town, territories: [Territory]) -> List<List<Block>> {
   territories.map(territory => territory.map(block => town.blocks[block]))
 }
 

@@ -1,4 +1,6 @@
+import ./balance { propose }
 import ./helpers { houses, straight_street, survey_of }
+import ./made_up { Crew }
 
 // Locks an uneven split of a street's first four blocks, and fits it to these junctions.
 fn restored(streets: Str) -> List<Territory>? {
@@ -18,3 +20,17 @@ test "a new barrier wins over the lock" {
 }
 
 expect restored(straight_street("Elm", 4)) is none
+
+test "locking alone changes no territory, in any town" (seed: u32, volunteers: Crew) {
+  survey = made_up.survey(seed)
+  proposed = propose(survey, volunteers, seed, rounds: 10)
+  expect (restore(survey, renewed(survey.town, proposed, [])) else []) == proposed
+}
+
+test "locking again after a late change changes no territory" (seed: u32, volunteers: Crew) {
+  before = made_up.survey(seed)
+  saved = by_name(before.town, propose(before, volunteers, seed, rounds: 10))
+  after = made_up.changed_survey(seed)
+  fitted = restore(after, saved) else return
+  expect restore(after, renewed(after.town, fitted, saved)) == fitted
+}

@@ -10,20 +10,22 @@ pub spec fn is_connected(town: Town, blocks: [BlockId]) -> Bool {
   }
 }
 
-// Returns the blocks that can be reached from the first without leaving the others.
+// Returns the blocks that can be reached from the first without leaving the others. A connected
+// territory keeps its order, since that decides which of its empty blocks are needed.
 pub fn connected_part(town: Town, blocks: [BlockId]) -> List<BlockId> {
   claim is_connected(town, result)
   claim every block in result { blocks.has(block) }
 
   first = blocks.first() else return []
-  var reached: List<BlockId> = [first], at = 0
-  while at < reached.size {
-    for next in town.neighbors[reached[at]] {
-      if blocks.has(next) and not reached.has(next) { reached.push(next) }
+  var reached: List<BlockId> = [first], seen = Set.of([first])
+  loop {
+    size_before = reached.size
+    for block in blocks {
+      if seen.has(block) or not town.neighbors[block].any(other => seen.has(other)) { continue }
+      seen.add(block)
+      reached.push(block)
     }
 
-    at += 1
+    if reached.size == size_before { return reached }
   }
-
-  reached
 }
