@@ -27,9 +27,9 @@ pub fn in_streets(list: StreetList, survey: Survey) -> List<Problem> {
     message: "Not used, since its numbers overlap {block.label()}",
   })
 
-  overruled = survey.town.overruled.map(line => Problem {
+  overruled = survey.town.overruled.map(((line, why)) => Problem {
     line,
-    message: "Closed, since it joins blocks that a barrier parts. Put a | between its sides",
+    message: "Closed, since {why.reason}",
   })
 
   by_line(unread + overlapping + overruled + idle_barriers(survey))
@@ -49,7 +49,7 @@ fn idle_barriers(survey: Survey) -> List<Problem> {
 }
 
 fn is_named_once(town: Town, block: Size) -> Bool {
-  town.junctions.count(junction => junction.sides.any(side => side.has(block))) == 1
+  town.junctions.count(junction => junction.has(block)) == 1
 }
 
 fn by_line(problems: [Problem]) -> List<Problem> {

@@ -4,6 +4,7 @@
 //     100 Oak St, 200 Oak St, 100 Elm Ave
 //     Railway: 200 Oak St | 300 Oak St, 100 Pine Ave
 import ./block { Block, BlockId }
+import ./meeting { names }
 import ./roll { Line, lines_of }
 
 // A junction with no barrier has just one side.
@@ -19,9 +20,15 @@ pub data StreetList {
 
 pub fn Junction.has_barrier(self) -> Bool { @sides.size > 1 }
 
+pub fn Junction.has(self, block: BlockId) -> Bool { @sides.any(side => side.has(block)) }
+
 // Returns the blocks on all sides, once each and in order.
 pub fn Junction.blocks(self) -> List<BlockId> {
-  var blocks = @sides.flatten().sorted()
+  claim every block: BlockId { result.has(block) == names(self, block) }
+
+  var blocks = List<BlockId>()
+  for side in @sides { blocks.extend(side) }
+  blocks.sort()
   blocks.dedup()
   blocks
 }

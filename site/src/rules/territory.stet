@@ -1,6 +1,7 @@
 // What it means for a territory to be connected, and the check that every proposal goes through.
 import ./block { BlockId }
-import ./town { Town, meet }
+import ./meeting { meet }
+import ./town { Town }
 
 // Each block meets one before it, so all can be reached from the first without leaving the
 // territory or crossing a barrier.
@@ -19,8 +20,14 @@ pub fn connected_part(town: Town, blocks: [BlockId]) -> List<BlockId> {
   first = blocks.first() else return []
   var reached: List<BlockId> = [first], seen = Set.of([first])
   loop {
+    invariant is_connected(town, reached)
+    invariant every block: BlockId { seen.has(block) == reached.has(block) }
+
     size_before = reached.size
     for block in blocks {
+      invariant is_connected(town, reached)
+      invariant every other: BlockId { seen.has(other) == reached.has(other) }
+
       if seen.has(block) or not town.neighbors[block].any(other => seen.has(other)) { continue }
       seen.add(block)
       reached.push(block)

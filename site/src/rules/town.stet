@@ -1,77 +1,89 @@
 // Says which blocks a volunteer can walk between.
 import ./block { Block, BlockId }
+import ./closure { Bars, Closure, are_bars_of }
 import ./door { Building }
+import ./meeting { is_open, meet }
 import ./roll { Line }
 import ./street_list { Junction, StreetList }
-
-// Some line of the list has these blocks on opposite sides of a barrier.
-pub spec fn are_barred(junctions: [Junction], a: BlockId, b: BlockId) -> Bool {
-  any junction in junctions {
-    any i, near in junction.sides {
-      any j, far in junction.sides { i != j and near.has(a) and far.has(b) }
-    }
-  }
-}
-
-// A side that has two barred blocks contradicts the barrier. All of it is closed, or someone could
-// get across by way of a third block at the same corner.
-spec fn is_open(junctions: [Junction], side: [BlockId]) -> Bool {
-  every a in side {
-    every b in side { not are_barred(junctions, a, b) }
-  }
-}
-
-// One can step between these blocks at a supplied junction, without crossing a barrier.
-pub spec fn meet(junctions: [Junction], a: BlockId, b: BlockId) -> Bool {
-  any junction in junctions {
-    any side in junction.sides { side.has(a) and side.has(b) and is_open(junctions, side) }
-  }
-}
 
 pub type Town {
   pub readonly blocks: List<Block>,
   pub readonly junctions: List<Junction>,
   // The lines with a side that's closed because it contradicts a barrier.
-  pub readonly overruled: List<Line>,
+  pub readonly overruled: List<(Line, Closure)>,
   pub readonly neighbors: List<List<BlockId>>,
 }
   claim @neighbors.size == @blocks.size
+  // A block's neighbors are all the blocks that it meets, and no others.
   claim every a, others in @neighbors {
-    every b in others { meet(@junctions, a, b) }
+    every b: BlockId { others.has(b) == (a != b and meet(@junctions, a, b)) }
   }
 
 pub fn Town.new(list: StreetList) -> Town {
   claim result.blocks == list.blocks and identical(result.junctions, list.junctions)
 
-  var overruled = List<Line>()
-  var neighbors = List.filled(list.blocks.size, List<BlockId>())
+  // Nothing is closed without a warning.
+  claim every junction in list.junctions {
+    every side in junction.sides {
+      is_open(list.junctions, side) or any entry in result.overruled { entry.0 == junction.line }
+    }
+  }
+
+  bars = closure.bars_of(list.junctions)
+  var overruled = List<(Line, Closure)>()
   for junction in list.junctions {
     for side in junction.sides {
-      if list.junctions.any(other => separates(other, side)) {
-        overruled.push(junction.line)
-        continue
-      }
-
-      for a in side {
-        for b in side {
-          if a != b and not neighbors[a].has(b) { neighbors[a].push(b) }
-        }
+      if closure.of_side(list.junctions, bars, side) is some(why) {
+        overruled.push((junction.line, why))
       }
     }
   }
 
+  neighbors = List.filled_by(list.blocks.size, block => neighbors_of(list.junctions, bars, block))
   Town { blocks: list.blocks, junctions: list.junctions, overruled, neighbors }
 }
 
-// Whether the junction has some of these blocks on one side, and some on another.
-fn separates(junction: Junction, blocks: [BlockId]) -> Bool {
-  for i, near in junction.sides {
-    for j, far in junction.sides {
-      if i != j and blocks.any(a => near.has(a)) and blocks.any(b => far.has(b)) { return true }
+fn neighbors_of(junctions: [Junction], bars: Bars, block: BlockId) -> List<BlockId> {
+  proved require are_bars_of(bars, junctions)
+  claim every other: BlockId {
+    result.has(other) == (other != block and meet(junctions, block, other))
+  }
+
+  var found = List<BlockId>()
+  for at, junction in junctions {
+    invariant every other in found { other != block and meet(junctions, block, other) }
+    invariant every done in junctions[..at] {
+      every side in done.sides { has_all_met(found, junctions, side, block) }
+    }
+
+    for place, side in junction.sides {
+      invariant every other in found { other != block and meet(junctions, block, other) }
+      invariant every done in junctions[..at] {
+        every earlier in done.sides { has_all_met(found, junctions, earlier, block) }
+      }
+
+      invariant every earlier in junction.sides[..place] {
+        has_all_met(found, junctions, earlier, block)
+      }
+
+      if side.has(block) and closure.of_side(junctions, bars, side) is none {
+        found.append(side.filter(other => other != block and not found.has(other)))
+      }
     }
   }
 
-  false
+  found
+}
+
+spec fn has_all_met(
+  found: [BlockId],
+  junctions: [Junction],
+  side: [BlockId],
+  block: BlockId,
+) -> Bool {
+  if side.has(block) and is_open(junctions, side) {
+    every other in side { other == block or found.has(other) }
+  }
 }
 
 pub fn Town.block_of(self, building: Building) -> BlockId? {

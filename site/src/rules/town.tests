@@ -1,3 +1,7 @@
+import graph
+import ./corners { Corners }
+import ./made_up
+
 fn town(text: Str) -> Town { Town(StreetList.read(text)) }
 
 test "all the blocks at a junction are neighbors" {
@@ -27,5 +31,38 @@ test "a building is on the block that has its street and number" {
 
 test "the line that a barrier overrules is reported" {
   overruled = town("100 Oak St | 200 Oak St\n100 Oak St, 200 Oak St").overruled
-  expect overruled.map(line => line.number) == [2]
+  expect overruled.map(((line, _)) => line.number) == [2]
+}
+
+test "a corner that's written in pairs is no way round its barrier" {
+  corner = town("0 Oak St, 0 Elm Ave\n0 Elm Ave, 100 Oak St\n0 Oak St | 100 Oak St")
+  expect corner.neighbors == [[], [], []]
+  expect corner.overruled.map(((line, why)) => (line.number, why))
+    == [(1, :leads_round_barrier), (2, :leads_round_barrier)]
+}
+
+test "nor are lines that repeat parts of a corner, however many steps it takes" {
+  streets =
+    "0 Oak, 0 Elm, 0 Ash, 100 Oak\n0 Oak | 100 Oak\n0 Oak, 0 Elm\n0 Elm, 0 Ash\n0 Ash, 100 Oak"
+  expect town(streets).neighbors == [[], [2], [1], []]
+}
+
+test "pairs that agree with their barrier stay open, and so does a way round the block" {
+  corner = town("0 Oak, 0 Elm\n0 Elm | 100 Oak\n0 Oak | 100 Oak")
+  expect corner.neighbors == [[1], [0], []] and corner.overruled == []
+
+  square = town("0 Oak, 0 Elm\n0 Elm, 0 Ash\n0 Ash, 100 Oak\n0 Oak | 100 Oak")
+  expect square.neighbors == [[1], [0, 2], [1, 3], [2]] and square.overruled == []
+}
+
+test "nobody gets across a barrier without leaving its corner, in any town" (seed: u32) {
+  made = town(made_up.streets(seed))
+  for corner in Corners(made).blocks {
+    for start in corner {
+      bank = graph.reachable([start], block => made.neighbors[block].filter(it => corner.has(it)))
+      for junction in made.junctions {
+        expect bank.size == 1 or junction.sides.count(side => side.any(it => bank.has(it))) <= 1
+      }
+    }
+  }
 }

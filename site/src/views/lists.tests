@@ -1,6 +1,6 @@
 import test_tabs { css, open_tab }
 import ../example
-import ../helpers { open_lists, open_village, village_addresses }
+import ../helpers { open_lists, open_village, share_among, village_addresses }
 
 with test_tabs
 
@@ -26,6 +26,18 @@ test "mistakes in the junctions and exclusions are explained" {
     "Matches no address, so it keeps nothing out.",
     "Needs a house number and then a street.",
   ]
+}
+
+test "a corner in pairs that leads round its barrier is closed, with a warning" {
+  set_time_limit(120s)
+  streets = "0 Oak St, 0 Elm Ave\n0 Elm Ave, 100 Oak St\n0 Oak St | 100 Oak St"
+  tab = open_lists("12 Oak St\n12 Elm Ave\n112 Oak St", streets)
+  why = "Closed, since it leads round a barrier at its corner. Write that corner on one line."
+  expect tab.texts(css(".problems li"))
+    == ["Line 1: 0 Oak St, 0 Elm Ave {why}", "Line 2: 0 Elm Ave, 100 Oak St {why}"]
+
+  share_among(tab, 1)
+  expect tab.texts(css(".totals dd"))[..2] == ["1", "2"] and tab.is_visible("Check the lists")
 }
 
 test "your own lists are only discarded once you agree" {
