@@ -6,7 +6,6 @@ import ./map/drawing
 import ./map/road
 import ./rules/campaign { Campaign }
 import ./rules/balance
-import ./rules/corners { Corners }
 import ./rules/block { BlockId }
 import ./rules/handover
 import ./rules/ledger
@@ -41,11 +40,10 @@ pub live eligible = roll.eligible(@listed.doors(), @excluded.doors())
 live street_lines = StreetList.read(@streets)
 pub live town = Town(@street_lines)
 pub live survey = Survey(@town, @eligible, @pace)
-pub live corners = Corners(@town)
 live restored = locked.restore(@survey, @locked_blocks)
 pub live is_locked = @restored is not none
 live territories = @restored else balance.propose(@survey, @volunteers, @seed)
-pub live plan = Plan(@town, @corners, @eligible, @territories)
+pub live plan = Plan(@town, @eligible, @territories)
 
 pub live summaries = report.summaries(@survey, @plan)
 live unread = @listed.unread_except(@excluded)
@@ -56,8 +54,8 @@ pub live ledger_rows = ledger.rows(@listed, @plan, @unread)
 pub live excluded_count =
   (Set.of(@listed.doors()).size - @eligible.size) + (@listed.unread.size - @unread.size)
 
-pub live roads = road.roads(@town, @corners)
-pub live barriers = drawing.barriers(@town, @corners, @roads)
+pub live roads = road.roads(@town)
+pub live barriers = drawing.barriers(@town, @roads)
 
 pub live address_problems = problems.in_addresses(@listed)
 pub live exclusion_problems = problems.in_exclusions(@listed, @excluded)

@@ -1,6 +1,6 @@
 // Works out the shapes that the maps draw.
 import ../rules/block { BlockId }
-import ../rules/corners { CornerId, Corners }
+import ../rules/corners { CornerId }
 import ../rules/door { Door, Side }
 import ../rules/stop
 import ../rules/street_list { Junction }
@@ -17,17 +17,12 @@ pub fn path(points: [Point]) -> Text { "M{points.map(coordinates).join("L")}" }
 fn coordinates(place: Point) -> Text { "{place.x.to_fixed(1)} {place.y.to_fixed(1)}" }
 
 // A block's color only runs into a corner where its territory carries on from there.
-pub fn painted(
-  town: Town,
-  corners: Corners,
-  road: Road,
-  block: BlockId,
-  territory: [BlockId],
-) -> Text {
-  gaps = [corners.low_end(block), corners.high_end(block)].map(corner => {
-    carries_on =
-      corners.blocks[corner].any(other => territory.has(other) and town.neighbors[block].has(other))
-    if carries_on or corners.blocks[corner].size == 1 { 0.0 } else { 0.17 }
+pub fn painted(town: Town, road: Road, block: BlockId, territory: [BlockId]) -> Text {
+  gaps = [town.corners.low_end(block), town.corners.high_end(block)].map(corner => {
+    carries_on = town.corners.blocks[corner].any(
+      other => territory.has(other) and town.neighbors[block].has(other)
+    )
+    if carries_on or town.corners.blocks[corner].size == 1 { 0.0 } else { 0.17 }
   })
 
   path(road.between(gaps[0], 1.0 - gaps[1]))
@@ -63,12 +58,12 @@ pub fn badge_place(roads: [Road], territory: [BlockId]) -> Point? {
 pub data Barrier { name: Text, block: BlockId, across: List<Point> }
 
 // Draws a bar across each block that a barrier shuts off from the larger side of its junction.
-pub fn barriers(town: Town, corners: Corners, roads: [Road]) -> List<Barrier> {
+pub fn barriers(town: Town, roads: [Road]) -> List<Barrier> {
   var bars = List<Barrier>()
   for junction in town.junctions {
     name: Text = if junction.name.is_empty() { "Barrier" } else { junction.name }
     for block in junction.sides.sorted_by(side => -side.size)[1..].flatten() {
-      share = if is_at(junction, corners, corners.low_end(block)) { 0.13 } else { 0.87 }
+      share = if is_at(junction, town, town.corners.low_end(block)) { 0.13 } else { 0.87 }
       bars.push(Barrier {
         name,
         block,
@@ -80,8 +75,8 @@ pub fn barriers(town: Town, corners: Corners, roads: [Road]) -> List<Barrier> {
   bars
 }
 
-fn is_at(junction: Junction, corners: Corners, corner: CornerId) -> Bool {
-  junction.blocks().all(block => corners.blocks[corner].has(block))
+fn is_at(junction: Junction, town: Town, corner: CornerId) -> Bool {
+  junction.blocks().all(block => town.corners.blocks[corner].has(block))
 }
 
 // The walk is drawn along the curb, just outside the road.

@@ -1,7 +1,6 @@
 // Gives each corner a place on the map. The lists have no coordinates, so the map is a diagram in
 // which a block is about one unit long, and streets run across or down wherever they can.
 import graph
-import ../rules/corners { Corners }
 import ../rules/town { Town }
 import ./point { Frame, Point }
 import ./springs { Link }
@@ -9,11 +8,11 @@ import ./springs { Link }
 const dead_end_length = 0.78
 const gap_between_pieces = 0.8
 
-pub fn place_corners(town: Town, corners: Corners) -> List<Point> {
-  links = links_of(town, corners)
-  row_width = 1.3 * F64(corners.blocks.size).sqrt()
-  var points = List.filled(corners.blocks.size, Point {}), next = Point {}, bottom = 0.0
-  for piece in pieces(corners.blocks.size, links) {
+pub fn place_corners(town: Town) -> List<Point> {
+  links = links_of(town)
+  row_width = 1.3 * F64(town.corners.blocks.size).sqrt()
+  var points = List.filled(town.corners.blocks.size, Point {}), next = Point {}, bottom = 0.0
+  for piece in pieces(town.corners.blocks.size, links) {
     own_links = links.filter_map(link => Link {
       ..link,
       from: try piece.find(link.from),
@@ -31,9 +30,9 @@ pub fn place_corners(town: Town, corners: Corners) -> List<Point> {
   points
 }
 
-fn links_of(town: Town, corners: Corners) -> List<Link> {
+fn links_of(town: Town) -> List<Link> {
   var links = List<Link>()
-  for block, along in corners.along {
+  for block, along in town.corners.along {
     for at in 1..along.size {
       links.push(Link { from: along[at - 1], to: along[at], street: town.blocks[block].street })
     }

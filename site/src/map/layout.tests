@@ -3,7 +3,7 @@ import ../rules/street_list { StreetList }
 
 fn placed(streets: Str) -> List<Point> {
   town = Town(StreetList.read(streets))
-  place_corners(town, Corners(town))
+  place_corners(town)
 }
 
 test "a grid comes out as the grid that it is" {

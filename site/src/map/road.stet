@@ -1,5 +1,4 @@
 // The line that each block follows on the map, in the drawing's pixels.
-import ../rules/corners { Corners }
 import ../rules/door { Side }
 import ../rules/town { Town }
 import ./layout
@@ -11,10 +10,10 @@ const bow = 42.0
 // The points run from the block's low numbers to its high ones.
 pub data Road { points: List<Point> } where points.size >= 2
 
-pub fn roads(town: Town, corners: Corners) -> List<Road> {
-  places = layout.place_corners(town, corners)
+pub fn roads(town: Town) -> List<Road> {
+  places = layout.place_corners(town)
   var all = List<Road>(), drawn = Map<List<Size>, Int>()
-  for along in corners.along {
+  for along in town.corners.along {
     edit earlier = drawn.get_or_insert(along.sorted(), 0)
     straight = Road { points: along.map(corner => places[corner].times(block_length)) }
     all.push(if earlier == 0 { straight } else { straight.bowed(bow * F64(earlier)) })

@@ -1,5 +1,4 @@
 // Puts a step of a walk into words.
-import ./corners { Corners }
 import ./town { Town }
 import ./walk { Step }
 
@@ -9,10 +8,10 @@ pub fn heading(town: Town, step: Step) -> Text {
 }
 
 // Names the block, and the cross street where the step begins, if there is one.
-pub fn whereabouts(town: Town, corners: Corners, step: Step) -> Text {
+pub fn whereabouts(town: Town, step: Step) -> Text {
   block = town.blocks[step.block]
   numbers = "{block.low}–{block.high}"
-  crossing = corners.blocks[step.from(corners)].first_where(
+  crossing = town.corners.blocks[step.from(town)].first_where(
     other => town.blocks[other].street != block.street
   )
   if crossing is some(other) { "{numbers}, from {town.blocks[other].street}" } else { numbers }

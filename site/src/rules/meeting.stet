@@ -7,13 +7,15 @@ pub spec fn names(junction: Junction, block: BlockId) -> Bool {
   any side in junction.sides { side.has(block) }
 }
 
-// Some line has just these two blocks, with or without a barrier between them.
-pub spec fn are_paired(junctions: [Junction], a: BlockId, b: BlockId) -> Bool {
-  any junction in junctions {
-    names(junction, a) and names(junction, b) and every side in junction.sides {
-      every block in side { block == a or block == b }
-    }
+// The line has just these two blocks, with or without a barrier between them.
+pub spec fn is_pair(junction: Junction, a: BlockId, b: BlockId) -> Bool {
+  names(junction, a) and names(junction, b) and every side in junction.sides {
+    every block in side { block == a or block == b }
   }
+}
+
+pub spec fn are_paired(junctions: [Junction], a: BlockId, b: BlockId) -> Bool {
+  any junction in junctions { is_pair(junction, a, b) }
 }
 
 // A corner is written on one line, or a pair at a time.

@@ -2,7 +2,6 @@
 // hold whatever territories are proposed, by the search or by hand.
 import extra/text_order
 import ./block { BlockId }
-import ./corners { Corners }
 import ./door { Door, Side }
 import ./territory { connected_part, is_connected }
 import ./town { Town }
@@ -55,12 +54,7 @@ spec fn is_walkable(town: Town, packet: Packet, eligible: [Door]) -> Bool {
   }
 }
 
-pub fn Plan.new(
-  town: Town,
-  corners: Corners,
-  eligible: [Door],
-  territories: [List<BlockId>],
-) -> Plan {
+pub fn Plan.new(town: Town, eligible: [Door], territories: [List<BlockId>]) -> Plan {
   // No door is lost, repeated or made up.
   claim every door: Door {
     result.packets.sum(packet => times_in(packet.legs, door)) + result.unplaced.count_of(door)
@@ -75,7 +69,7 @@ pub fn Plan.new(
     invariant has_whole_buildings(left, eligible)
 
     blocks = connected_part(town, territory)
-    legs = take_legs(town, walk.walk(town, corners, blocks), edit left, eligible)
+    legs = take_legs(town, walk.walk(town, blocks), edit left, eligible)
     packets.push(Packet { blocks, legs })
   }
 

@@ -7,7 +7,7 @@ import ./growth
 
 fn plan_of(streets: Str, addresses: Str, territories: [List<BlockId>]) -> Plan {
   town = Town(StreetList.read(streets))
-  Plan(town, Corners(town), Listing.read(addresses.replace("; ", "\n")).doors(), territories)
+  Plan(town, Listing.read(addresses.replace("; ", "\n")).doors(), territories)
 }
 
 fn labels(doors: [Door]) -> Text { doors.map(door => door.label()).join("; ") }
@@ -51,7 +51,7 @@ test "a door is only unplaced for want of a block or a volunteer" (
   town = Town(StreetList.read(meetings.map(street_line).join("\n")))
   doors = Listing.read(homes.map(((pick, house)) => named(pick, house)).join("\n")).doors()
   survey = Survey(town, doors, Pace {})
-  plan = Plan(town, Corners(town), doors, propose(survey, volunteers, 0, rounds: 10))
+  plan = Plan(town, doors, propose(survey, volunteers, 0, rounds: 10))
 
   blocks = plan.packets.flat_map(packet => packet.blocks)
   expect Set.of(blocks).size == blocks.size

@@ -4,7 +4,7 @@
 //     100 Oak St, 200 Oak St, 100 Elm Ave
 //     Railway: 200 Oak St | 300 Oak St, 100 Pine Ave
 import ./block { Block, BlockId }
-import ./meeting { names }
+import ./meeting { is_pair, names }
 import ./roll { Line, lines_of }
 
 // A junction with no barrier has just one side.
@@ -25,11 +25,17 @@ pub fn Junction.has(self, block: BlockId) -> Bool { @sides.any(side => side.has(
 // Returns the blocks on all sides, once each and in order.
 pub fn Junction.blocks(self) -> List<BlockId> {
   claim every block: BlockId { result.has(block) == names(self, block) }
+  claim if result.size == 2 { is_pair(self, result[0], result[1]) }
 
   var blocks = List<BlockId>()
   for side in @sides { blocks.extend(side) }
   blocks.sort()
   blocks.dedup()
+  prove every block in blocks { names(self, block) }
+  prove every side in @sides {
+    every block in side { blocks.has(block) }
+  }
+
   blocks
 }
 

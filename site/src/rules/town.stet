@@ -1,6 +1,7 @@
 // Says which blocks a volunteer can walk between.
 import ./block { Block, BlockId }
 import ./closure { Bars, Closure, are_bars_of }
+import ./corners { Corners }
 import ./door { Building }
 import ./meeting { is_open, meet }
 import ./roll { Line }
@@ -12,8 +13,10 @@ pub type Town {
   // The lines with a side that's closed because it contradicts a barrier.
   pub readonly overruled: List<(Line, Closure)>,
   pub readonly neighbors: List<List<BlockId>>,
+  pub readonly corners: Corners,
 }
-  claim @neighbors.size == @blocks.size
+  claim @neighbors.size == @blocks.size and @corners.along.size == @blocks.size
+  claim @corners.match_lines(@junctions)
   // A block's neighbors are all the blocks that it meets, and no others.
   claim every a, others in @neighbors {
     every b: BlockId { others.has(b) == (a != b and meet(@junctions, a, b)) }
@@ -40,7 +43,13 @@ pub fn Town.new(list: StreetList) -> Town {
   }
 
   neighbors = List.filled_by(list.blocks.size, block => neighbors_of(list.junctions, bars, block))
-  Town { blocks: list.blocks, junctions: list.junctions, overruled, neighbors }
+  Town {
+    blocks: list.blocks,
+    junctions: list.junctions,
+    overruled,
+    neighbors,
+    corners: Corners(list),
+  }
 }
 
 fn neighbors_of(junctions: [Junction], bars: Bars, block: BlockId) -> List<BlockId> {

@@ -1,5 +1,4 @@
 import graph
-import ./corners { Corners }
 import ./made_up
 
 fn town(text: Str) -> Town { Town(StreetList.read(text)) }
@@ -57,7 +56,7 @@ test "pairs that agree with their barrier stay open, and so does a way round the
 
 test "nobody gets across a barrier without leaving its corner, in any town" (seed: u32) {
   made = town(made_up.streets(seed))
-  for corner in Corners(made).blocks {
+  for corner in made.corners.blocks {
     for start in corner {
       bank = graph.reachable([start], block => made.neighbors[block].filter(it => corner.has(it)))
       for junction in made.junctions {

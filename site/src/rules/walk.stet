@@ -2,29 +2,29 @@
 // territory does, and comes back along the other, taking each side street in the same way as it
 // passes. So it covers each side of each block once, and ends where it began.
 import ./block { BlockId }
-import ./corners { CornerId, Corners }
+import ./corners { CornerId }
 import ./door { Side }
 import ./town { Town }
 
 // One side of one block. Odd sides are walked up the numbers, and even sides down.
 pub data Step { block: BlockId, side: Side }
 
-pub fn Step.from(self, corners: Corners) -> CornerId {
-  if @side == :odd { corners.low_end(@block) } else { corners.high_end(@block) }
+pub fn Step.from(self, town: Town) -> CornerId {
+  if @side == :odd { town.corners.low_end(@block) } else { town.corners.high_end(@block) }
 }
 
-pub fn Step.to(self, corners: Corners) -> CornerId { @opposite().from(corners) }
+pub fn Step.to(self, town: Town) -> CornerId { @opposite().from(town) }
 
 fn Step.opposite(self) -> Step {
   Step { block: @block, side: if @side == :odd { :even } else { :odd } }
 }
 
-pub fn walk(town: Town, corners: Corners, territory: [BlockId]) -> List<Step> {
+pub fn walk(town: Town, territory: [BlockId]) -> List<Step> {
   claim every step in result { territory.has(step.block) }
 
   var walker = Walker { territory }
   start = first_block(town, territory) else return []
-  walker.walk_street(town, corners, Step { block: start, side: :odd })
+  walker.walk_street(town, Step { block: start, side: :odd })
   walker.steps
 }
 
@@ -40,13 +40,13 @@ type Walker { territory: List<BlockId>, begun: Set<BlockId> = Set(), steps: List
   claim every step in @steps { @territory.has(step.block) }
 
 // Walks a block out and back, and on the way all that can be reached from it.
-fn Walker.walk_street(edit self, town: Town, corners: Corners, out: Step) {
+fn Walker.walk_street(edit self, town: Town, out: Step) {
   proved require @territory.has(out.block)
   claim @territory == old @territory
 
   @begun.add(out.block)
   var run: List<Step> = [out], last = out
-  while @straight_on(town, corners, last) is some(next) {
+  while @straight_on(town, last) is some(next) {
     @begun.add(next.block)
     run.push(next)
     last = next
@@ -54,46 +54,38 @@ fn Walker.walk_street(edit self, town: Town, corners: Corners, out: Step) {
 
   @steps.extend(run)
   for step in reverse run {
-    along = corners.along[step.block]
+    along = town.corners.along[step.block]
     for corner in if step.side == :odd { along.reversed() } else { along } {
-      if corner != step.from(corners) { @walk_turnings(town, corners, step.block, corner) }
+      if corner != step.from(town) { @walk_turnings(town, step.block, corner) }
     }
 
     @steps.push(step.opposite())
-    @walk_turnings(town, corners, step.block, step.from(corners))
+    @walk_turnings(town, step.block, step.from(town))
   }
 }
 
-fn Walker.walk_turnings(edit self, town: Town, corners: Corners, block: BlockId, corner: CornerId) {
+fn Walker.walk_turnings(edit self, town: Town, block: BlockId, corner: CornerId) {
   claim @territory == old @territory
 
-  while @ways_on(town, corners, block, corner).first() is some(step) {
-    @walk_street(town, corners, step)
-  }
+  while @ways_on(town, block, corner).first() is some(step) { @walk_street(town, step) }
 }
 
-fn Walker.straight_on(self, town: Town, corners: Corners, last: Step) -> Step? {
+fn Walker.straight_on(self, town: Town, last: Step) -> Step? {
   street = town.blocks[last.block].street
-  @ways_on(town, corners, last.block, last.to(corners))
+  @ways_on(town, last.block, last.to(town))
     .first_where(step => town.blocks[step.block].street == street)
 }
 
 // The first step along each block that's still to do, and can be reached from this one's corner.
-fn Walker.ways_on(
-  self,
-  town: Town,
-  corners: Corners,
-  block: BlockId,
-  corner: CornerId,
-) -> List<Step> {
+fn Walker.ways_on(self, town: Town, block: BlockId, corner: CornerId) -> List<Step> {
   claim every step in result { @territory.has(step.block) }
 
-  corners.blocks[corner]
+  town.corners.blocks[corner]
     .filter(
       next => not @begun.has(next) and town.neighbors[block].has(next) and @territory.has(next)
     )
     .map(next => Step {
       block: next,
-      side: if corner == corners.high_end(next) { :even } else { :odd },
+      side: if corner == town.corners.high_end(next) { :even } else { :odd },
     })
 }

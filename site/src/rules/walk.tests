@@ -4,7 +4,7 @@ import ./street_list { StreetList }
 // Walks the whole town, and writes each step as its block and an arrow for up or down.
 fn route(streets: Str) -> Text {
   town = Town(StreetList.read(streets))
-  steps = walk(town, Corners(town), List.filled_by(town.blocks.size, block => block))
+  steps = walk(town, List.filled_by(town.blocks.size, block => block))
   steps
     .map(step => {
       block = town.blocks[step.block]

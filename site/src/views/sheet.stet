@@ -45,7 +45,7 @@ view LegRow(number: Int, leg: Leg) {
     <span class="leg-number">"{number}"</span>
     <div>
       <h4>{directions.heading(desk.town, leg.step)}</h4>
-      <small class="muted">{directions.whereabouts(desk.town, desk.corners, leg.step)}</small>
+      <small class="muted">{directions.whereabouts(desk.town, leg.step)}</small>
     </div>
     <div class="stops">
       if leg.doors.is_empty() { <i class="muted">"No doors. Walk on."</i> }

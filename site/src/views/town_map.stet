@@ -61,10 +61,7 @@ view BlockShape(block: BlockId) {
   >
     <path class="halo" d={drawing.path(desk.roads[block].between(0.18, 0.82))}/>
     <path class="buildings" d={drawing.buildings(desk.roads[block], desk.survey.doors[block])}/>
-    <path
-      class="road"
-      d={drawing.painted(desk.town, desk.corners, desk.roads[block], block, @territory)}
-    />
+    <path class="road" d={drawing.painted(desk.town, desk.roads[block], block, @territory)}/>
   </g>
 }
 
@@ -107,8 +104,8 @@ view Badge(index: Size) {
 pub view PacketMap(packet: Packet) {
   own_roads = packet.blocks.map(block => desk.roads[block])
   nearby = packet.blocks
-    .flat_map(block => desk.corners.along[block])
-    .flat_map(corner => desk.corners.blocks[corner])
+    .flat_map(block => desk.town.corners.along[block])
+    .flat_map(corner => desk.town.corners.blocks[corner])
   shown = Framing(desk.town, desk.roads, packet.blocks, nearby, 34.0)
 
   <svg
