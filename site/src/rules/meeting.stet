@@ -63,7 +63,14 @@ pub spec fn is_open(junctions: [Junction], side: [BlockId]) -> Bool {
 
 // One can step between these blocks at a supplied junction, without crossing a barrier.
 pub spec fn meet(junctions: [Junction], a: BlockId, b: BlockId) -> Bool {
+  opaque
+
   any junction in junctions {
     any side in junction.sides { side.has(a) and side.has(b) and is_open(junctions, side) }
   }
+}
+
+proof fn meeting_goes_both_ways(junctions: [Junction], a: BlockId, b: BlockId) {
+  about meet(junctions, a, b)
+  claim meet(junctions, a, b) == meet(junctions, b, a)
 }

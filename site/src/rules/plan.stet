@@ -5,7 +5,7 @@ import ./block { BlockId }
 import ./door { Door, Side }
 import ./territory { connected_part, is_connected }
 import ./town { Town }
-import ./walk { Step }
+import ./walk { Step, covers }
 
 // One side of one block, with its doors in walking order.
 pub data Leg { step: Step, doors: List<Door> }
@@ -26,11 +26,11 @@ spec fn has_whole_buildings(part: [Door], eligible: [Door]) -> Bool {
   }
 }
 
-spec fn is_on(town: Town, step: Step, door: Door) -> Bool {
-  block = town.blocks.get(step.block) else return false
+spec fn is_on(town: Town, id: BlockId, side: Side, door: Door) -> Bool {
+  block = town.blocks.get(id) else return false
   door.building.street == block.street
     and block.low <= door.building.number <= block.high
-    and (door.building.number % 2 == 1) == (step.side == :odd)
+    and (door.building.number % 2 == 1) == (side == :odd)
 }
 
 spec fn is_in_walking_order(side: Side, doors: [Door]) -> Bool {
@@ -44,14 +44,48 @@ spec fn is_in_walking_order(side: Side, doors: [Door]) -> Bool {
 spec fn is_sound(town: Town, leg: Leg, eligible: [Door]) -> Bool {
   has_whole_buildings(leg.doors, eligible)
     and is_in_walking_order(leg.step.side, leg.doors)
-    and every door in leg.doors { is_on(town, leg.step, door) }
+    and every door in leg.doors { is_on(town, leg.step.block, leg.step.side, door) }
 }
 
-// The territory is connected, and each leg is a sound one that lies within it.
+// The territory is connected, each side of its blocks has one leg, and each leg is a sound one.
 spec fn is_walkable(town: Town, packet: Packet, eligible: [Door]) -> Bool {
-  is_connected(town, packet.blocks) and every leg in packet.legs {
-    packet.blocks.has(leg.step.block) and is_sound(town, leg, eligible)
+  is_connected(town, packet.blocks)
+    and covers(packet.legs.map(leg => leg.step), packet.blocks)
+    and every leg in packet.legs { is_sound(town, leg, eligible) }
+}
+
+// None of these doors is on one of these blocks.
+spec fn are_off(town: Town, blocks: [BlockId], doors: [Door]) -> Bool {
+  every block in blocks {
+    every door in doors {
+      not is_on(town, block, :odd, door) and not is_on(town, block, :even, door)
+    }
   }
+}
+
+spec fn are_apart(a: [BlockId], b: [BlockId]) -> Bool {
+  every block in a { not b.has(block) }
+}
+
+// The territory is connected, and none before it has any of its blocks.
+spec fn is_lawful(town: Town, territories: [List<BlockId>], at: Int) -> Bool {
+  0 <= at < territories.size
+    and is_connected(town, territories[at])
+    and every earlier in 0..at { are_apart(territories[earlier], territories[at]) }
+}
+
+// The packet has only blocks that were proposed for it, and has them all unless that breaks a rule.
+spec fn follows_proposal(
+  town: Town,
+  territories: [List<BlockId>],
+  at: Int,
+  packet: Packet,
+) -> Bool {
+  proposed = territories.get(at) else return false
+  (every block in packet.blocks { proposed.has(block) })
+    and if is_lawful(town, territories, at) {
+      every block in proposed { packet.blocks.has(block) }
+    }
 }
 
 pub fn Plan.new(town: Town, eligible: [Door], territories: [List<BlockId>]) -> Plan {
@@ -63,36 +97,67 @@ pub fn Plan.new(town: Town, eligible: [Door], territories: [List<BlockId>]) -> P
 
   claim every packet in result.packets { is_walkable(town, packet, eligible) }
 
+  // No two packets share a block.
+  claim every later, packet in result.packets {
+    every earlier in 0..later { are_apart(result.packets[earlier].blocks, packet.blocks) }
+  }
+
+  claim result.packets.size == territories.size
+  claim every at, packet in result.packets { follows_proposal(town, territories, at, packet) }
+
+  // No door is left unplaced on a block that somebody walks.
+  claim every packet in result.packets { are_off(town, packet.blocks, result.unplaced) }
+
   var packets = List<Packet>(), left: List<Door> = eligible
-  for territory in territories {
+  for at, territory in territories {
     // A building's doors share a side of a block, so a leg takes all of them or leaves them all.
     invariant has_whole_buildings(left, eligible)
+    invariant packets.size == at
+    invariant every packet in packets {
+      is_walkable(town, packet, eligible) and are_off(town, packet.blocks, left)
+    }
 
-    blocks = connected_part(town, territory)
-    legs = take_legs(town, walk.walk(town, blocks), edit left, eligible)
-    packets.push(Packet { blocks, legs })
+    invariant every done, packet in packets { follows_proposal(town, territories, done, packet) }
+    invariant every later, packet in packets {
+      every earlier in 0..later { are_apart(packets[earlier].blocks, packet.blocks) }
+    }
+
+    free = territory.filter(block => not packets.any(packet => packet.blocks.has(block)))
+    prove if is_lawful(town, territories, at) { free == territory } by {
+      prove every block in territory {
+        every packet in packets { not packet.blocks.has(block) }
+      }
+    }
+
+    packets.push(take_packet(town, connected_part(town, free), edit left, eligible))
   }
 
   Plan { packets, unplaced: left }
 }
 
-fn take_legs(town: Town, steps: [Step], edit left: List<Door>, eligible: [Door]) -> List<Leg> {
-  proved require has_whole_buildings(left, eligible)
-  claim has_whole_buildings(left, eligible)
-  claim every leg in result { steps.has(leg.step) and is_sound(town, leg, eligible) }
+fn take_packet(town: Town, blocks: [BlockId], edit left: List<Door>, eligible: [Door]) -> Packet {
+  proved require is_connected(town, blocks) and has_whole_buildings(left, eligible)
+  claim result.blocks == blocks and is_walkable(town, result, eligible)
+  claim has_whole_buildings(left, eligible) and are_off(town, blocks, left)
+  claim every door in left { (old left).has(door) }
   claim every door: Door {
-    times_in(result, door) + left.count_of(door) == (old left).count_of(door)
+    times_in(result.legs, door) + left.count_of(door) == (old left).count_of(door)
   }
 
+  steps = walk.walk(town, blocks)
   var legs = List<Leg>()
-  for step in steps {
+  for at, step in steps {
     invariant has_whole_buildings(left, eligible)
-    invariant every leg in legs { steps.has(leg.step) and is_sound(town, leg, eligible) }
+    invariant legs.map(leg => leg.step) == steps[..at]
+    invariant every leg in legs { is_sound(town, leg, eligible) }
+    invariant every done in steps[..at] {
+      every door in left { not is_on(town, done.block, done.side, door) }
+    }
 
     legs.push(take_leg(town, step, edit left))
   }
 
-  legs
+  Packet { blocks, legs }
 }
 
 // Moves the doors on one side of a block out of those that are left.
@@ -103,11 +168,11 @@ fn take_leg(town: Town, step: Step, edit left: List<Door>) -> Leg {
   }
 
   claim every door: Door {
-    result.doors.has(door) == ((old left).has(door) and is_on(town, step, door))
+    result.doors.has(door) == ((old left).has(door) and is_on(town, step.block, step.side, door))
   }
 
   claim every door: Door {
-    left.has(door) == ((old left).has(door) and not is_on(town, step, door))
+    left.has(door) == ((old left).has(door) and not is_on(town, step.block, step.side, door))
   }
 
   block = town.blocks[step.block]

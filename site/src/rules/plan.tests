@@ -25,6 +25,12 @@ test "doors across a barrier or on an unknown street are unplaced, whatever is p
   expect labels(plan.unplaced) == "101 Oak; 1 Elm"
 }
 
+test "a block that's proposed twice goes to the first packet, and is no way through for the second" {
+  plan = plan_of("0 Oak, 100 Oak\n100 Oak, 200 Oak", "1 Oak; 101 Oak; 201 Oak", [[1], [0, 1, 2]])
+  expect plan.packets.map(packet => packet.blocks) == [[1], [0]]
+  expect labels(plan.unplaced) == "201 Oak"
+}
+
 // A generated town has twelve blocks to choose from, so that its junctions often share them.
 type Pick = Int where 0 <= it < 12
 type Crew = Int where 1 <= it <= 4
@@ -42,7 +48,7 @@ fn street_line(meeting: Meeting) -> Text {
   line
 }
 
-// The claims would allow a plan that places nothing, so this test rules that out.
+// The claims place the doors of the territories that are proposed. This tests the proposals.
 test "a door is only unplaced for want of a block or a volunteer" (
   meetings: List<Meeting>,
   homes: List<(Pick, Pick)>,

@@ -11,11 +11,33 @@ pub spec fn is_connected(town: Town, blocks: [BlockId]) -> Bool {
   }
 }
 
+// The part has each block of the whole that meets one of its own.
+pub spec fn is_closed(town: Town, part: [BlockId], whole: [BlockId]) -> Bool {
+  every block in part {
+    every other in whole { part.has(other) or not meet(town.junctions, block, other) }
+  }
+}
+
+// A closed part of a connected territory is all of it or none of it.
+pub proof fn all_or_none(town: Town, part: [BlockId], whole: [BlockId], size: Int) {
+  require is_closed(town, part, whole) and 0 <= size <= whole.size
+  claim if is_connected(town, whole) {
+    every at in 0..size { part.has(whole[at]) == part.has(whole[0]) }
+  }
+
+  if size > 0 { all_or_none(town, part, whole, size - 1) }
+}
+
 // Returns the blocks that can be reached from the first without leaving the others. A connected
 // territory keeps its order, since that decides which of its empty blocks are needed.
 pub fn connected_part(town: Town, blocks: [BlockId]) -> List<BlockId> {
   claim is_connected(town, result)
   claim every block in result { blocks.has(block) }
+  claim is_closed(town, result, blocks) and result.first() == blocks.first()
+  claim every block: BlockId { result.count_of(block) <= 1 }
+  claim if is_connected(town, blocks) {
+    every block in blocks { result.has(block) }
+  }
 
   first = blocks.first() else return []
   var reached: List<BlockId> = [first], seen = Set.of([first])
@@ -24,7 +46,9 @@ pub fn connected_part(town: Town, blocks: [BlockId]) -> List<BlockId> {
     invariant every block: BlockId { seen.has(block) == reached.has(block) }
 
     size_before = reached.size
-    for block in blocks {
+    for at, block in blocks {
+      invariant reached.size >= size_before
+      invariant reached.size > size_before or is_closed(town, reached, blocks[..at])
       invariant is_connected(town, reached)
       invariant every other: BlockId { seen.has(other) == reached.has(other) }
 
@@ -33,6 +57,9 @@ pub fn connected_part(town: Town, blocks: [BlockId]) -> List<BlockId> {
       reached.push(block)
     }
 
-    if reached.size == size_before { return reached }
+    if reached.size == size_before {
+      proof all_or_none(town, reached, blocks, blocks.size)
+      return reached
+    }
   }
 }

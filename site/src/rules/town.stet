@@ -1,9 +1,9 @@
 // Says which blocks a volunteer can walk between.
 import ./block { Block, BlockId }
 import ./closure { Bars, Closure, are_bars_of }
-import ./corners { Corners }
+import ./corners { CornerId, Corners }
 import ./door { Building }
-import ./meeting { is_open, meet }
+import ./meeting { is_open, meet, names }
 import ./roll { Line }
 import ./street_list { Junction, StreetList }
 
@@ -93,6 +93,20 @@ spec fn has_all_met(
   if side.has(block) and is_open(junctions, side) {
     every other in side { other == block or found.has(other) }
   }
+}
+
+// One can turn from a block onto the next at this corner.
+pub spec fn Town.is_turning(self, block: BlockId, corner: CornerId, next: BlockId) -> Bool {
+  here = @corners.blocks.get(corner) else return false
+  here.has(block) and here.has(next) and block != next and meet(@junctions, block, next)
+}
+
+pub proof fn blocks_meet_at_a_corner(town: Town, block: BlockId, next: BlockId) {
+  require block < town.blocks.size and block != next and meet(town.junctions, block, next)
+  claim any corner in town.corners.along[block] { town.is_turning(block, corner, next) }
+
+  prove any junction in town.junctions { names(junction, block) and names(junction, next) }
+  prove any here in town.corners.blocks { here.has(block) and here.has(next) }
 }
 
 pub fn Town.block_of(self, building: Building) -> BlockId? {

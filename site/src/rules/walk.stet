@@ -4,7 +4,9 @@
 import ./block { BlockId }
 import ./corners { CornerId }
 import ./door { Side }
-import ./town { Town }
+import ./meeting { meet }
+import ./territory { all_or_none, is_connected }
+import ./town { Town, blocks_meet_at_a_corner }
 
 // One side of one block. Odd sides are walked up the numbers, and even sides down.
 pub data Step { block: BlockId, side: Side }
@@ -19,12 +21,30 @@ fn Step.opposite(self) -> Step {
   Step { block: @block, side: if @side == :odd { :even } else { :odd } }
 }
 
-pub fn walk(town: Town, territory: [BlockId]) -> List<Step> {
-  claim every step in result { territory.has(step.block) }
+spec fn times_walked(steps: [Step], block: BlockId, side: Side) -> Int {
+  steps.count(step => step.block == block and step.side == side)
+}
 
-  var walker = Walker { territory }
+// The steps take each side of each of the territory's blocks once, and no other block.
+pub spec fn covers(steps: [Step], territory: [BlockId]) -> Bool {
+  (every step in steps { territory.has(step.block) }) and every block in territory {
+    every side: Side { times_walked(steps, block, side) == 1 }
+  }
+}
+
+pub fn walk(town: Town, territory: [BlockId]) -> List<Step> {
+  proved require is_connected(town, territory)
+  claim covers(result, territory)
+
+  var walker = Walker { town, territory }
   start = first_block(town, territory) else return []
-  walker.walk_street(town, Step { block: start, side: :odd })
+  walker.walk_street(Step { block: start, side: :odd })
+  proof all_or_none(
+    town,
+    territory.filter(block => walker.begun.has(block)),
+    territory,
+    territory.size,
+  )
   walker.steps
 }
 
@@ -36,56 +56,100 @@ fn first_block(town: Town, territory: [BlockId]) -> BlockId? {
   })
 }
 
-type Walker { territory: List<BlockId>, begun: Set<BlockId> = Set(), steps: List<Step> = [] }
+type Walker {
+  town: read Town,
+  territory: [BlockId],
+  begun: Set<BlockId> = Set(),
+  steps: List<Step> = [],
+}
   claim every step in @steps { @territory.has(step.block) }
 
+// Since then, the walker has done both sides of each block that it began, and begun all that meet
+// them.
+spec fn Walker.has_toured_since(self, earlier: Walker) -> Bool {
+  identical(@town, earlier.town)
+    and @territory == earlier.territory
+    and (every block in earlier.begun { @begun.has(block) })
+    and (every block in @begun { earlier.begun.has(block) or @has_begun_round(block) })
+    and every block: BlockId {
+      every side: Side {
+        times_walked(@steps, block, side) - times_walked(earlier.steps, block, side)
+          == Int(@begun.has(block) and not earlier.begun.has(block))
+      }
+    }
+}
+
+spec fn Walker.has_begun_round(self, block: BlockId) -> Bool {
+  every other in @territory { @begun.has(other) or not meet(@town.junctions, block, other) }
+}
+
 // Walks a block out and back, and on the way all that can be reached from it.
-fn Walker.walk_street(edit self, town: Town, out: Step) {
-  proved require @territory.has(out.block)
-  claim @territory == old @territory
+fn Walker.walk_street(edit self, out: Step) {
+  proved require @territory.has(out.block) and not @begun.has(out.block)
+  claim @has_toured_since(old self) and @begun.has(out.block)
 
   @begun.add(out.block)
-  var run: List<Step> = [out], last = out
-  while @straight_on(town, last) is some(next) {
-    @begun.add(next.block)
-    run.push(next)
-    last = next
-  }
+  @steps.push(out)
+  spec outward = self
+  if @straight_on(out) is some(next) { @walk_street(next) }
 
-  @steps.extend(run)
-  for step in reverse run {
-    along = town.corners.along[step.block]
-    for corner in if step.side == :odd { along.reversed() } else { along } {
-      if corner != step.from(town) { @walk_turnings(town, step.block, corner) }
+  along = @town.corners.along[out.block]
+  corners = if out.side == :odd { along.reversed() } else { along }
+  for at, corner in corners {
+    invariant @has_toured_since(outward)
+    invariant every done in corners[..at] {
+      done == out.from(@town) or @is_done_at(out.block, done)
     }
 
-    @steps.push(step.opposite())
-    @walk_turnings(town, step.block, step.from(town))
+    if corner != out.from(@town) { @walk_turnings(out.block, corner) }
+  }
+
+  @steps.push(out.opposite())
+  @walk_turnings(out.block, out.from(@town))
+  prove every corner in along { @is_done_at(out.block, corner) }
+  prove every next in @territory {
+    @begun.has(next) or not meet(@town.junctions, out.block, next)
+  } by {
+    if out.block != next and meet(@town.junctions, out.block, next) {
+      blocks_meet_at_a_corner(@town, out.block, next)
+    }
   }
 }
 
-fn Walker.walk_turnings(edit self, town: Town, block: BlockId, corner: CornerId) {
-  claim @territory == old @territory
-
-  while @ways_on(town, block, corner).first() is some(step) { @walk_street(town, step) }
+// There's no way on from this corner of the block.
+spec fn Walker.is_done_at(self, block: BlockId, corner: CornerId) -> Bool {
+  every next in @territory {
+    @begun.has(next) or not @town.is_turning(block, corner, next)
+  }
 }
 
-fn Walker.straight_on(self, town: Town, last: Step) -> Step? {
-  street = town.blocks[last.block].street
-  @ways_on(town, last.block, last.to(town))
-    .first_where(step => town.blocks[step.block].street == street)
+fn Walker.walk_turnings(edit self, block: BlockId, corner: CornerId) {
+  claim @has_toured_since(old self) and @is_done_at(block, corner)
+
+  while @ways_on(block, corner).first() is some(step) {
+    invariant @has_toured_since(old self)
+
+    @walk_street(step)
+  }
+}
+
+fn Walker.straight_on(self, last: Step) -> Step? {
+  street = @town.blocks[last.block].street
+  @ways_on(last.block, last.to(@town))
+    .first_where(step => @town.blocks[step.block].street == street)
 }
 
 // The first step along each block that's still to do, and can be reached from this one's corner.
-fn Walker.ways_on(self, town: Town, block: BlockId, corner: CornerId) -> List<Step> {
-  claim every step in result { @territory.has(step.block) }
+fn Walker.ways_on(self, block: BlockId, corner: CornerId) -> List<Step> {
+  claim every step in result { @territory.has(step.block) and not @begun.has(step.block) }
+  claim if result.is_empty() { @is_done_at(block, corner) }
 
-  town.corners.blocks[corner]
+  @town.corners.blocks[corner]
     .filter(
-      next => not @begun.has(next) and town.neighbors[block].has(next) and @territory.has(next)
+      next => @town.neighbors[block].has(next) and not @begun.has(next) and @territory.has(next)
     )
     .map(next => Step {
       block: next,
-      side: if corner == town.corners.high_end(next) { :even } else { :odd },
+      side: if corner == @town.corners.high_end(next) { :even } else { :odd },
     })
 }
