@@ -2,10 +2,10 @@
 import ../rules/block { BlockId }
 import ../rules/corners { CornerId }
 import ../rules/door { Door, Side }
+import ../rules/step { Step, Stretch }
 import ../rules/stop
 import ../rules/street_list { Junction }
 import ../rules/town { Town }
-import ../rules/walk { Step }
 import ./point { Frame, Point }
 import ./road { Road }
 
@@ -82,12 +82,28 @@ fn is_at(junction: Junction, town: Town, corner: CornerId) -> Bool {
 // The walk is drawn along the curb, just outside the road.
 const curb = 10.0
 
-pub fn route(roads: [Road], steps: [Step]) -> Text {
+pub fn route(town: Town, roads: [Road], steps: [Step]) -> Text {
   path(
     steps.flat_map(
-      step => [0.15, 0.5, 0.85].map(share => roads[step.block].beside(step.side, share, curb))
+      step => step.approach.flat_map(stretch => points_along(town, roads, stretch))
+        + [0.15, 0.5, 0.85].map(share => roads[step.block].beside(step.side, share, curb))
     )
   )
+}
+
+// A stretch is on neither side, so it's drawn down the middle of the road. Like a step, it stops
+// short of the block's ends, where a barrier may be drawn.
+fn points_along(town: Town, roads: [Road], stretch: Stretch) -> List<Point> {
+  along = town.corners.along[stretch.block]
+  from = along.find(stretch.from) else panic("a stretch begins on its block")
+  to = along.find(stretch.to) else panic("a stretch ends on its block")
+  passed = List.filled_by((to - from).abs() + 1, count => if from < to {
+    from + count
+  } else {
+    from - count
+  })
+
+  passed.map(at => roads[stretch.block].at((F64(at) / F64(along.size - 1)).clamp(0.15, 0.85)))
 }
 
 // Returns an arrowhead for each step, which points the way that it's walked.

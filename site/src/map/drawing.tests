@@ -23,6 +23,14 @@ test "a crescent isn't hidden under the block that it leaves and rejoins" {
 test "a route goes up one curb and back down the other, and its arrows point that way" {
   roads = [Road { points: [Point {}, Point { x: 100.0 }] }]
   steps = [Step { block: 0, side: :odd }, Step { block: 0, side: :even }]
-  expect route(roads, steps) == "M15.0 10.0L50.0 10.0L85.0 10.0L85.0 -10.0L50.0 -10.0L15.0 -10.0"
+  expect route(Town(StreetList.read("0 Oak")), roads, steps)
+    == "M15.0 10.0L50.0 10.0L85.0 10.0L85.0 -10.0L50.0 -10.0L15.0 -10.0"
   expect arrows(roads, steps[1..]) == "M28.0 -6.8L20.0 -10.0L28.0 -13.2Z"
+}
+
+test "a route follows the road to a step that begins somewhere else" {
+  town = Town(StreetList.read("0 Oak, 0 Elm\n0 Oak, 0 Ash\n0 Oak, 0 Yew"))
+  roads = [Road { points: [Point {}, Point { x: 100.0 }, Point { x: 100.0, y: 100.0 }] }]
+  step = Step { block: 0, side: :odd, approach: [Stretch { block: 0, from: 2, to: 0 }] }
+  expect route(town, roads, [step]).starts_with("M100.0 70.0L100.0 0.0L30.0 0.0L30.0 10.0")
 }

@@ -1,6 +1,6 @@
 // Puts a step of a walk into words.
+import ./step { Step }
 import ./town { Town }
-import ./walk { Step }
 
 pub fn heading(town: Town, step: Step) -> Text {
   street = town.blocks[step.block].street
@@ -15,4 +15,10 @@ pub fn whereabouts(town: Town, step: Step) -> Text {
     other => town.blocks[other].street != block.street
   )
   if crossing is some(other) { "{numbers}, from {town.blocks[other].street}" } else { numbers }
+}
+
+// Says how to get to a step that doesn't begin where the one before it ended.
+pub fn approach(town: Town, step: Step) -> Text? {
+  if step.approach.is_empty() { return none }
+  "First walk along {step.approach.map(it => town.blocks[it.block].label()).join(", then ")}."
 }

@@ -3,9 +3,11 @@
 import extra/text_order
 import ./block { BlockId }
 import ./door { Door, Side }
+import ./step { Step }
 import ./territory { connected_part, is_connected }
 import ./town { Town }
-import ./walk { Step, covers }
+import ./walk { covers }
+import ./way { is_unbroken }
 
 // One side of one block, with its doors in walking order.
 pub data Leg { step: Step, doors: List<Door> }
@@ -47,10 +49,12 @@ spec fn is_sound(town: Town, leg: Leg, eligible: [Door]) -> Bool {
     and every door in leg.doors { is_on(town, leg.step.block, leg.step.side, door) }
 }
 
-// The territory is connected, each side of its blocks has one leg, and each leg is a sound one.
+// The territory is connected, and each side of its blocks has one sound leg, in an unbroken walk.
 spec fn is_walkable(town: Town, packet: Packet, eligible: [Door]) -> Bool {
+  steps = packet.legs.map(leg => leg.step)
   is_connected(town, packet.blocks)
-    and covers(packet.legs.map(leg => leg.step), packet.blocks)
+    and covers(steps, packet.blocks)
+    and is_unbroken(town, packet.blocks, steps)
     and every leg in packet.legs { is_sound(town, leg, eligible) }
 }
 

@@ -21,6 +21,7 @@ h4 { font-size: inherit; }
 .leg-number { display: grid; place-items: center; width: 1.5rem; height: 1.5rem; border: 1px solid; border-radius: 50%; font-size: 0.75rem; font-weight: 700; }
 
 .stops, .building { display: flex; flex-wrap: wrap; align-self: center; gap: 0.25rem 0.3rem; }
+.approach { width: 100%; }
 .building { width: 100%; padding: 0.35rem 0.5rem; border: 1px solid var(--packet); border-left-width: 4px; border-radius: 4px; }
 .building b { width: 100%; }
 

@@ -48,6 +48,7 @@ view LegRow(number: Int, leg: Leg) {
       <small class="muted">{directions.whereabouts(desk.town, leg.step)}</small>
     </div>
     <div class="stops">
+      if directions.approach(desk.town, leg.step) is some(way) { <i class="approach">"{way} "</i> }
       if leg.doors.is_empty() { <i class="muted">"No doors. Walk on."</i> }
       for at, stop in stops(leg.doors) key at { <StopBoxes stop={stop}/> }
     </div>

@@ -22,6 +22,30 @@ test "a sheet goes up one side and back down the other, without the excluded doo
   expect tab.texts(css("#sheet-2 .leg-marker")) == ["1", "2"]
 }
 
+test "a sheet gives the way round, when one leg ends at a barrier and the next begins across it" {
+  set_time_limit(120s)
+  streets = """
+    0 Oak St, 0 Yew St
+    Canal: 100 Pine St | 100 Quay St, 0 Fir St
+    0 Oak St, 100 Pine St
+    0 Oak St, 100 Quay St
+    100 Pine St, 0 Ash St
+    100 Quay St, 0 Bay St
+    """
+
+  tab = open_lists("1 Oak St\n101 Pine St\n101 Quay St", streets)
+  share_among(tab, 1)
+  tab.click("Sheets")
+  expect tab.texts(css(".stops")) == [
+    "1",
+    "First walk along 100–199 Quay St. 101",
+    "No doors. Walk on.",
+    "First walk along 100–199 Quay St, then 0–99 Oak St, then 100–199 Pine St. 101",
+    "No doors. Walk on.",
+    "First walk along 100–199 Pine St, then 0–99 Oak St. No doors. Walk on.",
+  ]
+}
+
 test "all the sheets are printed, or just one, with no controls" {
   set_time_limit(120s)
   tab = village_for(2)

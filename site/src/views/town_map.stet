@@ -136,6 +136,6 @@ view Route(packet: Packet) {
   steps = packet.legs.map(leg => leg.step)
 
   if steps.is_empty() { return }
-  <path class="route" d={drawing.route(desk.roads, steps)}/>
+  <path class="route" d={drawing.route(desk.town, desk.roads, steps)}/>
   <path class="arrows" d={drawing.arrows(desk.roads, steps)}/>
 }
