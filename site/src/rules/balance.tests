@@ -1,4 +1,5 @@
 import ./helpers { houses, straight_street, survey_of }
+import ./made_up { Crew }
 
 fn shares(survey: Survey, volunteers: Volunteers) -> List<Territory> {
   propose(survey, volunteers, 0).map(territory => territory.sorted())
@@ -42,4 +43,23 @@ test "two volunteers get the fairest cut that a street has" (counts: [Houses; 6]
   // Compactness may cost up to a fiftieth of the work.
   gap = (survey.effort(first) - survey.effort(second)).abs()
   expect gaps.all(other => gap <= other + survey.seconds.sum() / 50)
+}
+
+test "the search is lawful, and only leaves out an area when the volunteers run out" (
+  seed: u32,
+  volunteers: Crew,
+) {
+  survey = made_up.survey(seed)
+  territories = propose(survey, volunteers, seed, rounds: 10)
+  made_up.expect_lawful(survey, territories)
+  expect territories.all(territory => territory.any(block => survey.has_doors(block)))
+
+  // An area is known by its lowest block.
+  area_of =
+    List.filled_by(survey.town.blocks.size, block => made_up.reached(survey, [block]).keys().min())
+  with_doors = List.filled_by(area_of.size, block => block).filter(block => survey.has_doors(block))
+  areas = Set.of(with_doors.map(block => area_of[block]))
+  expect territories.size == min(volunteers, with_doors.size)
+  expect Set.of(territories.map(territory => area_of[territory[0]])).size
+    == min(volunteers, areas.size)
 }

@@ -3,7 +3,7 @@
 import ./block { Block, BlockId }
 import ./growth { Territory, grow, none_taken, trimmed }
 import ./survey { Survey }
-import ./territory { connected_part }
+import ./territory { connected_part, is_connected }
 import ./town { Town }
 
 // Returns what to save in place of the earlier lock. That stays if there are no blocks to lock,
@@ -17,24 +17,54 @@ fn by_name(town: Town, territories: [Territory]) -> List<List<Block>> {
   territories.map(territory => territory.map(block => town.blocks[block]))
 }
 
-// Fits locked territories to the lists as they are now. One that has been cut in two keeps its
-// larger part, and any block that's left over joins a territory beside it. Returns none if nothing
-// is locked, or if the lists are now of another town.
+// Leaves out the blocks that the junctions no longer have.
+fn by_id(town: Town, blocks: [Block]) -> Territory {
+  blocks.filter_map(block => BlockId(try town.blocks.find(block)))
+}
+
+// Fits locked territories to the lists as they are now. Returns none if nothing is locked, or if
+// the lists are now of another town.
 pub fn restore(survey: Survey, locked: [List<Block>]) -> List<Territory>? {
-  cores = locked.map(
-    blocks => largest_part(survey, blocks.filter_map(block => survey.town.blocks.find(block)))
-  )
-  if cores.all(core => core.is_empty()) { return none }
+  known = locked.map(blocks => by_id(survey.town, blocks))
+  if known.all(territory => territory.is_empty()) { none } else { refitted(survey, known) }
+}
+
+// A territory that has been cut in two keeps its larger part, and any block that's left over joins
+// a territory beside it.
+fn refitted(survey: Survey, locked: [Territory]) -> List<Territory> {
+  // Whatever else has changed, a territory that's still connected keeps each block that has doors.
+  claim result.size == locked.size
+  claim every at, territory in locked {
+    if is_connected(survey.town, territory) {
+      every block in territory { result[at].has(block) or not survey.has_doors(block) }
+    }
+  }
+
+  cores = locked.map(territory => largest_part(survey, territory))
   grow(survey, cores, none_taken(survey)).map(territory => trimmed(survey, territory))
 }
 
-fn largest_part(survey: Survey, take blocks: List<BlockId>) -> Territory {
-  var largest = Territory()
-  while not blocks.is_empty() {
-    part = connected_part(survey.town, blocks)
-    blocks.retain(block => not part.has(block))
-    if survey.effort(part) > survey.effort(largest) { largest = part }
+fn largest_part(survey: Survey, territory: Territory) -> Territory {
+  claim if is_connected(survey.town, territory) {
+    every block in territory { result.has(block) }
+  }
+
+  var largest = connected_part(survey.town, territory)
+  var left = territory.filter(block => not largest.has(block))
+  while not left.is_empty() {
+    invariant if is_connected(survey.town, territory) {
+      left.is_empty() and every block in territory { largest.has(block) }
+    }
+
+    part = connected_part(survey.town, left)
+    left.retain(block => not part.has(block))
+    if weight(survey, part) > weight(survey, largest) { largest = part }
   }
 
   largest
+}
+
+// A part with no doors comes last, however long it takes to walk.
+fn weight(survey: Survey, part: Territory) -> (Bool, Int) {
+  (part.any(block => survey.has_doors(block)), survey.effort(part))
 }

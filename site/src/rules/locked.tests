@@ -1,3 +1,4 @@
+import graph
 import ./balance { propose }
 import ./helpers { houses, straight_street, survey_of }
 import ./made_up { Crew }
@@ -19,6 +20,12 @@ test "a new barrier wins over the lock" {
   expect restored("0 Oak | 100 Oak\n100 Oak, 200 Oak\n200 Oak, 300 Oak") == [[1, 2], [3]]
 }
 
+test "a territory that's cut in two keeps its doors, and not a longer part that has none" {
+  saved = by_name(survey_of(straight_street("Oak", 4), "").town, [[0, 1, 2, 3]])
+  cut = survey_of("0 Oak | 100 Oak\n100 Oak, 200 Oak\n200 Oak, 300 Oak", "1 Oak")
+  expect restore(cut, saved) == [[0]]
+}
+
 expect restored(straight_street("Elm", 4)) is none
 
 test "locking alone changes no territory, in any town" (seed: u32, volunteers: Crew) {
@@ -33,4 +40,30 @@ test "locking again after a late change changes no territory" (seed: u32, volunt
   after = made_up.changed_survey(seed)
   fitted = restore(after, saved) else return
   expect restore(after, renewed(after.town, fitted, saved)) == fitted
+}
+
+test "after any late change, a locked volunteer keeps some doors, and none in reach is left out" (
+  seed: u32,
+  volunteers: Crew,
+) {
+  before = made_up.survey(seed)
+  saved = by_name(before.town, propose(before, volunteers, seed, rounds: 10))
+  after = made_up.changed_survey(seed)
+  fitted = restore(after, saved) else {
+    expect not saved.flatten().any(block => after.town.blocks.has(block))
+    return
+  }
+
+  made_up.expect_lawful(after, fitted)
+  for at, blocks in saved {
+    ids = blocks.filter_map(block => after.town.blocks.find(block))
+    with_doors = ids.filter(block => after.has_doors(block))
+    expect with_doors.is_empty() or with_doors.any(block => fitted[at].has(block))
+
+    piece = graph.reachable(
+      ids.first_items(1),
+      block => after.town.neighbors[block].filter(it => ids.has(it)),
+    )
+    if piece.size == ids.size { expect with_doors.all(block => fitted[at].has(block)) }
+  }
 }

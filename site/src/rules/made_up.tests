@@ -1,5 +1,8 @@
 // Makes up a town from a seed, for the tests that have to hold in any town.
+import graph
 import random { Rng }
+import ./block { BlockId }
+import ./growth { Territory }
 import ./helpers { grid, survey_of }
 import ./street_list { StreetList }
 import ./survey { Survey }
@@ -99,4 +102,23 @@ fn joint(edit rng: Rng) -> Text {
 fn with_barrier(blocks: [Text], edit rng: Rng) -> Text {
   cut = rng.between(1, blocks.size - 1)
   "{blocks[..cut].join(", ")} | {blocks[cut..].join(", ")}"
+}
+
+// Returns the blocks that can be reached from these, by a search that shares nothing with the
+// page's.
+pub fn reached(survey: Survey, starts: [BlockId]) -> Set<BlockId> {
+  graph.reachable(starts, block => copy survey.town.neighbors[block])
+}
+
+// Expects that a plan would keep these territories whole, and leave out no door that they can
+// reach.
+pub fn expect_lawful(survey: Survey, territories: [Territory]) {
+  blocks = territories.flatten()
+  expect Set.of(blocks).size == blocks.size
+  expect reached(survey, blocks).all(block => blocks.has(block) or not survey.has_doors(block))
+  for territory in territories {
+    for at, block in territory {
+      expect at == 0 or territory[..at].any(earlier => survey.town.neighbors[block].has(earlier))
+    }
+  }
 }

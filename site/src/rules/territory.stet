@@ -3,11 +3,13 @@ import ./block { BlockId }
 import ./meeting { meet }
 import ./town { Town }
 
-// Each block meets one before it, so all can be reached from the first without leaving the
+// Each block meets another before it, so all can be reached from the first without leaving the
 // territory or crossing a barrier.
 pub spec fn is_connected(town: Town, blocks: [BlockId]) -> Bool {
   every later in 1..blocks.size {
-    any earlier in 0..later { meet(town.junctions, blocks[earlier], blocks[later]) }
+    any earlier in 0..later {
+      blocks[earlier] != blocks[later] and meet(town.junctions, blocks[earlier], blocks[later])
+    }
   }
 }
 
