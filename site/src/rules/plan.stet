@@ -3,6 +3,7 @@
 import extra/text_order
 import ./block { BlockId }
 import ./door { Door, Side }
+import ./roll { is_excluded }
 import ./step { Step }
 import ./territory { connected_part, is_connected }
 import ./town { Town }
@@ -137,6 +138,22 @@ pub fn Plan.new(town: Town, eligible: [Door], territories: [List<BlockId>]) -> P
   }
 
   Plan { packets, unplaced: left }
+}
+
+// An excluded door is in no packet and isn't unplaced, whatever is proposed, locked or moved.
+pub proof fn excluded_doors_appear_nowhere(
+  town: Town,
+  listed: [Door],
+  exclusions: [Door],
+  territories: [List<BlockId>],
+  door: Door,
+) {
+  require is_excluded(door, exclusions)
+  claim if Plan(town, roll.eligible(listed, exclusions), territories) returns plan {
+    not plan.unplaced.has(door) and every packet in plan.packets {
+      every leg in packet.legs { not leg.doors.has(door) }
+    }
+  }
 }
 
 fn take_packet(town: Town, blocks: [BlockId], edit left: List<Door>, eligible: [Door]) -> Packet {

@@ -45,9 +45,24 @@ pub data Unplaced { address: Text, reason: Text }
 
 // Lists the doors that are in no packet, and then the lines that couldn't be read as doors.
 pub fn unplaced(town: Town, plan: Plan, unread: [Unread]) -> List<Unplaced> {
-  var doors = copy plan.unplaced
-  text_order.sort_by(edit doors, door => "{door.building.street} {door.label()}")
-  doors.map(door => Unplaced { address: door.label(), reason: why_unplaced(town, door) })
+  // The list has these addresses and no others.
+  claim result.size == plan.unplaced.size + unread.size
+  claim every door in plan.unplaced {
+    any it in result { it.address == door.label() }
+  }
+
+  claim every at, it in result {
+    if at < plan.unplaced.size {
+      any door in plan.unplaced { it.address == door.label() }
+    } else {
+      it.address == unread[at - plan.unplaced.size].line.text
+    }
+  }
+
+  var keyed =
+    plan.unplaced.map(door => (text_order.sort_key("{door.building.street} {door.label()}"), door))
+  keyed.sort_with((a, b) => a.0 < b.0)
+  keyed.map(((_, door)) => Unplaced { address: door.label(), reason: why_unplaced(town, door) })
     + unread.map(it => Unplaced { address: it.line.text, reason: it.why.reason })
 }
 

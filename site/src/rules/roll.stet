@@ -59,7 +59,7 @@ fn Unread.building(self) -> Door? {
 pub fn Listing.doors(self) -> List<Door> { @entries.map(entry => entry.door) }
 
 // An exclusion that names no apartment covers its whole building.
-spec fn is_excluded(door: Door, exclusions: [Door]) -> Bool {
+pub spec fn is_excluded(door: Door, exclusions: [Door]) -> Bool {
   any exclusion in exclusions {
     exclusion.building == door.building and (exclusion.unit == "" or exclusion.unit == door.unit)
   }

@@ -5,10 +5,18 @@ pub data Stop { building: Building, units: List<Text> }
 
 pub fn Stop.is_house(self) -> Bool { @units == [""] }
 
+spec fn doors_at(stop: Stop) -> [Door] {
+  stop.units.map(unit => Door { building: stop.building, unit })
+}
+
 // Gathers each run of doors in the same building.
 pub fn stops(doors: [Door]) -> List<Stop> {
+  claim result.flat_map(stop => doors_at(stop)) == doors
+
   var found = List<Stop>()
-  for door in doors {
+  for at, door in doors {
+    invariant found.flat_map(stop => doors_at(stop)) == doors[..at]
+
     if found.last()?.building == door.building {
       found[found.size - 1].units.push(door.unit)
     } else {

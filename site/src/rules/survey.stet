@@ -12,6 +12,13 @@ pub type Survey {
 }
 
 pub fn Survey.new(town: Town, eligible: [Door], pace: Pace) -> Survey {
+  claim identical(result.town, town) and result.doors.size == town.blocks.size
+  claim every block, on_block in result.doors {
+    every door: Door {
+      on_block.has(door) == (eligible.has(door) and town.block_of(door.building) == block)
+    }
+  }
+
   var doors = List.filled(town.blocks.size, List<Door>())
   for door in eligible {
     if town.block_of(door.building) is some(block) { doors[block].push(door) }
