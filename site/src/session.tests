@@ -1,0 +1,241 @@
+// Plays an organizer's session in a made-up town, and after each act compares all that the page
+// hands out with a plain model, which never reads an address.
+import csv
+import json
+import random { Rng }
+import test_tabs { BrowserTab, css, open_blank_tab }
+import ./rules/block { Block }
+import ./rules/campaign { Campaign }
+import ./rules/made_up { Crew }
+import ./rules/street_list { StreetList }
+
+with test_tabs
+
+// A house has no unit, and as an exclusion stands for its whole building.
+data Home { number: Int, street: Text, unit: Int? = none }
+
+fn Home.label(self) -> Text {
+  "{@number} {@street}{if @unit is some(unit) { " #{unit}" } else { "" }}"
+}
+
+fn Home.unclear_line(self) -> Text { "{@label()} Apts A-F" }
+
+fn Home.scrawled(self, edit rng: Rng) -> Text {
+  house = "{@number} {if rng.chance(0.5) { @street.lower_ascii() } else { copy @street }}"
+  unit = @unit else return house
+  ["{house} Apt {unit}", "Unit {unit}, {house}", "{house}, #{unit}"][rng.below(3)]
+}
+
+// Each address on a sheet or the unplaced list, with the heading of its page.
+type Places = Map<Text, Text>
+
+type Act =
+  | add_homes
+  | exclude_door
+  | exclude_building
+  | relent
+  | add_barrier
+  | move
+  | download
+  | print
+  | reload
+
+data Session {
+  tab: BrowserTab,
+  rng: Rng,
+  blocks: List<Block>,
+  listed: List<Home> = [],
+  excluded: List<Home> = [],
+  // The buildings that are also on a line whose apartments can't be read.
+  unclear: List<Home> = [],
+  // The packets that a lock has promised, until the junctions change.
+  promised: Places = Map(),
+}
+
+test "late changes reach the sheets, the spreadsheet and the unplaced list, in any town" (
+  seed: u32,
+  volunteers: Crew,
+) {
+  set_time_limit(120s)
+  play_session(seed, volunteers, Act.all.filter(act => act is not :move | :print))
+}
+
+// These two acts need Chromium, where a session takes several seconds, so there are only a few.
+test "the same holds when blocks are moved by hand and the sheets are printed" {
+  set_time_limit(240s)
+  play_session(each(0..6), 3, Act.all.list() + [Act.move, :move])
+}
+
+fn play_session(seed: Int, volunteers: Crew, take acts: List<Act>) {
+  streets = made_up.streets(seed)
+  tab = open_blank_tab()
+  tab.store(:local, "campaign", json.encode(Campaign { streets, volunteers }))
+  tab.visit("/")
+  tab.click("Sheets")
+
+  blocks = StreetList.read(streets).blocks + [Block { street: "Ferry Rd", low: 0, high: 99 }]
+  var session = Session { tab, rng: random.new(seed), blocks }
+  session.rng.shuffle(edit acts)
+  for act in [Act.add_homes, :add_homes] + acts + [Act.download] {
+    session.play(act)
+    session.check()
+  }
+}
+
+fn Session.play(edit self, act: Act) {
+  match act {
+    :add_homes => @add_homes()
+    :exclude_door => @exclude(@any_home())
+    :exclude_building => @exclude(Home { ..@any_home(), unit: none })
+    :relent => @relent()
+    :add_barrier => @add_barrier()
+    :move => @move_a_block()
+    :download | :print => @hand_out(act)
+    :reload => {
+      before = @tab.texts(css(".paper"))
+      @tab.reload()
+      @tab.click("Sheets")
+      expect @tab.texts(css(".paper")) == before
+    }
+  }
+}
+
+fn Session.check(self) {
+  shown = @shown()
+  eligible = @listed.filter(
+    home => not @excluded.has(home) and not @excluded.has(Home { ..home, unit: none })
+  )
+  unread = @unclear.filter(home => not @excluded.has(home)).map(home => home.unclear_line())
+  labels = Set.of(eligible.map(home => home.label())).keys()
+  expect shown.map(((label, _)) => label).sorted() == (labels + unread).sorted()
+
+  places = Places.of(shown, it => it)
+  for home in eligible {
+    place = places.get(home.label())
+    expect @promised.get(home.label()) is none or @promised.get(home.label()) == place
+
+    // A block is never shared, and so nor is a building.
+    for other in eligible {
+      if (other.street, other.number / 100) == (home.street, home.number / 100) {
+        expect places.get(other.label()) == place
+      }
+    }
+  }
+}
+
+// Reads the addresses off the sheets and the unplaced list, in order, each with its page's heading.
+fn Session.shown(self) -> List<(Text, Text)> {
+  var found = List<(Text, Text)>(), page = "", street = "", building = ""
+  for text in @tab.texts(css(".paper h3, .paper h4, .building b, .door, .unplaced b")) {
+    if text.starts_with("Packet ") or text == "Unplaced" {
+      page = text
+    } else if page == "Unplaced" {
+      found.push((text, page))
+    } else if text.ends_with(" side") {
+      street = text.cut(',').0.cut(' ').1 else ""
+    } else if text.strip_prefix("Building ") is some(number) {
+      building = "{number.replace(":", "")} {street}"
+    } else if text == "Main door" {
+      found.push((building, page))
+    } else {
+      found.push(
+        (if text.starts_with("#") { "{building} {text}" } else { "{text} {street}" }, page)
+      )
+    }
+  }
+
+  found
+}
+
+// Edits the lists from another tab, which is much quicker than typing them.
+fn Session.change(self, make_change: fn(edit Campaign)) {
+  var campaign = json.try_decode<Campaign>(@tab.stored(:local, "campaign") else "")
+    else panic("a campaign is saved")
+  make_change(edit campaign)
+  @tab.store(:local, "campaign", json.encode(campaign))
+}
+
+fn Session.any_home(edit self) -> Home { @listed[@rng.below(@listed.size)] }
+
+// There are few numbers to choose from, so that homes repeat and share buildings.
+fn Session.add_homes(edit self) {
+  var lines = ""
+  for _ in 0..4 {
+    block = @blocks[@rng.below(@blocks.size)]
+    for _ in 0..3 {
+      unit: Int? = if @rng.chance(0.5) { @rng.between(1, 3) } else { none }
+      home = Home { number: block.low + @rng.between(1, 2), street: block.street, unit }
+      lines.add("{home.scrawled(edit @rng)}\n")
+      @listed.push(home)
+    }
+  }
+
+  building = Home { ..@any_home(), unit: none }
+  @unclear.push(building)
+  @change(it => it.addresses.add("{lines}{building.unclear_line()}\n"))
+}
+
+fn Session.exclude(edit self, home: Home) {
+  line = home.scrawled(edit @rng)
+  @change(it => it.exclusions.add("{line}\n"))
+  @excluded.push(home)
+}
+
+fn Session.relent(edit self) {
+  @change(it => it.exclusions.clear())
+  @excluded = []
+}
+
+fn Session.add_barrier(edit self) {
+  line = @rng.sample(@blocks, 2).map(block => "{block.low} {block.street}").join(" | ")
+  @change(it => it.streets.add("\n{line}"))
+  @promised = Map()
+}
+
+// Gives away the first block that can move, which takes its own doors and no others.
+fn Session.move_a_block(edit self) {
+  var expected = Places.of(@shown(), it => it)
+  @tab.click("Territories")
+  for home in @listed {
+    if not (expected.get(home.label()) else "").starts_with("Packet") { continue }
+    low = home.number / 100 * 100
+    @tab.press_in("{low}–{low + 99} {home.street}", "enter")
+    takers = @tab.texts(css(".offers button"))
+    if takers.last() is some(taker) { @tab.click("Give it to packet {taker}") }
+    @tab.press_in("{low}–{low + 99} {home.street}", "escape")
+    taker = takers.last() else continue
+    for other in @listed {
+      is_moved = other.street == home.street and low <= other.number <= low + 99
+      if is_moved and expected.has(other.label()) { expected[other.label()] = "Packet {taker}" }
+    }
+
+    @promise(expected)
+    break
+  }
+
+  @tab.click("Sheets")
+  expect Places.of(@shown(), it => it) == expected
+}
+
+// Printing and downloading both lock the territories, and leave every word on the sheets as it was.
+fn Session.hand_out(edit self, act: Act) {
+  (papers, shown) = (@tab.texts(css(".paper")), @shown())
+  if act == :print {
+    @tab.set_printing(true)
+    @tab.set_printing(false)
+  } else {
+    @tab.click("Download all as CSV")
+    downloads = @tab.downloads()
+    rows = csv.rows(downloads[downloads.size - 1].text(), ',')[1..]
+    expect rows.map(row => (row[3], if row[0] == "Unplaced" { row[0] } else { "Packet {row[0]}" }))
+      == shown
+  }
+
+  expect @tab.texts(css(".paper")) == papers
+  @promise(Places.of(shown, it => it))
+}
+
+fn Session.promise(edit self, take places: Places) {
+  places.retain((_, place) => place != "Unplaced")
+  @promised = places
+}
