@@ -1,6 +1,6 @@
 // Finds the sides of junctions that contradict a barrier, and so are closed.
 import ./block { BlockId }
-import ./meeting { are_barred, are_paired, is_open, names, parts, share_a_corner }
+import ./meeting { are_barred, are_paired, is_open, parts, share_a_corner }
 import ./street_list { Junction }
 
 pub table Closure     | reason: Str {

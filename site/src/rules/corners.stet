@@ -49,18 +49,7 @@ pub fn Corners.new(list: StreetList) -> Corners {
   claim result.along.size == list.blocks.size and result.match_lines(list.junctions)
 
   var blocks = distinct_corners(list.junctions), along = List<List<CornerId>>()
-  for block in 0..list.blocks.size {
-    invariant along.size == block
-    invariant every done, corners in along {
-      corners.size >= 2 and are_corners_of(blocks, done, corners)
-    }
-
-    invariant every junction in list.junctions { is_at_a_corner(blocks, junction) }
-    invariant every corner in blocks { is_one_corner(list.junctions, corner) }
-
-    along.push(corners_along(list.blocks, block, edit blocks))
-  }
-
+  for block in 0..list.blocks.size { along.push(corners_along(list.blocks, block, edit blocks)) }
   Corners { blocks, along }
 }
 
@@ -114,7 +103,6 @@ fn distinct_corners(junctions: [Junction]) -> List<List<BlockId>> {
   var corners = List<List<BlockId>>()
   for at, junction in junctions {
     invariant every done in junctions[..at] { is_at_a_corner(corners, done) }
-    invariant every corner in corners { is_one_corner(junctions, corner) }
 
     corner = corner_of(junctions, junction, pairs)
     if corners.any(other => contains_all(other, corner)) { continue }
@@ -152,10 +140,6 @@ fn corner_of(junctions: [Junction], junction: Junction, pairs: Pairs) -> List<Bl
   if corner.size != 2 { return corner }
   first = corner[0]
   for (a, b) in pairs {
-    invariant every block: BlockId {
-      if names(junction, block) { corner.has(block) }
-    }
-
     invariant every one in corner {
       every other in corner { one == other or are_paired(junctions, one, other) }
     }

@@ -61,7 +61,6 @@ pub fn trimmed(survey: Survey, territory: [BlockId]) -> Territory {
   var is_needed = territory.map(block => survey.has_doors(block))
   if not is_needed.has(false) { return territory }
   for at, block in reverse territory {
-    invariant is_needed.size == territory.size
     invariant every place, other in territory { is_needed[place] or not survey.has_doors(other) }
     invariant if is_connected(survey.town, territory) {
       every later in max(at, 1)..territory.size {
@@ -83,8 +82,6 @@ pub fn trimmed(survey: Survey, territory: [BlockId]) -> Territory {
   var kept = Territory()
   for at, block in territory {
     invariant every done in 0..at { kept.has(territory[done]) or not is_needed[done] }
-    invariant at > 0 or kept.is_empty()
-    invariant if is_connected(survey.town, territory) { is_connected(survey.town, kept) }
 
     if is_needed[at] { kept.push(block) }
   }

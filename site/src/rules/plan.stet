@@ -118,22 +118,13 @@ pub fn Plan.new(town: Town, eligible: [Door], territories: [List<BlockId>]) -> P
     // A building's doors share a side of a block, so a leg takes all of them or leaves them all.
     invariant has_whole_buildings(left, eligible)
     invariant packets.size == at
-    invariant every packet in packets {
-      is_walkable(town, packet, eligible) and are_off(town, packet.blocks, left)
-    }
-
     invariant every done, packet in packets { follows_proposal(town, territories, done, packet) }
     invariant every later, packet in packets {
       every earlier in 0..later { are_apart(packets[earlier].blocks, packet.blocks) }
     }
 
     free = territory.filter(block => not packets.any(packet => packet.blocks.has(block)))
-    prove if is_lawful(town, territories, at) { free == territory } by {
-      prove every block in territory {
-        every packet in packets { not packet.blocks.has(block) }
-      }
-    }
-
+    prove if is_lawful(town, territories, at) { free == territory }
     packets.push(take_packet(town, connected_part(town, free), edit left, eligible))
   }
 
@@ -169,7 +160,6 @@ fn take_packet(town: Town, blocks: [BlockId], edit left: List<Door>, eligible: [
   var legs = List<Leg>()
   for at, step in steps {
     invariant has_whole_buildings(left, eligible)
-    invariant legs.map(leg => leg.step) == steps[..at]
     invariant every leg in legs { is_sound(town, leg, eligible) }
     invariant every done in steps[..at] {
       every door in left { not is_on(town, done.block, done.side, door) }

@@ -3,7 +3,7 @@ import ./block { Block, BlockId }
 import ./closure { Bars, Closure, are_bars_of }
 import ./corners { CornerId, Corners }
 import ./door { Building }
-import ./meeting { is_open, meet, names }
+import ./meeting { is_open, meet }
 import ./roll { Line }
 import ./street_list { Junction, StreetList }
 
@@ -60,19 +60,10 @@ fn neighbors_of(junctions: [Junction], bars: Bars, block: BlockId) -> List<Block
 
   var found = List<BlockId>()
   for at, junction in junctions {
-    invariant every other in found { other != block and meet(junctions, block, other) }
-    invariant every done in junctions[..at] {
-      every side in done.sides { has_all_met(found, junctions, side, block) }
-    }
-
-    for place, side in junction.sides {
+    for side in junction.sides {
       invariant every other in found { other != block and meet(junctions, block, other) }
       invariant every done in junctions[..at] {
         every earlier in done.sides { has_all_met(found, junctions, earlier, block) }
-      }
-
-      invariant every earlier in junction.sides[..place] {
-        has_all_met(found, junctions, earlier, block)
       }
 
       if side.has(block) and closure.of_side(junctions, bars, side) is none {
@@ -84,6 +75,7 @@ fn neighbors_of(junctions: [Junction], bars: Bars, block: BlockId) -> List<Block
   found
 }
 
+// If the side is open and has the block, its other blocks have all been found.
 spec fn has_all_met(
   found: [BlockId],
   junctions: [Junction],
@@ -104,9 +96,6 @@ pub spec fn Town.is_turning(self, block: BlockId, corner: CornerId, next: BlockI
 pub proof fn blocks_meet_at_a_corner(town: Town, block: BlockId, next: BlockId) {
   require block < town.blocks.size and block != next and meet(town.junctions, block, next)
   claim any corner in town.corners.along[block] { town.is_turning(block, corner, next) }
-
-  prove any junction in town.junctions { names(junction, block) and names(junction, next) }
-  prove any here in town.corners.blocks { here.has(block) and here.has(next) }
 }
 
 pub fn Town.block_of(self, building: Building) -> BlockId? {

@@ -28,7 +28,7 @@ pub fn Trail.new(town: Town, territory: [BlockId], first: Step) -> Trail {
   Trail { town, territory, here: Spot { block: first.block, corner: first.from(town) } }
 }
 
-// The corner is where the trail is now, or a turning in the middle of this block lies on the way.
+// The trail is at the corner already, or that's along a block with a turning between its ends.
 pub spec fn Trail.can_go_to(self, corner: CornerId) -> Bool {
   along = corners_of(@town, @here.block)
   corner == @here.corner or (along.has(corner) and along.size > 2)

@@ -87,7 +87,6 @@ fn Walker.walk_street(edit self, out: Step) {
     if corner != out.from(town) { @walk_turnings(corner) }
   }
 
-  spec farthest = self
   @trail.walk_side(out.opposite().side)
   spec back = self
   @walk_turnings(out.from(town))
@@ -99,6 +98,7 @@ fn Walker.walk_street(edit self, out: Step) {
     }
   }
 
+  // Whatever meets this block does so at one of its corners, and each of those is done.
   prove every corner in along { @is_done_at(out.block, corner) }
   prove every next in @trail.territory {
     @begun.has(next) or not meet(@trail.town.junctions, out.block, next)
@@ -123,7 +123,6 @@ fn Walker.walk_turnings(edit self, corner: CornerId) {
 
   while @ways_on(corner).first() is some(step) {
     invariant @has_toured_since(old self)
-    invariant @trail.here.block == old @trail.here.block and @trail.can_go_to(corner)
 
     @walk_turning(corner, step)
   }

@@ -71,7 +71,9 @@ pub proof fn turning_is_safe(town: Town, block: BlockId, corner: CornerId, next:
   require town.is_turning(block, corner, next)
   claim are_together(town, Spot { block, corner }, Spot { block: next, corner })
 
+  // Any third block here shares a corner with these two, so a barrier parts it from both or
+  // neither.
+  prove is_one_corner(town.junctions, town.corners.blocks[corner])
   prove not leads_round(town.junctions, block, next)
     and not leads_round(town.junctions, next, block)
-  prove is_one_corner(town.junctions, town.corners.blocks[corner])
 }
