@@ -24,7 +24,7 @@ junction is a line with the blocks that meet there, and a `|` marks a barrier th
     Railway: 200 Oak St | 300 Oak St, 100 Elm Ave
 
 `100 Oak St` is the numbers from 100 to 199. Printing, downloading or moving a block locks the
-territories, so that a late change to the lists doesn't reshuffle everyone.
+territories, so that a late change to the lists doesn't reshuffle everyone. Locking alone changes no sheet.
 
 ## The words for a door
 
@@ -54,33 +54,67 @@ only there are one door. That includes `Berth 4B`, `Berth 1000`, `Boat Slip 4`, 
 ## The rules
 
 These are proved of the doors and junctions as they were read, for any territories that the search or
-the organizer proposes. The claims are in site/src/rules.
+the organizer proposes. The claims are in site/src/rules, and none is only checked at run time.
 
 | Rule | Claimed by |
 |-|-|
 | A door is eligible, once, just if it's listed and not excluded. An exclusion with no apartment covers its whole building. | `roll.eligible` |
-| Every eligible door is in exactly one packet or is unplaced, and no other door is in either. | `Plan.new` |
+| Every eligible door is in exactly one packet or is unplaced, and no other door is in either. So an excluded door is in neither. | `Plan.new`, `excluded_doors_appear_nowhere` |
 | A building is never divided: a leg of a walk that has one of its eligible doors has them all. | `Plan.new` |
+| No two packets share a block. | `Plan.new` |
 | Each territory is connected through the supplied junctions without crossing a barrier, and a packet's doors are all in its territory. | `Plan.new`, `Town` |
-| Each leg has doors from one side of one block, with odd numbers rising and even numbers falling. | `Plan.new` |
+| A side of a junction is closed just if it contradicts a barrier, by joining two blocks that one parts or by leading round one at its corner. Its line is then among those to warn of. | `Town`, `Town.new` |
+| A packet has the whole territory that was proposed for it, if each block there meets one before it and none was proposed for an earlier packet. No door on a packet's blocks is left unplaced. | `Plan.new` |
+| A walk has one leg for each side of each of its blocks. A leg has only that side's doors, with odd numbers rising and even numbers falling. | `Plan.new` |
+| Each leg begins at the corner where the last one ended, on the same side of every barrier there. The one exception is a turning in the middle of a block. Then the leg has a way to get there, which keeps to the territory and never jumps or crosses a barrier. | `Plan.new`, `Trail` |
+| The unplaced list has a row for each unplaced door and each unreadable line that it's given, and no others. Grouping a leg's doors by building keeps them all, in order. | `report.unplaced`, `stops` |
 
-These are only tested:
+These two are proved of the territories before they're saved or after they're looked up, so long as each
+block still meets one before it:
 
-- Reading the lists, which includes knowing that two spellings are one address. Generated lists try
-  the words for an apartment or a floor, with each way of joining and placing them. The page warns of
-  an exclusion that it can't read or that matches nothing.
-- That the search leaves a door unplaced only if it has no block, or there are more cut-off areas than
-  volunteers. The proofs alone would allow a plan that placed nothing.
+| Rule | Claimed by |
+|-|-|
+| After a late change, a locked territory keeps each of its blocks that has doors. | `locked.refitted` |
+| A move that's accepted gives the block to the chosen packet, takes no other block with doors from anyone, and leaves every territory connected. | `handover.moved` |
+
+The rest is only tested. Made-up towns, which have barriers, corners written in pairs, turnings in the
+middle of blocks and few or many doors, try these:
+
+- That the search proposes territories which a plan keeps whole, and leaves a door unplaced only if it has
+  no block, or there are more cut-off areas than volunteers. The proofs alone would allow a search that
+  proposed nothing.
+- That locking alone changes no territory, even a second time after a late change. That saving a lock and
+  looking it up loses nothing, and that a locked territory that's cut in two keeps some of its doors.
+- That a lock or a move leaves territories which a plan keeps whole, so that no other packet takes a block
+  that was kept. That every move that's allowed is accepted.
+- The passing of each stage's answer to the next, and on to the sheets, the spreadsheet and the unplaced
+  list. site/src/session.tests plays sessions of late addresses, exclusions, barriers, downloads and reloads
+  on the page, and compares all three with a plain model. Six more sessions also print and move blocks.
+
+And these have tests of their own, mostly on fixed cases:
+
+- Reading the lists, which includes knowing that two spellings are one address, and which unreadable
+  lines an exclusion covers. Generated lists try the words for an apartment or a floor, with each way of
+  joining and placing them. The page warns of an exclusion that it can't read or that matches nothing.
 - The estimates and the balance. Each walk in the example is within a tenth of the average, but no
   bound holds for every town.
-- The order of the legs: out along one side of a street, and back along the other.
-- Locking, the maps, the spreadsheet, the passing of each stage's answer to the next, and all that the
-  screen and the sheets show.
+- Merging the lines that describe one corner, and putting a block's corners in order. The order of the
+  legs: out along one side of a street, and back along the other.
+- Finding a door's block for the search, a lock or a move, which is how they know that a block has doors.
+- The maps, the warnings, the directions on a sheet, and all else that the screen shows.
 
 ## Where the brief was silent
 
 - Both sides of a block go to one volunteer, so one huge block can make the split uneven.
 - A barrier wins over a line that joins the same blocks. That corner is closed and reported.
+- Blocks are at one corner if a line names them all, or if each two of them have a line to themselves. If a
+  barrier there parts one block from a third, a line that joins it to a block that isn't so parted is
+  closed and reported too. So `A, B` and `B, C` with `A | C` are no way from A to C, even if they're really
+  a triangle of streets. To keep a triangle open, name one more block at any of its corners.
+- The lists don't say between which houses a turning in the middle of a block is, so a leg is still a whole
+  side. A leg that doesn't begin where the last one ended says which blocks to walk along first. The
+  estimate leaves that walking out.
+- A locked territory that's cut in two keeps the part with doors that takes longer.
 - Each cut-off area gets a volunteer, however small it is, before any area gets a second.
 - A line that could mean two things, such as `12-14 Oak St`, is unplaced and not guessed at.
 - After a comma, whatever begins like an apartment or a floor is taken for one. So `No 3 and 4` and

@@ -65,3 +65,11 @@ test "nobody gets across a barrier without leaving its corner, in any town" (see
     }
   }
 }
+
+test "a triangle of streets stays open if one of its corners names another block" {
+  streets = each(
+    "0 Oak, 0 Elm\n0 Elm, 100 Oak\n0 Oak | 100 Oak, 0 Ash",
+    "0 Oak, 0 Elm, 0 Ash\n0 Elm, 100 Oak\n0 Oak | 100 Oak",
+  )
+  expect town(streets).overruled == []
+}
