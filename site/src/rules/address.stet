@@ -38,9 +38,12 @@ pub fn read(line: Str) -> List<Door> {
     fail Unreadable.unknown_unit_word
   }
 
-  before = unit_in(parts[..at].filter(part => part.is_unit()))
-  after = unit_after(parts[at + 1..])
-  read_units(before + leading + trailing + after).map(unit => Door { building, unit })
+  others = OtherParts.around(parts, at)
+  naming = unit_in(others.before) + leading + trailing + unit_in(others.after)
+  has_further_range = naming.any(word => is_plural(word))
+    and others.ignored.any(part => part.words is [word] and is_range(word))
+  if has_further_range { fail Unreadable.unclear_unit }
+  read_units(naming).map(unit => Door { building, unit })
 }
 
 // Returns the building on a line, even if its apartment can't be read.
@@ -170,10 +173,18 @@ fn is_in_street(words: [Text], at: Size) -> Bool {
   }
 }
 
-// Collects the apartment from the parts after the street, and drops a town, a postcode or a note.
-fn unit_after(parts: [Part]) -> List<Text> {
-  end = parts.find_where(part => not part.is_unit()) else parts.size
-  unit_in(parts[..end]) + unit_in(parts[end..].filter(part => part.names_unit()))
+// Those before and after the street name the apartment. A town, a postcode or a note is ignored.
+data OtherParts { before: List<Part>, after: List<Part>, ignored: List<Part> }
+
+fn OtherParts.around(parts: [Part], street_at: Size) -> OtherParts {
+  (earlier, later) = (parts[..street_at], parts[street_at + 1..])
+  end = later.find_where(part => not part.is_unit()) else later.size
+  OtherParts {
+    before: earlier.filter(part => part.is_unit()),
+    after: later[..end] + later[end..].filter(part => part.names_unit()),
+    ignored: earlier.filter(part => not part.is_unit())
+      + later[end..].filter(part => not part.names_unit()),
+  }
 }
 
 fn unit_in(parts: [Part]) -> List<Text> { parts.flat_map(part => respelled(part.words)) }
@@ -197,7 +208,7 @@ fn read_units(words: [Text]) -> List<Text> {
   if words.is_empty() { return [""] }
   names = words.filter(word => not is_unit_word(word))
   if words.any(word => is_plural(word)) {
-    return unit_range(names.join("")) else fail Unreadable.unclear_unit
+    return unit_range(names.join(" ")) else fail Unreadable.unclear_unit
   }
 
   // "Floor 2 Apt 3" is one door, but "Apt 3 and 4" may be two.
@@ -208,10 +219,14 @@ fn read_units(words: [Text]) -> List<Text> {
 
 fn unit_range(text: Str) -> List<Text>? {
   (from, some(to)) = text.cut('-') else return none
-  (first, last) = (try HouseNumber.of(try from.to_int()), try HouseNumber.of(try to.to_int()))
+  first = try HouseNumber.of(try from.trim().to_int())
+  last = try HouseNumber.of(try to.trim().to_int())
   if not (first <= last < first + max_units_in_range) { return none }
   List.filled_by(last - first + 1, step => "{first + step}")
 }
+
+// Tells "101-124" from a postcode such as "02719-2800".
+fn is_range(word: Str) -> Bool { word.cut('-').0.size <= 4 and unit_range(word) is not none }
 
 // Gives "03-b" and "3B" the same spelling. The hyphen of "1-2" stays, since that isn't
 // apartment 12.
