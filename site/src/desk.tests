@@ -108,3 +108,13 @@ test "a range and then another apartment isn't read as a longer range" {
   expect tab.texts(css(".unplaced b")) == ["12 Oak St Apts 1-3, 7"]
   expect tab.is_visible("Check the lists")
 }
+
+test "a door that's added to a line with 'and' isn't dropped" {
+  set_time_limit(120s)
+  tab = open_oak_street(
+    ["12 Oak St Apts 1-2, and 5", "14 Oak St", "16 Oak St"],
+    "14 Oak St, and 16 Oak St",
+  )
+  expect tab.is_visible("Check the lists")
+  expect tab.texts(css(".unplaced b")) == ["12 Oak St Apts 1-2, and 5"]
+}
