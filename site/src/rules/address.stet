@@ -34,16 +34,40 @@ pub fn read(line: Str) -> List<Door> {
   if has_several { fail Unreadable.several_addresses }
 
   (building, leading, trailing) = read_street_part(parts[at].words)
+  others = OtherParts.around(parts, at)
+  naming = unit_in(others.before) + leading + trailing + unit_in(others.after)
+  passed_over = others.ignored.map(part => part.words) + [words_of(cut_note(line).1)]
+  for words in passed_over { refuse_further_doors(words, building, naming) }
   if trailing.is_empty() and parts.get(at + 1) is some(next) and next.has_unknown_word() {
     fail Unreadable.unknown_unit_word
   }
 
-  others = OtherParts.around(parts, at)
-  naming = unit_in(others.before) + leading + trailing + unit_in(others.after)
-  has_further_range = naming.any(word => is_plural(word))
-    and others.ignored.any(part => part.words is [word] and is_range(word))
-  if has_further_range { fail Unreadable.unclear_unit }
   read_units(naming).map(unit => Door { building, unit })
+}
+
+// Refuses words that would pass for a note but add to the line, as "and 14 Oak St" and "& 4" do.
+fn refuse_further_doors(words: [Text], building: Building, naming: [Text]) {
+  if naming.any(word => is_plural(word)) and is_range(words) { fail Unreadable.unclear_unit }
+
+  // "B&B" names no doors, though "Apt A, & B" does.
+  items = unit_words.joined_items(words)
+  if naming.is_empty() and items.all(item => item is [word] and is_letter(word)) { return }
+  if not items.all(item => is_unit_part(item) or is_range(item) or is_house_near(building, item)) {
+    return
+  }
+
+  has_house =
+    items.any(item => is_house_near(building, item) or (naming.is_empty() and is_bare_number(item)))
+  if has_house { fail Unreadable.several_addresses }
+  if not items.is_empty() { fail Unreadable.unclear_unit }
+}
+
+// Tells "14 Elm Ave", or another number of the building's own street, from "2 dogs".
+fn is_house_near(building: Building, words: [Text]) -> Bool {
+  at = house_position(words) else return false
+  street = words[at + 1..]
+  street.any(word => is_street_type(word))
+    or street_name.spell(street[..street_length(street)]) == building.street
 }
 
 // Returns the building on a line, even if its apartment can't be read.
@@ -61,7 +85,7 @@ fn words_of(text: Str) -> List<Text> { plain_words(text.lower_ascii().replace("f
 
 // Splits a line into the words between its commas or tabs. Brackets and dashes set off a part too.
 fn comma_parts(line: Str) -> List<Part> {
-  var text = without_note(line).replace("\"", "").replace("\t", ",").replace(";", ",")
+  var text = cut_note(line).0.replace("\"", "").replace("\t", ",").replace(";", ",")
   for separator in [")", " - ", " – ", " — "] { text = text.replace(separator, "(") }
 
   var parts = List<Part>()
@@ -97,11 +121,12 @@ fn is_split_label(before: [Text], after: [Text]) -> Bool {
     and (is_unit_part(after[1..]) or house_position(after[1..]) is not none)
 }
 
-// Removes a note in brackets, such as "(2 dogs)", but not an apartment such as "(unit 3)".
-fn without_note(line: Str) -> Text {
-  (before, some(rest)) = line.cut('(') else return line
+// Takes out a note in brackets, such as "(2 dogs)", but not an apartment such as "(unit 3)".
+// Returns what's left of the line, and the note.
+fn cut_note(line: Str) -> (Text, Text) {
+  (before, some(rest)) = line.cut('(') else return (line, "")
   (inside, after) = rest.cut(')')
-  if is_unit_part(words_of(inside)) { line } else { "{before} {after else ""}" }
+  if is_unit_part(words_of(inside)) { (line, "") } else { ("{before} {after else ""}", inside) }
 }
 
 // The house number comes first, unless it follows an apartment, as in "Apt 3 12 Oak St".
@@ -213,7 +238,10 @@ fn read_units(words: [Text]) -> List<Text> {
 
   // "Floor 2 Apt 3" is one door, but "Apt 3 and 4" may be two.
   positions = names.count(word => is_position(word))
-  if names.is_empty() or names.size > 2 * positions + 1 { fail Unreadable.unclear_unit }
+  if names.is_empty() or names.size > 2 * positions + 1 or unit_words.are_several_doors(names) {
+    fail Unreadable.unclear_unit
+  }
+
   [names.map(word => spell_unit(word)).join(" ")]
 }
 
@@ -226,7 +254,9 @@ fn unit_range(text: Str) -> List<Text>? {
 }
 
 // Tells "101-124" from a postcode such as "02719-2800".
-fn is_range(word: Str) -> Bool { word.cut('-').0.size <= 4 and unit_range(word) is not none }
+fn is_range(words: [Text]) -> Bool {
+  words is [word] and word.cut('-').0.size <= 4 and unit_range(word) is not none
+}
 
 // Gives "03-b" and "3B" the same spelling. The hyphen of "1-2" stays, since that isn't
 // apartment 12.

@@ -54,6 +54,13 @@ test "a town, a postcode or a note may look like an apartment" {
     " - gate 4",
     " - space 4 parking",
     " - 2nd floor is vacant",
+    ", B&B",
+    ", Smith & Sons",
+    ", Fairhaven, +1 555 0123",
+    ", and 2 dogs",
+    " (also 2 dogs)",
+    " (call between 2 and 4)",
+    " (next to 14 Oak St)",
   )
   expect labels("12 Oak St{rest}") == "12 Oak St"
 }
@@ -98,6 +105,7 @@ test "a street's name may look like an apartment or a number" {
     "Space Center Blvd",
     "Green Space",
     "Old Trailer",
+    "Town And Country Dr",
   )
   expect labels("12 {street}") == "12 {street}"
   expect labels("12 {street} apt 4") == "12 {street} #4"
@@ -172,6 +180,8 @@ test "a second address on a line is never dropped in silence" {
     "12, 14 Oak St",
     "12 - 14 Oak St",
     "12 Broadway; 14 Broadway",
+    "12 Oak St, and 14",
+    "12 Oak St Apt 3 (also 14 Oak St)",
   )
   expect read(line) fails Unreadable.several_addresses
 }

@@ -134,6 +134,33 @@ pub fn is_word_and_number(words: [Text]) -> Bool {
     and not (word.has(' ') or has_digit(word))
 }
 
+// Splits "front and rear" or "also 4" into its items. Words with nothing to join them have none.
+pub fn joined_items(words: [Text]) -> List<List<Text>> {
+  // A plus sign at the start is that of a phone number.
+  text = words.map(word => if word.starts_with("+") { word } else { word.replace("+", " + ") })
+  var items: List<List<Text>> = [[]]
+  for word in text.join(" ").replace("&", " & ").words() {
+    if word is "and" | "also" | "plus" | "&" | "+" {
+      items.push([])
+    } else {
+      items[items.size - 1].push(word)
+    }
+  }
+
+  if items.size == 1 { [] } else { items.filter(item => not item.is_empty()) }
+}
+
+// Spots names that can't all be one door's, as in "3&4", "Front Rear" or "Lot 2 Lot 3".
+pub fn are_several_doors(names: [Text]) -> Bool {
+  kinds = names.filter_map(word => match try position(word) {
+    "Rear" => "Front"
+    "Lower" => "Upper"
+    other => other
+  })
+
+  Set.of(kinds).size < kinds.size or not joined_items(names).is_empty()
+}
+
 // Spots Florida, alone or before its postcode.
 pub fn is_state(words: [Text]) -> Bool {
   match words {
