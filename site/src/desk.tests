@@ -118,3 +118,12 @@ test "a door that's added to a line with 'and' isn't dropped" {
   expect tab.is_visible("Check the lists")
   expect tab.texts(css(".unplaced b")) == ["12 Oak St Apts 1-2, and 5"]
 }
+
+test "a rear unit and a basement apartment are two doors after a comma too" {
+  set_time_limit(120s)
+  tab = open_oak_street(
+    ["12 Oak St, Front Unit", "12 Oak St, Rear Unit", "12 Oak St, Basement Apt"],
+    "12 Oak St Rear Unit",
+  )
+  expect sheet(tab) == ["Building 12: #Basement #Front"]
+}
