@@ -154,6 +154,30 @@ test "the doors to leaflet are those that were meant, less those that were meant
   expect addresses.unread_except(exclusions) == []
 }
 
+// The doors that have no number, as they're written and as they're shown.
+table Position | text: Str    | shown: Str {
+  front        | "Front"      | "Front"
+  rear         | "rear"       | "Rear"
+  upper        | "Upper"      | "Upper"
+  upstairs     | "Upstairs"   | "Upper"
+  lower        | "Lower"      | "Lower"
+  downstairs   | "downstairs" | "Lower"
+  basement     | "Basement"   | "Basement"
+  bsmt         | "BSMT"       | "Basement"
+  penthouse    | "Penthouse"  | "Penthouse"
+}
+
+test "a door with no number is the same door with any word for an apartment, or with none" {
+  (door, start) = (each(Position.all), each("12 Oak St ", "12 Oak St, ", "12 Oak St\t"))
+  words = ["Apt", "Apt.", "Apartment", "Unit", "Flat", "Suite", "Ste"]
+  names = words.flat_map(word => ["{door.text} {word}", "{word} {door.text}"]) + [Text(door.text)]
+  for name in names {
+    for line in ["{start}{name}", "{start}{name}, Miami, FL 33101", "{name}, 12 Oak St"] {
+      expect (line, address.read(line).map(it => it.label())) == (line, ["12 Oak St #{door.shown}"])
+    }
+  }
+}
+
 type Letter = u8 where 'a' <= it <= 'z'
 type ShortNumber = Int where 0 <= it <= 999
 
