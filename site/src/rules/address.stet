@@ -4,8 +4,8 @@ import unicode
 import ./door { Building, Door, HouseNumber }
 import ./street_name { is_street_type, plain_words }
 import ./unit_words {
-  first_label, has_digit, is_letter, is_ordinal, is_plural, is_position, is_state, is_unit_part,
-  is_unit_word, names_unit, position, respelled, starts_like_unit, starts_with_digit,
+  first_label, has_digit, is_letter, is_ordinal, is_placed_unit, is_plural, is_position, is_state,
+  is_unit_part, is_unit_word, names_unit, position, respelled, starts_like_unit, starts_with_digit,
 }
 
 // A longer run of apartments on one line is taken for a slip of the keys.
@@ -52,14 +52,16 @@ fn refuse_further_doors(words: [Text], building: Building, naming: [Text]) {
   // "B&B" names no doors, though "Apt A, & B" does.
   items = unit_words.joined_items(words)
   if naming.is_empty() and items.all(item => item is [word] and is_letter(word)) { return }
-  if not items.all(item => is_unit_part(item) or is_range(item) or is_house_near(building, item)) {
-    return
-  }
+  if not items.all(item => could_be_doors(item) or is_house_near(building, item)) { return }
 
   has_house =
     items.any(item => is_house_near(building, item) or (naming.is_empty() and is_bare_number(item)))
   if has_house { fail Unreadable.several_addresses }
   if not items.is_empty() { fail Unreadable.unclear_unit }
+}
+
+fn could_be_doors(words: [Text]) -> Bool {
+  is_unit_part(words) or is_placed_unit(words) or is_range(words)
 }
 
 // Tells "14 Elm Ave", or another number of the building's own street, from "2 dogs".
@@ -221,7 +223,7 @@ fn Part.is_unit(self) -> Bool {
 
 // An aside such as "(no 2 dogs)" is a note, though it starts like an apartment.
 fn Part.names_unit(self) -> Bool {
-  names_unit(@words) or (not @is_aside and starts_like_unit(@words))
+  names_unit(@words) or (not @is_aside and (starts_like_unit(@words) or is_placed_unit(@words)))
 }
 
 // "Berth 4" may be a door, or a district such as "Dublin 4".

@@ -54,6 +54,7 @@ test "a town, a postcode or a note may look like an apartment" {
     " - gate 4",
     " - space 4 parking",
     " - 2nd floor is vacant",
+    ", rear unit has a dog",
     ", B&B",
     ", Smith & Sons",
     ", Fairhaven, +1 555 0123",

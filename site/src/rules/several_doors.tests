@@ -54,13 +54,14 @@ test "a list of apartments is read whole or refused" (first: Run, second: Run, t
 }
 
 // Two doors of one kind as each is written after the street, and as the page shows them.
-table Pair   | first: Str | second: Str  | shown_first: Str | shown_second: Str {
-  numbers    | "Apt 3"    | "4"          | "3"              | "4"
-  apartments | "Apt 3"    | "Apt 4B"     | "3"              | "4B"
-  floors     | "Fl 2"     | "3rd floor"  | "Floor 2"        | "Floor 3"
-  lots       | "Lot 2"    | "Lot 3"      | "Lot 2"          | "Lot 3"
-  ends       | "Front"    | "Rear"       | "Front"          | "Rear"
-  levels     | "Upper"    | "Downstairs" | "Upper"          | "Lower"
+table Pair   | first: Str   | second: Str  | shown_first: Str | shown_second: Str {
+  numbers    | "Apt 3"      | "4"          | "3"              | "4"
+  apartments | "Apt 3"      | "Apt 4B"     | "3"              | "4B"
+  floors     | "Fl 2"       | "3rd floor"  | "Floor 2"        | "Floor 3"
+  lots       | "Lot 2"      | "Lot 3"      | "Lot 2"          | "Lot 3"
+  ends       | "Front"      | "Rear"       | "Front"          | "Rear"
+  units      | "Front Unit" | "Rear Unit"  | "Front"          | "Rear"
+  levels     | "Upper"      | "Downstairs" | "Upper"          | "Lower"
 }
 
 test "two doors of a building are both read or refused" {

@@ -124,6 +124,12 @@ pub fn starts_like_unit(words: [Text]) -> Bool {
   first_label(words) is some(label) and not is_numbered_position(label.word)
 }
 
+// Spots "Basement Apt" and "Upper Rear Unit".
+pub fn is_placed_unit(words: [Text]) -> Bool {
+  words.any(word => is_unit_word(word))
+    and words.all(word => is_position(word) or is_unit_word(word))
+}
+
 // Spots any one word and then a number of up to three digits, however the two are joined.
 pub fn is_word_and_number(words: [Text]) -> Bool {
   text = words.join(" ")
