@@ -127,3 +127,12 @@ test "a rear unit and a basement apartment are two doors after a comma too" {
   )
   expect sheet(tab) == ["Building 12: #Basement #Front"]
 }
+
+test "an excluded apartment stays out whether its floor comes first or last" {
+  set_time_limit(120s)
+  tab = open_oak_street(
+    ["14 Oak St, Fl 2, Apt 3", "14 Oak St, Apt 3, Fl 2", "14 Oak St, Fl 2, Apt 4"],
+    "14 Oak St, Fl 2, Apt 3",
+  )
+  expect sheet(tab) == ["Building 14: #Floor 2 4"]
+}
