@@ -1,4 +1,5 @@
 // Starts from a door, writes it as some hand might, and expects the page to get that door back.
+import random
 import ./address
 import ./roll { Listing }
 
@@ -152,6 +153,21 @@ test "the doors to leaflet are those that were meant, less those that were meant
   exclusions = Listing.read_exclusions(excluded.map(it => it.line()).join("\n"))
   expect roll.eligible(addresses.doors(), exclusions.doors()).map(door => door.label()) == wanted
   expect addresses.unread_except(exclusions) == []
+}
+
+test "a door's building, lot, floor, apartment and room may be written in any order" (seed: u32) {
+  var rng = random.new(seed), written = List<Text>(), shown = List<Text>()
+  for word in ["Bldg", "Lot", "Floor", "Apt", "Room"] {
+    if rng.chance(0.4) { continue }
+    number = rng.between(1, 3)
+    written.push("{word}{if rng.chance(0.5) { " " } else { "-" }}{number}")
+    shown.push(if word == "Apt" { "{number}" } else { "{word} {number}" })
+  }
+
+  if shown.is_empty() { return }
+  rng.shuffle(edit written)
+  line = "12 Oak St{each(" ", ", ")}{written.join(each(" ", ", "))}"
+  expect (line, address.read(line).map(it => it.unit)) == (line, [shown.join(" ")])
 }
 
 // The doors that have no number, as they're written and as they're shown.
