@@ -37,6 +37,7 @@ These are known in both lists, in any letter case, and with or without a comma a
 | `Fl 2`, `Floor 2`, `2nd Fl`, `2nd floor`, `second floor` | `#Floor 2`, which isn't `#2` |
 | `Room` or `Rm`, `Building` or `Bldg`, `Lot` | `#Room 3`, `#Bldg 3`, `#Lot 3` |
 | `Front`, `Rear`, `Upper` or `Upstairs`, `Lower` or `Downstairs`, `Basement` or `Bsmt`, `Penthouse` or `PH` | `#Rear` and so on |
+| `Rear Unit`, `Basement Apt` and their like, except in brackets or after a dash | `#Rear` and so on |
 
 A word in the first four rows may run into its number, or be joined to it by a hyphen or a colon, as in
 `Apt3`, `Apt-3` and `Apt: 3`. `Space` and `Trailer` need a number or a letter or two, so `Space Coast`
@@ -116,10 +117,13 @@ And these have tests of their own, mostly on fixed cases:
   estimate leaves that walking out.
 - A locked territory that's cut in two keeps the part with doors that takes longer.
 - Each cut-off area gets a volunteer, however small it is, before any area gets a second.
-- A line that could mean two things, such as `12-14 Oak St`, is unplaced and not guessed at.
+- A line that could mean two things, such as `12-14 Oak St`, is unplaced and not guessed at. So is one with
+  several doors that aren't one range, such as `Apts 1-3, 7`, `Front and Rear` or `12 Oak St, and 14 Oak St`.
+  As an exclusion, it gives a warning and keeps nothing out.
 - After a comma, whatever begins like an apartment or a floor is taken for one. So `No 3 and 4` and
   `2nd floor is vacant` are unclear apartments, which as exclusions give a warning and keep nothing out.
-- A door's parts keep their order, so `Fl 2, Apt 3` and `Apt 3, Fl 2` are two doors.
+- A door's building, lot, floor, apartment and room may come in any order, so `Fl 2, Apt 3` and `Apt 3, Fl 2`
+  are one door. Excluding `Fl 2` or `Apt 3` alone doesn't keep it out.
 - Addresses are taken to be in one town, with the number before the street, and odd and even numbers
   on opposite sides. A town or a postcode after a comma is ignored, unless it looks like `Berth 4`.
 - The lists have no coordinates, so a map is a diagram, and may be turned or mirrored. It names all of its

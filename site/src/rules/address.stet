@@ -42,7 +42,7 @@ pub fn read(line: Str) -> List<Door> {
     fail Unreadable.unknown_unit_word
   }
 
-  read_units(naming).map(unit => Door { building, unit })
+  read_units(unit_words.in_usual_order(naming)).map(unit => Door { building, unit })
 }
 
 // Refuses words that would pass for a note but add to the line, as "and 14 Oak St" and "& 4" do.

@@ -133,7 +133,7 @@ test "a letter, a lot, a room or a building may be joined to its word too" {
 test labels {
   "12 Oak St, Fl 2 Apt 3"        => "12 Oak St #Floor 2 3"
   "12 Oak St 2nd Fl, Apt3"       => "12 Oak St #Floor 2 3"
-  "12 Oak St, Apt 3 2nd floor"   => "12 Oak St #3 Floor 2"
+  "12 Oak St, Apt 3 2nd floor"   => "12 Oak St #Floor 2 3"
   "12 Oak St, second floor flat" => "12 Oak St #Floor 2"
   "12 Oak St, thirtieth floor"   => "12 Oak St #Floor 30"
   "12 Oak St, Fl -1"             => "12 Oak St #Floor -1"

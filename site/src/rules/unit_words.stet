@@ -106,6 +106,30 @@ pub fn respelled(words: [Text]) -> List<Text> {
   plain
 }
 
+// Puts the parts of a door's name in one order, so that "Apt 3 Fl 2" is "Fl 2 Apt 3". A name with
+// other words, such as "ground floor 2", stays as it is.
+pub fn in_usual_order(words: [Text]) -> List<Text> {
+  if not has_only_unit(words) { return words }
+  var parts = List<(Int, List<Text>)>(), at: Size = 0
+  while at < words.size {
+    label = first_label(words[at..])
+    size = label?.size else 1
+    parts.push((rank(position(label?.word else "")), words[at..at + size]))
+    at += size
+  }
+
+  parts.sorted_by(part => part.0).flat_map(part => part.1)
+}
+
+// The largest part comes first.
+table rank(name: Str?) -> Int {
+  some("Bldg")  => 0
+  some("Lot")   => 1
+  some("Floor") => 2
+  some("Room")  => 4
+  else          => 3
+}
+
 pub fn is_unit_part(words: [Text]) -> Bool { names_unit(words) or has_only_unit(words) }
 
 // Spots "Apt 3", "Apt3" and "Space 4", and also "garden flat" and "ground floor".
