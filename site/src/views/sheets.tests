@@ -153,6 +153,22 @@ test "downloading changes nothing while the locked territories have no doors" {
   expect tab.texts(css(".door")) == ["1", "3"]
 }
 
+test "a volunteer keeps a block whose doors were off the list for one download" {
+  set_time_limit(120s)
+  tab = open_lists("1 Oak St\n101 Oak St", "0 Oak St, 100 Oak St")
+  share_among(tab, 2)
+  tab.click("Lock")
+  tab.click("Lists")
+  tab.type("Addresses", "101 Oak St")
+  tab.click("Sheets")
+  tab.click("Download all as CSV")
+
+  tab.click("Lists")
+  tab.type("Addresses", "1 Oak St\n101 Oak St")
+  tab.click("Sheets")
+  expect tab.texts(css(".paper h3, .door")) == ["Packet 1", "1", "Packet 2", "101"]
+}
+
 test "the spreadsheet has the same walks" {
   set_time_limit(120s)
   tab = village_for(2)
