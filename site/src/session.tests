@@ -48,7 +48,7 @@ data Session {
   excluded: List<Home> = [],
   // The buildings that are also on a line whose apartments can't be read.
   unclear: List<Home> = [],
-  // The packets that a lock has promised, until the junctions change.
+  // The packets that a lock has promised, until the junctions change or a block is moved.
   promised: Places = Map(),
 }
 
@@ -209,6 +209,7 @@ fn Session.move_a_block(edit self) {
       if is_moved and expected.has(other.label()) { expected[other.label()] = "Packet {taker}" }
     }
 
+    @promised = Map()
     @promise(expected)
     break
   }
@@ -235,7 +236,9 @@ fn Session.hand_out(edit self, act: Act) {
   @promise(Places.of(shown, it => it))
 }
 
-fn Session.promise(edit self, take places: Places) {
-  places.retain((_, place) => place != "Unplaced")
-  @promised = places
+// An earlier promise stands, even for a door that's excluded just now.
+fn Session.promise(edit self, places: Places) {
+  for label, place in places {
+    if place != "Unplaced" { @promised[label] = place }
+  }
 }

@@ -67,3 +67,25 @@ test "after any late change, a locked volunteer keeps some doors, and none in re
     if piece.size == ids.size { expect with_doors.all(block => fitted[at].has(block)) }
   }
 }
+
+test "a block stays with its volunteer, whichever addresses are listed at each lock" (
+  seed: u32,
+  volunteers: Crew,
+) {
+  streets = made_up.streets(seed)
+  first = made_up.survey(seed)
+  var saved = renewed(first.town, propose(first, volunteers, seed, rounds: 10), [])
+  var owners = Map<BlockId, Int>()
+  for change in 0..5 {
+    survey = survey_of(streets, made_up.addresses(streets, seed + change))
+    fitted = restore(survey, saved) else return
+    for at, territory in fitted {
+      for block in territory {
+        if survey.has_doors(block) { expect owners.get_or_insert(block, at) == at }
+      }
+    }
+
+    saved = renewed(survey.town, fitted, saved)
+    expect restore(survey, saved) == fitted
+  }
+}
