@@ -85,7 +85,8 @@ middle of blocks and few or many doors, try these:
   no block, or there are more cut-off areas than volunteers. The proofs alone would allow a search that
   proposed nothing.
 - That locking alone changes no territory, even a second time after a late change. That saving a lock and
-  looking it up loses nothing, and that a locked territory that's cut in two keeps some of its doors.
+  looking it up loses nothing, that a block keeps its volunteer whichever addresses are listed at each
+  lock, and that a locked territory that's cut in two keeps some of its doors.
 - That a lock or a move leaves territories which a plan keeps whole, so that no other packet takes a block
   that was kept. That every move that's allowed is accepted.
 - The passing of each stage's answer to the next, and on to the sheets, the spreadsheet and the unplaced
@@ -115,7 +116,8 @@ And these have tests of their own, mostly on fixed cases:
 - The lists don't say between which houses a turning in the middle of a block is, so a leg is still a whole
   side. A leg that doesn't begin where the last one ended says which blocks to walk along first. The
   estimate leaves that walking out.
-- A locked territory that's cut in two keeps the part with doors that takes longer.
+- A locked territory that's cut in two keeps the part with doors that takes longer. It keeps a block whose
+  doors or junctions are off the lists for a while, even if the sheets are printed meanwhile.
 - Each cut-off area gets a volunteer, however small it is, before any area gets a second.
 - A line that could mean two things, such as `12-14 Oak St`, is unplaced and not guessed at. So is one with
   several doors that aren't one range, such as `Apts 1-3, 7`, `Front and Rear` or `12 Oak St, and 14 Oak St`.

@@ -75,7 +75,7 @@ pub fn hand_over(block: BlockId, to: Size) {
 pub fn lock() { lock_as(@territories) }
 
 fn lock_as(chosen: [List<BlockId>]) {
-  blocks = locked.renewed(@town, chosen, @locked_blocks)
+  blocks = locked.renewed(@survey, chosen, @locked_blocks)
   change(it => it.locked = copy blocks)
 }
 

@@ -1,5 +1,6 @@
 import graph
 import ./balance { propose }
+import ./block { Block }
 import ./helpers { houses, straight_street, survey_of }
 import ./locked
 import ./made_up { Crew }
@@ -44,7 +45,7 @@ test "just the allowed moves are offered, and each is saved with no other door c
   volunteers: Crew,
 ) {
   survey = made_up.survey(seed)
-  var territories = propose(survey, volunteers, seed, rounds: 10)
+  var territories = propose(survey, volunteers, seed, rounds: 10), saved = List<List<Block>>()
   for block in 0..survey.town.blocks.size {
     for to in 0..territories.size {
       outcome = moved(survey, territories, block, to)
@@ -53,7 +54,8 @@ test "just the allowed moves are offered, and each is saved with no other door c
 
       var expected = owners(survey, territories)
       expected[block] = to
-      territories = locked.restore(survey, locked.renewed(survey.town, after, [])) else []
+      saved = locked.renewed(survey, after, saved)
+      territories = locked.restore(survey, saved) else []
       expect owners(survey, territories) == expected
       made_up.expect_lawful(survey, territories)
     }

@@ -8,9 +8,29 @@ import ./town { Town }
 
 // Returns what to save in place of the earlier lock. That stays if there are no blocks to lock,
 // since an empty lock counts as none, and the town would be shared out afresh.
-pub fn renewed(town: Town, territories: [Territory], earlier: [List<Block>]) -> List<List<Block>> {
+pub fn renewed(
+  survey: Survey,
+  territories: [Territory],
+  earlier: [List<Block>],
+) -> List<List<Block>> {
   if territories.all(territory => territory.is_empty()) { return earlier }
-  by_name(town, territories)
+  town = survey.town
+  if not earlier.flatten().any(block => town.blocks.has(block)) {
+    return by_name(town, territories)
+  }
+
+  // A volunteer keeps the blocks that have no doors or no junctions just now, for when those
+  // return.
+  held = Set.of(territories.flatten())
+  var saved = List<List<Block>>()
+  for at, territory in territories {
+    before = earlier[at]
+    idle = by_id(town, before).filter(block => not held.has(block) and not survey.has_doors(block))
+    kept = largest_part(survey, territory + idle).map(block => town.blocks[block])
+    saved.push(kept + before.filter(block => not town.blocks.has(block)))
+  }
+
+  saved
 }
 
 fn by_name(town: Town, territories: [Territory]) -> List<List<Block>> {

@@ -28,10 +28,22 @@ test "a territory that's cut in two keeps its doors, and not a longer part that 
 
 expect restored(straight_street("Elm", 4)) is none
 
+test "a lock outlasts a print with half of the junctions, but not one of another town" {
+  addresses = houses("Oak", [1, 1, 1, 1]) + houses("Elm", [1, 1])
+  whole = survey_of(straight_street("Oak", 4), addresses)
+  saved = by_name(whole.town, [[0, 1], [2], [3]])
+
+  half = survey_of(straight_street("Oak", 2), addresses)
+  expect restore(whole, renewed(half, restore(half, saved) else [], saved)) == [[0, 1], [2], [3]]
+
+  other = survey_of(straight_street("Elm", 2), addresses)
+  expect renewed(other, [[0, 1]], saved) == by_name(other.town, [[0, 1]])
+}
+
 test "locking alone changes no territory, in any town" (seed: u32, volunteers: Crew) {
   survey = made_up.survey(seed)
   proposed = propose(survey, volunteers, seed, rounds: 10)
-  expect (restore(survey, renewed(survey.town, proposed, [])) else []) == proposed
+  expect (restore(survey, renewed(survey, proposed, [])) else []) == proposed
 }
 
 test "locking again after a late change changes no territory" (seed: u32, volunteers: Crew) {
@@ -39,7 +51,7 @@ test "locking again after a late change changes no territory" (seed: u32, volunt
   saved = by_name(before.town, propose(before, volunteers, seed, rounds: 10))
   after = made_up.changed_survey(seed)
   fitted = restore(after, saved) else return
-  expect restore(after, renewed(after.town, fitted, saved)) == fitted
+  expect restore(after, renewed(after, fitted, saved)) == fitted
 }
 
 test "after any late change, a locked volunteer keeps some doors, and none in reach is left out" (
@@ -74,7 +86,7 @@ test "a block stays with its volunteer, whichever addresses are listed at each l
 ) {
   streets = made_up.streets(seed)
   first = made_up.survey(seed)
-  var saved = renewed(first.town, propose(first, volunteers, seed, rounds: 10), [])
+  var saved = renewed(first, propose(first, volunteers, seed, rounds: 10), [])
   var owners = Map<BlockId, Int>()
   for change in 0..5 {
     survey = survey_of(streets, made_up.addresses(streets, seed + change))
@@ -85,7 +97,7 @@ test "a block stays with its volunteer, whichever addresses are listed at each l
       }
     }
 
-    saved = renewed(survey.town, fitted, saved)
+    saved = renewed(survey, fitted, saved)
     expect restore(survey, saved) == fitted
   }
 }
