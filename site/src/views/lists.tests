@@ -40,6 +40,13 @@ test "a corner in pairs that leads round its barrier is closed, with a warning" 
   expect tab.texts(css(".totals dd"))[..2] == ["1", "2"] and tab.is_visible("Check the lists")
 }
 
+test "blocks before a colon aren't lost as the junction's name" {
+  set_time_limit(120s)
+  streets = "0 Oak St: 100 Oak St, 0 Elm Ave\n100 Oak St | 200 Oak St: 100 ft fence"
+  tab = open_lists("1 Oak St\n101 Oak St", streets)
+  expect tab.texts(css(".problems b")).map(text => text.cut(':').0) == ["Line 1", "Line 2"]
+}
+
 test "your own lists are only discarded once you agree" {
   set_time_limit(120s)
   tab = open_village()
