@@ -115,3 +115,17 @@ test "no house number is on two blocks" {
   expect list.blocks.size == 2
   expect list.overlapping.map(((_, block)) => block.label()) == ["100–199 Oak St", "1–9 Ash Rd"]
 }
+
+type Joint = comma | ampersand | semicolon | bar | colon
+
+test "a line that's used has every block and barrier that was written" (joints: List<Joint>) {
+  var line = each("", "Canal: ", "Route 9: ") + "0 Oak St"
+  for at, joint in joints {
+    line.add([", ", " & ", "; ", " | ", ": "][Int(joint)] + "{100 * (at + 1)} Oak St")
+  }
+
+  list = StreetList.read(line)
+  if joints.has(:colon) and list.unread.size == 1 { return }
+  expect list.blocks.size == joints.size + 1
+  expect list.junctions[0].sides.size == joints.count(joint => joint == :bar) + 1
+}
