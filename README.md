@@ -23,8 +23,9 @@ junction is a line with the blocks that meet there, and a `|` marks a barrier th
     100 Oak St, 200 Oak St, 1-48 Mill Ln
     Railway: 200 Oak St | 300 Oak St, 100 Elm Ave
 
-`100 Oak St` is the numbers from 100 to 199. Printing, downloading or moving a block locks the
-territories, so that a late change to the lists doesn't reshuffle everyone. Locking alone changes no sheet.
+`100 Oak St` is the numbers from 100 to 199. What's before a colon is a name, and can't be a block.
+Printing, downloading or moving a block locks the territories, so that a late change to the lists doesn't
+reshuffle everyone. Locking alone changes no sheet.
 
 ## The words for a door
 

@@ -43,12 +43,7 @@ pub fn StreetList.read(text: Str) -> StreetList {
   var list = StreetList {}, ids = Map<Block, BlockId>()
   for line in lines_of(text) {
     if line.text.trim().starts_with("#") { continue }
-    (name, rest) = match line.text.cut(':') {
-      (before, some(after)) => (before.trim(), after)
-      (whole, none) => ("", whole)
-    }
-
-    sides = read_sides(rest) else {
+    (name, sides) = read_junction(line.text) else {
       list.unread.push(line)
       continue
     }
@@ -77,6 +72,12 @@ fn overlapped(named: [Block], ids: Map<Block, BlockId>) -> Block? {
 fn id_of(block: Block, edit ids: Map<Block, BlockId>) -> BlockId {
   next = ids.size
   ids.get_or_insert(block, next)
+}
+
+// Blocks before a colon are refused, since as a name they'd be lost.
+fn read_junction(text: Str) -> (Str, List<List<Block>>)? {
+  (name, some(rest)) = text.cut(':') else return ("", try read_sides(text))
+  if read_sides(name) is none { (name.trim(), try read_sides(rest)) } else { none }
 }
 
 fn read_sides(text: Str) -> List<List<Block>>? {
