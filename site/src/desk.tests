@@ -136,3 +136,24 @@ test "an excluded apartment stays out whether its floor comes first or last" {
   )
   expect sheet(tab) == ["Building 14: #Floor 2 4"]
 }
+
+test "doors that are taken for one, since the page ignores what parts them, get a warning" {
+  set_time_limit(120s)
+  tab = open_oak_street(
+    [
+      "12 Oak St, Boat Slip 4", "12 Oak St, Boat Slip 5", "14 Oak St, Sunny Acres Spc 4",
+      "16 Oak St, Spaces 1-40", "18 Oak St Apts 1-9",
+    ],
+    "18 Oak St, Oak Towers Apt 4",
+  )
+  expect sheet(tab) == ["16 14 12"]
+  expect tab.has_text(css(".list-warning"), "4 lines need a look")
+  tab.click("Check the lists")
+  advice = "If that names a door, write it straight after the street, as in Apt 4."
+  expect tab.texts(css(".problems span")) == [
+    "Taken for the same door as line 1, since “boat slip 5” is ignored. {advice}",
+    "Read as 14 Oak St, since “sunny acres spc 4” is ignored. {advice}",
+    "Read as 16 Oak St, since “spaces 1-40” is ignored. {advice}",
+    "Read as 18 Oak St, since “oak towers apt 4” is ignored. {advice}",
+  ]
+}
