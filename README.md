@@ -49,9 +49,16 @@ The page can't know every word. If the first thing after the street's comma is o
 number of one to three digits, as in `12 Oak St, Berth 4`, the line is unplaced as an unclear apartment.
 Under Do not leaflet, it keeps its whole building out. That goes for a district such as `Dublin 4` too.
 
-Anything else that's unknown after a comma is still ignored as a town or a note, so lines that differ
-only there are one door. That includes `Berth 4B`, `Berth 1000`, `Boat Slip 4`, `Spaces 1-40`, a
-`Berth 4` that follows a town or an apartment, and `Sunny Acres Spc 4` with no comma before `Spc`.
+Anything else that's unknown after a comma is ignored as a town or a note, so lines that differ only there
+are one door. The page warns where that may lose a door, or keep out its neighbors:
+
+- In either list, if what's ignored has a known word and its number, or ends in a range, as
+  `Sunny Acres Spc 4` and `Spaces 1-40` do.
+- If two addresses are one door, and what's ignored has different numbers of up to four digits, as with
+  `Boat Slip 4` and `Boat Slip 5`. That goes for `Cabin A` and `Cabin B` too, and for a column of ages.
+
+There's no warning for a note in brackets or after a dash, for doors such as `Left` and `Right`, or for
+one `Boat Slip 4` by itself.
 
 ## The rules
 
@@ -98,7 +105,8 @@ And these have tests of their own, mostly on fixed cases:
 
 - Reading the lists, which includes knowing that two spellings are one address, and which unreadable
   lines an exclusion covers. Generated lists try the words for an apartment or a floor, with each way of
-  joining and placing them. The page warns of an exclusion that it can't read or that matches nothing.
+  joining and placing them, and try that a line with several doors is read whole or refused. The page
+  warns of an exclusion that it can't read or that matches nothing.
 - The estimates and the balance. Each walk in the example is within a tenth of the average, but no
   bound holds for every town.
 - Merging the lines that describe one corner, and putting a block's corners in order. The order of the

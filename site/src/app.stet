@@ -67,15 +67,16 @@ view ExampleNotice() {
   </aside>
 }
 
-// A bad address shows up as unplaced, but a bad exclusion or barrier would otherwise go unnoticed.
+// An unreadable address shows up as unplaced, but the other problems would go unnoticed.
 view ListWarning() {
-  count = desk.exclusion_problems.size + desk.street_problems.size
+  doubtful = desk.address_problems.size - desk.listed.unread.size
+  count = doubtful + desk.exclusion_problems.size + desk.street_problems.size
 
   if count == 0 { return }
   <div class="alert warning row list-warning">
     <p>
       "{count.with_noun("line needs", "lines need")} a look before you print. "
-      "An exclusion, a junction or a barrier may not be taking effect."
+      "An address, an exclusion, a junction or a barrier may not be taking effect."
     </p>
     <button class="small end" on.click={@stage = :lists}>"Check the lists"</button>
   </div>

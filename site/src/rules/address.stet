@@ -27,8 +27,7 @@ data Part { words: List<Text>, is_aside: Bool }
 // Returns the line's door, or several for a range such as "Apts 1-12".
 pub fn read(line: Str) -> List<Door> {
   parts = comma_parts(line)
-  at = parts.find_where(part => house_position(part.words) is not none)
-    else fail Unreadable.no_address
+  at = street_position(parts) else fail Unreadable.no_address
   has_several = parts[..at].any(part => is_bare_number(part.words))
     or parts[at + 1..].any(part => is_another_address(part.words))
   if has_several { fail Unreadable.several_addresses }
@@ -70,6 +69,13 @@ fn is_house_near(building: Building, words: [Text]) -> Bool {
   street = words[at + 1..]
   street.any(word => is_street_type(word))
     or street_name.spell(street[..street_length(street)]) == building.street
+}
+
+// Returns the words of each part that `read` ignores, apart from those in brackets or after a dash.
+pub fn ignored_parts(line: Str) -> List<List<Text>> {
+  parts = comma_parts(line)
+  at = street_position(parts) else return []
+  OtherParts.around(parts, at).ignored.filter(part => not part.is_aside).map(part => part.words)
 }
 
 // Returns the building on a line, even if its apartment can't be read.
@@ -129,6 +135,10 @@ fn cut_note(line: Str) -> (Text, Text) {
   (before, some(rest)) = line.cut('(') else return (line, "")
   (inside, after) = rest.cut(')')
   if is_unit_part(words_of(inside)) { (line, "") } else { ("{before} {after else ""}", inside) }
+}
+
+fn street_position(parts: [Part]) -> Size? {
+  parts.find_where(part => house_position(part.words) is not none)
 }
 
 // The house number comes first, unless it follows an apartment, as in "Apt 3 12 Oak St".
@@ -256,7 +266,7 @@ fn unit_range(text: Str) -> List<Text>? {
 }
 
 // Tells "101-124" from a postcode such as "02719-2800".
-fn is_range(words: [Text]) -> Bool {
+pub fn is_range(words: [Text]) -> Bool {
   words is [word] and word.cut('-').0.size <= 4 and unit_range(word) is not none
 }
 

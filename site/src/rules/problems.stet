@@ -1,4 +1,5 @@
 // Finds the lines of each list that the organizer should look at.
+import ./doubts { Doubt }
 import ./roll { Line, Listing }
 import ./street_list { StreetList }
 import ./survey { Survey }
@@ -6,14 +7,35 @@ import ./town { Town }
 
 pub data Problem { line: Line, message: Text }
 
+// The doubtful lines come first, since the unreadable ones are on the unplaced list too.
 pub fn in_addresses(listed: Listing) -> List<Problem> {
-  listed.unread.map(unread => Problem { line: unread.line, message: unread.why.reason })
+  doubts.in_listing(listed).map(doubt => of_doubt(doubt)) + unreadable(listed)
 }
 
 pub fn in_exclusions(listed: Listing, excluded: Listing) -> List<Problem> {
-  idle = roll.idle_exclusions(listed, excluded)
-    .map(line => Problem { line, message: "Matches no address, so it keeps nothing out" })
-  by_line(in_addresses(excluded) + idle)
+  idle_lines = roll.idle_exclusions(listed, excluded)
+  idle =
+    idle_lines.map(line => Problem { line, message: "Matches no address, so it keeps nothing out" })
+
+  // It does no harm for two exclusions to be taken for one.
+  doubtful = doubts.in_listing(excluded)
+    .filter(doubt => doubt.same_as is none and not idle_lines.has(doubt.line))
+  by_line(unreadable(excluded) + idle + doubtful.map(doubt => of_doubt(doubt)))
+}
+
+fn unreadable(listing: Listing) -> List<Problem> {
+  listing.unread.map(unread => Problem { line: unread.line, message: unread.why.reason })
+}
+
+fn of_doubt(doubt: Doubt) -> Problem {
+  reading = if doubt.same_as is some(number) {
+    "Taken for the same door as line {number}"
+  } else {
+    "Read as {doubt.door.label()}"
+  }
+
+  advice = "If that names a door, write it straight after the street, as in Apt 4"
+  Problem { line: doubt.line, message: "{reading}, since “{doubt.ignored}” is ignored. {advice}" }
 }
 
 pub fn in_streets(list: StreetList, survey: Survey) -> List<Problem> {
