@@ -88,3 +88,14 @@ test "the example makes way for your own lists" {
   expect ["Addresses", "Junctions", "Do not leaflet"].all(list => tab.value(list) == "")
   expect not tab.is_visible("Use my own lists")
 }
+
+test "names that were typed into the example are only discarded once you agree" {
+  set_time_limit(120s)
+  tab = open_tab("/")
+  tab.type("Volunteer for packet 2", "Ada")
+  tab.click("Use my own lists")
+  tab.press("escape")
+  tab.click("Territories")
+  expect tab.texts(css(".roster .packet-number")).size == 12
+  expect tab.value("Volunteer for packet 2") == "Ada"
+}
