@@ -1,6 +1,10 @@
-import test_tabs { css, open_tab }
+import json
+import test_tabs { css, open_blank_tab, open_tab }
 import ../example
 import ../helpers { open_lists, open_village, share_among, village_addresses }
+import ../rules/block { Block }
+import ../rules/campaign { Campaign }
+import ../rules/effort { Pace }
 
 with test_tabs
 
@@ -98,4 +102,24 @@ test "names that were typed into the example are only discarded once you agree" 
   tab.click("Territories")
   expect tab.texts(css(".roster .packet-number")).size == 12
   expect tab.value("Volunteer for packet 2") == "Ada"
+}
+
+test "whatever has been entered, it's still saved while the page asks about discarding it" {
+  set_time_limit(120s)
+  campaign = each(
+    Campaign { title: "Vote Lee" },
+    Campaign { addresses: "1 Oak St" },
+    Campaign { streets: "0 Oak St" },
+    Campaign { exclusions: "1 Oak St" },
+    Campaign { volunteers: 3 },
+    Campaign { pace: Pace { house: 60 } },
+    Campaign { names: ["Ada"] },
+    Campaign { locked: [[Block { street: "Oak St", low: 0, high: 99 }]] },
+  )
+  tab = open_blank_tab()
+  tab.store(:local, "campaign", json.encode(campaign))
+  tab.visit("/")
+  tab.click("Lists")
+  tab.click("Clear all")
+  expect tab.stored(:local, "campaign") == json.encode(campaign) and tab.is_visible("Discard")
 }
