@@ -97,11 +97,13 @@ pub fn load_example() { replace_campaign(example_campaign) }
 action replace_campaign(next: Campaign) {
   skip if running
 
-  has_nothing_to_lose = @is_example or @saved.has_lists_of(Campaign {})
+  // Trying another split is no work to lose.
+  entered = Campaign { ..@saved, seed: 0 }
+  has_nothing_to_lose = entered == example_campaign or entered == Campaign {}
   is_agreed = has_nothing_to_lose
     or await dialog.confirm(
       "Discard your lists?",
-      detail: "Your addresses, junctions, exclusions and territories will be removed from this browser.",
+      detail: "Your lists, territories, names and settings will be removed from this browser.",
       accept: "Discard",
       is_destructive: true,
     )
