@@ -194,6 +194,15 @@ test "the spreadsheet has the same walks" {
   expect tab.is_visible("Unlock")
 }
 
+test "the spreadsheet says that it's UTF-8, or Excel would garble its accents" {
+  set_time_limit(120s)
+  tab = open_lists("12½ Peña St", "0 Peña St")
+  tab.click("Sheets")
+  tab.click("Download all as CSV")
+  expect tab.downloads()[0].body.starts_with([0xef, 0xbb, 0xbf])
+  expect tab.downloads()[0].text().lines()[1..] == ["1,,2,12½ Peña St,"]
+}
+
 test "no street name is cut by the edge of the map on any of the example's sheets" {
   set_time_limit(120s)
   tab = open_tab("/")
