@@ -16,5 +16,7 @@ pub fn of_plan(campaign: Campaign, plan: Plan, unplaced: [Unplaced]) -> Text {
   }
 
   for it in unplaced { out.write_row(["Unplaced", "", "", it.address, it.reason]) }
-  out.take_text()
+
+  // Excel needs the byte-order mark to read accents.
+  "\u{feff}" + out.take_text()
 }
