@@ -157,3 +157,18 @@ test "doors that are taken for one, since the page ignores what parts them, get 
     "Read as 18 Oak St, since “oak towers apt 4” is ignored. {advice}",
   ]
 }
+
+test "an exclusion that's only partly read keeps its building out, and says so" {
+  set_time_limit(120s)
+  tab = open_oak_street(
+    ["12 Oak St Apts 1-4", "14 Oak St", "16 Oak St, Upper", "18 Oak St"],
+    "12 Oak St Apt 3 dog\n14 Oak St, 2 dogs\n16 Oak St, Upper and Lower",
+  )
+  expect sheet(tab) == ["18"]
+  tab.click("Check the lists")
+  expect tab.texts(css(".problems span")) == [
+    "The apartment is missing or unclear. For now, this keeps out all of 12 Oak St.",
+    "Put each address on a line of its own. For now, this keeps out all of 14 Oak St.",
+    "The apartment is missing or unclear. For now, this keeps out all of 16 Oak St.",
+  ]
+}
