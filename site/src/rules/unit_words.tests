@@ -155,6 +155,19 @@ test "the doors to leaflet are those that were meant, less those that were meant
   expect addresses.unread_except(exclusions) == []
 }
 
+const remarks: List<Text> = [
+  "dog", "2 dogs", "and 4", "and 14 Oak St", "14 Oak St", "No 3 and 4", "2nd floor is vacant",
+  "Apts A-F", "Upper and Lower", "Berth 4", "leave with apt 3",
+]
+
+test "an exclusion keeps its door out, whatever remark follows it" (name: Name, case: Case) {
+  door = Written { name, place: each(Place.next, Place.comma), case }.line()
+  listed = Listing.read(door).doors()
+  lines = remarks.flat_map(remark => ["{door}, {remark}", "{door} ({remark})", "{door} - {remark}"])
+  expect lines.filter(line => roll.eligible(listed, Listing.read_exclusions(line).doors()) != [])
+    == []
+}
+
 test "a door's building, lot, floor, apartment and room may be written in any order" (seed: u32) {
   var rng = random.new(seed), written = List<Text>(), shown = List<Text>()
   for word in ["Bldg", "Lot", "Floor", "Apt", "Room"] {
