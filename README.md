@@ -106,7 +106,8 @@ And these have tests of their own, mostly on fixed cases:
 - Reading the lists, which includes knowing that two spellings are one address, and which unreadable
   lines an exclusion covers. Generated lists try the words for an apartment or a floor, with each way of
   joining and placing them, and try that a line with several doors is read whole or refused. The page
-  warns of an exclusion that it can't read or that matches nothing.
+  warns of an exclusion that it can't read or that matches nothing. The proofs alone would allow a reader
+  that refused every exclusion, so generated lines try that one keeps its door out whatever remark follows.
 - The estimates and the balance. Each walk in the example is within a tenth of the average, but no
   bound holds for every town.
 - Merging the lines that describe one corner, and putting a block's corners in order. The order of the
@@ -130,9 +131,10 @@ And these have tests of their own, mostly on fixed cases:
 - Each cut-off area gets a volunteer, however small it is, before any area gets a second.
 - A line that could mean two things, such as `12-14 Oak St`, is unplaced and not guessed at. So is one with
   several doors that aren't one range, such as `Apts 1-3, 7`, `Front and Rear` or `12 Oak St, and 14 Oak St`.
-  As an exclusion, it gives a warning and keeps nothing out.
+- An exclusion that can't be read gives a warning. If its building is clear, as in `12 Oak St Apt 3 dog`,
+  it keeps all of that building out until it's mended. Of several addresses, that's only the first whole one.
 - After a comma, whatever begins like an apartment or a floor is taken for one. So `No 3 and 4` and
-  `2nd floor is vacant` are unclear apartments, which as exclusions give a warning and keep nothing out.
+  `2nd floor is vacant` are unclear apartments.
 - A door's building, lot, floor, apartment and room may come in any order, so `Fl 2, Apt 3` and `Apt 3, Fl 2`
   are one door. Excluding `Fl 2` or `Apt 3` alone doesn't keep it out.
 - Addresses are taken to be in one town, with the number before the street, and odd and even numbers

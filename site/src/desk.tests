@@ -103,8 +103,11 @@ test "a door with an unknown word is unplaced, and as an exclusion keeps its bui
 
 test "a range and then another apartment isn't read as a longer range" {
   set_time_limit(120s)
-  tab = open_oak_street(["12 Oak St Apts 1-3, 7", "14 Oak St Apts 1-5"], "14 Oak St Apts 1-2, 4")
-  expect sheet(tab) == ["Building 14: #1 #2 #3 #4 #5"]
+  tab = open_oak_street(
+    ["12 Oak St Apts 1-3, 7", "14 Oak St Apts 1-5", "16 Oak St"],
+    "14 Oak St Apts 1-2, 4",
+  )
+  expect sheet(tab) == ["16"]
   expect tab.texts(css(".unplaced b")) == ["12 Oak St Apts 1-3, 7"]
   expect tab.is_visible("Check the lists")
 }

@@ -80,8 +80,9 @@ pub fn ignored_parts(line: Str) -> List<List<Text>> {
 
 // Returns the building on a line, even if its apartment can't be read.
 pub fn building_of(line: Str) -> Building? {
-  part = try comma_parts(line).first_where(it => house_position(it.words) is not none)
-  (building, _, _) = read_street_part(part.words) catch _ { return none }
+  parts = comma_parts(line)
+  at = try street_position(parts)
+  (building, _, _) = read_street_part(parts[at].words) catch _ { return none }
   building
 }
 

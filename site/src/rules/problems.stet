@@ -1,6 +1,7 @@
 // Finds the lines of each list that the organizer should look at.
+import ./address
 import ./doubts { Doubt }
-import ./roll { Line, Listing }
+import ./roll { Line, Listing, Unread }
 import ./street_list { StreetList }
 import ./survey { Survey }
 import ./town { Town }
@@ -9,22 +10,27 @@ pub data Problem { line: Line, message: Text }
 
 // The doubtful lines come first, since the unreadable ones are on the unplaced list too.
 pub fn in_addresses(listed: Listing) -> List<Problem> {
-  doubts.in_listing(listed).map(doubt => of_doubt(doubt)) + unreadable(listed)
+  doubts.in_listing(listed).map(doubt => of_doubt(doubt))
+    + listed.unread.map(unread => Problem { line: unread.line, message: unread.why.reason })
 }
 
+// A line gets only its first problem.
 pub fn in_exclusions(listed: Listing, excluded: Listing) -> List<Problem> {
-  idle_lines = roll.idle_exclusions(listed, excluded)
-  idle =
-    idle_lines.map(line => Problem { line, message: "Matches no address, so it keeps nothing out" })
+  unreadable = excluded.unread.map(unread => of_unread_exclusion(unread))
+  idle = roll.idle_exclusions(listed, excluded)
+    .map(line => Problem { line, message: "Matches no address, so it keeps nothing out" })
 
   // It does no harm for two exclusions to be taken for one.
-  doubtful = doubts.in_listing(excluded)
-    .filter(doubt => doubt.same_as is none and not idle_lines.has(doubt.line))
-  by_line(unreadable(excluded) + idle + doubtful.map(doubt => of_doubt(doubt)))
+  doubtful =
+    doubts.in_listing(excluded).filter(doubt => doubt.same_as is none).map(doubt => of_doubt(doubt))
+  var seen = Set<Size>()
+  by_line(unreadable + idle + doubtful).filter(problem => seen.add(problem.line.number))
 }
 
-fn unreadable(listing: Listing) -> List<Problem> {
-  listing.unread.map(unread => Problem { line: unread.line, message: unread.why.reason })
+fn of_unread_exclusion(unread: Unread) -> Problem {
+  Unread { line, why } = unread
+  building = address.building_of(line.text) else return Problem { line, message: why.reason }
+  Problem { line, message: "{why.reason}. For now, this keeps out all of {building.label()}" }
 }
 
 fn of_doubt(doubt: Doubt) -> Problem {

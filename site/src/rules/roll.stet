@@ -8,7 +8,7 @@ pub data Line { number: Size, text: Text }
 pub data Entry { line: Line, door: Door }
 pub data Unread { line: Line, why: Unreadable }
 
-// A pasted list of addresses, with each line either read or set aside.
+// A pasted list of addresses, with each line read or set aside. An exclusion may be both.
 pub data Listing { entries: List<Entry> = [], unread: List<Unread> = [] }
 
 // Returns the lines that aren't blank.
@@ -35,18 +35,16 @@ pub fn Listing.read(text: Str) -> Listing {
   listing
 }
 
-// Reads the do-not-leaflet list, where a line such as "12 Oak St, Berth 4" stands for its building.
+// Reads the do-not-leaflet list. To be safe, a line that can't be read stands for its building, if
+// that much is clear. It's still to be warned of, unless it's like "12 Oak St, Berth 4".
 pub fn Listing.read_exclusions(text: Str) -> Listing {
-  read = Listing.read(text)
-  var listing = Listing { entries: read.entries }
-  for unread in read.unread {
-    if unread.why == :unknown_unit_word and unread.building() is some(door) {
-      listing.entries.push(Entry { line: unread.line, door })
-    } else {
-      listing.unread.push(unread)
-    }
+  var listing = Listing.read(text)
+  for unread in listing.unread {
+    building = address.building_of(unread.line.text) else continue
+    listing.entries.push(Entry { line: unread.line, door: Door { building } })
   }
 
+  listing.unread.retain(unread => unread.why != :unknown_unit_word)
   listing
 }
 
