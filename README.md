@@ -7,6 +7,21 @@ whose pages are experimental.
     stet run --watch    # serves the page
     stet release        # writes the site to site/dist
 
+## Open questions
+
+1. **Should a barrier close more?** A corner that's split over longer lines, as in `A, X, Y` and `B, X, Y`
+   with `A | B`, is taken for separate corners, so a walk can go from A to B with no warning. Closing it
+   would also close real triangles and crescents. A barrier line that can't be read gives a warning and bars
+   nothing, and one block misspelled the same way on two barrier lines gives no warning.
+2. **Should the junctions say which end of a block has the low numbers?** They only do where a street
+   carries on. For a street of one block it's a guess, so its doors may be listed from the far end.
+3. **Should lines that may be several doors be unplaced?** `Boat Slip 4` and `Boat Slip 5` are one door and
+   a warning. `Left` and `Right`, or `Oak St, NW` and `Oak St, NE`, are one door with none. The other way
+   round, a column of initials or the town of `Flat Rock` is read as an apartment.
+4. **Should an exclusion that's only partly read keep its building out?** It does, which withholds the
+   neighbors' leaflets until the line is mended. Otherwise the excluded door would be printed.
+5. **Should a tiny cut-off area take a whole volunteer?** It does, even for one door. It could be unplaced.
+
 ## Using it
 
 The page opens on a made-up town. Press **Use my own lists**, and go through the five stages.
