@@ -55,6 +55,8 @@ These are known in both lists, in any letter case, and with or without a comma a
 | `Front`, `Rear`, `Upper` or `Upstairs`, `Lower` or `Downstairs`, `Basement` or `Bsmt`, `Penthouse` or `PH` | `#Rear` and so on |
 | `Rear Unit`, `Basement Apt` and their like, except in brackets or after a dash | `#Rear` and so on |
 
+An apartment that follows another part is shown as in `#Floor 2, Apt 3`.
+
 A word in the first four rows may run into its number, or be joined to it by a hyphen or a colon, as in
 `Apt3`, `Apt-3` and `Apt: 3`. `Space` and `Trailer` need a number or a letter or two, so `Space Coast`
 is a town. In brackets or after a dash, `(no 2 dogs)` and `- space 4 parking` are notes. `FL` alone, or

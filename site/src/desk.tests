@@ -137,7 +137,7 @@ test "an excluded apartment stays out whether its floor comes first or last" {
     ["14 Oak St, Fl 2, Apt 3", "14 Oak St, Apt 3, Fl 2", "14 Oak St, Fl 2, Apt 4"],
     "14 Oak St, Fl 2, Apt 3",
   )
-  expect sheet(tab) == ["Building 14: #Floor 2 4"]
+  expect sheet(tab) == ["Building 14: #Floor 2, Apt 4"]
 }
 
 test "doors that are taken for one, since the page ignores what parts them, get a warning" {

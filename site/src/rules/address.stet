@@ -1,11 +1,12 @@
 // Reads one line of an address list, and separates its house number, street and apartment.
 // A line that could mean two things is refused, since a guess could send someone to the wrong door.
 import unicode
-import ./door { Building, Door, HouseNumber }
+import ./door { Building, Door, DoorPart, HouseNumber }
+import ./door_parts
 import ./street_name { is_street_type, plain_words }
 import ./unit_words {
   first_label, has_digit, is_letter, is_ordinal, is_placed_unit, is_plural, is_position, is_state,
-  is_unit_part, is_unit_word, names_unit, position, respelled, starts_like_unit, starts_with_digit,
+  is_unit_part, is_unit_word, names_unit, respelled, starts_like_unit, starts_with_digit,
 }
 
 // A longer run of apartments on one line is taken for a slip of the keys.
@@ -41,7 +42,7 @@ pub fn read(line: Str) -> List<Door> {
     fail Unreadable.unknown_unit_word
   }
 
-  read_units(unit_words.in_usual_order(naming)).map(unit => Door { building, unit })
+  read_units(naming).map(unit => Door { building, parts: unit })
 }
 
 // Refuses words that would pass for a note but add to the line, as "and 14 Oak St" and "& 4" do.
@@ -242,11 +243,13 @@ fn Part.has_unknown_word(self) -> Bool {
   not @is_aside and not @is_unit() and unit_words.is_word_and_number(@words)
 }
 
-fn read_units(words: [Text]) -> List<Text> {
-  if words.is_empty() { return [""] }
+// Returns the parts of each door that these words name.
+fn read_units(words: [Text]) -> List<List<DoorPart>> {
+  if words.is_empty() { return [[]] }
   names = words.filter(word => not is_unit_word(word))
   if words.any(word => is_plural(word)) {
-    return unit_range(names.join(" ")) else fail Unreadable.unclear_unit
+    range = unit_range(names.join(" ")) else fail Unreadable.unclear_unit
+    return range.map(name => [DoorPart { name }].list())
   }
 
   // "Floor 2 Apt 3" is one door, but "Apt 3 and 4" may be two.
@@ -255,7 +258,7 @@ fn read_units(words: [Text]) -> List<Text> {
     fail Unreadable.unclear_unit
   }
 
-  [names.map(word => spell_unit(word)).join(" ")]
+  [door_parts.read(words)]
 }
 
 fn unit_range(text: Str) -> List<Text>? {
@@ -269,21 +272,6 @@ fn unit_range(text: Str) -> List<Text>? {
 // Tells "101-124" from a postcode such as "02719-2800".
 pub fn is_range(words: [Text]) -> Bool {
   words is [word] and word.cut('-').0.size <= 4 and unit_range(word) is not none
-}
-
-// Gives "03-b" and "3B" the same spelling. The hyphen of "1-2" stays, since that isn't
-// apartment 12.
-fn spell_unit(word: Str) -> Text {
-  if position(word) is some(name) { return name }
-  (before, after) = word.cut('-')
-  joined = if is_letter(before) or is_letter(after else "") {
-    word.replace("-", "")
-  } else {
-    Text(word)
-  }
-
-  (_, unpadded) = unicode.split_prefix_where(joined, c => c == '0')
-  unicode.upper(if starts_with_digit(unpadded) { unpadded } else { joined })
 }
 
 fn is_street_part(words: [Text]) -> Bool {

@@ -81,7 +81,8 @@ test "an apartment is separated from its house number" {
     "12 Oak St, Trailer Space 3B",
     "12\tOak St\tSpace\t3B",
   )
-  expect read(line) == [Door { building: Building { street: "Oak St", number: 12 }, unit: "3B" }]
+  building = Building { street: "Oak St", number: 12 }
+  expect read(line) == [Door { building, parts: [DoorPart { name: "3B" }] }]
 }
 
 test "a letter or a half makes another house" {
@@ -116,7 +117,7 @@ test "doors that differ stay different" {
   expect labels("12 Oak St, garden flat") == "12 Oak St #GARDEN"
   expect labels("12 Oak St, PH") == "12 Oak St #Penthouse"
   expect labels("12 Oak St rear") == "12 Oak St #Rear"
-  expect labels("12 Oak St, Bldg 2, Apt 3") == "12 Oak St #Bldg 2 3"
+  expect labels("12 Oak St, Bldg 2, Apt 3") == "12 Oak St #Bldg 2, Apt 3"
   expect labels("12 Oak St Apt 1-2") == "12 Oak St #1-2"
 }
 
@@ -126,14 +127,14 @@ test "a letter, a lot, a room or a building may be joined to its word too" {
   expect labels("12 Oak St, {each("Lot12", "Lot No. 12", "Fairhaven, Lot 12")}")
     == "12 Oak St #Lot 12"
   expect labels("12 Oak St {each("Rm4", "Room: 4")}") == "12 Oak St #Room 4"
-  expect labels("12 Oak St, {each("Bldg 2 Apt 3", "Bldg2 Spc3")}") == "12 Oak St #Bldg 2 3"
+  expect labels("12 Oak St, {each("Bldg 2 Apt 3", "Bldg2 Spc3")}") == "12 Oak St #Bldg 2, Apt 3"
   expect labels("12 Oak St, Apts:1-2") == "12 Oak St #1; 12 Oak St #2"
 }
 
 test labels {
-  "12 Oak St, Fl 2 Apt 3"        => "12 Oak St #Floor 2 3"
-  "12 Oak St 2nd Fl, Apt3"       => "12 Oak St #Floor 2 3"
-  "12 Oak St, Apt 3 2nd floor"   => "12 Oak St #Floor 2 3"
+  "12 Oak St, Fl 2 Apt 3"        => "12 Oak St #Floor 2, Apt 3"
+  "12 Oak St 2nd Fl, Apt3"       => "12 Oak St #Floor 2, Apt 3"
+  "12 Oak St, Apt 3 2nd floor"   => "12 Oak St #Floor 2, Apt 3"
   "12 Oak St, second floor flat" => "12 Oak St #Floor 2"
   "12 Oak St, thirtieth floor"   => "12 Oak St #Floor 30"
   "12 Oak St, Fl -1"             => "12 Oak St #Floor -1"
@@ -147,10 +148,25 @@ test labels {
   "12 W 42nd Fl 3"               => "12 W 42nd #Floor 3"
 }
 
+test "an apartment is called one just where it follows another part" {
+  (written, shown) = each(
+    (", Rear, Apt 3", "Rear, Apt 3"),
+    (", Apt 3, Rear", "3 Rear"),
+    (", Rear Building, Apt 3", "Rear Bldg, Apt 3"),
+    (", ground floor, Apt 3", "GROUND Floor, Apt 3"),
+    (", Bldg 2, garden floor", "Bldg 2 GARDEN Floor"),
+    (", Apt 3, Bldg Rear", "Bldg Rear, Apt 3"),
+    (", Bldg 2, Unit East", "Bldg 2, Apt EAST"),
+    (" Rear Cottage", "Rear COTTAGE"),
+    (" Rear Cottage, Fl 2", "Floor 2 Rear COTTAGE"),
+  )
+  expect labels("12 Oak St{written}") == "12 Oak St #{shown}"
+}
+
 test "a word and what follows a dash or the state aren't always one name" {
   expect labels("Parking lot - 12 Oak St") == "12 Oak St"
   expect labels("12 Oak St, garden flat (rear)") == "12 Oak St #GARDEN Rear"
-  expect labels("12 Oak St, ground floor - 2") == "12 Oak St #GROUND Floor 2"
+  expect labels("12 Oak St, ground floor - 2") == "12 Oak St #GROUND Floor, Apt 2"
   expect labels("12 Oak St{each(", Miami FL (Apt3)", ", Miami, FL - Apt3", " FL Apt 3")}")
     == "12 Oak St #3"
 }

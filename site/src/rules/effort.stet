@@ -32,7 +32,7 @@ pub fn Tally.in_words(self) -> Text {
 }
 
 fn apartment_buildings(doors: [Door]) -> Set<Building> {
-  Set.of(doors.filter(door => door.unit != "").map(door => door.building))
+  Set.of(doors.filter(door => not door.parts.is_empty()).map(door => door.building))
 }
 
 // The time to walk up one side of a block and back down the other, leafleting these doors.

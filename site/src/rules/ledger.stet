@@ -1,6 +1,6 @@
 // Says how each pasted line was read, and what became of it.
 import fields
-import ./door { Door }
+import ./door { Door, unit_of }
 import ./plan { Plan }
 import ./roll { Entry, Listing, Unread }
 
@@ -39,12 +39,12 @@ pub fn rows(listed: Listing, plan: Plan, unplaced: [Unread]) -> List<Row> {
 
 fn row_of(entry: Entry, outcome: Str) -> Row {
   Row {
-    id: "{entry.line.number} {entry.door.unit}",
+    id: "{entry.line.number} {unit_of(entry.door.parts)}",
     line: entry.line.number,
     pasted: entry.line.text,
     house: entry.door.building.house(),
     street: entry.door.building.street,
-    unit: entry.door.unit,
+    unit: unit_of(entry.door.parts),
     outcome,
   }
 }

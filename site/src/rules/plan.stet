@@ -2,7 +2,7 @@
 // hold whatever territories are proposed, by the search or by hand.
 import extra/text_order
 import ./block { BlockId }
-import ./door { Door, Side }
+import ./door { Door, Side, unit_of }
 import ./roll { is_excluded }
 import ./step { Step }
 import ./territory { connected_part, is_connected }
@@ -196,7 +196,7 @@ fn take_leg(town: Town, step: Step, edit left: List<Door>) -> Leg {
 fn in_walking_order(side: Side, take doors: List<Door>) -> List<Door> {
   claim is_permutation(result, old doors) and is_in_walking_order(side, result)
 
-  doors.sort_by(door => text_order.sort_key(door.unit))
+  doors.sort_by(door => text_order.sort_key(unit_of(door.parts)))
   doors.sort_with((a, b) => {
     (first, second) = if side == :odd { (a.building, b.building) } else { (b.building, a.building) }
     (first.number, first.suffix) < (second.number, second.suffix)

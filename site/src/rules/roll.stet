@@ -59,7 +59,8 @@ pub fn Listing.doors(self) -> List<Door> { @entries.map(entry => entry.door) }
 // An exclusion that names no apartment covers its whole building.
 pub spec fn is_excluded(door: Door, exclusions: [Door]) -> Bool {
   any exclusion in exclusions {
-    exclusion.building == door.building and (exclusion.unit == "" or exclusion.unit == door.unit)
+    exclusion.building == door.building
+      and (exclusion.parts.is_empty() or exclusion.parts == door.parts)
   }
 }
 

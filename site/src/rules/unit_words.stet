@@ -106,28 +106,13 @@ pub fn respelled(words: [Text]) -> List<Text> {
   plain
 }
 
-// Puts the parts of a door's name in one order, so that "Apt 3 Fl 2" is "Fl 2 Apt 3". A name with
-// other words, such as "ground floor 2", stays as it is.
-pub fn in_usual_order(words: [Text]) -> List<Text> {
-  if not has_only_unit(words) { return words }
-  var parts = List<(Int, List<Text>)>(), at: Size = 0
-  while at < words.size {
-    label = first_label(words[at..])
-    size = label?.size else 1
-    parts.push((rank(position(label?.word else "")), words[at..at + size]))
-    at += size
-  }
-
-  parts.sorted_by(part => part.0).flat_map(part => part.1)
-}
-
-// The largest part comes first.
-table rank(name: Str?) -> Int {
-  some("Bldg")  => 0
-  some("Lot")   => 1
-  some("Floor") => 2
-  some("Room")  => 4
-  else          => 3
+// The largest part of a door's name comes first.
+pub table rank(word: Str) -> Int {
+  "Bldg"  => 0
+  "Lot"   => 1
+  "Floor" => 2
+  "Room"  => 4
+  else    => 3
 }
 
 pub fn is_unit_part(words: [Text]) -> Bool { names_unit(words) or has_only_unit(words) }
@@ -223,11 +208,14 @@ pub fn is_unit_word(word: Str) -> Bool {
 // These mean an apartment, but turn up in towns and notes too.
 pub fn is_everyday_word(word: Str) -> Bool { word is "space" | "trailer" }
 
-fn is_numbered_position(word: Str) -> Bool { position(word) is some("Room" | "Bldg" | "Lot") }
+pub fn is_numbered_position(word: Str) -> Bool { position(word) is some("Room" | "Bldg" | "Lot") }
 
 pub fn is_plural(word: Str) -> Bool { word is "apts" | "apartments" | "units" | "flats" }
 
 fn is_unit_name(word: Str) -> Bool { is_letter(word) or (has_digit(word) and word.size <= 4) }
+
+// Tells "garden" from a name such as "3B" or "AA".
+pub fn is_plain_word(word: Str) -> Bool { word.size > 2 and not has_digit(word) }
 
 pub fn is_position(word: Str) -> Bool { position(word) is not none }
 

@@ -169,18 +169,23 @@ test "an exclusion keeps its door out, whatever remark follows it" (name: Name, 
 }
 
 test "a door's building, lot, floor, apartment and room may be written in any order" (seed: u32) {
-  var rng = random.new(seed), written = List<Text>(), shown = List<Text>()
+  var rng = random.new(seed), written = List<Text>(), shown = ""
   for word in ["Bldg", "Lot", "Floor", "Apt", "Room"] {
     if rng.chance(0.4) { continue }
     number = rng.between(1, 3)
     written.push("{word}{if rng.chance(0.5) { " " } else { "-" }}{number}")
-    shown.push(if word == "Apt" { "{number}" } else { "{word} {number}" })
+    shown.add(match (word, shown.is_empty()) {
+      ("Apt", true) => "{number}"
+      ("Apt", false) => ", Apt {number}"
+      (_, true) => "{word} {number}"
+      (_, false) => " {word} {number}"
+    })
   }
 
   if shown.is_empty() { return }
   rng.shuffle(edit written)
   line = "12 Oak St{each(" ", ", ")}{written.join(each(" ", ", "))}"
-  expect (line, address.read(line).map(it => it.unit)) == (line, [shown.join(" ")])
+  expect (line, address.read(line).map(it => it.label())) == (line, ["12 Oak St #{shown}"])
 }
 
 // The doors that have no number, as they're written and as they're shown.

@@ -1,6 +1,7 @@
 // The sheet of paper that one volunteer carries.
 import ../desk
 import ../rules/directions
+import ../rules/door { unit_of }
 import ../rules/effort { duration }
 import ../rules/plan { Leg, Packet }
 import ../rules/report { Summary }
@@ -61,9 +62,9 @@ view StopBoxes(stop: Stop) {
   } else {
     <div class="building">
       <b>"Building {stop.building.house()}: "</b>
-      for unit in stop.units {
+      for at, parts in stop.units key at {
         <span class="door">
-          if unit.is_empty() { "Main door " } else { "#{unit} " }
+          if parts.is_empty() { "Main door " } else { "#{unit_of(parts)} " }
         </span>
       }
     </div>
