@@ -175,3 +175,25 @@ test "an exclusion that's only partly read keeps its building out, and says so" 
     "The apartment is missing or unclear. For now, this keeps out all of 16 Oak St.",
   ]
 }
+
+const fuller_doors: List<Text> = [
+  "12 Oak St",
+  "12 Oak St Apt 3",
+  "12 Oak St, Fl 2, Apt 3",
+  "12 Oak St, Apt 4, Fl 2",
+  "12 Oak St, Bldg 2, Apt 5",
+]
+
+test "an exclusion covers a door that's written more fully, or less" {
+  set_time_limit(120s)
+  (exclusion, left, is_warned_of) = each(
+    ("", "#3 #Bldg 2, Apt 5 #Floor 2, Apt 3 #Floor 2, Apt 4", false),
+    ("12 Oak St Apt 3", "#Bldg 2, Apt 5 #Floor 2, Apt 4", false),
+    ("12 Oak St, Fl 2, Apt 3", "#Bldg 2, Apt 5 #Floor 2, Apt 4", false),
+    ("12 Oak St Fl 2", "#3 #Bldg 2, Apt 5", false),
+    ("12 Oak St, Bldg 1, Apt 5", "#3 #Bldg 2, Apt 5 #Floor 2, Apt 3 #Floor 2, Apt 4", true),
+  )
+  tab = open_oak_street(fuller_doors, exclusion)
+  expect sheet(tab) == ["Building 12: Main door {left}"]
+  expect tab.is_visible("Check the lists") == is_warned_of
+}

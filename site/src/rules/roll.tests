@@ -52,3 +52,8 @@ test "an unreadable address is excluded though its apartment is written another 
   unread = listed.unread_except(Listing.read_exclusions("12-14 Oak St Apt 3"))
   expect unread.map(it => it.line.text) == ["12-14 Oak St, Apt4"]
 }
+
+test "an apartment is excluded though a floor or a building with no number comes before it" {
+  listed = "1 Oak St {each("Upper Floor", "Rear Building", "Rear Lot")} {each("Apt 3", "Unit3")}"
+  expect eligible_labels(listed, "1 Oak St Apt 3") == []
+}
