@@ -1,6 +1,6 @@
 // Works out which doors are eligible for a leaflet, from the addresses and the do-not-leaflet list.
 import ./address { Unreadable }
-import ./door { Door }
+import ./door { Door, DoorPart }
 import ./street_name { plain_words }
 
 // A line of a pasted list. Lines count from 1.
@@ -56,11 +56,19 @@ fn Unread.building(self) -> Door? {
 
 pub fn Listing.doors(self) -> List<Door> { @entries.map(entry => entry.door) }
 
-// An exclusion that names no apartment covers its whole building.
+spec fn has_all(parts: [DoorPart], others: [DoorPart]) -> Bool {
+  every part in others { parts.has(part) }
+}
+
+// An exclusion that names no part covers its whole building. Any other covers a door that may be
+// the one it means, or lie within it, which is never the main door.
+spec fn covers(exclusion: [DoorPart], door: [DoorPart]) -> Bool {
+  has_all(door, exclusion) or (not door.is_empty() and has_all(exclusion, door))
+}
+
 pub spec fn is_excluded(door: Door, exclusions: [Door]) -> Bool {
   any exclusion in exclusions {
-    exclusion.building == door.building
-      and (exclusion.parts.is_empty() or exclusion.parts == door.parts)
+    exclusion.building == door.building and covers(exclusion.parts, door.parts)
   }
 }
 
@@ -68,6 +76,18 @@ pub spec fn is_excluded(door: Door, exclusions: [Door]) -> Bool {
 pub fn eligible(listed: [Door], exclusions: [Door]) -> List<Door> {
   claim every door: Door {
     result.count_of(door) == Int(listed.has(door) and not is_excluded(door, exclusions))
+  }
+
+  // Nobody who asked to be left alone gets a leaflet, however much the list adds to their address.
+  claim every door in result {
+    every asked in exclusions {
+      asked.building != door.building or any part in asked.parts { not door.parts.has(part) }
+    }
+  }
+
+  // Nor does a house or a main door lose its leaflet because one apartment asked.
+  claim every door in listed {
+    if door.parts.is_empty() and not exclusions.has(door) { result.has(door) }
   }
 
   banned = Set.of(exclusions)

@@ -242,3 +242,33 @@ test "an unreadable address is excluded by just the lines that name the same doo
     .unread_except(Listing.read_exclusions("12-{exclusion.line()}"))
   expect unread.is_empty() == (entry.meant() == exclusion.meant())
 }
+
+// There are few numbers, so that two doors often share a part.
+type Few = Int where 1 <= it <= 2
+
+data Parts { bldg: Few?, lot: Few?, floor: Few?, apt: Few?, room: Few?, is_rear: Bool }
+
+fn Parts.names(self) -> List<Text> {
+  numbered = [
+    ("Apt", @apt),
+    ("Fl", @floor),
+    ("Bldg", @bldg),
+    ("Rm", @room),
+    ("Lot", @lot),
+  ].filter_map(((word, number)) => "{word} {try number}")
+  if @is_rear { numbered + [Text("Rear")] } else { numbered }
+}
+
+test "an exclusion covers a door just if either has all of the other's parts" (
+  listed: Parts,
+  excluded: Parts,
+) {
+  (has, asked) = (listed.names(), excluded.names())
+  is_out = asked.is_empty()
+    or (has.size > 0 and (asked.all(it => has.has(it)) or has.all(it => asked.has(it))))
+  addresses = Listing.read("12 Oak St, {has.join(", ")}\n14 Oak St, {asked.join(", ")}")
+  exclusions = Listing.read_exclusions("12 Oak St {asked.reversed().join(" ")}")
+  expect roll.eligible(addresses.doors(), exclusions.doors()).map(door => door.building.number)
+    == if is_out { [14].list() } else { [12, 14].list() }
+  expect roll.idle_exclusions(addresses, exclusions).is_empty() == is_out
+}
