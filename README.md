@@ -84,7 +84,7 @@ the organizer proposes. The claims are in site/src/rules, and none is only check
 
 | Rule | Claimed by |
 |-|-|
-| A door is eligible, once, just if it's listed and not excluded. An exclusion with no apartment covers its whole building. | `roll.eligible` |
+| A door is eligible, once, just if it's listed and not excluded. An exclusion with no parts covers its whole building. Any other covers a door there if either has all of the other's parts, and never the main door. | `roll.eligible` |
 | Every eligible door is in exactly one packet or is unplaced, and no other door is in either. So an excluded door is in neither. | `Plan.new`, `excluded_doors_appear_nowhere` |
 | A building is never divided: a leg of a walk that has one of its eligible doors has them all. | `Plan.new` |
 | No two packets share a block. | `Plan.new` |
@@ -153,7 +153,7 @@ And these have tests of their own, mostly on fixed cases:
 - After a comma, whatever begins like an apartment or a floor is taken for one. So `No 3 and 4` and
   `2nd floor is vacant` are unclear apartments.
 - A door's building, lot, floor, apartment and room may come in any order, so `Fl 2, Apt 3` and `Apt 3, Fl 2`
-  are one door. Excluding `Fl 2` or `Apt 3` alone doesn't keep it out.
+  are one door. Excluding `Fl 2` or `Apt 3` alone keeps it out, and excluding it keeps out a plain `Apt 3` or `Fl 2`.
 - Addresses are taken to be in one town, with the number before the street, and odd and even numbers
   on opposite sides. A town or a postcode after a comma is ignored, unless it looks like `Berth 4`.
 - The lists have no coordinates, so a map is a diagram, and may be turned or mirrored. It names all of its

@@ -1,6 +1,6 @@
 // Works out which doors are eligible for a leaflet, from the addresses and the do-not-leaflet list.
 import ./address { Unreadable }
-import ./door { Door, DoorPart }
+import ./door { Building, Door, DoorPart }
 import ./street_name { plain_words }
 
 // A line of a pasted list. Lines count from 1.
@@ -90,10 +90,17 @@ pub fn eligible(listed: [Door], exclusions: [Door]) -> List<Door> {
     if door.parts.is_empty() and not exclusions.has(door) { result.has(door) }
   }
 
-  banned = Set.of(exclusions)
+  banned = by_building(exclusions)
   var doors = List<Door>(), seen = Set<Door>()
-  for door in listed {
-    if seen.has(door) or banned.has(door) or banned.has(whole_building(door)) { continue }
+  for at, door in listed {
+    invariant every it: Door { doors.count_of(it) == Int(seen.has(it)) }
+    invariant every it: Door {
+      seen.has(it) == (listed[..at].has(it) and not is_excluded(it, exclusions))
+    }
+
+    is_out = banned.get(door.building) is some(there) and there.any(it => keeps_out(it, door))
+    prove is_out == is_excluded(door, exclusions)
+    if is_out or seen.has(door) { continue }
     seen.add(door)
     doors.push(door)
   }
@@ -101,16 +108,35 @@ pub fn eligible(listed: [Door], exclusions: [Door]) -> List<Door> {
   doors
 }
 
-fn whole_building(door: Door) -> Door { Door { building: door.building } }
+fn by_building(doors: [Door]) -> Map<Building, List<Door>> {
+  claim every door in doors { result.get(door.building) is some(there) and there.has(door) }
+  claim every building, there in result {
+    every door in there { door.building == building and doors.has(door) }
+  }
+
+  var found = Map<Building, List<Door>>()
+  for door in doors { found.get_or_insert(door.building, []).push(door) }
+  found
+}
+
+// The two are in one building.
+fn keeps_out(exclusion: Door, door: Door) -> Bool {
+  claim result == covers(exclusion.parts, door.parts)
+
+  if door.parts.is_empty() { return exclusion.parts.is_empty() }
+  exclusion.parts.all(part => door.parts.has(part))
+    or door.parts.all(part => exclusion.parts.has(part))
+}
 
 // Returns the lines of exclusions that keep no door out, which often means that one is misspelled.
 pub fn idle_exclusions(listed: Listing, excluded: Listing) -> List<Line> {
-  known = Set.of(
-    listed.entries.flat_map(entry => [entry.door, whole_building(entry.door)])
-      + listed.unread.filter_map(unread => unread.building())
-  )
-  working = Set.of(excluded.entries.filter(entry => known.has(entry.door)).map(entry => entry.line))
-  var idle = List<Line>()
+  known = by_building(listed.doors() + listed.unread.filter_map(unread => unread.building()))
+  var working = Set<Line>(), idle = List<Line>()
+  for entry in excluded.entries {
+    there = known.get(entry.door.building) else continue
+    if there.any(door => keeps_out(entry.door, door)) { working.add(entry.line) }
+  }
+
   for entry in excluded.entries {
     if not working.has(entry.line) and idle.last() != entry.line { idle.push(entry.line) }
   }

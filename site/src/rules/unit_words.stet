@@ -30,6 +30,9 @@ pub fn first_label(words: [Text]) -> Label? {
   if not (is_apartment_word(word) or word == "floor" or is_numbered_position(word)) { return none }
   for at in 0..words.size {
     rest = if at == 0 { joined } else { words[at] }
+
+    // In "Rear Bldg Apt 3", the number is the apartment's.
+    if is_position(word) and rest != "#" and is_unit_word(split_word(rest).0) { return none }
     is_underground = word == "floor" and at > 0 and (rest.to_int() else 0) < 0
     name = if is_underground { rest } else { bare_name(rest) }
     if name.is_empty() { continue }
