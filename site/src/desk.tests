@@ -197,3 +197,19 @@ test "an exclusion covers a door that's written more fully, or less" {
   expect sheet(tab) == ["Building 12: Main door {left}"]
   expect tab.is_visible("Check the lists") == is_warned_of
 }
+
+test "an exclusion with a remark and no comma keeps its building out, and says so" {
+  set_time_limit(120s)
+  tab = open_oak_street(
+    ["12 Oak St", "14 Oak St Apts 1-2", "16 Oak St Apts 1-2", "18 Oak St"],
+    "12 Oak St dog\n14 Oak St Springfield IL\n16 Oak St Apt 7",
+  )
+  expect sheet(tab) == ["18 Building 16: #1 #2"] and not tab.is_disabled("Print")
+  expect totals(tab) == ["3", "0", "3"]
+  tab.click("Check the lists")
+  expect tab.texts(css(".problems span")) == [
+    "Only its beginning matches an address. For now, this keeps out all of 12 Oak St.",
+    "Only its beginning matches an address. For now, this keeps out all of 14 Oak St.",
+    "Matches no address, so it keeps nothing out.",
+  ]
+}
