@@ -150,6 +150,9 @@ And these have tests of their own, mostly on fixed cases:
   several doors that aren't one range, such as `Apts 1-3, 7`, `Front and Rear` or `12 Oak St, and 14 Oak St`.
 - An exclusion that can't be read gives a warning. If its building is clear, as in `12 Oak St Apt 3 dog`,
   it keeps all of that building out until it's mended. Of several addresses, that's only the first whole one.
+- If no address has an exclusion's street, it keeps out each listed building whose number and whole street it
+  begins with, and warns. So `12 Oak St dog` keeps out 12 Oak St. One for an apartment that isn't listed
+  keeps nothing out, and warns.
 - After a comma, whatever begins like an apartment or a floor is taken for one. So `No 3 and 4` and
   `2nd floor is vacant` are unclear apartments.
 - A door's building, lot, floor, apartment and room may come in any order, so `Fl 2, Apt 3` and `Apt 3, Fl 2`

@@ -35,7 +35,7 @@ live seed = @saved.seed
 live locked_blocks = @saved.locked
 
 pub live listed = Listing.read(@addresses)
-pub live excluded = Listing.read_exclusions(@exclusions)
+pub live excluded = Listing.read_exclusions(@exclusions, @listed)
 pub live eligible = roll.eligible(@listed.doors(), @excluded.doors())
 live street_lines = StreetList.read(@streets)
 pub live town = Town(@street_lines)

@@ -18,6 +18,8 @@ pub table Unreadable | reason: Str {
   unclear_unit       | "The apartment is missing or unclear"
   unknown_unit_word  | "The apartment is missing or unclear"
   several_addresses  | "Put each address on a line of its own"
+  // Only an exclusion can have this fault, which takes the addresses to see.
+  street_runs_on     | "Only its beginning matches an address"
 }
 
 pub fn Unreadable.is_about_unit(self) -> Bool { self is :unclear_unit | :unknown_unit_word }
@@ -150,8 +152,19 @@ fn house_position(words: [Text]) -> Size? {
   if is_house { at } else { none }
 }
 
-// Returns the building, and the words before it and after it that name an apartment.
-fn read_street_part(words: [Text]) -> (Building, List<Text>, List<Text>) {
+// How an address begins: any apartment that comes first, the house, and the words after that.
+pub data Opening { unit: List<Text>, number: HouseNumber, suffix: Text, rest: List<Text> }
+
+pub fn Opening.building_on(self, street: Str) -> Building {
+  Building { street, number: @number, suffix: @suffix }
+}
+
+pub fn opening_of(line: Str) -> Opening? {
+  parts = comma_parts(line)
+  read_opening(parts[try street_position(parts)].words) catch _ { none }
+}
+
+fn read_opening(words: [Text]) -> Opening {
   at = house_position(words) else fail Unreadable.no_address
   var unit = respelled(words[..at])
   var house: Str = words[at]
@@ -164,14 +177,20 @@ fn read_street_part(words: [Text]) -> (Building, List<Text>, List<Text>) {
 
   (number, letter) = read_house(house) else fail Unreadable.unclear_number
   is_half = words[at + 1] == "1/2"
-  rest = words[at + 1 + Int(is_half)..]
+  suffix = if is_half { letter + "½" } else { letter }
+  Opening { unit, number, suffix, rest: words[at + 1 + Int(is_half)..] }
+}
+
+// Returns the building, and the words before it and after it that name an apartment.
+fn read_street_part(words: [Text]) -> (Building, List<Text>, List<Text>) {
+  opening = read_opening(words)
+  rest = opening.rest
   street = rest[..street_length(rest)]
   if street.is_empty() { fail Unreadable.no_address }
   if street_name.has_house_number(street) { fail Unreadable.several_addresses }
 
-  suffix = if is_half { letter + "½" } else { letter }
   trailing = if is_state(rest[street.size..]) { [] } else { respelled(rest[street.size..]) }
-  (Building { street: street_name.spell(street), number, suffix }, unit, trailing)
+  (opening.building_on(street_name.spell(street)), opening.unit, trailing)
 }
 
 // Reads "12", "12a" or "12-a". It refuses "12-14", which is a range in one town and a unit in

@@ -39,7 +39,7 @@ test "an exclusion keeps just its building out, whatever words run on from it" (
     + rng.sample(remark_words, rng.below(4)).map(word => " {word}").join("")
   line = "{house} {street.written}{each(" ", ": ", "-", "/", "—", " *")}{remark}"
   listed = town()
-  excluded = Listing.read_exclusions(line)
+  excluded = Listing.read_exclusions(line, listed)
   expect (line, kept_out(listed, excluded)) == (line, ["{house} {street.shown}"])
   expect problems.in_exclusions(listed, excluded) is [problem]
     and problem.message.ends_with("this keeps out all of {house} {street.shown}")

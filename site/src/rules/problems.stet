@@ -1,5 +1,4 @@
 // Finds the lines of each list that the organizer should look at.
-import ./address
 import ./doubts { Doubt }
 import ./roll { Line, Listing, Unread }
 import ./street_list { StreetList }
@@ -16,7 +15,13 @@ pub fn in_addresses(listed: Listing) -> List<Problem> {
 
 // A line gets only its first problem.
 pub fn in_exclusions(listed: Listing, excluded: Listing) -> List<Problem> {
-  unreadable = excluded.unread.map(unread => of_unread_exclusion(unread))
+  var kept_out = Map<Size, List<Text>>()
+  for entry in excluded.entries {
+    kept_out.get_or_insert(entry.line.number, []).push(entry.door.label())
+  }
+
+  unreadable =
+    excluded.unread.map(unread => of_unread_exclusion(unread, kept_out.get(unread.line.number) else []))
   idle = roll.idle_exclusions(listed, excluded)
     .map(line => Problem { line, message: "Matches no address, so it keeps nothing out" })
 
@@ -27,10 +32,10 @@ pub fn in_exclusions(listed: Listing, excluded: Listing) -> List<Problem> {
   by_line(unreadable + idle + doubtful).filter(problem => seen.add(problem.line.number))
 }
 
-fn of_unread_exclusion(unread: Unread) -> Problem {
+fn of_unread_exclusion(unread: Unread, buildings: [Text]) -> Problem {
   Unread { line, why } = unread
-  building = address.building_of(line.text) else return Problem { line, message: why.reason }
-  Problem { line, message: "{why.reason}. For now, this keeps out all of {building.label()}" }
+  if buildings.is_empty() { return Problem { line, message: why.reason } }
+  Problem { line, message: "{why.reason}. For now, this keeps out all of {buildings.join(" and ")}" }
 }
 
 fn of_doubt(doubt: Doubt) -> Problem {

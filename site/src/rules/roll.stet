@@ -1,5 +1,6 @@
 // Works out which doors are eligible for a leaflet, from the addresses and the do-not-leaflet list.
 import ./address { Unreadable }
+import ./directory { Directory }
 import ./door { Building, Door, DoorPart }
 import ./street_name { plain_words }
 
@@ -35,17 +36,36 @@ pub fn Listing.read(text: Str) -> Listing {
   listing
 }
 
-// Reads the do-not-leaflet list. To be safe, a line that can't be read stands for its building, if
-// that much is clear. It's still to be warned of, unless it's like "12 Oak St, Berth 4".
-pub fn Listing.read_exclusions(text: Str) -> Listing {
-  var listing = Listing.read(text)
-  for unread in listing.unread {
-    building = address.building_of(unread.line.text) else continue
-    listing.entries.push(Entry { line: unread.line, door: Door { building } })
+// Reads the do-not-leaflet list, against the addresses that are listed.
+pub fn Listing.read_exclusions(text: Str, listed: Listing) -> Listing {
+  directory = Directory(
+    listed.entries.map(entry => entry.door.building)
+      + listed.unread.filter_map(unread => address.building_of(unread.line.text))
+  )
+  var listing = Listing {}
+  for line in lines_of(text) {
+    (doors, fault) = read_exclusion(line.text, directory)
+    for door in doors { listing.entries.push(Entry { line, door }) }
+    if fault is some(why) { listing.unread.push(Unread { line, why }) }
   }
 
-  listing.unread.retain(unread => unread.why != :unknown_unit_word)
   listing
+}
+
+// Returns what a line keeps out, and any fault to warn of. To be safe, a line that's only partly
+// read stands for each whole building that it may mean.
+fn read_exclusion(line: Str, directory: Directory) -> (List<Door>, Unreadable?) {
+  building = address.building_of(line)
+  is_on_known_street = building is some(it) and directory.has_street(it.street)
+  fitting = if is_on_known_street { [] } else { directory.buildings_beginning(line) }
+  if not fitting.is_empty() { return (fitting.map(it => Door { building: it }), :street_runs_on) }
+
+  doors = address.read(line) catch why {
+    whole = building else return ([], why)
+    return ([Door { building: whole }], if why == :unknown_unit_word { none } else { why })
+  }
+
+  (doors, none)
 }
 
 // Returns the whole building, for a line that can be read apart from its apartment.

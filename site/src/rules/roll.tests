@@ -1,6 +1,12 @@
 fn eligible_labels(listed: Str, excluded: Str) -> List<Text> {
-  eligible(Listing.read(listed).doors(), Listing.read_exclusions(excluded).doors())
+  addresses = Listing.read(listed)
+  eligible(addresses.doors(), Listing.read_exclusions(excluded, addresses).doors())
     .map(door => door.label())
+}
+
+fn unread_lines(listed: Str, excluded: Str) -> List<Text> {
+  addresses = Listing.read(listed)
+  addresses.unread_except(Listing.read_exclusions(excluded, addresses)).map(it => it.line.text)
 }
 
 test "each line is read or set aside, under its own number" {
@@ -23,37 +29,44 @@ test "excluding an apartment leaves its neighbors" {
 
 test "an exclusion that matches nothing is noticed, once" {
   listed = Listing.read("1 Oak St Apts 1-3\n5 Oak St")
-  excluded = Listing.read_exclusions("1 Oak St\n5 Oka St\n1 Oak St Apts 3-9\n5 Oak St Apts 1-2")
+  excluded = Listing.read_exclusions("1 Oak St\n5 Oka St\n1 Oak St Apts 3-9\n5 Oak St Apts 1-2", listed)
   expect idle_exclusions(listed, excluded).map(line => line.number) == [2, 4]
 }
 
 test "an unreadable address can be excluded in the same words" {
-  unread = Listing.read("The Mill\nThe Forge").unread_except(Listing.read_exclusions("the  mill"))
-  expect unread.map(it => it.line.text) == ["The Forge"]
+  expect unread_lines("The Mill\nThe Forge", "the  mill") == ["The Forge"]
 }
 
 test "an unclear apartment is excluded with its building" {
-  unread = Listing.read("1 Oak St Apts A-F\n3 Oak St Apts A-F")
-    .unread_except(Listing.read_exclusions("1 Oak St"))
-  expect unread.map(it => it.line.number) == [2]
+  expect unread_lines("1 Oak St Apts A-F\n3 Oak St Apts A-F", "1 Oak St") == ["3 Oak St Apts A-F"]
 }
 
 test "an exclusion with an unknown word keeps its building out, and isn't idle" {
   expect eligible_labels("1 Oak St Apts 1-3\n3 Oak St", "1 Oak St, Berth 4") == ["3 Oak St"]
 
   listed = Listing.read("1 Oak St, Berth 5")
-  excluded = Listing.read_exclusions("1 Oak St, Berth 4")
+  excluded = Listing.read_exclusions("1 Oak St, Berth 4", listed)
   expect listed.unread_except(excluded) == []
   expect excluded.unread == [] and idle_exclusions(listed, excluded) == []
 }
 
 test "an unreadable address is excluded though its apartment is written another way" {
-  listed = Listing.read("12-14 Oak St, Apt3\n12-14 Oak St, Apt4")
-  unread = listed.unread_except(Listing.read_exclusions("12-14 Oak St Apt 3"))
-  expect unread.map(it => it.line.text) == ["12-14 Oak St, Apt4"]
+  expect unread_lines("12-14 Oak St, Apt3\n12-14 Oak St, Apt4", "12-14 Oak St Apt 3") == ["12-14 Oak St, Apt4"]
 }
 
 test "an apartment is excluded though a floor or a building with no number comes before it" {
   listed = "1 Oak St {each("Upper Floor", "Rear Building", "Rear Lot")} {each("Apt 3", "Unit3")}"
   expect eligible_labels(listed, "1 Oak St Apt 3") == []
+}
+
+test "an exclusion that runs on keeps out every building that fits, and none on a shorter word" {
+  listed = "1 Oak\n1 Oak St\n1 Oak St N Apt 2\n1 Oak St S\n3 Oak St"
+  expect eligible_labels(listed, "1 Oak St north dog") == ["1 Oak St S", "3 Oak St"]
+  expect eligible_labels("1 Oak St", "1 Oak Stone dog") == ["1 Oak St"]
+  expect unread_lines("1 Oak St Apts A-F", "1 Oak St dog") == []
+}
+
+test "an exclusion on a street that's listed isn't taken for one that runs on" {
+  other = each("3 Oak St N", "3 Oak St N Apts A-F", "3 Oak St N, 2 dogs")
+  expect eligible_labels("1 Oak St\n{other}", "1 Oak St N").has("1 Oak St")
 }

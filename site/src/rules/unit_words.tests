@@ -150,7 +150,7 @@ test "the doors to leaflet are those that were meant, less those that were meant
   }
 
   addresses = Listing.read(listed.map(it => it.line()).join("\n"))
-  exclusions = Listing.read_exclusions(excluded.map(it => it.line()).join("\n"))
+  exclusions = Listing.read_exclusions(excluded.map(it => it.line()).join("\n"), addresses)
   expect roll.eligible(addresses.doors(), exclusions.doors()).map(door => door.label()) == wanted
   expect addresses.unread_except(exclusions) == []
 }
@@ -162,9 +162,9 @@ const remarks: List<Text> = [
 
 test "an exclusion keeps its door out, whatever remark follows it" (name: Name, case: Case) {
   door = Written { name, place: each(Place.next, Place.comma), case }.line()
-  listed = Listing.read(door).doors()
+  listed = Listing.read(door)
   lines = remarks.flat_map(remark => ["{door}, {remark}", "{door} ({remark})", "{door} - {remark}"])
-  expect lines.filter(line => roll.eligible(listed, Listing.read_exclusions(line).doors()) != [])
+  expect lines.filter(line => roll.eligible(listed.doors(), Listing.read_exclusions(line, listed).doors()) != [])
     == []
 }
 
@@ -226,8 +226,8 @@ test "a numbered door with any other word is set aside, and never merged with an
     listing = Listing.read(line)
     expect listing.entries == []
     expect listing.unread.map(it => it.why.reason) == ["The apartment is missing or unclear"]
-    expect listing.unread_except(Listing.read_exclusions("12 Oak St")) == []
-    expect Listing.read_exclusions(line).doors().map(it => it.label()) == ["12 Oak St"]
+    expect listing.unread_except(Listing.read_exclusions("12 Oak St", listing)) == []
+    expect Listing.read_exclusions(line, listing).doors().map(it => it.label()) == ["12 Oak St"]
   }
 }
 
@@ -238,8 +238,8 @@ test "an unreadable address is excluded by just the lines that name the same doo
 ) {
   entry = Written { name: listed, place: :comma, case }
   exclusion = Written { name: excluded, place: each(Place.next, Place.comma), case: :mixed }
-  unread = Listing.read("12-{entry.line()}")
-    .unread_except(Listing.read_exclusions("12-{exclusion.line()}"))
+  addresses = Listing.read("12-{entry.line()}")
+  unread = addresses.unread_except(Listing.read_exclusions("12-{exclusion.line()}", addresses))
   expect unread.is_empty() == (entry.meant() == exclusion.meant())
 }
 
@@ -267,7 +267,7 @@ test "an exclusion covers a door just if either has all of the other's parts" (
   is_out = asked.is_empty()
     or (has.size > 0 and (asked.all(it => has.has(it)) or has.all(it => asked.has(it))))
   addresses = Listing.read("12 Oak St, {has.join(", ")}\n14 Oak St, {asked.join(", ")}")
-  exclusions = Listing.read_exclusions("12 Oak St {asked.reversed().join(" ")}")
+  exclusions = Listing.read_exclusions("12 Oak St {asked.reversed().join(" ")}", addresses)
   expect roll.eligible(addresses.doors(), exclusions.doors()).map(door => door.building.number)
     == if is_out { [14].list() } else { [12, 14].list() }
   expect roll.idle_exclusions(addresses, exclusions).is_empty() == is_out
