@@ -1,0 +1,65 @@
+import test_tabs { BrowserTab, css, role }
+import ../helpers { open_lists, share_among }
+
+with test_tabs
+
+const houses = "12 Oak St\n14 Oak St\n16 Oak St"
+
+fn open_sheets(addresses: Str, streets: Str, exclusions: Str, volunteers: Int = 1) -> BrowserTab {
+  tab = open_lists(addresses, streets, exclusions)
+  share_among(tab, volunteers)
+  tab.click("Sheets")
+  tab
+}
+
+fn rewrite(tab: BrowserTab, list: Str, text: Str) {
+  tab.click("Lists")
+  tab.type(list, text)
+  tab.click("Sheets")
+}
+
+fn expect_held_by(tab: BrowserTab, lines: [Text]) {
+  expect tab.count(css(".paper")) == 0
+  expect tab.is_disabled("Print") and tab.is_disabled("Download all as CSV")
+  expect tab.texts(css(".held-back li b")) == lines
+}
+
+fn expect_sheets(tab: BrowserTab, headings_and_doors: [Text]) {
+  expect tab.texts(css(".paper h3, .door")) == headings_and_doors
+  expect not tab.is_disabled("Print") and not tab.is_disabled("Download all as CSV")
+  expect tab.count(css(".held-back")) == 0
+}
+
+test "an exclusion that isn't understood holds the sheets back until it's mended" {
+  set_time_limit(120s)
+  line = each(
+    "12 Oak St, and 14 Oak St",
+    "12 Oak St and 14 Oak St",
+    "12 and 14 Oak St",
+    "12-14 Oak St",
+    "Mrs Lee at 12 Oak St",
+  )
+  tab = open_sheets(houses, "0 Oak St", line)
+  expect_held_by(tab, ["Do not leaflet, line 1: {line}"])
+  rewrite(tab, "Do not leaflet", "12 Oak St\n14 Oak St")
+  expect_sheets(tab, ["Packet 1", "16"])
+}
+
+test "a remark, or the repeat of an unreadable address, holds nothing back" {
+  set_time_limit(120s)
+  addresses = "12-14 Oak St\n16 Oak St\n18 Oak St"
+  tab = open_sheets(addresses, "0 Oak St", "12-14 Oak St\n18 Oak St, 2 dogs")
+  expect_sheets(tab, ["Packet 1", "16"])
+}
+
+test "a barrier that isn't understood holds the sheets back until it's mended" {
+  set_time_limit(120s)
+  streets = "0 Oak St, 100 Oak St\n0 Oak St | 100 Oak St (railway)"
+  tab = open_sheets("12 Oak St\n112 Oak St", streets, "", volunteers: 2)
+  expect_held_by(tab, ["Junctions, line 2: 0 Oak St | 100 Oak St (railway)"])
+  rewrite(tab, "Junctions", "0 Oak St, 100 Oak St\nRailway: 0 Oak St | 100 Oak St")
+  expect_sheets(tab, ["Packet 1", "12", "Packet 2", "112"])
+  tab.click("Check the lists")
+  expect tab.texts(css(".problems li")) is [warning]
+    and warning.starts_with("Line 1: 0 Oak St, 100 Oak St Closed")
+}
