@@ -130,3 +130,17 @@ test "a line that's used has every block and barrier that was written" (joints: 
   expect list.blocks.size == joints.size + 1
   expect list.junctions[0].sides.size == joints.count(joint => joint == :bar) + 1
 }
+
+test "a barrier line that's used bars just what was meant, wherever a remark is put" {
+  remark = each(" (railway)", "(railway)", " [the canal]", " - railway", "—railway", " # fence")
+  line = each(
+    "0 Oak St | 100 Oak St{remark}",
+    "0 Oak St{remark} | 100 Oak St",
+    "0 Oak St | 100 Oak St{remark}: 0 Elm Ave",
+    "0 Oak St | Railway: 100 Oak St",
+    "Railway{remark}: 0 Oak St | 100 Oak St",
+  )
+  list = StreetList.read("0 Oak St, 100 Oak St\n{line}")
+  if list.unread.size == 1 and not line.starts_with("Railway") { return }
+  expect list.junctions[1].sides == [[0], [1]]
+}
