@@ -50,10 +50,7 @@ fn of_doubt(doubt: Doubt) -> Problem {
 }
 
 pub fn in_streets(list: StreetList, survey: Survey) -> List<Problem> {
-  unread = list.unread.map(line => Problem {
-    line,
-    message: "Not used. Write each block as 300 Oak St or 1-48 Oak St, with commas between",
-  })
+  unread = list.unread.map(line => Problem { line, message: "Not used. {advice_on_junction(line)}" })
 
   overlapping = list.overlapping.map(((line, block)) => Problem {
     line,
@@ -66,6 +63,12 @@ pub fn in_streets(list: StreetList, survey: Survey) -> List<Problem> {
   })
 
   by_line(unread + overlapping + overruled + idle_barriers(survey))
+}
+
+pub fn advice_on_junction(line: Line) -> Text {
+  advice = "Write each block as 300 Oak St or 1-48 Oak St, with commas between"
+  if not line.text.has('|') { return advice }
+  "{advice}. Put any remark first, as in Railway: 200 Oak St | 300 Oak St"
 }
 
 // A barrier beside a block that has no doors and meets nothing has probably misspelled that block.

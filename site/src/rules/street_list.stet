@@ -3,6 +3,7 @@
 //
 //     100 Oak St, 200 Oak St, 100 Elm Ave
 //     Railway: 200 Oak St | 300 Oak St, 100 Pine Ave
+import unicode
 import ./block { Block, BlockId }
 import ./meeting { is_pair, names }
 import ./roll { Line, lines_of }
@@ -74,16 +75,26 @@ fn id_of(block: Block, edit ids: Map<Block, BlockId>) -> BlockId {
   ids.get_or_insert(block, next)
 }
 
-// Blocks before a colon are refused, since as a name they'd be lost.
+// Blocks or a bar before a colon are refused, since as a name they'd be lost.
 fn read_junction(text: Str) -> (Str, List<List<Block>>)? {
   (name, some(rest)) = text.cut(':') else return ("", try read_sides(text))
-  if read_sides(name) is none { (name.trim(), try read_sides(rest)) } else { none }
+  if name.has('|') or read_sides(name) is not none { return none }
+  (name.trim(), try read_sides(rest))
 }
 
 fn read_sides(text: Str) -> List<List<Block>>? {
   var sides = List<List<Block>>()
   for side in text.split('|') { sides.push(try read_blocks(side)) }
+
+  // A remark would be taken for part of a street's name, and the barrier would bar nothing.
+  if sides.size > 1 and sides.flatten().any(block => has_remark(block.street)) { return none }
   sides
+}
+
+// Spots a bracket, a long dash, or a mark that stands alone, as in "Oak St - railway".
+fn has_remark(street: Str) -> Bool {
+  street.char_list().any(char => char is '(' | ')' | '[' | ']' | '—')
+    or street.words().list().any(word => word.char_list().all(unicode.is_punctuation_or_symbol))
 }
 
 fn read_blocks(text: Str) -> List<Block>? {
