@@ -1,5 +1,8 @@
-import test_tabs { BrowserTab, css, role }
+import json
+import random
+import test_tabs { BrowserTab, css, open_blank_tab, role }
 import ../helpers { open_lists, share_among }
+import ../rules/campaign { Campaign }
 
 with test_tabs
 
@@ -62,4 +65,42 @@ test "a barrier that isn't understood holds the sheets back until it's mended" {
   tab.click("Check the lists")
   expect tab.texts(css(".problems li")) is [warning]
     and warning.starts_with("Line 1: 0 Oak St, 100 Oak St Closed")
+}
+
+// The ways to write down the households at numbers FIRST and LAST of a street.
+const requests: List<Text> = [
+  "FIRST STREET, LAST STREET", "FIRST STREET and LAST STREET", "FIRST STREET & LAST",
+  "FIRST STREET (also LAST STREET)", "FIRST STREET or LAST STREET", "FIRST, LAST STREET",
+  "FIRST and LAST STREET", "FIRST-LAST STREET", "FIRST STREET Apt 3, and LAST STREET",
+  "Mrs Lee at FIRST STREET\nLAST STREET", "FIRST STREET dog\nLAST STREET, 2 dogs",
+]
+
+test "a household that's named under Do not leaflet is on no sheet and no spreadsheet" (seed: u32) {
+  set_time_limit(120s)
+  var rng = random.new(seed)
+  street = ["Oak St", "Broadway"][rng.below(2)]
+  numbers: List<Text> = ["2", "12", "14", "14A"]
+  asked = rng.sample(numbers, 2)
+  exclusions = requests[rng.below(requests.size)]
+    .replace("FIRST", asked[0])
+    .replace("LAST", asked[1])
+    .replace("STREET", street)
+  addresses = numbers.map(number => "{number} {street}\n").join("")
+
+  tab = open_blank_tab()
+  tab.store(:local, "campaign", json.encode(Campaign {
+    addresses,
+    streets: "0 {street}",
+    exclusions,
+  }))
+
+  tab.visit("/")
+  tab.click("Sheets")
+  shown = tab.texts(css(".door"))
+  if shown.is_empty() {
+    expect tab.is_disabled("Download all as CSV") and tab.count(css(".held-back li")) == 1
+  } else {
+    expect (exclusions, shown.sorted())
+      == (exclusions, numbers.filter(it => not asked.has(it)).sorted())
+  }
 }
