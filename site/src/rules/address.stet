@@ -18,14 +18,15 @@ pub table Unreadable | reason: Str {
   unclear_unit       | "The apartment is missing or unclear"
   unknown_unit_word  | "The apartment is missing or unclear"
   several_addresses  | "Put each address on a line of its own"
-  // Only an exclusion can have this fault, which takes the addresses to see.
+  // Only an exclusion can have these faults, which it takes the addresses to see.
+  number_in_remark   | "Put each address on a line of its own"
   street_runs_on     | "Only its beginning matches an address"
 }
 
 pub fn Unreadable.is_about_unit(self) -> Bool { self is :unclear_unit | :unknown_unit_word }
 
 // The words between two commas. An aside is set off by a bracket or a dash, as a note often is.
-data Part { words: List<Text>, is_aside: Bool }
+pub data Part { words: List<Text>, is_aside: Bool }
 
 // Returns the line's door, or several for a range such as "Apts 1-12".
 pub fn read(line: Str) -> List<Door> {
@@ -89,6 +90,18 @@ pub fn building_of(line: Str) -> Building? {
   building
 }
 
+// Returns the parts of a line before its house number, and those after it. They leave out the
+// street's name if `is_known` accepts it.
+pub fn around_house(line: Str, is_known: fn(Str) -> Bool) -> (List<Part>, List<Part>) {
+  parts = comma_parts(line)
+  at = street_position(parts) else return ([], [])
+  rest = read_opening(parts[at].words).rest catch _ { return ([], []) }
+  street = rest[..street_length(rest)]
+  own = Part { words: if is_known(street_name.spell(street)) { rest[street.size..] } else { rest }, is_aside: false }
+  note = Part { words: words_of(cut_note(line).1), is_aside: true }
+  (parts[..at], [own] + parts[at + 1..] + [note])
+}
+
 // Gives a line's words with one spelling for its apartment, to compare lines that can't be read.
 pub fn wording(line: Str) -> List<Text> { respelled(words_of(line.replace(",", " "))) }
 
@@ -146,7 +159,7 @@ fn street_position(parts: [Part]) -> Size? {
 }
 
 // The house number comes first, unless it follows an apartment, as in "Apt 3 12 Oak St".
-fn house_position(words: [Text]) -> Size? {
+pub fn house_position(words: [Text]) -> Size? {
   at: Size = first_label(words)?.size else (if is_unit_word(try words.first()) { 2 } else { 0 })
   is_house = at + 1 < words.size and starts_with_digit(words[at]) and not is_ordinal(words[at])
   if is_house { at } else { none }
@@ -302,6 +315,6 @@ fn is_another_address(words: [Text]) -> Bool {
   not is_unit_part(words[at + 1..])
 }
 
-fn is_bare_number(words: [Text]) -> Bool {
+pub fn is_bare_number(words: [Text]) -> Bool {
   words is [word] and starts_with_digit(word) and first_label(words) is none
 }

@@ -44,3 +44,76 @@ test "an exclusion keeps just its building out, whatever words run on from it" (
   expect problems.in_exclusions(listed, excluded) is [problem]
     and problem.message.ends_with("this keeps out all of {house} {street.shown}")
 }
+
+fn has_several(line: Str) -> Bool {
+  Listing.read_exclusions(line, town()).unread.any(unread => unread.why == :several_addresses)
+}
+
+// What goes before and after a second address.
+const links: List<(Text, Text)> = [
+  (" ", ""), (", ", ""), ("; ", ""), ("\t", ""), (" and ", ""), (", and ", ""), ("&", ""),
+  (" + ", ""), ("/", ""), (" or ", ""), (", or ", ""), (", and No ", ""), (", Mrs Lee at ", ""),
+  (", 2 dogs, and ", " too"), (" - ", ""), (" - Apt 3 ", ""), (" (", ")"), (" (also ", ")"),
+]
+
+test "a second address on a listed street is noticed, however it's joined on" (
+  first: Street,
+  second: Street,
+  seed: u32,
+) {
+  var rng = random.new(seed)
+  start = "{houses[rng.below(houses.size)]} {first.written}"
+    + ["", "", " Apt 3", ", Fl 2", " dog", ", Berth 4"][rng.below(6)]
+  other = "{houses[rng.below(houses.size)]} {second.written}"
+  expect links
+      .map(((before, after)) => "{start}{before}{other}{after}")
+      .filter(it => not has_several(it))
+    == []
+}
+
+test "so is one that's shortened, or on a street that isn't listed" {
+  line = each(
+    "12 Oak St and 14",
+    "12 Oak St, and 14",
+    "12 Oak St, 14 & 16",
+    "12 Oak St (also 14)",
+    "12, 14 Oak St",
+    "12 - 14 Oak St",
+    "12 14 Broadway",
+    "12 and 14 Elm Ave",
+    "12 Oak St, 9 Elm Ave",
+    "12 Oak St 9A Elm Ave",
+    "12 Oak St (also 9 Elm Ave)",
+    "12 Oak St, 14-16 Broadway",
+    "12 Oak St, Fl 2/2 Broadway",
+    "Mrs Lee at 14 Oak St, 12 Oak St",
+  )
+  expect has_several(line)
+}
+
+test "a number in a remark or in a door's name is no second address" {
+  rest = each(
+    ", 2 dogs",
+    ", 2 dogs and 3 cats",
+    ", 2 dogs in the drive",
+    " 2 dogs",
+    " has 2 big dogs",
+    " Springfield IL 62701 big dog",
+    " (2 dogs in drive)",
+    " (next to 14 Oak St)",
+    " (call between 2 and 4)",
+    " Apt 3 and 4",
+    " Apt 3, 4 and 5",
+    " Apts 1-2, and 5",
+    ", Flat 3 Rose Court",
+    ", Miami, FL 33101",
+  )
+  expect not has_several("12 Oak St{rest}")
+  expect kept_out(town(), Listing.read_exclusions("12 Oak St{rest}", town())) == ["12 Oak St"]
+}
+
+test "nor is a number in the name of a listed street" {
+  listed = Listing.read("12 Route 9W Service Rd")
+  expect Listing.read_exclusions("12 Route 9W Service Rd, 2 dogs", listed).unread[0].why
+    == :number_in_remark
+}

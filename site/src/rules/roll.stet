@@ -2,6 +2,7 @@
 import ./address { Unreadable }
 import ./directory { Directory }
 import ./door { Building, Door, DoorPart }
+import ./second_house
 import ./street_name { plain_words }
 
 // A line of a pasted list. Lines count from 1.
@@ -55,17 +56,29 @@ pub fn Listing.read_exclusions(text: Str, listed: Listing) -> Listing {
 // Returns what a line keeps out, and any fault to warn of. To be safe, a line that's only partly
 // read stands for each whole building that it may mean.
 fn read_exclusion(line: Str, directory: Directory) -> (List<Door>, Unreadable?) {
+  var fault: Unreadable? = none
+  doors = address.read(line) catch why {
+    fault = why
+    []
+  }
+
   building = address.building_of(line)
   is_on_known_street = building is some(it) and directory.has_street(it.street)
   fitting = if is_on_known_street { [] } else { directory.buildings_beginning(line) }
-  if not fitting.is_empty() { return (fitting.map(it => Door { building: it }), :street_runs_on) }
+  buildings = if fitting.is_empty() and building is some(it) { [it].list() } else { fitting }
+  whole = buildings.map(it => Door { building: it })
 
-  doors = address.read(line) catch why {
-    whole = building else return ([], why)
-    return ([Door { building: whole }], if why == :unknown_unit_word { none } else { why })
+  if second_house.is_on(line, directory, is_read_cleanly: fault is none and is_on_known_street) {
+    return (whole, :several_addresses)
   }
 
-  (doors, none)
+  if not fitting.is_empty() { return (whole, :street_runs_on) }
+  match fault {
+    none => (doors, none)
+    some(:unknown_unit_word) => (whole, none)
+    some(:several_addresses) => (whole, :number_in_remark)
+    some(why) => (whole, why)
+  }
 }
 
 // Returns the whole building, for a line that can be read apart from its apartment.

@@ -154,6 +154,12 @@ pub fn is_word_and_number(words: [Text]) -> Bool {
 
 // Splits "front and rear" or "also 4" into its items. Words with nothing to join them have none.
 pub fn joined_items(words: [Text]) -> List<List<Text>> {
+  items = split_at_joins(words)
+  if items.size == 1 { [] } else { items.filter(item => not item.is_empty()) }
+}
+
+// Returns the words before the first "and" or its like, and then those after each.
+pub fn split_at_joins(words: [Text]) -> List<List<Text>> {
   // A plus sign at the start is that of a phone number.
   text = words.map(word => if word.starts_with("+") { word } else { word.replace("+", " + ") })
   var items: List<List<Text>> = [[]]
@@ -165,7 +171,7 @@ pub fn joined_items(words: [Text]) -> List<List<Text>> {
     }
   }
 
-  if items.size == 1 { [] } else { items.filter(item => not item.is_empty()) }
+  items
 }
 
 // Spots names that can't all be one door's, as in "3&4", "Front Rear" or "Lot 2 Lot 3".
