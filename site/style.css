@@ -9,6 +9,7 @@
 }
 
 @media screen {
+  .print-refusal { display: none; }
   html, body { background: var(--paper); }
   main { padding: 1rem var(--page-margin) 3rem; }
 }
@@ -100,5 +101,6 @@ main, [role=tabpanel] { display: grid; grid-template-columns: minmax(0, 1fr); ga
   html, body { background: white; }
   .masthead, .example-notice, .stage-heading, .list-warning { display: none; }
   main, [role=tabpanel] { display: block; }
+  .unprintable [role=tabpanel] { display: none; }
   .paper + .paper { break-before: page; }
 }

@@ -11,6 +11,10 @@ import ./views/lists { Lists }
 import ./views/sheets { Sheets }
 import ./views/territories { Territories }
 
+// The page neither prints nor downloads while a line holds the sheets back.
+claim before Window.print() { desk.is_held_back() returned false }
+claim before Files.download(_) { desk.is_held_back() returned false }
+
 table Stage   | label: Str {
   lists       | "Lists"
   doors       | "Doors"
@@ -34,7 +38,10 @@ view Page() {
       view label(tab) { {tab.label} }
     </tabs.Tabs>
   </header>
-  <main>
+  <main class.unprintable={desk.is_held_back()}>
+    if desk.is_held_back() {
+      <p class="print-refusal">"There's nothing to print until the lines named under Sheets are mended."</p>
+    }
     if desk.is_example { <ExampleNotice/> }
     if @stage != :lists { <ListWarning/> }
     <tabs.Panel id="stages">

@@ -8,6 +8,7 @@ import ./rules/campaign { Campaign }
 import ./rules/balance
 import ./rules/block { BlockId }
 import ./rules/handover
+import ./rules/hold
 import ./rules/ledger
 import ./rules/locked
 import ./rules/plan { Plan }
@@ -60,6 +61,10 @@ pub live barriers = drawing.barriers(@town, @roads)
 pub live address_problems = problems.in_addresses(@listed)
 pub live exclusion_problems = problems.in_exclusions(@listed, @excluded)
 pub live street_problems = problems.in_streets(@street_lines, @survey)
+
+pub live holds = hold.in_streets(@street_lines) + hold.in_exclusions(@listed, @excluded)
+
+pub fn is_held_back() -> Bool { not @holds.is_empty() }
 
 pub fn change(make_change: pure fn(edit Campaign)) { @slot.change(make_change) }
 

@@ -65,8 +65,8 @@ fn read_exclusion(line: Str, directory: Directory) -> (List<Door>, Unreadable?) 
   building = address.building_of(line)
   is_on_known_street = building is some(it) and directory.has_street(it.street)
   fitting = if is_on_known_street { [] } else { directory.buildings_beginning(line) }
-  buildings = if fitting.is_empty() and building is some(it) { [it].list() } else { fitting }
-  whole = buildings.map(it => Door { building: it })
+  var whole = fitting.map(it => Door { building: it })
+  if whole.is_empty() and building is some(it) { whole.push(Door { building: it }) }
 
   if second_house.is_on(line, directory, is_read_cleanly: fault is none and is_on_known_street) {
     return (whole, :several_addresses)

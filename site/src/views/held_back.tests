@@ -67,6 +67,59 @@ test "a barrier that isn't understood holds the sheets back until it's mended" {
     and warning.starts_with("Line 1: 0 Oak St, 100 Oak St Closed")
 }
 
+test "each line that holds the sheets back is shown with how to mend it, and no other line is" {
+  set_time_limit(120s)
+  streets =
+    "# North | south\n0 Oak St\n50-60 Oak St | 0 Elm Ave\nOak & Elm\nOak | Elm\n0 Oak St | 0 Oka St"
+  exclusions = "9 Oka St\n\nThe Mill\n12, 14 Oak St\n16 Oak St Apt 3 dog\n16-18 Oak St"
+  tab = open_sheets(houses, streets, exclusions)
+  expect_held_by(tab, [
+    "Junctions, line 3: 50-60 Oak St | 0 Elm Ave",
+    "Junctions, line 5: Oak | Elm",
+    "Do not leaflet, line 3: The Mill",
+    "Do not leaflet, line 4: 12, 14 Oak St",
+    "Do not leaflet, line 6: 16-18 Oak St",
+  ])
+  example = "as in 12 Oak St (Mrs Lee, dog)."
+  expect tab.texts(css(".held-back li span")) == [
+    "Its numbers overlap 0–99 Oak St. Give a block the same numbers on every line.",
+    "Write each block as 300 Oak St or 1-48 Oak St, with commas between. "
+      + "Put any remark first, as in Railway: 200 Oak St | 300 Oak St.",
+    "Needs a house number and then a street. Write one address to a line, {example}",
+    "Put each address on a line of its own, with any remark in brackets, {example}",
+    "The house number could mean more than one thing. Write one address to a line, {example}",
+  ]
+}
+
+test "the browser's own Print gives no stage and locks nothing, though the stages still work" {
+  set_time_limit(120s)
+  tab = open_sheets("{houses}\n9 Ferry Rd", "0 Oak St", "12-14 Oak St")
+  refusal = "There's nothing to print until the lines named under Sheets are mended."
+  for stage in ["Sheets", "Lists", "Doors", "Effort", "Territories"] {
+    tab.click(role(:tab, stage))
+    expect tab.is_visible(role(:tabpanel)) and not tab.is_visible(refusal)
+    tab.set_printing(true)
+    expect tab.screen().lines() == ["at /", refusal]
+    tab.set_printing(false)
+  }
+
+  expect tab.texts(css(".totals dd"))[..3] == ["3", "1", "0"] and tab.is_visible("Lock")
+}
+
+test "a lock is kept while the sheets are held back" {
+  set_time_limit(120s)
+  tab = open_sheets("12 Oak St\n112 Oak St", "0 Oak St, 100 Oak St", "", volunteers: 2)
+  tab.click("Download all as CSV")
+  saved = tab.stored(:local, "campaign")
+  rewrite(tab, "Junctions", "0 Oak St, 0 Elm Ave\n0 Oak St | Oak")
+  expect_held_by(tab, ["Junctions, line 2: 0 Oak St | Oak"])
+  tab.set_printing(true)
+  tab.set_printing(false)
+  rewrite(tab, "Junctions", "0 Oak St, 100 Oak St")
+  expect tab.stored(:local, "campaign") == saved
+  expect_sheets(tab, ["Packet 1", "12", "Packet 2", "112"])
+}
+
 // The ways to write down the households at numbers FIRST and LAST of a street.
 const requests: List<Text> = [
   "FIRST STREET, LAST STREET", "FIRST STREET and LAST STREET", "FIRST STREET & LAST",

@@ -3,6 +3,7 @@ import browser
 import icons { Icon }
 import ../desk
 import ../rules/spreadsheet
+import ./held_back { HeldBack }
 import ./sheet { Sheet }
 import ./unplaced { UnplacedList }
 
@@ -16,7 +17,7 @@ pub view Sheets() {
   task lock_when_printed {
     loop {
       await Window.wait_for(["beforeprint"])
-      desk.lock()
+      if not desk.is_held_back() { desk.lock() }
     }
   }
 
@@ -40,11 +41,15 @@ pub view Sheets() {
         }
       </select>
     </label>
-    <button on.click={download()}><Icon name={icons.download}/>"Download all as CSV"</button>
-    <button class="primary" disabled={@shown.is_empty()} on.click={Window.print()}>
+    <button disabled={desk.is_held_back()} on.click={download()}><Icon name={icons.download}/>"Download all as CSV"</button>
+    <button class="primary" disabled={@shown.is_empty() or desk.is_held_back()} on.click={print()}>
       <Icon name={icons.printer}/>"Print"
     </button>
   </header>
+  if desk.is_held_back() {
+    <HeldBack/>
+    return
+  }
   if @walked.is_empty() {
     <p class="card empty">"There are no sheets yet. Start by pasting your lists."</p>
   }
@@ -63,7 +68,12 @@ pub view Sheets() {
   </div>
 }
 
+fn print() {
+  if not desk.is_held_back() { Window.print() }
+}
+
 fn download() {
+  if desk.is_held_back() { return }
   desk.lock()
   text = spreadsheet.of_plan(desk.saved, desk.plan, desk.unplaced)
   Files.download(File([text], "walking-packets.csv"))
