@@ -213,3 +213,15 @@ test "an exclusion with a remark and no comma keeps its building out, and says s
     "Matches no address, so it keeps nothing out.",
   ]
 }
+
+test "a quadrant after the street's comma belongs to the street, in both lists" {
+  set_time_limit(120s)
+  lines = "12 Oak St, NW\n12 Oak St, NE, Washington, DC\n14 Oak St NW\n16 Oak St, NW, Apt 3"
+  tab = open_lists(lines, "0 Oak St NW, 0 Oak St NE", "14 Oak St, NW")
+  share_among(tab, 1)
+  expect totals(tab) == ["3", "0", "1"] and not tab.is_visible("Check the lists")
+  expect sheet(tab).sorted() == ["12", "Building 16: #3 12"]
+  tab.click("Download all as CSV")
+  expect tab.downloads()[0].text().lines()[1..].map(row => Text(row.split(',').list()[3])).sorted()
+    == ["12 Oak St NE", "12 Oak St NW", "16 Oak St NW #3"]
+}
