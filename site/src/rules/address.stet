@@ -97,7 +97,11 @@ pub fn around_house(line: Str, is_known: fn(Str) -> Bool) -> (List<Part>, List<P
   at = street_position(parts) else return ([], [])
   rest = read_opening(parts[at].words).rest catch _ { return ([], []) }
   street = rest[..street_length(rest)]
-  own = Part { words: if is_known(street_name.spell(street)) { rest[street.size..] } else { rest }, is_aside: false }
+  own = Part {
+    words: if is_known(street_name.spell(street)) { rest[street.size..] } else { rest },
+    is_aside: false,
+  }
+
   note = Part { words: words_of(cut_note(line).1), is_aside: true }
   (parts[..at], [own] + parts[at + 1..] + [note])
 }

@@ -113,6 +113,22 @@ test "a street's name may look like an apartment or a number" {
   expect labels("12 {street} apt 4") == "12 {street} #4"
 }
 
+test "a comma before a street's quadrant changes nothing, whatever else is on the line" {
+  start = each("12 Oak St", "12A Broadway", "Apt 3, 12 2nd Ave.", "Ann Lee, 12\tCounty Rd 9")
+  quadrant = each("NE", "nw", "SE", "Sw", "N.W.", "Southeast")
+  rest = each("", ", Apt 4", ", Washington, DC 20001", " (dog)", ", NE", ", Berth 4")
+  for comma in [", ", "\t"] {
+    expect (labels("{start}{comma}{quadrant}{rest}") catch why { why.name })
+      == (labels("{start} {quadrant}{rest}") catch why { why.name })
+  }
+}
+
+test "a quadrant anywhere else is a state or a note" {
+  expect labels("12 Oak St{each(", Omaha, NE", ", NE 68102", " (NE)", " - NE")}")
+    == "12 Oak St"
+  expect labels("12 Oak St{each(" ", ", ")}Apt 3, NE") == "12 Oak St #3"
+}
+
 test "doors that differ stay different" {
   expect labels("12 Oak St, garden flat") == "12 Oak St #GARDEN"
   expect labels("12 Oak St, PH") == "12 Oak St #Penthouse"
