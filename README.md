@@ -159,6 +159,8 @@ And these have tests of their own, mostly on fixed cases:
   are one door. Excluding `Fl 2` or `Apt 3` alone keeps it out, and excluding it keeps out a plain `Apt 3` or `Fl 2`.
 - Addresses are taken to be in one town, with the number before the street, and odd and even numbers
   on opposite sides. A town or a postcode after a comma is ignored, unless it looks like `Berth 4`.
+- `NE`, `NW`, `SE` or `SW` by itself, straight after the street's comma, belongs to the street, as if there
+  were no comma. So do `N.W.` and `Northwest`. After a town, an apartment or another quadrant, it's ignored.
 - The lists have no coordinates, so a map is a diagram, and may be turned or mirrored. It names all of its
   own blocks, and the nearby ones whose names fit whole.
 

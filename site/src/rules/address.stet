@@ -130,7 +130,19 @@ fn comma_parts(line: Str) -> List<Part> {
     }
   }
 
+  join_quadrant(edit parts)
   parts
+}
+
+// Gives the NW of "12 Oak St, NW" to the street. After a town, an apartment or another quadrant, NE is Nebraska.
+fn join_quadrant(edit parts: List<Part>) {
+  at = street_position(parts) else return
+  next = parts.get(at + 1) else return
+  if next.is_aside or not street_name.is_quadrant(next.words) { return }
+  rest = read_opening(parts[at].words).rest catch _ { return }
+  if street_length(rest) < rest.size or street_name.ends_in_quadrant(rest) { return }
+  quadrant = parts.remove(at + 1)
+  parts[at].words.extend(quadrant.words)
 }
 
 // Spots a part that belongs with the one before it.

@@ -15,6 +15,16 @@ pub fn spell(words: [Text]) -> Text {
 
 pub fn is_street_type(word: Str) -> Bool { street_type(word) is not none }
 
+// Spots NE, NW, SE or SW by itself, even as "N.W." or "Northwest".
+pub fn is_quadrant(words: [Text]) -> Bool {
+  word = words.join("")
+  (abbreviation(word) else word) is "ne" | "nw" | "se" | "sw"
+}
+
+pub fn ends_in_quadrant(words: [Text]) -> Bool {
+  [1, 2].any(size => size < words.size and is_quadrant(words[words.size - size..]))
+}
+
 // Spots a name that has run on into another address, as in "Oak St and 14 Elm St".
 pub fn has_house_number(words: [Text]) -> Bool {
   words.size > 2 and words[..words.size - 2].any(word => word.to_int() is not none)
