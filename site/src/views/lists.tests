@@ -44,6 +44,26 @@ test "a corner in pairs that leads round its barrier is closed, with a warning" 
   expect tab.texts(css(".totals dd"))[..2] == ["1", "2"] and tab.is_visible("Check the lists")
 }
 
+test "a corner on two lines that leads round its barrier stays open, with a warning" {
+  set_time_limit(120s)
+  streets = """
+    0 Oak St, 0 Elm Ave, 100 Elm Ave
+    100 Oak St, 0 Elm Ave, 100 Elm Ave
+    0 Oak St | 100 Oak St
+    """
+
+  tab = open_lists("12 Oak St\n112 Oak St\n12 Elm Ave\n112 Elm Ave", streets)
+  expect tab.texts(css(".problems li")) == [
+    "Line 3: 0 Oak St | 100 Oak St A walk can get round this barrier, since 0–99 Oak St and "
+      + "100–199 Oak St both meet 0–99 Elm Ave. If that's all one corner, write it on one line.",
+  ]
+
+  share_among(tab, 1)
+  tab.click("Sheets")
+  expect tab.texts(css(".paper h3")) == ["Packet 1"] and tab.count(css(".door")) == 4
+  expect tab.has_text(css(".list-warning"), "1 line needs a look") and not tab.is_disabled("Print")
+}
+
 test "blocks before a colon aren't lost as the junction's name" {
   set_time_limit(120s)
   streets = "0 Oak St: 100 Oak St, 0 Elm Ave\n100 Oak St | 200 Oak St: 100 ft fence"

@@ -74,7 +74,7 @@ test "the example's sheets have a box for each of its doors" {
   set_time_limit(120s)
   tab = open_tab("/")
   tab.click("Sheets")
-  expect tab.count(css(".door")) == 970
+  expect tab.count(css(".door")) == 970 and not tab.is_visible("Check the lists")
 }
 
 test "printed territories stay put when the lists change, until they're unlocked" {
