@@ -20,8 +20,9 @@ pub fn in_exclusions(listed: Listing, excluded: Listing) -> List<Problem> {
     kept_out.get_or_insert(entry.line.number, []).push(entry.door.label())
   }
 
-  unreadable =
-    excluded.unread.map(unread => of_unread_exclusion(unread, kept_out.get(unread.line.number) else []))
+  unreadable = excluded.unread.map(
+    unread => of_unread_exclusion(unread, kept_out.get(unread.line.number) else [])
+  )
   idle = roll.idle_exclusions(listed, excluded)
     .map(line => Problem { line, message: "Matches no address, so it keeps nothing out" })
 
@@ -35,7 +36,10 @@ pub fn in_exclusions(listed: Listing, excluded: Listing) -> List<Problem> {
 fn of_unread_exclusion(unread: Unread, buildings: [Text]) -> Problem {
   Unread { line, why } = unread
   if buildings.is_empty() { return Problem { line, message: why.reason } }
-  Problem { line, message: "{why.reason}. For now, this keeps out all of {buildings.join(" and ")}" }
+  Problem {
+    line,
+    message: "{why.reason}. For now, this keeps out all of {buildings.join(" and ")}",
+  }
 }
 
 fn of_doubt(doubt: Doubt) -> Problem {
@@ -50,7 +54,8 @@ fn of_doubt(doubt: Doubt) -> Problem {
 }
 
 pub fn in_streets(list: StreetList, survey: Survey) -> List<Problem> {
-  unread = list.unread.map(line => Problem { line, message: "Not used. {advice_on_junction(line)}" })
+  unread =
+    list.unread.map(line => Problem { line, message: "Not used. {advice_on_junction(line)}" })
 
   overlapping = list.overlapping.map(((line, block)) => Problem {
     line,

@@ -1,3 +1,6 @@
+import ./helpers { survey_of }
+import ./made_up
+
 type Number = Int where 1 <= it <= 9999
 
 // Names that the page can't read, though it knows a word in some. NUMBER stands for the number.
@@ -51,4 +54,38 @@ test "one door that's listed with several towns, postcodes, names and notes gets
     "16 Oak St, Apt 2, Ward 4",
   ]
   expect warned_lines(lines) == []
+}
+
+// Returns each walk of three blocks that begins on one side of this line and ends on another.
+fn short_crossings(town: Town, sides: [List<Size>]) -> List<List<Size>> {
+  var walks = List<List<Size>>()
+  for at, side in sides {
+    beyond = (sides[..at] + sides[at + 1..]).flatten()
+    for start in side {
+      for middle in town.neighbors[start] {
+        for end in town.neighbors[middle] {
+          if end != start and beyond.has(end) { walks.push([start, middle, end]) }
+        }
+      }
+    }
+  }
+
+  walks
+}
+
+test "a barrier is warned of once, just if one block leads round it, in any town" (seed: u32) {
+  streets = made_up.streets(seed)
+  survey = survey_of(streets, "")
+  warnings =
+    in_streets(StreetList.read(streets), survey).filter(it => it.message.contains("get round"))
+  for junction in survey.town.junctions {
+    walks = short_crossings(survey.town, junction.sides)
+    given = warnings.filter(it => it.line == junction.line)
+    expect given.size == min(walks.size, 1)
+    for warning in given {
+      expect walks.any(
+        walk => walk.all(block => warning.message.contains(" {survey.town.blocks[block].label()}"))
+      )
+    }
+  }
 }
