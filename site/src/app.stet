@@ -40,7 +40,9 @@ view Page() {
   </header>
   <main class.unprintable={desk.is_held_back()}>
     if desk.is_held_back() {
-      <p class="print-refusal">"There's nothing to print until the lines named under Sheets are mended."</p>
+      <p class="print-refusal">
+        "There's nothing to print until the lines named under Sheets are mended."
+      </p>
     }
     if desk.is_example { <ExampleNotice/> }
     if @stage != :lists { <ListWarning/> }

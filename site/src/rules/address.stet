@@ -134,7 +134,8 @@ fn comma_parts(line: Str) -> List<Part> {
   parts
 }
 
-// Gives the NW of "12 Oak St, NW" to the street. After a town, an apartment or another quadrant, NE is Nebraska.
+// Gives the NW of "12 Oak St, NW" to the street. After a town, an apartment or another quadrant, NE
+// is Nebraska.
 fn join_quadrant(edit parts: List<Part>) {
   at = street_position(parts) else return
   next = parts.get(at + 1) else return

@@ -124,8 +124,7 @@ test "a comma before a street's quadrant changes nothing, whatever else is on th
 }
 
 test "a quadrant anywhere else is a state or a note" {
-  expect labels("12 Oak St{each(", Omaha, NE", ", NE 68102", " (NE)", " - NE")}")
-    == "12 Oak St"
+  expect labels("12 Oak St{each(", Omaha, NE", ", NE 68102", " (NE)", " - NE")}") == "12 Oak St"
   expect labels("12 Oak St{each(" ", ", ")}Apt 3, NE") == "12 Oak St #3"
 }
 

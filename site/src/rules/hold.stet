@@ -23,9 +23,12 @@ pub fn in_streets(list: StreetList) -> List<Hold> {
     has_line(result, line) == (is_unused and line.text.has('|'))
   }
 
-  unread = list.unread.map(
-    line => Hold { source: :junctions, line, advice: problems.advice_on_junction(line) }
-  )
+  unread = list.unread.map(line => Hold {
+    source: :junctions,
+    line,
+    advice: problems.advice_on_junction(line),
+  })
+
   overlapping = list.overlapping.map(((line, block)) => Hold {
     source: :junctions,
     line,
@@ -42,7 +45,9 @@ pub fn in_exclusions(listed: Listing, excluded: Listing) -> List<Hold> {
     has_line(result, line) == any unread in excluded.unread {
       unread.line == line
         and (unread.why == :several_addresses or every it in excluded.entries { it.line != line })
-        and every it in listed.unread { address.wording(it.line.text) != address.wording(line.text) }
+        and every it in listed.unread {
+          address.wording(it.line.text) != address.wording(line.text)
+        }
     }
   }
 

@@ -29,7 +29,8 @@ test "excluding an apartment leaves its neighbors" {
 
 test "an exclusion that matches nothing is noticed, once" {
   listed = Listing.read("1 Oak St Apts 1-3\n5 Oak St")
-  excluded = Listing.read_exclusions("1 Oak St\n5 Oka St\n1 Oak St Apts 3-9\n5 Oak St Apts 1-2", listed)
+  excluded =
+    Listing.read_exclusions("1 Oak St\n5 Oka St\n1 Oak St Apts 3-9\n5 Oak St Apts 1-2", listed)
   expect idle_exclusions(listed, excluded).map(line => line.number) == [2, 4]
 }
 
@@ -51,7 +52,8 @@ test "an exclusion with an unknown word keeps its building out, and isn't idle" 
 }
 
 test "an unreadable address is excluded though its apartment is written another way" {
-  expect unread_lines("12-14 Oak St, Apt3\n12-14 Oak St, Apt4", "12-14 Oak St Apt 3") == ["12-14 Oak St, Apt4"]
+  expect unread_lines("12-14 Oak St, Apt3\n12-14 Oak St, Apt4", "12-14 Oak St Apt 3")
+    == ["12-14 Oak St, Apt4"]
 }
 
 test "an apartment is excluded though a floor or a building with no number comes before it" {

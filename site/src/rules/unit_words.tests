@@ -164,8 +164,9 @@ test "an exclusion keeps its door out, whatever remark follows it" (name: Name, 
   door = Written { name, place: each(Place.next, Place.comma), case }.line()
   listed = Listing.read(door)
   lines = remarks.flat_map(remark => ["{door}, {remark}", "{door} ({remark})", "{door} - {remark}"])
-  expect lines.filter(line => roll.eligible(listed.doors(), Listing.read_exclusions(line, listed).doors()) != [])
-    == []
+  expect lines.filter(
+    line => roll.eligible(listed.doors(), Listing.read_exclusions(line, listed).doors()) != []
+  ) == []
 }
 
 test "a door's building, lot, floor, apartment and room may be written in any order" (seed: u32) {

@@ -41,7 +41,9 @@ pub view Sheets() {
         }
       </select>
     </label>
-    <button disabled={desk.is_held_back()} on.click={download()}><Icon name={icons.download}/>"Download all as CSV"</button>
+    <button disabled={desk.is_held_back()} on.click={download()}>
+      <Icon name={icons.download}/>"Download all as CSV"
+    </button>
     <button class="primary" disabled={@shown.is_empty() or desk.is_held_back()} on.click={print()}>
       <Icon name={icons.printer}/>"Print"
     </button>
