@@ -25,7 +25,7 @@ pub fn bars_of(junctions: [Junction]) -> Bars {
   Set.of(junctions.flat_map(junction => bars_at(junction)))
 }
 
-fn bars_at(junction: Junction) -> List<(BlockId, BlockId)> {
+pub fn bars_at(junction: Junction) -> List<(BlockId, BlockId)> {
   claim every a: BlockId {
     every b: BlockId { result.has((a, b)) == parts(junction, a, b) }
   }

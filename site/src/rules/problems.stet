@@ -67,7 +67,19 @@ pub fn in_streets(list: StreetList, survey: Survey) -> List<Problem> {
     message: "Closed, since {why.reason}",
   })
 
-  by_line(unread + overlapping + overruled + idle_barriers(survey))
+  by_line(unread + overlapping + overruled + skirted_barriers(survey.town) + idle_barriers(survey))
+}
+
+fn skirted_barriers(town: Town) -> List<Problem> {
+  town.junctions.filter_map(junction => {
+    way = try town.way_round(junction)
+    (near, far, third) = (town.blocks[way.near], town.blocks[way.far], town.blocks[way.third])
+    Problem {
+      line: junction.line,
+      message: "A walk can get round this barrier, since {near.label()} and {far.label()} "
+        + "both meet {third.label()}. If that's all one corner, write it on one line",
+    }
+  })
 }
 
 pub fn advice_on_junction(line: Line) -> Text {

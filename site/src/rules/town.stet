@@ -3,7 +3,7 @@ import ./block { Block, BlockId }
 import ./closure { Bars, Closure, are_bars_of }
 import ./corners { CornerId, Corners }
 import ./door { Building }
-import ./meeting { is_open, meet }
+import ./meeting { is_open, meet, parts }
 import ./roll { Line }
 import ./street_list { Junction, StreetList }
 
@@ -96,6 +96,39 @@ pub spec fn Town.is_turning(self, block: BlockId, corner: CornerId, next: BlockI
 pub proof fn blocks_meet_at_a_corner(town: Town, block: BlockId, next: BlockId) {
   require block < town.blocks.size and block != next and meet(town.junctions, block, next)
   claim any corner in town.corners.along[block] { town.is_turning(block, corner, next) }
+}
+
+// Two blocks that a barrier parts, and a third that they both meet.
+pub data WayRound { near: BlockId, far: BlockId, third: BlockId }
+
+spec fn Town.leads_round(self, barrier: Junction, way: WayRound) -> Bool {
+  WayRound { near, far, third } = way
+  near != far
+    and third != near
+    and third != far
+    and parts(barrier, near, far)
+    and meet(@junctions, near, third)
+    and meet(@junctions, far, third)
+}
+
+// That may be a real triangle of streets, or one corner that was written on two lines.
+pub fn Town.way_round(self, barrier: Junction) -> WayRound? {
+  claim match result {
+    some(way) => @leads_round(barrier, way)
+    none => every way: WayRound { not @leads_round(barrier, way) }
+  }
+
+  bars = closure.bars_at(barrier)
+  for at, (near, far) in bars {
+    invariant every way: WayRound {
+      not (bars[..at].has((way.near, way.far)) and @leads_round(barrier, way))
+    }
+
+    third = @neighbors[near].first_where(block => @neighbors[far].has(block)) else continue
+    if near != far { return WayRound { near, far, third } }
+  }
+
+  none
 }
 
 pub fn Town.block_of(self, building: Building) -> BlockId? {
