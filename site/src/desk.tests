@@ -225,3 +225,16 @@ test "a quadrant after the street's comma belongs to the street, in both lists" 
   expect tab.downloads()[0].text().lines()[1..].map(row => Text(row.split(',').list()[3])).sorted()
     == ["12 Oak St NE", "12 Oak St NW", "16 Oak St NW #3"]
 }
+
+test "a British postcode leaves a house a house, though it may begin like a room" {
+  set_time_limit(120s)
+  tab = open_oak_street([
+    "12 Oak St, RM1 1AA",
+    "14 Oak St, PH1 5EJ",
+    "16 Oak St, LS1 4AB",
+    "18 Oak St, Omaha, NE",
+    "20 Oak St, Rm1",
+  ])
+  expect sheet(tab) == ["Building 20: #Room 1 18 16 14 12"]
+  expect totals(tab) == ["5", "0", "0"] and not tab.is_visible("Check the lists")
+}
