@@ -66,6 +66,32 @@ test "a town, a postcode or a note may look like an apartment" {
   expect labels("12 Oak St{rest}") == "12 Oak St"
 }
 
+type Digit = Int where 0 <= it <= 9
+type Capital = u8 where 'A' <= it <= 'Z'
+
+test "a whole British postcode after a comma changes no door" (
+  district: Digit,
+  sector: Digit,
+  unit: (Capital, Capital),
+) {
+  inward = "{each(" ", "")}{sector}{Char(unit.0)}{Char(unit.1)}"
+  for area in ["B", "LS", "RM", "PH", "NE", "SW"] {
+    for ending in ["", "2", "A"] { expect_ignored("{area}{district}{ending}{inward}") }
+  }
+}
+
+fn expect_ignored(postcode: Str) {
+  for (before, after) in [
+    ("", ""), ("", " UK"), (", Apt 3", ""), ("", ", Apt 3"), (", Leeds", ""),
+  ] {
+    line = "12 Oak St{before}, {postcode}{after}"
+    meant = if line.contains("Apt 3") { "12 Oak St #3" } else { "12 Oak St" }
+    expect (line, labels(line) catch why { why.name }) == (line, meant)
+  }
+}
+
+expect labels("12 Oak St, Rm1 2nd Fl") == "12 Oak St #Floor 2 Room 1"
+
 test "an apartment is separated from its house number" {
   line = each(
     "12 Oak St Apt 3B",
