@@ -179,7 +179,7 @@ fn street_position(parts: [Part]) -> Size? {
 pub fn house_position(words: [Text]) -> Size? {
   at: Size = first_label(words)?.size else (if is_unit_word(try words.first()) { 2 } else { 0 })
   is_house = at + 1 < words.size and starts_with_digit(words[at]) and not is_ordinal(words[at])
-  if is_house { at } else { none }
+  if is_house and not unit_words.begins_with_postcode(words) { at } else { none }
 }
 
 // How an address begins: any apartment that comes first, the house, and the words after that.

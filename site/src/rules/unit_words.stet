@@ -126,9 +126,9 @@ pub fn names_unit(words: [Text]) -> Bool {
   if is_unit_word(words[0]) or last is "flat" | "apartment" | "floor" { return true }
   label = first_label(words) else return false
 
-  // RM1 is a postcode too.
-  is_postcode = label.word == "rm" and label.size == 1
-  is_unit_word(label.word) or (has_only_unit(words) and not is_postcode)
+  // RM1 is half a postcode too.
+  may_be_postcode = label.word == "rm" and label.size == 1
+  is_unit_word(label.word) or (has_only_unit(words) and not may_be_postcode)
 }
 
 // Spots a door's name that may have other words after it, as in "Space 3 and 4".
@@ -194,7 +194,28 @@ pub fn is_state(words: [Text]) -> Bool {
   }
 }
 
+// Spots a whole British postcode such as "RM1 1AA", with or without its space.
+pub fn begins_with_postcode(words: [Text]) -> Bool {
+  match words {
+    [first, ..] if is_postcode(first) => true
+    // "Rm1 2nd Fl" is a room.
+    [first, second, ..] if second.size == 3 =>
+      is_postcode(first + second) and ordinal_floor(words[1..]) is none
+    else => false
+  }
+}
+
+fn is_postcode(word: Str) -> Bool {
+  var shape = ""
+  for byte in word.bytes {
+    shape.push(if byte.is_digit() { '9' } else if byte is 'a'..='z' { 'a' } else { '?' })
+  }
+
+  shape.strip_suffix("9aa") is some("a9" | "a99" | "a9a" | "aa9" | "aa99" | "aa9a")
+}
+
 fn has_only_unit(words: [Text]) -> Bool {
+  if begins_with_postcode(words) { return false }
   var at: Size = 0
   while at < words.size {
     label = first_label(words[at..])
