@@ -11,19 +11,38 @@ import ./rules/street_list { StreetList }
 
 with test_tabs
 
-// A house has no unit, and as an exclusion stands for its whole building.
-data Home { number: Int, street: Text, unit: Int? = none }
+// A house has no floor and no unit, and as an exclusion stands for its whole building.
+data Home { number: Int, street: Text, floor: Int? = none, unit: Int? = none }
+
+fn Home.building(self) -> Home { Home { number: @number, street: @street } }
 
 fn Home.label(self) -> Text {
-  "{@number} {@street}{if @unit is some(unit) { " #{unit}" } else { "" }}"
+  "{@number} {@street}" + match (@floor, @unit) {
+    (some(floor), some(unit)) => " #Floor {floor}, Apt {unit}"
+    (some(floor), none) => " #Floor {floor}"
+    (none, some(unit)) => " #{unit}"
+    (none, none) => ""
+  }
+}
+
+fn Home.has_parts_of(self, other: Home) -> Bool {
+  (other.floor is none or other.floor == @floor) and (other.unit is none or other.unit == @unit)
+}
+
+fn Home.covers(self, home: Home) -> Bool {
+  if self == home.building() { return true }
+  @building() == home.building()
+    and home != home.building()
+    and (@has_parts_of(home) or home.has_parts_of(self))
 }
 
 fn Home.unclear_line(self) -> Text { "{@label()} Apts A-F" }
 
 fn Home.scrawled(self, edit rng: Rng) -> Text {
   house = "{@number} {if rng.chance(0.5) { @street.lower_ascii() } else { copy @street }}"
-  unit = @unit else return house
-  ["{house} Apt {unit}", "Unit {unit}, {house}", "{house}, #{unit}"][rng.below(3)]
+  floor = if @floor is some(number) { ", Fl {number}" } else { "" }
+  unit = @unit else return house + floor
+  ["{house} Apt {unit}", "Unit {unit}, {house}", "{house}, #{unit}"][rng.below(3)] + floor
 }
 
 // Each address on a sheet or the unplaced list, with the heading of its page.
@@ -33,6 +52,7 @@ type Act =
   | add_homes
   | exclude_door
   | exclude_building
+  | garble
   | relent
   | add_barrier
   | move
@@ -86,7 +106,8 @@ fn Session.play(edit self, act: Act) {
   match act {
     :add_homes => @add_homes()
     :exclude_door => @exclude(@any_home())
-    :exclude_building => @exclude(Home { ..@any_home(), unit: none })
+    :exclude_building => @exclude(@any_home().building())
+    :garble => @garble()
     :relent => @relent()
     :add_barrier => @add_barrier()
     :move => @move_a_block()
@@ -102,9 +123,7 @@ fn Session.play(edit self, act: Act) {
 
 fn Session.check(self) {
   shown = @shown()
-  eligible = @listed.filter(
-    home => not @excluded.has(home) and not @excluded.has(Home { ..home, unit: none })
-  )
+  eligible = @listed.filter(home => not @excluded.any(exclusion => exclusion.covers(home)))
   unread = @unclear.filter(home => not @excluded.has(home)).map(home => home.unclear_line())
   labels = Set.of(eligible.map(home => home.label())).keys()
   expect shown.map(((label, _)) => label).sorted() == (labels + unread).sorted()
@@ -164,21 +183,37 @@ fn Session.add_homes(edit self) {
     block = @blocks[@rng.below(@blocks.size)]
     for _ in 0..3 {
       unit: Int? = if @rng.chance(0.5) { @rng.between(1, 3) } else { none }
-      home = Home { number: block.low + @rng.between(1, 2), street: block.street, unit }
+      floor: Int? = if @rng.chance(0.25) { @rng.between(1, 2) } else { none }
+      home = Home { number: block.low + @rng.between(1, 2), street: block.street, floor, unit }
       lines.add("{home.scrawled(edit @rng)}\n")
       @listed.push(home)
     }
   }
 
-  building = Home { ..@any_home(), unit: none }
+  building = @any_home().building()
   @unclear.push(building)
   @change(it => it.addresses.add("{lines}{building.unclear_line()}\n"))
 }
 
 fn Session.exclude(edit self, home: Home) {
   line = home.scrawled(edit @rng)
-  @change(it => it.exclusions.add("{line}\n"))
+  remark = if home == home.building() and @rng.chance(0.5) { " dog" } else { "" }
+  @change(it => it.exclusions.add("{line}{remark}\n"))
   @excluded.push(home)
+}
+
+// Adds a line that holds the sheets back, and takes it away again.
+fn Session.garble(edit self) {
+  saved = @tab.stored(:local, "campaign") else panic("a campaign is saved")
+  (first, second) = (@any_home().label(), @any_home().building().label())
+  if @rng.chance(0.5) {
+    @change(it => it.exclusions.add("{first}, and {second}"))
+  } else {
+    @change(it => it.streets.add("\n0 Ferry Rd | 100 Ferry Rd (river)"))
+  }
+
+  expect @shown() == [] and @tab.is_disabled("Download all as CSV")
+  @tab.store(:local, "campaign", saved)
 }
 
 fn Session.relent(edit self) {
