@@ -57,3 +57,14 @@ print(f"{len(addresses)} doors in {time.time() - began:.1f} s, with walks of {mi
 
 assert len(doors) == 12 and sum(doors) == len(addresses), doors
 assert max(minutes) <= 1.1 * min(minutes), minutes
+
+# A remark with no comma makes each exclusion be looked up among the streets.
+exclusions = [f"{address} dog" for address in addresses[::4]]
+began = time.time()
+page = page_with({
+    "addresses": "\n".join(addresses), "streets": "\n".join(junctions), "exclusions": "\n".join(exclusions),
+})
+doors = [int(count.replace(",", "")) for count in re.findall(r">([\d,]+) doors<", page)]
+print(f"{len(exclusions)} exclusions in {time.time() - began:.1f} s")
+
+assert sum(doors) == len(addresses) - len(exclusions), doors
