@@ -7,21 +7,6 @@ whose pages are experimental.
     stet run --watch    # serves the page
     stet release        # writes the site to site/dist
 
-## Open questions
-
-1. **Should a barrier close more?** A corner that's split over longer lines, as in `A, X, Y` and `B, X, Y`
-   with `A | B`, is taken for separate corners, so a walk can go from A to B with no warning. Closing it
-   would also close real triangles and crescents. A barrier line that can't be read gives a warning and bars
-   nothing, and one block misspelled the same way on two barrier lines gives no warning.
-2. **Should the junctions say which end of a block has the low numbers?** They only do where a street
-   carries on. For a street of one block it's a guess, so its doors may be listed from the far end.
-3. **Should lines that may be several doors be unplaced?** `Boat Slip 4` and `Boat Slip 5` are one door and
-   a warning. `Left` and `Right`, or `Oak St, NW` and `Oak St, NE`, are one door with none. The other way
-   round, a column of initials or the town of `Flat Rock` is read as an apartment.
-4. **Should an exclusion that's only partly read keep its building out?** It does, which withholds the
-   neighbors' leaflets until the line is mended. Otherwise the excluded door would be printed.
-5. **Should a tiny cut-off area take a whole volunteer?** It does, even for one door. It could be unplaced.
-
 ## Using it
 
 The page opens on a made-up town. Press **Use my own lists**, and go through the five stages.
@@ -41,6 +26,19 @@ junction is a line with the blocks that meet there, and a `|` marks a barrier th
 `100 Oak St` is the numbers from 100 to 199. What's before a colon is a name, and can't be a block.
 Printing, downloading or moving a block locks the territories, so that a late change to the lists doesn't
 reshuffle everyone. Locking alone changes no sheet.
+
+## When the sheets are held back
+
+There's nothing to print or download while the lists have one of these. Sheets names each such line and how
+to mend it, and the browser's own Print gives one sentence, on any stage. The other stages work on the
+screen, a lock is kept, and no other warning holds anything back.
+
+- An exclusion that has several addresses, or can't be read and has no clear building, unless it repeats an
+  unreadable address line. `14 Broadway` is a second address if Broadway is listed, and `2 dogs` is a
+  remark. So is `next to 14 Oak St`, but only in brackets or after a dash.
+- A junction line with a `|` that isn't used. That includes one with brackets or a dash in a block, as in
+  `0 Oak St | 100 Oak St (railway)`, and one with a `|` before its colon. A line that begins with `#` is a
+  comment.
 
 ## The words for a door
 
@@ -90,10 +88,15 @@ the organizer proposes. The claims are in site/src/rules, and none is only check
 | No two packets share a block. | `Plan.new` |
 | Each territory is connected through the supplied junctions without crossing a barrier, and a packet's doors are all in its territory. | `Plan.new`, `Town` |
 | A side of a junction is closed just if it contradicts a barrier, by joining two blocks that one parts or by leading round one at its corner. Its line is then among those to warn of. | `Town`, `Town.new` |
+| A way round a barrier is found just if two blocks that it parts both meet one third block. | `Town.way_round` |
+| The lines that hold the sheets back are just those named above. Which lines are unreadable, or have several addresses, is only tested. | `hold.in_streets`, `hold.in_exclusions` |
 | A packet has the whole territory that was proposed for it, if each block there meets one before it and none was proposed for an earlier packet. No door on a packet's blocks is left unplaced. | `Plan.new` |
 | A walk has one leg for each side of each of its blocks. A leg has only that side's doors, with odd numbers rising and even numbers falling. | `Plan.new` |
 | Each leg begins at the corner where the last one ended, on the same side of every barrier there. The one exception is a turning in the middle of a block. Then the leg has a way to get there, which keeps to the territory and never jumps or crosses a barrier. | `Plan.new`, `Trail` |
 | The unplaced list has a row for each unplaced door and each unreadable line that it's given, and no others. Grouping a leg's doors by building keeps them all, in order. | `report.unplaced`, `stops` |
+
+site/src/app.stet claims that the page starts no printing and no download until it has asked whether the
+sheets are held back, and found that they aren't. What the browser's own Print gives is only tested.
 
 These two are proved of the territories before they're saved or after they're looked up, so long as each
 block still meets one before it:
@@ -115,8 +118,9 @@ middle of blocks and few or many doors, try these:
 - That a lock or a move leaves territories which a plan keeps whole, so that no other packet takes a block
   that was kept. That every move that's allowed is accepted.
 - The passing of each stage's answer to the next, and on to the sheets, the spreadsheet and the unplaced
-  list. site/src/session.tests plays sessions of late addresses, exclusions, barriers, downloads and reloads
-  on the page, and compares all three with a plain model. Six more sessions also print and move blocks.
+  list. site/src/session.tests plays sessions of late addresses, exclusions, barriers, lines that hold the
+  sheets back, downloads and reloads on the page, and compares all three with a plain model. Six more
+  sessions also print and move blocks.
 
 And these have tests of their own, mostly on fixed cases:
 
@@ -124,7 +128,8 @@ And these have tests of their own, mostly on fixed cases:
   lines an exclusion covers. Generated lists try the words for an apartment or a floor, with each way of
   joining and placing them, and try that a line with several doors is read whole or refused. The page
   warns of an exclusion that it can't read or that matches nothing. The proofs alone would allow a reader
-  that refused every exclusion, so generated lines try that one keeps its door out whatever remark follows.
+  that refused every exclusion, so generated lines try that one keeps its door out whatever remark follows,
+  and that a second address on its line is noticed. Others try a door's parts, quadrants and postcodes.
 - The estimates and the balance. Each walk in the example is within a tenth of the average, but no
   bound holds for every town.
 - Merging the lines that describe one corner, and putting a block's corners in order. The order of the
@@ -134,22 +139,20 @@ And these have tests of their own, mostly on fixed cases:
 
 ## Where the brief was silent
 
-- Both sides of a block go to one volunteer, so one huge block can make the split uneven.
 - A barrier wins over a line that joins the same blocks. That corner is closed and reported.
 - Blocks are at one corner if a line names them all, or if each two of them have a line to themselves. If a
   barrier there parts one block from a third, a line that joins it to a block that isn't so parted is
-  closed and reported too. So `A, B` and `B, C` with `A | C` are no way from A to C, even if they're really
-  a triangle of streets. To keep a triangle open, name one more block at any of its corners.
+  closed and reported too. So `A, B` and `B, C` with `A | C` are no way from A to C.
+- Nothing else is closed. If two blocks that a barrier parts both meet a third at open corners, as with
+  `A, X, Y` and `B, X, Y` and `A | B`, the barrier's line gets a warning that names the three.
 - The lists don't say between which houses a turning in the middle of a block is, so a leg is still a whole
-  side. A leg that doesn't begin where the last one ended says which blocks to walk along first. The
-  estimate leaves that walking out.
+  side. A leg that doesn't begin where the last one ended says which blocks to walk along first.
 - A locked territory that's cut in two keeps the part with doors that takes longer. It keeps a block whose
   doors or junctions are off the lists for a while, even if the sheets are printed meanwhile.
-- Each cut-off area gets a volunteer, however small it is, before any area gets a second.
 - A line that could mean two things, such as `12-14 Oak St`, is unplaced and not guessed at. So is one with
   several doors that aren't one range, such as `Apts 1-3, 7`, `Front and Rear` or `12 Oak St, and 14 Oak St`.
 - An exclusion that can't be read gives a warning. If its building is clear, as in `12 Oak St Apt 3 dog`,
-  it keeps all of that building out until it's mended. Of several addresses, that's only the first whole one.
+  it keeps all of that building out until it's mended. That withholds the neighbors' leaflets meanwhile.
 - If no address has an exclusion's street, it keeps out each listed building whose number and whole street it
   begins with, and warns. So `12 Oak St dog` keeps out 12 Oak St. One for an apartment that isn't listed
   keeps nothing out, and warns.
@@ -159,10 +162,44 @@ And these have tests of their own, mostly on fixed cases:
   are one door. Excluding `Fl 2` or `Apt 3` alone keeps it out, and excluding it keeps out a plain `Apt 3` or `Fl 2`.
 - Addresses are taken to be in one town, with the number before the street, and odd and even numbers
   on opposite sides. A town or a postcode after a comma is ignored, unless it looks like `Berth 4`.
+  That goes for a whole British postcode such as `RM1 1AA`, though `Rm1` alone is a room.
 - `NE`, `NW`, `SE` or `SW` by itself, straight after the street's comma, belongs to the street, as if there
   were no comma. So do `N.W.` and `Northwest`. After a town, an apartment or another quadrant, it's ignored.
 - The lists have no coordinates, so a map is a diagram, and may be turned or mirrored. It names all of its
   own blocks, and the nearby ones whose names fit whole.
+
+## Limits
+
+Exclusions:
+
+- A remark that begins with a word for a door, as in `12 Oak St front gate`, is read as a door. If that isn't
+  listed, the line keeps nothing out, and warns. So does `12 Oak St dog` if some address is on "Oak St Dog".
+- A second house with no street is noticed only after `and`, `also`, `plus`, `&` or `+`, with nothing after
+  it. So `12 Oak St to 16` keeps out only 12 and warns, and `12 Oak St, and 14 next door` doesn't even warn.
+- An unreadable address leaves the unplaced list only if an exclusion repeats it, or if just its apartment
+  is unclear and its whole building is excluded. A repeat of a line with several addresses keeps out that
+  line and its first building, and warns, but not a second house that's also listed by itself.
+
+Addresses:
+
+- `Left` and `Right` after a comma are one door, with no warning. A column of initials, or the town of
+  `Flat Rock`, is read as an apartment.
+
+Junctions:
+
+- A misspelled block on a barrier line, or one with a bare remark as in `100 Oak St railway`, is taken for
+  another block. That bars nothing and holds nothing back. It warns, unless it's written alike on two lines.
+- A real triangle of streets that's written in pairs is closed if it has a barrier. To keep it open, name one
+  more block at any of its corners. The barrier then gets the warning about a way round.
+- The junctions say which end of a block has the low numbers only where a street carries on. For a street of
+  one block it's a guess, so its doors may be listed from the far end.
+
+Territories:
+
+- A block is never shared, so one huge block can make the split uneven, and balance has no bound.
+- Each cut-off area gets a volunteer, however small it is, before any area gets a second.
+- The estimate leaves out the walking that a sheet gives as "First walk along".
+- A lock that an older version of the page saved may give other leg numbers.
 
 ## The code
 
