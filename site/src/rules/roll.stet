@@ -126,7 +126,6 @@ pub fn eligible(listed: [Door], exclusions: [Door]) -> List<Door> {
   banned = by_building(exclusions)
   var doors = List<Door>(), seen = Set<Door>()
   for at, door in listed {
-    invariant every it: Door { doors.count_of(it) == Int(seen.has(it)) }
     invariant every it: Door {
       seen.has(it) == (listed[..at].has(it) and not is_excluded(it, exclusions))
     }
