@@ -89,7 +89,7 @@ the organizer proposes. The claims are in site/src/rules, and none is only check
 | Each territory is connected through the supplied junctions without crossing a barrier, and a packet's doors are all in its territory. | `Plan.new`, `Town` |
 | A side of a junction is closed just if it contradicts a barrier, by joining two blocks that one parts or by leading round one at its corner. Its line is then among those to warn of. | `Town`, `Town.new` |
 | A way round a barrier is found just if two blocks that it parts both meet one third block. | `Town.way_round` |
-| The lines that hold the sheets back are just those named above. Which lines are unreadable, or have several addresses, is only tested. | `hold.in_streets`, `hold.in_exclusions` |
+| The lines that hold the sheets back are just those named above. Which lines are unused or unreadable, have several addresses or repeat an address is only tested. | `hold.in_streets`, `hold.in_exclusions` |
 | A packet has the whole territory that was proposed for it, if each block there meets one before it and none was proposed for an earlier packet. No door on a packet's blocks is left unplaced. | `Plan.new` |
 | A walk has one leg for each side of each of its blocks. A leg has only that side's doors, with odd numbers rising and even numbers falling. | `Plan.new` |
 | Each leg begins at the corner where the last one ended, on the same side of every barrier there. The one exception is a turning in the middle of a block. Then the leg has a way to get there, which keeps to the territory and never jumps or crosses a barrier. | `Plan.new`, `Trail` |

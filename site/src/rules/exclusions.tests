@@ -102,6 +102,7 @@ test "a number in a remark or in a door's name is no second address" {
     " (2 dogs in drive)",
     " (next to 14 Oak St)",
     " (call between 2 and 4)",
+    " dog (call between 2 and 4)",
     " Apt 3 and 4",
     " Apt 3, 4 and 5",
     " Apts 1-2, and 5",

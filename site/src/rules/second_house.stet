@@ -21,7 +21,11 @@ pub fn is_on(line: Str, directory: Directory, is_read_cleanly: Bool = false) -> 
 // Spots the "and 14" of "12 Oak St and 14", but not the "and 4" of "12 Oak St Apt 3 and 4".
 fn has_joined_number(parts: [Part]) -> Bool {
   for part in parts {
-    for at, item in unit_words.split_at_joins(part.words) {
+    items = unit_words.split_at_joins(part.words)
+
+    // "(call between 2 and 4)" is a note, though "(also 14)" isn't.
+    if part.is_aside and items[0].size > 1 { continue }
+    for at, item in items {
       if at > 0 and address.is_bare_number(item) { return true }
       for from in 0..item.size {
         if first_label(item[from..]) is not none { return false }
