@@ -1,7 +1,7 @@
 # Walking Packets
 
 A web page that turns a jumbled list of addresses into leaflet routes of similar effort, and prints a
-sheet for each volunteer. It has no server, and your lists stay in your browser. It's written in Stet,
+sheet for each. It has no server, and your lists stay in your browser. It's written in Stet,
 whose pages are experimental.
 
     stet run --watch    # serves the page
@@ -14,7 +14,8 @@ The page opens on a made-up town. Press **Use my own lists**, and go through the
 1. **Lists.** Paste the addresses, the junctions, and any addresses to leave alone.
 2. **Doors.** See how each line was taken apart, and which packet has it.
 3. **Effort.** See the doors by block and side, and set how long houses and buildings take.
-4. **Territories.** Choose the number of volunteers and name them. Click a block to give it to a neighbor.
+4. **Territories.** Choose the number of volunteers, name them, and set any walk limit. Click a block to give
+   it to a neighbor.
 5. **Sheets.** Print them, or download a spreadsheet.
 
 Addresses go one to a line, as in `12 Oak St`, `Apt 3B, 14 oak street` or `20 Oak St Apts 1-24`. Each
@@ -26,6 +27,27 @@ junction is a line with the blocks that meet there, and a `|` marks a barrier th
 `100 Oak St` is the numbers from 100 to 199. What's before a colon is a name, and can't be a block.
 Printing, downloading or moving a block locks the territories, so that a late change to the lists doesn't
 reshuffle everyone. Locking alone changes no sheet.
+
+## With a walk limit
+
+**Walk limit** takes whole minutes from 5 to 600. While it's empty, each volunteer has one packet. With one:
+
+- The page makes as many packets as the town needs, and serves every cut-off area. No packet's estimate,
+  before rounding, is over the limit, except that a block that's too long is a packet by itself. Any packet
+  that's over says "Over the limit", on Territories and on its sheet. That holds nothing back.
+- Each packet goes to one volunteer, and nobody goes without while there are blocks with doors to go round.
+  The page aims first for totals within a tenth of their average, and then for few packets.
+- In a fresh split, no volunteer's total exceeds another's by more than the busier one's shortest packet, and
+  packets are numbered volunteer by volunteer.
+- A lock keeps each packet's number, blocks and volunteer, and the limit can't be changed meanwhile. Late
+  addresses, a slower pace or a moved block may put a locked packet over, and it stays whole.
+- A block with doors that no locked packet has joins a packet that it meets, if that stays within the limit.
+  Otherwise it starts the next packet, for the volunteer with the least to do, or the first in a tie.
+- A whole packet can be given to another volunteer, which locks. The number of volunteers can change while
+  locked, unless that would drop one who has a packet, and no packet changes hands.
+- Packets that meet have different colors on the map.
+- Sheets come volunteer by volunteer, each with its "Walk 2 of 3", and Show can pick one volunteer. With all
+  packets shown, a handout list comes first, for counting out leaflets. It's held back with the sheets.
 
 ## When the sheets are held back
 
