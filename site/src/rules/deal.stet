@@ -1,0 +1,55 @@
+// Says which volunteer has each packet, when a walk limit lets one volunteer have several.
+import ./balance { Volunteers }
+import ./growth { Territory }
+import ./survey { Survey }
+
+// A packet's blocks, and who walks them. Volunteers count from 0.
+pub data Assignment { territory: Territory, volunteer: Size }
+
+// With no limit, each volunteer has the packet of their own number.
+pub fn one_each(territories: [Territory]) -> List<Assignment> {
+  List.filled_by(territories.size, at => Assignment { territory: territories[at], volunteer: at })
+}
+
+// The seconds that each volunteer has to do.
+pub fn totals(survey: Survey, packets: [Assignment], volunteers: Volunteers) -> List<Int> {
+  var seconds = List.filled(volunteers, 0)
+  for packet in packets { seconds[packet.volunteer] += survey.effort(packet.territory) }
+
+  seconds
+}
+
+// The volunteer with the least to do, or the first of those who tie.
+pub fn least_busy(totals: [Int]) -> Size {
+  require not totals.is_empty()
+
+  var least: Size = 0
+  for volunteer, total in totals {
+    if total < totals[least] { least = volunteer }
+  }
+
+  least
+}
+
+// Passes packets to whoever has the least to do, for as long as that narrows a gap.
+pub fn evened_out(
+  survey: Survey,
+  take packets: List<Assignment>,
+  volunteers: Volunteers,
+) -> List<Assignment> {
+  loop {
+    loads = totals(survey, packets, volunteers)
+    taker = least_busy(loads)
+    spare = packets.find_where(
+      packet => loads[packet.volunteer] - loads[taker] > survey.effort(packet.territory)
+    ) else return packets
+    packets[spare].volunteer = taker
+  }
+}
+
+// Puts the packets in order, volunteer by volunteer.
+pub fn numbered(take packets: List<Assignment>) -> List<Assignment> {
+  packets.sort_by(packet => packet.territory.min() else 0)
+  packets.sort_by(packet => packet.volunteer)
+  packets
+}
