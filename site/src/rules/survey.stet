@@ -30,4 +30,8 @@ pub fn Survey.new(town: Town, eligible: [Door], pace: Pace) -> Survey {
 
 pub fn Survey.has_doors(self, block: BlockId) -> Bool { not @doors[block].is_empty() }
 
+pub fn Survey.blocks_with_doors(self) -> List<BlockId> {
+  List.filled_by(@doors.size, block => BlockId(block)).filter(block => @has_doors(block))
+}
+
 pub fn Survey.effort(self, blocks: [BlockId]) -> Int { blocks.sum(block => @seconds[block]) }
