@@ -9,6 +9,9 @@ import ./survey { Survey }
 
 pub type Crew = Int where 1 <= it <= 4
 
+// A made-up block takes from 3 to 14 minutes, so these limits are the ones that matter.
+pub type Minutes = Int where 5 <= it <= 60
+
 pub fn survey(seed: Int) -> Survey {
   junctions = streets(seed)
   survey_of(junctions, addresses(junctions, seed))

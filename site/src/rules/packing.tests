@@ -1,6 +1,6 @@
 import graph
 import ./helpers { grid, houses, straight_street, survey_of }
-import ./made_up { Crew }
+import ./made_up { Crew, Minutes }
 import ./street_list { StreetList }
 
 fn oak_street(counts: [Size]) -> Survey {
@@ -40,8 +40,6 @@ test "a limit that a fair split already keeps to changes no territory" {
 }
 
 expect propose(oak_street([0, 0]), 3, 60, 0) == []
-
-type Minutes = Int where 5 <= it <= 60
 
 test "the search is lawful, keeps to the limit and leaves no block or volunteer out, in any town" (
   seed: u32,
