@@ -11,6 +11,34 @@ pub fn one_each(territories: [Territory]) -> List<Assignment> {
   List.filled_by(territories.size, at => Assignment { territory: territories[at], volunteer: at })
 }
 
+// Gives each territory to its saved holder. Volunteers can be dropped while the lists are of
+// another town and nothing is locked, so one who has gone is replaced by the least busy.
+pub fn held_by(
+  survey: Survey,
+  territories: [Territory],
+  holders: [Size],
+  volunteers: Volunteers,
+) -> List<Assignment> {
+  var loads = List.filled(volunteers, 0), packets = List<Assignment>()
+  for at, territory in territories {
+    if holder_of(holders, at, volunteers) is some(kept) { loads[kept] += survey.effort(territory) }
+  }
+
+  for at, territory in territories {
+    kept = holder_of(holders, at, volunteers)
+    volunteer = kept else least_busy(loads)
+    if kept is none { loads[volunteer] += survey.effort(territory) }
+    packets.push(Assignment { territory, volunteer })
+  }
+
+  packets
+}
+
+fn holder_of(holders: [Size], packet: Size, volunteers: Volunteers) -> Size? {
+  holder = try holders.get(packet)
+  if holder < volunteers { holder } else { none }
+}
+
 // The seconds that each volunteer has to do.
 pub fn totals(survey: Survey, packets: [Assignment], volunteers: Volunteers) -> List<Int> {
   var seconds = List.filled(volunteers, 0)

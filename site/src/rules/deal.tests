@@ -19,6 +19,11 @@ test "a volunteer's total adds up their packets, and is nothing if they have non
   expect totals(oak_street([20, 1, 4]), by_block([2, 0, 2]), 3) == [225, 0, 1440]
 }
 
+test "a packet whose volunteer has gone is for the least busy, counting the packets after it" {
+  territories: List<Territory> = [[0], [1], [2], [3]]
+  expect held_by(oak_street([4, 4, 9, 1]), territories, [5, 1, 0], 2) == by_block([1, 1, 0, 0])
+}
+
 test "a packet is passed on only if the gap is longer than it is" {
   survey = oak_street([4, 4, 4, 4])
   expect evened_out(survey, by_block([0, 0, 1]), 2) == by_block([0, 0, 1])

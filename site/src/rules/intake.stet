@@ -48,5 +48,5 @@ fn fill(survey: Survey, edit territory: Territory, edit held: Set<BlockId>, limi
 
 // The new block may make an empty one needless.
 fn joined(survey: Survey, territory: Territory, block: BlockId) -> Territory {
-  trimmed(survey, territory + [block])
+  trimmed(survey, (copy territory) + [block])
 }

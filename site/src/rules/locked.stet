@@ -1,7 +1,11 @@
 // Once sheets are printed, a late change to the lists mustn't reshuffle everyone. So territories
 // can be locked, which saves their blocks by name.
+import ./balance { Volunteers }
 import ./block { Block, BlockId }
+import ./deal { Assignment }
 import ./growth { Territory, grow, none_taken, trimmed }
+import ./intake { take_in }
+import ./limit { WalkLimit }
 import ./survey { Survey }
 import ./territory { connected_part, is_connected }
 import ./town { Town }
@@ -24,7 +28,7 @@ pub fn renewed(
   held = Set.of(territories.flatten())
   var saved = List<List<Block>>()
   for at, territory in territories {
-    before = earlier[at]
+    before = earlier.get(at) else []  // A late block may have started this packet.
     idle = by_id(town, before).filter(block => not held.has(block) and not survey.has_doors(block))
     kept = largest_part(survey, territory + idle).map(block => town.blocks[block])
     saved.push(kept + before.filter(block => not town.blocks.has(block)))
@@ -45,8 +49,23 @@ fn by_id(town: Town, blocks: [Block]) -> Territory {
 // Fits locked territories to the lists as they are now. Returns none if nothing is locked, or if
 // the lists are now of another town.
 pub fn restore(survey: Survey, locked: [List<Block>]) -> List<Territory>? {
-  known = locked.map(blocks => by_id(survey.town, blocks))
-  if known.all(territory => territory.is_empty()) { none } else { refitted(survey, known) }
+  refitted(survey, try looked_up(survey.town, locked))
+}
+
+// The same under a walk limit, where `holders` has each locked packet's volunteer.
+pub fn restore_within(
+  survey: Survey,
+  locked: [List<Block>],
+  holders: [Size],
+  volunteers: Volunteers,
+  limit: WalkLimit,
+) -> List<Assignment>? {
+  refitted_within(survey, try looked_up(survey.town, locked), holders, volunteers, limit)
+}
+
+fn looked_up(town: Town, locked: [List<Block>]) -> List<Territory>? {
+  known = locked.map(blocks => by_id(town, blocks))
+  if known.all(territory => territory.is_empty()) { none } else { known }
 }
 
 // A territory that has been cut in two keeps its larger part, and any block that's left over joins
@@ -62,6 +81,18 @@ fn refitted(survey: Survey, locked: [Territory]) -> List<Territory> {
 
   cores = locked.map(territory => largest_part(survey, territory))
   grow(survey, cores, none_taken(survey)).map(territory => trimmed(survey, territory))
+}
+
+// Under a limit, a block that's left over joins a packet only if there's room.
+fn refitted_within(
+  survey: Survey,
+  locked: [Territory],
+  holders: [Size],
+  volunteers: Volunteers,
+  limit: WalkLimit,
+) -> List<Assignment> {
+  cores = locked.map(territory => trimmed(survey, largest_part(survey, territory)))
+  take_in(survey, deal.held_by(survey, cores, holders, volunteers), volunteers, limit)
 }
 
 fn largest_part(survey: Survey, territory: Territory) -> Territory {

@@ -1,7 +1,9 @@
 import graph
 import ./balance { propose }
 import ./helpers { houses, straight_street, survey_of }
-import ./made_up { Crew }
+import ./made_up { Crew, Minutes }
+import ./packing
+import ./split
 
 // Locks an uneven split of a street's first four blocks, and fits it to these junctions.
 fn restored(streets: Str) -> List<Territory>? {
@@ -99,5 +101,72 @@ test "a block stays with its volunteer, whichever addresses are listed at each l
 
     saved = renewed(survey, fitted, saved)
     expect restore(survey, saved) == fitted
+  }
+}
+
+fn fresh(survey: Survey, volunteers: Crew, limit: Minutes, seed: Int) -> List<Assignment> {
+  proposed = packing.propose(survey, volunteers, limit, seed, rounds: 30)
+  split.settled(survey, proposed, volunteers, limit)
+}
+
+fn territories_of(packets: [Assignment]) -> List<Territory> { packets.map(it => it.territory) }
+
+fn holders_of(packets: [Assignment]) -> List<Size> { packets.map(it => it.volunteer) }
+
+test "with a limit, locking changes no packet or volunteer, at first or after late changes" (
+  seed: u32,
+  volunteers: Crew,
+  limit: Minutes,
+) {
+  first = made_up.survey(seed)
+  var packets = fresh(first, volunteers, limit, seed)
+  if packets.is_empty() { return }
+  var saved = renewed(first, territories_of(packets), [])
+  expect restore_within(first, saved, holders_of(packets), volunteers, limit) == packets
+
+  for survey in [made_up.changed_survey(seed), first, made_up.changed_survey(seed)] {
+    packets = restore_within(survey, saved, holders_of(packets), volunteers, limit) else return
+    made_up.expect_lawful(survey, territories_of(packets))
+    saved = renewed(survey, territories_of(packets), saved)
+    expect restore_within(survey, saved, holders_of(packets), volunteers, limit) == packets
+  }
+}
+
+test "with a limit, late blocks go where the rules say, and locked ones stay, in any town" (
+  seed: u32,
+  volunteers: Crew,
+  limit: Minutes,
+) {
+  streets = made_up.streets(seed)
+  before = fresh(made_up.survey(seed), volunteers, limit, seed)
+  survey = survey_of(streets, made_up.addresses(streets, seed + 1))
+  saved = by_name(survey.town, territories_of(before))
+  after = restore_within(survey, saved, holders_of(before), volunteers, limit) else return
+  made_up.expect_lawful(survey, territories_of(after))
+  expect survey.blocks_with_doors().all(block => territories_of(after).flatten().has(block))
+
+  var totals = List.filled(volunteers, 0)
+  for at, packet in after {
+    seconds = survey.effort(packet.territory)
+    if before.get(at) is some(locked) {
+      expect packet.volunteer == locked.volunteer
+      expect locked.territory.all(
+        block => packet.territory.has(block) or not survey.has_doors(block)
+      )
+      expect seconds <= 60 * limit or packet.territory.all(block => locked.territory.has(block))
+    } else {
+      expect packet.volunteer == totals.find(totals.min() else 0)
+      expect seconds <= 60 * limit or packet.territory.size == 1
+
+      // No block is here that an earlier packet meets and has room for.
+      for block in packet.territory {
+        for earlier in territories_of(after[..at]) {
+          is_met = survey.town.neighbors[block].any(other => earlier.has(other))
+          expect not is_met or survey.effort(earlier) + survey.seconds[block] > 60 * limit
+        }
+      }
+    }
+
+    totals[packet.volunteer] += seconds
   }
 }
