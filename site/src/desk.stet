@@ -7,14 +7,18 @@ import ./map/road
 import ./rules/campaign { Campaign }
 import ./rules/balance
 import ./rules/block { BlockId }
+import ./rules/deal { Assignment }
 import ./rules/handover
 import ./rules/hold
 import ./rules/ledger
+import ./rules/limit { WalkLimit }
 import ./rules/locked
+import ./rules/packing
 import ./rules/plan { Plan }
 import ./rules/report
 import ./rules/problems
 import ./rules/roll { Listing }
+import ./rules/split
 import ./rules/street_list { StreetList }
 import ./rules/survey { Survey }
 import ./rules/town { Town }
@@ -32,8 +36,10 @@ live exclusions = @saved.exclusions
 live streets = @saved.streets
 pub live pace = @saved.pace
 live volunteers = @saved.volunteers
+pub live limit = @saved.limit
 live seed = @saved.seed
 live locked_blocks = @saved.locked
+live locked_holders = @saved.holders
 
 pub live listed = Listing.read(@addresses)
 pub live excluded = Listing.read_exclusions(@exclusions, @listed)
@@ -41,12 +47,30 @@ pub live eligible = roll.eligible(@listed.doors(), @excluded.doors())
 live street_lines = StreetList.read(@streets)
 pub live town = Town(@street_lines)
 pub live survey = Survey(@town, @eligible, @pace)
-live restored = locked.restore(@survey, @locked_blocks)
+
+live restored: List<Assignment>? = if @limit is some(limit) {
+  locked.restore_within(@survey, @locked_blocks, @locked_holders, @volunteers, limit)
+} else {
+  locked.restore(@survey, @locked_blocks).map(kept => deal.one_each(kept))
+}
+
+live fresh = if @limit is some(limit) {
+  split.settled(@survey, packing.propose(@survey, @volunteers, limit, @seed), @volunteers, limit)
+} else {
+  deal.one_each(balance.propose(@survey, @volunteers, @seed))
+}
+
 pub live is_locked = @restored is not none
-live territories = @restored else balance.propose(@survey, @volunteers, @seed)
+live packets = @restored else @fresh
+live territories = @packets.map(packet => packet.territory)
+live holders = @packets.map(packet => packet.volunteer)
 pub live plan = Plan(@town, @eligible, @territories)
 
-pub live summaries = report.summaries(@survey, @plan)
+pub live summaries = report.summaries(@survey, @plan, @holders, @limit)
+
+pub live workloads =
+  report.workloads(@summaries, if @limit is none { @summaries.size } else { @volunteers })
+
 live unread = @listed.unread_except(@excluded)
 pub live unplaced = report.unplaced(@town, @plan, @unread)
 
@@ -68,20 +92,33 @@ pub fn is_held_back() -> Bool { not @holds.is_empty() }
 
 pub fn change(make_change: pure fn(edit Campaign)) { @slot.change(make_change) }
 
+// A lock that's waiting for its town to come back was made for the old limit, so it goes too.
+pub fn set_limit(minutes: WalkLimit?) {
+  if @is_locked or minutes == @limit { return }
+  change(it => {
+    it.limit = minutes
+    it.unlock()
+  })
+}
+
 pub fn can_hand_over(block: BlockId, to: Size) -> Bool {
   handover.moved(@survey, @territories, block, to) is not none
 }
 
 // A move locks the territories, or the next search would undo it.
 pub fn hand_over(block: BlockId, to: Size) {
-  lock_as(handover.moved(@survey, @territories, block, to) else return)
+  lock_as(handover.moved(@survey, @territories, block, to) else return, @holders)
 }
 
-pub fn lock() { lock_as(@territories) }
+pub fn lock() { lock_as(@territories, @holders) }
 
-fn lock_as(chosen: [List<BlockId>]) {
+fn lock_as(chosen: [List<BlockId>], chosen_holders: [Size]) {
+  if chosen.is_empty() { return }
   blocks = locked.renewed(@survey, chosen, @locked_blocks)
-  change(it => it.locked = copy blocks)
+  change(it => {
+    it.locked = copy blocks
+    it.holders = chosen_holders
+  })
 }
 
 pub action unlock() {
@@ -92,7 +129,7 @@ pub action unlock() {
     detail: "Blocks may change hands, so sheets that you've printed may no longer match.",
     accept: "Share afresh",
   )
-  if is_agreed { change(it => it.locked = []) }
+  if is_agreed { change(it => it.unlock()) }
 }
 
 pub fn start_afresh() { replace_campaign(Campaign {}) }

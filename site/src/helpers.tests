@@ -1,4 +1,8 @@
+import json
 import test_tabs { BrowserTab, css, open_blank_tab }
+import ./rules/balance { Volunteers }
+import ./rules/campaign { Campaign }
+import ./rules/limit { WalkLimit }
 
 // A village that's small enough to work out by hand. The canal cuts off the 300 block.
 pub const village_streets = """
@@ -45,6 +49,57 @@ pub fn share_among(tab: BrowserTab, volunteers: Int) {
   tab.click("Territories")
   tab.type("Volunteers", "{volunteers}")
   tab.press("enter")
+}
+
+pub fn limit_to(tab: BrowserTab, minutes: Str) {
+  tab.click("Territories")
+  tab.type("Walk limit", minutes)
+  tab.press("enter")
+}
+
+// The row is four blocks of Oak St, each of which takes just 18 minutes.
+pub const row_streets = "0 Oak St, 100 Oak St\n100 Oak St, 200 Oak St\n200 Oak St, 300 Oak St\n"
+
+pub fn twenty_on(blocks: [Int]) -> Text {
+  blocks.flat_map(low => List.filled_by(20, at => "{low + at + 1} Oak St\n")).join("")
+}
+
+pub fn row_addresses() -> Text { twenty_on([0, 100, 200, 300]) }
+
+pub fn row_for(volunteers: Volunteers, limit: WalkLimit?) -> BrowserTab {
+  open_campaign(Campaign { addresses: row_addresses(), streets: row_streets, volunteers, limit })
+}
+
+// Saving a campaign is much quicker than typing it.
+pub fn open_campaign(campaign: Campaign) -> BrowserTab {
+  tab = open_blank_tab()
+  tab.store(:local, "campaign", json.encode(campaign))
+  tab.visit("/")
+  tab
+}
+
+// Edits the campaign as another tab would.
+pub fn change_campaign(tab: BrowserTab, make_change: fn(edit Campaign)) {
+  var campaign = json.try_decode<Campaign>(tab.stored(:local, "campaign") else "")
+    else panic("a campaign is saved")
+  make_change(edit campaign)
+  tab.store(:local, "campaign", json.encode(campaign))
+}
+
+pub fn rewrite_lists(tab: BrowserTab, addresses: Str, streets: Str) {
+  change_campaign(tab, it => {
+    it.addresses = addresses
+    it.streets = streets
+  })
+}
+
+// What Territories lists under a limit: each volunteer's total, and then their packets.
+pub fn workloads(tab: BrowserTab) -> List<List<Text>> {
+  tab.click("Territories")
+  List.filled_by(
+    tab.count(css(".workloads > li")),
+    at => tab.texts(css("#volunteer-{at + 1} .line")),
+  )
 }
 
 // With two volunteers, the first has all of the village on this side of the canal.

@@ -1,9 +1,9 @@
 // Plays an organizer's session in a made-up town, and after each act compares all that the page
 // hands out with a plain model, which never reads an address.
 import csv
-import json
 import random { Rng }
-import test_tabs { BrowserTab, css, open_blank_tab }
+import test_tabs { BrowserTab, css }
+import ./helpers { change_campaign, open_campaign }
 import ./rules/block { Block }
 import ./rules/campaign { Campaign }
 import ./rules/made_up { Crew }
@@ -88,9 +88,7 @@ test "the same holds when blocks are moved by hand and the sheets are printed" {
 
 fn play_session(seed: Int, volunteers: Crew, take acts: List<Act>) {
   streets = made_up.streets(seed)
-  tab = open_blank_tab()
-  tab.store(:local, "campaign", json.encode(Campaign { streets, volunteers }))
-  tab.visit("/")
+  tab = open_campaign(Campaign { streets, volunteers })
   tab.click("Sheets")
 
   blocks = StreetList.read(streets).blocks + [Block { street: "Ferry Rd", low: 0, high: 99 }]
@@ -166,13 +164,7 @@ fn Session.shown(self) -> List<(Text, Text)> {
   found
 }
 
-// Edits the lists from another tab, which is much quicker than typing them.
-fn Session.change(self, make_change: fn(edit Campaign)) {
-  var campaign = json.try_decode<Campaign>(@tab.stored(:local, "campaign") else "")
-    else panic("a campaign is saved")
-  make_change(edit campaign)
-  @tab.store(:local, "campaign", json.encode(campaign))
-}
+fn Session.change(self, make_change: fn(edit Campaign)) { change_campaign(@tab, make_change) }
 
 fn Session.any_home(edit self) -> Home { @listed[@rng.below(@listed.size)] }
 

@@ -3,6 +3,7 @@ import json { Json }
 import ./balance { Volunteers }
 import ./block { Block }
 import ./effort { Pace }
+import ./limit { WalkLimit }
 
 pub data Campaign {
   title: Text = "",
@@ -10,13 +11,16 @@ pub data Campaign {
   streets: Text = "",
   exclusions: Text = "",
   volunteers: Volunteers = 12,
+  limit: WalkLimit? = none,
   pace: Pace = Pace {},
-  // The volunteers' names, in the order of their packets.
+  // The volunteers' names. With no limit, they're in the order of their packets.
   names: List<Text> = [],
   // Each seed gives another split of the same town.
   seed: u32 = 0,
   // Each packet's blocks while the territories are locked, and otherwise empty.
   locked: List<List<Block>> = [],
+  // Each locked packet's volunteer, which is only read if there's a limit.
+  holders: List<Size> = [],
 }
 
 pub Campaign is Json
@@ -25,9 +29,20 @@ pub fn Campaign.has_lists_of(self, other: Campaign) -> Bool {
   @addresses == other.addresses and @streets == other.streets and @exclusions == other.exclusions
 }
 
-pub fn Campaign.name(self, packet: Size) -> Str { @names.get(packet) else "" }
+pub fn Campaign.name(self, volunteer: Size) -> Str { @names.get(volunteer) else "" }
 
-pub fn Campaign.set_name(edit self, packet: Size, name: Str) {
-  while @names.size <= packet { @names.push("") }
-  @names[packet] = name
+// With a limit, a packet's number doesn't say whose it is, so a volunteer with no name gets one.
+pub fn Campaign.who(self, volunteer: Size) -> Text {
+  name = @name(volunteer)
+  if @limit is not none and name.is_blank() { "Volunteer {volunteer + 1}" } else { name }
+}
+
+pub fn Campaign.set_name(edit self, volunteer: Size, name: Str) {
+  while @names.size <= volunteer { @names.push("") }
+  @names[volunteer] = name
+}
+
+pub fn Campaign.unlock(edit self) {
+  @locked = []
+  @holders = []
 }

@@ -5,6 +5,8 @@ import ./survey { Survey }
 // In minutes.
 pub type WalkLimit = Int where 5 <= it <= 600, "Give a whole number of minutes, from 5 to 600."
 
+pub fn read(text: Str) -> WalkLimit? { WalkLimit.of(try text.trim().to_int()) }
+
 pub fn in_seconds(limit: WalkLimit) -> Int { 60 * limit }
 
 // A block is never shared, so one that's too long may be a packet by itself.

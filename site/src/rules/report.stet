@@ -3,29 +3,56 @@ import extra/text_order
 import ./block { BlockId }
 import ./door { Door }
 import ./effort { Tally }
+import ./limit { WalkLimit, in_seconds }
 import ./plan { Packet, Plan }
 import ./roll { Unread }
 import ./survey { Survey }
 import ./town { Town }
 
 // A packet at a glance. Its index counts from 0, and the number that people see from 1.
-pub data Summary { key index: Size, streets: List<Text>, doors: Int, tally: Tally, seconds: Int }
+pub data Summary {
+  key index: Size,
+  volunteer: Size,
+  streets: List<Text>,
+  doors: Int,
+  tally: Tally,
+  seconds: Int,
+  is_over: Bool,
+}
 
 pub fn Summary.number(self) -> Int { @index + 1 }
 
-pub fn summaries(survey: Survey, plan: Plan) -> List<Summary> {
+// `holders` has each packet's volunteer.
+pub fn summaries(survey: Survey, plan: Plan, holders: [Size], limit: WalkLimit?) -> List<Summary> {
   List.filled_by(plan.packets.size, index => {
     packet = plan.packets[index]
     doors = packet.doors()
+    seconds = survey.effort(packet.blocks)
     Summary {
       index,
+      volunteer: holders[index],
       streets: streets_of(survey.town, packet),
       doors: doors.size,
       tally: Tally.from_doors(doors),
-      seconds: survey.effort(packet.blocks),
+      seconds,
+      is_over: limit is some(minutes) and seconds > in_seconds(minutes),
     }
   })
 }
+
+// One volunteer's packets, in the order of their numbers.
+pub data Workload { key volunteer: Size, packets: List<Summary> }
+
+pub fn workloads(all: [Summary], volunteers: Size) -> List<Workload> {
+  List.filled_by(volunteers, volunteer => Workload {
+    volunteer,
+    packets: all.filter(summary => summary.volunteer == volunteer),
+  })
+}
+
+pub fn Workload.doors(self) -> Int { @packets.sum(packet => packet.doors) }
+
+pub fn Workload.seconds(self) -> Int { @packets.sum(packet => packet.seconds) }
 
 fn streets_of(town: Town, packet: Packet) -> List<Text> {
   var streets = List<Text>()

@@ -2,15 +2,16 @@
 import csv
 import ./campaign { Campaign }
 import ./plan { Plan }
-import ./report { Unplaced }
+import ./report { Summary, Unplaced }
 
-pub fn of_plan(campaign: Campaign, plan: Plan, unplaced: [Unplaced]) -> Text {
+pub fn of_plan(campaign: Campaign, plan: Plan, summaries: [Summary], unplaced: [Unplaced]) -> Text {
   var out = csv.Writer.for_people(',')
   out.write_row(["Packet", "Volunteer", "Leg", "Address", "Note"])
   for index, packet in plan.packets {
+    who = campaign.who(summaries[index].volunteer)
     for at, leg in packet.legs {
       for door in leg.doors {
-        out.write_row(["{index + 1}", campaign.name(index), "{at + 1}", door.label(), ""])
+        out.write_row(["{index + 1}", who, "{at + 1}", door.label(), ""])
       }
     }
   }

@@ -46,7 +46,7 @@ view BlockDetails(block: BlockId) {
           <span class="packet-number" style.--packet={colors.of_packet(taker.index)}>
             "{taker.number()}"
           </span>
-          {desk.saved.name(taker.index)}
+          {desk.saved.who(taker.volunteer)}
         </button>
       }
     }

@@ -24,6 +24,6 @@ input {
 input:hover { border-color: var(--border); }
 input::placeholder { font-weight: 400; }
 .time { text-align: right; white-space: nowrap; }
-.packet-number { grid-row: span 2; }
+.roster .packet-number { grid-row: span 2; }
 .bar { grid-column: 2 / -1; height: 5px; border-radius: 3px; background: var(--packet); transition: width 0.3s; }
 li.chosen { background: color-mix(in srgb, var(--packet) 14%, transparent); }

@@ -16,30 +16,38 @@ pub view Roster() {
 }
 
 view Row(summary: Summary, percent: Int) {
-  live is_chosen = selection.packet == summary.index
-
-  fn rename(name: Str) {
-    index = summary.index
-    desk.change(it => it.set_name(index, name))
-  }
-
-  <li class.chosen={@is_chosen} style.--packet={colors.of_packet(summary.index)}>
-    <button
-      class="packet-number"
-      aria-label="Show packet {summary.number()}"
-      aria-pressed={@is_chosen}
-      on.click={selection.toggle(:packet(summary.index))}
-    >
-      "{summary.number()}"
-    </button>
-    <input
-      aria-label="Volunteer for packet {summary.number()}"
+  <li
+    class.chosen={selection.packet == summary.index}
+    style.--packet={colors.of_packet(summary.index)}
+  >
+    <PacketButton summary={summary}/>
+    <NameField
+      volunteer={summary.volunteer}
+      label="Volunteer for packet {summary.number()}"
       placeholder="Add a name"
-      value={desk.saved.name(summary.index)}
-      on.input={rename(value)}
     />
     <span class="doors muted">{summary.doors.with_noun("door", "doors")}</span>
     <b class="time">{duration(summary.seconds)}</b>
     <div class="bar" style.width="{percent}%"></div>
   </li>
+}
+
+pub view PacketButton(summary: Summary) {
+  <button
+    class="packet-number"
+    aria-label="Show packet {summary.number()}"
+    aria-pressed={selection.packet == summary.index}
+    on.click={selection.toggle(:packet(summary.index))}
+  >
+    "{summary.number()}"
+  </button>
+}
+
+pub view NameField(volunteer: Size, label: Str, placeholder: Str) {
+  <input
+    aria-label={label}
+    placeholder={placeholder}
+    value={desk.saved.name(volunteer)}
+    on.input={desk.change(it => it.set_name(volunteer, value))}
+  />
 }

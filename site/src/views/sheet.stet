@@ -10,7 +10,7 @@ import ./colors
 import ./town_map { PacketMap }
 
 pub view Sheet(summary: Summary, packet: Packet) {
-  live name = desk.saved.name(summary.index)
+  live name = desk.saved.who(summary.volunteer)
 
   <article
     class="paper light"

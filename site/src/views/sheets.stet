@@ -77,6 +77,6 @@ fn print() {
 fn download() {
   if desk.is_held_back() { return }
   desk.lock()
-  text = spreadsheet.of_plan(desk.saved, desk.plan, desk.unplaced)
+  text = spreadsheet.of_plan(desk.saved, desk.plan, desk.summaries, desk.unplaced)
   Files.download(File([text], "walking-packets.csv"))
 }

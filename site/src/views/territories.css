@@ -2,8 +2,8 @@
 dt { color: var(--muted-foreground); font-size: 0.8rem; font-weight: 400; }
 dd { margin: 0; font: 700 1.6rem / 1.2 var(--font-heading); }
 
-.volunteers { display: flex; align-items: center; gap: 0.5rem; }
-.volunteers input { width: 4.5rem; }
+.setting { display: flex; align-items: center; gap: 0.5rem; white-space: nowrap; }
+.setting input { width: 4.5rem; }
 
 .board { display: grid; grid-template-columns: minmax(0, 1fr) 23rem; align-items: start; gap: 1rem; }
 

@@ -1,12 +1,15 @@
 // The stage where the town is shared out among the volunteers.
 import icons { Icon }
+import widgets/toasts
 import ../desk
 import ../rules/effort { duration }
 import ../rules/growth
+import ../rules/limit
 import ./roster { Roster }
 import ./selection
 import ./town_map { TownMap }
 import ./unplaced { UnplacedList }
+import ./workloads { Workloads }
 
 pub view Territories() {
   <header class="stage-heading">
@@ -21,7 +24,7 @@ pub view Territories() {
     <Advice/>
     <div class="board" on.keydown.escape={selection.clear()}>
       <TownMap/>
-      <Roster/>
+      if desk.limit is none { <Roster/> } else { <Workloads/> }
     </div>
   }
   if not desk.unplaced.is_empty() {
@@ -33,7 +36,7 @@ pub view Territories() {
 }
 
 view SplitControls() {
-  <label class="volunteers">
+  <label class="setting">
     "Volunteers"
     <input
       type="number"
@@ -44,6 +47,7 @@ view SplitControls() {
       on.change={desk.change(it => it.volunteers = value)}
     />
   </label>
+  <LimitField/>
   <button disabled={desk.is_locked} on.click={desk.change(it => it.seed = it.seed +% 1)}>
     <Icon name={icons.shuffle}/>"Try another split"
   </button>
@@ -55,6 +59,32 @@ view SplitControls() {
     <Icon name={if desk.is_locked { icons.lock } else { icons.lock_open }}/>
     if desk.is_locked { "Unlock" } else { "Lock" }
   </button>
+}
+
+view LimitField() {
+  fn enter(text: Str) {
+    minutes = limit.read(text)
+    if minutes is none and not text.is_blank() {
+      toasts.show("Give the walk limit in whole minutes, from 5 to 600, or leave it empty.", kind: :error)
+    } else {
+      desk.set_limit(minutes)
+    }
+  }
+
+  <label class="setting">
+    "Walk limit"
+    <span class="input">
+      <input
+        inputmode="numeric"
+        aria-label="Walk limit"
+        placeholder="None"
+        disabled={desk.is_locked}
+        value={if desk.limit is some(minutes) { "{minutes}" } else { "" }}
+        on.change={enter(value)}
+      />
+      <span>"minutes"</span>
+    </span>
+  </label>
 }
 
 view Totals() {
@@ -69,12 +99,15 @@ view Totals() {
     <div><dt>"Excluded"</dt><dd>{desk.excluded_count.with_commas()}</dd></div>
     <div><dt>"Shortest walk"</dt><dd>{duration(@times.min() else 0)}</dd></div>
     <div><dt>"Longest walk"</dt><dd>{duration(@times.max() else 0)}</dd></div>
+    if desk.limit is not none {
+      <div><dt>"Packets"</dt><dd>{desk.summaries.size.with_commas()}</dd></div>
+    }
   </dl>
 }
 
 // Explains a split that the town itself has made uneven.
 view Advice() {
-  live spare = desk.saved.volunteers - desk.summaries.count(summary => summary.doors > 0)
+  live spare = desk.saved.volunteers - desk.workloads.count(workload => workload.doors() > 0)
   live districts = growth.districts(desk.survey).size
 
   if @spare > 0 {
@@ -87,7 +120,7 @@ view Advice() {
       }
     </p>
   }
-  if @districts > 1 {
+  if desk.limit is none and @districts > 1 {
     <p class="alert advice">
       "The doors are in {@districts} areas with no way between them, so each area needs its own volunteers."
     </p>
