@@ -4,6 +4,7 @@ import widgets/dialog
 import ./example
 import ./map/drawing
 import ./map/road
+import ./map/shading
 import ./rules/campaign { Campaign }
 import ./rules/balance
 import ./rules/block { BlockId }
@@ -81,6 +82,12 @@ pub live excluded_count =
 
 pub live roads = road.roads(@town)
 pub live barriers = drawing.barriers(@town, @roads)
+
+pub live shades = if @limit is none {
+  shading.repeating(@territories.size)
+} else {
+  shading.distinct(@town, @territories)
+}
 
 pub live address_problems = problems.in_addresses(@listed)
 pub live exclusion_problems = problems.in_exclusions(@listed, @excluded)

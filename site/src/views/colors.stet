@@ -1,8 +1,21 @@
 // Each packet's color. All are dark enough to carry a white number.
+import colors as mixing { Color }
+import ../desk
+import ../map/shading { usual_shades }
 
-pub fn of_packet(index: Size) -> Literal { palette(index % 12) }
+pub fn of_packet(index: Size) -> Color { of_shade(desk.shades[index]) }
 
-table palette(position: Int) -> Literal {
+pub fn of_shade(shade: Size) -> Color {
+  if shade < usual_shades {
+    return mixing.parse(palette(shade)) else panic("it's a color")
+  }
+
+  // These are darker than the usual ones, and each is a golden angle on from the last.
+  hue = 2.4 * F64(shade)
+  mixing.oklab(0.38, 0.1 * hue.cos(), 0.1 * hue.sin())
+}
+
+table palette(position: Int) -> Str {
   0    => "#cf3f3a"
   1    => "#2571c4"
   2    => "#b07d00"

@@ -65,7 +65,10 @@ view LimitField() {
   fn enter(text: Str) {
     minutes = limit.read(text)
     if minutes is none and not text.is_blank() {
-      toasts.show("Give the walk limit in whole minutes, from 5 to 600, or leave it empty.", kind: :error)
+      toasts.show(
+        "Give the walk limit in whole minutes, from 5 to 600, or leave it empty.",
+        kind: :error,
+      )
     } else {
       desk.set_limit(minutes)
     }

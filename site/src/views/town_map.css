@@ -14,6 +14,7 @@ text { text-anchor: middle; dominant-baseline: central; pointer-events: none; }
 
 .marker circle { fill: var(--packet); stroke: white; stroke-width: 2.2; }
 .marker text { fill: white; font-size: 12px; font-weight: 700; }
+.marker.crowded text { font-size: 9px; }
 
 figcaption { display: flex; flex-wrap: wrap; gap: 0.2rem 1.2rem; margin: 0; padding: 0.5rem 1rem; border-top: 1px solid var(--border); font-size: 0.8rem; }
 .key::before { content: ""; display: inline-block; width: 0.5rem; height: 0.5rem; margin-right: 0.4rem; background: #938d82; }

@@ -92,6 +92,7 @@ view Badge(index: Size) {
 
   <g
     class="marker"
+    class.crowded={index >= 99}
     style.--packet={colors.of_packet(index)}
     transform="translate({place.x} {place.y})"
   >

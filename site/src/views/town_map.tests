@@ -1,5 +1,6 @@
 import test_tabs { css }
-import ../helpers { cut_names, open_lists, share_among, village_for }
+import ../helpers { cut_names, open_campaign, open_lists, share_among, village_for }
+import ../rules/campaign { Campaign }
 import ../rules/helpers as towns
 
 with test_tabs
@@ -13,7 +14,7 @@ test "each block has its packet's color, and a shape for each eligible building"
   ]
   for (label, packet, buildings) in blocks {
     shape = `.block[aria-label="` + label + `"]`
-    expect (tab.attribute(css(shape), "style") else "").contains(colors.of_packet(packet))
+    expect (tab.attribute(css(shape), "style") else "").contains("{colors.of_shade(packet)}")
     expect (tab.attribute(css("{shape} .buildings"), "d") else "").bytes.count(byte => byte == 'Z')
       == buildings
   }
@@ -21,6 +22,23 @@ test "each block has its packet's color, and a shape for each eligible building"
   expect tab.texts(css(".marker")) == ["1", "2", "3"]
   expect tab.texts(css(".street-name")) == ["Oak St", "Oak St", "Elm Ave", "Oak St"]
   expect tab.count(css(".barrier")) == 1
+}
+
+test "with a limit, packets that meet have different colors, on the map and in the list" {
+  set_time_limit(120s)
+  spokes = List.filled_by(15, at => "Spoke{at}")
+  tab = open_campaign(Campaign {
+    addresses: spokes.map(street => "1 {street}").join("\n"),
+    streets: spokes.map(street => "0 {street}").join(", "),
+    volunteers: 1,
+    limit: 5,
+  })
+
+  on_map =
+    spokes.map(street => tab.attribute(css(`.block[aria-label="0–99 ` + street + `"]`), "style"))
+  expect Set.of(on_map).size == 15
+  expect on_map
+    == List.filled_by(15, at => tab.attribute(css(".packet:nth-child({at + 1})"), "style"))
 }
 
 test "every name on every map is whole, whatever its length and the width of the page" {
