@@ -6,7 +6,7 @@ import ./map/drawing
 import ./map/road
 import ./map/shading
 import ./rules/campaign { Campaign }
-import ./rules/balance
+import ./rules/balance { Volunteers }
 import ./rules/block { BlockId }
 import ./rules/deal { Assignment }
 import ./rules/handover
@@ -115,6 +115,26 @@ pub fn can_hand_over(block: BlockId, to: Size) -> Bool {
 // A move locks the territories, or the next search would undo it.
 pub fn hand_over(block: BlockId, to: Size) {
   lock_as(handover.moved(@survey, @territories, block, to) else return, @holders)
+}
+
+// Giving a packet away locks them too.
+pub fn give(packet: Size, volunteer: Size) {
+  var chosen_holders = copy @holders
+  chosen_holders[packet] = volunteer
+  lock_as(@territories, chosen_holders)
+}
+
+// The last volunteer with a locked packet, if this number would leave them out.
+pub fn dropped_by(count: Volunteers) -> Size? {
+  if @is_locked { @holders.filter(holder => holder >= count).max() } else { none }
+}
+
+pub fn set_volunteers(count: Volunteers) {
+  if dropped_by(count) is not none { return }
+
+  // The packets that late blocks have started are saved first, or a newcomer would take them.
+  if @is_locked { lock() }
+  change(it => it.volunteers = count)
 }
 
 pub fn lock() { lock_as(@territories, @holders) }

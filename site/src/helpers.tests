@@ -1,5 +1,5 @@
 import json
-import test_tabs { BrowserTab, css, open_blank_tab }
+import test_tabs { BrowserTab, css, open_blank_tab, role }
 import ./rules/balance { Volunteers }
 import ./rules/campaign { Campaign }
 import ./rules/limit { WalkLimit }
@@ -96,10 +96,23 @@ pub fn rewrite_lists(tab: BrowserTab, addresses: Str, streets: Str) {
 // What Territories lists under a limit: each volunteer's total, and then their packets.
 pub fn workloads(tab: BrowserTab) -> List<List<Text>> {
   tab.click("Territories")
-  List.filled_by(
-    tab.count(css(".workloads > li")),
-    at => tab.texts(css("#volunteer-{at + 1} .line")),
-  )
+  List.filled_by(tab.count(css(".workloads > li")), at => {
+    tab.texts(css("#volunteer-{at + 1} .line")).map(line => line.replace(" Give to…", ""))
+  })
+}
+
+pub fn give(tab: BrowserTab, packet: Int, who: Str) {
+  tab.click("Give packet {packet} to another volunteer")
+  offer = tab.texts(role(:menuitem)).first_where(text => text.starts_with("{who},"))
+  tab.click(role(:menuitem, offer else panic("{who} is offered")))
+}
+
+// The row, in four packets. Ann has 1 and 2, and Ben has 3 and 4.
+pub fn ann_and_ben() -> BrowserTab {
+  tab = row_for(2, 20)
+  tab.type("Name of volunteer 1", "Ann")
+  tab.type("Name of volunteer 2", "Ben")
+  tab
 }
 
 // With two volunteers, the first has all of the village on this side of the canal.

@@ -16,7 +16,8 @@ pub view Inspector() {
         " walks {summary.streets.join(", ")}: {summary.tally.in_words()}."
       </p>
     } else {
-      <p class="muted">"Click a block to see its walk, or to give it to another volunteer."</p>
+      taker = if desk.limit is none { "volunteer" } else { "packet" }
+      <p class="muted">"Click a block to see its walk, or to give it to another {taker}."</p>
     }
   </div>
 }

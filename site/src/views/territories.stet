@@ -2,6 +2,7 @@
 import icons { Icon }
 import widgets/toasts
 import ../desk
+import ../rules/balance { Volunteers }
 import ../rules/effort { duration }
 import ../rules/growth
 import ../rules/limit
@@ -36,15 +37,24 @@ pub view Territories() {
 }
 
 view SplitControls() {
+  fn set_volunteers(count: Volunteers) {
+    if desk.dropped_by(count) is some(volunteer) {
+      who = desk.saved.who(volunteer)
+      toasts.show("{who} has a locked packet. Give it to another volunteer first.", kind: :error)
+    }
+
+    desk.set_volunteers(count)
+  }
+
   <label class="setting">
     "Volunteers"
     <input
       type="number"
       min="1"
       max="99"
-      disabled={desk.is_locked}
+      disabled={desk.is_locked and desk.limit is none}
       value={desk.saved.volunteers}
-      on.change={desk.change(it => it.volunteers = value)}
+      on.change={set_volunteers(value)}
     />
   </label>
   <LimitField/>

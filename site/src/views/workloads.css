@@ -14,6 +14,7 @@ ol, li { margin: 0; padding: 0; list-style: none; }
 
 .packet { font-size: 0.85rem; }
 .about { display: flex; flex-wrap: wrap; align-items: center; gap: 0.2rem 0.4rem; }
+.give { color: var(--muted-foreground); font-weight: 400; }
 .time { text-align: right; white-space: nowrap; }
 .chosen { background: color-mix(in srgb, var(--packet) 14%, transparent); }
 

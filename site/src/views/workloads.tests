@@ -1,6 +1,6 @@
 import test_tabs { css, open_blank_tab, open_tab }
 import ../helpers { limit_to, open_campaign, rewrite_lists, row_addresses, row_for, row_streets }
-import ../helpers { share_among, twenty_on, workloads }
+import ../helpers { ann_and_ben, give, share_among, twenty_on, workloads }
 import ../rules/campaign { Campaign }
 
 with test_tabs
@@ -136,6 +136,56 @@ test "a block can be moved even if that puts its new packet over" {
     ["60 leaflets 54 min", "1 Over the limit 60 leaflets 54 min"],
     ["20 leaflets 18 min", "2 20 leaflets 18 min"],
   ]
+}
+
+fn eighteen_minutes(packets: [Int]) -> List<Text> {
+  packets.map(number => "{number} 20 leaflets 18 min")
+}
+
+test "a packet that's given away locks, and its volunteer can't be dropped" {
+  set_time_limit(120s)
+  tab = ann_and_ben()
+  expect workloads(tab).map(lines => lines[1..].list())
+    == [eighteen_minutes([1, 2]), eighteen_minutes([3, 4])]
+
+  give(tab, 2, "Ben")
+  given: List<List<Text>> = [
+    ["20 leaflets 18 min", "1 20 leaflets 18 min"],
+    ["60 leaflets 54 min"] + eighteen_minutes([2, 3, 4]),
+  ]
+  expect tab.is_focused("Give packet 2 to another volunteer")
+  expect workloads(tab) == given and tab.is_visible("Unlock")
+
+  share_among(tab, 3)
+  expect workloads(tab) == given + [["0 leaflets 0 min"]]
+  share_among(tab, 2)
+  expect workloads(tab) == given and tab.count(css(".toast")) == 0
+  share_among(tab, 1)
+  expect tab.has_text(css(".toast"), "Ben has a locked packet") and tab.value("Volunteers") == "2"
+  tab.reload()
+  expect workloads(tab) == given
+
+  tab.click("Unlock")
+  tab.click("Share afresh")
+  expect tab.texts(css(".total .time")) == ["36 min", "36 min"]
+}
+
+test "a newcomer doesn't take the packet that a late block has started, but gets the next" {
+  set_time_limit(120s)
+  tab = row_for(2, 36)
+  tab.click("Lock")
+  rewrite_lists(tab, row_addresses() + "401 Oak St", late_streets)
+  before = workloads(tab)
+  share_among(tab, 3)
+  expect workloads(tab) == before + [["0 leaflets 0 min"]]
+
+  rewrite_lists(tab, row_addresses() + "401 Oak St\n1 Ash Ct", late_streets + "\n0 Ash Ct")
+  expect workloads(tab) == before + [["1 leaflet 4 min", "4 1 leaflet 4 min"]]
+  share_among(tab, 2)
+  expect workloads(tab).size == 3
+  give(tab, 4, "Volunteer 2")
+  share_among(tab, 2)
+  expect tab.texts(css(".total .time")) == ["40 min", "40 min"]
 }
 
 test "a lock outlasts a spell with no junctions, unless the limit is changed meanwhile" {
