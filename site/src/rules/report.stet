@@ -50,6 +50,9 @@ pub fn workloads(all: [Summary], volunteers: Size) -> List<Workload> {
   })
 }
 
+// A locked packet may have lost all its doors, and then it has no sheet.
+pub fn Workload.walks(self) -> List<Summary> { @packets.filter(packet => packet.doors > 0) }
+
 pub fn Workload.doors(self) -> Int { @packets.sum(packet => packet.doors) }
 
 pub fn Workload.seconds(self) -> Int { @packets.sum(packet => packet.seconds) }

@@ -9,7 +9,8 @@ import ../rules/stop { Stop, stops }
 import ./colors
 import ./town_map { PacketMap }
 
-pub view Sheet(summary: Summary, packet: Packet) {
+// This is walk number `walk` of the `walks` that its volunteer has.
+pub view Sheet(summary: Summary, packet: Packet, walk: Int, walks: Int) {
   live name = desk.saved.who(summary.volunteer)
 
   <article
@@ -23,11 +24,15 @@ pub view Sheet(summary: Summary, packet: Packet) {
         <h3>
           if @name.is_blank() { "Packet {summary.number()}" } else { {@name} }
         </h3>
+        if desk.limit is not none {
+          <p class="walk">"Packet {summary.number()} · " <b>"Walk {walk} of {walks}"</b></p>
+        }
         <p class="muted">{desk.saved.title}</p>
       </div>
       <div class="load">
         <b>"{summary.doors.with_noun("leaflet", "leaflets")}, about {duration(summary.seconds)}"</b>
         <p class="muted">{summary.tally.in_words()}</p>
+        if summary.is_over { <p class="badge warning over">"Over the limit"</p> }
       </div>
     </header>
     <PacketMap packet={packet}/>
