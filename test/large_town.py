@@ -2,20 +2,18 @@
 """Opens the built page in Chromium with a large town saved, and reads back its packets."""
 import functools, http.server, json, os, random, re, shutil, subprocess, tempfile, threading, time
 
-CORNERS = 21  # A grid with this many corners each way has 840 blocks.
 
-
-def large_town():
+def grid_town(corners, houses):
     rng = random.Random(1)
     junctions, addresses = [], []
-    for row in range(CORNERS):
-        for column in range(CORNERS):
-            blocks = [f"{100 * at} R{row} St" for at in (column - 1, column) if 0 <= at < CORNERS - 1]
-            blocks += [f"{100 * at} C{column} Ave" for at in (row - 1, row) if 0 <= at < CORNERS - 1]
+    for row in range(corners):
+        for column in range(corners):
+            blocks = [f"{100 * at} R{row} St" for at in (column - 1, column) if 0 <= at < corners - 1]
+            blocks += [f"{100 * at} C{column} Ave" for at in (row - 1, row) if 0 <= at < corners - 1]
             junctions.append(", ".join(blocks))
         for street in (f"R{row} St", f"C{row} Ave"):
-            for at in range(CORNERS - 1):
-                addresses += [f"{100 * at + house} {street}" for house in range(rng.randrange(50))]
+            for at in range(corners - 1):
+                addresses += [f"{100 * at + house} {street}" for house in houses(rng)]
     rng.shuffle(addresses)
     return addresses, junctions
 
@@ -48,7 +46,8 @@ def page_with(campaign):
         return subprocess.run(command, capture_output=True, text=True, timeout=240).stdout
 
 
-addresses, junctions = large_town()
+# A grid with this many corners each way has 840 blocks.
+addresses, junctions = grid_town(21, lambda rng: range(rng.randrange(50)))
 began = time.time()
 page = page_with({"addresses": "\n".join(addresses), "streets": "\n".join(junctions)})
 doors = [int(count.replace(",", "")) for count in re.findall(r">([\d,]+) doors<", page)]
@@ -68,3 +67,32 @@ doors = [int(count.replace(",", "")) for count in re.findall(r">([\d,]+) doors<"
 print(f"{len(exclusions)} exclusions in {time.time() - began:.1f} s")
 
 assert sum(doors) == len(addresses) - len(exclusions), doors
+
+
+def with_limit(addresses, junctions, volunteers, limit):
+    """Checks that every door is in a packet that keeps to the limit, and returns how many there are."""
+    began = time.time()
+    page = page_with({
+        "addresses": "\n".join(addresses), "streets": "\n".join(junctions),
+        "volunteers": volunteers, "limit": limit,
+    })
+    lines = re.findall(r">([\d,]+) leaflets?</span><(b|span)[^>]*>(?:(\d+) h )?(\d+) min<", page)
+    loads = {"b": [], "span": []}  # A volunteer's total is in bold, and a packet's time isn't.
+    for leaflets, tag, hours, rest in lines:
+        loads[tag].append((int(leaflets.replace(",", "")), 60 * int(hours or 0) + int(rest)))
+    totals, packets = [minutes for _, minutes in loads["b"]], loads["span"]
+    print(f"{len(addresses)} doors in {len(packets)} packets of {limit} in {time.time() - began:.1f} s")
+
+    assert sum(leaflets for leaflets, _ in packets) == len(addresses), packets
+    assert all(minutes <= limit for _, minutes in packets) and "Over the limit" not in page, packets
+    assert len(totals) == volunteers, totals
+    assert all(abs(total * volunteers - sum(totals)) <= sum(totals) / 10 for total in totals), totals
+    return len(packets)
+
+
+assert 120 <= with_limit(*grid_town(16, lambda _: range(1, 24)), volunteers=12, limit=90) <= 144
+
+# The large town takes 307 hours, so it needs at least 154 packets of two hours, or 31 of ten.
+assert with_limit(addresses, junctions, volunteers=12, limit=120) <= 185
+assert with_limit(addresses, junctions, volunteers=12, limit=600) <= 40
+assert with_limit(addresses, junctions, volunteers=99, limit=600) <= 120
