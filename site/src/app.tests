@@ -1,11 +1,12 @@
 import test_tabs { css, role }
-import ./helpers { village_for }
+import ./helpers { limit_to, village_for }
 
 with test_tabs
 
 test "every stage fits a phone" {
   set_time_limit(120s)
   tab = village_for(3)
+  limit_to(tab, each("", "5"))
   tab.resize(390, 800)
   for stage in Stage.all {
     tab.click(role(:tab, stage.label))
@@ -15,5 +16,7 @@ test "every stage fits a phone" {
 
 test "clicking and typing at random never breaks the page" {
   set_time_limit(180s)
-  village_for(3).run_random_steps(60)
+  tab = village_for(3)
+  limit_to(tab, each("", "5"))
+  tab.run_random_steps(60)
 }

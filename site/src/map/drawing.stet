@@ -47,11 +47,12 @@ pub fn buildings(road: Road, doors: [Door]) -> Text {
   shapes
 }
 
-// The packet's number goes on whichever of its block ends is nearest its middle.
-pub fn badge_place(roads: [Road], territory: [BlockId]) -> Point? {
+// The packet's number goes on whichever of its block ends is nearest its middle. `inset` is how
+// far along the block that is, as a share of it.
+pub fn badge_place(roads: [Road], territory: [BlockId], inset: F64) -> Point? {
   middle = point.middle(territory.map(block => roads[block].at(0.5)))
   territory
-    .flat_map(block => [roads[block].at(0.12), roads[block].at(0.88)])
+    .flat_map(block => [roads[block].at(inset), roads[block].at(1.0 - inset)])
     .min_by(place => place.minus(middle).length())
 }
 

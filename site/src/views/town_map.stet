@@ -88,7 +88,9 @@ view Barriers(shown: [drawing.Barrier]) {
 }
 
 view Badge(index: Size) {
-  place = drawing.badge_place(desk.roads, desk.plan.packets[index].blocks) else return
+  // Under a limit, several packets often want the same corner, so their numbers stand back from it.
+  inset = if desk.limit is none { 0.12 } else { 0.16 }
+  place = drawing.badge_place(desk.roads, desk.plan.packets[index].blocks, inset) else return
 
   <g
     class="marker"

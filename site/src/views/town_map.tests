@@ -1,5 +1,5 @@
-import test_tabs { css }
-import ../helpers { cut_names, open_campaign, open_lists, share_among, village_for }
+import test_tabs { css, open_tab }
+import ../helpers { cut_names, limit_to, open_campaign, open_lists, share_among, village_for }
 import ../rules/campaign { Campaign }
 import ../rules/helpers as towns
 
@@ -39,6 +39,20 @@ test "with a limit, packets that meet have different colors, on the map and in t
   expect Set.of(on_map).size == 15
   expect on_map
     == List.filled_by(15, at => tab.attribute(css(".packet:nth-child({at + 1})"), "style"))
+}
+
+test "no packet's number covers another's, when each of the example's blocks is a packet" {
+  set_time_limit(120s)
+  tab = open_tab("/")
+  limit_to(tab, "5")
+  discs = tab.bounding_boxes(css(".marker circle"))
+  expect discs.size == 54
+  for at, disc in discs {
+    for other in discs[..at] {
+      (across, down) = (disc.x - other.x, disc.y - other.y)
+      expect (across * across + down * down).sqrt() >= 0.9 * disc.width
+    }
+  }
 }
 
 test "every name on every map is whole, whatever its length and the width of the page" {
