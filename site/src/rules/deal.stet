@@ -1,10 +1,29 @@
 // Says which volunteer has each packet, when a walk limit lets one volunteer have several.
 import ./balance { Volunteers }
 import ./growth { Territory }
+import ./limit { estimate }
 import ./survey { Survey }
 
 // A packet's blocks, and who walks them. Volunteers count from 0.
 pub data Assignment { territory: Territory, volunteer: Size }
+
+pub spec fn total_of(survey: Survey, packets: [Assignment], volunteer: Int) -> Int {
+  packets.sum(packet => if packet.volunteer == volunteer {
+    estimate(survey, packet.territory)
+  } else {
+    0
+  })
+}
+
+// No volunteer's total exceeds another's by more than any packet of their own.
+pub spec fn is_even(survey: Survey, packets: [Assignment], volunteers: Int) -> Bool {
+  every packet in packets {
+    every other in 0..volunteers {
+      total_of(survey, packets, packet.volunteer) - total_of(survey, packets, other)
+        <= estimate(survey, packet.territory)
+    }
+  }
+}
 
 // With no limit, each volunteer has the packet of their own number.
 pub fn one_each(territories: [Territory]) -> List<Assignment> {
@@ -19,6 +38,13 @@ pub fn held_by(
   holders: [Size],
   volunteers: Volunteers,
 ) -> List<Assignment> {
+  claim result.size == territories.size
+  claim every at, packet in result {
+    packet.territory == territories[at]
+      and packet.volunteer < volunteers
+      and if at < holders.size and holders[at] < volunteers { packet.volunteer == holders[at] }
+  }
+
   var loads = List.filled(volunteers, 0), packets = List<Assignment>()
   for at, territory in territories {
     if holder_of(holders, at, volunteers) is some(kept) { loads[kept] += survey.effort(territory) }
@@ -41,6 +67,9 @@ fn holder_of(holders: [Size], packet: Size, volunteers: Volunteers) -> Size? {
 
 // The seconds that each volunteer has to do.
 pub fn totals(survey: Survey, packets: [Assignment], volunteers: Volunteers) -> List<Int> {
+  claim result.size == volunteers
+  claim every volunteer, total in result { total == total_of(survey, packets, volunteer) }
+
   var seconds = List.filled(volunteers, 0)
   for packet in packets { seconds[packet.volunteer] += survey.effort(packet.territory) }
 
@@ -50,6 +79,10 @@ pub fn totals(survey: Survey, packets: [Assignment], volunteers: Volunteers) -> 
 // The volunteer with the least to do, or the first of those who tie.
 pub fn least_busy(totals: [Int]) -> Size {
   require not totals.is_empty()
+  claim result < totals.size
+  claim every other, total in totals {
+    totals[result] < total or (totals[result] == total and result <= other)
+  }
 
   var least: Size = 0
   for volunteer, total in totals {
@@ -65,6 +98,12 @@ pub fn evened_out(
   take packets: List<Assignment>,
   volunteers: Volunteers,
 ) -> List<Assignment> {
+  claim is_even(survey, result, volunteers) and result.size == (old packets).size
+  claim every at, before in old packets {
+    result[at].territory == before.territory
+      and (result[at].volunteer < volunteers or result[at].volunteer == before.volunteer)
+  }
+
   loop {
     loads = totals(survey, packets, volunteers)
     taker = least_busy(loads)
@@ -77,6 +116,9 @@ pub fn evened_out(
 
 // Puts the packets in order, volunteer by volunteer.
 pub fn numbered(take packets: List<Assignment>) -> List<Assignment> {
+  claim is_permutation(result, old packets)
+  claim every at in 1..result.size { result[at - 1].volunteer <= result[at].volunteer }
+
   packets.sort_by(packet => packet.territory.min() else 0)
   packets.sort_by(packet => packet.volunteer)
   packets

@@ -4,8 +4,8 @@ import ./balance { Volunteers }
 import ./block { Block, BlockId }
 import ./deal { Assignment }
 import ./growth { Territory, grow, none_taken, trimmed }
-import ./intake { take_in }
-import ./limit { WalkLimit }
+import ./intake { leaves_none_out, take_in }
+import ./limit { WalkLimit, is_within }
 import ./survey { Survey }
 import ./territory { connected_part, is_connected }
 import ./town { Town }
@@ -91,11 +91,39 @@ fn refitted_within(
   volunteers: Volunteers,
   limit: WalkLimit,
 ) -> List<Assignment> {
+  // A packet keeps its number and its volunteer, and if it's still connected, its blocks with
+  // doors.
+  claim result.size >= locked.size
+  claim every at, holder in holders {
+    if at < locked.size and holder < volunteers { result[at].volunteer == holder }
+  }
+
+  claim every at, territory in locked {
+    if is_connected(survey.town, territory) {
+      every block in territory {
+        result[at].territory.has(block) or not survey.has_doors(block)
+      }
+    }
+  }
+
+  // No block is left out, and none is added to a packet that's then over, unless it's alone there.
+  claim leaves_none_out(survey, result)
+  claim every at, packet in result {
+    packet.volunteer < volunteers
+      and (is_within(survey, packet.territory, limit)
+        or if at < locked.size {
+          every block in packet.territory { locked[at].has(block) }
+        } else {
+          packet.territory.size == 1
+        })
+  }
+
   cores = locked.map(territory => trimmed(survey, largest_part(survey, territory)))
   take_in(survey, deal.held_by(survey, cores, holders, volunteers), volunteers, limit)
 }
 
 fn largest_part(survey: Survey, territory: Territory) -> Territory {
+  claim every block in result { territory.has(block) }
   claim if is_connected(survey.town, territory) {
     every block in territory { result.has(block) }
   }

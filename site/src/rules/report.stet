@@ -3,7 +3,7 @@ import extra/text_order
 import ./block { BlockId }
 import ./door { Door }
 import ./effort { Tally }
-import ./limit { WalkLimit, in_seconds }
+import ./limit { WalkLimit, estimate, in_seconds }
 import ./plan { Packet, Plan }
 import ./roll { Unread }
 import ./survey { Survey }
@@ -24,6 +24,15 @@ pub fn Summary.number(self) -> Int { @index + 1 }
 
 // `holders` has each packet's volunteer.
 pub fn summaries(survey: Survey, plan: Plan, holders: [Size], limit: WalkLimit?) -> List<Summary> {
+  // A packet is marked just if it's over the limit, by however little.
+  claim result.size == plan.packets.size
+  claim every at, summary in result {
+    summary.index == at
+      and summary.volunteer == holders[at]
+      and summary.seconds == estimate(survey, plan.packets[at].blocks)
+      and summary.is_over == (limit is some(minutes) and summary.seconds > minutes * 60)
+  }
+
   List.filled_by(plan.packets.size, index => {
     packet = plan.packets[index]
     doors = packet.doors()
@@ -44,6 +53,15 @@ pub fn summaries(survey: Survey, plan: Plan, holders: [Size], limit: WalkLimit?)
 pub data Workload { key volunteer: Size, packets: List<Summary> }
 
 pub fn workloads(all: [Summary], volunteers: Size) -> List<Workload> {
+  // Each packet is listed under its own volunteer, and no other.
+  claim result.size == volunteers
+  claim every at, workload in result {
+    workload.volunteer == at and every summary: Summary {
+      workload.packets.count_of(summary)
+        == if summary.volunteer == at { all.count_of(summary) } else { 0 }
+    }
+  }
+
   List.filled_by(volunteers, volunteer => Workload {
     volunteer,
     packets: all.filter(summary => summary.volunteer == volunteer),

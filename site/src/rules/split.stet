@@ -1,8 +1,8 @@
 // Shares a town out afresh under a walk limit.
 import ./balance { Volunteers }
-import ./deal { Assignment, evened_out, numbered }
-import ./intake { take_in }
-import ./limit { WalkLimit, is_allowed }
+import ./deal { Assignment, evened_out, is_even, numbered }
+import ./intake { leaves_none_out, take_in }
+import ./limit { WalkLimit, is_allowed, is_within }
 import ./survey { Survey }
 
 // The search only proposes, so the rules are kept here, whatever it says.
@@ -12,6 +12,18 @@ pub fn settled(
   volunteers: Volunteers,
   limit: WalkLimit,
 ) -> List<Assignment> {
+  // Only a single block is ever over the limit, and every block with doors is in a packet.
+  claim every packet in result {
+    packet.territory.size == 1 or is_within(survey, packet.territory, limit)
+  }
+
+  claim leaves_none_out(survey, result)
+
+  // Each packet has a volunteer, they're dealt evenly, and they come volunteer by volunteer.
+  claim every packet in result { packet.volunteer < volunteers }
+  claim is_even(survey, result, volunteers)
+  claim every at in 1..result.size { result[at - 1].volunteer <= result[at].volunteer }
+
   kept = proposed.filter(
     packet => packet.volunteer < volunteers and is_allowed(survey, packet.territory, limit)
   )
