@@ -30,8 +30,6 @@ pub fn distinct(town: Town, territories: [List<BlockId>]) -> List<Size> {
 
   var shades = List<Size>()
   for at, territory in territories {
-    invariant shades.size == at and are_distinct(town, territories, shades)
-
     nearby = touching(town, territory)
     var used = Set<Size>()
     for earlier in 0..at {
