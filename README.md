@@ -1,7 +1,7 @@
 # Walking Packets
 
 A web page that turns a jumbled list of addresses into leaflet routes of similar effort, and prints a
-sheet for each. It has no server, and your lists stay in your browser. It's written in Stet,
+sheet for each route. It has no server, and your lists stay in your browser. It's written in Stet,
 whose pages are experimental.
 
     stet run --watch    # serves the page
@@ -128,12 +128,25 @@ block still meets one before it:
 | After a late change, a locked territory keeps each of its blocks that has doors. | `locked.refitted` |
 | A move that's accepted gives the block to the chosen packet, takes no other block with doors from anyone, and leaves every territory connected. | `handover.moved` |
 
+With a walk limit, all of the above still applies, and these are proved too. The first three are of the packets
+before a plan is made of them, and that a plan then keeps them whole is only tested.
+
+| Rule | Claimed by |
+|-|-|
+| In a fresh split, whatever the search proposes, every block with doors is in a packet, and only a single block is over the limit. | `split.settled` |
+| There, each packet has one of the volunteers, and they come volunteer by volunteer. No total exceeds another by more than the busier one's shortest packet. | `split.settled` |
+| After a late change, every block with doors is in a packet. A locked packet keeps its number, and its volunteer if they're still there. If it's still connected it keeps each block that has doors. A packet that's over has gained no block, or is a new one of a single block. | `locked.refitted_within` |
+| A packet's summary says that it's over just if its estimate is, by however little. It's listed under its own volunteer, and no other. | `report.summaries`, `report.workloads` |
+| Packets that meet get different places in the palette. | `shading.distinct` |
+
 The rest is only tested. Made-up towns, which have barriers, corners written in pairs, turnings in the
 middle of blocks and few or many doors, try these:
 
 - That the search proposes territories which a plan keeps whole, and leaves a door unplaced only if it has
-  no block, or there are more cut-off areas than volunteers. The proofs alone would allow a search that
-  proposed nothing.
+  no block, or there's no limit and there are more cut-off areas than volunteers. The proofs alone would
+  allow a search that proposed nothing.
+- That under a limit, nobody goes without while there are blocks to go round. That a late block joins a packet
+  that has room, and otherwise starts one for the least busy volunteer.
 - That locking alone changes no territory, even a second time after a late change. That saving a lock and
   looking it up loses nothing, that a block keeps its volunteer whichever addresses are listed at each
   lock, and that a locked territory that's cut in two keeps some of its doors.
@@ -142,7 +155,8 @@ middle of blocks and few or many doors, try these:
 - The passing of each stage's answer to the next, and on to the sheets, the spreadsheet and the unplaced
   list. site/src/session.tests plays sessions of late addresses, exclusions, barriers, lines that hold the
   sheets back, downloads and reloads on the page, and compares all three with a plain model. Six more
-  sessions also print and move blocks.
+  sessions also print and move blocks. Others have a limit, give packets away and add volunteers, and check
+  the marks, and that the sheets, the handout list and the spreadsheet agree on who has what.
 
 And these have tests of their own, mostly on fixed cases:
 
@@ -153,7 +167,9 @@ And these have tests of their own, mostly on fixed cases:
   that refused every exclusion, so generated lines try that one keeps its door out whatever remark follows,
   and that a second address on its line is noticed. Others try a door's parts, quadrants and postcodes.
 - The estimates and the balance. Each walk in the example is within a tenth of the average, but no
-  bound holds for every town.
+  bound holds for every town. Under a limit, sixty small towns are compared with trying every split, and
+  test/large_town.py tries grids of 11,040 and 20,755 doors.
+- Refusing a limit, or a number of volunteers that would drop one who has a packet.
 - Merging the lines that describe one corner, and putting a block's corners in order. The order of the
   legs: out along one side of a street, and back along the other.
 - Finding a door's block for the search, a lock or a move, which is how they know that a block has doors.
@@ -171,6 +187,16 @@ And these have tests of their own, mostly on fixed cases:
   side. A leg that doesn't begin where the last one ended says which blocks to walk along first.
 - A locked territory that's cut in two keeps the part with doors that takes longer. It keeps a block whose
   doors or junctions are off the lists for a while, even if the sheets are printed meanwhile.
+- Under a limit, a volunteer with no name is "Volunteer 2" and so on, in the spreadsheet too. Its rows go by
+  packet number, whoever has the packets.
+- A late block that two packets have room for goes to the less busy volunteer. It doesn't reach a packet
+  through a block with no doors, unless the packet has that. Late blocks start packets in the junctions' order.
+- Where a late block goes is saved at the next print, download, move, gift or change of volunteers. Until
+  then, another late change may give it another packet, number or volunteer.
+- A locked packet that has lost all its doors keeps its number and its volunteer, who can't be dropped until
+  it's given away. It has no sheet, isn't on the handout list, and doesn't count in "Walk 2 of 3".
+- While the junctions have none of a lock's blocks, nothing is locked. Changing the limit then discards that
+  lock. If a volunteer is dropped then, their packets go to the least busy when the lock comes back.
 - A line that could mean two things, such as `12-14 Oak St`, is unplaced and not guessed at. So is one with
   several doors that aren't one range, such as `Apts 1-3, 7`, `Front and Rear` or `12 Oak St, and 14 Oak St`.
 - An exclusion that can't be read gives a warning. If its building is clear, as in `12 Oak St Apt 3 dog`,
@@ -219,8 +245,14 @@ Junctions:
 Territories:
 
 - A block is never shared, so one huge block can make the split uneven, and balance has no bound.
-- Each cut-off area gets a volunteer, however small it is, before any area gets a second.
-- The estimate leaves out the walking that a sheet gives as "First walk along".
+- With no limit, each cut-off area gets a volunteer, however small it is, before any area gets a second.
+- With a limit, neither totals within a tenth nor the fewest packets is promised. Long blocks, or too few for
+  the volunteers, can rule out the first, and the search can miss either where it's possible. If it finds no
+  fair split, it still adds packets where that brings the totals closer. Nothing is rebalanced while locked.
+- A volunteer's packets may be far apart, and one may be much shorter than the limit. To have fewer packets,
+  one may also take in empty blocks that two packets wouldn't have to walk.
+- The estimate leaves out the walking that a sheet gives as "First walk along", and getting to a packet. So
+  does the limit.
 - A lock that an older version of the page saved may give other leg numbers.
 
 ## The code
@@ -229,6 +261,7 @@ site/src/rules has the stages as plain functions, and site/src/map works out the
 holds the state and chains the stages, and site/src/views draws them. To check it all, run
 `stet prove --thorough` and `stet test --thorough --scripts`, which needs Chromium and Python.
 
-It uses Stet's look, tabs, dialog, toasts, tooltips, icons, uploads, data_table, code_view and zoomable.
+It uses Stet's look, tabs, dialog, menus, toasts, tooltips, icons, uploads, data_table, code_view and zoomable.
 It leaves out sortable, since a walk's order comes from the streets and a block can only move to a
 neighbor. It also leaves out panes, since the map zooms and has to stack above the list on a phone.
+The handout list isn't a data_table, which draws one page or the rows in view, since all of it has to print.
