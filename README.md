@@ -49,6 +49,24 @@ reshuffle everyone. Locking alone changes no sheet.
 - Sheets come volunteer by volunteer, each with its "Walk 2 of 3", and Show can pick one volunteer. With all
   packets shown, a handout list comes first, for counting out leaflets. It's held back with the sheets.
 
+## Correcting a street
+
+Above the unplaced list, Territories names each street that has unplaced doors and isn't in the junctions. Those
+with most doors come first, and ties go alphabetically. **Read as…** offers the junctions' streets, and choosing
+one makes a correction. None of that prints.
+
+- Every address on that street is then read as on the chosen one, including lines that are pasted later. The
+  sheets, the spreadsheet and the unplaced list give the chosen name. The pasted text never changes, and the page
+  corrects nothing by itself.
+- That goes for Do not leaflet too, so an exclusion keeps its door out whichever spelling either list has.
+- A correction is for one whole street name, and several may lead to one street. A line that can't be read stays
+  unplaced, as it was written.
+- Lists shows each correction, and can remove it. One does nothing while the junctions have the misspelled street
+  or lack the chosen one, and Lists then says that it's not in use.
+- Corrections are saved with the campaign, and discarded with it.
+- Making or removing one neither locks nor unlocks. Under a lock it's a late change, and it never hands a locked
+  packet's door to another packet.
+
 ## When the sheets are held back
 
 There's nothing to print or download while the lists have one of these. Sheets names each such line and how
