@@ -34,7 +34,7 @@ pub fn in_exclusions(listed: Listing, excluded: Listing) -> List<Problem> {
 }
 
 fn of_unread_exclusion(unread: Unread, buildings: [Text]) -> Problem {
-  Unread { line, why } = unread
+  Unread { line, why, building: _ } = unread
   if buildings.is_empty() { return Problem { line, message: why.reason } }
   Problem {
     line,

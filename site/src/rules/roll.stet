@@ -1,5 +1,6 @@
 // Works out which doors are eligible for a leaflet, from the addresses and the do-not-leaflet list.
 import ./address { Unreadable }
+import ./correction { Corrections }
 import ./directory { Directory }
 import ./door { Building, Door, DoorPart }
 import ./second_house
@@ -8,7 +9,9 @@ import ./street_name { plain_words }
 // A line of a pasted list. Lines count from 1.
 pub data Line { number: Size, text: Text }
 pub data Entry { line: Line, door: Door }
-pub data Unread { line: Line, why: Unreadable }
+
+// A line of the addresses has its building here, if that much of it can be read.
+pub data Unread { line: Line, why: Unreadable, building: Building? = none }
 
 // A pasted list of addresses, with each line read or set aside. An exclusion may be both.
 pub data Listing { entries: List<Entry> = [], unread: List<Unread> = [] }
@@ -27,7 +30,7 @@ pub fn Listing.read(text: Str) -> Listing {
   var listing = Listing {}
   for line in lines_of(text) {
     doors = address.read(line.text) catch why {
-      listing.unread.push(Unread { line, why })
+      listing.unread.push(Unread { line, why, building: address.building_of(line.text) })
       continue
     }
 
@@ -37,11 +40,25 @@ pub fn Listing.read(text: Str) -> Listing {
   listing
 }
 
+// Puts the buildings of each misspelled street on the one that was chosen for it.
+pub fn Listing.corrected(self, corrections: Corrections) -> Listing {
+  Listing {
+    entries: @entries.map(entry => Entry {
+      ..entry,
+      door: correction.of_door(corrections, entry.door),
+    }),
+    unread: @unread.map(unread => Unread {
+      ..unread,
+      building: unread.building.map(it => correction.of_building(corrections, it)),
+    }),
+  }
+}
+
 // Reads the do-not-leaflet list, against the addresses that are listed.
 pub fn Listing.read_exclusions(text: Str, listed: Listing) -> Listing {
   directory = Directory(
     listed.entries.map(entry => entry.door.building)
-      + listed.unread.filter_map(unread => address.building_of(unread.line.text))
+      + listed.unread.filter_map(unread => unread.building)
   )
   var listing = Listing {}
   for line in lines_of(text) {
@@ -82,9 +99,9 @@ fn read_exclusion(line: Str, directory: Directory) -> (List<Door>, Unreadable?) 
 }
 
 // Returns the whole building, for a line that can be read apart from its apartment.
-fn Unread.building(self) -> Door? {
+fn Unread.whole_building(self) -> Door? {
   if not @why.is_about_unit() { return none }
-  Door { building: try address.building_of(@line.text) }
+  Door { building: try @building }
 }
 
 pub fn Listing.doors(self) -> List<Door> { @entries.map(entry => entry.door) }
@@ -162,7 +179,7 @@ fn keeps_out(exclusion: Door, door: Door) -> Bool {
 
 // Returns the lines of exclusions that keep no door out, which often means that one is misspelled.
 pub fn idle_exclusions(listed: Listing, excluded: Listing) -> List<Line> {
-  known = by_building(listed.doors() + listed.unread.filter_map(unread => unread.building()))
+  known = by_building(listed.doors() + listed.unread.filter_map(unread => unread.whole_building()))
   var working = Set<Line>(), idle = List<Line>()
   for entry in excluded.entries {
     there = known.get(entry.door.building) else continue
@@ -187,5 +204,5 @@ pub fn Listing.unread_except(self, excluded: Listing) -> List<Unread> {
 }
 
 fn is_in_banned_building(unread: Unread, banned: Set<Door>) -> Bool {
-  unread.building() is some(building) and banned.has(building)
+  unread.whole_building() is some(building) and banned.has(building)
 }
