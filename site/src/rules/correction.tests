@@ -1,3 +1,6 @@
+import random { Rng }
+import ./hold
+import ./problems
 import ./roll { Listing }
 import ./street_list { StreetList }
 
@@ -33,4 +36,95 @@ test "a correction is in use just while the junctions lack one street and have t
   )
   corrections = in_use(saved, StreetList.read(streets).blocks)
   expect labels("1 Oka St\n2 Oak St", corrections).join(", ") == expected
+}
+
+// All that the two lists come to, apart from the pasted text.
+data Outcome {
+  eligible: List<Text>,
+  unread: List<Size>,
+  warnings: List<(Size, Text)>,
+  holds: List<Size>,
+}
+
+fn outcome(addresses: Str, exclusions: Str, corrections: Corrections) -> Outcome {
+  written = Listing.read(addresses)
+  listed = written.corrected(corrections)
+  excluded = Listing.read_exclusions(exclusions, written, corrections: corrections)
+  Outcome {
+    eligible: roll.eligible(listed.doors(), excluded.doors()).map(door => door.label()),
+    unread: listed.unread_except(excluded).map(it => it.line.number),
+    warnings: problems.in_exclusions(listed, excluded).map(it => (it.line.number, it.message)),
+    holds: hold.in_exclusions(listed, excluded).map(it => it.line.number),
+  }
+}
+
+const oak_spellings: List<Text> = ["Oak St", "Oka St", "Oak", "Oak St Springfield"]
+
+fn to_oak() -> Corrections { Map.of(oak_spellings[1..], it => (copy it, "Oak St")) }
+
+test "an exclusion keeps its building out, whichever spelling each list has" {
+  (listed, asked) = (oak_spellings[each(0..4)], oak_spellings[each(0..4)])
+  found = outcome(
+    "12 Oak St\n14 {listed} Apts 1-2\n14 {listed} Apts A-F",
+    "14 {asked}{each("", " (dog)", " dog", ": dog", " Apt 3 dog", ", Berth 4", ", 2 dogs")}",
+    to_oak(),
+  )
+  expect found.eligible == ["12 Oak St"] and found.unread == [] and found.holds == []
+  expect found.warnings.all(((_, message)) => message.ends_with("keeps out all of 14 Oak St"))
+}
+
+test "one for an apartment keeps out just that, and needs no warning" {
+  (listed, asked) = (oak_spellings[each(0..4)], oak_spellings[each(0..4)])
+  found = outcome("14 {listed} Apts 1-2", "14 {asked} Apt 1", to_oak())
+  expect found.eligible == ["14 Oak St #2"] and found.warnings == []
+}
+
+test "a second house holds the sheets back, whichever spelling each list has" {
+  (listed, asked) = (oak_spellings[each(0..4)], oak_spellings[each(0..4)])
+  expect outcome("1 Elm Ave\n14 {listed}", "1 Elm Ave (also 14 {asked})", to_oak()).holds == [1]
+}
+
+test "an exclusion on a longer street isn't corrected, but still keeps out what it did" {
+  expect outcome("12 Oak St\n14 Oak", "12 Oak Ave", to_oak()).eligible == ["12 Oak St", "14 Oak St"]
+  expect outcome("12 Oak St\n14 Oak", "14 Oak Ave", each(Corrections(), to_oak())).eligible
+    == ["12 Oak St"]
+}
+
+// Each street as somebody writes it, and as it would be mended by hand.
+const slips: List<(Text, Text)> = [
+  ("Oak St", "Oak St"), ("oka street", "Oak St"), ("OAKE ST.", "Oak St"), ("Oka Ave", "Oka Ave"),
+  ("Broadway", "Broadway"), ("Brodway", "Broadway"),
+]
+
+// Returns a few lines as they're pasted, and as they'd be mended.
+fn pasted_and_mended(endings: [Text], edit rng: Rng) -> (Text, Text) {
+  var pasted = "", mended = ""
+  for _ in 0..rng.between(1, 8) {
+    (written, meant) = slips[rng.below(slips.size)]
+    (house, ending) = (rng.between(1, 3), endings[rng.below(endings.size)])
+    pasted.add("{house} {written}{ending}\n")
+    mended.add("{house} {meant}{ending}\n")
+  }
+
+  (pasted, mended)
+}
+
+test "corrections come to the same as mending both lists by hand" (seed: u32) {
+  var rng = random.new(seed)
+  doors: List<Text> = ["", "", " Apt 1", ", Fl 2", " Apts 1-2"]
+  (addresses, mended_addresses) = pasted_and_mended(doors + [" Apts A-F"], edit rng)
+  (exclusions, mended_exclusions) =
+    pasted_and_mended(doors + [" dog", " Apt 1 dog", ", 2 dogs", ", Berth 4", " and 2"], edit rng)
+  corrections =
+    corrections_of([("Oka St", "Oak St"), ("Oake St", "Oak St"), ("Brodway", "Broadway")])
+  var corrected = outcome(addresses, exclusions, corrections)
+
+  // A warning may quote "Oka St And 2", which is a whole name of its own.
+  for edit warning in corrected.warnings {
+    for misspelled, chosen in corrections {
+      warning.1 = warning.1.replace("{misspelled} And 2", "{chosen} And 2")
+    }
+  }
+
+  expect corrected == outcome(mended_addresses, mended_exclusions, Map())
 }

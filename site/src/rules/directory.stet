@@ -2,17 +2,28 @@
 // words don't show where its street ends.
 import unicode
 import ./address
+import ./correction { Corrections }
 import ./door { Building }
 import ./street_name { plain_words }
 
-// Each street is kept with its key.
-pub type Directory { streets: Map<Text, Text>, buildings: Set<Building> }
+// Each street is kept with its key, under its misspelled names too. `written` has the buildings as
+// the addresses spell them, and `buildings` has them once they're corrected.
+pub type Directory {
+  streets: Map<Text, Text>,
+  written: Set<Building>,
+  buildings: Set<Building>,
+  corrections: Corrections,
+}
 
-pub fn Directory.new(buildings: [Building]) -> Directory {
-  streets = Set.of(buildings.map(building => copy building.street)).keys()
+pub fn Directory.new(written: [Building], corrections: Corrections) -> Directory {
+  buildings = written.map(building => correction.of_building(corrections, building))
+  listed = Set.of(buildings.map(building => copy building.street))
+  misspelled = corrections.filter((_, chosen) => listed.has(chosen))
   Directory {
-    streets: Map.of(streets, street => (copy street, key_of(plain_words(street)))),
+    streets: Map.of(listed.keys() + misspelled.keys(), street => (copy street, key_of(plain_words(street)))),
+    written: Set.of(written),
     buildings: Set.of(buildings),
+    corrections,
   }
 }
 
@@ -29,12 +40,26 @@ pub fn Directory.streets_beginning(self, words: [Text]) -> List<Text> {
   found
 }
 
-// Returns each building whose number and whole street this line's address begins with.
+// Returns each building whose number and whole street this line's address begins with, corrected.
 pub fn Directory.buildings_beginning(self, line: Str) -> List<Building> {
   opening = address.opening_of(line) else return []
-  @streets_beginning(opening.rest)
-    .map(street => opening.building_on(street))
-    .filter(building => @buildings.has(building))
+  var found = Set<Building>()
+  for street in @streets_beginning(opening.rest) {
+    building = opening.building_on(street)
+    meant = correction.of_building(@corrections, building)
+
+    // A correction is for a whole name, so one for Oak says nothing of "12 Oak Ave".
+    is_other_street = @corrections.has(street) and has_type_after(street, opening.rest)
+    if @written.has(building) or (@buildings.has(meant) and not is_other_street) { found.add(meant) }
+  }
+
+  found.keys()
+}
+
+// The words begin with the street.
+fn has_type_after(street: Str, words: [Text]) -> Bool {
+  size = plain_words(key_of(plain_words(street))).size
+  plain_words(key_of(words)).get(size) is some(next) and street_name.is_street_type(next)
 }
 
 // Spells words with a space after each, and without the marks that may join a remark to a street.

@@ -54,11 +54,17 @@ pub fn Listing.corrected(self, corrections: Corrections) -> Listing {
   }
 }
 
-// Reads the do-not-leaflet list, against the addresses that are listed.
-pub fn Listing.read_exclusions(text: Str, listed: Listing) -> Listing {
+// Reads the do-not-leaflet list, against the addresses as they're written. It's corrected as they
+// are, or a correction would send a leaflet to a door that both lists misspell.
+pub fn Listing.read_exclusions(
+  text: Str,
+  written: Listing,
+  corrections: Corrections = Map(),
+) -> Listing {
   directory = Directory(
-    listed.entries.map(entry => entry.door.building)
-      + listed.unread.filter_map(unread => unread.building)
+    written.entries.map(entry => entry.door.building)
+      + written.unread.filter_map(unread => unread.building),
+    corrections,
   )
   var listing = Listing {}
   for line in lines_of(text) {
@@ -67,7 +73,7 @@ pub fn Listing.read_exclusions(text: Str, listed: Listing) -> Listing {
     if fault is some(why) { listing.unread.push(Unread { line, why }) }
   }
 
-  listing
+  listing.corrected(corrections)
 }
 
 // Returns what a line keeps out, and any fault to warn of. To be safe, a line that's only partly
