@@ -8,6 +8,7 @@ import ./map/shading
 import ./rules/campaign { Campaign }
 import ./rules/balance { Volunteers }
 import ./rules/block { BlockId }
+import ./rules/correction
 import ./rules/deal { Assignment }
 import ./rules/handover
 import ./rules/hold
@@ -35,6 +36,7 @@ pub live is_example = @saved.has_lists_of(example_campaign)
 live addresses = @saved.addresses
 live exclusions = @saved.exclusions
 live streets = @saved.streets
+live saved_corrections = @saved.corrections
 pub live pace = @saved.pace
 live volunteers = @saved.volunteers
 pub live limit = @saved.limit
@@ -42,11 +44,13 @@ live seed = @saved.seed
 live locked_blocks = @saved.locked
 live locked_holders = @saved.holders
 
-pub live listed = Listing.read(@addresses)
-pub live excluded = Listing.read_exclusions(@exclusions, @listed)
-pub live eligible = roll.eligible(@listed.doors(), @excluded.doors())
 live street_lines = StreetList.read(@streets)
 pub live town = Town(@street_lines)
+pub live corrections = correction.in_use(@saved_corrections, @town.blocks)
+live written = Listing.read(@addresses)
+pub live listed = @written.corrected(@corrections)
+pub live excluded = Listing.read_exclusions(@exclusions, @written, corrections: @corrections)
+pub live eligible = roll.eligible(@listed.doors(), @excluded.doors())
 pub live survey = Survey(@town, @eligible, @pace)
 
 live restored: List<Assignment>? = if @limit is some(limit) {
@@ -74,6 +78,8 @@ pub live workloads =
 
 live unread = @listed.unread_except(@excluded)
 pub live unplaced = report.unplaced(@town, @plan, @unread)
+pub live unknown_streets = correction.unknown_streets(@plan.unplaced, @town.blocks)
+pub live known_streets = correction.choices(@town.blocks)
 
 pub live ledger_rows = ledger.rows(@listed, @plan, @unread)
 
@@ -107,6 +113,9 @@ pub fn set_limit(minutes: WalkLimit?) {
     it.unlock()
   })
 }
+
+// This takes the place of any correction that the street has, which can't be in use.
+pub fn correct(misspelled: Text, chosen: Text) { change(it => it.corrections[misspelled] = chosen) }
 
 pub fn can_hand_over(block: BlockId, to: Size) -> Bool {
   handover.moved(@survey, @territories, block, to) is not none

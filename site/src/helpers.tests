@@ -1,3 +1,4 @@
+import csv
 import json
 import test_tabs { BrowserTab, css, open_blank_tab, role }
 import ./rules/balance { Volunteers }
@@ -138,4 +139,46 @@ pub fn cut_names(tab: BrowserTab, map: Str) -> List<Text> {
   }
 
   cut
+}
+
+// What Territories says of each street that isn't in the junctions.
+pub fn unknown_streets(tab: BrowserTab) -> List<Text> {
+  tab.click("Territories")
+  tab.texts(css(".unknown-streets .about"))
+}
+
+pub fn read_as(tab: BrowserTab, misspelled: Str, chosen: Str) {
+  tab.click("Territories")
+  tab.click("Read {misspelled} as…")
+  tab.click(role(:menuitem, chosen))
+}
+
+pub const oka_addresses = "12 Oak St\n14 Oka St\n16 OKA STREET, Apt 3\n113 oka st."
+pub const oak_junction = "0 Oak St, 100 Oak St"
+
+pub fn alone_on_oak(addresses: Str, exclusions: Str = "") -> BrowserTab {
+  open_campaign(Campaign { addresses, streets: oak_junction, exclusions, volunteers: 1 })
+}
+
+pub fn sheet_loads(tab: BrowserTab) -> List<Text> {
+  tab.click("Sheets")
+  tab.texts(css(".load b"))
+}
+
+pub fn sheet_doors(tab: BrowserTab) -> List<Text> {
+  tab.click("Sheets")
+  tab.texts(css(".door"))
+}
+
+pub fn unplaced_addresses(tab: BrowserTab) -> List<Text> {
+  tab.click("Territories")
+  tab.texts(css(".unplaced b"))
+}
+
+// The Address column of a fresh download.
+pub fn downloaded_addresses(tab: BrowserTab) -> List<Text> {
+  tab.click("Sheets")
+  tab.click("Download all as CSV")
+  downloads = tab.downloads()
+  csv.rows(downloads[downloads.size - 1].text(), ',')[1..].map(row => copy row[3])
 }

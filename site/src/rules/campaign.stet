@@ -2,6 +2,7 @@
 import json { Json }
 import ./balance { Volunteers }
 import ./block { Block }
+import ./correction { Corrections }
 import ./effort { Pace }
 import ./limit { WalkLimit }
 
@@ -10,6 +11,8 @@ pub data Campaign {
   addresses: Text = "",
   streets: Text = "",
   exclusions: Text = "",
+  // These are kept whether or not they're in use.
+  corrections: Corrections = Map(),
   volunteers: Volunteers = 12,
   limit: WalkLimit? = none,
   pace: Pace = Pace {},

@@ -9,6 +9,7 @@ import ../rules/limit
 import ./roster { Roster }
 import ./selection
 import ./town_map { TownMap }
+import ./unknown_streets { UnknownStreets }
 import ./unplaced { UnplacedList }
 import ./workloads { Workloads }
 
@@ -31,6 +32,7 @@ pub view Territories() {
   if not desk.unplaced.is_empty() {
     <section class="card stack">
       <h3>"Unplaced"</h3>
+      <UnknownStreets/>
       <UnplacedList/>
     </section>
   }
