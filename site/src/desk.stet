@@ -117,6 +117,10 @@ pub fn set_limit(minutes: WalkLimit?) {
 // This takes the place of any correction that the street has, which can't be in use.
 pub fn correct(misspelled: Text, chosen: Text) { change(it => it.corrections[misspelled] = chosen) }
 
+pub fn remove_correction(misspelled: Text) {
+  change(it => it.corrections.retain((street, _) => street != misspelled))
+}
+
 pub fn can_hand_over(block: BlockId, to: Size) -> Bool {
   handover.moved(@survey, @territories, block, to) is not none
 }

@@ -5,6 +5,7 @@ import extra/code_view
 import widgets/toasts
 import ../desk
 import ../rules/problems { Problem }
+import ./corrections { CorrectionList }
 
 const max_problems_shown = 8
 
@@ -55,6 +56,7 @@ pub view Lists() {
       "These go on no sheet. An address with no apartment keeps its whole building out."
     </PastedList>
   </div>
+  <CorrectionList/>
 }
 
 view PastedList(

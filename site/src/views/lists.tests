@@ -131,6 +131,7 @@ test "whatever has been entered, it's still saved while the page asks about disc
     Campaign { addresses: "1 Oak St" },
     Campaign { streets: "0 Oak St" },
     Campaign { exclusions: "1 Oak St" },
+    Campaign { corrections: Map.of(["Oka St"], it => (Text(it), "Oak St")) },
     Campaign { volunteers: 3 },
     Campaign { pace: Pace { house: 60 } },
     Campaign { names: ["Ada"] },
