@@ -115,10 +115,23 @@ pub fn set_limit(minutes: WalkLimit?) {
 }
 
 // This takes the place of any correction that the street has, which can't be in use.
-pub fn correct(misspelled: Text, chosen: Text) { change(it => it.corrections[misspelled] = chosen) }
+pub fn correct(misspelled: Text, chosen: Text) {
+  change_corrections(it => it.corrections[misspelled] = chosen)
+}
 
 pub fn remove_correction(misspelled: Text) {
-  change(it => it.corrections.retain((street, _) => street != misspelled))
+  change_corrections(it => it.corrections.retain((street, _) => street != misspelled))
+}
+
+// The doors decide where a late block goes, and which part a locked packet keeps if it's cut in
+// two. If a locked packet would lose a door that way, the locked ones are saved as they stood.
+fn change_corrections(make_change: pure fn(edit Campaign)) {
+  before: List<List<BlockId>> = if @is_locked { copy @territories[..@locked_blocks.size] } else { [] }
+  as_they_stood = locked.renewed(@survey, before, @locked_blocks)
+  change(make_change)
+  if not locked.keeps_doors(@survey, before, @territories) {
+    change(it => it.locked = copy as_they_stood)
+  }
 }
 
 pub fn can_hand_over(block: BlockId, to: Size) -> Bool {

@@ -37,6 +37,15 @@ pub fn renewed(
   saved
 }
 
+// Whether each territory from before a change still has all of its blocks that have doors.
+pub fn keeps_doors(survey: Survey, before: [Territory], after: [Territory]) -> Bool {
+  for at, territory in before {
+    if territory.any(block => survey.has_doors(block) and not after[at].has(block)) { return false }
+  }
+
+  true
+}
+
 fn by_name(town: Town, territories: [Territory]) -> List<List<Block>> {
   territories.map(territory => territory.map(block => town.blocks[block]))
 }

@@ -1,8 +1,10 @@
 import graph
 import ./balance { propose }
+import ./effort { Pace }
 import ./helpers { houses, straight_street, survey_of }
 import ./made_up { Crew, Minutes }
 import ./packing
+import ./roll { Listing }
 import ./split
 
 // Locks an uneven split of a street's first four blocks, and fits it to these junctions.
@@ -169,4 +171,44 @@ test "with a limit, late blocks go where the rules say, and locked ones stay, in
 
     totals[packet.volunteer] += seconds
   }
+}
+
+// A correction changes only the doors, and the page saves the locked packets if any would lose one.
+test "once they're saved as they stand, locked packets keep their blocks whatever the doors" (
+  seed: u32,
+  volunteers: Crew,
+  limit: Minutes?,
+) {
+  first = made_up.survey(seed)
+  packets = if limit is some(minutes) {
+    fresh(first, volunteers, minutes, seed)
+  } else {
+    deal.one_each(propose(first, volunteers, seed, rounds: 10))
+  }
+
+  saved = by_name(first.town, territories_of(packets))
+  before = made_up.changed_survey(seed)
+  stood = (refit(before, saved, holders_of(packets), volunteers, limit) else return)[..saved.size]
+
+  streets = before.town.blocks.map(block => "{block.low} {block.street}").join("\n")
+  after = Survey(before.town, Listing.read(made_up.addresses(streets, seed + 2)).doors(), Pace {})
+  fitted =
+    refit(after, renewed(before, stood, saved), holders_of(packets), volunteers, limit) else []
+  made_up.expect_lawful(after, fitted)
+  for at, territory in stood {
+    expect territory.all(block => fitted[at].has(block) or not after.has_doors(block))
+  }
+
+  expect keeps_doors(after, stood, fitted)
+}
+
+fn refit(
+  survey: Survey,
+  saved: [List<Block>],
+  holders: [Size],
+  volunteers: Crew,
+  limit: Minutes?,
+) -> List<Territory>? {
+  minutes = limit else return restore(survey, saved)
+  territories_of(try restore_within(survey, saved, holders, volunteers, minutes))
 }
