@@ -68,6 +68,23 @@ print(f"{len(exclusions)} exclusions in {time.time() - began:.1f} s")
 
 assert sum(doors) == len(addresses) - len(exclusions), doors
 
+# Every street is misspelled in both lists, and all but one are corrected.
+streets = sorted({address.split(" ", 1)[1] for address in addresses})
+misspelled = [address.replace(" ", " X", 1) for address in addresses]
+left = [address for address in misspelled if address.endswith(" XR0 St")]
+kept_out = misspelled[::4]
+began = time.time()
+page = page_with({
+    "addresses": "\n".join(misspelled), "streets": "\n".join(junctions),
+    "exclusions": "\n".join(f"{address} dog" for address in kept_out),
+    "corrections": {f"X{street[0].lower()}{street[1:]}": street for street in streets if street != "R0 St"},
+})
+doors = [int(count.replace(",", "")) for count in re.findall(r">([\d,]+) doors<", page)]
+print(f"{len(streets) - 1} corrections in {time.time() - began:.1f} s")
+
+assert len(doors) == 13 and sum(doors) == len(addresses) - len(kept_out), doors
+assert doors[-1] == len(set(left) - set(kept_out)) and page.count("Read as…") == 1, doors
+
 
 def with_limit(addresses, junctions, volunteers, limit):
     """Checks that every door is in a packet that keeps to the limit, and returns how many there are."""

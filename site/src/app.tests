@@ -1,5 +1,5 @@
 import test_tabs { css, role }
-import ./helpers { limit_to, village_for }
+import ./helpers { alone_on_oak, limit_to, read_as, village_for }
 
 with test_tabs
 
@@ -12,6 +12,17 @@ test "every stage fits a phone" {
     tab.click(role(:tab, stage.label))
     expect not tab.overflows_horizontally(css("html"))
   }
+}
+
+test "long names of streets to correct fit a phone" {
+  set_time_limit(120s)
+  long = "Llanfairpwllgwyngyllgogerychwyrndrobwllllantysiliogogogoch"
+  tab = alone_on_oak("1 {long} St\n1 {long} Ave")
+  tab.resize(390, 800)
+  read_as(tab, "{long} St", "Oak St")
+  expect not tab.overflows_horizontally(css("html"))
+  tab.click("Lists")
+  expect tab.is_visible(css(".corrections")) and not tab.overflows_horizontally(css("html"))
 }
 
 test "clicking and typing at random never breaks the page" {

@@ -3,7 +3,7 @@
 import csv
 import random { Rng }
 import test_tabs { BrowserTab, css }
-import ./helpers { change_campaign, give, open_campaign, share_among }
+import ./helpers { change_campaign, give, open_campaign, read_as, share_among }
 import ./rules/block { Block }
 import ./rules/campaign { Campaign }
 import ./rules/effort { duration }
@@ -57,6 +57,7 @@ type Act =
   | garble
   | relent
   | add_barrier
+  | correct
   | move
   | give_away
   | recruit
@@ -96,13 +97,13 @@ test "with a limit, they reach the handout list too, and all agree on who has wh
 }
 
 fn quick_acts() -> List<Act> {
-  Act.all.filter(act => act is not :move | :print | :give_away | :recruit)
+  Act.all.filter(act => act is not :correct | :move | :print | :give_away | :recruit)
 }
 
 // The other acts need Chromium, where a session takes several seconds, so there are only a few.
 test "the same holds when blocks are moved by hand and the sheets are printed" {
   set_time_limit(240s)
-  play_session(each(0..6), 3, none, quick_acts() + [Act.print, :move, :move, :move])
+  play_session(each(0..6), 3, none, quick_acts() + [Act.print, :move, :move, :move, :correct])
 }
 
 test "with a limit, it also holds when packets are given away and volunteers join" {
@@ -134,6 +135,7 @@ fn Session.play(edit self, act: Act) {
     :garble => @garble()
     :relent => @relent()
     :add_barrier => @add_barrier()
+    :correct => @correct()
     :move => @move_a_block()
     :give_away => @give_away()
     :recruit => @recruit()
@@ -304,6 +306,39 @@ fn Session.add_barrier(edit self) {
   line = @rng.sample(@blocks, 2).map(block => "{block.low} {block.street}").join(" | ")
   @change(it => it.streets.add("\n{line}"))
   @promised = Map()
+}
+
+// Adds homes on a street that both lists misspell, and corrects it.
+fn Session.correct(edit self) {
+  known = @blocks[..@blocks.size - 1]
+  street = known[@rng.below(known.size)].street
+  misspelled = "Wrong {street}"
+  var lines = "", exclusion = ""
+  for block in known.filter(block => block.street == street) {
+    for house in 1..=4 {
+      home = Home { number: block.low + house, street }
+      line = Home { ..home, street: misspelled }.scrawled(edit @rng)
+      lines.add("{line}\n")
+      @listed.push(home)
+      if @rng.chance(0.25) {
+        exclusion.add("{line}\n")
+        @excluded.push(home)
+      }
+    }
+  }
+
+  // This one has no block, so the street has a door to name whatever is excluded.
+  @listed.push(Home { number: 9999, street })
+  @change(it => {
+    it.addresses.add("{lines}9999 {misspelled}\n")
+    it.exclusions.add(exclusion)
+  })
+
+  @tab.click("Territories")
+  was_locked = @tab.is_visible("Unlock")
+  read_as(@tab, misspelled, street)
+  expect @tab.is_visible("Unlock") == was_locked
+  @tab.click("Sheets")
 }
 
 // Gives away the first block that can move, which takes its own doors and no others.
