@@ -126,7 +126,12 @@ pub fn remove_correction(misspelled: Text) {
 // The doors decide where a late block goes, and which part a locked packet keeps if it's cut in
 // two. If a locked packet would lose a door that way, the locked ones are saved as they stood.
 fn change_corrections(make_change: pure fn(edit Campaign)) {
-  before: List<List<BlockId>> = if @is_locked { copy @territories[..@locked_blocks.size] } else { [] }
+  before: List<List<BlockId>> = if @is_locked {
+    copy @territories[..@locked_blocks.size]
+  } else {
+    []
+  }
+
   as_they_stood = locked.renewed(@survey, before, @locked_blocks)
   change(make_change)
   if not locked.keeps_doors(@survey, before, @territories) {

@@ -20,7 +20,10 @@ pub fn Directory.new(written: [Building], corrections: Corrections) -> Directory
   listed = Set.of(buildings.map(building => copy building.street))
   misspelled = corrections.filter((_, chosen) => listed.has(chosen))
   Directory {
-    streets: Map.of(listed.keys() + misspelled.keys(), street => (copy street, key_of(plain_words(street)))),
+    streets: Map.of(
+      listed.keys() + misspelled.keys(),
+      street => (copy street, key_of(plain_words(street))),
+    ),
     written: Set.of(written),
     buildings: Set.of(buildings),
     corrections,
@@ -50,7 +53,9 @@ pub fn Directory.buildings_beginning(self, line: Str) -> List<Building> {
 
     // A correction is for a whole name, so one for Oak says nothing of "12 Oak Ave".
     is_other_street = @corrections.has(street) and has_type_after(street, opening.rest)
-    if @written.has(building) or (@buildings.has(meant) and not is_other_street) { found.add(meant) }
+    if @written.has(building) or (@buildings.has(meant) and not is_other_street) {
+      found.add(meant)
+    }
   }
 
   found.keys()

@@ -39,6 +39,11 @@ pub fn renewed(
 
 // Whether each territory from before a change still has all of its blocks that have doors.
 pub fn keeps_doors(survey: Survey, before: [Territory], after: [Territory]) -> Bool {
+  require before.size <= after.size
+  claim result == every at, territory in before {
+    every block in territory { after[at].has(block) or not survey.has_doors(block) }
+  }
+
   for at, territory in before {
     if territory.any(block => survey.has_doors(block) and not after[at].has(block)) { return false }
   }

@@ -42,6 +42,17 @@ pub fn Listing.read(text: Str) -> Listing {
 
 // Puts the buildings of each misspelled street on the one that was chosen for it.
 pub fn Listing.corrected(self, corrections: Corrections) -> Listing {
+  // No line is lost or changed, and nor is any part of a door but its street.
+  claim result.entries.size == @entries.size and result.unread.size == @unread.size
+  claim every at, entry in @entries {
+    result.entries[at].line == entry.line
+      and correction.is_read_as(corrections, entry.door, result.entries[at].door)
+  }
+
+  claim every at, unread in @unread {
+    result.unread[at].line == unread.line and result.unread[at].why == unread.why
+  }
+
   Listing {
     entries: @entries.map(entry => Entry {
       ..entry,
@@ -126,6 +137,12 @@ pub spec fn is_excluded(door: Door, exclusions: [Door]) -> Bool {
   any exclusion in exclusions {
     exclusion.building == door.building and covers(exclusion.parts, door.parts)
   }
+}
+
+// Correcting both lists gives no leaflet to a door that was excluded.
+pub proof fn excluded_doors_stay_out(excluded: Listing, corrections: Corrections, door: Door) {
+  require is_excluded(door, excluded.doors())
+  claim is_excluded(correction.of_door(corrections, door), excluded.corrected(corrections).doors())
 }
 
 // Returns each listed door that isn't excluded, once.
