@@ -90,6 +90,12 @@ test "an exclusion on a longer street isn't corrected, but still keeps out what 
     == ["12 Oak St"]
 }
 
+test "correcting one street lets no door back in on another, unless the exclusion is now exact" {
+  corrections = corrections_of([("Oka St", "Oak St")])
+  expect outcome("14 Oak\n16 Oka St", "14 Oak St", corrections).eligible == ["16 Oak St"]
+  expect outcome("14 Oak\n14 Oka St", "14 Oak St", corrections).eligible == ["14 Oak"]
+}
+
 // Each street as somebody writes it, and as it would be mended by hand.
 const slips: List<(Text, Text)> = [
   ("Oak St", "Oak St"), ("oka street", "Oak St"), ("OAKE ST.", "Oak St"), ("Oka Ave", "Oka Ave"),

@@ -11,6 +11,7 @@ import ./street_name { plain_words }
 pub type Directory {
   streets: Map<Text, Text>,
   written: Set<Building>,
+  written_streets: Set<Text>,
   buildings: Set<Building>,
   corrections: Corrections,
 }
@@ -25,12 +26,20 @@ pub fn Directory.new(written: [Building], corrections: Corrections) -> Directory
       street => (copy street, key_of(plain_words(street))),
     ),
     written: Set.of(written),
+    written_streets: Set.of(written.map(building => copy building.street)),
     buildings: Set.of(buildings),
     corrections,
   }
 }
 
 pub fn Directory.has_street(self, street: Str) -> Bool { @streets.has(street) }
+
+// Whether an exclusion of this building means just that. A street that's only listed through a
+// correction isn't enough, or "14 Oak St" would stop keeping out the "14 Oak" that it may mean.
+pub fn Directory.is_sure_of(self, building: Building) -> Bool {
+  @written_streets.has(building.street)
+    or @buildings.has(correction.of_building(@corrections, building))
+}
 
 // Returns each street whose whole name these words begin with.
 pub fn Directory.streets_beginning(self, words: [Text]) -> List<Text> {

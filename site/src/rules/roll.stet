@@ -98,7 +98,8 @@ fn read_exclusion(line: Str, directory: Directory) -> (List<Door>, Unreadable?) 
 
   building = address.building_of(line)
   is_on_known_street = building is some(it) and directory.has_street(it.street)
-  fitting = if is_on_known_street { [] } else { directory.buildings_beginning(line) }
+  is_sure = building is some(it) and directory.is_sure_of(it)
+  fitting = if is_sure { [] } else { directory.buildings_beginning(line) }
   var whole = fitting.map(it => Door { building: it })
   if whole.is_empty() and building is some(it) { whole.push(Door { building: it }) }
 
