@@ -15,7 +15,7 @@ The page opens on a made-up town. Press **Use my own lists**, and go through the
 2. **Doors.** See how each line was taken apart, and which packet has it.
 3. **Effort.** See the doors by block and side, and set how long houses and buildings take.
 4. **Territories.** Choose the number of volunteers, name them, and set any walk limit. Click a block to give
-   it to a neighbor.
+   it to a neighbor, or correct a misspelled street.
 5. **Sheets.** Print them, or download a spreadsheet.
 
 Addresses go one to a line, as in `12 Oak St`, `Apt 3B, 14 oak street` or `20 Oak St Apts 1-24`. Each
@@ -157,6 +157,15 @@ before a plan is made of them, and that a plan then keeps them whole is only tes
 | A packet's summary says that it's over just if its estimate is, by however little. It's listed under its own volunteer, and no other. | `report.summaries`, `report.workloads` |
 | Packets that meet get different places in the palette. | `shading.distinct` |
 
+These are proved of corrections. That the page hands both lists the same ones is only tested.
+
+| Rule | Claimed by |
+|-|-|
+| A correction is in use just if it's saved, and the junctions have its chosen street and lack the misspelled one. So a door that has a block as it's written is never changed. | `correction.in_use`, `placed_doors_stay` |
+| Correcting a list puts each door of a misspelled street on the chosen one. It changes no other door, no number or apartment, and no line's text, and a line that can't be read stays so. | `Listing.corrected` |
+| An exclusion, once it's read, keeps its doors out when both are corrected. Reading one that has a remark, in either spelling, is only tested. | `excluded_doors_stay_out` |
+| The streets that are named are just those that have unplaced doors and aren't in the junctions, each with its count, and most doors first. The order of ties is only tested. | `correction.unknown_streets` |
+
 The rest is only tested. Made-up towns, which have barriers, corners written in pairs, turnings in the
 middle of blocks and few or many doors, try these:
 
@@ -170,11 +179,13 @@ middle of blocks and few or many doors, try these:
   lock, and that a locked territory that's cut in two keeps some of its doors.
 - That a lock or a move leaves territories which a plan keeps whole, so that no other packet takes a block
   that was kept. That every move that's allowed is accepted.
+- That once locked packets are saved as they stand, no change of doors takes a block from them. Fixed cases try
+  that a correction saves them when it has to, which is what keeps it from moving a locked packet's door.
 - The passing of each stage's answer to the next, and on to the sheets, the spreadsheet and the unplaced
   list. site/src/session.tests plays sessions of late addresses, exclusions, barriers, lines that hold the
   sheets back, downloads and reloads on the page, and compares all three with a plain model. Six more
-  sessions also print and move blocks. Others have a limit, give packets away and add volunteers, and check
-  the marks, and that the sheets, the handout list and the spreadsheet agree on who has what.
+  sessions also print, move blocks and correct a street. Others have a limit, give packets away and add
+  volunteers, and check the marks, and that the sheets, the handout list and the spreadsheet agree on who has what.
 
 And these have tests of their own, mostly on fixed cases:
 
@@ -184,6 +195,8 @@ And these have tests of their own, mostly on fixed cases:
   warns of an exclusion that it can't read or that matches nothing. The proofs alone would allow a reader
   that refused every exclusion, so generated lines try that one keeps its door out whatever remark follows,
   and that a second address on its line is noticed. Others try a door's parts, quadrants and postcodes.
+- That corrections are saved, removed and discarded, don't print, and leave the pasted text alone. Generated
+  lists try that they come to the same as mending both lists by hand.
 - The estimates and the balance. Each walk in the example is within a tenth of the average, but no
   bound holds for every town. Under a limit, sixty small towns are compared with trying every split, and
   test/large_town.py tries grids of 11,040 and 20,755 doors.
@@ -215,6 +228,11 @@ And these have tests of their own, mostly on fixed cases:
   it's given away. It has no sheet, isn't on the handout list, and doesn't count in "Walk 2 of 3".
 - While the junctions have none of a lock's blocks, nothing is locked. Changing the limit then discards that
   lock. If a volunteer is dropped then, their packets go to the least busy when the lock comes back.
+- If making or removing a correction would take a door from a locked packet, the locked packets are first saved as
+  they stand. That can happen to a late block that has joined one, or to one that's cut in two. Otherwise a
+  correction saves no packet, so one that a late block has started may still be renumbered or dealt again.
+- A street has one correction. If that's not in use, a new choice replaces it. One never leads on to another.
+- A street's count leaves out repeats, excluded doors and unreadable lines. `2nd Ave` comes before `10th Ave`.
 - A line that could mean two things, such as `12-14 Oak St`, is unplaced and not guessed at. So is one with
   several doors that aren't one range, such as `Apts 1-3, 7`, `Front and Rear` or `12 Oak St, and 14 Oak St`.
 - An exclusion that can't be read gives a warning. If its building is clear, as in `12 Oak St Apt 3 dog`,
@@ -222,6 +240,9 @@ And these have tests of their own, mostly on fixed cases:
 - If no address has an exclusion's street, it keeps out each listed building whose number and whole street it
   begins with, and warns. So `12 Oak St dog` keeps out 12 Oak St. One for an apartment that isn't listed
   keeps nothing out, and warns.
+- That works in either spelling of a corrected street, though a correction for `Oak` doesn't make `12 Oak Ave`
+  keep out a door that's listed as `12 Oak St`. If only a correction gives an address the exclusion's street, the
+  exclusion goes on keeping out what it begins with, unless its own building is now listed.
 - After a comma, whatever begins like an apartment or a floor is taken for one. So `No 3 and 4` and
   `2nd floor is vacant` are unclear apartments.
 - A door's building, lot, floor, apartment and room may come in any order, so `Fl 2, Apt 3` and `Apt 3, Fl 2`
@@ -253,6 +274,7 @@ Addresses:
 
 Junctions:
 
+- Corrections don't apply to the junctions, where a misspelled street counts as a real one.
 - A misspelled block on a barrier line, or one with a bare remark as in `100 Oak St railway`, is taken for
   another block. That bars nothing and holds nothing back. It warns, unless it's written alike on two lines.
 - A real triangle of streets that's written in pairs is closed if it has a barrier. To keep it open, name one
@@ -283,3 +305,4 @@ It uses Stet's look, tabs, dialog, menus, toasts, tooltips, icons, uploads, data
 It leaves out sortable, since a walk's order comes from the streets and a block can only move to a
 neighbor. It also leaves out panes, since the map zooms and has to stack above the list on a phone.
 The handout list isn't a data_table, which draws one page or the rows in view, since all of it has to print.
+"Read as…" is a menu and not a combobox, since it's one choice from a fixed list, and typing finds a street there too.
