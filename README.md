@@ -117,54 +117,65 @@ one `Boat Slip 4` by itself.
 
 ## The rules
 
-These are proved of the doors and junctions as they were read, for any territories that the search or
-the organizer proposes. The claims are in site/src/rules, and none is only checked at run time.
+The proofs start from the doors and junctions as the page has read them. **Reading the lists is only tested.** A
+misread line can lose a door, let an excluded one through or leave a barrier out, and no rule here would notice.
+Doors shows how each address was read, and REVIEWS.md has the known cases. The time estimates, and what's drawn
+or printed from a plan, are only tested too.
+
+These are proved for any territories that the page or the organizer chooses. A leg is one side of one block. The
+claims are in site/src/rules, and none is only checked at run time.
 
 | Rule | Claimed by |
 |-|-|
-| A door is eligible, once, just if it's listed and not excluded. An exclusion with no parts covers its whole building. Any other covers a door there if either has all of the other's parts, and never the main door. | `roll.eligible` |
-| Every eligible door is in exactly one packet or is unplaced, and no other door is in either. So an excluded door is in neither. | `Plan.new`, `excluded_doors_appear_nowhere` |
-| A building is never divided: a leg of a walk that has one of its eligible doors has them all. | `Plan.new` |
+| A door is eligible if it's listed and not excluded, and not otherwise. A repeat counts once. | `roll.eligible` |
+| Excluding a plain address keeps out its whole building. Excluding `Fl 2, Apt 3` keeps out a door that's named the same, more fully, or as just `Fl 2` or `Apt 3`, but not the main door. | `roll.eligible` |
+| Every eligible door is in exactly one packet or is unplaced. No other door is in either, so no excluded one is. | `Plan.new`, `excluded_doors_appear_nowhere` |
+| A building is never divided: a leg that has one of its eligible doors has them all. | `Plan.new` |
 | No two packets share a block. | `Plan.new` |
 | Each territory is connected through the supplied junctions without crossing a barrier, and a packet's doors are all in its territory. | `Plan.new`, `Town` |
-| A side of a junction is closed just if it contradicts a barrier, by joining two blocks that one parts or by leading round one at its corner. Its line is then among those to warn of. | `Town`, `Town.new` |
-| A way round a barrier is found just if two blocks that it parts both meet one third block. | `Town.way_round` |
-| The lines that hold the sheets back are just those named above. Which lines are unused or unreadable, have several addresses or repeat an address is only tested. | `hold.in_streets`, `hold.in_exclusions` |
-| A packet has the whole territory that was proposed for it, if each block there meets one before it and none was proposed for an earlier packet. No door on a packet's blocks is left unplaced. | `Plan.new` |
-| A walk has one leg for each side of each of its blocks. A leg has only that side's doors, with odd numbers rising and even numbers falling. | `Plan.new` |
-| Each leg begins at the corner where the last one ended, on the same side of every barrier there. The one exception is a turning in the middle of a block. Then the leg has a way to get there, which keeps to the territory and never jumps or crosses a barrier. | `Plan.new`, `Trail` |
-| The unplaced list has a row for each unplaced door and each unreadable line that it's given, and no others. Grouping a leg's doors by building keeps them all, in order. | `report.unplaced`, `stops` |
+| A junction, or one side of it, is closed only if it joins two blocks that a barrier parts, or leads round a barrier at its corner. Then it always is, and its line is listed for a warning. | `Town`, `Town.new` |
+| If two blocks that a barrier parts both meet a third, the page finds that way round. It finds no false ones. | `Town.way_round` |
+| The lines that hold the sheets back are just those named above. Telling that a line is unused, unreadable, a repeat or has several addresses is only tested. | `hold.in_streets`, `hold.in_exclusions` |
+| A packet gets all the blocks that were chosen for it, if each meets one that was chosen before it and none was chosen for an earlier packet. No door on a packet's blocks is left unplaced. | `Plan.new` |
+| A walk has one leg for each side of each of its blocks. A leg has only that side's doors, with odd numbers rising and even numbers falling. Which end of a block has the low numbers isn't proved. | `Plan.new` |
+| Each leg begins at the corner where the last one ended, on the same side of any barrier. At a turning in the middle of a block, the leg may have a way to its start instead, which stays in the territory and crosses no barrier. | `Plan.new`, `Trail` |
+| The unplaced list has a row for each unplaced door and each unreadable line, and no others. Leaving off the unreadable lines that are excluded is only tested. | `report.unplaced` |
+| Grouping a leg's doors by building keeps them all, in order. | `stops` |
 
-site/src/app.stet claims that the page starts no printing and no download until it has asked whether the
-sheets are held back, and found that they aren't. What the browser's own Print gives is only tested.
+site/src/app.stet proves that the page starts no printing and no download until it has checked that the sheets
+aren't held back. What the browser's own Print gives is only tested.
 
-These two are proved of the territories before they're saved or after they're looked up, so long as each
-block still meets one before it:
+The rules below for locks, moves and splits are about choosing each packet's blocks. That the packet then gets all
+of those blocks, and that a lock is saved and read back whole, are only tested.
 
-| Rule | Claimed by |
-|-|-|
-| After a late change, a locked territory keeps each of its blocks that has doors. | `locked.refitted` |
-| A move that's accepted gives the block to the chosen packet, takes no other block with doors from anyone, and leaves every territory connected. | `handover.moved` |
-
-With a walk limit, all of the above still applies, and these are proved too. The first three are of the packets
-before a plan is made of them, and that a plan then keeps them whole is only tested.
+Locks and moves. A territory is *intact* if each of its blocks meets one that it took earlier. What happens to one
+that isn't, as after a change to the junctions, is only tested.
 
 | Rule | Claimed by |
 |-|-|
-| In a fresh split, whatever the search proposes, every block with doors is in a packet, and only a single block is over the limit. | `split.settled` |
-| There, each packet has one of the volunteers, and they come volunteer by volunteer. No total exceeds another by more than the busier one's shortest packet. | `split.settled` |
-| After a late change, every block with doors is in a packet. A locked packet keeps its number, and its volunteer if they're still there. If it's still connected it keeps each block that has doors. A packet that's over has gained no block, or is a new one of a single block. | `locked.refitted_within` |
-| A packet's summary says that it's over just if its estimate is, by however little. It's listed under its own volunteer, and no other. | `report.summaries`, `report.workloads` |
-| Packets that meet get different places in the palette. | `shading.distinct` |
+| After a late change, an intact locked territory keeps each of its blocks that has doors. A late block counts as locked only once it's saved, as by the next print. | `locked.refitted`, `locked.refitted_within` |
+| Among intact territories, an accepted move gives the block to the chosen packet, takes no other block with doors from anyone, and leaves them all connected. | `handover.moved` |
 
-These are proved of corrections. That the page hands both lists the same ones is only tested.
+With a walk limit, all of the above still applies, and so does this:
 
 | Rule | Claimed by |
 |-|-|
-| A correction is in use just if it's saved, and the junctions have its chosen street and lack the misspelled one. So a door that has a block as it's written is never changed. | `correction.in_use`, `placed_doors_stay` |
-| Correcting a list puts each door of a misspelled street on the chosen one. It changes no other door, no number or apartment, and no line's text, and a line that can't be read stays so. | `Listing.corrected` |
-| An exclusion, once it's read, keeps its doors out when both are corrected. Reading one that has a remark, in either spelling, is only tested. | `excluded_doors_stay_out` |
+| In a fresh split, every block with doors is in a packet, and a packet is over the limit only if it's a single block. | `split.settled` |
+| In a fresh split, each packet has a volunteer, and packets are numbered volunteer by volunteer. No volunteer's total exceeds another's by more than the busier one's shortest packet. | `split.settled` |
+| After a late change, every block with doors is in a packet. A locked packet keeps its number, and its volunteer if they're still there. A packet that's over the limit has gained no block since it was saved, or is a new one of a single block. | `locked.refitted_within` |
+| A packet counts as over the limit exactly when its estimate is over, by however little. It's listed under its own volunteer, and no other. | `report.summaries`, `report.workloads` |
+| Packets that meet get different places in the palette. That those look different isn't proved. | `shading.distinct` |
+
+With corrections:
+
+| Rule | Claimed by |
+|-|-|
+| A saved correction is in use exactly when the junctions have its chosen street and lack the misspelled one. So it never changes a door that already has a block. | `correction.in_use`, `placed_doors_stay` |
+| A correction puts each door of the misspelled street on the chosen one, and changes nothing else in the list. It replaces all that was read as the street, so an apartment that was taken for part of that, as in `14 Broadway 3B`, is lost. | `Listing.corrected` |
+| A door stays excluded when it and its exclusion are corrected alike. But the page also reads the exclusions afresh after a correction, and that's only tested. One that kept a door out as a guess can then stop doing so. | `excluded_doors_stay_out` |
 | The streets that are named are just those that have unplaced doors and aren't in the junctions, each with its count, and most doors first. The order of ties is only tested. | `correction.unknown_streets` |
+
+That both lists get the same corrections, and that a correction never moves a locked packet's door, are only tested.
 
 The rest is only tested. Made-up towns, which have barriers, corners written in pairs, turnings in the
 middle of blocks and few or many doors, try these:
@@ -193,8 +204,9 @@ And these have tests of their own, mostly on fixed cases:
   lines an exclusion covers. Generated lists try the words for an apartment or a floor, with each way of
   joining and placing them, and try that a line with several doors is read whole or refused. The page
   warns of an exclusion that it can't read or that matches nothing. The proofs alone would allow a reader
-  that refused every exclusion, so generated lines try that one keeps its door out whatever remark follows,
-  and that a second address on its line is noticed. Others try a door's parts, quadrants and postcodes.
+  that refused every exclusion, so generated lines try that one keeps its door out with many kinds of remark
+  after it, and that a second address on its line is noticed. Some remarks still defeat it, such as a phone number
+  with its area code in brackets. Other lines try a door's parts, quadrants and postcodes.
 - That corrections are saved, removed and discarded, don't print, and leave the pasted text alone. Generated
   lists try that they come to the same as mending both lists by hand.
 - The estimates and the balance. Each walk in the example is within a tenth of the average, but no
