@@ -1,6 +1,6 @@
 // Follows pasted lines through all the stages, on one block with one volunteer.
 import test_tabs { BrowserTab, css, role }
-import ./helpers { open_lists, share_among }
+import ./helpers { open_lists, share_among, totals }
 
 with test_tabs
 
@@ -8,12 +8,6 @@ fn open_oak_street(lines: [Text], kept_out: Str = "") -> BrowserTab {
   tab = open_lists(lines.join("\n"), "0 Oak St", kept_out)
   share_among(tab, 1)
   tab
-}
-
-// The doors in packets, the unplaced and the excluded.
-fn totals(tab: BrowserTab) -> List<Text> {
-  tab.click("Territories")
-  tab.texts(css(".totals dd"))[..3]
 }
 
 // The doors on each leg of the walk that has any.

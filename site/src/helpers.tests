@@ -160,6 +160,18 @@ pub fn alone_on_oak(addresses: Str, exclusions: Str = "") -> BrowserTab {
   open_campaign(Campaign { addresses, streets: oak_junction, exclusions, volunteers: 1 })
 }
 
+// The doors in packets, the unplaced and the excluded.
+pub fn totals(tab: BrowserTab) -> List<Text> {
+  tab.click("Territories")
+  tab.texts(css(".totals dd"))[..3]
+}
+
+// Each line that Lists warns of.
+pub fn warned_lines(tab: BrowserTab) -> List<Text> {
+  tab.click("Lists")
+  tab.texts(css(".problems b"))
+}
+
 pub fn sheet_loads(tab: BrowserTab) -> List<Text> {
   tab.click("Sheets")
   tab.texts(css(".load b"))

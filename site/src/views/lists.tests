@@ -1,7 +1,10 @@
 import json
-import test_tabs { css, open_blank_tab, open_tab }
+import test_tabs { BrowserTab, css, open_blank_tab, open_tab }
 import ../example
-import ../helpers { open_lists, open_village, share_among, village_addresses }
+import ../helpers {
+  oak_junction, open_campaign, open_lists, open_village, share_among, sheet_loads, totals,
+  village_addresses, warned_lines,
+}
 import ../rules/block { Block }
 import ../rules/campaign { Campaign }
 import ../rules/effort { Pace }
@@ -94,6 +97,28 @@ test "a file is added to what's there, unless it isn't text" {
   tab.type(chooser, "sheet.xlsx")
   expect tab.value("Addresses") == "1 Oak St\n3 Oak St"
   expect tab.has_text(css(".toasts"), "That file isn't plain text.")
+}
+
+// Adds a file as Excel's "CSV (Macintosh)" has it, to the first, second or third list.
+fn add_macintosh_file(tab: BrowserTab, list: Int, lines: [Text]) {
+  tab.click("Lists")
+  tab.add_file("{list}.csv", "text/csv", lines.map(line => "{line}\r").join("").bytes)
+  tab.type(css(".pasted-list:nth-child({list}) input[type=file]"), "{list}.csv")
+}
+
+test "a file whose lines end in a bare carriage return is read whole, in any list" {
+  set_time_limit(120s)
+  streets = each(oak_junction, "")
+  tab = open_campaign(Campaign { streets, volunteers: 1 })
+  if streets == "" { add_macintosh_file(tab, 2, ["# Ward 1", oak_junction]) }
+  add_macintosh_file(tab, 1, List.filled_by(100, at => "{at + 1} Oak St,Springfield,IL"))
+  expect totals(tab) == ["100", "0", "0"]
+  expect sheet_loads(tab) == ["100 leaflets, about 1 h 21 min"]
+
+  add_macintosh_file(tab, 3, ["12 Oak St - dog", "14 Oak St - moved"])
+  expect totals(tab) == ["98", "0", "2"] and warned_lines(tab) == []
+  tab.reload()
+  expect totals(tab) == ["98", "0", "2"] and warned_lines(tab) == []
 }
 
 test "two tabs can each edit a list without losing the other's work" {
