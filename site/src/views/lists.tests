@@ -121,6 +121,17 @@ test "a file whose lines end in a bare carriage return is read whole, in any lis
   expect totals(tab) == ["98", "0", "2"] and warned_lines(tab) == []
 }
 
+test "a saved list is read as its box shows it, however its lines end" {
+  set_time_limit(120s)
+  addresses = "1 Oak St\r2 Oak St\r\r\nThe Mill\n3 Oak St\r"
+  tab = open_campaign(Campaign { addresses, streets: oak_junction, volunteers: 1 })
+  expect totals(tab) == ["3", "1", "0"] and warned_lines(tab) == ["Line 4: The Mill"]
+  expect tab.value("Addresses") == "1 Oak St\n2 Oak St\n\nThe Mill\n3 Oak St\n"
+
+  // The box draws its lines over the field, and would draw a carriage return by this name.
+  expect not tab.screen().contains("U+000D")
+}
+
 test "two tabs can each edit a list without losing the other's work" {
   set_time_limit(120s)
   (first, second) = (open_village(), open_tab("/"))
