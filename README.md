@@ -28,6 +28,9 @@ junction is a line with the blocks that meet there, and a `|` marks a barrier th
 Printing, downloading or moving a block locks the territories, so that a late change to the lists doesn't
 reshuffle everyone. Locking alone changes no sheet.
 
+A line ends at a line feed, a carriage return or both, in the box and as it's read. Other separators, such as U+2028,
+end none.
+
 ## With a walk limit
 
 **Walk limit** takes whole minutes from 5 to 600. While it's empty, each volunteer has one packet. With one:

@@ -16,10 +16,13 @@ pub data Unread { line: Line, why: Unreadable, building: Building? = none }
 // A pasted list of addresses, with each line read or set aside. An exclusion may be both.
 pub data Listing { entries: List<Entry> = [], unread: List<Unread> = [] }
 
+// Ends each line as a browser's text box does, where a bare carriage return ends one too.
+pub fn with_line_feeds(text: Str) -> Text { text.replace("\r\n", "\n").replace("\r", "\n") }
+
 // Returns the lines that aren't blank.
 pub fn lines_of(text: Str) -> List<Line> {
   var lines = List<Line>()
-  for index, line in text.lines() {
+  for index, line in with_line_feeds(text).lines() {
     if not plain_words(line).is_empty() { lines.push(Line { number: index + 1, text: line }) }
   }
 

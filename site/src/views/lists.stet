@@ -5,6 +5,7 @@ import extra/code_view
 import widgets/toasts
 import ../desk
 import ../rules/problems { Problem }
+import ../rules/roll { with_line_feeds }
 import ./corrections { CorrectionList }
 
 const max_problems_shown = 8
@@ -69,12 +70,12 @@ view PastedList(
   children: view(),
 ) {
   // The code field needs a var of its own, which follows the saved text.
-  var draft: Text = text
+  var draft = with_line_feeds(text)
 
   task follow_saved_text {
     restart on text
 
-    @draft = text
+    @draft = with_line_feeds(text)
   }
 
   action open(files: List<File>) {
