@@ -1,6 +1,6 @@
 // Follows pasted lines through all the stages, on one block with one volunteer.
 import test_tabs { BrowserTab, css, role }
-import ./helpers { open_lists, share_among, totals }
+import ./helpers { open_lists, share_among, sheet_loads, totals, warned_lines }
 
 with test_tabs
 
@@ -231,4 +231,34 @@ test "a British postcode leaves a house a house, though it may begin like a room
   ])
   expect sheet(tab) == ["Building 20: #Room 1 18 16 14 12"]
   expect totals(tab) == ["5", "0", "0"] and not tab.is_visible("Check the lists")
+}
+
+test "a phone number is a remark, in either list" {
+  set_time_limit(120s)
+  tab = open_oak_street(
+    ["12 Oak St", "14 Oak St", "16 Oak St Apts 1-3"],
+    "12 Oak St, (555) 123-4567\n16 Oak St Apt 3 (555) 123-4567",
+  )
+  expect sheet(tab) == ["Building 16: #1 #2 14"] and not tab.is_disabled("Print")
+  expect warned_lines(tab) == []
+
+  tab.type("Do not leaflet", "")
+  tab.type("Addresses", "12 Oak St,(555) 123-4567\n12 Oak St,617.555.0199")
+  expect warned_lines(tab) == []
+  expect sheet(tab) == ["12"] and sheet_loads(tab) == ["1 leaflet, about 4 min"]
+}
+
+test "an exclusion that names a door keeps out a plain house, but no other apartments" {
+  set_time_limit(120s)
+  tab = open_oak_street(
+    ["12 Oak St", "14 Oak St", "16 Oak St Apts 1-2", "18 Oak St"],
+    "12 Oak St Apt 3\n14 Oak St (2026)\n16 Oak St Apt 7",
+  )
+  expect sheet(tab) == ["18 Building 16: #1 #2"] and not tab.is_disabled("Print")
+  expect totals(tab) == ["3", "0", "2"]
+  expect warned_lines(tab) == ["Line 1: 12 Oak St Apt 3", "Line 3: 16 Oak St Apt 7"]
+  expect tab.texts(css(".problems span")) == [
+    "Names a door, but only a house is listed there. For now, this keeps out all of 12 Oak St.",
+    "Matches no address, so it keeps nothing out.",
+  ]
 }
