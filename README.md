@@ -118,6 +118,18 @@ are one door. The page warns where that may lose a door, or keep out its neighbo
 There's no warning for a note in brackets or after a dash, for doors such as `Left` and `Right`, or for
 one `Boat Slip 4` by itself.
 
+## Phone numbers
+
+Ten digits grouped three, three and four, with or without brackets, are a phone number. In either list, the line is
+read as it would be without it, and without its `+1`, `1-` or extension. The groups may be parted by spaces, dashes,
+periods or slashes, but not by commas or tabs.
+
+- Any other grouping, such as `555-0123` or `5551234567`, is read as other words are. The 101 of `Apt 101 555-0123` is
+  taken for an area code, so put a comma there.
+- A label stays behind. `Tel` and `Ph:` after a comma are notes, but `Ph` is a penthouse, and `M` an apartment.
+- A 1 and a space before the number are its country code only at the start of a column or a bracket. So
+  `12 Oak St 1 (555) 123-4567` is apartment 1.
+
 ## The rules
 
 The proofs start from the doors and junctions as the page has read them. **Reading the lists is only tested.** A

@@ -3,6 +3,7 @@
 import unicode
 import ./door { Building, Door, DoorPart, HouseNumber }
 import ./door_parts
+import ./phone
 import ./street_name { is_street_type, plain_words }
 import ./unit_words {
   first_label, has_digit, is_letter, is_ordinal, is_placed_unit, is_plural, is_position, is_state,
@@ -107,7 +108,12 @@ pub fn around_house(line: Str, is_known: fn(Str) -> Bool) -> (List<Part>, List<P
 }
 
 // Gives a line's words with one spelling for its apartment, to compare lines that can't be read.
-pub fn wording(line: Str) -> List<Text> { respelled(words_of(line.replace(",", " "))) }
+pub fn wording(line: Str) -> List<Text> {
+  words = words_of(phone.removed(line).replace(",", " "))
+
+  // Two lines with nothing but a phone number are told apart by that.
+  respelled(if words.is_empty() { words_of(line) } else { words })
+}
 
 // If its period became a space, "Fl.-2" would be the "Fl -2" that's below ground.
 fn words_of(text: Str) -> List<Text> { plain_words(text.lower_ascii().replace("fl.-", "fl-")) }
@@ -163,9 +169,10 @@ fn is_split_label(before: [Text], after: [Text]) -> Bool {
     and (is_unit_part(after[1..]) or house_position(after[1..]) is not none)
 }
 
-// Takes out a note in brackets, such as "(2 dogs)", but not an apartment such as "(unit 3)".
-// Returns what's left of the line, and the note.
-fn cut_note(line: Str) -> (Text, Text) {
+// Takes out any phone numbers, and a note in brackets, such as "(2 dogs)", but not an apartment
+// such as "(unit 3)". Returns what's left of the line, and the note.
+fn cut_note(written: Str) -> (Text, Text) {
+  line = phone.removed(written)
   (before, some(rest)) = line.cut('(') else return (line, "")
   (inside, after) = rest.cut(')')
   if is_unit_part(words_of(inside)) { (line, "") } else { ("{before} {after else ""}", inside) }
