@@ -143,7 +143,7 @@ claims are in site/src/rules, and none is only checked at run time.
 | Rule | Claimed by |
 |-|-|
 | A door is eligible if it's listed and not excluded, and not otherwise. A repeat counts once. | `roll.eligible` |
-| Excluding a plain address keeps out its whole building. Excluding `Fl 2, Apt 3` keeps out a door that's named the same, more fully, or as just `Fl 2` or `Apt 3`, but not the main door. | `roll.eligible` |
+| Excluding a plain address keeps out its whole building. Excluding `Fl 2, Apt 3` keeps out a door that's named the same, more fully, or as just `Fl 2` or `Apt 3`, but not the main door. Reading it as all of a plain house is only tested. | `roll.eligible` |
 | Every eligible door is in exactly one packet or is unplaced. No other door is in either, so no excluded one is. | `Plan.new`, `excluded_doors_appear_nowhere` |
 | A building is never divided: a leg that has one of its eligible doors has them all. | `Plan.new` |
 | No two packets share a block. | `Plan.new` |
@@ -220,8 +220,8 @@ And these have tests of their own, mostly on fixed cases:
   joining and placing them, and try that a line with several doors is read whole or refused. The page
   warns of an exclusion that it can't read or that matches nothing. The proofs alone would allow a reader
   that refused every exclusion, so generated lines try that one keeps its door out with many kinds of remark
-  after it, and that a second address on its line is noticed. Some remarks still defeat it, such as a phone number
-  with its area code in brackets. Other lines try a door's parts, quadrants and postcodes.
+  after it, and that a second address on its line is noticed. They try that a phone number changes nothing in either
+  list, and that a plain house is kept out by an exclusion that names a door. Other lines try a door's parts, quadrants and postcodes.
 - That corrections are saved, removed and discarded, don't print, and leave the pasted text alone. Generated
   lists try that they come to the same as mending both lists by hand.
 - The estimates and the balance. Each walk in the example is within a tenth of the average, but no
@@ -265,8 +265,10 @@ And these have tests of their own, mostly on fixed cases:
 - An exclusion that can't be read gives a warning. If its building is clear, as in `12 Oak St Apt 3 dog`,
   it keeps all of that building out until it's mended. That withholds the neighbors' leaflets meanwhile.
 - If no address has an exclusion's street, it keeps out each listed building whose number and whole street it
-  begins with, and warns. So `12 Oak St dog` keeps out 12 Oak St. One for an apartment that isn't listed
-  keeps nothing out, and warns.
+  begins with, and warns. So `12 Oak St dog` keeps out 12 Oak St.
+- An exclusion that names a door, in a building that's listed only as a plain house, keeps that house out, and warns.
+  A year in brackets, as in `12 Oak St (2026)`, needs no warning there. If the building has apartments listed, even
+  unclear ones, an exclusion for one that isn't listed keeps nothing out, and warns.
 - That works in either spelling of a corrected street, though a correction for `Oak` doesn't make `12 Oak Ave`
   keep out a door that's listed as `12 Oak St`. If only a correction gives an address the exclusion's street, the
   exclusion goes on keeping out what it begins with, unless its own building is now listed.
@@ -286,8 +288,9 @@ And these have tests of their own, mostly on fixed cases:
 
 Exclusions:
 
-- A remark that begins with a word for a door, as in `12 Oak St front gate`, is read as a door. If that isn't
-  listed, the line keeps nothing out, and warns. So does `12 Oak St dog` if some address is on "Oak St Dog".
+- A remark that looks like a door, as in `12 Oak St front gate` or `12 Oak St (2026)`, is read as one where the building
+  has apartments listed. If that door isn't, the line keeps nothing out, and warns. So does `12 Oak St dog` if some
+  address is on "Oak St Dog".
 - A second house with no street is noticed only after `and`, `also`, `plus`, `&` or `+`, with nothing after
   it. So `12 Oak St to 16` keeps out only 12 and warns, and `12 Oak St, and 14 next door` doesn't even warn.
 - An unreadable address leaves the unplaced list only if an exclusion repeats it, or if just its apartment

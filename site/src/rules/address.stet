@@ -22,6 +22,7 @@ pub table Unreadable | reason: Str {
   // Only an exclusion can have these faults, which it takes the addresses to see.
   number_in_remark   | "Put each address on a line of its own"
   street_runs_on     | "Only its beginning matches an address"
+  door_of_house      | "Names a door, but only a house is listed there"
 }
 
 pub fn Unreadable.is_about_unit(self) -> Bool { self is :unclear_unit | :unknown_unit_word }

@@ -79,6 +79,14 @@ test "one for an apartment keeps out just that, and needs no warning" {
   expect found.eligible == ["14 Oak St #2"] and found.warnings == []
 }
 
+test "it keeps out a plain house and warns, but not if another spelling lists apartments there" {
+  (listed, asked) = (oak_spellings[each(0..4)], oak_spellings[each(0..4)])
+  found = outcome("14 {listed}", "14 {asked} Apt 1", to_oak())
+  expect found.eligible == [] and found.warnings.size == 1 and found.holds == []
+  expect outcome("14 {listed}\n14 Oka St Apt 2", "14 {asked} Apt 1", to_oak()).eligible
+    == ["14 Oak St", "14 Oak St #2"]
+}
+
 test "a second house holds the sheets back, whichever spelling each list has" {
   (listed, asked) = (oak_spellings[each(0..4)], oak_spellings[each(0..4)])
   expect outcome("1 Elm Ave\n14 {listed}", "1 Elm Ave (also 14 {asked})", to_oak()).holds == [1]

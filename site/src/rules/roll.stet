@@ -2,7 +2,7 @@
 import ./address { Unreadable }
 import ./correction { Corrections }
 import ./directory { Directory }
-import ./door { Building, Door, DoorPart }
+import ./door { Building, Door, DoorPart, unit_of }
 import ./second_house
 import ./street_name { plain_words }
 
@@ -80,14 +80,46 @@ pub fn Listing.read_exclusions(
       + written.unread.filter_map(unread => unread.building),
     corrections,
   )
+  houses = written.plain_houses(corrections)
   var listing = Listing {}
   for line in lines_of(text) {
-    (doors, fault) = read_exclusion(line.text, directory)
+    var (doors, fault) = read_exclusion(line.text, directory)
+
+    // A remark can't always be told from a door, and a plain house has no other door to mean.
+    if doors.first() is some(door)
+        and not door.parts.is_empty()
+        and houses.has(correction.of_building(corrections, door.building)) {
+      fault = if is_year_on(line.text, door) { none } else { :door_of_house }
+      doors = [Door { building: door.building }]
+    }
+
     for door in doors { listing.entries.push(Entry { line, door }) }
     if fault is some(why) { listing.unread.push(Unread { line, why }) }
   }
 
   listing.corrected(corrections)
+}
+
+// Returns the buildings that are listed with no apartment, in any spelling, not even an unclear
+// one.
+fn Listing.plain_houses(self, corrections: Corrections) -> Set<Building> {
+  var houses = Set<Building>(), divided = Set<Building>()
+  for entry in @entries {
+    building = correction.of_building(corrections, entry.door.building)
+    if entry.door.parts.is_empty() { houses.add(building) } else { divided.add(building) }
+  }
+
+  for door in @unread.filter_map(unread => unread.whole_building()) {
+    divided.add(correction.of_building(corrections, door.building))
+  }
+
+  Set.of(houses.keys().filter(building => not divided.has(building)))
+}
+
+// Spots the door that was read from "14 Oak St (2026)", which at a house is surely a remark.
+fn is_year_on(line: Str, door: Door) -> Bool {
+  name = unit_of(door.parts)
+  name.to_int() is some(1900..=2099) and line.contains("({name})")
 }
 
 // Returns what a line keeps out, and any fault to warn of. To be safe, a line that's only partly

@@ -51,8 +51,19 @@ test "excluding an apartment leaves its neighbors" {
   expect eligible_labels("1 Oak St Apts 1-3", "2/1 Oak St") == ["1 Oak St #1", "1 Oak St #3"]
 }
 
+test "an excluded apartment keeps out a plain house, unless its building has apartments listed" {
+  asked = "1 Oak St {each("Apt 3", "Apts 3-4", "(2026)", "- 2026")}"
+  expect eligible_labels("1 Oak St\n1A Oak St", asked) == ["1A Oak St"]
+  expect eligible_labels("1 Oak St\n1 Oak St Apt 2", asked) == ["1 Oak St", "1 Oak St #2"]
+  expect eligible_labels("1 Oak St\n1 Oak St Apts A-F", asked) == ["1 Oak St"]
+}
+
+test "a year in brackets is still a door where apartments are listed" {
+  expect eligible_labels("1 Oak St Apts 2025-2026", "1 Oak St (2026)") == ["1 Oak St #2025"]
+}
+
 test "an exclusion that matches nothing is noticed, once" {
-  listed = Listing.read("1 Oak St Apts 1-3\n5 Oak St")
+  listed = Listing.read("1 Oak St Apts 1-3\n5 Oak St Apt 3")
   excluded =
     Listing.read_exclusions("1 Oak St\n5 Oka St\n1 Oak St Apts 3-9\n5 Oak St Apts 1-2", listed)
   expect idle_exclusions(listed, excluded).map(line => line.number) == [2, 4]

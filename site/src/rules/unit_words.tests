@@ -145,7 +145,12 @@ test "the doors to leaflet are those that were meant, less those that were meant
 ) {
   var wanted = List<Text>()
   for it in listed {
-    is_out = excluded.any(exclusion => exclusion.keeps_out(it))
+    is_plain_house =
+      listed.all(other => other.is_next_door != it.is_next_door or other.name == :whole_building)
+    is_out = excluded.any(
+      exclusion => exclusion.keeps_out(it)
+        or (is_plain_house and exclusion.is_next_door == it.is_next_door)
+    )
     if not is_out and not wanted.has(it.meant()) { wanted.push(it.meant()) }
   }
 
@@ -265,8 +270,7 @@ test "an exclusion covers a door just if either has all of the other's parts" (
   excluded: Parts,
 ) {
   (has, asked) = (listed.names(), excluded.names())
-  is_out = asked.is_empty()
-    or (has.size > 0 and (asked.all(it => has.has(it)) or has.all(it => asked.has(it))))
+  is_out = asked.all(it => has.has(it)) or has.all(it => asked.has(it))
   addresses = Listing.read("12 Oak St, {has.join(", ")}\n14 Oak St, {asked.join(", ")}")
   exclusions = Listing.read_exclusions("12 Oak St {asked.reversed().join(" ")}", addresses)
   expect roll.eligible(addresses.doors(), exclusions.doors()).map(door => door.building.number)
