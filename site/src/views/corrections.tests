@@ -2,7 +2,7 @@ import test_tabs { BrowserTab, css, open_blank_tab, open_tab }
 import ../helpers {
   alone_on_oak, downloaded_addresses, oak_junction, oka_addresses, read_as, sheet_doors,
   sheet_loads, unknown_streets, unplaced_addresses, open_campaign, row_addresses, row_streets,
-  workloads,
+  warned_lines, workloads,
 }
 import ../rules/block { Block }
 import ../rules/campaign { Campaign }
@@ -53,6 +53,33 @@ test "several spellings can be read as one street, and each is removed by itself
 
   tab.click("Remove the correction for Oak")
   expect unplaced_addresses(tab) == ["14 Oak"]
+}
+
+test "an apartment after a street's quadrant needs no correction" {
+  set_time_limit(120s)
+  addresses = "12 Oak St NW\n14 Oak St NW 3B\n14 Oak St NW 4B"
+  tab = open_campaign(Campaign { addresses, streets: "0 Oak St NW", volunteers: 1 })
+  expect unplaced_addresses(tab) == [] and sheet_doors(tab) == ["#3B", "#4B", "12"]
+  expect sheet_loads(tab) == ["3 leaflets, about 7 min"]
+
+  retype(tab, "Do not leaflet", "14 Oak St NW Apt 3B")
+  expect sheet_doors(tab) == ["#4B", "12"]
+}
+
+test "corrections that make one house of two apartments get a warning" {
+  set_time_limit(120s)
+  tab = alone_on_oak("14 Oak Stret 3\n14 Oak Stret 4\n12 Oka St\n12 Oak St")
+  for street in ["Oak Stret 3", "Oak Stret 4", "Oka St"] { read_as(tab, street, "Oak St") }
+  expect sheet_doors(tab) == ["14", "12"] and not tab.is_disabled("Print")
+  expect warned_lines(tab) == ["Line 1: 14 Oak Stret 3", "Line 2: 14 Oak Stret 4"]
+  advice = "If that names a door, write it straight after the street, as in Apt 4."
+  expect tab.texts(css(".problems span")) == [
+    "Taken for the same door as line 2, since a correction drops “3”. {advice}",
+    "Taken for the same door as line 1, since a correction drops “4”. {advice}",
+  ]
+
+  tab.type("Do not leaflet", "14 Oak St Apt 3")
+  expect sheet_doors(tab) == ["12"] and tab.has_text(css(".list-warning"), "3 lines need a look")
 }
 
 test "a correction waits while the junctions have the misspelled street" {
