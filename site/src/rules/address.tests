@@ -149,6 +149,15 @@ test "a comma before a street's quadrant changes nothing, whatever else is on th
   }
 }
 
+test "a direction after a street's type changes nothing about the door that follows" {
+  direction = each("NW", "se", "N.W.", "Northeast", "N", "West")
+  street = street_name.spell(plain_words("Oak St {direction}"))
+  for door in ["3B", "3", "101", "B-2", "3 rear", "Apt 3", "Fl 2", "Rear", "3B, Fairhaven", "3 4"] {
+    expect (door, labels("14 Oak St {direction} {door}") catch why { why.name })
+      == (door, labels("14 Oak St {door}").replace("Oak St", street) catch why { why.name })
+  }
+}
+
 test "a quadrant anywhere else is a state or a note" {
   expect labels("12 Oak St{each(", Omaha, NE", ", NE 68102", " (NE)", " - NE")}") == "12 Oak St"
   expect labels("12 Oak St{each(" ", ", ")}Apt 3, NE") == "12 Oak St #3"

@@ -142,3 +142,36 @@ test "corrections come to the same as mending both lists by hand" (seed: u32) {
 
   expect corrected == outcome(mended_addresses, mended_exclusions, Map())
 }
+
+// Streets that may have an apartment in them, with the word that Oak St would lose.
+const run_together: List<(Text, Text)> = [
+  ("Oak St", ""), ("Oka St", ""), ("Oak Stret", ""), ("Oak St Springfield", ""),
+  ("Oak Stret 3", "3"), ("Oak Stret 4", "4"), ("Oka 3B", "3b"), ("Oak St B", "B"),
+  ("A Oak St", "A"), ("Oak St Apt 3B Hartford CT", "3b"),
+]
+
+test "lines get a warning just if corrections make them one door and drop what may part them" (
+  seed: u32,
+) {
+  var rng = random.new(seed)
+  picks = List.filled_by(
+    rng.between(1, 7),
+    _ => (rng.between(1, 2), rng.below(run_together.size), ["", "", ", Fl 2"][rng.below(3)]),
+  )
+  lines = picks.map(((house, street, door)) => "{house} {run_together[street].0}{door}")
+  written = Listing.read(lines.join("\n"))
+  corrections = Corrections
+    .of(written.doors(), door => (copy door.building.street, "Oak St"))
+    .filter((misspelled, _) => misspelled != "Oak St")
+
+  var expected = List<Text>()
+  for at, (house, street, door) in picks {
+    merged = picks.filter(it => it.0 == house and it.2 == door).map(it => it.1)
+    if merged.any(it => it != street) and merged.any(it => run_together[it].1 != "") {
+      expected.push(lines[at])
+    }
+  }
+
+  warnings = problems.in_addresses(written.corrected(corrections))
+  expect (lines, warnings.map(it => it.line.text)) == (lines, expected)
+}
