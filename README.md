@@ -281,6 +281,8 @@ And these have tests of their own, mostly on fixed cases:
   That goes for a whole British postcode such as `RM1 1AA`, though `Rm1` alone is a room.
 - `NE`, `NW`, `SE` or `SW` by itself, straight after the street's comma, belongs to the street, as if there
   were no comma. So do `N.W.` and `Northwest`. After a town, an apartment or another quadrant, it's ignored.
+- A word of up to four characters with a digit in it is an apartment after a street's type, even with a direction
+  between, as in `14 Oak St NW 3B` and `14 Oak St N 3`. `County Rd 9` and `State Rd 9` are streets.
 - The lists have no coordinates, so a map is a diagram, and may be turned or mirrored. It names all of its
   own blocks, and the nearby ones whose names fit whole.
 

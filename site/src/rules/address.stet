@@ -248,9 +248,10 @@ fn street_length(words: [Text]) -> Size {
     if is_unit_word(words[at]) or is_position(words[at]) or is_state(words[at..]) { return at }
     if first_label(words[at..]) is not none and not is_in_street(words, at) { return at }
 
-    // The 3B of "Oak St 3B" is an apartment, but the 9 of "County Rd 9" isn't.
-    ends_street =
-      at >= 2 and is_street_type(words[at - 1]) and words[at - 2] is not "county" | "state"
+    // The 3B of "Oak St 3B" or "Oak St NW 3B" is an apartment, but the 9 of "County Rd 9" isn't.
+    ends_street = from >= 2
+      and words[from - 2] is not "county" | "state"
+      and words[from..at].all(word => street_name.is_direction(word))
     if ends_street and has_digit(words[at]) and words[at].size <= 4 { return at }
   }
 

@@ -15,6 +15,10 @@ pub fn spell(words: [Text]) -> Text {
 
 pub fn is_street_type(word: Str) -> Bool { street_type(word) is not none }
 
+pub fn is_direction(word: Str) -> Bool {
+  (abbreviation(word) else word) is "n" | "s" | "e" | "w" | "ne" | "nw" | "se" | "sw"
+}
+
 // Spots NE, NW, SE or SW by itself, even as "N.W." or "Northwest".
 pub fn is_quadrant(words: [Text]) -> Bool {
   word = words.join("")
