@@ -64,6 +64,9 @@ one makes a correction. None of that prints.
 - That goes for Do not leaflet too, so an exclusion keeps its door out whichever spelling either list has.
 - A correction is for one whole street name, and several may lead to one street. A line that can't be read stays
   unplaced, as it was written.
+- An apartment may be taken for part of an unknown street, as in `14 Oak Stret 3`. So where corrections make one door
+  of different ones, and drop a word that has a digit or is a single letter, Lists warns of all that door's lines. They
+  stay one door, and nothing is held back. There's no warning for one such line by itself, or for a word such as `Left`.
 - Lists shows each correction, and can remove it. One does nothing while the junctions have the misspelled street
   or lack the chosen one, and Lists then says that it's not in use.
 - Corrections are saved with the campaign, and discarded with it.

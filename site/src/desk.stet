@@ -95,7 +95,7 @@ pub live shades = if @limit is none {
   shading.distinct(@town, @territories)
 }
 
-pub live address_problems = problems.in_addresses(@listed)
+pub live address_problems = problems.in_addresses(@written, corrections: @corrections)
 pub live exclusion_problems = problems.in_exclusions(@listed, @excluded)
 pub live street_problems = problems.in_streets(@street_lines, @survey)
 

@@ -172,6 +172,6 @@ test "lines get a warning just if corrections make them one door and drop what m
     }
   }
 
-  warnings = problems.in_addresses(written.corrected(corrections))
+  warnings = problems.in_addresses(written, corrections: corrections)
   expect (lines, warnings.map(it => it.line.text)) == (lines, expected)
 }

@@ -1,19 +1,24 @@
 // Finds the lines of each list that the organizer should look at.
+import ./correction { Corrections }
 import ./doubts { Doubt }
+import ./merges { Merge }
 import ./roll { Line, Listing, Unread }
 import ./street_list { StreetList }
 import ./survey { Survey }
 import ./town { Town }
 
+const advice_on_door = "If that names a door, write it straight after the street, as in Apt 4"
+
 pub data Problem { line: Line, message: Text }
 
 // The doubtful lines come first, since the unreadable ones are on the unplaced list too.
-pub fn in_addresses(listed: Listing) -> List<Problem> {
-  doubts.in_listing(listed).map(doubt => of_doubt(doubt))
-    + listed.unread.map(unread => Problem { line: unread.line, message: unread.why.reason })
+pub fn in_addresses(written: Listing, corrections: Corrections = Map()) -> List<Problem> {
+  merged = merges.in_listing(written, corrections).map(merge => of_merge(merge))
+  doubtful = doubts.in_listing(written.corrected(corrections)).map(doubt => of_doubt(doubt))
+  first_of_each_line(merged + doubtful)
+    + written.unread.map(unread => Problem { line: unread.line, message: unread.why.reason })
 }
 
-// A line gets only its first problem.
 pub fn in_exclusions(listed: Listing, excluded: Listing) -> List<Problem> {
   var kept_out = Map<Size, List<Text>>()
   for entry in excluded.entries {
@@ -29,8 +34,7 @@ pub fn in_exclusions(listed: Listing, excluded: Listing) -> List<Problem> {
   // It does no harm for two exclusions to be taken for one.
   doubtful =
     doubts.in_listing(excluded).filter(doubt => doubt.same_as is none).map(doubt => of_doubt(doubt))
-  var seen = Set<Size>()
-  by_line(unreadable + idle + doubtful).filter(problem => seen.add(problem.line.number))
+  first_of_each_line(unreadable + idle + doubtful)
 }
 
 fn of_unread_exclusion(unread: Unread, buildings: [Text]) -> Problem {
@@ -49,8 +53,18 @@ fn of_doubt(doubt: Doubt) -> Problem {
     "Read as {doubt.door.label()}"
   }
 
-  advice = "If that names a door, write it straight after the street, as in Apt 4"
-  Problem { line: doubt.line, message: "{reading}, since “{doubt.ignored}” is ignored. {advice}" }
+  Problem {
+    line: doubt.line,
+    message: "{reading}, since “{doubt.ignored}” is ignored. {advice_on_door}",
+  }
+}
+
+fn of_merge(merge: Merge) -> Problem {
+  Problem {
+    line: merge.line,
+    message: "Taken for the same door as line {merge.same_as}, since a correction drops "
+      + "“{merge.dropped}”. {advice_on_door}",
+  }
 }
 
 pub fn in_streets(list: StreetList, survey: Survey) -> List<Problem> {
@@ -103,6 +117,11 @@ fn idle_barriers(survey: Survey) -> List<Problem> {
 
 fn is_named_once(town: Town, block: Size) -> Bool {
   town.junctions.count(junction => junction.has(block)) == 1
+}
+
+fn first_of_each_line(problems: [Problem]) -> List<Problem> {
+  var seen = Set<Size>()
+  by_line(problems).filter(problem => seen.add(problem.line.number))
 }
 
 fn by_line(problems: [Problem]) -> List<Problem> {
