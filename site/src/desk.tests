@@ -1,6 +1,8 @@
 // Follows pasted lines through all the stages, on one block with one volunteer.
 import test_tabs { BrowserTab, css, role }
-import ./helpers { open_lists, share_among, sheet_loads, totals, warned_lines }
+import ./helpers {
+  downloaded_addresses, open_lists, share_among, sheet_loads, totals, warned_lines,
+}
 
 with test_tabs
 
@@ -261,4 +263,19 @@ test "an exclusion that names a door keeps out a plain house, but no other apart
     "Names a door, but only a house is listed there. For now, this keeps out all of 12 Oak St.",
     "Matches no address, so it keeps nothing out.",
   ]
+}
+
+test "North St isn't N St, and a street's own name is written in full" {
+  set_time_limit(120s)
+  tab = open_lists(
+    "12 N St\n12 North St\n14 north street\n2 Court St\n2 North Main Street\n2 N Main St",
+    "0 N St, 0 North St, 0 Court St, 0 N Main St",
+  )
+  share_among(tab, 1)
+  doors: List<Text> = ["12 N St", "12 North St", "14 North St", "2 Court St", "2 N Main St"]
+  expect downloaded_addresses(tab).sorted() == doors and totals(tab) == ["5", "0", "0"]
+
+  tab.click("Lists")
+  tab.type("Do not leaflet", "12 N St")
+  expect downloaded_addresses(tab).sorted() == doors[1..]
 }
