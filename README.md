@@ -121,6 +121,17 @@ are one door. The page warns where that may lose a door, or keep out its neighbo
 There's no warning for a note in brackets or after a dash, for doors such as `Left` and `Right`, or for
 one `Boat Slip 4` by itself.
 
+## Street names
+
+A street's type and directions are shown short, so `North Main Street` is N Main St. Its own name is in full, as in
+Court St, Terrace Ave and E North St, and `Ct St` is Court St too. A direction straight before the type is the name, or
+ends it, and stays as it's written. So North St and N St are different streets in all three lists, and so are Old North
+Rd and Old N Rd.
+
+- The type is the last word that the page knows as one, such as St, Ave or Ct. With any other, a direction is short, so
+  `North Loop` and `N Loop` are one street. So are `North Stret` and `N Stret`, and `North Avenue B` and `N Ave B`.
+- A direction that begins a longer name is short too, so `West End Ave` is W End Ave.
+
 ## Phone numbers
 
 Ten digits grouped three, three and four, with or without brackets, are a phone number. In either list, the line is

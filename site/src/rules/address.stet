@@ -261,7 +261,7 @@ fn street_length(words: [Text]) -> Size {
 // Spots a word of the street that looks like a door's, as in "W 42nd Fl 3", "County Rd No 9" or
 // "Green Space Apt 4".
 fn is_in_street(words: [Text], at: Size) -> Bool {
-  so_far = street_name.spell(words[..at])
+  so_far = street_name.shortened(words[..at])
   match words[at..] {
     ["no", ..] => so_far is "Rd" | "Hwy" | "Route" | "County Rd" | "State Rd"
     ["space" | "trailer", next, ..] =>

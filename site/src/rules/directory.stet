@@ -9,7 +9,7 @@ import ./street_name { plain_words }
 // Each street is kept with its key, under its misspelled names too. `written` has the buildings as
 // the addresses spell them, and `buildings` has them once they're corrected.
 pub type Directory {
-  streets: Map<Text, Text>,
+  streets: Map<Text, Key>,
   written: Set<Building>,
   written_streets: Set<Text>,
   buildings: Set<Building>,
@@ -23,7 +23,7 @@ pub fn Directory.new(written: [Building], corrections: Corrections) -> Directory
   Directory {
     streets: Map.of(
       listed.keys() + misspelled.keys(),
-      street => (copy street, key_of(plain_words(street))),
+      street => (copy street, Key(street)),
     ),
     written: Set.of(written),
     written_streets: Set.of(written.map(building => copy building.street)),
@@ -43,10 +43,14 @@ pub fn Directory.is_sure_of(self, building: Building) -> Bool {
 
 // Returns each street whose whole name these words begin with.
 pub fn Directory.streets_beginning(self, words: [Text]) -> List<Text> {
-  text = key_of(words)
+  bare = without_marks(words)
+  text = "{street_name.shortened(bare)} "
   var found = List<Text>()
   for street, key in @streets {
-    if text.starts_with(key) { found.push(street) }
+    // How a word is spelled depends on where its street ends.
+    if text.starts_with(key.short) and street_name.spell(bare[..key.size]) == key.spelled {
+      found.push(street)
+    }
   }
 
   found
@@ -72,16 +76,23 @@ pub fn Directory.buildings_beginning(self, line: Str) -> List<Building> {
 
 // The words begin with the street.
 fn has_type_after(street: Str, words: [Text]) -> Bool {
-  size = plain_words(key_of(plain_words(street))).size
-  plain_words(key_of(words)).get(size) is some(next) and street_name.is_street_type(next)
+  without_marks(words).get(Key(street).size) is some(next) and street_name.is_street_type(next)
 }
 
-// Spells words with a space after each, and without the marks that may join a remark to a street.
-fn key_of(words: [Text]) -> Text {
+// A street's name without its marks, and how many words that has. `short` has a space after each.
+data Key { short: Text, spelled: Text, size: Size }
+
+fn Key.new(street: Str) -> Key {
+  bare = without_marks(plain_words(street))
+  Key { short: "{street_name.shortened(bare)} ", spelled: street_name.spell(bare), size: bare.size }
+}
+
+// Leaves out the marks that may join a remark to a street.
+fn without_marks(words: [Text]) -> List<Text> {
   var text = ""
   for char in words.join(" ").chars {
     text.push_char(if unicode.is_punctuation_or_symbol(char) { ' ' } else { char })
   }
 
-  street_name.spell(plain_words(text)) + " "
+  plain_words(text)
 }

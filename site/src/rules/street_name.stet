@@ -1,5 +1,6 @@
 // Gives each street one spelling, so that "north oak street" and "N. Oak St" are the same street.
 import unicode
+import ./unit_words { has_digit, is_letter }
 
 // Splits text into lowercase words, without the periods and apostrophes that people often omit.
 pub fn plain_words(text: Str) -> List<Text> {
@@ -8,15 +9,59 @@ pub fn plain_words(text: Str) -> List<Text> {
   unicode.words(spaced).map(word => Text(word))
 }
 
-// Returns the usual spelling of the street that these plain words name.
+// Returns the usual spelling of the street that these plain words name. Its type and directions are
+// short, and its own name is in full, as in "E North St".
 pub fn spell(words: [Text]) -> Text {
-  words.map(word => capitalized(street_type(word) else abbreviation(word) else word)).join(" ")
+  end = type_position(words) else words.size
+  var spelled = List<Text>()
+  for at, word in words {
+    is_first = words[..at].all(earlier => is_direction(earlier))
+    spelled.push(
+      capitalized(
+        if at >= end {
+          short(word)
+        } else if at + 1 == end and (end < words.size or is_first) {
+          as_name(word, is_first)
+        } else {
+          within_name(word)
+        }
+      )
+    )
+  }
+
+  spelled.join(" ")
 }
+
+// Shortens every word, and so doesn't tell North St from N St.
+pub fn shortened(words: [Text]) -> Text { words.map(word => capitalized(short(word))).join(" ") }
+
+// A type follows the name, so the Ave of "Ave B" or "N Ave B" is none.
+fn type_position(words: [Text]) -> Size? {
+  at = try words.find_last_where(word => is_street_type(word))
+  is_lettered = short(words[at]) == "ave"
+    and words.get(at + 1) is some(next)
+    and (has_digit(next) or (is_letter(next) and not is_direction(next)))
+  if at == 0 or is_lettered { none } else { at }
+}
+
+// Spells the last word of a name. N may be a letter and St a saint, so those stay as they are.
+fn as_name(word: Str, is_whole_name: Bool) -> Str {
+  if is_direction(word) or (is_whole_name and short(word) == "st") { return word }
+  in_full(short(word)) else short(word)
+}
+
+// "Dr King Blvd" and "County Rd 9" are usually written so, but "Cir View Dr" isn't.
+fn within_name(word: Str) -> Str {
+  if short(word) is "dr" | "rd" | "ave" | "mt" | "hwy" { return short(word) }
+  in_full(short(word)) else short(word)
+}
+
+fn short(word: Str) -> Str { street_type(word) else abbreviation(word) else word }
 
 pub fn is_street_type(word: Str) -> Bool { street_type(word) is not none }
 
 pub fn is_direction(word: Str) -> Bool {
-  (abbreviation(word) else word) is "n" | "s" | "e" | "w" | "ne" | "nw" | "se" | "sw"
+  short(word) is "n" | "s" | "e" | "w" | "ne" | "nw" | "se" | "sw"
 }
 
 // Spots NE, NW, SE or SW by itself, even as "N.W." or "Northwest".
@@ -58,6 +103,25 @@ table street_type(word: Str) -> Str? {
   "close" or "cl"              => "close"
   "way" or "wy"                => "way"
   else                         => none
+}
+
+table in_full(word: Str) -> Str? {
+  "ave"  => "avenue"
+  "rd"   => "road"
+  "ln"   => "lane"
+  "dr"   => "drive"
+  "ct"   => "court"
+  "pl"   => "place"
+  "blvd" => "boulevard"
+  "ter"  => "terrace"
+  "cres" => "crescent"
+  "cir"  => "circle"
+  "sq"   => "square"
+  "pkwy" => "parkway"
+  "trl"  => "trail"
+  "mt"   => "mount"
+  "hwy"  => "highway"
+  else   => none
 }
 
 table abbreviation(word: Str) -> Str? {

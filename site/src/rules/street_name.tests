@@ -53,3 +53,20 @@ test "an exclusion keeps out its own street's house and no other's, even if it r
   excluded = Listing.read_exclusions("12 {streets[at]}{remark}", listed)
   expect excluded.doors() == [listed.doors()[at]]
 }
+
+fn shown(written: Str) -> Text { spell(plain_words(written)) }
+
+test shown {
+  "north"                => "North"
+  "North Broadway"       => "N Broadway"
+  "Broadway North"       => "Broadway N"
+  "North Court"          => "North Ct"
+  "North Court Street"   => "N Court St"
+  "North Avenue B"       => "N Ave B"
+  "North Avenue 54"      => "N Ave 54"
+  "North Avenue East"    => "North Ave E"
+  "North County Road 9"  => "N County Rd 9"
+  "Main Street Court"    => "Main St Ct"
+  "Saint Street"         => "Saint St"
+  "North St Springfield" => "North St Springfield"
+}
