@@ -131,6 +131,10 @@ Rd and Old N Rd.
 - The type is the last word that the page knows as one, such as St, Ave or Ct. With any other, a direction is short, so
   `North Loop` and `N Loop` are one street. So are `North Stret` and `N Stret`, and `North Avenue B` and `N Ave B`.
 - A direction that begins a longer name is short too, so `West End Ave` is W End Ave.
+- A campaign that was saved with short names keeps its lock and its corrections, under the names that its lists have.
+  If its junctions have both N St and North St, a block that stood for both stays in its packet as two, as far as
+  they're connected. A correction then leads to the one that places more of its buildings, or else is nearer to the
+  misspelling in length, and Lists shows which. Addresses on N St are unplaced if the junctions have only North St.
 
 ## Phone numbers
 

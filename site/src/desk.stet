@@ -10,6 +10,7 @@ import ./rules/balance { Volunteers }
 import ./rules/block { BlockId }
 import ./rules/correction
 import ./rules/deal { Assignment }
+import ./rules/edition
 import ./rules/handover
 import ./rules/hold
 import ./rules/ledger
@@ -27,7 +28,7 @@ import ./rules/town { Town }
 
 const example_campaign = example.campaign()
 
-live slot = storage.slot("campaign", example_campaign)
+live slot = storage.slot("campaign", example_campaign, from_text: edition.read)
 
 pub live saved = @slot.value
 pub live is_example = @saved.has_lists_of(example_campaign)

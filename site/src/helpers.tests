@@ -187,10 +187,19 @@ pub fn unplaced_addresses(tab: BrowserTab) -> List<Text> {
   tab.texts(css(".unplaced b"))
 }
 
-// The Address column of a fresh download.
-pub fn downloaded_addresses(tab: BrowserTab) -> List<Text> {
+fn downloaded_rows(tab: BrowserTab) -> List<List<Text>> {
   tab.click("Sheets")
   tab.click("Download all as CSV")
   downloads = tab.downloads()
-  csv.rows(downloads[downloads.size - 1].text(), ',')[1..].map(row => copy row[3])
+  csv.rows(downloads[downloads.size - 1].text(), ',')[1..]
+}
+
+// The Address column of a fresh download.
+pub fn downloaded_addresses(tab: BrowserTab) -> List<Text> {
+  downloaded_rows(tab).map(row => copy row[3])
+}
+
+// Who has each door in a fresh download, as in "Ann: 1 Oak St", sorted.
+pub fn downloaded_holders(tab: BrowserTab) -> List<Text> {
+  downloaded_rows(tab).map(row => "{row[1]}: {row[3]}").sorted()
 }

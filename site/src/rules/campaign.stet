@@ -7,6 +7,8 @@ import ./effort { Pace }
 import ./limit { WalkLimit }
 
 pub data Campaign {
+  // Says how the streets of the lock and the corrections are spelled. See edition.stet.
+  edition: Int = 2,
   title: Text = "",
   addresses: Text = "",
   streets: Text = "",

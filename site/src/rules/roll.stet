@@ -75,11 +75,7 @@ pub fn Listing.read_exclusions(
   written: Listing,
   corrections: Corrections = Map(),
 ) -> Listing {
-  directory = Directory(
-    written.entries.map(entry => entry.door.building)
-      + written.unread.filter_map(unread => unread.building),
-    corrections,
-  )
+  directory = Directory(written.buildings(), corrections)
   houses = written.plain_houses(corrections)
   var listing = Listing {}
   for line in lines_of(text) {
@@ -158,6 +154,11 @@ fn Unread.whole_building(self) -> Door? {
 }
 
 pub fn Listing.doors(self) -> List<Door> { @entries.map(entry => entry.door) }
+
+// This has those whose apartments can't be read too.
+pub fn Listing.buildings(self) -> List<Building> {
+  @entries.map(entry => entry.door.building) + @unread.filter_map(unread => unread.building)
+}
 
 spec fn has_all(parts: [DoorPart], others: [DoorPart]) -> Bool {
   every part in others { parts.has(part) }

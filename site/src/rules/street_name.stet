@@ -2,6 +2,12 @@
 import unicode
 import ./unit_words { has_digit, is_letter }
 
+// As a street's name, each of these is another street than its short form is.
+const kept_as_written: List<Text> = [
+  "north", "south", "east", "west", "northeast", "northwest", "southeast", "southwest", "street",
+  "str", "saint",
+]
+
 // Splits text into lowercase words, without the periods and apostrophes that people often omit.
 pub fn plain_words(text: Str) -> List<Text> {
   plain = unicode.lower(unicode.nfc(text)).replace("'", "").replace("’", "")
@@ -34,6 +40,20 @@ pub fn spell(words: [Text]) -> Text {
 
 // Shortens every word, and so doesn't tell North St from N St.
 pub fn shortened(words: [Text]) -> Text { words.map(word => capitalized(short(word))).join(" ") }
+
+// Returns each street that `shortened` gives this name to.
+pub fn spellings_of(name: Str) -> List<Text> {
+  words = plain_words(shortened(plain_words(name)))
+  end = type_position(words) else words.size
+  var found = Set.of([spell(words)])
+  for long in kept_as_written {
+    if end > 0 and words[end - 1] == short(long) {
+      found.add(spell(words[..end - 1] + [long] + words[end..]))
+    }
+  }
+
+  found.keys()
+}
 
 // A type follows the name, so the Ave of "Ave B" or "N Ave B" is none.
 fn type_position(words: [Text]) -> Size? {

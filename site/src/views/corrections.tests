@@ -1,8 +1,8 @@
 import test_tabs { BrowserTab, css, open_blank_tab, open_tab }
 import ../helpers {
-  alone_on_oak, downloaded_addresses, oak_junction, oka_addresses, read_as, sheet_doors,
-  sheet_loads, unknown_streets, unplaced_addresses, open_campaign, row_addresses, row_streets,
-  warned_lines, workloads,
+  alone_on_oak, downloaded_addresses, downloaded_holders, oak_junction, oka_addresses, read_as,
+  sheet_doors, sheet_loads, unknown_streets, unplaced_addresses, open_campaign, row_addresses,
+  row_streets, warned_lines, workloads,
 }
 import ../rules/block { Block }
 import ../rules/campaign { Campaign }
@@ -125,6 +125,24 @@ test "a campaign that an older page saved has none" {
   tab.store(:local, "campaign", `{"addresses":"14 Oka St","streets":"0 Oak St","volunteers":1}`)
   tab.visit("/")
   expect corrections(tab) == [] and unknown_streets(tab) == ["Oka St 1 door"]
+}
+
+test "one that it saved with short street names keeps its lock and its corrections" {
+  set_time_limit(120s)
+  tab = open_blank_tab()
+  saved = `{"addresses":"1 Oak St\n1 North St\n3 Nroth St\n3 Court Rd",`
+    + `"streets":"0 Oak St, 0 North St","corrections":{"Nroth St":"N St","Ct Rd":"Oak St"},`
+    + `"volunteers":2,"names":["Ann","Bob"],"holders":[0,1],`
+    + `"locked":[[{"street":"Oak St","low":0,"high":99}],[{"street":"N St","low":0,"high":99}]]}`
+  tab.store(:local, "campaign", saved)
+  tab.visit("/")
+  for _ in 0..2 {
+    expect tab.is_visible("Unlock")
+    expect corrections(tab) == ["Nroth St is read as North St", "Court Rd is read as Oak St"]
+    expect downloaded_holders(tab)
+      == ["Ann: 1 Oak St", "Ann: 3 Oak St", "Bob: 1 North St", "Bob: 3 North St"]
+    tab.reload()
+  }
 }
 
 test "two tabs can each make a correction, whatever the street is called" {
