@@ -1,8 +1,10 @@
 // Changes the junctions under a lock, and reads back who has each door.
+import random
 import test_tabs { BrowserTab }
 import ./helpers { change_campaign, downloaded_holders, open_campaign, read_as }
 import ./rules/campaign { Campaign }
 import ./rules/limit { WalkLimit }
+import ./rules/mending
 
 with test_tabs
 
@@ -49,4 +51,34 @@ test "a correction carries a locked block to the street that was chosen" {
   set_junctions(tab, "0 Oak St, 0 Ash Rd")
   read_as(tab, "Aish Rd", "Ash Rd")
   expect downloaded_holders(tab) == ["Ann: 1 Oak St", "Bob: 1 Ash Rd"]
+}
+
+test "every printed door keeps its volunteer, however blocks are divided, widened and respelled" {
+  set_time_limit(120s)
+  seed = each(0..24)
+  var rng = random.new(seed), town = mending.draft(edit rng)
+  tab = open_campaign(Campaign {
+    addresses: town.addresses,
+    streets: town.streets(),
+    volunteers: 3,
+    names: ["Ann", "Bob", "Cy"],
+    limit: if seed % 2 == 0 { none } else { some(5 + seed) },
+  })
+
+  printed = downloaded_holders(tab)
+  for _ in 0..4 {
+    // Narrowing is saved at once, or a neighbor could widen into numbers that are still locked.
+    town.narrow(edit rng)
+    set_junctions(tab, town.streets())
+    expect downloaded_holders(tab).map(it => it.replace("New ", "")).sorted() == printed
+
+    town.widen(edit rng)
+    town.divide(edit rng)
+    if town.respell(edit rng) is some((misspelled, chosen)) {
+      change_campaign(tab, it => it.corrections[misspelled] = chosen)
+    }
+
+    set_junctions(tab, town.streets())
+    expect downloaded_holders(tab).map(it => it.replace("New ", "")).sorted() == printed
+  }
 }
