@@ -71,7 +71,23 @@ one makes a correction. None of that prints.
   or lack the chosen one, and Lists then says that it's not in use.
 - Corrections are saved with the campaign, and discarded with it.
 - Making or removing one neither locks nor unlocks. Under a lock it's a late change, and it never hands a locked
-  packet's door to another packet.
+  packet's door to another packet. It may carry a late block to the packet that had it under the old spelling.
+
+## Mending a block under a lock
+
+A new block that shares numbers with a locked block that's gone from its street stays with that block's packet. Among
+several, it's the one with which it shares most numbers, or the lowest-numbered packet in a tie. So a locked block can
+be widened or divided, even if that puts its packet over the limit.
+
+- A correction that's in use carries a locked block to the chosen street in the same way, even from a packet that the
+  new block had joined late. It takes no block that's locked already, or that a gone block of the chosen street passes
+  on. If all of a lock's streets were respelled, it brings that lock back. A street that's respelled by hand in both
+  lists is a new street.
+- A block goes whole, so doors change hands if their numbers pass from one packet's block to another's. A locked block
+  that's off the junctions keeps its numbers, and a neighbor that's widened over them may go to its packet.
+- Once a narrowed block is saved, the numbers that it gave up are unused. A new block that has no other locked numbers
+  still gets its packet by them.
+- A new block that shares no numbers is a late block. If a territory is joined only through one, it's cut in two.
 
 ## When the sheets are held back
 
@@ -271,8 +287,8 @@ And these have tests of their own, mostly on fixed cases:
   then, another late change may give it another packet, number or volunteer.
 - A locked packet that has lost all its doors keeps its number and its volunteer, who can't be dropped until
   it's given away. It has no sheet, isn't on the handout list, and doesn't count in "Walk 2 of 3".
-- While the junctions have none of a lock's blocks, nothing is locked. Changing the limit then discards that
-  lock. If a volunteer is dropped then, their packets go to the least busy when the lock comes back.
+- While the junctions have none of a lock's blocks, mended or not, nothing is locked. Changing the limit then discards
+  that lock. If a volunteer is dropped then, their packets go to the least busy when the lock comes back.
 - If making or removing a correction would take a door from a locked packet, the locked packets are first saved as
   they stand. That can happen to a late block that has joined one, or to one that's cut in two. Otherwise a
   correction saves no packet, so one that a late block has started may still be renumbered or dealt again.

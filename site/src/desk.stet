@@ -7,7 +7,7 @@ import ./map/road
 import ./map/shading
 import ./rules/campaign { Campaign }
 import ./rules/balance { Volunteers }
-import ./rules/block { BlockId }
+import ./rules/block { Block, BlockId }
 import ./rules/correction
 import ./rules/deal { Assignment }
 import ./rules/edition
@@ -23,6 +23,7 @@ import ./rules/problems
 import ./rules/roll { Listing }
 import ./rules/split
 import ./rules/street_list { StreetList }
+import ./rules/succession
 import ./rules/survey { Survey }
 import ./rules/town { Town }
 
@@ -42,7 +43,8 @@ pub live pace = @saved.pace
 live volunteers = @saved.volunteers
 pub live limit = @saved.limit
 live seed = @saved.seed
-live locked_blocks = @saved.locked
+live saved_lock = @saved.locked
+live given_up = @saved.given_up
 live locked_holders = @saved.holders
 
 live street_lines = StreetList.read(@streets)
@@ -53,6 +55,8 @@ pub live listed = @written.corrected(@corrections)
 pub live excluded = Listing.read_exclusions(@exclusions, @written, corrections: @corrections)
 pub live eligible = roll.eligible(@listed.doors(), @excluded.doors())
 pub live survey = Survey(@town, @eligible, @pace)
+
+live locked_blocks = succession.carried(@saved_lock, @given_up, @town.blocks, @corrections)
 
 live restored: List<Assignment>? = if @limit is some(limit) {
   locked.restore_within(@survey, @locked_blocks, @locked_holders, @volunteers, limit)
@@ -127,17 +131,16 @@ pub fn remove_correction(misspelled: Text) {
 // The doors decide where a late block goes, and which part a locked packet keeps if it's cut in
 // two. If a locked packet would lose a door that way, the locked ones are saved as they stood.
 fn change_corrections(make_change: pure fn(edit Campaign)) {
-  before: List<List<BlockId>> = if @is_locked {
-    copy @territories[..@locked_blocks.size]
-  } else {
-    []
-  }
-
-  as_they_stood = locked.renewed(@survey, before, @locked_blocks)
+  if not @is_locked { return change(make_change) }
+  (old_survey, earlier) = (copy @survey, copy @locked_blocks)
+  stood = copy @territories[..earlier.size]
   change(make_change)
-  if not locked.keeps_doors(@survey, before, @territories) {
-    change(it => it.locked = copy as_they_stood)
-  }
+
+  // A block that the correction carries to a packet is no loss to one that it had only joined late.
+  carried = succession.carried(earlier, @given_up, @town.blocks, @corrections)
+  before = locked.with_gains(@town, stood, earlier, carried)
+  if @is_locked and locked.keeps_doors(@survey, before, @territories) { return }
+  save_lock(locked.renewed(old_survey, before, carried), @locked_holders)
 }
 
 pub fn can_hand_over(block: BlockId, to: Size) -> Bool {
@@ -173,9 +176,14 @@ pub fn lock() { lock_as(@territories, @holders) }
 
 fn lock_as(chosen: [List<BlockId>], chosen_holders: [Size]) {
   if chosen.is_empty() { return }
-  blocks = locked.renewed(@survey, chosen, @locked_blocks)
+  save_lock(locked.renewed(@survey, chosen, @locked_blocks), chosen_holders)
+}
+
+fn save_lock(blocks: [List<Block>], chosen_holders: [Size]) {
+  (kept, spare) = succession.pruned(blocks, @given_up, @town.blocks, @corrections)
   change(it => {
-    it.locked = copy blocks
+    it.locked = copy kept
+    it.given_up = copy spare
     it.holders = chosen_holders
   })
 }

@@ -1,7 +1,8 @@
 // Changes the junctions under a lock, and reads back who has each door.
 import random
-import test_tabs { BrowserTab }
-import ./helpers { change_campaign, downloaded_holders, open_campaign, read_as }
+import test_tabs { BrowserTab, css }
+import ./helpers { change_campaign, downloaded_holders, open_campaign, read_as, rewrite_lists }
+import ./rules/block { Block }
 import ./rules/campaign { Campaign }
 import ./rules/limit { WalkLimit }
 import ./rules/mending
@@ -53,6 +54,57 @@ test "a correction carries a locked block to the street that was chosen" {
   expect downloaded_holders(tab) == ["Ann: 1 Oak St", "Bob: 1 Ash Rd"]
 }
 
+test "it does so though the chosen street's own doors have joined another packet meanwhile" {
+  set_time_limit(120s)
+  tab = for_ann_and_bob(
+    "1 Oak St\n1 Aish Rd\n3 Ash Rd\n1 Elm St\n3 Elm St",
+    "0 Oak St, 0 Aish Rd\n0 Aish Rd, 0 Elm St",
+    limit: each(none, some(60)),
+  )
+  change_campaign(tab, it => {
+    it.locked = [["Oak St"].list(), ["Aish Rd", "Elm St"].list()].map(
+      streets => streets.map(street => Block { street, low: 0, high: 99 })
+    )
+    it.holders = [0, 1]
+  })
+
+  set_junctions(tab, "0 Oak St, 0 Ash Rd\n0 Ash Rd, 0 Elm St")
+  tab.click("Sheets")
+  expect tab.texts(css("#sheet-1 .door")).sorted() == ["1", "3"]
+  read_as(tab, "Aish Rd", "Ash Rd")
+  expect downloaded_holders(tab)
+    == ["Ann: 1 Oak St", "Bob: 1 Ash Rd", "Bob: 1 Elm St", "Bob: 3 Ash Rd", "Bob: 3 Elm St"]
+}
+
+test "removing a correction that has carried a block neither moves that nor unlocks" {
+  set_time_limit(120s)
+  other = each("Oak St", "Aish Rd")
+  tab = for_ann_and_bob("1 {other}\n101 Aish Rd", "0 {other}, 100 Aish Rd")
+  expect downloaded_holders(tab) == ["Ann: 1 {other}", "Bob: 101 Aish Rd"]
+  set_junctions(tab, "0 {other}, 100 Aish Rd".replace("Aish", "Ash"))
+  read_as(tab, "Aish Rd", "Ash Rd")
+  change_campaign(tab, it => it.addresses.add("\n103 Ash Rd"))
+
+  tab.click("Lists")
+  tab.click("Remove the correction for Aish Rd")
+  tab.click("Territories")
+  expect tab.is_visible("Unlock") and downloaded_holders(tab).has("Bob: 103 Ash Rd")
+}
+
+test "a corrected street can be spelled back, but one that's respelled by hand is new" {
+  set_time_limit(120s)
+  tab = for_ann_and_bob("1 Oak St\n1 Aish Rd", "0 Oak St, 0 Aish Rd")
+  expect downloaded_holders(tab) == ["Ann: 1 Oak St", "Bob: 1 Aish Rd"]
+  set_junctions(tab, "0 Oak St, 0 Ash Rd")
+  change_campaign(tab, it => it.corrections["Aish Rd"] = "Ash Rd")
+  expect downloaded_holders(tab) == ["Ann: 1 Oak St", "Bob: 1 Ash Rd"]
+  set_junctions(tab, "0 Oak St, 0 Aish Rd")
+  expect downloaded_holders(tab) == ["Ann: 1 Oak St", "Bob: 1 Aish Rd"]
+
+  rewrite_lists(tab, "1 Oak St\n1 Ashe Rd", "0 Oak St, 0 Ashe Rd")
+  expect downloaded_holders(tab) == ["Ann: 1 Ashe Rd", "Ann: 1 Oak St"]
+}
+
 test "every printed door keeps its volunteer, however blocks are divided, widened and respelled" {
   set_time_limit(120s)
   seed = each(0..24)
@@ -72,8 +124,9 @@ test "every printed door keeps its volunteer, however blocks are divided, widene
     set_junctions(tab, town.streets())
     expect downloaded_holders(tab).map(it => it.replace("New ", "")).sorted() == printed
 
-    town.widen(edit rng)
+    // In the other order, a half could have none of the locked numbers, and be a late block.
     town.divide(edit rng)
+    town.widen(edit rng)
     if town.respell(edit rng) is some((misspelled, chosen)) {
       change_campaign(tab, it => it.corrections[misspelled] = chosen)
     }

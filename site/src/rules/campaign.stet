@@ -24,6 +24,8 @@ pub data Campaign {
   seed: u32 = 0,
   // Each packet's blocks while the territories are locked, and otherwise empty.
   locked: List<List<Block>> = [],
+  // Those of them that are only the numbers left over from a block that was mended.
+  given_up: List<Block> = [],
   // Each locked packet's volunteer, which is only read if there's a limit.
   holders: List<Size> = [],
 }
@@ -49,5 +51,6 @@ pub fn Campaign.set_name(edit self, volunteer: Size, name: Str) {
 
 pub fn Campaign.unlock(edit self) {
   @locked = []
+  @given_up = []
   @holders = []
 }

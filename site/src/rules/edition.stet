@@ -17,18 +17,24 @@ pub fn read(text: Str) -> Campaign? {
   campaign = try json.try_decode<Campaign>(text)
   has_names = not campaign.locked.is_empty() or not campaign.corrections.is_empty()
   if has_names and json.try_decode<Saved>(text)?.edition == 1 {
-    respelled(campaign)
+    upgraded(campaign)
   } else {
     campaign
   }
 }
 
-fn respelled(campaign: Campaign) -> Campaign {
+fn upgraded(campaign: Campaign) -> Campaign {
   blocks = StreetList.read(campaign.streets).blocks
   known = Set.of(blocks)
+  locked = campaign.locked.map(packet => packet.flat_map(block => blocks_meant(block, known)))
+
+  // That edition kept a mended block in the lock, beside the one that had taken its numbers.
+  current = locked.flatten().filter(block => known.has(block))
   Campaign {
     ..campaign,
-    locked: campaign.locked.map(packet => packet.flat_map(block => blocks_meant(block, known))),
+    locked,
+    given_up: locked.flatten()
+      .filter(block => not known.has(block) and current.any(it => it.clashes_with(block))),
     corrections: corrections_meant(campaign, blocks),
   }
 }

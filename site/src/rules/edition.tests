@@ -82,3 +82,9 @@ test "in today's campaigns, N St is just that" {
 
   expect read(json.encode(campaign)) == campaign
 }
+
+test "a block that an older lock kept beside its successor has been given up" {
+  (stale, waiting) = (Block { street: "Oak St", low: 1, high: 48 }, block_on("Elm St"))
+  locked: List<List<Block>> = [[stale, waiting], [block_on("Oak St")]]
+  expect reopened(Campaign { streets: "0 Oak St", locked }).given_up == [stale]
+}

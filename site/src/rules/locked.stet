@@ -51,6 +51,24 @@ pub fn keeps_doors(survey: Survey, before: [Territory], after: [Territory]) -> B
   true
 }
 
+// Gives each territory the blocks that its lock has gained, and takes those from the others.
+pub fn with_gains(
+  town: Town,
+  territories: [Territory],
+  earlier: [List<Block>],
+  later: [List<Block>],
+) -> List<Territory> {
+  gains = List.filled_by(
+    territories.size,
+    at => by_id(town, later[at].filter(block => not earlier[at].has(block))),
+  )
+  moved = Set.of(gains.flatten())
+  List.filled_by(
+    territories.size,
+    at => connected_part(town, territories[at].filter(block => not moved.has(block)) + gains[at]),
+  )
+}
+
 fn by_name(town: Town, territories: [Territory]) -> List<List<Block>> {
   territories.map(territory => territory.map(block => town.blocks[block]))
 }
