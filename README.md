@@ -198,11 +198,12 @@ The rules below for locks, moves and splits are about choosing each packet's blo
 of those blocks, and that a lock is saved and read back whole, are only tested.
 
 Locks and moves. A territory is *intact* if each of its blocks meets one that it took earlier. What happens to one
-that isn't, as after a change to the junctions, is only tested.
+that isn't, as after a change to the junctions, is only tested. A divided block may leave it so.
 
 | Rule | Claimed by |
 |-|-|
 | After a late change, an intact locked territory keeps each of its blocks that has doors. A late block counts as locked only once it's saved, as by the next print. | `locked.refitted`, `locked.refitted_within` |
+| A new block joins the lock of the packet that the rules for mending give it to. So one that's divided, or widened into numbers that no other packet has, joins its own. No packet's lock loses a block that way, or gains one that's locked already or shares none of its numbers. | `succession.carried` |
 | Among intact territories, an accepted move gives the block to the chosen packet, takes no other block with doors from anyone, and leaves them all connected. | `handover.moved` |
 
 With a walk limit, all of the above still applies, and so does this:
@@ -211,7 +212,7 @@ With a walk limit, all of the above still applies, and so does this:
 |-|-|
 | In a fresh split, every block with doors is in a packet, and a packet is over the limit only if it's a single block. | `split.settled` |
 | In a fresh split, each packet has a volunteer, and packets are numbered volunteer by volunteer. No volunteer's total exceeds another's by more than the busier one's shortest packet. | `split.settled` |
-| After a late change, every block with doors is in a packet. A locked packet keeps its number, and its volunteer if they're still there. A packet that's over the limit has gained no block since it was saved, or is a new one of a single block. | `locked.refitted_within` |
+| After a late change, every block with doors is in a packet. A locked packet keeps its number, and its volunteer if they're still there. A packet that's over the limit has gained no block since it was saved, apart from mended ones, or is a new one of a single block. | `locked.refitted_within` |
 | A packet counts as over the limit exactly when its estimate is over, by however little. It's listed under its own volunteer, and no other. | `report.summaries`, `report.workloads` |
 | Packets that meet get different places in the palette. That those look different isn't proved. | `shading.distinct` |
 
@@ -220,7 +221,7 @@ With corrections:
 | Rule | Claimed by |
 |-|-|
 | A saved correction is in use exactly when the junctions have its chosen street and lack the misspelled one. So it never changes a door that already has a block. | `correction.in_use`, `placed_doors_stay` |
-| A correction puts each door of the misspelled street on the chosen one, and changes nothing else in the list. It replaces all that was read as the street, so an apartment that was taken for part of that, as in `14 Broadway 3B`, is lost. | `Listing.corrected` |
+| A correction puts each door of the misspelled street on the chosen one, and changes nothing else in the list. It replaces all that was read as the street, so an apartment that was taken for part of that, as in `14 Broadway 3B`, is lost. The warning for that is only tested. | `Listing.corrected` |
 | A door stays excluded when it and its exclusion are corrected alike. But the page also reads the exclusions afresh after a correction, and that's only tested. One that kept a door out as a guess can then stop doing so. | `excluded_doors_stay_out` |
 | The streets that are named are just those that have unplaced doors and aren't in the junctions, each with its count, and most doors first. The order of ties is only tested. | `correction.unknown_streets` |
 
@@ -237,6 +238,8 @@ middle of blocks and few or many doors, try these:
 - That locking alone changes no territory, even a second time after a late change. That saving a lock and
   looking it up loses nothing, that a block keeps its volunteer whichever addresses are listed at each
   lock, and that a locked territory that's cut in two keeps some of its doors.
+- That every printed door keeps its volunteer as blocks are divided, widened, narrowed and respelled with a correction,
+  whether or not the lock is saved in between. site/src/locks.tests tries that on the page.
 - That a lock or a move leaves territories which a plan keeps whole, so that no other packet takes a block
   that was kept. That every move that's allowed is accepted.
 - That once locked packets are saved as they stand, no change of doors takes a block from them. Fixed cases try
@@ -256,6 +259,9 @@ And these have tests of their own, mostly on fixed cases:
   that refused every exclusion, so generated lines try that one keeps its door out with many kinds of remark
   after it, and that a second address on its line is noticed. They try that a phone number changes nothing in either
   list, and that a plain house is kept out by an exclusion that names a door. Other lines try a door's parts, quadrants and postcodes.
+- That every line of a list is read, however it ends. That streets which are made up from directions, names and types
+  are shown and told apart in all three lists, and that an older campaign's lock and corrections still name them.
+- Which lines are warned of when corrections make one door of them.
 - That corrections are saved, removed and discarded, don't print, and leave the pasted text alone. Generated
   lists try that they come to the same as mending both lists by hand.
 - The estimates and the balance. Each walk in the example is within a tenth of the average, but no

@@ -21,10 +21,7 @@ pub fn Directory.new(written: [Building], corrections: Corrections) -> Directory
   listed = Set.of(buildings.map(building => copy building.street))
   misspelled = corrections.filter((_, chosen) => listed.has(chosen))
   Directory {
-    streets: Map.of(
-      listed.keys() + misspelled.keys(),
-      street => (copy street, Key(street)),
-    ),
+    streets: Map.of(listed.keys() + misspelled.keys(), street => (copy street, Key(street))),
     written: Set.of(written),
     written_streets: Set.of(written.map(building => copy building.street)),
     buildings: Set.of(buildings),

@@ -46,7 +46,12 @@ pub fn Draft.widen(edit self, edit rng: Rng) {
   others = @junctions.flatten().filter(other => other.street == block.street)
   floor = others.map(other => other.high + 1).filter(it => it <= block.low).max() else 0
   ceiling = others.map(other => other.low - 1).filter(it => it >= block.high).min() else 999
-  wider = Block { ..block, low: rng.between(floor, block.low), high: rng.between(block.high, ceiling) }
+  wider = Block {
+    ..block,
+    low: rng.between(floor, block.low),
+    high: rng.between(block.high, ceiling),
+  }
+
   @swap(block, [wider], edit rng)
 }
 
