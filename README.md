@@ -160,7 +160,8 @@ periods or slashes, but not by commas or tabs.
 
 - Any other grouping, such as `555-0123` or `5551234567`, is read as other words are. The 101 of `Apt 101 555-0123` is
   taken for an area code, so put a comma there.
-- A label stays behind. `Tel` and `Ph:` after a comma are notes, but `Ph` is a penthouse, and `M` an apartment.
+- After a comma, the labels `Ph`, `Ph:`, `C:`, `H:`, `M:`, `P:`, `T:` and `W:` go with the number. Any other word is
+  read as it would be alone, so `Tel` is a note, `PH` is a penthouse, and `M` is an apartment.
 - A 1 and a space before the number are its country code only at the start of a column or a bracket. So
   `12 Oak St 1 (555) 123-4567` is apartment 1.
 

@@ -7,7 +7,7 @@ pub fn removed(line: Str) -> Text {
   var kept = "", rest = line
   loop {
     if after_phones(rest, starts_column: starts_column(kept)) is some(after) {
-      (before, later) = close_gap(kept, after)
+      (before, later) = close_gap(without_label(kept), after)
       rest = rest[rest.size - later.size..]
       kept = "{before} "
       continue
@@ -40,7 +40,8 @@ fn after_country_code(text: Str, starts_column: Bool) -> Str {
   if text.strip_prefix("+") is some(code) { return trim_start(cut_digits(code).1, is_joint) }
   rest = text.strip_prefix("1") else return text
   (joint, after) = unicode.split_prefix_where(rest, is_joint)
-  if joint is "-" | "." or (starts_column and not joint.is_empty()) { after } else { text }
+  is_apart = not joint.is_empty() or after.starts_with("(")
+  if joint is "-" | "." or (starts_column and is_apart) { after } else { text }
 }
 
 // Reads ten digits that are grouped three, three and four, and any extension.
@@ -72,6 +73,15 @@ fn after_extension(text: Str) -> Str? {
   (word, rest) = unicode.split_prefix_where(trim_start(text, is_gap), unicode.is_letter)
   (digits, after) = cut_digits(trim_start(rest, c => is_gap(c) or c == '.'))
   if word.lower_ascii() is "x" | "ext" and not digits.is_empty() { after } else { none }
+}
+
+// Drops a label that would pass for a door once its number has gone, as "Ph:" and "M:" would.
+fn without_label(before: Str) -> Str {
+  text = trim_end(before, is_gap).trim_suffix("#")
+  (rest, label) = unicode.split_suffix_where(text, c => unicode.is_letter(c) or c is ':' | '.')
+  is_label =
+    label == "Ph" or label.lower_ascii() is "ph:" | "ph." | "c:" | "h:" | "m:" | "p:" | "t:" | "w:"
+  if is_label and starts_column(rest) { rest } else { text }
 }
 
 // Drops the marks that only set the number off, as the colon of "12 Oak St: 555-123-4567" does.
@@ -131,8 +141,13 @@ test "other numbers stay" {
 }
 
 test "a 1 before a phone number is its country code only at the start of a column" {
-  expect removed("12 Oak St,1 (555) 123-4567").trim() == "12 Oak St"
+  expect removed("12 Oak St,1{each(" ", "")}(555) 123-4567").trim() == "12 Oak St"
   expect removed("12 Oak St 1 (555) 123-4567").trim() == "12 Oak St 1"
+}
+
+test "a letter or PH is a door, unless it's written as the number's label" {
+  door = each("M", "PH", "Apt M:", "B:")
+  expect removed("12 Oak St, {door} 555-123-4567").trim() == "12 Oak St, {door.trim_suffix(":")}"
 }
 
 test "any text can be searched for them" (before: Text, after: Text) {

@@ -24,7 +24,8 @@ const phone_forms: List<Text> = [
 const phone_places: List<Text> = [
   "LINE PHONE", "LINE, PHONE", "LINE,PHONE", "LINE\tPHONE", "LINE; PHONE", "LINE - PHONE",
   "LINE: PHONE", "LINE (PHONE)", "LINE [PHONE]", "LINE,\"PHONE\"", "PHONE, LINE", "PHONE LINE",
-  "PHONE: LINE", "PHONE - LINE", "(PHONE) LINE",
+  "LINE, Ph: PHONE", "LINE, Ph PHONE", "LINE (M: PHONE)", "LINE, #PHONE", "PHONE: LINE",
+  "PHONE - LINE", "(PHONE) LINE",
 ]
 
 fn any_phone(edit rng: Rng) -> Text {
