@@ -85,6 +85,22 @@ print(f"{len(streets) - 1} corrections in {time.time() - began:.1f} s")
 assert len(doors) == 13 and sum(doors) == len(addresses) - len(kept_out), doors
 assert doors[-1] == len(set(left) - set(kept_out)) and page.count("Read as…") == 1, doors
 
+# Both lists end their lines as a Macintosh did, and have phone numbers. Every block is locked, with a
+# street to each volunteer, and has since lost a number that no house has.
+on_street = {street: sum(address.endswith(f" {street}") for address in addresses[1::2]) for street in streets}
+began = time.time()
+page = page_with({
+    "addresses": "\r".join(f"{address}, (555) 123-4567" for address in addresses),
+    "streets": "\r".join(re.sub(r"\b(\d+) ", lambda low: f"{low[1]}-{int(low[1]) + 98} ", it) for it in junctions),
+    "exclusions": "\r".join(f"{address} 617.555.0199" for address in addresses[::2]),
+    "volunteers": len(streets),
+    "locked": [[{"street": street, "low": 100 * at, "high": 100 * at + 99} for at in range(20)] for street in streets],
+})
+doors = [int(count.replace(",", "")) for count in re.findall(r">([\d,]+) doors<", page)]
+print(f"{len(addresses)} phone numbers and {20 * len(streets)} mended blocks in {time.time() - began:.1f} s")
+
+assert doors == list(on_street.values()) and "Unlock" in page, doors
+
 
 def with_limit(addresses, junctions, volunteers, limit):
     """Checks that every door is in a packet that keeps to the limit, and returns how many there are."""
