@@ -283,7 +283,7 @@ And these have tests of their own, mostly on fixed cases:
 - Nothing else is closed. If two blocks that a barrier parts both meet a third at open corners, as with
   `A, X, Y` and `B, X, Y` and `A | B`, the barrier's line gets a warning that names the three.
 - The lists don't say between which houses a turning in the middle of a block is, so a leg is still a whole
-  side. A leg that doesn't begin where the last one ended says which blocks to walk along first.
+  side. A leg that doesn't begin at the corner where the last one ended says which blocks to walk along first.
 - A locked territory that's cut in two keeps the part with doors that takes longer. It keeps a block whose
   doors or junctions are off the lists for a while, even if the sheets are printed meanwhile.
 - Under a limit, a volunteer with no name is "Volunteer 2" and so on, in the spreadsheet too. Its rows go by
@@ -318,12 +318,13 @@ And these have tests of their own, mostly on fixed cases:
 - A door's building, lot, floor, apartment and room may come in any order, so `Fl 2, Apt 3` and `Apt 3, Fl 2`
   are one door. Excluding `Fl 2` or `Apt 3` alone keeps it out, and excluding it keeps out a plain `Apt 3` or `Fl 2`.
 - Addresses are taken to be in one town, with the number before the street, and odd and even numbers
-  on opposite sides. A town or a postcode after a comma is ignored, unless it looks like `Berth 4`.
+  on opposite sides. A town or a postcode after a comma is ignored, unless it looks like `Berth 4` or `2719`.
   That goes for a whole British postcode such as `RM1 1AA`, though `Rm1` alone is a room.
 - `NE`, `NW`, `SE` or `SW` by itself, straight after the street's comma, belongs to the street, as if there
   were no comma. So do `N.W.` and `Northwest`. After a town, an apartment or another quadrant, it's ignored.
 - A word of up to four characters with a digit in it is an apartment after a street's type, even with a direction
-  between, as in `14 Oak St NW 3B` and `14 Oak St N 3`. `County Rd 9` and `State Rd 9` are streets.
+  between, as in `14 Oak St NW 3B` and `14 Oak St N 3`. `County Rd 9` and `State Rd 9` are streets. A correction that
+  was saved for "Oka St NW 3b" so has no doors left, and Oka St NW needs one of its own.
 - The lists have no coordinates, so a map is a diagram, and may be turned or mirrored. It names all of its
   own blocks, and the nearby ones whose names fit whole.
 
@@ -343,20 +344,27 @@ Exclusions:
 Addresses:
 
 - `Left` and `Right` after a comma are one door, with no warning. A column of initials, or the town of
-  `Flat Rock`, is read as an apartment.
+  `Flat Rock`, is read as an apartment. So is a postcode of four digits straight after the street.
+- Numbered roads such as `N Avenue 54` and `Township Rd 9` are read as apartments of "N Ave" and "Township Rd", and a
+  correction can then put their houses on the wrong street. `8 Mile Rd` can't be read at all.
+- In any list, an invisible character such as U+200E makes another street or door. It can defeat an exclusion or a
+  barrier, or give a door two leaflets, and not always with a warning.
 
 Junctions:
 
 - Corrections don't apply to the junctions, where a misspelled street counts as a real one.
 - A misspelled block on a barrier line, or one with a bare remark as in `100 Oak St railway`, is taken for
-  another block. That bars nothing and holds nothing back. It warns, unless it's written alike on two lines.
+  another block. That bars nothing and holds nothing back. It warns, unless it's written alike on two lines, or an
+  address is on it. A remark on a line with no barrier makes another block too, with no warning.
 - A real triangle of streets that's written in pairs is closed if it has a barrier. To keep it open, name one
   more block at any of its corners. The barrier then gets the warning about a way round.
 - The junctions say which end of a block has the low numbers only where a street carries on. For a street of
-  one block it's a guess, so its doors may be listed from the far end.
+  one block it's a guess, so its doors may be listed from the far end. On a street that runs in a ring, a sheet may
+  jump a block without saying so.
 
 Territories:
 
+- A move can't always be undone without unlocking.
 - A block is never shared, so one huge block can make the split uneven, and balance has no bound.
 - With no limit, each cut-off area gets a volunteer, however small it is, before any area gets a second.
 - With a limit, neither totals within a tenth nor the fewest packets is promised. Long blocks, or too few for

@@ -1,5 +1,8 @@
 # Reviews
 
+Bugs 1 to 3 of the first review, and 1 and 2 of the second, have since been fixed. An exclusion that names a door now
+keeps out a plain house too. The other findings stand.
+
 ## 2027-01-09, of 61dc24e
 
 All of this was seen on the built page, in Chromium.
