@@ -16,6 +16,7 @@ import ./rules/hold
 import ./rules/ledger
 import ./rules/limit { WalkLimit }
 import ./rules/locked
+import ./rules/merges
 import ./rules/packing
 import ./rules/plan { Plan }
 import ./rules/report
@@ -100,7 +101,7 @@ pub live shades = if @limit is none {
   shading.distinct(@town, @territories)
 }
 
-pub live address_problems = problems.in_addresses(@written, corrections: @corrections)
+pub live address_problems = problems.in_addresses(@listed, merged: merges.in_listing(@written, @corrections))
 pub live exclusion_problems = problems.in_exclusions(@listed, @excluded)
 pub live street_problems = problems.in_streets(@street_lines, @survey)
 

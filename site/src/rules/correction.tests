@@ -1,5 +1,6 @@
 import random { Rng }
 import ./hold
+import ./merges
 import ./problems
 import ./roll { Listing }
 import ./street_list { StreetList }
@@ -172,6 +173,9 @@ test "lines get a warning just if corrections make them one door and drop what m
     }
   }
 
-  warnings = problems.in_addresses(written, corrections: corrections)
+  warnings = problems.in_addresses(
+    written.corrected(corrections),
+    merged: merges.in_listing(written, corrections),
+  )
   expect (lines, warnings.map(it => it.line.text)) == (lines, expected)
 }

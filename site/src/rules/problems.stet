@@ -1,5 +1,4 @@
 // Finds the lines of each list that the organizer should look at.
-import ./correction { Corrections }
 import ./doubts { Doubt }
 import ./merges { Merge }
 import ./roll { Line, Listing, Unread }
@@ -12,11 +11,10 @@ const advice_on_door = "If that names a door, write it straight after the street
 pub data Problem { line: Line, message: Text }
 
 // The doubtful lines come first, since the unreadable ones are on the unplaced list too.
-pub fn in_addresses(written: Listing, corrections: Corrections = Map()) -> List<Problem> {
-  merged = merges.in_listing(written, corrections).map(merge => of_merge(merge))
-  doubtful = doubts.in_listing(written.corrected(corrections)).map(doubt => of_doubt(doubt))
-  first_of_each_line(merged + doubtful)
-    + written.unread.map(unread => Problem { line: unread.line, message: unread.why.reason })
+pub fn in_addresses(listed: Listing, merged: [Merge] = []) -> List<Problem> {
+  doubtful = doubts.in_listing(listed).map(doubt => of_doubt(doubt))
+  first_of_each_line(merged.map(merge => of_merge(merge)) + doubtful)
+    + listed.unread.map(unread => Problem { line: unread.line, message: unread.why.reason })
 }
 
 pub fn in_exclusions(listed: Listing, excluded: Listing) -> List<Problem> {

@@ -99,17 +99,20 @@ pub fn Listing.read_exclusions(
 // Returns the buildings that are listed with no apartment, in any spelling, not even an unclear
 // one.
 fn Listing.plain_houses(self, corrections: Corrections) -> Set<Building> {
-  var houses = Set<Building>(), divided = Set<Building>()
+  var houses = Set<Building>(), divided = @unread.filter_map(unread => unread.whole_building())
   for entry in @entries {
-    building = correction.of_building(corrections, entry.door.building)
-    if entry.door.parts.is_empty() { houses.add(building) } else { divided.add(building) }
+    if entry.door.parts.is_empty() {
+      houses.add(correction.of_building(corrections, entry.door.building))
+    } else {
+      divided.push(entry.door)
+    }
   }
 
-  for door in @unread.filter_map(unread => unread.whole_building()) {
-    divided.add(correction.of_building(corrections, door.building))
+  for door in divided {
+    houses.swap_remove(correction.of_building(corrections, door.building))
   }
 
-  Set.of(houses.keys().filter(building => not divided.has(building)))
+  houses
 }
 
 // Spots the door that was read from "14 Oak St (2026)", which at a house is surely a remark.
