@@ -142,7 +142,7 @@ one `Boat Slip 4` by itself.
 A street's type and directions are shown short, so `North Main Street` is N Main St. Its own name is in full, as in
 Court St, Terrace Ave and E North St, and `Ct St` is Court St too. A direction straight before the type is the name, or
 ends it, and stays as it's written. So North St and N St are different streets in all three lists, and so are Old North
-Rd and Old N Rd.
+Rd and Old N Rd. So too are Street Rd, Saint Rd and St Rd.
 
 - The type is the last word that the page knows as one, such as St, Ave or Ct. With any other, a direction is short, so
   `North Loop` and `N Loop` are one street. So are `North Stret` and `N Stret`, and `North Avenue B` and `N Ave B`.
@@ -204,7 +204,7 @@ that isn't, as after a change to the junctions, is only tested. A divided block 
 | Rule | Claimed by |
 |-|-|
 | After a late change, an intact locked territory keeps each of its blocks that has doors. A late block counts as locked only once it's saved, as by the next print. | `locked.refitted`, `locked.refitted_within` |
-| A new block joins the lock of the packet that the rules for mending give it to. So one that's divided, or widened into numbers that no other packet has, joins its own. No packet's lock loses a block that way, or gains one that's locked already or shares none of its numbers. | `succession.carried` |
+| A new block joins the lock of the packet that the rules for mending give it to. So one that's divided, or widened into numbers that no other packet has, joins its own. No packet's lock loses a block that way, or gains one that's locked already or shares none of its numbers. That no second packet gets it, and what's saved of the old block, are only tested. | `succession.carried` |
 | Among intact territories, an accepted move gives the block to the chosen packet, takes no other block with doors from anyone, and leaves them all connected. | `handover.moved` |
 
 With a walk limit, all of the above still applies, and so does this:

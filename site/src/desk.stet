@@ -101,7 +101,9 @@ pub live shades = if @limit is none {
   shading.distinct(@town, @territories)
 }
 
-pub live address_problems = problems.in_addresses(@listed, merged: merges.in_listing(@written, @corrections))
+pub live address_problems =
+  problems.in_addresses(@listed, merged: merges.in_listing(@written, @corrections))
+
 pub live exclusion_problems = problems.in_exclusions(@listed, @excluded)
 pub live street_problems = problems.in_streets(@street_lines, @survey)
 
