@@ -203,3 +203,8 @@ pub fn downloaded_addresses(tab: BrowserTab) -> List<Text> {
 pub fn downloaded_holders(tab: BrowserTab) -> List<Text> {
   downloaded_rows(tab).map(row => "{row[1]}: {row[3]}").sorted()
 }
+
+// Each door's packet and volunteer in a fresh download, as in "1 Oak St: 2 Ann", sorted.
+pub fn downloaded_packets(tab: BrowserTab) -> List<Text> {
+  downloaded_rows(tab).map(row => "{row[3]}: {row[0]} {row[1]}").sorted()
+}
