@@ -1,5 +1,6 @@
 // Respells streets in the junctions under a lock, corrects the addresses to match, and reads back
 // which packet has each door.
+import random { Rng }
 import test_tabs { BrowserTab, css }
 import ./example
 import ./helpers {
@@ -7,7 +8,9 @@ import ./helpers {
   unplaced_addresses,
 }
 import ./rules/campaign { Campaign }
+import ./rules/helpers as towns
 import ./rules/limit { WalkLimit }
+import ./rules/street_list { StreetList }
 
 with test_tabs
 
@@ -113,4 +116,111 @@ test "the example's doors are as they were printed, whichever of two streets is 
   now = downloaded_packets(tab)
     .map(it => it.replace("Orchards", "Orchard").replace("Birches", "Birch"))
   expect now.size == printed.size and now.filter(door => not printed.has(door)) == []
+}
+
+// A grid whose houses all have different numbers, so that a sheet's number says which door it is.
+// Some are on "New R0 St" and the like, or on "Odd R0 St", and so have no block at first.
+fn made_up_campaign(edit rng: Rng) -> Campaign {
+  streets = towns.grid(3, rng.between(3, 4))
+  var addresses = ""
+  for at, block in StreetList.read(streets).blocks {
+    for house in 0..rng.between(Int(at < 2), 4) {
+      spelling = ["", "", "", "", "New ", "Odd "][if house == 0 { 0 } else { rng.below(6) }]
+      addresses.add("{block.low + 5 * at + house} {spelling}{block.street}\n")
+    }
+  }
+
+  limit = if rng.chance(0.4) { none } else { WalkLimit.of(rng.between(12, 40)) }
+  Campaign { addresses, streets, volunteers: rng.between(2, 4), limit }
+}
+
+// The streets that have addresses, and begin like this.
+fn listed_streets(campaign: Campaign, beginnings: [Str]) -> List<Text> {
+  streets = campaign.addresses.lines().filter_map(line => Text(try line.cut(' ').1))
+  Set.of(streets).keys().filter(street => beginnings.any(it => street.starts_with(it)))
+}
+
+// Each house's packet, up to this many packets. Looking saves nothing, as a download would.
+fn packets_on_sheets(tab: BrowserTab, packets: Int) -> Map<Text, Int> {
+  tab.click("Sheets")
+  var found = Map<Text, Int>()
+  for packet in 1..=packets {
+    for house in tab.texts(css("#sheet-{packet} .door")) { found[house] = packet }
+  }
+
+  found
+}
+
+fn moved_houses(before: Map<Text, Int>, after: Map<Text, Int>) -> List<Text> {
+  before.keys().filter(house => after.get(house) != before.get(house))
+}
+
+test "every printed door comes back, however streets are respelled and corrected" {
+  set_time_limit(180s)
+  var rng = random.new(each(0..30))
+  campaign = made_up_campaign(edit rng)
+  tab = open_campaign(campaign)
+  printed = downloaded_packets(tab).filter(door => not door.contains("Unplaced"))
+
+  var streets = listed_streets(campaign, ["R", "C"]), odd = listed_streets(campaign, ["Odd"])
+  rng.shuffle(edit streets)
+  streets.truncate(rng.between(1, 4))
+  var respelled = List<Text>()
+  while not streets.is_empty() or not respelled.is_empty() {
+    rng.shuffle(edit respelled)
+    match rng.below(10) {
+      0 => tab.reload()
+      1 => if odd.pop() is some(street) and streets.has(street.trim_prefix("Odd ")) {
+        read_as(tab, street, street.trim_prefix("Odd "))
+      }
+      2 => if respelled.pop() is some(street) { respell(tab, "New {street}", street) }
+      3..=5 => if respelled.pop() is some(street) { read_as(tab, street, "New {street}") }
+      else => if streets.pop() is some(street) {
+        respell(tab, street, "New {street}")
+        respelled.push(street)
+      }
+    }
+  }
+
+  now = downloaded_packets(tab).map(door => door.replace("New ", ""))
+  expect printed.filter(door => not now.has(door)) == []
+}
+
+test "any other correction, or a removal, takes no door from a locked packet meanwhile" {
+  set_time_limit(180s)
+  var rng = random.new(each(0..20))
+  campaign = made_up_campaign(edit rng)
+  tab = open_campaign(campaign)
+  packets = downloaded_packets(tab)
+      .filter_map(door => door.cut(':').1?.words().list()[0].to_int())
+      .max()
+    else 0
+  var streets = listed_streets(campaign, ["R", "C"]), corrected = List<Text>()
+  rng.shuffle(edit streets)
+  for street in streets.first_items(3) {
+    respell(tab, street, "New {street}")
+    if rng.chance(0.5) { continue }
+    read_as(tab, street, "New {street}")
+    corrected.push(street)
+  }
+
+  change_campaign(tab, it => {
+    lines = it.streets.lines()
+      .map(line => if rng.chance(0.2) { line.trim_suffix(", ").replace(",", " |") } else { line })
+    it.streets = lines.join("\n")
+  })
+
+  odd = listed_streets(campaign, ["Odd"]).first_items(2)
+  for street in odd + corrected {
+    before = packets_on_sheets(tab, packets)
+    if corrected.has(street) {
+      remove_correction(tab, street)
+    } else {
+      right = street.trim_prefix("Odd ")
+      read_as(tab, street, if streets.first_items(3).has(right) { "New {right}" } else { right })
+    }
+
+    moved = moved_houses(before, packets_on_sheets(tab, packets))
+    expect moved.filter(house => not campaign.addresses.lines().has("{house} {street}")) == []
+  }
 }
