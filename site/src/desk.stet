@@ -21,6 +21,7 @@ import ./rules/packing
 import ./rules/plan { Plan }
 import ./rules/report
 import ./rules/problems
+import ./rules/reunion
 import ./rules/roll { Listing }
 import ./rules/split
 import ./rules/street_list { StreetList }
@@ -46,6 +47,7 @@ pub live limit = @saved.limit
 live seed = @saved.seed
 live saved_lock = @saved.locked
 live given_up = @saved.given_up
+live interim = @saved.interim
 live locked_holders = @saved.holders
 
 live street_lines = StreetList.read(@streets)
@@ -57,7 +59,18 @@ pub live excluded = Listing.read_exclusions(@exclusions, @written, corrections: 
 pub live eligible = roll.eligible(@listed.doors(), @excluded.doors())
 pub live survey = Survey(@town, @eligible, @pace)
 
-live locked_blocks = succession.carried(@saved_lock, @given_up, @town.blocks, @corrections)
+fn carried(blocks: [List<Block>]) -> List<List<Block>> {
+  succession.carried(blocks, @given_up, @town.blocks, @corrections)
+}
+
+live carried_lock = carried(@saved_lock)
+
+// An interim that's in use has an entry for each locked packet.
+live locked_blocks = if @interim.size == @saved_lock.size {
+  reunion.with_interim(@town, @carried_lock, carried(@interim))
+} else {
+  @carried_lock
+}
 
 live restored: List<Assignment>? = if @limit is some(limit) {
   locked.restore_within(@survey, @locked_blocks, @locked_holders, @volunteers, limit)
@@ -135,15 +148,23 @@ pub fn remove_correction(misspelled: Text) {
 // two. If a locked packet would lose a door that way, the locked ones are saved as they stood.
 fn change_corrections(make_change: pure fn(edit Campaign)) {
   if not @is_locked { return change(make_change) }
-  (old_survey, earlier) = (copy @survey, copy @locked_blocks)
-  stood = copy @territories[..earlier.size]
+  (old_survey, old_lock, earlier) = (copy @survey, copy @carried_lock, copy @locked_blocks)
+  var wanted = copy @territories[..earlier.size]
   change(make_change)
 
-  // A block that the correction carries to a packet is no loss to one that it had only joined late.
-  carried = succession.carried(earlier, @given_up, @town.blocks, @corrections)
-  before = locked.with_gains(@town, stood, earlier, carried)
-  if @is_locked and locked.keeps_doors(@survey, before, @territories) { return }
-  save_lock(locked.renewed(old_survey, before, carried), @locked_holders)
+  // A block that goes back to its own packet is no loss to one that only had it meanwhile.
+  if succession.has_gained(old_lock, @carried_lock) {
+    wanted = reunion.after_carrying(@survey, @carried_lock, wanted)
+    change(it => it.interim = [])
+  }
+
+  if @is_locked and locked.keeps_doors(@survey, wanted, @territories) { return }
+  blocks = locked.renewed(old_survey, wanted, carried(earlier))
+  if not reunion.lacks_a_street(@town, @saved_lock) { return save_lock(blocks, @locked_holders) }
+
+  // A later correction may need the lock as it was printed, so this is saved beside it.
+  (kept, _) = succession.pruned(blocks, @given_up, @town.blocks, @corrections)
+  change(it => it.interim = copy kept)
 }
 
 pub fn can_hand_over(block: BlockId, to: Size) -> Bool {
@@ -187,6 +208,7 @@ fn save_lock(blocks: [List<Block>], chosen_holders: [Size]) {
   change(it => {
     it.locked = copy kept
     it.given_up = copy spare
+    it.interim = []
     it.holders = chosen_holders
   })
 }

@@ -7,6 +7,7 @@ import ./helpers {
   change_campaign, downloaded_holders, downloaded_packets, open_campaign, read_as, sheet_loads,
   unplaced_addresses,
 }
+import ./rules/block { Block }
 import ./rules/campaign { Campaign }
 import ./rules/helpers as towns
 import ./rules/limit { WalkLimit }
@@ -116,6 +117,85 @@ test "the example's doors are as they were printed, whichever of two streets is 
   now = downloaded_packets(tab)
     .map(it => it.replace("Orchards", "Orchard").replace("Birches", "Birch"))
   expect now.size == printed.size and now.filter(door => not printed.has(door)) == []
+}
+
+fn blocks_of(streets: Str) -> List<Block> { StreetList.read(streets).blocks }
+
+// Ann's Oak St, Aish Rd and Elm Ave are in a row, and so are Bob's Yew Ln, Bish Rd and Fir Ln. Both
+// roads are respelled. Cy's Bay St meets Elm Ave and Fir Ln, and takes them in. A late Ivy Ln joins
+// Ann, but would join Cy once she has her blocks back, so correcting Aish Rd has to hold it there.
+fn both_respelled() -> BrowserTab {
+  open_campaign(Campaign {
+    addresses: "1 Oak St\n2 Oak St\n3 Oak St\n4 Aish Rd\n5 Elm Ave\n"
+      + "6 Yew Ln\n7 Yew Ln\n8 Bish Rd\n9 Fir Ln\n10 Ivy Ln\n11 Bay St\n12 Bay St\n13 Bay St\n14 Bay St",
+    streets: "0 Oak St, 0 Ash Rd\n0 Ash Rd, 0 Elm Ave\n0 Yew Ln, 0 Bush Rd\n0 Bush Rd, 0 Fir Ln\n"
+      + "0 Bay St, 0 Ivy Ln\n0 Ivy Ln, 0 Oak St\n0 Elm Ave, 0 Bay St\n0 Fir Ln, 0 Bay St",
+    volunteers: 3,
+    limit: 60,
+    locked: [
+      blocks_of("0 Oak St, 0 Aish Rd, 0 Elm Ave"),
+      blocks_of("0 Yew Ln, 0 Bish Rd, 0 Fir Ln"),
+      blocks_of("0 Bay St"),
+    ],
+    holders: [0, 1, 2],
+  })
+}
+
+// The house numbers on each of the three sheets.
+fn sheets(tab: BrowserTab) -> List<Text> {
+  tab.click("Sheets")
+  List.filled_by(
+    3,
+    at => tab.texts(css("#sheet-{at + 1} .door")).sorted_by(it => it.to_int() else 0).join(" "),
+  )
+}
+
+test "each correction brings back its own packet's doors, and leaves a late block where it is" {
+  set_time_limit(120s)
+  tab = both_respelled()
+  expect sheets(tab) == ["1 2 3 10", "6 7", "5 9 11 12 13 14"]
+  read_as(tab, "Aish Rd", "Ash Rd")
+  tab.reload()
+  expect sheets(tab) == ["1 2 3 4 5 10", "6 7", "9 11 12 13 14"]
+  read_as(tab, "Bish Rd", "Bush Rd")
+  expect sheets(tab) == ["1 2 3 4 5 10", "6 7 8 9", "11 12 13 14"]
+}
+
+test "so does spelling the second street back, in place of correcting it" {
+  set_time_limit(120s)
+  tab = both_respelled()
+  read_as(tab, "Aish Rd", "Ash Rd")
+  respell(tab, "Bush", "Bish")
+  expect sheets(tab) == ["1 2 3 4 5 10", "6 7 8 9", "11 12 13 14"]
+}
+
+test "a street that was first read as the wrong one can still be put right" {
+  set_time_limit(120s)
+  tab = both_respelled()
+  read_as(tab, "Aish Rd", "Bush Rd")
+  remove_correction(tab, "Aish Rd")
+  read_as(tab, "Bish Rd", "Bush Rd")
+  read_as(tab, "Aish Rd", "Ash Rd")
+  expect sheets(tab) == ["1 2 3 4 5 10", "6 7 8 9", "11 12 13 14"]
+}
+
+test "a download between two corrections keeps the doors where it put them" {
+  set_time_limit(120s)
+  tab = both_respelled()
+  read_as(tab, "Aish Rd", "Ash Rd")
+  _ = downloaded_packets(tab)
+  read_as(tab, "Bish Rd", "Bush Rd")
+  expect sheets(tab) == ["1 2 3 4 5 10", "6 7 8", "9 11 12 13 14"]
+}
+
+test "unlocking leaves nothing of what a correction held in place" {
+  set_time_limit(120s)
+  tab = both_respelled()
+  read_as(tab, "Aish Rd", "Ash Rd")
+  change_campaign(tab, it => expect it.interim.size == 3)
+  tab.click("Unlock")
+  tab.click("Share afresh")
+  change_campaign(tab, it => expect it.interim == [] and it.locked == [])
 }
 
 // A grid whose houses all have different numbers, so that a sheet's number says which door it is.

@@ -26,6 +26,9 @@ pub data Campaign {
   locked: List<List<Block>> = [],
   // Those of them that are only the numbers left over from a block that was mended.
   given_up: List<Block> = [],
+  // The same packets as a correction left them, if it had to hold doors in place while the
+  // junctions lacked a locked street. The lock itself is then kept for that street's return.
+  interim: List<List<Block>> = [],
   // Each locked packet's volunteer, which is only read if there's a limit.
   holders: List<Size> = [],
 }
@@ -52,5 +55,6 @@ pub fn Campaign.set_name(edit self, volunteer: Size, name: Str) {
 pub fn Campaign.unlock(edit self) {
   @locked = []
   @given_up = []
+  @interim = []
   @holders = []
 }

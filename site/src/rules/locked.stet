@@ -30,8 +30,15 @@ pub fn renewed(
   for at, territory in territories {
     before = earlier.get(at) else []  // A late block may have started this packet.
     idle = by_id(town, before).filter(block => not held.has(block) and not survey.has_doors(block))
-    kept = largest_part(survey, territory + idle).map(block => town.blocks[block])
-    saved.push(kept + before.filter(block => not town.blocks.has(block)))
+    kept = if territory.is_empty() {
+      largest_part(survey, idle)
+    } else {
+      connected_part(town, territory + idle)
+    }
+
+    saved.push(
+      kept.map(block => town.blocks[block]) + before.filter(block => not town.blocks.has(block))
+    )
   }
 
   saved
@@ -51,30 +58,12 @@ pub fn keeps_doors(survey: Survey, before: [Territory], after: [Territory]) -> B
   true
 }
 
-// Gives each territory the blocks that its lock has gained, and takes those from the others.
-pub fn with_gains(
-  town: Town,
-  territories: [Territory],
-  earlier: [List<Block>],
-  later: [List<Block>],
-) -> List<Territory> {
-  gains = List.filled_by(
-    territories.size,
-    at => by_id(town, later[at].filter(block => not earlier[at].has(block))),
-  )
-  moved = Set.of(gains.flatten())
-  List.filled_by(
-    territories.size,
-    at => connected_part(town, territories[at].filter(block => not moved.has(block)) + gains[at]),
-  )
-}
-
-fn by_name(town: Town, territories: [Territory]) -> List<List<Block>> {
+pub fn by_name(town: Town, territories: [Territory]) -> List<List<Block>> {
   territories.map(territory => territory.map(block => town.blocks[block]))
 }
 
 // Leaves out the blocks that the junctions no longer have.
-fn by_id(town: Town, blocks: [Block]) -> Territory {
+pub fn by_id(town: Town, blocks: [Block]) -> Territory {
   blocks.filter_map(block => BlockId(try town.blocks.find(block)))
 }
 
@@ -154,7 +143,7 @@ fn refitted_within(
   take_in(survey, deal.held_by(survey, cores, holders, volunteers), volunteers, limit)
 }
 
-fn largest_part(survey: Survey, territory: Territory) -> Territory {
+pub fn largest_part(survey: Survey, territory: Territory) -> Territory {
   claim every block in result { territory.has(block) }
   claim if is_connected(survey.town, territory) {
     every block in territory { result.has(block) }

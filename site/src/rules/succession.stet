@@ -150,6 +150,17 @@ pub fn carried(
   packets
 }
 
+// Whether any packet has a block in the later lock that it lacks in the earlier.
+pub fn has_gained(earlier: [List<Block>], later: [List<Block>]) -> Bool {
+  require earlier.size == later.size
+
+  for at, own in later {
+    if own.any(block => not earlier[at].has(block)) { return true }
+  }
+
+  false
+}
+
 spec fn are_the_gone(
   gone: [Gone],
   locked: [List<Block>],
