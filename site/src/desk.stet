@@ -137,7 +137,13 @@ pub fn set_limit(minutes: WalkLimit?) {
 
 // This takes the place of any correction that the street has, which can't be in use.
 pub fn correct(misspelled: Text, chosen: Text) {
-  change_corrections(it => it.corrections[misspelled] = chosen)
+  // A block that another correction has carried to the chosen street isn't this one's to take.
+  is_shared = @corrections.any((_, street) => street == chosen)
+  blocks = if is_shared { succession.with_street(@saved_lock, @carried_lock, chosen) } else { copy @saved_lock }
+  change_corrections(it => {
+    it.corrections[misspelled] = chosen
+    it.locked = copy blocks
+  })
 }
 
 pub fn remove_correction(misspelled: Text) {

@@ -179,6 +179,23 @@ test "a street that was first read as the wrong one can still be put right" {
   expect sheets(tab) == ["1 2 3 4 5 10", "6 7 8 9", "11 12 13 14"]
 }
 
+test "a second correction to the same block doesn't take it from the first one's packet" {
+  set_time_limit(120s)
+  tab = open_campaign(Campaign {
+    addresses: "1 Oak St\n2 Aish Rd\n3 Elm Ave\n4 Ahs Rd",
+    streets: "0 Oak St, 0 Ash Rd\n0 Ash Rd, 0 Elm Ave",
+    volunteers: 2,
+    locked: [blocks_of("0 Oak St, 0 Aish Rd"), blocks_of("0 Elm Ave, 0 Ahs Rd")],
+  })
+
+  (first, second, corrected, removed) =
+    each(("Aish Rd", "Ahs Rd", "1 2 4; 3", "1 4; 3"), ("Ahs Rd", "Aish Rd", "1; 2 3 4", "1; 2 3"))
+  for street in [first, second] { read_as(tab, street, "Ash Rd") }
+  expect sheets(tab)[..2].join("; ") == corrected
+  remove_correction(tab, first)
+  expect sheets(tab)[..2].join("; ") == removed
+}
+
 test "a download between two corrections keeps the doors where it put them" {
   set_time_limit(120s)
   tab = both_respelled()
