@@ -119,6 +119,25 @@ test "the example's doors are as they were printed, whichever of two streets is 
   expect now.size == printed.size and now.filter(door => not printed.has(door)) == []
 }
 
+test "a street that was printed under a correction can be respelled and corrected again" {
+  set_time_limit(120s)
+  tab = open_row(1, each(none, some(30)))
+
+  // If it's locked as Aish Rd first, the lock goes on naming that for Ann.
+  if each(false, true) { tab.click("Lock") }
+  respell(tab, "Aish", "Ash")
+  read_as(tab, "Aish Rd", "Ash Rd")
+  tab.click("0–99 Ash Rd")
+  tab.click("Give it to packet 2")
+  printed = downloaded_holders(tab)
+  expect printed
+    == ["Ann: 1 Oak St", "Ann: 3 Oak St", "Bob: 1 Ash Rd", "Bob: 1 Elm Ave", "Bob: 1 Fir Ln"]
+
+  respell(tab, "Ash", "Ashe")
+  read_as(tab, "Aish Rd", "Ashe Rd")
+  expect downloaded_holders(tab) == printed.map(door => door.replace("Ash", "Ashe"))
+}
+
 fn blocks_of(streets: Str) -> List<Block> { StreetList.read(streets).blocks }
 
 // Ann's Oak St, Aish Rd and Elm Ave are in a row, and so are Bob's Yew Ln, Bish Rd and Fir Ln. Both
