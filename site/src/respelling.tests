@@ -302,6 +302,27 @@ test "every printed door comes back, however streets are respelled and corrected
   expect printed.filter(door => not now.has(door)) == []
 }
 
+test "so it does for streets that were printed under a correction, and are respelled twice more" {
+  set_time_limit(180s)
+  var rng = random.new(each(0..12)), campaign = made_up_campaign(edit rng)
+  var streets = rng.sample(listed_streets(campaign, ["R", "C"]), 2)
+  for street in streets {
+    campaign.streets = campaign.streets.replace(street, "Early {street}")
+    campaign.corrections[street] = "Early {street}"
+  }
+
+  tab = open_campaign(campaign)
+  printed = downloaded_packets(tab).filter(door => not door.contains("Unplaced"))
+  for (last, next) in [("Early", "Later"), ("Later", "Final")] {
+    for street in streets { respell(tab, "{last} {street}", "{next} {street}") }
+    rng.shuffle(edit streets)
+    for street in streets { read_as(tab, street, "{next} {street}") }
+  }
+
+  now = downloaded_packets(tab).map(door => door.replace("Final", "Early"))
+  expect printed.filter(door => not now.has(door)) == []
+}
+
 test "any other correction, or a removal, takes no door from a locked packet meanwhile" {
   set_time_limit(180s)
   var rng = random.new(each(0..20))
