@@ -8,7 +8,7 @@ import ./map/shading
 import ./rules/campaign { Campaign }
 import ./rules/balance { Volunteers }
 import ./rules/block { Block, BlockId }
-import ./rules/correction
+import ./rules/correction { Corrections }
 import ./rules/deal { Assignment }
 import ./rules/edition
 import ./rules/handover
@@ -137,13 +137,22 @@ pub fn set_limit(minutes: WalkLimit?) {
 
 // This takes the place of any correction that the street has, which can't be in use.
 pub fn correct(misspelled: Text, chosen: Text) {
-  // A block that another correction has carried to the chosen street isn't this one's to take.
-  is_shared = @corrections.any((_, street) => street == chosen)
-  blocks = if is_shared { succession.with_street(@saved_lock, @carried_lock, chosen) } else { copy @saved_lock }
+  blocks = lock_for_correcting(misspelled, chosen)
   change_corrections(it => {
     it.corrections[misspelled] = chosen
     it.locked = copy blocks
   })
+}
+
+// The lock has to name the chosen street's blocks itself in two cases. One that another correction
+// has carried isn't this one's to take. And if this replaces a correction, the doors were locked
+// under the name that it chose, from which no correction leads.
+fn lock_for_correcting(misspelled: Text, chosen: Text) -> List<List<Block>> {
+  var renamed = Corrections()
+  if @saved_corrections.get(misspelled) is some(replaced) { renamed[replaced] = chosen }
+  if renamed.is_empty() and not @corrections.values().has(chosen) { return @saved_lock }
+  blocks = succession.carried(@carried_lock, @given_up, @town.blocks, renamed)
+  succession.with_street(@saved_lock, blocks, chosen)
 }
 
 pub fn remove_correction(misspelled: Text) {
