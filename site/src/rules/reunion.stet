@@ -4,7 +4,7 @@ import ./block { Block, BlockId }
 import ./growth { Territory }
 import ./locked { by_id, by_name, largest_part }
 import ./survey { Survey }
-import ./territory { connected_part }
+import ./territory { all_or_none, connected_part, is_connected }
 import ./town { Town }
 
 // Whether a street of the lock may have been respelled.
@@ -15,15 +15,57 @@ pub fn lacks_a_street(town: Town, lock: [List<Block>]) -> Bool {
 
 // Returns what the territories have to be, now that a correction has carried blocks into the lock.
 pub fn after_carrying(survey: Survey, lock: [List<Block>], stood: [Territory]) -> List<Territory> {
+  reunited(survey, lock.map(blocks => by_id(survey.town, blocks)), stood)
+}
+
+fn reunited(survey: Survey, lock: [Territory], stood: [Territory]) -> List<Territory> {
   require lock.size == stood.size
 
-  town = survey.town
-  cores = List.filled_by(lock.size, at => {
-    own = by_id(town, lock[at])
-    piece_in_hand(town, own, stood[at]) else largest_part(survey, own)
-  })
+  // However things stood, a packet whose lock is in one piece again gets all of it.
+  claim result.size == lock.size
+  claim every at, own in lock {
+    if is_connected(survey.town, own) {
+      every block in own { result[at].has(block) }
+    }
+  }
 
-  given_back(cores, stood).map(territory => connected_part(town, territory))
+  // Each territory is connected, and is handed no block but those that it was locked with.
+  claim every at, territory in result {
+    is_connected(survey.town, territory)
+      and every block in territory { lock[at].has(block) or stood[at].has(block) }
+  }
+
+  // No other packet goes on holding a block of a lock that's in one piece.
+  claim every own in lock {
+    if is_connected(survey.town, own) {
+      every other, territory in result {
+        every block in territory { lock[other].has(block) or not own.has(block) }
+      }
+    }
+  }
+
+  town = survey.town
+  cores = List.filled_by(
+    lock.size,
+    at => piece_in_hand(town, lock[at], stood[at]) else largest_part(survey, lock[at]),
+  )
+  prove every at, own in lock {
+    (every block in cores[at] { own.has(block) })
+      and if is_connected(town, own) {
+        every block in own { cores[at].has(block) }
+      }
+  }
+
+  parts = given_back(cores, stood).map(territory => connected_part(town, territory))
+  prove every at, own in lock {
+    if is_connected(town, own) {
+      every block in own { parts[at].has(block) }
+    }
+  } by {
+    if is_connected(town, own) { all_or_none(town, parts[at], own, own.size) }
+  }
+
+  parts
 }
 
 // Returns the lock to go by. That's the interim, but for what each packet can reach of its own.
@@ -36,21 +78,41 @@ pub fn with_interim(town: Town, lock: [List<Block>], interim: [List<Block>]) -> 
     at => piece_in_hand(town, by_id(town, lock[at]), standing[at]) else [],
   )
   present = by_name(town, given_back(cores, standing))
-  List.filled_by(lock.size, at => present[at] + lock[at].filter(block => not town.blocks.has(block)))
+  List.filled_by(
+    lock.size,
+    at => present[at] + lock[at].filter(block => not town.blocks.has(block)),
+  )
 }
 
 // The piece of a packet's own blocks that has the first of them in its territory. It keeps their
 // order, so that the walk is as it was printed.
 fn piece_in_hand(town: Town, own: Territory, territory: Territory) -> Territory? {
+  claim if result is some(piece) {
+    (every block in piece { own.has(block) }) and if is_connected(town, own) { piece == own }
+  }
+
   first = try territory.first_where(block => own.has(block))
   piece = connected_part(town, [first].list() + own)
+  proof all_or_none(town, piece, own, own.size)
   own.filter(block => piece.has(block))
 }
 
 // Each territory gets its core, and loses the cores of the others.
 fn given_back(cores: [Territory], territories: [Territory]) -> List<Territory> {
   require cores.size == territories.size
+  claim result.size == cores.size
+  claim every at, core in cores {
+    (core.is_empty() or result[at].first() == core.first())
+      and (every block in core { result[at].has(block) })
+      and every block in result[at] {
+        core.has(block)
+          or (territories[at].has(block) and every other in cores { not other.has(block) })
+      }
+  }
 
   taken = Set.of(cores.flatten())
-  List.filled_by(cores.size, at => cores[at] + territories[at].filter(block => not taken.has(block)))
+  List.filled_by(
+    cores.size,
+    at => cores[at] + territories[at].filter(block => not taken.has(block)),
+  )
 }
