@@ -32,6 +32,12 @@ test "a territory that's cut in two keeps its doors, and not a longer part that 
 
 expect restored(straight_street("Elm", 4)) is none
 
+// A correction saves a territory by the old doors, which may be none.
+test "a territory with no doors yet is saved, and not a longer piece of its lock that has none" {
+  cut = survey_of("0 Oak | 100 Oak\n100 Oak, 200 Oak\n200 Oak, 300 Oak", "")
+  expect renewed(cut, [[0]], by_name(cut.town, [[0, 1, 2, 3]])) == by_name(cut.town, [[0]])
+}
+
 test "a lock outlasts a print with half of the junctions, but not one of another town" {
   addresses = houses("Oak", [1, 1, 1, 1]) + houses("Elm", [1, 1])
   whole = survey_of(straight_street("Oak", 4), addresses)

@@ -1,6 +1,6 @@
 // A street that's respelled in the junctions cuts its packets in pieces, and others take those in
 // meanwhile. This gives a packet back the blocks of its lock, as soon as it can reach them again.
-import ./block { Block, BlockId }
+import ./block { Block }
 import ./growth { Territory }
 import ./locked { by_id, by_name, largest_part }
 import ./survey { Survey }
@@ -44,6 +44,7 @@ fn reunited(survey: Survey, lock: [Territory], stood: [Territory]) -> List<Terri
     }
   }
 
+  // A packet goes on from where it stood, so that one that's cut doesn't swap to its other piece.
   town = survey.town
   cores = List.filled_by(
     lock.size,
@@ -68,7 +69,7 @@ fn reunited(survey: Survey, lock: [Territory], stood: [Territory]) -> List<Terri
   parts
 }
 
-// Returns the lock to go by. That's the interim, but for what each packet can reach of its own.
+// Returns the lock to go by: the interim, with each packet given back what it can reach of its own.
 pub fn with_interim(town: Town, lock: [List<Block>], interim: [List<Block>]) -> List<List<Block>> {
   require lock.size == interim.size
 
