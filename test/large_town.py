@@ -101,6 +101,21 @@ print(f"{len(addresses)} phone numbers and {20 * len(streets)} mended blocks in 
 
 assert doors == list(on_street.values()) and "Unlock" in page, doors
 
+# Every street has been respelled and corrected, while an interim left each volunteer only its first block.
+on_street = {street: sum(address.endswith(f" {street}") for address in addresses) for street in streets}
+lock = [[{"street": street, "low": 100 * at, "high": 100 * at + 99} for at in range(20)] for street in streets]
+began = time.time()
+page = page_with({
+    "addresses": "\n".join(addresses),
+    "streets": "\n".join(re.sub(r"\b(\d+) ", r"\1 New ", it) for it in junctions),
+    "corrections": {street: f"New {street}" for street in streets},
+    "volunteers": len(streets), "locked": lock, "interim": [blocks[:1] for blocks in lock],
+})
+doors = [int(count.replace(",", "")) for count in re.findall(r">([\d,]+) doors<", page)]
+print(f"{len(streets)} respelled streets in {time.time() - began:.1f} s")
+
+assert doors == list(on_street.values()) and "Unlock" in page, doors
+
 
 def with_limit(addresses, junctions, volunteers, limit):
     """Checks that every door is in a packet that keeps to the limit, and returns how many there are."""
