@@ -70,8 +70,24 @@ one makes a correction. None of that prints.
 - Lists shows each correction, and can remove it. One does nothing while the junctions have the misspelled street
   or lack the chosen one, and Lists then says that it's not in use.
 - Corrections are saved with the campaign, and discarded with it.
-- Making or removing one neither locks nor unlocks. Under a lock it's a late change, and it never hands a locked
-  packet's door to another packet. It may carry a late block to the packet that had it under the old spelling.
+- Making or removing one neither locks nor unlocks. Under a lock it's a late change, and it hands no locked packet's
+  door to another packet, except from one that only had it while a street was respelled.
+
+## Respelling a street under a lock
+
+Once a street is respelled in the junctions, and corrected to match, every door is in the packet that it was printed in,
+with the same volunteer. That goes for several streets, corrected in any order, and with a reload in between. It also
+goes for a street that was printed under a correction, once the new choice has replaced that.
+
+- Until the last of those corrections, the doors of a packet that a respelled street ran through may be elsewhere. A
+  correction may take a door from the packet that only had it meanwhile, and so too a late block that this packet
+  reached only through it. Any other late block stays, even if its packet is then over the limit.
+- **If the lock is saved in between, the doors stay where that put them.** A print, a download, a move, a gift and a
+  change of volunteers all save it. The correction then carries only its own street's blocks, where their packet
+  still reaches them. So make all the corrections before you print again.
+- Only a street with unplaced doors can be corrected. One that's respelled and has none is a new street, and may leave
+  its packet cut in two. So is one whose old correction is removed, and not replaced.
+- If two locked streets are read as one, a block that both had stays with the packet that got it first.
 
 ## Mending a block under a lock
 
@@ -196,7 +212,7 @@ site/src/app.stet proves that the page starts no printing and no download until 
 aren't held back. What the browser's own Print gives is only tested.
 
 The rules below for locks, moves and splits are about choosing each packet's blocks. That the packet then gets all
-of those blocks, and that a lock is saved and read back whole, are only tested.
+of those blocks, and that a lock is saved and read back whole, are only tested. So is laying an interim over it.
 
 Locks and moves. A territory is *intact* if each of its blocks meets one that it took earlier. What happens to one
 that isn't, as after a change to the junctions, is only tested. A divided block may leave it so.
@@ -213,7 +229,7 @@ With a walk limit, all of the above still applies, and so does this:
 |-|-|
 | In a fresh split, every block with doors is in a packet, and a packet is over the limit only if it's a single block. | `split.settled` |
 | In a fresh split, each packet has a volunteer, and packets are numbered volunteer by volunteer. No volunteer's total exceeds another's by more than the busier one's shortest packet. | `split.settled` |
-| After a late change, every block with doors is in a packet. A locked packet keeps its number, and its volunteer if they're still there. A packet that's over the limit has gained no block since it was saved, apart from mended ones, or is a new one of a single block. | `locked.refitted_within` |
+| After a late change, every block with doors is in a packet. A locked packet keeps its number, and its volunteer if they're still there. A packet that's over the limit has gained no block since it was saved, apart from mended ones and its own that came back, or is a new one of a single block. | `locked.refitted_within` |
 | A packet counts as over the limit exactly when its estimate is over, by however little. It's listed under its own volunteer, and no other. | `report.summaries`, `report.workloads` |
 | Packets that meet get different places in the palette. That those look different isn't proved. | `shading.distinct` |
 
@@ -224,9 +240,10 @@ With corrections:
 | A saved correction is in use exactly when the junctions have its chosen street and lack the misspelled one. So it never changes a door that already has a block. | `correction.in_use`, `placed_doors_stay` |
 | A correction puts each door of the misspelled street on the chosen one, and changes nothing else in the list. It replaces all that was read as the street, so an apartment that was taken for part of that, as in `14 Broadway 3B`, is lost. The warning for that is only tested. | `Listing.corrected` |
 | A door stays excluded when it and its exclusion are corrected alike. But the page also reads the exclusions afresh after a correction, and that's only tested. One that kept a door out as a guess can then stop doing so. | `excluded_doors_stay_out` |
+| When a correction carries a block, a packet whose saved blocks are intact again is given all of them, and no other packet is left with one that it wasn't locked with too. Each territory is connected, and is handed only blocks that it was locked with. Telling that a block was carried, keeping the printed lock until then, and saving this answer are only tested. | `reunion.reunited` |
 | The streets that are named are just those that have unplaced doors and aren't in the junctions, each with its count, and most doors first. The order of ties is only tested. | `correction.unknown_streets` |
 
-That both lists get the same corrections, and that a correction never moves a locked packet's door, are only tested.
+That both lists get the same corrections, and that a correction moves no other door of a locked packet, are only tested.
 
 The rest is only tested. Made-up towns, which have barriers, corners written in pairs, turnings in the
 middle of blocks and few or many doors, try these:
@@ -241,6 +258,8 @@ middle of blocks and few or many doors, try these:
   lock, and that a locked territory that's cut in two keeps some of its doors.
 - That every printed door keeps its volunteer as blocks are divided, widened, narrowed and respelled with a correction,
   whether or not the lock is saved in between. site/src/locks.tests tries that on the page.
+- That every printed door is back in its packet once several streets are respelled and corrected, in any order and more
+  than once, and that no other correction or removal moves a door meanwhile. That's site/src/respelling.tests.
 - That a lock or a move leaves territories which a plan keeps whole, so that no other packet takes a block
   that was kept. That every move that's allowed is accepted.
 - That once locked packets are saved as they stand, no change of doors takes a block from them. Fixed cases try
@@ -299,6 +318,9 @@ And these have tests of their own, mostly on fixed cases:
 - If making or removing a correction would take a door from a locked packet, the locked packets are first saved as
   they stand. That can happen to a late block that has joined one, or to one that's cut in two. Otherwise a
   correction saves no packet, so one that a late block has started may still be renumbered or dealt again.
+- The page can't tell a respelled street from one that's gone. So while the junctions lack a street that the lock names,
+  that saving is only an interim one. A packet gets its locked blocks back as soon as it can reach them, whether by a
+  correction, by spelling the street back or by removing a barrier. A packet that's cut meanwhile may keep its shorter part.
 - A street has one correction. If that's not in use, a new choice replaces it. One never leads on to another.
 - A street's count leaves out repeats, excluded doors and unreadable lines. `2nd Ave` comes before `10th Ave`.
 - A line that could mean two things, such as `12-14 Oak St`, is unplaced and not guessed at. So is one with
