@@ -1,7 +1,7 @@
 // Follows pasted lines through all the stages, on one block with one volunteer.
 import test_tabs { BrowserTab, css, role }
 import ./helpers {
-  downloaded_addresses, open_lists, share_among, sheet_loads, totals, warned_lines,
+  downloaded_addresses, open_lists, retype, share_among, sheet_loads, totals, warned_lines,
 }
 
 with test_tabs
@@ -91,8 +91,7 @@ test "a door with an unknown word is unplaced, and as an exclusion keeps its bui
     "12 Oak St, Berth 5 The apartment is missing or unclear",
   ]
 
-  tab.click("Lists")
-  tab.type("Do not leaflet", "12 Oak St, Berth 4")
+  retype(tab, "Do not leaflet", "12 Oak St, Berth 4")
   expect totals(tab) == ["1", "0", "3"]
   expect sheet(tab) == ["14"] and not tab.is_visible("Check the lists")
 }
@@ -275,7 +274,6 @@ test "North St isn't N St, and a street's own name is written in full" {
   doors: List<Text> = ["12 N St", "12 North St", "14 North St", "2 Court St", "2 N Main St"]
   expect downloaded_addresses(tab).sorted() == doors and totals(tab) == ["5", "0", "0"]
 
-  tab.click("Lists")
-  tab.type("Do not leaflet", "12 N St")
+  retype(tab, "Do not leaflet", "12 N St")
   expect downloaded_addresses(tab).sorted() == doors[1..]
 }

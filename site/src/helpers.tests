@@ -42,6 +42,11 @@ pub fn open_lists(addresses: Str, streets: Str, exclusions: Str = "") -> Browser
   tab
 }
 
+pub fn retype(tab: BrowserTab, list: Str, text: Str) {
+  tab.click("Lists")
+  tab.type(list, text)
+}
+
 pub fn open_village() -> BrowserTab {
   open_lists(village_addresses, village_streets, village_exclusions)
 }
@@ -87,10 +92,11 @@ pub fn change_campaign(tab: BrowserTab, make_change: fn(edit Campaign)) {
   tab.store(:local, "campaign", json.encode(campaign))
 }
 
-pub fn rewrite_lists(tab: BrowserTab, addresses: Str, streets: Str) {
+// Replaces the junctions in that way, and the addresses too if they're given.
+pub fn rewrite_lists(tab: BrowserTab, streets: Str, addresses: Str? = none) {
   change_campaign(tab, it => {
-    it.addresses = addresses
     it.streets = streets
+    if addresses is some(text) { it.addresses = text }
   })
 }
 
@@ -153,6 +159,11 @@ pub fn read_as(tab: BrowserTab, misspelled: Str, chosen: Str) {
   tab.click(role(:menuitem, chosen))
 }
 
+pub fn remove_correction(tab: BrowserTab, misspelled: Str) {
+  tab.click("Lists")
+  tab.click("Remove the correction for {misspelled}")
+}
+
 pub const oka_addresses = "12 Oak St\n14 Oka St\n16 OKA STREET, Apt 3\n113 oka st."
 pub const oak_junction = "0 Oak St, 100 Oak St"
 
@@ -180,6 +191,16 @@ pub fn sheet_loads(tab: BrowserTab) -> List<Text> {
 pub fn sheet_doors(tab: BrowserTab) -> List<Text> {
   tab.click("Sheets")
   tab.texts(css(".door"))
+}
+
+// The house numbers on the first sheets, rising, as in ["1 3 10", "2"]. Looking saves nothing, as a
+// download would.
+pub fn doors_by_packet(tab: BrowserTab, packets: Int) -> List<Text> {
+  tab.click("Sheets")
+  List.filled_by(
+    packets,
+    at => tab.texts(css("#sheet-{at + 1} .door")).sorted_by(it => it.to_int() else 0).join(" "),
+  )
 }
 
 pub fn unplaced_addresses(tab: BrowserTab) -> List<Text> {

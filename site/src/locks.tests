@@ -1,7 +1,9 @@
 // Changes the junctions under a lock, and reads back who has each door.
 import random
 import test_tabs { BrowserTab, css }
-import ./helpers { change_campaign, downloaded_holders, open_campaign, read_as, rewrite_lists }
+import ./helpers {
+  change_campaign, downloaded_holders, open_campaign, read_as, remove_correction, rewrite_lists,
+}
 import ./rules/block { Block }
 import ./rules/campaign { Campaign }
 import ./rules/limit { WalkLimit }
@@ -13,8 +15,6 @@ fn for_ann_and_bob(addresses: Str, streets: Str, limit: WalkLimit? = none) -> Br
   open_campaign(Campaign { addresses, streets, volunteers: 2, names: ["Ann", "Bob"], limit })
 }
 
-fn set_junctions(tab: BrowserTab, streets: Str) { change_campaign(tab, it => it.streets = streets) }
-
 test "a locked block keeps its volunteer when it's widened, and when it's divided" {
   set_time_limit(120s)
   tab = for_ann_and_bob(
@@ -25,11 +25,11 @@ test "a locked block keeps its volunteer when it's widened, and when it's divide
   expect downloaded_holders(tab) == ["Ann: 1 Oak St", "Bob: 1 Mill Ln"]
 
   change_campaign(tab, it => it.addresses.add("\n50 Mill Ln"))
-  set_junctions(tab, "0 Oak St, 1-50 Mill Ln")
+  rewrite_lists(tab, "0 Oak St, 1-50 Mill Ln")
   doors: List<Text> = ["Ann: 1 Oak St", "Bob: 1 Mill Ln", "Bob: 50 Mill Ln"]
   expect downloaded_holders(tab) == doors
 
-  set_junctions(tab, "0 Oak St, 1-20 Mill Ln\n1-20 Mill Ln, 21-50 Mill Ln")
+  rewrite_lists(tab, "0 Oak St, 1-20 Mill Ln\n1-20 Mill Ln, 21-50 Mill Ln")
   expect downloaded_holders(tab) == doors
   tab.reload()
   expect downloaded_holders(tab) == doors
@@ -39,7 +39,7 @@ test "two locked blocks keep theirs when the line between them moves" {
   set_time_limit(120s)
   tab = for_ann_and_bob("1 Mill Ln\n99 Mill Ln", "1-48 Mill Ln, 49-99 Mill Ln")
   expect downloaded_holders(tab) == ["Ann: 1 Mill Ln", "Bob: 99 Mill Ln"]
-  set_junctions(tab, "1-40 Mill Ln, 41-99 Mill Ln")
+  rewrite_lists(tab, "1-40 Mill Ln, 41-99 Mill Ln")
   tab.click("Territories")
   expect tab.is_visible("Unlock")
   expect downloaded_holders(tab) == ["Ann: 1 Mill Ln", "Bob: 99 Mill Ln"]
@@ -49,7 +49,7 @@ test "a correction carries a locked block to the street that was chosen" {
   set_time_limit(120s)
   tab = for_ann_and_bob("1 Oak St\n1 Aish Rd", "0 Oak St, 0 Aish Rd", limit: each(none, some(30)))
   expect downloaded_holders(tab) == ["Ann: 1 Oak St", "Bob: 1 Aish Rd"]
-  set_junctions(tab, "0 Oak St, 0 Ash Rd")
+  rewrite_lists(tab, "0 Oak St, 0 Ash Rd")
   read_as(tab, "Aish Rd", "Ash Rd")
   expect downloaded_holders(tab) == ["Ann: 1 Oak St", "Bob: 1 Ash Rd"]
 }
@@ -68,7 +68,7 @@ test "it does so though the chosen street's own doors have joined another packet
     it.holders = [0, 1]
   })
 
-  set_junctions(tab, "0 Oak St, 0 Ash Rd\n0 Ash Rd, 0 Elm St")
+  rewrite_lists(tab, "0 Oak St, 0 Ash Rd\n0 Ash Rd, 0 Elm St")
   tab.click("Sheets")
   expect tab.texts(css("#sheet-1 .door")).sorted() == ["1", "3"]
   read_as(tab, "Aish Rd", "Ash Rd")
@@ -81,12 +81,11 @@ test "removing a correction that has carried a block neither moves that nor unlo
   other = each("Oak St", "Aish Rd")
   tab = for_ann_and_bob("1 {other}\n101 Aish Rd", "0 {other}, 100 Aish Rd")
   expect downloaded_holders(tab) == ["Ann: 1 {other}", "Bob: 101 Aish Rd"]
-  set_junctions(tab, "0 {other}, 100 Aish Rd".replace("Aish", "Ash"))
+  rewrite_lists(tab, "0 {other}, 100 Aish Rd".replace("Aish", "Ash"))
   read_as(tab, "Aish Rd", "Ash Rd")
   change_campaign(tab, it => it.addresses.add("\n103 Ash Rd"))
 
-  tab.click("Lists")
-  tab.click("Remove the correction for Aish Rd")
+  remove_correction(tab, "Aish Rd")
   tab.click("Territories")
   expect tab.is_visible("Unlock") and downloaded_holders(tab).has("Bob: 103 Ash Rd")
 }
@@ -95,13 +94,13 @@ test "a corrected street can be spelled back, but one that's respelled by hand i
   set_time_limit(120s)
   tab = for_ann_and_bob("1 Oak St\n1 Aish Rd", "0 Oak St, 0 Aish Rd")
   expect downloaded_holders(tab) == ["Ann: 1 Oak St", "Bob: 1 Aish Rd"]
-  set_junctions(tab, "0 Oak St, 0 Ash Rd")
+  rewrite_lists(tab, "0 Oak St, 0 Ash Rd")
   change_campaign(tab, it => it.corrections["Aish Rd"] = "Ash Rd")
   expect downloaded_holders(tab) == ["Ann: 1 Oak St", "Bob: 1 Ash Rd"]
-  set_junctions(tab, "0 Oak St, 0 Aish Rd")
+  rewrite_lists(tab, "0 Oak St, 0 Aish Rd")
   expect downloaded_holders(tab) == ["Ann: 1 Oak St", "Bob: 1 Aish Rd"]
 
-  rewrite_lists(tab, "1 Oak St\n1 Ashe Rd", "0 Oak St, 0 Ashe Rd")
+  rewrite_lists(tab, "0 Oak St, 0 Ashe Rd", addresses: "1 Oak St\n1 Ashe Rd")
   expect downloaded_holders(tab) == ["Ann: 1 Ashe Rd", "Ann: 1 Oak St"]
 }
 
@@ -121,7 +120,7 @@ test "every printed door keeps its volunteer, however blocks are divided, widene
   for _ in 0..4 {
     // Narrowing is saved at once, or a neighbor could widen into numbers that are still locked.
     town.narrow(edit rng)
-    set_junctions(tab, town.streets())
+    rewrite_lists(tab, town.streets())
     expect downloaded_holders(tab).map(it => it.replace("New ", "")).sorted() == printed
 
     // In the other order, a half could have none of the locked numbers, and be a late block.
@@ -131,7 +130,7 @@ test "every printed door keeps its volunteer, however blocks are divided, widene
       change_campaign(tab, it => it.corrections[misspelled] = chosen)
     }
 
-    set_junctions(tab, town.streets())
+    rewrite_lists(tab, town.streets())
     expect downloaded_holders(tab).map(it => it.replace("New ", "")).sorted() == printed
   }
 }

@@ -1,27 +1,21 @@
 // Respells streets in the junctions under a lock, corrects the addresses to match, and reads back
 // which packet has each door.
 import random { Rng }
-import test_tabs { BrowserTab, css }
+import test_tabs { BrowserTab }
 import ./example
 import ./helpers {
-  change_campaign, downloaded_holders, downloaded_packets, open_campaign, read_as, sheet_loads,
-  unplaced_addresses,
+  change_campaign, doors_by_packet, downloaded_holders, downloaded_packets, open_campaign, read_as,
+  remove_correction, sheet_loads, unplaced_addresses,
 }
-import ./rules/block { Block }
+import ./rules/block
 import ./rules/campaign { Campaign }
-import ./rules/helpers as towns
+import ./rules/helpers as towns { blocks_of }
 import ./rules/limit { WalkLimit }
-import ./rules/street_list { StreetList }
 
 with test_tabs
 
 fn respell(tab: BrowserTab, street: Str, spelling: Str) {
   change_campaign(tab, it => it.streets = it.streets.replace(street, spelling))
-}
-
-fn remove_correction(tab: BrowserTab, misspelled: Str) {
-  tab.click("Lists")
-  tab.click("Remove the correction for {misspelled}")
 }
 
 // Oak St, Aish Rd, Elm Ave and Fir Ln are in a row.
@@ -138,8 +132,6 @@ test "a street that was printed under a correction can be respelled and correcte
   expect downloaded_holders(tab) == printed.map(door => door.replace("Ash", "Ashe"))
 }
 
-fn blocks_of(streets: Str) -> List<Block> { StreetList.read(streets).blocks }
-
 // Ann's Oak St, Aish Rd and Elm Ave are in a row, and so are Bob's Yew Ln, Bish Rd and Fir Ln. Both
 // roads are respelled. Cy's Bay St meets Elm Ave and Fir Ln, and takes them in. A late Ivy Ln joins
 // Ann, but would join Cy once she has her blocks back, so correcting Aish Rd has to hold it there.
@@ -160,24 +152,15 @@ fn both_respelled() -> BrowserTab {
   })
 }
 
-// The house numbers on each of the three sheets.
-fn sheets(tab: BrowserTab) -> List<Text> {
-  tab.click("Sheets")
-  List.filled_by(
-    3,
-    at => tab.texts(css("#sheet-{at + 1} .door")).sorted_by(it => it.to_int() else 0).join(" "),
-  )
-}
-
 test "each correction brings back its own packet's doors, and leaves a late block where it is" {
   set_time_limit(120s)
   tab = both_respelled()
-  expect sheets(tab) == ["1 2 3 10", "6 7", "5 9 11 12 13 14"]
+  expect doors_by_packet(tab, 3) == ["1 2 3 10", "6 7", "5 9 11 12 13 14"]
   read_as(tab, "Aish Rd", "Ash Rd")
   tab.reload()
-  expect sheets(tab) == ["1 2 3 4 5 10", "6 7", "9 11 12 13 14"]
+  expect doors_by_packet(tab, 3) == ["1 2 3 4 5 10", "6 7", "9 11 12 13 14"]
   read_as(tab, "Bish Rd", "Bush Rd")
-  expect sheets(tab) == ["1 2 3 4 5 10", "6 7 8 9", "11 12 13 14"]
+  expect doors_by_packet(tab, 3) == ["1 2 3 4 5 10", "6 7 8 9", "11 12 13 14"]
 }
 
 test "so does spelling the second street back, in place of correcting it" {
@@ -185,7 +168,7 @@ test "so does spelling the second street back, in place of correcting it" {
   tab = both_respelled()
   read_as(tab, "Aish Rd", "Ash Rd")
   respell(tab, "Bush", "Bish")
-  expect sheets(tab) == ["1 2 3 4 5 10", "6 7 8 9", "11 12 13 14"]
+  expect doors_by_packet(tab, 3) == ["1 2 3 4 5 10", "6 7 8 9", "11 12 13 14"]
 }
 
 test "a street that was first read as the wrong one can still be put right" {
@@ -195,7 +178,7 @@ test "a street that was first read as the wrong one can still be put right" {
   remove_correction(tab, "Aish Rd")
   read_as(tab, "Bish Rd", "Bush Rd")
   read_as(tab, "Aish Rd", "Ash Rd")
-  expect sheets(tab) == ["1 2 3 4 5 10", "6 7 8 9", "11 12 13 14"]
+  expect doors_by_packet(tab, 3) == ["1 2 3 4 5 10", "6 7 8 9", "11 12 13 14"]
 }
 
 test "a second correction to the same block doesn't take it from the first one's packet" {
@@ -210,9 +193,9 @@ test "a second correction to the same block doesn't take it from the first one's
   (first, second, corrected, removed) =
     each(("Aish Rd", "Ahs Rd", "1 2 4; 3", "1 4; 3"), ("Ahs Rd", "Aish Rd", "1; 2 3 4", "1; 2 3"))
   for street in [first, second] { read_as(tab, street, "Ash Rd") }
-  expect sheets(tab)[..2].join("; ") == corrected
+  expect doors_by_packet(tab, 2).join("; ") == corrected
   remove_correction(tab, first)
-  expect sheets(tab)[..2].join("; ") == removed
+  expect doors_by_packet(tab, 2).join("; ") == removed
 }
 
 test "a download between two corrections keeps the doors where it put them" {
@@ -221,7 +204,7 @@ test "a download between two corrections keeps the doors where it put them" {
   read_as(tab, "Aish Rd", "Ash Rd")
   _ = downloaded_packets(tab)
   read_as(tab, "Bish Rd", "Bush Rd")
-  expect sheets(tab) == ["1 2 3 4 5 10", "6 7 8", "9 11 12 13 14"]
+  expect doors_by_packet(tab, 3) == ["1 2 3 4 5 10", "6 7 8", "9 11 12 13 14"]
 }
 
 test "unlocking leaves nothing of what a correction held in place" {
@@ -239,7 +222,7 @@ test "unlocking leaves nothing of what a correction held in place" {
 fn made_up_campaign(edit rng: Rng) -> Campaign {
   streets = towns.grid(3, rng.between(3, 4))
   var addresses = ""
-  for at, block in StreetList.read(streets).blocks {
+  for at, block in blocks_of(streets) {
     for house in 0..rng.between(Int(at < 2), 4) {
       spelling = ["", "", "", "", "New ", "Odd "][if house == 0 { 0 } else { rng.below(6) }]
       addresses.add("{block.low + 5 * at + house} {spelling}{block.street}\n")
@@ -256,19 +239,16 @@ fn listed_streets(campaign: Campaign, beginnings: [Str]) -> List<Text> {
   Set.of(streets).keys().filter(street => beginnings.any(it => street.starts_with(it)))
 }
 
-// Each house's packet, up to this many packets. Looking saves nothing, as a download would.
-fn packets_on_sheets(tab: BrowserTab, packets: Int) -> Map<Text, Int> {
-  tab.click("Sheets")
-  var found = Map<Text, Int>()
-  for packet in 1..=packets {
-    for house in tab.texts(css("#sheet-{packet} .door")) { found[house] = packet }
+// The houses that have left the sheet that they were on.
+fn moved_houses(before: [Text], after: [Text]) -> List<Text> {
+  var moved = List<Text>()
+  for at, sheet in before {
+    for house in sheet.words() {
+      if not after[at].words().list().has(house) { moved.push(house) }
+    }
   }
 
-  found
-}
-
-fn moved_houses(before: Map<Text, Int>, after: Map<Text, Int>) -> List<Text> {
-  before.keys().filter(house => after.get(house) != before.get(house))
+  moved
 }
 
 test "every printed door comes back, however streets are respelled and corrected" {
@@ -349,7 +329,7 @@ test "any other correction, or a removal, takes no door from a locked packet mea
 
   odd = listed_streets(campaign, ["Odd"]).first_items(2)
   for street in odd + corrected {
-    before = packets_on_sheets(tab, packets)
+    before = doors_by_packet(tab, packets)
     if corrected.has(street) {
       remove_correction(tab, street)
     } else {
@@ -357,7 +337,7 @@ test "any other correction, or a removal, takes no door from a locked packet mea
       read_as(tab, street, if streets.first_items(3).has(right) { "New {right}" } else { right })
     }
 
-    moved = moved_houses(before, packets_on_sheets(tab, packets))
+    moved = moved_houses(before, doors_by_packet(tab, packets))
     expect moved.filter(house => not campaign.addresses.lines().has("{house} {street}")) == []
   }
 }

@@ -1,12 +1,8 @@
-import ./helpers { houses, straight_street, survey_of }
+import ./helpers { houses, oak_street, straight_street, survey_of }
 import ./made_up { Crew }
 
 fn shares(survey: Survey, volunteers: Volunteers) -> List<Territory> {
   propose(survey, volunteers, 0).map(territory => territory.sorted())
-}
-
-fn oak_street(counts: [Size]) -> Survey {
-  survey_of(straight_street("Oak St", counts.size), houses("Oak St", counts))
 }
 
 test "a street is cut where the effort is even, not where the blocks are" {

@@ -1,10 +1,10 @@
 import ./growth { none_taken }
-import ./helpers { houses, straight_street, survey_of }
+import ./helpers { oak_street }
 import ./made_up
 
 // Walking a block takes 180 seconds, and each house 45.
 fn carved(counts: [Size], start: BlockId, allowed: Int) -> Territory {
-  survey = survey_of(straight_street("Oak St", counts.size), houses("Oak St", counts))
+  survey = oak_street(counts)
   var is_taken = none_taken(survey), rng = random.new(0)
   carve(survey, start, allowed, edit is_taken, edit rng).sorted()
 }

@@ -1,9 +1,5 @@
-import ./helpers { houses, straight_street, survey_of }
+import ./helpers { oak_street }
 import ./made_up { Crew }
-
-fn oak_street(counts: [Size]) -> Survey {
-  survey_of(straight_street("Oak St", counts.size), houses("Oak St", counts))
-}
 
 // Each block is a packet, and these are their volunteers.
 fn by_block(holders: [Size]) -> List<Assignment> {

@@ -1,3 +1,4 @@
+import ./block { Block }
 import ./effort { Pace }
 import ./roll { Listing }
 import ./street_list { StreetList }
@@ -7,6 +8,8 @@ import ./town { Town }
 pub fn survey_of(streets: Str, addresses: Str) -> Survey {
   Survey(Town(StreetList.read(streets)), Listing.read(addresses).doors(), Pace {})
 }
+
+pub fn blocks_of(streets: Str) -> List<Block> { StreetList.read(streets).blocks }
 
 // The junctions of a straight street, whose blocks are numbered 0, 100, 200 and so on.
 pub fn straight_street(street: Str, blocks: Size) -> Text {
@@ -21,6 +24,11 @@ pub fn houses(street: Str, counts: [Size]) -> Text {
   }
 
   text
+}
+
+// Such a street, surveyed.
+pub fn oak_street(counts: [Size]) -> Survey {
+  survey_of(straight_street("Oak St", counts.size), houses("Oak St", counts))
 }
 
 // The junctions of a grid, whose streets are named "R0 St" and so on, and its avenues "C0 Ave".

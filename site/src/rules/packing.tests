@@ -1,11 +1,7 @@
 import graph
-import ./helpers { grid, houses, straight_street, survey_of }
+import ./helpers { grid, oak_street, straight_street, survey_of }
 import ./made_up { Crew, Minutes }
 import ./street_list { StreetList }
-
-fn oak_street(counts: [Size]) -> Survey {
-  survey_of(straight_street("Oak St", counts.size), houses("Oak St", counts))
-}
 
 // Each volunteer's packets.
 fn shares(survey: Survey, volunteers: Volunteers, limit: WalkLimit) -> List<List<Territory>> {

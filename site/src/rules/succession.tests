@@ -1,12 +1,9 @@
 import random
 import ./balance
-import ./helpers { survey_of }
+import ./helpers { blocks_of, survey_of }
 import ./locked
 import ./made_up { Crew }
 import ./mending
-import ./street_list { StreetList }
-
-fn blocks_of(text: Str) -> List<Block> { StreetList.read(text).blocks }
 
 // Packets are parted by semicolons, and "Aish" is read as "Ash". Returns each block's packet, or 0.
 fn packets_of(lock: Str, streets: Str) -> List<Int> {

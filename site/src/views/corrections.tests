@@ -1,22 +1,17 @@
 import test_tabs { BrowserTab, css, open_blank_tab, open_tab }
 import ../helpers {
-  alone_on_oak, downloaded_addresses, downloaded_holders, oak_junction, oka_addresses, read_as,
-  sheet_doors, sheet_loads, unknown_streets, unplaced_addresses, open_campaign, row_addresses,
-  row_streets, warned_lines, workloads,
+  alone_on_oak, doors_by_packet, downloaded_addresses, downloaded_holders, oak_junction,
+  oka_addresses, open_campaign, read_as, remove_correction, retype, row_addresses, row_streets,
+  sheet_doors, sheet_loads, unknown_streets, unplaced_addresses, warned_lines, workloads,
 }
-import ../rules/block { Block }
 import ../rules/campaign { Campaign }
+import ../rules/helpers as towns { blocks_of }
 
 with test_tabs
 
 fn corrections(tab: BrowserTab) -> List<Text> {
   tab.click("Lists")
   tab.texts(css(".corrections .about"))
-}
-
-fn retype(tab: BrowserTab, list: Str, text: Str) {
-  tab.click("Lists")
-  tab.type(list, text)
 }
 
 fn oka_corrected() -> BrowserTab {
@@ -35,8 +30,7 @@ test "a correction outlasts a reload and covers later lines, until it's removed"
   retype(tab, "Addresses", "{oka_addresses}\n18 Oka St")
   expect sheet_doors(tab).size == 5 and unknown_streets(tab) == []
 
-  tab.click("Lists")
-  tab.click("Remove the correction for Oka St")
+  remove_correction(tab, "Oka St")
   expect corrections(tab) == [] and sheet_doors(tab) == ["12"]
   expect unplaced_addresses(tab) == ["14 Oka St", "16 Oka St #3", "18 Oka St", "113 Oka St"]
   expect tab.is_visible("Lock")
@@ -156,17 +150,6 @@ test "two tabs can each make a correction, whatever the street is called" {
   expect sheet_doors(second) == ["14", "12"]
 }
 
-// Each sheet's doors, by the number of its packet.
-fn doors_by_packet(tab: BrowserTab, packets: Int) -> List<Text> {
-  tab.click("Sheets")
-  List.filled_by(packets, at => tab.texts(css("#sheet-{at + 1} .door")).sorted().join(" "))
-}
-
-fn remove(tab: BrowserTab, misspelled: Str) {
-  tab.click("Lists")
-  tab.click("Remove the correction for {misspelled}")
-}
-
 test "under a lock, a correction is a late change, and removing it leaves nothing behind" {
   set_time_limit(120s)
   tab = open_campaign(Campaign {
@@ -187,12 +170,8 @@ test "under a lock, a correction is a late change, and removing it leaves nothin
   expect doors_by_packet(tab, 3) == [doors[0].replace(" 20 ", " 20 21 "), doors[1], "401"]
   expect doors[1].ends_with("320")
 
-  remove(tab, "Oka St")
+  remove_correction(tab, "Oka St")
   expect workloads(tab) == before and tab.is_visible("Unlock")
-}
-
-fn oak_blocks(lows: [Int]) -> List<Block> {
-  lows.map(low => Block { street: "Oak St", low, high: low + 99 })
 }
 
 test "a locked packet that a barrier has cut keeps the same part, whichever gains or loses doors" {
@@ -204,14 +183,14 @@ test "a locked packet that a barrier has cut keeps the same part, whichever gain
     corrections: if is_removal { Map.of(["Oka St"], it => (Text(it), "Oak St")) } else { Map() },
     volunteers: 2,
     limit: each(none, some(60)),
-    locked: [oak_blocks([0, 100]), oak_blocks([200, 300])],
+    locked: [blocks_of("0 Oak St, 100 Oak St"), blocks_of("200 Oak St, 300 Oak St")],
     holders: [0, 1],
   })
 
   expect doors_by_packet(tab, 2)
     == if is_removal { ["101 102 103", "1 2 201 301"] } else { ["1 2", "101 201 301"] }
 
-  if is_removal { remove(tab, "Oka St") } else { read_as(tab, "Oka St", "Oak St") }
+  if is_removal { remove_correction(tab, "Oka St") } else { read_as(tab, "Oka St", "Oak St") }
   tab.reload()
   expect tab.is_visible("Unlock")
   expect doors_by_packet(tab, 2)
@@ -225,11 +204,11 @@ test "a late block that has joined a locked packet stays there, though a correct
     streets: row_streets,
     volunteers: 2,
     limit: each(none, some(9)),
-    locked: [oak_blocks([0]), oak_blocks([200])],
+    locked: [blocks_of("0 Oak St"), blocks_of("200 Oak St")],
     holders: [0, 1],
   })
 
   expect doors_by_packet(tab, 2) == ["1 101", "201 202"]
   read_as(tab, "Oka St", "Oak St")
-  expect doors_by_packet(tab, 2) == ["1 101 2 3", "201 202"]
+  expect doors_by_packet(tab, 2) == ["1 2 3 101", "201 202"]
 }

@@ -1,6 +1,6 @@
 // Follows a walk limit to what's handed out: the handout list, the sheets and the spreadsheet.
 import test_tabs { BrowserTab, css, open_tab }
-import ../helpers { ann_and_ben, change_campaign, give, limit_to, open_campaign, row_for }
+import ../helpers { ann_and_ben, change_campaign, give, limit_to, open_campaign, retype, row_for }
 import ../rules/campaign { Campaign }
 
 with test_tabs
@@ -103,8 +103,7 @@ test "a line that holds the sheets back holds the handout list too" {
   tab = open_tab("/")
   limit_to(tab, "45")
   expect handout(tab)[0].contains("970 leaflets") and tab.count(css(".door")) == 970
-  tab.click("Lists")
-  tab.type("Do not leaflet", "12 and 14 Oak St")
+  retype(tab, "Do not leaflet", "12 and 14 Oak St")
   expect handout(tab) == [] and tab.count(css(".paper")) == 0
   expect tab.is_disabled("Print") and tab.is_disabled("Download all as CSV")
 }

@@ -1,7 +1,7 @@
 import json
 import random
 import test_tabs { BrowserTab, css, open_blank_tab, role }
-import ../helpers { open_lists, share_among }
+import ../helpers { open_lists, retype, share_among }
 import ../rules/campaign { Campaign }
 
 with test_tabs
@@ -15,19 +15,15 @@ fn open_sheets(addresses: Str, streets: Str, exclusions: Str, volunteers: Int = 
   tab
 }
 
-fn rewrite(tab: BrowserTab, list: Str, text: Str) {
-  tab.click("Lists")
-  tab.type(list, text)
-  tab.click("Sheets")
-}
-
 fn expect_held_by(tab: BrowserTab, lines: [Text]) {
+  tab.click("Sheets")
   expect tab.count(css(".paper")) == 0
   expect tab.is_disabled("Print") and tab.is_disabled("Download all as CSV")
   expect tab.texts(css(".held-back li b")) == lines
 }
 
 fn expect_sheets(tab: BrowserTab, headings_and_doors: [Text]) {
+  tab.click("Sheets")
   expect tab.texts(css(".paper h3, .door")) == headings_and_doors
   expect not tab.is_disabled("Print") and not tab.is_disabled("Download all as CSV")
   expect tab.count(css(".held-back")) == 0
@@ -44,7 +40,7 @@ test "an exclusion that isn't understood holds the sheets back until it's mended
   )
   tab = open_sheets(houses, "0 Oak St", line)
   expect_held_by(tab, ["Do not leaflet, line 1: {line}"])
-  rewrite(tab, "Do not leaflet", "12 Oak St\n14 Oak St")
+  retype(tab, "Do not leaflet", "12 Oak St\n14 Oak St")
   expect_sheets(tab, ["Packet 1", "16"])
 }
 
@@ -60,7 +56,7 @@ test "a barrier that isn't understood holds the sheets back until it's mended" {
   streets = "0 Oak St, 100 Oak St\n0 Oak St | 100 Oak St (railway)"
   tab = open_sheets("12 Oak St\n112 Oak St", streets, "", volunteers: 2)
   expect_held_by(tab, ["Junctions, line 2: 0 Oak St | 100 Oak St (railway)"])
-  rewrite(tab, "Junctions", "0 Oak St, 100 Oak St\nRailway: 0 Oak St | 100 Oak St")
+  retype(tab, "Junctions", "0 Oak St, 100 Oak St\nRailway: 0 Oak St | 100 Oak St")
   expect_sheets(tab, ["Packet 1", "12", "Packet 2", "112"])
   tab.click("Check the lists")
   expect tab.texts(css(".problems li")) is [warning]
@@ -111,13 +107,13 @@ test "a lock is kept while the sheets are held back" {
   tab = open_sheets("12 Oak St\n112 Oak St", "0 Oak St, 100 Oak St", "", volunteers: 2)
   tab.click("Download all as CSV")
   saved = tab.stored(:local, "campaign")
-  rewrite(tab, "Junctions", "0 Oak St, 0 Elm Ave\n0 Oak St | Oak")
+  retype(tab, "Junctions", "0 Oak St, 0 Elm Ave\n0 Oak St | Oak")
   expect_held_by(tab, ["Junctions, line 2: 0 Oak St | Oak"])
   tab.set_printing(true)
   tab.set_printing(false)
-  rewrite(tab, "Junctions", "0 Oak St, 100 Oak St")
-  expect tab.stored(:local, "campaign") == saved
+  retype(tab, "Junctions", "0 Oak St, 100 Oak St")
   expect_sheets(tab, ["Packet 1", "12", "Packet 2", "112"])
+  expect tab.stored(:local, "campaign") == saved
 }
 
 // The ways to write down the households at numbers FIRST and LAST of a street.

@@ -1,5 +1,5 @@
 import test_tabs { css, open_tab }
-import ../helpers { cut_names, open_lists, share_among, village_addresses, village_for }
+import ../helpers { cut_names, open_lists, retype, share_among, village_addresses, village_for }
 
 with test_tabs
 
@@ -83,8 +83,7 @@ test "printed territories stay put when the lists change, until they're unlocked
   tab.click("Sheets")
   tab.set_printing(true)
   tab.set_printing(false)
-  tab.click("Lists")
-  tab.type("Addresses", "{village_addresses}\n9 Elm Ave Apts 1-50")
+  retype(tab, "Addresses", "{village_addresses}\n9 Elm Ave Apts 1-50")
   tab.type("Do not leaflet", "203 Oak St")
   tab.reload()
   expect tab.texts(css(".roster .doors")) == ["56 doors", "1 door", "1 door"]
@@ -140,15 +139,13 @@ test "downloading changes nothing while the locked territories have no doors" {
   tab = open_lists("1 Oak St\n3 Oak St\n101 Oak St", "0 Oak St | 100 Oak St")
   share_among(tab, 1)
   tab.click("Lock")
-  tab.click("Lists")
-  tab.type("Do not leaflet", "1 Oak St\n3 Oak St")
+  retype(tab, "Do not leaflet", "1 Oak St\n3 Oak St")
   tab.click("Sheets")
   expect tab.texts(css(".paper h3")) == ["Unplaced"]
   tab.click("Download all as CSV")
   expect tab.texts(css(".paper h3")) == ["Unplaced"]
 
-  tab.click("Lists")
-  tab.type("Do not leaflet", "")
+  retype(tab, "Do not leaflet", "")
   tab.click("Sheets")
   expect tab.texts(css(".door")) == ["1", "3"]
 }
@@ -158,13 +155,11 @@ test "a volunteer keeps a block whose doors were off the list for one download" 
   tab = open_lists("1 Oak St\n101 Oak St", "0 Oak St, 100 Oak St")
   share_among(tab, 2)
   tab.click("Lock")
-  tab.click("Lists")
-  tab.type("Addresses", "101 Oak St")
+  retype(tab, "Addresses", "101 Oak St")
   tab.click("Sheets")
   tab.click("Download all as CSV")
 
-  tab.click("Lists")
-  tab.type("Addresses", "1 Oak St\n101 Oak St")
+  retype(tab, "Addresses", "1 Oak St\n101 Oak St")
   tab.click("Sheets")
   expect tab.texts(css(".paper h3, .door")) == ["Packet 1", "1", "Packet 2", "101"]
 }

@@ -90,11 +90,11 @@ test "a late house puts a locked packet over, and a late block with no room star
   tab = row_for(2, 36)
   tab.click("Lock")
   expect tab.is_disabled("Walk limit")
-  rewrite_lists(tab, row_addresses() + "21 Oak St", row_streets)
+  rewrite_lists(tab, row_streets, addresses: row_addresses() + "21 Oak St")
   first: List<Text> = ["41 leaflets 37 min", "1 Over the limit 41 leaflets 37 min"]
   expect workloads(tab) == [first, ["40 leaflets 36 min", "2 40 leaflets 36 min"]]
 
-  rewrite_lists(tab, row_addresses() + "21 Oak St\n401 Oak St", late_streets)
+  rewrite_lists(tab, late_streets, addresses: row_addresses() + "21 Oak St\n401 Oak St")
   expected = [first, ["41 leaflets 40 min", "2 40 leaflets 36 min", "3 1 leaflet 4 min"]]
   expect workloads(tab) == expected
   tab.click("Sheets")
@@ -107,7 +107,7 @@ test "a late block joins a locked packet that has room" {
   set_time_limit(120s)
   tab = row_for(2, 40)
   tab.click("Lock")
-  rewrite_lists(tab, row_addresses() + "21 Oak St\n401 Oak St", late_streets)
+  rewrite_lists(tab, late_streets, addresses: row_addresses() + "21 Oak St\n401 Oak St")
   expect workloads(tab) == [
     ["41 leaflets 37 min", "1 41 leaflets 37 min"],
     ["41 leaflets 40 min", "2 41 leaflets 40 min"],
@@ -174,12 +174,16 @@ test "a newcomer doesn't take the packet that a late block has started, but gets
   set_time_limit(120s)
   tab = row_for(2, 36)
   tab.click("Lock")
-  rewrite_lists(tab, row_addresses() + "401 Oak St", late_streets)
+  rewrite_lists(tab, late_streets, addresses: row_addresses() + "401 Oak St")
   before = workloads(tab)
   share_among(tab, 3)
   expect workloads(tab) == before + [["0 leaflets 0 min"]]
 
-  rewrite_lists(tab, row_addresses() + "401 Oak St\n1 Ash Ct", late_streets + "\n0 Ash Ct")
+  rewrite_lists(
+    tab,
+    late_streets + "\n0 Ash Ct",
+    addresses: row_addresses() + "401 Oak St\n1 Ash Ct",
+  )
   expect workloads(tab) == before + [["1 leaflet 4 min", "4 1 leaflet 4 min"]]
   share_among(tab, 2)
   expect workloads(tab).size == 3
@@ -193,15 +197,15 @@ test "a lock outlasts a spell with no junctions, unless the limit is changed mea
   tab = row_for(2, 20)
   tab.click("Lock")
   before = workloads(tab)
-  rewrite_lists(tab, row_addresses(), "")
+  rewrite_lists(tab, "")
   tab.click("Sheets")
   tab.click("Download all as CSV")
-  rewrite_lists(tab, row_addresses(), row_streets)
+  rewrite_lists(tab, row_streets)
   expect workloads(tab) == before and tab.is_visible("Unlock")
 
-  rewrite_lists(tab, row_addresses(), "")
+  rewrite_lists(tab, "")
   limit_to(tab, "")
-  rewrite_lists(tab, row_addresses(), row_streets)
+  rewrite_lists(tab, row_streets)
   expect tab.texts(css(".roster .time")) == ["36 min", "36 min"] and tab.is_visible("Lock")
 }
 
