@@ -1,5 +1,5 @@
 import test_tabs { css, role }
-import ./helpers { alone_on_oak, limit_to, read_as, village_for }
+import ./helpers { limit_to, open_town, read_as, village_for }
 
 with test_tabs
 
@@ -17,7 +17,7 @@ test "every stage fits a phone" {
 test "long names of streets to correct fit a phone" {
   set_time_limit(120s)
   long = "Llanfairpwllgwyngyllgogerychwyrndrobwllllantysiliogogogoch"
-  tab = alone_on_oak("1 {long} St\n1 {long} Ave")
+  tab = open_town("1 {long} St\n1 {long} Ave")
   tab.resize(390, 800)
   read_as(tab, "{long} St", "Oak St")
   expect not tab.overflows_horizontally(css("html"))

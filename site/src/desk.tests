@@ -1,16 +1,8 @@
-// Follows pasted lines through all the stages, on one block with one volunteer.
+// Follows pasted lines through all the stages, on one street with one volunteer.
 import test_tabs { BrowserTab, css, role }
-import ./helpers {
-  downloaded_addresses, open_lists, retype, share_among, sheet_loads, totals, warned_lines,
-}
+import ./helpers { downloaded_addresses, open_town, retype, sheet_loads, totals, warned_lines }
 
 with test_tabs
-
-fn open_oak_street(lines: [Text], kept_out: Str = "") -> BrowserTab {
-  tab = open_lists(lines.join("\n"), "0 Oak St", kept_out)
-  share_among(tab, 1)
-  tab
-}
 
 // The doors on each leg of the walk that has any.
 fn sheet(tab: BrowserTab) -> List<Text> {
@@ -20,18 +12,25 @@ fn sheet(tab: BrowserTab) -> List<Text> {
 
 test "a town, a state, a postcode or a note leaves a house a house" {
   set_time_limit(120s)
-  tab = open_oak_street([
-    "2 Oak St, Miami, FL 33101", "4 Oak St, FL 33101", "6 Oak St, Miami, FL",
-    "8 Oak St, Carlton 3053", "10 Oak St (2 dogs)", "12 Oak St, Leeds LS1 4AB",
-    "14 Oak St, Miami, FL, 33101", "16 Oak St - no junk mail",
-  ])
+  lines = """
+    2 Oak St, Miami, FL 33101
+    4 Oak St, FL 33101
+    6 Oak St, Miami, FL
+    8 Oak St, Carlton 3053
+    10 Oak St (2 dogs)
+    12 Oak St, Leeds LS1 4AB
+    14 Oak St, Miami, FL, 33101
+    16 Oak St - no junk mail
+    """
+
+  tab = open_town(lines)
   expect totals(tab) == ["8", "0", "0"]
   expect sheet(tab) == ["16 14 12 10 8 6 4 2"]
 }
 
 test "forty spaces are forty doors" {
   set_time_limit(120s)
-  tab = open_oak_street(List.filled_by(40, at => "12 Oak St, Spc {at + 1}"))
+  tab = open_town(List.filled_by(40, at => "12 Oak St, Spc {at + 1}").join("\n"))
   expect totals(tab) == ["40", "0", "0"]
   expect sheet(tab) == ["Building 12: " + List.filled_by(40, at => "#{at + 1}").join(" ")]
   expect tab.texts(css(".load b")) == ["40 leaflets, about 16 min"]
@@ -39,20 +38,29 @@ test "forty spaces are forty doors" {
 
 test "an apartment has its own box, whichever word names it" {
   set_time_limit(120s)
-  tab = open_oak_street([
-    "20 Oak St, Apt12B", "20 Oak St Apt14B", "20 Oak St, Unit5", "20 Oak St, No. 6",
-    "20 Oak St Trlr 7",
-  ])
+  lines = """
+    20 Oak St, Apt12B
+    20 Oak St Apt14B
+    20 Oak St, Unit5
+    20 Oak St, No. 6
+    20 Oak St Trlr 7
+    """
+
+  tab = open_town(lines)
   expect sheet(tab) == ["Building 20: #5 #6 #7 #12B #14B"]
 }
 
 test "an excluded apartment stays out however it's joined to its number" {
   set_time_limit(120s)
-  lines: List<Text> = [
-    "18 Oak St, Apt 3", "18 Oak St, Apt3", "18 Oak St Apt-3", "18 Oak St, Apt: 3",
-    "18 Oak St, Apt 4",
-  ]
-  tab = open_oak_street(lines, each("18 Oak St Apt 3", "18 oak street unit3"))
+  lines = """
+    18 Oak St, Apt 3
+    18 Oak St, Apt3
+    18 Oak St Apt-3
+    18 Oak St, Apt: 3
+    18 Oak St, Apt 4
+    """
+
+  tab = open_town(lines, exclusions: each("18 Oak St Apt 3", "18 oak street unit3"))
   expect totals(tab) == ["1", "0", "1"]
   expect sheet(tab) == ["Building 18: #4"]
   tab.click("Download all as CSV")
@@ -61,10 +69,16 @@ test "an excluded apartment stays out however it's joined to its number" {
 
 test "a floor is one door however it's written, and isn't the apartment of that number" {
   set_time_limit(120s)
-  tab = open_oak_street([
-    "14 Oak St, Fl 2", "14 OAK ST FL 3", "14 Oak St, 2nd floor", "14 Oak St 3rd Fl",
-    "14 Oak St, second floor", "14 Oak St Apt 2",
-  ])
+  lines = """
+    14 Oak St, Fl 2
+    14 OAK ST FL 3
+    14 Oak St, 2nd floor
+    14 Oak St 3rd Fl
+    14 Oak St, second floor
+    14 Oak St Apt 2
+    """
+
+  tab = open_town(lines)
   expect sheet(tab) == ["Building 14: #2 #Floor 2 #Floor 3"]
   tab.click(role(:tab, "Doors"))
   expect tab.texts(css("tbody td:last-child"))
@@ -73,9 +87,9 @@ test "a floor is one door however it's written, and isn't the apartment of that 
 
 test "excluding a floor keeps it out, and leaves the floor above" {
   set_time_limit(120s)
-  tab = open_oak_street(
-    ["14 Oak St, Floor 2", "14 Oak St, 2nd floor", "14 Oak St, Floor 3"],
-    each("14 Oak St, Fl 2", "14 Oak St, Floor 2"),
+  tab = open_town(
+    "14 Oak St, Floor 2\n14 Oak St, 2nd floor\n14 Oak St, Floor 3",
+    exclusions: each("14 Oak St, Fl 2", "14 Oak St, Floor 2"),
   )
   expect sheet(tab) == ["Building 14: #Floor 3"]
   expect not tab.is_visible("Check the lists")
@@ -83,8 +97,8 @@ test "excluding a floor keeps it out, and leaves the floor above" {
 
 test "a door with an unknown word is unplaced, and as an exclusion keeps its building out" {
   set_time_limit(120s)
-  lines: List<Text> = ["12 Oak St, Berth 4", "12 Oak St, Berth 5", "12 Oak St Apt 1", "14 Oak St"]
-  tab = open_oak_street(lines)
+  lines = "12 Oak St, Berth 4\n12 Oak St, Berth 5\n12 Oak St Apt 1\n14 Oak St"
+  tab = open_town(lines)
   expect sheet(tab) == ["14 Building 12: #1"]
   expect tab.texts(css(".unplaced li")) == [
     "12 Oak St, Berth 4 The apartment is missing or unclear",
@@ -98,9 +112,9 @@ test "a door with an unknown word is unplaced, and as an exclusion keeps its bui
 
 test "a range and then another apartment isn't read as a longer range" {
   set_time_limit(120s)
-  tab = open_oak_street(
-    ["12 Oak St Apts 1-3, 7", "14 Oak St Apts 1-5", "16 Oak St"],
-    "14 Oak St Apts 1-2, 4",
+  tab = open_town(
+    "12 Oak St Apts 1-3, 7\n14 Oak St Apts 1-5\n16 Oak St",
+    exclusions: "14 Oak St Apts 1-2, 4",
   )
   expect sheet(tab) == ["16"]
   expect tab.texts(css(".unplaced b")) == ["12 Oak St Apts 1-3, 7"]
@@ -109,9 +123,9 @@ test "a range and then another apartment isn't read as a longer range" {
 
 test "a door that's added to a line with 'and' isn't dropped" {
   set_time_limit(120s)
-  tab = open_oak_street(
-    ["12 Oak St Apts 1-2, and 5", "14 Oak St", "16 Oak St"],
-    "14 Oak St, and 16 Oak St",
+  tab = open_town(
+    "12 Oak St Apts 1-2, and 5\n14 Oak St\n16 Oak St",
+    exclusions: "14 Oak St, and 16 Oak St",
   )
   expect tab.is_visible("Check the lists")
   expect tab.texts(css(".unplaced b")) == ["12 Oak St Apts 1-2, and 5"]
@@ -119,31 +133,33 @@ test "a door that's added to a line with 'and' isn't dropped" {
 
 test "a rear unit and a basement apartment are two doors after a comma too" {
   set_time_limit(120s)
-  tab = open_oak_street(
-    ["12 Oak St, Front Unit", "12 Oak St, Rear Unit", "12 Oak St, Basement Apt"],
-    "12 Oak St Rear Unit",
+  tab = open_town(
+    "12 Oak St, Front Unit\n12 Oak St, Rear Unit\n12 Oak St, Basement Apt",
+    exclusions: "12 Oak St Rear Unit",
   )
   expect sheet(tab) == ["Building 12: #Basement #Front"]
 }
 
 test "an excluded apartment stays out whether its floor comes first or last" {
   set_time_limit(120s)
-  tab = open_oak_street(
-    ["14 Oak St, Fl 2, Apt 3", "14 Oak St, Apt 3, Fl 2", "14 Oak St, Fl 2, Apt 4"],
-    "14 Oak St, Fl 2, Apt 3",
+  tab = open_town(
+    "14 Oak St, Fl 2, Apt 3\n14 Oak St, Apt 3, Fl 2\n14 Oak St, Fl 2, Apt 4",
+    exclusions: "14 Oak St, Fl 2, Apt 3",
   )
   expect sheet(tab) == ["Building 14: #Floor 2, Apt 4"]
 }
 
 test "doors that are taken for one, since the page ignores what parts them, get a warning" {
   set_time_limit(120s)
-  tab = open_oak_street(
-    [
-      "12 Oak St, Boat Slip 4", "12 Oak St, Boat Slip 5", "14 Oak St, Sunny Acres Spc 4",
-      "16 Oak St, Spaces 1-40", "18 Oak St Apts 1-9",
-    ],
-    "18 Oak St, Oak Towers Apt 4",
-  )
+  lines = """
+    12 Oak St, Boat Slip 4
+    12 Oak St, Boat Slip 5
+    14 Oak St, Sunny Acres Spc 4
+    16 Oak St, Spaces 1-40
+    18 Oak St Apts 1-9
+    """
+
+  tab = open_town(lines, exclusions: "18 Oak St, Oak Towers Apt 4")
   expect sheet(tab) == ["16 14 12"]
   expect tab.has_text(css(".list-warning"), "4 lines need a look")
   tab.click("Check the lists")
@@ -158,9 +174,9 @@ test "doors that are taken for one, since the page ignores what parts them, get 
 
 test "an exclusion that's only partly read keeps its building out, and says so" {
   set_time_limit(120s)
-  tab = open_oak_street(
-    ["12 Oak St Apts 1-4", "14 Oak St", "16 Oak St, Upper", "18 Oak St"],
-    "12 Oak St Apt 3 dog\n14 Oak St, 2 dogs\n16 Oak St, Upper and Lower",
+  tab = open_town(
+    "12 Oak St Apts 1-4\n14 Oak St\n16 Oak St, Upper\n18 Oak St",
+    exclusions: "12 Oak St Apt 3 dog\n14 Oak St, 2 dogs\n16 Oak St, Upper and Lower",
   )
   expect sheet(tab) == ["18"]
   tab.click("Check the lists")
@@ -171,13 +187,13 @@ test "an exclusion that's only partly read keeps its building out, and says so" 
   ]
 }
 
-const fuller_doors: List<Text> = [
-  "12 Oak St",
-  "12 Oak St Apt 3",
-  "12 Oak St, Fl 2, Apt 3",
-  "12 Oak St, Apt 4, Fl 2",
-  "12 Oak St, Bldg 2, Apt 5",
-]
+const fuller_doors = """
+  12 Oak St
+  12 Oak St Apt 3
+  12 Oak St, Fl 2, Apt 3
+  12 Oak St, Apt 4, Fl 2
+  12 Oak St, Bldg 2, Apt 5
+  """
 
 test "an exclusion covers a door that's written more fully, or less" {
   set_time_limit(120s)
@@ -188,16 +204,16 @@ test "an exclusion covers a door that's written more fully, or less" {
     ("12 Oak St Fl 2", "#3 #Bldg 2, Apt 5", false),
     ("12 Oak St, Bldg 1, Apt 5", "#3 #Bldg 2, Apt 5 #Floor 2, Apt 3 #Floor 2, Apt 4", true),
   )
-  tab = open_oak_street(fuller_doors, exclusion)
+  tab = open_town(fuller_doors, exclusions: exclusion)
   expect sheet(tab) == ["Building 12: Main door {left}"]
   expect tab.is_visible("Check the lists") == is_warned_of
 }
 
 test "an exclusion with a remark and no comma keeps its building out, and says so" {
   set_time_limit(120s)
-  tab = open_oak_street(
-    ["12 Oak St", "14 Oak St Apts 1-2", "16 Oak St Apts 1-2", "18 Oak St"],
-    "12 Oak St dog\n14 Oak St Springfield IL\n16 Oak St Apt 7",
+  tab = open_town(
+    "12 Oak St\n14 Oak St Apts 1-2\n16 Oak St Apts 1-2\n18 Oak St",
+    exclusions: "12 Oak St dog\n14 Oak St Springfield IL\n16 Oak St Apt 7",
   )
   expect sheet(tab) == ["18 Building 16: #1 #2"] and not tab.is_disabled("Print")
   expect totals(tab) == ["3", "0", "3"]
@@ -212,8 +228,7 @@ test "an exclusion with a remark and no comma keeps its building out, and says s
 test "a quadrant after the street's comma belongs to the street, in both lists" {
   set_time_limit(120s)
   lines = "12 Oak St, NW\n12 Oak St, NE, Washington, DC\n14 Oak St NW\n16 Oak St, NW, Apt 3"
-  tab = open_lists(lines, "0 Oak St NW, 0 Oak St NE", "14 Oak St, NW")
-  share_among(tab, 1)
+  tab = open_town(lines, "0 Oak St NW, 0 Oak St NE", "14 Oak St, NW")
   expect totals(tab) == ["3", "0", "1"] and not tab.is_visible("Check the lists")
   expect sheet(tab).sorted() == ["12", "Building 16: #3 12"]
   tab.click("Download all as CSV")
@@ -223,22 +238,24 @@ test "a quadrant after the street's comma belongs to the street, in both lists" 
 
 test "a British postcode leaves a house a house, though it may begin like a room" {
   set_time_limit(120s)
-  tab = open_oak_street([
-    "12 Oak St, RM1 1AA",
-    "14 Oak St, PH1 5EJ",
-    "16 Oak St, LS1 4AB",
-    "18 Oak St, Omaha, NE",
-    "20 Oak St, Rm1",
-  ])
+  lines = """
+    12 Oak St, RM1 1AA
+    14 Oak St, PH1 5EJ
+    16 Oak St, LS1 4AB
+    18 Oak St, Omaha, NE
+    20 Oak St, Rm1
+    """
+
+  tab = open_town(lines)
   expect sheet(tab) == ["Building 20: #Room 1 18 16 14 12"]
   expect totals(tab) == ["5", "0", "0"] and not tab.is_visible("Check the lists")
 }
 
 test "a phone number is a remark, in either list" {
   set_time_limit(120s)
-  tab = open_oak_street(
-    ["12 Oak St", "14 Oak St", "16 Oak St Apts 1-3"],
-    "12 Oak St, (555) 123-4567\n16 Oak St Apt 3 (555) 123-4567",
+  tab = open_town(
+    "12 Oak St\n14 Oak St\n16 Oak St Apts 1-3",
+    exclusions: "12 Oak St, (555) 123-4567\n16 Oak St Apt 3 (555) 123-4567",
   )
   expect sheet(tab) == ["Building 16: #1 #2 14"] and not tab.is_disabled("Print")
   expect warned_lines(tab) == []
@@ -251,9 +268,9 @@ test "a phone number is a remark, in either list" {
 
 test "an exclusion that names a door keeps out a plain house, but no other apartments" {
   set_time_limit(120s)
-  tab = open_oak_street(
-    ["12 Oak St", "14 Oak St", "16 Oak St Apts 1-2", "18 Oak St"],
-    "12 Oak St Apt 3\n14 Oak St (2026)\n16 Oak St Apt 7",
+  tab = open_town(
+    "12 Oak St\n14 Oak St\n16 Oak St Apts 1-2\n18 Oak St",
+    exclusions: "12 Oak St Apt 3\n14 Oak St (2026)\n16 Oak St Apt 7",
   )
   expect sheet(tab) == ["18 Building 16: #1 #2"] and not tab.is_disabled("Print")
   expect totals(tab) == ["3", "0", "2"]
@@ -266,11 +283,10 @@ test "an exclusion that names a door keeps out a plain house, but no other apart
 
 test "North St isn't N St, and a street's own name is written in full" {
   set_time_limit(120s)
-  tab = open_lists(
+  tab = open_town(
     "12 N St\n12 North St\n14 north street\n2 Court St\n2 North Main Street\n2 N Main St",
     "0 N St, 0 North St, 0 Court St, 0 N Main St",
   )
-  share_among(tab, 1)
   doors: List<Text> = ["12 N St", "12 North St", "14 North St", "2 Court St", "2 N Main St"]
   expect downloaded_addresses(tab).sorted() == doors and totals(tab) == ["5", "0", "0"]
 

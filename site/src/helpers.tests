@@ -5,6 +5,42 @@ import ./rules/balance { Volunteers }
 import ./rules/campaign { Campaign }
 import ./rules/limit { WalkLimit }
 
+pub const oak_junction = "0 Oak St, 100 Oak St"
+pub const ann_and_bob: List<Text> = ["Ann", "Bob"]
+
+// Opens the page on text that it saved earlier.
+pub fn open_saved(text: Str) -> BrowserTab {
+  tab = open_blank_tab()
+  tab.store(:local, "campaign", text)
+  tab.visit("/")
+  tab
+}
+
+// Saving a campaign is much quicker than typing it.
+pub fn open_campaign(campaign: Campaign) -> BrowserTab { open_saved(json.encode(campaign)) }
+
+// Opens a small campaign, with a volunteer for each name. By default, there's one with no name.
+pub fn open_town(
+  addresses: Str,
+  streets: Str = oak_junction,
+  exclusions: Str = "",
+  names: [Text] = [""],
+  limit: WalkLimit? = none,
+) -> BrowserTab {
+  open_campaign(Campaign { addresses, streets, exclusions, volunteers: names.size, names, limit })
+}
+
+// Types the lists into their boxes, as the organizer does.
+pub fn open_lists(addresses: Str, streets: Str, exclusions: Str = "") -> BrowserTab {
+  // Starting from an empty campaign spares each test from planning the example town.
+  tab = open_saved(`{}`)
+  tab.click("Lists")
+  tab.type("Addresses", addresses)
+  tab.type("Junctions", streets)
+  tab.type("Do not leaflet", exclusions)
+  tab
+}
+
 // A village that's small enough to work out by hand. The canal cuts off the 300 block.
 pub const village_streets = """
   100 Oak St, 200 Oak St, 1-49 Elm Ave
@@ -29,18 +65,6 @@ pub const village_addresses = """
   """
 
 pub const village_exclusions = "8 Elm Avenue\n203 Oak St Apt 3"
-
-pub fn open_lists(addresses: Str, streets: Str, exclusions: Str = "") -> BrowserTab {
-  // Starting from an empty campaign spares each test from planning the example town.
-  tab = open_blank_tab()
-  tab.store(:local, "campaign", `{}`)
-  tab.visit("/")
-  tab.click("Lists")
-  tab.type("Addresses", addresses)
-  tab.type("Junctions", streets)
-  tab.type("Do not leaflet", exclusions)
-  tab
-}
 
 pub fn retype(tab: BrowserTab, list: Str, text: Str) {
   tab.click("Lists")
@@ -74,14 +98,6 @@ pub fn row_addresses() -> Text { twenty_on([0, 100, 200, 300]) }
 
 pub fn row_for(volunteers: Volunteers, limit: WalkLimit?) -> BrowserTab {
   open_campaign(Campaign { addresses: row_addresses(), streets: row_streets, volunteers, limit })
-}
-
-// Saving a campaign is much quicker than typing it.
-pub fn open_campaign(campaign: Campaign) -> BrowserTab {
-  tab = open_blank_tab()
-  tab.store(:local, "campaign", json.encode(campaign))
-  tab.visit("/")
-  tab
 }
 
 // Edits the campaign as another tab would.
@@ -165,11 +181,6 @@ pub fn remove_correction(tab: BrowserTab, misspelled: Str) {
 }
 
 pub const oka_addresses = "12 Oak St\n14 Oka St\n16 OKA STREET, Apt 3\n113 oka st."
-pub const oak_junction = "0 Oak St, 100 Oak St"
-
-pub fn alone_on_oak(addresses: Str, exclusions: Str = "") -> BrowserTab {
-  open_campaign(Campaign { addresses, streets: oak_junction, exclusions, volunteers: 1 })
-}
 
 // The doors in packets, the unplaced and the excluded.
 pub fn totals(tab: BrowserTab) -> List<Text> {

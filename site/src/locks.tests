@@ -1,25 +1,22 @@
 // Changes the junctions under a lock, and reads back who has each door.
 import random
-import test_tabs { BrowserTab, css }
+import test_tabs { css }
 import ./helpers {
-  change_campaign, downloaded_holders, open_campaign, read_as, remove_correction, rewrite_lists,
+  ann_and_bob, change_campaign, downloaded_holders, open_campaign, open_town, read_as,
+  remove_correction, rewrite_lists,
 }
 import ./rules/block { Block }
 import ./rules/campaign { Campaign }
-import ./rules/limit { WalkLimit }
 import ./rules/mending
 
 with test_tabs
 
-fn for_ann_and_bob(addresses: Str, streets: Str, limit: WalkLimit? = none) -> BrowserTab {
-  open_campaign(Campaign { addresses, streets, volunteers: 2, names: ["Ann", "Bob"], limit })
-}
-
 test "a locked block keeps its volunteer when it's widened, and when it's divided" {
   set_time_limit(120s)
-  tab = for_ann_and_bob(
+  tab = open_town(
     "1 Oak St\n1 Mill Ln",
     "0 Oak St, 1-48 Mill Ln",
+    names: ann_and_bob,
     limit: each(none, some(30)),
   )
   expect downloaded_holders(tab) == ["Ann: 1 Oak St", "Bob: 1 Mill Ln"]
@@ -37,7 +34,7 @@ test "a locked block keeps its volunteer when it's widened, and when it's divide
 
 test "two locked blocks keep theirs when the line between them moves" {
   set_time_limit(120s)
-  tab = for_ann_and_bob("1 Mill Ln\n99 Mill Ln", "1-48 Mill Ln, 49-99 Mill Ln")
+  tab = open_town("1 Mill Ln\n99 Mill Ln", "1-48 Mill Ln, 49-99 Mill Ln", names: ann_and_bob)
   expect downloaded_holders(tab) == ["Ann: 1 Mill Ln", "Bob: 99 Mill Ln"]
   rewrite_lists(tab, "1-40 Mill Ln, 41-99 Mill Ln")
   tab.click("Territories")
@@ -47,7 +44,12 @@ test "two locked blocks keep theirs when the line between them moves" {
 
 test "a correction carries a locked block to the street that was chosen" {
   set_time_limit(120s)
-  tab = for_ann_and_bob("1 Oak St\n1 Aish Rd", "0 Oak St, 0 Aish Rd", limit: each(none, some(30)))
+  tab = open_town(
+    "1 Oak St\n1 Aish Rd",
+    "0 Oak St, 0 Aish Rd",
+    names: ann_and_bob,
+    limit: each(none, some(30)),
+  )
   expect downloaded_holders(tab) == ["Ann: 1 Oak St", "Bob: 1 Aish Rd"]
   rewrite_lists(tab, "0 Oak St, 0 Ash Rd")
   read_as(tab, "Aish Rd", "Ash Rd")
@@ -56,9 +58,10 @@ test "a correction carries a locked block to the street that was chosen" {
 
 test "it does so though the chosen street's own doors have joined another packet meanwhile" {
   set_time_limit(120s)
-  tab = for_ann_and_bob(
+  tab = open_town(
     "1 Oak St\n1 Aish Rd\n3 Ash Rd\n1 Elm St\n3 Elm St",
     "0 Oak St, 0 Aish Rd\n0 Aish Rd, 0 Elm St",
+    names: ann_and_bob,
     limit: each(none, some(60)),
   )
   change_campaign(tab, it => {
@@ -79,7 +82,7 @@ test "it does so though the chosen street's own doors have joined another packet
 test "removing a correction that has carried a block neither moves that nor unlocks" {
   set_time_limit(120s)
   other = each("Oak St", "Aish Rd")
-  tab = for_ann_and_bob("1 {other}\n101 Aish Rd", "0 {other}, 100 Aish Rd")
+  tab = open_town("1 {other}\n101 Aish Rd", "0 {other}, 100 Aish Rd", names: ann_and_bob)
   expect downloaded_holders(tab) == ["Ann: 1 {other}", "Bob: 101 Aish Rd"]
   rewrite_lists(tab, "0 {other}, 100 Aish Rd".replace("Aish", "Ash"))
   read_as(tab, "Aish Rd", "Ash Rd")
@@ -92,7 +95,7 @@ test "removing a correction that has carried a block neither moves that nor unlo
 
 test "a corrected street can be spelled back, but one that's respelled by hand is new" {
   set_time_limit(120s)
-  tab = for_ann_and_bob("1 Oak St\n1 Aish Rd", "0 Oak St, 0 Aish Rd")
+  tab = open_town("1 Oak St\n1 Aish Rd", "0 Oak St, 0 Aish Rd", names: ann_and_bob)
   expect downloaded_holders(tab) == ["Ann: 1 Oak St", "Bob: 1 Aish Rd"]
   rewrite_lists(tab, "0 Oak St, 0 Ash Rd")
   change_campaign(tab, it => it.corrections["Aish Rd"] = "Ash Rd")

@@ -1,8 +1,9 @@
-import test_tabs { BrowserTab, css, open_blank_tab, open_tab }
+import test_tabs { BrowserTab, css, open_tab }
 import ../helpers {
-  alone_on_oak, doors_by_packet, downloaded_addresses, downloaded_holders, oak_junction,
-  oka_addresses, open_campaign, read_as, remove_correction, retype, row_addresses, row_streets,
-  sheet_doors, sheet_loads, unknown_streets, unplaced_addresses, warned_lines, workloads,
+  doors_by_packet, downloaded_addresses, downloaded_holders, oak_junction, oka_addresses,
+  open_campaign, open_saved, open_town, read_as, remove_correction, retype, row_addresses,
+  row_streets, sheet_doors, sheet_loads, unknown_streets, unplaced_addresses, warned_lines,
+  workloads,
 }
 import ../rules/campaign { Campaign }
 import ../rules/helpers as towns { blocks_of }
@@ -15,7 +16,7 @@ fn corrections(tab: BrowserTab) -> List<Text> {
 }
 
 fn oka_corrected() -> BrowserTab {
-  tab = alone_on_oak(oka_addresses)
+  tab = open_town(oka_addresses)
   read_as(tab, "Oka St", "Oak St")
   tab
 }
@@ -38,7 +39,7 @@ test "a correction outlasts a reload and covers later lines, until it's removed"
 
 test "several spellings can be read as one street, and each is removed by itself" {
   set_time_limit(120s)
-  tab = alone_on_oak("12 Oak St\n14 Oak\n16 Oak St Springfield")
+  tab = open_town("12 Oak St\n14 Oak\n16 Oak St Springfield")
   expect unknown_streets(tab) == ["Oak 1 door", "Oak St Springfield 1 door"]
   read_as(tab, "Oak", "Oak St")
   read_as(tab, "Oak St Springfield", "Oak St")
@@ -52,7 +53,7 @@ test "several spellings can be read as one street, and each is removed by itself
 test "an apartment after a street's quadrant needs no correction" {
   set_time_limit(120s)
   addresses = "12 Oak St NW\n14 Oak St NW 3B\n14 Oak St NW 4B"
-  tab = open_campaign(Campaign { addresses, streets: "0 Oak St NW", volunteers: 1 })
+  tab = open_town(addresses, "0 Oak St NW")
   expect unplaced_addresses(tab) == [] and sheet_doors(tab) == ["#3B", "#4B", "12"]
   expect sheet_loads(tab) == ["3 leaflets, about 7 min"]
 
@@ -62,7 +63,7 @@ test "an apartment after a street's quadrant needs no correction" {
 
 test "corrections that make one house of two apartments get a warning" {
   set_time_limit(120s)
-  tab = alone_on_oak("14 Oak Stret 3\n14 Oak Stret 4\n12 Oka St\n12 Oak St")
+  tab = open_town("14 Oak Stret 3\n14 Oak Stret 4\n12 Oka St\n12 Oak St")
   for street in ["Oak Stret 3", "Oak Stret 4", "Oka St"] { read_as(tab, street, "Oak St") }
   expect sheet_doors(tab) == ["14", "12"] and not tab.is_disabled("Print")
   expect warned_lines(tab) == ["Line 1: 14 Oak Stret 3", "Line 2: 14 Oak Stret 4"]
@@ -115,21 +116,17 @@ test "corrections are discarded with the campaign, and the example has none" {
 
 test "a campaign that an older page saved has none" {
   set_time_limit(120s)
-  tab = open_blank_tab()
-  tab.store(:local, "campaign", `{"addresses":"14 Oka St","streets":"0 Oak St","volunteers":1}`)
-  tab.visit("/")
+  tab = open_saved(`{"addresses":"14 Oka St","streets":"0 Oak St","volunteers":1}`)
   expect corrections(tab) == [] and unknown_streets(tab) == ["Oka St 1 door"]
 }
 
 test "one that it saved with short street names keeps its lock and its corrections" {
   set_time_limit(120s)
-  tab = open_blank_tab()
   saved = `{"addresses":"1 Oak St\n1 North St\n3 Nroth St\n3 Court Rd",`
     + `"streets":"0 Oak St, 0 North St","corrections":{"Nroth St":"N St","Ct Rd":"Oak St"},`
     + `"volunteers":2,"names":["Ann","Bob"],"holders":[0,1],`
     + `"locked":[[{"street":"Oak St","low":0,"high":99}],[{"street":"N St","low":0,"high":99}]]}`
-  tab.store(:local, "campaign", saved)
-  tab.visit("/")
+  tab = open_saved(saved)
   for _ in 0..2 {
     expect tab.is_visible("Unlock")
     expect corrections(tab) == ["Nroth St is read as North St", "Court Rd is read as Oak St"]
@@ -141,7 +138,7 @@ test "one that it saved with short street names keeps its lock and its correctio
 
 test "two tabs can each make a correction, whatever the street is called" {
   set_time_limit(120s)
-  first = alone_on_oak("12 __proto__\n14 Oka St")
+  first = open_town("12 __proto__\n14 Oka St")
   second = open_tab("/")
   read_as(first, "__proto__", "Oak St")
   read_as(second, "Oka St", "Oak St")

@@ -1,19 +1,11 @@
-import json
 import random
-import test_tabs { BrowserTab, css, open_blank_tab, role }
-import ../helpers { open_lists, retype, share_among }
+import test_tabs { BrowserTab, css, role }
+import ../helpers { open_campaign, open_town, retype }
 import ../rules/campaign { Campaign }
 
 with test_tabs
 
 const houses = "12 Oak St\n14 Oak St\n16 Oak St"
-
-fn open_sheets(addresses: Str, streets: Str, exclusions: Str, volunteers: Int = 1) -> BrowserTab {
-  tab = open_lists(addresses, streets, exclusions)
-  share_among(tab, volunteers)
-  tab.click("Sheets")
-  tab
-}
 
 fn expect_held_by(tab: BrowserTab, lines: [Text]) {
   tab.click("Sheets")
@@ -38,7 +30,7 @@ test "an exclusion that isn't understood holds the sheets back until it's mended
     "12-14 Oak St",
     "Mrs Lee at 12 Oak St",
   )
-  tab = open_sheets(houses, "0 Oak St", line)
+  tab = open_town(houses, "0 Oak St", line)
   expect_held_by(tab, ["Do not leaflet, line 1: {line}"])
   retype(tab, "Do not leaflet", "12 Oak St\n14 Oak St")
   expect_sheets(tab, ["Packet 1", "16"])
@@ -47,14 +39,14 @@ test "an exclusion that isn't understood holds the sheets back until it's mended
 test "a remark, or the repeat of an unreadable address, holds nothing back" {
   set_time_limit(120s)
   addresses = "12-14 Oak St\n16 Oak St\n18 Oak St"
-  tab = open_sheets(addresses, "0 Oak St", "12-14 Oak St\n18 Oak St, 2 dogs")
+  tab = open_town(addresses, "0 Oak St", "12-14 Oak St\n18 Oak St, 2 dogs")
   expect_sheets(tab, ["Packet 1", "16"])
 }
 
 test "a barrier that isn't understood holds the sheets back until it's mended" {
   set_time_limit(120s)
   streets = "0 Oak St, 100 Oak St\n0 Oak St | 100 Oak St (railway)"
-  tab = open_sheets("12 Oak St\n112 Oak St", streets, "", volunteers: 2)
+  tab = open_town("12 Oak St\n112 Oak St", streets, names: ["", ""])
   expect_held_by(tab, ["Junctions, line 2: 0 Oak St | 100 Oak St (railway)"])
   retype(tab, "Junctions", "0 Oak St, 100 Oak St\nRailway: 0 Oak St | 100 Oak St")
   expect_sheets(tab, ["Packet 1", "12", "Packet 2", "112"])
@@ -68,7 +60,7 @@ test "each line that holds the sheets back is shown with how to mend it, and no 
   streets =
     "# North | south\n0 Oak St\n50-60 Oak St | 0 Elm Ave\nOak & Elm\nOak | Elm\n0 Oak St | 0 Oka St"
   exclusions = "9 Oka St\n\nThe Mill\n12, 14 Oak St\n16 Oak St Apt 3 dog\n16-18 Oak St"
-  tab = open_sheets(houses, streets, exclusions)
+  tab = open_town(houses, streets, exclusions)
   expect_held_by(tab, [
     "Junctions, line 3: 50-60 Oak St | 0 Elm Ave",
     "Junctions, line 5: Oak | Elm",
@@ -89,7 +81,7 @@ test "each line that holds the sheets back is shown with how to mend it, and no 
 
 test "the browser's own Print gives no stage and locks nothing, though the stages still work" {
   set_time_limit(120s)
-  tab = open_sheets("{houses}\n9 Ferry Rd", "0 Oak St", "12-14 Oak St")
+  tab = open_town("{houses}\n9 Ferry Rd", "0 Oak St", "12-14 Oak St")
   refusal = "There's nothing to print until the lines named under Sheets are mended."
   for stage in ["Sheets", "Lists", "Doors", "Effort", "Territories"] {
     tab.click(role(:tab, stage))
@@ -104,7 +96,8 @@ test "the browser's own Print gives no stage and locks nothing, though the stage
 
 test "a lock is kept while the sheets are held back" {
   set_time_limit(120s)
-  tab = open_sheets("12 Oak St\n112 Oak St", "0 Oak St, 100 Oak St", "", volunteers: 2)
+  tab = open_town("12 Oak St\n112 Oak St", "0 Oak St, 100 Oak St", names: ["", ""])
+  tab.click("Sheets")
   tab.click("Download all as CSV")
   saved = tab.stored(:local, "campaign")
   retype(tab, "Junctions", "0 Oak St, 0 Elm Ave\n0 Oak St | Oak")
@@ -135,15 +128,7 @@ test "a household that's named under Do not leaflet is on no sheet and no spread
     .replace("LAST", asked[1])
     .replace("STREET", street)
   addresses = numbers.map(number => "{number} {street}\n").join("")
-
-  tab = open_blank_tab()
-  tab.store(:local, "campaign", json.encode(Campaign {
-    addresses,
-    streets: "0 {street}",
-    exclusions,
-  }))
-
-  tab.visit("/")
+  tab = open_campaign(Campaign { addresses, streets: "0 {street}", exclusions })
   tab.click("Sheets")
   shown = tab.texts(css(".door"))
   if shown.is_empty() {

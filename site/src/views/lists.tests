@@ -1,9 +1,9 @@
 import json
-import test_tabs { BrowserTab, css, open_blank_tab, open_tab }
+import test_tabs { BrowserTab, css, open_tab }
 import ../example
 import ../helpers {
-  oak_junction, open_campaign, open_lists, open_village, share_among, sheet_loads, totals,
-  village_addresses, warned_lines,
+  oak_junction, open_campaign, open_lists, open_town, open_village, share_among, sheet_loads,
+  totals, village_addresses, warned_lines,
 }
 import ../rules/block { Block }
 import ../rules/campaign { Campaign }
@@ -124,7 +124,7 @@ test "a file whose lines end in a bare carriage return is read whole, in any lis
 test "a saved list is read as its box shows it, however its lines end" {
   set_time_limit(120s)
   addresses = "1 Oak St\r2 Oak St\r\r\nThe Mill\n3 Oak St\r"
-  tab = open_campaign(Campaign { addresses, streets: oak_junction, volunteers: 1 })
+  tab = open_town(addresses)
   expect totals(tab) == ["3", "1", "0"] and warned_lines(tab) == ["Line 4: The Mill"]
   expect tab.value("Addresses") == "1 Oak St\n2 Oak St\n\nThe Mill\n3 Oak St\n"
 
@@ -173,9 +173,7 @@ test "whatever has been entered, it's still saved while the page asks about disc
     Campaign { names: ["Ada"] },
     Campaign { locked: [[Block { street: "Oak St", low: 0, high: 99 }]] },
   )
-  tab = open_blank_tab()
-  tab.store(:local, "campaign", json.encode(campaign))
-  tab.visit("/")
+  tab = open_campaign(campaign)
   tab.click("Lists")
   tab.click("Clear all")
   expect tab.stored(:local, "campaign") == json.encode(campaign) and tab.is_visible("Discard")

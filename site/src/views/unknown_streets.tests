@@ -1,7 +1,7 @@
 import test_tabs { css, open_tab, role }
 import ../helpers {
-  alone_on_oak, downloaded_addresses, oka_addresses, open_campaign, read_as, sheet_doors,
-  sheet_loads, unknown_streets, unplaced_addresses,
+  downloaded_addresses, oka_addresses, open_campaign, open_town, read_as, sheet_doors, sheet_loads,
+  unknown_streets, unplaced_addresses,
 }
 import ../rules/campaign { Campaign }
 
@@ -9,7 +9,7 @@ with test_tabs
 
 test "one choice places every door of a misspelled street, and changes no pasted text" {
   set_time_limit(120s)
-  tab = alone_on_oak(oka_addresses)
+  tab = open_town(oka_addresses)
   expect unplaced_addresses(tab).size == 3 and unknown_streets(tab) == ["Oka St 3 doors"]
 
   read_as(tab, "Oka St", "Oak St")
@@ -22,7 +22,7 @@ test "one choice places every door of a misspelled street, and changes no pasted
 
 test "a correction leaves other streets and unreadable lines alone" {
   set_time_limit(120s)
-  tab = alone_on_oak("12 Oak St\n14 Oka St\n912 Oka St\n16 Oka Ave\n12-14 Oka St\n918 Oak St")
+  tab = open_town("12 Oak St\n14 Oka St\n912 Oka St\n16 Oka Ave\n12-14 Oka St\n918 Oak St")
   expect unknown_streets(tab) == ["Oka St 2 doors", "Oka Ave 1 door"]
 
   read_as(tab, "Oka St", "Oak St")
@@ -61,9 +61,9 @@ test "with no junctions, there's nothing to choose" {
 
 test "a corrected door is still excluded, and is one door with its twin" {
   set_time_limit(120s)
-  tab = alone_on_oak(
+  tab = open_town(
     "12 Oak St\n12 Oka St\n14 Oka St\n16 Oka St\n18 Oak St\n20 Oka St",
-    "14 Oka St\n16 Oak St\n18 Oka St",
+    exclusions: "14 Oka St\n16 Oak St\n18 Oka St",
   )
   read_as(tab, "Oka St", "Oak St")
   expect tab.texts(css(".totals dd"))[..3] == ["2", "0", "3"]

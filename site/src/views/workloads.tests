@@ -1,5 +1,7 @@
-import test_tabs { css, open_blank_tab, open_tab }
-import ../helpers { limit_to, open_campaign, rewrite_lists, row_addresses, row_for, row_streets }
+import test_tabs { css, open_tab }
+import ../helpers {
+  limit_to, open_campaign, open_saved, rewrite_lists, row_addresses, row_for, row_streets,
+}
 import ../helpers { ann_and_ben, give, share_among, twenty_on, workloads }
 import ../rules/campaign { Campaign }
 
@@ -44,14 +46,10 @@ test "anything but whole minutes from 5 to 600 is refused" {
 
 test "a campaign that an older page saved has no limit, and keeps its lock" {
   set_time_limit(120s)
-  tab = open_blank_tab()
-  tab.store(
-    :local,
-    "campaign",
+  tab = open_saved(
     `{"addresses": "1 Oak St\n101 Oak St", "streets": "0 Oak St, 100 Oak St", "volunteers": 2,`
-      + `"locked": [[{"street": "Oak St", "low": 0, "high": 99}]]}`,
+      + `"locked": [[{"street": "Oak St", "low": 0, "high": 99}]]}`
   )
-  tab.visit("/")
   expect tab.value("Walk limit") == "" and tab.is_disabled("Walk limit")
   expect tab.texts(css(".roster .doors")) == ["2 doors"]
 }
