@@ -175,6 +175,12 @@ pub fn read_as(tab: BrowserTab, misspelled: Str, chosen: Str) {
   tab.click(role(:menuitem, chosen))
 }
 
+// What Lists says of each correction.
+pub fn listed_corrections(tab: BrowserTab) -> List<Text> {
+  tab.click("Lists")
+  tab.texts(css(".corrections .about"))
+}
+
 pub fn remove_correction(tab: BrowserTab, misspelled: Str) {
   tab.click("Lists")
   tab.click("Remove the correction for {misspelled}")

@@ -1,13 +1,13 @@
 // Changes the junctions under a lock, and reads back who has each door.
 import random
 import test_tabs { css }
-import ./helpers {
+import ../helpers {
   ann_and_bob, change_campaign, downloaded_holders, open_campaign, open_town, read_as,
   remove_correction, rewrite_lists,
 }
-import ./rules/block { Block }
-import ./rules/campaign { Campaign }
-import ./rules/mending
+import ../rules/block { Block }
+import ../rules/campaign { Campaign }
+import ../rules/mending
 
 with test_tabs
 

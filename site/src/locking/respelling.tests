@@ -2,15 +2,14 @@
 // which packet has each door.
 import random { Rng }
 import test_tabs { BrowserTab }
-import ./example
-import ./helpers {
+import ../example
+import ../helpers {
   change_campaign, doors_by_packet, downloaded_holders, downloaded_packets, open_campaign, read_as,
   remove_correction, sheet_loads, unplaced_addresses,
 }
-import ./rules/block
-import ./rules/campaign { Campaign }
-import ./rules/helpers as towns { blocks_of }
-import ./rules/limit { WalkLimit }
+import ../rules/campaign { Campaign }
+import ../rules/helpers as towns { blocks_of }
+import ../rules/limit { WalkLimit }
 
 with test_tabs
 
