@@ -281,6 +281,17 @@ test "an exclusion that names a door keeps out a plain house, but no other apart
   ]
 }
 
+test "a year in brackets needs no such warning, from 1900 to 2099" {
+  set_time_limit(120s)
+  (year, is_warned_of) = each((1899, true), (1900, false), (2099, false), (2100, true))
+  tab = open_town("12 Oak St\n14 Oak St", exclusions: "12 Oak St ({year})")
+  expect sheet(tab) == ["14"]
+  tab.click("Lists")
+  warning =
+    "Names a door, but only a house is listed there. For now, this keeps out all of 12 Oak St."
+  expect tab.texts(css(".problems span")) == if is_warned_of { [warning] } else { [] }
+}
+
 test "North St isn't N St, and a street's own name is written in full" {
   set_time_limit(120s)
   tab = open_town(

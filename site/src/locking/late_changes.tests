@@ -1,6 +1,10 @@
 // Locks the territories, changes the lists, and reads back what has stayed put.
 import test_tabs { css }
-import ../helpers { open_lists, retype, share_among, village_addresses, village_for }
+import ../helpers {
+  ann_and_bob, change_campaign, doors_by_packet, downloaded_addresses, downloaded_holders,
+  oak_junction, open_lists, open_town, retype, rewrite_lists, share_among, unplaced_addresses,
+  village_addresses, village_for,
+}
 
 with test_tabs
 
@@ -89,4 +93,32 @@ test "a volunteer keeps a block whose doors were off the list for one download" 
   retype(tab, "Addresses", "1 Oak St\n101 Oak St")
   tab.click("Sheets")
   expect tab.texts(css(".paper h3, .door")) == ["Packet 1", "1", "Packet 2", "101"]
+}
+
+test "with no limit, a late door that no territory reaches waits for a fresh split" {
+  set_time_limit(120s)
+  tab = open_town("1 Oak St", "0 Oak St\n0 Elm Ave", names: ann_and_bob)
+  expect downloaded_holders(tab) == ["Ann: 1 Oak St"]
+  change_campaign(tab, it => it.addresses.add("\n1 Elm Ave"))
+  tab.click("Territories")
+  expect tab.texts(css(".unplaced li")) == ["1 Elm Ave Its block is cut off from every territory"]
+
+  tab.click("Unlock")
+  tab.click("Share afresh")
+  expect downloaded_holders(tab) == ["Ann: 1 Oak St", "Bob: 1 Elm Ave"]
+}
+
+test "a territory that a barrier has cut has whichever part takes longer, until that's removed" {
+  set_time_limit(120s)
+  tab = open_town("1 Oak St\n2 Oak St\n3 Oak St\n101 Oak St")
+  expect downloaded_addresses(tab).size == 4
+  rewrite_lists(tab, "0 Oak St | 100 Oak St")
+  expect doors_by_packet(tab, 1) == ["1 2 3"]
+
+  change_campaign(tab, it => it.addresses.add("\n102 Oak St\n103 Oak St\n104 Oak St"))
+  expect doors_by_packet(tab, 1) == ["101 102 103 104"]
+  expect unplaced_addresses(tab) == ["1 Oak St", "2 Oak St", "3 Oak St"]
+
+  rewrite_lists(tab, oak_junction)
+  expect doors_by_packet(tab, 1) == ["1 2 3 101 102 103 104"]
 }

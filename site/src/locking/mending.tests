@@ -2,11 +2,12 @@
 import random
 import test_tabs { css }
 import ../helpers {
-  ann_and_bob, change_campaign, downloaded_holders, open_campaign, open_town, read_as,
-  remove_correction, rewrite_lists,
+  ann_and_bob, change_campaign, doors_by_packet, downloaded_holders, open_campaign, open_town,
+  read_as, remove_correction, rewrite_lists, sheet_loads,
 }
 import ../rules/block { Block }
 import ../rules/campaign { Campaign }
+import ../rules/limit { WalkLimit }
 import ../rules/mending
 
 with test_tabs
@@ -40,6 +41,23 @@ test "two locked blocks keep theirs when the line between them moves" {
   tab.click("Territories")
   expect tab.is_visible("Unlock")
   expect downloaded_holders(tab) == ["Ann: 1 Mill Ln", "Bob: 99 Mill Ln"]
+}
+
+test "the numbers that a narrowed block gave up still lead to its packet, and no others do" {
+  set_time_limit(120s)
+  (addresses, limit) = ("1 Oak St\n1 Mill Ln", each(none, some(WalkLimit(30))))
+  tab = open_town(addresses, "0 Oak St, 1-48 Mill Ln", names: ann_and_bob, limit: limit)
+  expect downloaded_holders(tab) == ["Ann: 1 Oak St", "Bob: 1 Mill Ln"]
+  rewrite_lists(tab, "0 Oak St, 1-20 Mill Ln")
+  expect downloaded_holders(tab) == ["Ann: 1 Oak St", "Bob: 1 Mill Ln"]
+  tab.reload()
+
+  rewrite_lists(tab, "0 Oak St, 1-20 Mill Ln, 21-48 Mill Ln", addresses: "{addresses}\n30 Mill Ln")
+  expect doors_by_packet(tab, 2) == ["1", "1 30"]
+    and sheet_loads(tab)[1] == "2 leaflets, about 8 min"
+
+  rewrite_lists(tab, "0 Oak St, 1-20 Mill Ln, 49-99 Mill Ln", addresses: "{addresses}\n60 Mill Ln")
+  expect downloaded_holders(tab) == ["Ann: 1 Oak St", "Ann: 60 Mill Ln", "Bob: 1 Mill Ln"]
 }
 
 test "a correction carries a locked block to the street that was chosen" {

@@ -1,5 +1,7 @@
 import test_tabs { css, open_tab }
-import ../helpers { cut_names, open_lists, share_among, village_for }
+import ../helpers {
+  cut_names, downloaded_addresses, open_lists, open_town, share_among, village_for,
+}
 
 with test_tabs
 
@@ -109,6 +111,13 @@ test "the spreadsheet says that it's UTF-8, or Excel would garble its accents" {
   tab.click("Download all as CSV")
   expect tab.downloads()[0].body.starts_with([0xef, 0xbb, 0xbf])
   expect tab.downloads()[0].text().lines()[1..] == ["1,,2,12½ Peña St,"]
+}
+
+test "the spreadsheet quotes a name, and doesn't let an address run as a formula" {
+  set_time_limit(120s)
+  tab = open_town("12 Oak St\n=1+1", names: [`Lee, "Ann"`])
+  expect downloaded_addresses(tab) == ["12 Oak St", "'=1+1"]
+  expect tab.downloads()[0].text().lines()[1] == `1,"Lee, ""Ann""",2,12 Oak St,`
 }
 
 test "no street name is cut by the edge of the map on any of the example's sheets" {
