@@ -5,8 +5,8 @@ import widgets/tabs
 import widgets/toasts
 import widgets/tooltips
 import ./desk
-import ./views/blocks { Blocks }
 import ./views/doors { Doors }
+import ./views/effort { Effort }
 import ./views/lists { Lists }
 import ./views/sheets { Sheets }
 import ./views/territories { Territories }
@@ -50,7 +50,7 @@ view Page() {
       match @stage {
         :lists => <Lists/>
         :doors => <Doors/>
-        :effort => <Blocks/>
+        :effort => <Effort/>
         :territories => <Territories/>
         :sheets => <Sheets/>
       }

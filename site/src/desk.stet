@@ -5,8 +5,8 @@ import ./example
 import ./map/drawing
 import ./map/road
 import ./map/shading
+import ./rules/balance
 import ./rules/campaign { Campaign }
-import ./rules/balance { Volunteers }
 import ./rules/block { Block, BlockId }
 import ./rules/correction { Corrections }
 import ./rules/deal { Assignment }
@@ -28,6 +28,7 @@ import ./rules/street_list { StreetList }
 import ./rules/succession
 import ./rules/survey { Survey }
 import ./rules/town { Town }
+import ./rules/volunteers { Volunteers }
 
 const example_campaign = example.campaign()
 

@@ -1,9 +1,9 @@
 import csv
 import json
 import test_tabs { BrowserTab, css, open_blank_tab, role }
-import ./rules/balance { Volunteers }
 import ./rules/campaign { Campaign }
 import ./rules/limit { WalkLimit }
+import ./rules/volunteers { Volunteers }
 
 pub const oak_junction = "0 Oak St, 100 Oak St"
 pub const ann_and_bob: List<Text> = ["Ann", "Bob"]

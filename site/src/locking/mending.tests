@@ -8,7 +8,7 @@ import ../helpers {
 import ../rules/block { Block }
 import ../rules/campaign { Campaign }
 import ../rules/limit { WalkLimit }
-import ../rules/mending
+import ../rules/made_up
 
 with test_tabs
 
@@ -128,7 +128,7 @@ test "a corrected street can be spelled back, but one that's respelled by hand i
 test "every printed door keeps its volunteer, however blocks are divided, widened and respelled" {
   set_time_limit(120s)
   seed = each(0..24)
-  var rng = random.new(seed), town = mending.draft(edit rng)
+  var rng = random.new(seed), town = made_up.mendable_town(edit rng)
   tab = open_campaign(Campaign {
     addresses: town.addresses,
     streets: town.streets(),

@@ -4,10 +4,11 @@ import unicode
 import ./door { Building, Door, DoorPart, HouseNumber }
 import ./door_parts
 import ./phone
-import ./street_name { is_street_type, plain_words }
+import ./plain_text { has_digit, is_letter, is_ordinal, plain_words, starts_with_digit }
+import ./street_name { is_street_type }
 import ./unit_words {
-  first_label, has_digit, is_letter, is_ordinal, is_placed_unit, is_plural, is_position, is_state,
-  is_unit_part, is_unit_word, names_unit, respelled, starts_like_unit, starts_with_digit,
+  first_label, is_placed_unit, is_plural, is_position, is_state, is_unit_part, is_unit_word,
+  names_unit, respelled, starts_like_unit,
 }
 
 // A longer run of apartments on one line is taken for a slip of the keys.

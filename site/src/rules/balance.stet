@@ -2,10 +2,10 @@
 // regrows a few neighbors from new seeds, keeping the result if it's fairer.
 import random { Rng }
 import ./block { BlockId }
-import ./growth { Territory, grow, mark, none_taken, trimmed }
+import ./growth { grow, mark, none_taken, trimmed }
 import ./survey { Survey }
-
-pub type Volunteers = Int where 1 <= it <= 99, "Give a number from 1 to 99."
+import ./territory { Territory }
+import ./volunteers { Volunteers }
 
 // The search regrows about this many blocks in all, which keeps a large town from stalling the
 // page.

@@ -1,7 +1,8 @@
 // A block is a stretch of one street, with the buildings on both of its sides.
 import json { Json }
 import ./door { Building, HouseNumber }
-import ./street_name { plain_words }
+import ./plain_text { plain_words }
+import ./street_name
 
 pub data Block { street: Text, low: Int, high: Int }
 

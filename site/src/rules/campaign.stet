@@ -1,10 +1,10 @@
 // All that the organizer has entered. The rest of the page is worked out from this.
 import json { Json }
-import ./balance { Volunteers }
 import ./block { Block }
 import ./correction { Corrections }
 import ./effort { Pace }
 import ./limit { WalkLimit }
+import ./volunteers { Volunteers }
 
 pub data Campaign {
   // Says how the streets of the lock and the corrections are spelled. See edition.stet.

@@ -1,8 +1,9 @@
 // Cuts one packet out of the blocks that are free, for the search in packing.stet.
 import random { Rng }
 import ./block { BlockId }
-import ./growth { Territory, trimmed }
+import ./growth { trimmed }
 import ./survey { Survey }
+import ./territory { Territory }
 
 // A block that has been reached, and the position of the one that led to it.
 data Lead { block: BlockId, from: Size, is_kept: Bool = false }

@@ -1,8 +1,8 @@
 // Says which volunteer has each packet, when a walk limit lets one volunteer have several.
-import ./balance { Volunteers }
-import ./growth { Territory }
 import ./limit { estimate }
 import ./survey { Survey }
+import ./territory { Territory }
+import ./volunteers { Volunteers }
 
 // A packet's blocks, and who walks them. Volunteers count from 0.
 pub data Assignment { territory: Territory, volunteer: Size }

@@ -4,7 +4,8 @@ import unicode
 import ./address
 import ./correction { Corrections }
 import ./door { Building }
-import ./street_name { plain_words }
+import ./plain_text { plain_words }
+import ./street_name
 
 // Each street is kept with its key, under its misspelled names too. `written` has the buildings as
 // the addresses spell them, and `buildings` has them once they're corrected.

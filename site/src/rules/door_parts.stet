@@ -1,9 +1,9 @@
 // Splits the name of one door into its parts, such as its floor and its apartment.
 import unicode
 import ./door { DoorPart }
+import ./plain_text { is_letter, starts_with_digit }
 import ./unit_words {
-  is_letter, is_numbered_position, is_plain_word, is_position, is_unit_word, position, rank,
-  starts_with_digit,
+  is_numbered_position, is_plain_word, is_position, is_unit_word, position, rank,
 }
 
 // Takes words as `unit_words.respelled` gives them. The parts come in one order, so that

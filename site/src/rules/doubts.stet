@@ -2,8 +2,9 @@
 // words may really name a door, so that no door is lost in silence.
 import ./address
 import ./door { Door }
+import ./plain_text { is_letter }
 import ./roll { Entry, Line, Listing }
-import ./unit_words { first_label, is_letter, is_position }
+import ./unit_words { first_label, is_position }
 
 // `same_as` is the number of an earlier line that was read as the same door.
 pub data Doubt { line: Line, door: Door, ignored: Text, same_as: Size? = none }

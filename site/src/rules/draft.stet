@@ -1,7 +1,7 @@
 // The packets that the search in packing.stet is trying, and how it judges them.
 import ./deal { Assignment, least_busy }
-import ./growth { Territory }
 import ./survey { Survey }
+import ./territory { Territory }
 
 // Costs are counted in packets.
 const compactness_weight = 0.05

@@ -1,4 +1,5 @@
-import ./street_name { plain_words, shortened }
+import ./plain_text { plain_words }
+import ./street_name { shortened }
 
 // Saves a campaign as the first edition did, and opens it.
 fn reopened(campaign: Campaign) -> Campaign {

@@ -3,11 +3,8 @@
 import ./block { BlockId }
 import ./meeting { meet }
 import ./survey { Survey }
-import ./territory { is_connected }
+import ./territory { Territory, is_connected }
 import ./town { Town }
-
-// A territory's blocks, in the order that it took them.
-pub type Territory = List<BlockId>
 
 // The territory with the least work takes the nearest free block, until none can take any more.
 pub fn grow(

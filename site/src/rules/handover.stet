@@ -1,8 +1,8 @@
 // Moving one block to another volunteer by hand.
 import ./block { BlockId }
-import ./growth { Territory, trimmed }
+import ./growth { trimmed }
 import ./survey { Survey }
-import ./territory { all_or_none, connected_part, is_connected }
+import ./territory { Territory, all_or_none, connected_part, is_connected }
 
 spec fn are_connected(survey: Survey, territories: [Territory]) -> Bool {
   every territory in territories { is_connected(survey.town, territory) }

@@ -1,10 +1,11 @@
 // Finds a packet for each block with doors that has none, without going past the walk limit.
-import ./balance { Volunteers }
 import ./block { BlockId }
 import ./deal { Assignment, least_busy, totals }
-import ./growth { Territory, trimmed }
+import ./growth { trimmed }
 import ./limit { WalkLimit, in_seconds, is_within }
 import ./survey { Survey }
+import ./territory { Territory }
+import ./volunteers { Volunteers }
 
 pub spec fn leaves_none_out(survey: Survey, packets: [Assignment]) -> Bool {
   every block, doors in survey.doors {

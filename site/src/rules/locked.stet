@@ -1,14 +1,14 @@
 // Once sheets are printed, a late change to the lists mustn't reshuffle everyone. So territories
 // can be locked, which saves their blocks by name.
-import ./balance { Volunteers }
 import ./block { Block, BlockId }
 import ./deal { Assignment }
-import ./growth { Territory, grow, none_taken, trimmed }
+import ./growth { grow, none_taken, trimmed }
 import ./intake { leaves_none_out, take_in }
 import ./limit { WalkLimit, is_within }
 import ./survey { Survey }
-import ./territory { connected_part, is_connected }
+import ./territory { Territory, connected_part, is_connected }
 import ./town { Town }
+import ./volunteers { Volunteers }
 
 // Returns what to save in place of the earlier lock. That stays if there are no blocks to lock,
 // since an empty lock counts as none, and the town would be shared out afresh.

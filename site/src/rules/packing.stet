@@ -2,14 +2,16 @@
 // whole town, and then repeatedly carves a few neighbors afresh or deals a few packets again,
 // keeping the result if it's better. These are only proposals.
 import random { Rng }
-import ./balance { Volunteers }
+import ./balance
 import ./block { BlockId }
 import ./carving { carve, outlying }
 import ./deal { Assignment, least_busy }
 import ./draft { Draft, Piece }
-import ./growth { Territory, mark, none_taken }
+import ./growth { mark, none_taken }
 import ./limit { WalkLimit, in_seconds, is_allowed }
 import ./survey { Survey }
+import ./territory { Territory }
+import ./volunteers { Volunteers }
 
 // The search handles about this many blocks in all, which keeps a large town from stalling the
 // page.

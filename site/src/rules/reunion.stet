@@ -1,10 +1,9 @@
 // A street that's respelled in the junctions cuts its packets in pieces, and others take those in
 // meanwhile. This gives a packet back the blocks of its lock, as soon as it can reach them again.
 import ./block { Block }
-import ./growth { Territory }
 import ./locked { by_id, by_name, largest_part }
 import ./survey { Survey }
-import ./territory { all_or_none, connected_part, is_connected }
+import ./territory { Territory, all_or_none, connected_part, is_connected }
 import ./town { Town }
 
 // Whether a street of the lock may have been respelled.

@@ -3,8 +3,8 @@ import ./address { Unreadable }
 import ./correction { Corrections }
 import ./directory { Directory }
 import ./door { Building, Door, DoorPart, unit_of }
+import ./plain_text { plain_words }
 import ./second_house
-import ./street_name { plain_words }
 
 // A line of a pasted list. Lines count from 1.
 pub data Line { number: Size, text: Text }

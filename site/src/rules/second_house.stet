@@ -2,8 +2,9 @@
 // The streets that are listed tell "14 Broadway" from "2 dogs".
 import ./address { Part }
 import ./directory { Directory }
+import ./plain_text { has_digit, is_ordinal }
 import ./street_name { is_street_type }
-import ./unit_words { first_label, has_digit, is_ordinal }
+import ./unit_words { first_label }
 
 // A line that's read cleanly has one only on a listed street, so "(2 dogs in drive)" is a note.
 pub fn is_on(line: Str, directory: Directory, is_read_cleanly: Bool = false) -> Bool {

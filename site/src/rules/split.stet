@@ -1,9 +1,9 @@
 // Shares a town out afresh under a walk limit.
-import ./balance { Volunteers }
 import ./deal { Assignment, evened_out, is_even, numbered }
 import ./intake { leaves_none_out, take_in }
 import ./limit { WalkLimit, is_allowed, is_within }
 import ./survey { Survey }
+import ./volunteers { Volunteers }
 
 // The search only proposes, so the rules are kept here, whatever it says.
 pub fn settled(

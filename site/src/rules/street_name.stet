@@ -1,19 +1,12 @@
 // Gives each street one spelling, so that "north oak street" and "N. Oak St" are the same street.
 import unicode
-import ./unit_words { has_digit, is_letter }
+import ./plain_text { has_digit, is_letter, plain_words }
 
 // As a street's name, each of these is another street than its short form is.
 const kept_as_written: List<Text> = [
   "north", "south", "east", "west", "northeast", "northwest", "southeast", "southwest", "street",
   "str", "saint",
 ]
-
-// Splits text into lowercase words, without the periods and apostrophes that people often omit.
-pub fn plain_words(text: Str) -> List<Text> {
-  plain = unicode.lower(unicode.nfc(text)).replace("'", "").replace("’", "")
-  spaced = plain.replace(".", " ").replace("#", " # ").replace("–", "-").replace("½", " 1/2")
-  unicode.words(spaced).map(word => Text(word))
-}
 
 // Returns the usual spelling of the street that these plain words name. Its type and directions are
 // short, and its own name is in full, as in "E North St".

@@ -3,7 +3,6 @@ import ./balance
 import ./helpers { blocks_of, survey_of }
 import ./locked
 import ./made_up { Crew }
-import ./mending
 
 // Packets are parted by semicolons, and "Aish" is read as "Ash". Returns each block's packet, or 0.
 fn packets_of(lock: Str, streets: Str) -> List<Int> {
@@ -42,7 +41,7 @@ test "mending takes no door from a territory, whether or not the lock is saved i
   seed: u32,
   volunteers: Crew,
 ) {
-  var rng = random.new(seed), town = mending.draft(edit rng)
+  var rng = random.new(seed), town = made_up.mendable_town(edit rng)
   first = survey_of(town.streets(), town.addresses)
   proposed = balance.propose(first, volunteers, seed, rounds: 10)
   printed = proposed.map(blocks => blocks.flat_map(block => first.doors[block]))

@@ -1,7 +1,10 @@
-// What it means for a territory to be connected, and the check that every proposal goes through.
+// What a territory is, when it's connected, and the check that every proposal goes through.
 import ./block { BlockId }
 import ./meeting { meet }
 import ./town { Town }
+
+// A territory's blocks, in the order that it took them.
+pub type Territory = List<BlockId>
 
 // Each block meets another before it, so all can be reached from the first without leaving the
 // territory or crossing a barrier.

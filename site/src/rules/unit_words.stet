@@ -1,5 +1,6 @@
 // Knows the words that name one door of a building. They're given as plain words, in lowercase.
 import unicode
+import ./plain_text { has_digit, is_letter, is_ordinal, starts_with_digit }
 
 const joints = ascii_set(" -:#")
 
@@ -262,13 +263,3 @@ pub table position(word: Str) -> Str? {
   "penthouse" or "ph"     => "Penthouse"
   else                    => none
 }
-
-pub fn is_ordinal(word: Str) -> Bool {
-  ["st", "nd", "rd", "th"].any(ending => word.ends_with(ending))
-}
-
-pub fn is_letter(word: Str) -> Bool { word.size == 1 and word[0] is 'a'..='z' }
-
-pub fn starts_with_digit(word: Str) -> Bool { word.size > 0 and word[0].is_digit() }
-
-pub fn has_digit(word: Str) -> Bool { word.bytes.any(byte => byte.is_digit()) }

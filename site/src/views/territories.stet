@@ -2,10 +2,10 @@
 import icons { Icon }
 import widgets/toasts
 import ../desk
-import ../rules/balance { Volunteers }
 import ../rules/effort { duration }
 import ../rules/growth
 import ../rules/limit
+import ../rules/volunteers { Volunteers }
 import ./roster { Roster }
 import ./selection
 import ./town_map { TownMap }

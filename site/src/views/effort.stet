@@ -42,7 +42,7 @@ fn row_of(survey: Survey, block: BlockId) -> Row {
   }
 }
 
-pub view Blocks() {
+pub view Effort() {
   live rows = List.filled_by(desk.town.blocks.size, block => row_of(desk.survey, block))
   live table = data_table.table(@rows, row => row.block, columns, default_sort: "-seconds")
 
