@@ -4,7 +4,7 @@ import random { Rng }
 import ./block { BlockId }
 import ./growth { grow, mark, none_taken, trimmed }
 import ./survey { Survey }
-import ./territory { Territory }
+import ./territory { Territory, links }
 import ./volunteers { Volunteers }
 
 // The search regrows about this many blocks in all, which keeps a large town from stalling the
@@ -113,9 +113,8 @@ fn cost(survey: Survey, territories: [Territory], fair_share: F64) -> F64 {
   var total = 0.0
   for territory in territories {
     percent_off = 100.0 * (F64(survey.effort(territory)) - fair_share) / fair_share
-    links =
-      territory.sum(block => survey.town.neighbors[block].count(other => territory.has(other)))
-    total += percent_off * percent_off - compactness_weight * F64(links) / F64(territory.size)
+    compactness = compactness_weight * F64(links(survey.town, territory)) / F64(territory.size)
+    total += percent_off * percent_off - compactness
   }
 
   total

@@ -1,7 +1,7 @@
 // The packets that the search in packing.stet is trying, and how it judges them.
 import ./deal { Assignment, least_busy }
 import ./survey { Survey }
-import ./territory { Territory }
+import ./territory { Territory, links }
 
 // Costs are counted in packets.
 const compactness_weight = 0.05
@@ -15,8 +15,8 @@ pub data Piece { territory: Territory, volunteer: Size, seconds: Int, cost: F64 
 pub fn Piece.new(survey: Survey, take territory: Territory, volunteer: Size, full: Int) -> Piece {
   seconds = survey.effort(territory)
   fullness = F64(min(seconds, full)) / F64(full)
-  links = territory.sum(block => survey.town.neighbors[block].count(other => territory.has(other)))
-  cost = 1.0 - fullness * fullness - compactness_weight * F64(links) / F64(territory.size)
+  compactness = compactness_weight * F64(links(survey.town, territory)) / F64(territory.size)
+  cost = 1.0 - fullness * fullness - compactness
   Piece { territory, volunteer, seconds, cost }
 }
 

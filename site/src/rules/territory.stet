@@ -33,6 +33,12 @@ pub proof fn all_or_none(town: Town, part: [BlockId], whole: [BlockId], size: In
   if size > 0 { all_or_none(town, part, whole, size - 1) }
 }
 
+// Counts the meetings between a territory's blocks, once from each end. A round one has more than a
+// string does.
+pub fn links(town: Town, territory: Territory) -> Int {
+  territory.sum(block => town.neighbors[block].count(other => territory.has(other)))
+}
+
 // Returns the blocks that can be reached from the first without leaving the others. A connected
 // territory keeps its order, since that decides which of its empty blocks are needed.
 pub fn connected_part(town: Town, blocks: [BlockId]) -> List<BlockId> {
