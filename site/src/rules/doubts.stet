@@ -2,8 +2,9 @@
 // words may really name a door, so that no door is lost in silence.
 import ./address
 import ./door { Door }
+import ./line { Line, first_of_each_line }
 import ./plain_text { is_letter }
-import ./roll { Entry, Line, Listing }
+import ./roll { Entry, Listing }
 import ./unit_words { first_label, is_position }
 
 // `same_as` is the number of an earlier line that was read as the same door.
@@ -13,7 +14,7 @@ pub data Doubt { line: Line, door: Door, ignored: Text, same_as: Size? = none }
 // by a number that's ignored.
 pub fn in_listing(listing: Listing) -> List<Doubt> {
   var doubts = List<Doubt>(), first_seen = Map<Door, (Size, List<Text>)>()
-  for entry in first_of_each_line(listing) {
+  for entry in first_of_each_line(listing.entries, it => it.line.number) {
     Entry { line, door } = entry
     parts = address.ignored_parts(line.text)
     if parts.first_where(words => mentions_door(words)) is some(words) {
@@ -31,11 +32,6 @@ pub fn in_listing(listing: Listing) -> List<Doubt> {
   }
 
   doubts
-}
-
-fn first_of_each_line(listing: Listing) -> List<Entry> {
-  var seen = Set<Size>()
-  listing.entries.filter(entry => seen.add(entry.line.number))
 }
 
 // Spots "Sunny Acres Spc 4" and "Spaces 1-40", but not the postcode "RM1 1AA".

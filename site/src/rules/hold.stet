@@ -1,8 +1,9 @@
 // Finds the lines that hold the sheets back. A walk that ignored one of them could leaflet a
 // household that asked to be left alone, or cross a barrier.
 import ./address
+import ./line { Line }
 import ./problems
-import ./roll { Line, Listing, Unread }
+import ./roll { Listing, Unread }
 import ./street_list { StreetList }
 
 pub table Source | label: Str {

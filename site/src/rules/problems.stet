@@ -1,7 +1,8 @@
 // Finds the lines of each list that the organizer should look at.
 import ./doubts { Doubt }
+import ./line { Line, first_of_each_line }
 import ./merges { Merge }
-import ./roll { Line, Listing, Unread }
+import ./roll { Listing, Unread }
 import ./street_list { StreetList }
 import ./survey { Survey }
 import ./town { Town }
@@ -13,7 +14,7 @@ pub data Problem { line: Line, message: Text }
 // The doubtful lines come first, since the unreadable ones are on the unplaced list too.
 pub fn in_addresses(listed: Listing, merged: [Merge] = []) -> List<Problem> {
   doubtful = doubts.in_listing(listed).map(doubt => of_doubt(doubt))
-  first_of_each_line(merged.map(merge => of_merge(merge)) + doubtful)
+  first_of_each_line(by_line(merged.map(merge => of_merge(merge)) + doubtful), it => it.line.number)
     + listed.unread.map(unread => Problem { line: unread.line, message: unread.why.reason })
 }
 
@@ -32,7 +33,7 @@ pub fn in_exclusions(listed: Listing, excluded: Listing) -> List<Problem> {
   // It does no harm for two exclusions to be taken for one.
   doubtful =
     doubts.in_listing(excluded).filter(doubt => doubt.same_as is none).map(doubt => of_doubt(doubt))
-  first_of_each_line(unreadable + idle + doubtful)
+  first_of_each_line(by_line(unreadable + idle + doubtful), it => it.line.number)
 }
 
 fn of_unread_exclusion(unread: Unread, buildings: [Text]) -> Problem {
@@ -115,11 +116,6 @@ fn idle_barriers(survey: Survey) -> List<Problem> {
 
 fn is_named_once(town: Town, block: Size) -> Bool {
   town.junctions.count(junction => junction.has(block)) == 1
-}
-
-fn first_of_each_line(problems: [Problem]) -> List<Problem> {
-  var seen = Set<Size>()
-  by_line(problems).filter(problem => seen.add(problem.line.number))
 }
 
 fn by_line(problems: [Problem]) -> List<Problem> {

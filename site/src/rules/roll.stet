@@ -3,11 +3,9 @@ import ./address { Unreadable }
 import ./correction { Corrections }
 import ./directory { Directory }
 import ./door { Building, Door, DoorPart, unit_of }
-import ./plain_text { plain_words }
+import ./line { Line, lines_of }
 import ./second_house
 
-// A line of a pasted list. Lines count from 1.
-pub data Line { number: Size, text: Text }
 pub data Entry { line: Line, door: Door }
 
 // A line of the addresses has its building here, if that much of it can be read.
@@ -15,19 +13,6 @@ pub data Unread { line: Line, why: Unreadable, building: Building? = none }
 
 // A pasted list of addresses, with each line read or set aside. An exclusion may be both.
 pub data Listing { entries: List<Entry> = [], unread: List<Unread> = [] }
-
-// Ends each line as a browser's text box does, where a bare carriage return ends one too.
-pub fn with_line_feeds(text: Str) -> Text { text.replace("\r\n", "\n").replace("\r", "\n") }
-
-// Returns the lines that aren't blank.
-pub fn lines_of(text: Str) -> List<Line> {
-  var lines = List<Line>()
-  for index, line in with_line_feeds(text).lines() {
-    if not plain_words(line).is_empty() { lines.push(Line { number: index + 1, text: line }) }
-  }
-
-  lines
-}
 
 pub fn Listing.read(text: Str) -> Listing {
   var listing = Listing {}

@@ -1,5 +1,3 @@
-import ./street_list { StreetList }
-
 fn eligible_labels(listed: Str, excluded: Str) -> List<Text> {
   addresses = Listing.read(listed)
   eligible(addresses.doors(), Listing.read_exclusions(excluded, addresses).doors())
@@ -15,28 +13,6 @@ test "each line is read or set aside, under its own number" {
   listing = Listing.read("1 Oak St\r\n\r\nthe mill\r\n3 Oak St Apts 1-2")
   expect listing.entries.map(entry => entry.line.number) == [1, 4, 4]
   expect listing.unread == [Unread { line: Line { number: 3, text: "the mill" }, why: :no_address }]
-}
-
-table Ending | text: Str | breaks: Size {
-  unix       | "\n"      | 1
-  windows    | "\r\n"    | 1
-  macintosh  | "\r"      | 1
-  doubled    | "\r\r\n"  | 2
-  reversed   | "\n\r"    | 2
-}
-
-test "all three lists have each line under the number that a box gives it" (endings: List<Ending>) {
-  var text = "", lines = List<Line>(), number: Size = 1
-  for at, ending in endings {
-    lines.push(Line { number, text: "{100 * at} Oak St" })
-    text.add("{100 * at} Oak St{ending.text}")
-    number += ending.breaks
-  }
-
-  listed = Listing.read(text)
-  expect listed.entries.map(entry => entry.line) == lines
-  expect Listing.read_exclusions(text, listed).entries.map(entry => entry.line) == lines
-  expect StreetList.read(text).junctions.map(junction => junction.line) == lines
 }
 
 test "a door that's listed twice is eligible once" {

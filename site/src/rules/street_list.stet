@@ -5,8 +5,8 @@
 //     Railway: 200 Oak St | 300 Oak St, 100 Pine Ave
 import unicode
 import ./block { Block, BlockId }
+import ./line { Line, lines_of }
 import ./meeting { is_pair, names }
-import ./roll { Line, lines_of }
 
 // A junction with no barrier has just one side.
 pub data Junction { line: Line, name: Text, sides: List<List<BlockId>> }

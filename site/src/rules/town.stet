@@ -3,8 +3,8 @@ import ./block { Block, BlockId }
 import ./closure { Bars, Closure, are_bars_of }
 import ./corners { CornerId, Corners }
 import ./door { Building }
+import ./line { Line }
 import ./meeting { is_open, meet, parts }
-import ./roll { Line }
 import ./street_list { Junction, StreetList }
 
 pub type Town {

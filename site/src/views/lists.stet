@@ -4,8 +4,8 @@ import uploads
 import extra/code_view
 import widgets/toasts
 import ../desk
+import ../rules/line { with_line_feeds }
 import ../rules/problems { Problem }
-import ../rules/roll { with_line_feeds }
 import ./corrections { CorrectionList }
 
 const max_problems_shown = 8
