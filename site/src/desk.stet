@@ -11,10 +11,12 @@ import ./rules/block { Block, BlockId }
 import ./rules/correction { Corrections }
 import ./rules/deal { Assignment }
 import ./rules/edition
+import ./rules/exclusions { Exclusions }
 import ./rules/handover
 import ./rules/hold
 import ./rules/ledger
 import ./rules/limit { WalkLimit }
+import ./rules/listing { Listing }
 import ./rules/locked
 import ./rules/merges
 import ./rules/packing
@@ -22,7 +24,7 @@ import ./rules/plan { Plan }
 import ./rules/report
 import ./rules/problems
 import ./rules/reunion
-import ./rules/roll { Listing }
+import ./rules/roll
 import ./rules/split
 import ./rules/street_list { StreetList }
 import ./rules/succession
@@ -56,7 +58,7 @@ pub live town = Town(@street_lines)
 pub live corrections = correction.in_use(@saved_corrections, @town.blocks)
 live written = Listing.read(@addresses)
 pub live listed = @written.corrected(@corrections)
-pub live excluded = Listing.read_exclusions(@exclusions, @written, corrections: @corrections)
+pub live excluded = Exclusions.read(@exclusions, @written, corrections: @corrections)
 pub live eligible = roll.eligible(@listed.doors(), @excluded.doors())
 pub live survey = Survey(@town, @eligible, @pace)
 
@@ -96,7 +98,7 @@ pub live summaries = report.summaries(@survey, @plan, @holders, @limit)
 pub live workloads =
   report.workloads(@summaries, if @limit is none { @summaries.size } else { @volunteers })
 
-live unread = @listed.unread_except(@excluded)
+live unread = roll.unread_except(@listed, @excluded)
 pub live unplaced = report.unplaced(@town, @plan, @unread)
 pub live unknown_streets = correction.unknown_streets(@plan.unplaced, @town.blocks)
 pub live known_streets = correction.choices(@town.blocks)

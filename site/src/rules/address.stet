@@ -18,12 +18,10 @@ pub table Unreadable | reason: Str {
   no_address         | "Needs a house number and then a street"
   unclear_number     | "The house number could mean more than one thing"
   unclear_unit       | "The apartment is missing or unclear"
+  // A line such as "12 Oak St, Berth 4" is mended in the same way. But that may be only a district,
+  // so as an exclusion it needs no warning.
   unknown_unit_word  | "The apartment is missing or unclear"
   several_addresses  | "Put each address on a line of its own"
-  // Only an exclusion can have these faults, which it takes the addresses to see.
-  number_in_remark   | "Put each address on a line of its own"
-  street_runs_on     | "Only its beginning matches an address"
-  door_of_house      | "Names a door, but only a house is listed there"
 }
 
 pub fn Unreadable.is_about_unit(self) -> Bool { self is :unclear_unit | :unknown_unit_word }

@@ -1,8 +1,10 @@
 import random { Rng }
+import ./exclusions { Exclusions }
 import ./hold
+import ./listing { Listing }
 import ./merges
 import ./problems
-import ./roll { Listing }
+import ./roll
 import ./street_list { StreetList }
 
 fn corrections_of(pairs: [(Text, Text)]) -> Corrections { Map.of(pairs, pair => pair) }
@@ -50,10 +52,10 @@ data Outcome {
 fn outcome(addresses: Str, exclusions: Str, corrections: Corrections) -> Outcome {
   written = Listing.read(addresses)
   listed = written.corrected(corrections)
-  excluded = Listing.read_exclusions(exclusions, written, corrections: corrections)
+  excluded = Exclusions.read(exclusions, written, corrections: corrections)
   Outcome {
     eligible: roll.eligible(listed.doors(), excluded.doors()).map(door => door.label()),
-    unread: listed.unread_except(excluded).map(it => it.line.number),
+    unread: roll.unread_except(listed, excluded).map(it => it.line.number),
     warnings: problems.in_exclusions(listed, excluded).map(it => (it.line.number, it.message)),
     holds: hold.in_exclusions(listed, excluded).map(it => it.line.number),
   }

@@ -1,9 +1,10 @@
 // The streets and buildings that the addresses name. An exclusion is looked up here when its own
-// words don't show where its street ends.
+// words don't show where its street ends, or whether it names a door.
 import unicode
 import ./address
 import ./correction { Corrections }
 import ./door { Building }
+import ./listing { Listing }
 import ./plain_text { plain_words }
 import ./street_name
 
@@ -14,10 +15,12 @@ pub type Directory {
   written: Set<Building>,
   written_streets: Set<Text>,
   buildings: Set<Building>,
+  plain_houses: Set<Building>,
   corrections: Corrections,
 }
 
-pub fn Directory.new(written: [Building], corrections: Corrections) -> Directory {
+pub fn Directory.new(addresses: Listing, corrections: Corrections) -> Directory {
+  written = addresses.buildings()
   buildings = written.map(building => correction.of_building(corrections, building))
   listed = Set.of(buildings.map(building => copy building.street))
   misspelled = corrections.filter((_, chosen) => listed.has(chosen))
@@ -26,8 +29,33 @@ pub fn Directory.new(written: [Building], corrections: Corrections) -> Directory
     written: Set.of(written),
     written_streets: Set.of(written.map(building => copy building.street)),
     buildings: Set.of(buildings),
+    plain_houses: plain_houses(addresses, corrections),
     corrections,
   }
+}
+
+// Returns the buildings that are listed with no apartment, in any spelling, not even an unclear
+// one.
+fn plain_houses(addresses: Listing, corrections: Corrections) -> Set<Building> {
+  var houses = Set<Building>()
+  var divided = addresses.unread.filter_map(unread => unread.whole_building())
+  for entry in addresses.entries {
+    if entry.door.parts.is_empty() {
+      houses.add(correction.of_building(corrections, entry.door.building))
+    } else {
+      divided.push(entry.door)
+    }
+  }
+
+  for door in divided {
+    houses.swap_remove(correction.of_building(corrections, door.building))
+  }
+
+  houses
+}
+
+pub fn Directory.is_plain_house(self, building: Building) -> Bool {
+  @plain_houses.has(correction.of_building(@corrections, building))
 }
 
 pub fn Directory.has_street(self, street: Str) -> Bool { @streets.has(street) }

@@ -3,8 +3,8 @@
 import ./address
 import ./door { Door }
 import ./line { Line, first_of_each_line }
+import ./listing { Entry, Listing }
 import ./plain_text { is_letter }
-import ./roll { Entry, Listing }
 import ./unit_words { first_label, is_position }
 
 // `same_as` is the number of an earlier line that was read as the same door.
@@ -17,8 +17,8 @@ pub fn in_listing(listing: Listing) -> List<Doubt> {
   for entry in first_of_each_line(listing.entries, it => it.line.number) {
     Entry { line, door } = entry
     parts = address.ignored_parts(line.text)
-    if parts.first_where(words => mentions_door(words)) is some(words) {
-      doubts.push(Doubt { line, door, ignored: words.join(" ") })
+    if of_ignored_name(line, door, parts) is some(doubt) {
+      doubts.push(doubt)
       continue
     }
 
@@ -32,6 +32,16 @@ pub fn in_listing(listing: Listing) -> List<Doubt> {
   }
 
   doubts
+}
+
+// Returns a doubt if this line ignores a door's name.
+pub fn in_line(line: Line, door: Door) -> Doubt? {
+  of_ignored_name(line, door, address.ignored_parts(line.text))
+}
+
+fn of_ignored_name(line: Line, door: Door, ignored: [List<Text>]) -> Doubt? {
+  name = try ignored.first_where(words => mentions_door(words))
+  Doubt { line, door, ignored: name.join(" ") }
 }
 
 // Spots "Sunny Acres Spc 4" and "Spaces 1-40", but not the postcode "RM1 1AA".

@@ -5,7 +5,7 @@ import ./block { Block }
 import ./campaign { Campaign }
 import ./correction { Corrections }
 import ./door { Building }
-import ./roll { Listing }
+import ./listing { Listing }
 import ./street_list { StreetList }
 import ./street_name { spellings_of }
 

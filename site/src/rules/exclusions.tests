@@ -2,7 +2,7 @@
 // expects the page to keep them out.
 import random
 import ./problems
-import ./roll { Listing }
+import ./roll
 
 // Each street as the page shows it, and as somebody writes it.
 table Street | shown: Str    | written: Str {
@@ -20,7 +20,7 @@ fn town() -> Listing {
   Listing.read(lines.join(""))
 }
 
-fn kept_out(listed: Listing, excluded: Listing) -> List<Text> {
+fn kept_out(listed: Listing, excluded: Exclusions) -> List<Text> {
   left = roll.eligible(listed.doors(), excluded.doors())
   listed.doors().filter(door => not left.has(door)).map(door => door.label())
 }
@@ -39,14 +39,14 @@ test "an exclusion keeps just its building out, whatever words run on from it" (
     + rng.sample(remark_words, rng.below(4)).map(word => " {word}").join("")
   line = "{house} {street.written}{each(" ", ": ", "-", "/", "—", " *")}{remark}"
   listed = town()
-  excluded = Listing.read_exclusions(line, listed)
+  excluded = Exclusions.read(line, listed)
   expect (line, kept_out(listed, excluded)) == (line, ["{house} {street.shown}"])
   expect problems.in_exclusions(listed, excluded) is [problem]
     and problem.message.ends_with("this keeps out all of {house} {street.shown}")
 }
 
 fn has_several(line: Str) -> Bool {
-  Listing.read_exclusions(line, town()).unread.any(unread => unread.why == :several_addresses)
+  Exclusions.read(line, town()).lines.any(it => it.fault == :second_address)
 }
 
 // What goes before and after a second address.
@@ -110,11 +110,11 @@ test "a number in a remark or in a door's name is no second address" {
     ", Miami, FL 33101",
   )
   expect not has_several("12 Oak St{rest}")
-  expect kept_out(town(), Listing.read_exclusions("12 Oak St{rest}", town())) == ["12 Oak St"]
+  expect kept_out(town(), Exclusions.read("12 Oak St{rest}", town())) == ["12 Oak St"]
 }
 
 test "nor is a number in the name of a listed street" {
   listed = Listing.read("12 Route 9W Service Rd")
-  expect Listing.read_exclusions("12 Route 9W Service Rd, 2 dogs", listed).unread[0].why
-    == :number_in_remark
+  expect Exclusions.read("12 Route 9W Service Rd, 2 dogs", listed).lines[0].fault
+    == :unreadable(:several_addresses)
 }

@@ -1,6 +1,6 @@
 import ./block { Block }
 import ./effort { Pace }
-import ./roll { Listing }
+import ./listing { Listing }
 import ./street_list { StreetList }
 import ./survey { Survey }
 import ./town { Town }

@@ -1,9 +1,10 @@
 // Finds the lines that hold the sheets back. A walk that ignored one of them could leaflet a
 // household that asked to be left alone, or cross a barrier.
 import ./address
+import ./exclusions { Exclusions, Fault }
 import ./line { Line }
+import ./listing { Listing }
 import ./problems
-import ./roll { Listing, Unread }
 import ./street_list { StreetList }
 
 pub table Source | label: Str {
@@ -41,30 +42,30 @@ pub fn in_streets(list: StreetList) -> List<Hold> {
 
 // Returns the exclusions that have several addresses, or can't be read and have no clear building.
 // One that repeats an unreadable address keeps that out, and isn't among them.
-pub fn in_exclusions(listed: Listing, excluded: Listing) -> List<Hold> {
+pub fn in_exclusions(listed: Listing, excluded: Exclusions) -> List<Hold> {
   claim every line: Line {
-    has_line(result, line) == any unread in excluded.unread {
-      unread.line == line
-        and (unread.why == :several_addresses or every it in excluded.entries { it.line != line })
-        and every it in listed.unread {
-          address.wording(it.line.text) != address.wording(line.text)
+    has_line(result, line) == any it in excluded.lines {
+      it.line == line
+        and it.fault is some(fault)
+        and (fault == :second_address or it.doors.is_empty())
+        and every unread in listed.unread {
+          address.wording(unread.line.text) != address.wording(line.text)
         }
     }
   }
 
   wordings = Set.of(listed.unread.map(unread => address.wording(unread.line.text)))
-  with_building = Set.of(excluded.entries.map(entry => entry.line))
-  excluded.unread
-    .filter(unread => unread.why == :several_addresses or not with_building.has(unread.line))
-    .filter(unread => not wordings.has(address.wording(unread.line.text)))
-    .map(unread => Hold { source: :exclusions, line: unread.line, advice: advice_on(unread) })
+  excluded.lines
+    .filter(it => it.fault == :second_address or it.doors.is_empty())
+    .filter(it => not wordings.has(address.wording(it.line.text)))
+    .filter_map(it => Hold { source: :exclusions, line: it.line, advice: advice_on(try it.fault) })
 }
 
-fn advice_on(unread: Unread) -> Text {
+fn advice_on(fault: Fault) -> Text {
   example = "as in 12 Oak St (Mrs Lee, dog)"
-  if unread.why is :several_addresses | :number_in_remark {
-    "{unread.why.reason}, with any remark in brackets, {example}"
+  if fault is :second_address | :unreadable(:several_addresses) {
+    "{fault.reason()}, with any remark in brackets, {example}"
   } else {
-    "{unread.why.reason}. Write one address to a line, {example}"
+    "{fault.reason()}. Write one address to a line, {example}"
   }
 }

@@ -1,8 +1,8 @@
 // Says how each pasted line was read, and what became of it.
 import fields
 import ./door { Door, unit_of }
+import ./listing { Entry, Listing, Unread }
 import ./plan { Plan }
-import ./roll { Entry, Listing, Unread }
 
 pub data Row {
   id: Text,

@@ -1,4 +1,5 @@
-import ./roll { Listing }
+import ./exclusions { Exclusions }
+import ./listing { Listing }
 import ./street_list { StreetList }
 
 table Ending | text: Str | breaks: Size {
@@ -19,6 +20,7 @@ test "all three lists have each line under the number that a box gives it" (endi
 
   listed = Listing.read(text)
   expect listed.entries.map(entry => entry.line) == lines
-  expect Listing.read_exclusions(text, listed).entries.map(entry => entry.line) == lines
+  expect Exclusions.read(text, listed).lines.filter(it => it.doors.size == 1).map(it => it.line)
+    == lines
   expect StreetList.read(text).junctions.map(junction => junction.line) == lines
 }

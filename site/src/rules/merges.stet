@@ -4,8 +4,8 @@ import unicode
 import ./correction { Corrections }
 import ./door { Door }
 import ./line { Line }
+import ./listing { Entry, Listing }
 import ./plain_text { has_digit }
-import ./roll { Entry, Listing }
 
 // `same_as` is the number of a line that was another door until it was corrected.
 pub data Merge { line: Line, same_as: Size, dropped: Text }

@@ -1,6 +1,6 @@
 import ./balance { propose }
 import ./effort { Pace }
-import ./roll { Listing }
+import ./listing { Listing }
 import ./street_list { StreetList }
 import ./survey { Survey }
 import ./growth

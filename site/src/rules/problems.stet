@@ -1,8 +1,10 @@
 // Finds the lines of each list that the organizer should look at.
 import ./doubts { Doubt }
+import ./exclusions { Exclusion, Exclusions }
 import ./line { Line, first_of_each_line }
+import ./listing { Listing }
 import ./merges { Merge }
-import ./roll { Listing, Unread }
+import ./roll
 import ./street_list { StreetList }
 import ./survey { Survey }
 import ./town { Town }
@@ -18,31 +20,25 @@ pub fn in_addresses(listed: Listing, merged: [Merge] = []) -> List<Problem> {
     + listed.unread.map(unread => Problem { line: unread.line, message: unread.why.reason })
 }
 
-pub fn in_exclusions(listed: Listing, excluded: Listing) -> List<Problem> {
-  var kept_out = Map<Size, List<Text>>()
-  for entry in excluded.entries {
-    kept_out.get_or_insert(entry.line.number, []).push(entry.door.label())
-  }
-
-  unreadable = excluded.unread.map(
-    unread => of_unread_exclusion(unread, kept_out.get(unread.line.number) else [])
-  )
-  idle = roll.idle_exclusions(listed, excluded)
-    .map(line => Problem { line, message: "Matches no address, so it keeps nothing out" })
-
-  // It does no harm for two exclusions to be taken for one.
-  doubtful =
-    doubts.in_listing(excluded).filter(doubt => doubt.same_as is none).map(doubt => of_doubt(doubt))
-  first_of_each_line(by_line(unreadable + idle + doubtful), it => it.line.number)
+pub fn in_exclusions(listed: Listing, excluded: Exclusions) -> List<Problem> {
+  idle = Set.of(roll.idle_exclusions(listed, excluded))
+  excluded.lines.filter_map(exclusion => of_exclusion(exclusion, idle))
 }
 
-fn of_unread_exclusion(unread: Unread, buildings: [Text]) -> Problem {
-  Unread { line, why, building: _ } = unread
-  if buildings.is_empty() { return Problem { line, message: why.reason } }
-  Problem {
-    line,
-    message: "{why.reason}. For now, this keeps out all of {buildings.join(" and ")}",
+fn of_exclusion(exclusion: Exclusion, idle: Set<Line>) -> Problem? {
+  Exclusion { line, doors, fault } = exclusion
+  if fault is some(why) {
+    buildings = doors.map(door => door.label()).join(" and ")
+    meanwhile = if doors.is_empty() { "" } else { ". For now, this keeps out all of {buildings}" }
+    return Problem { line, message: "{why.reason()}{meanwhile}" }
   }
+
+  if idle.has(line) {
+    return Problem { line, message: "Matches no address, so it keeps nothing out" }
+  }
+
+  // It does no harm for two exclusions to be taken for one, so each is doubted only by itself.
+  of_doubt(try doubts.in_line(line, try doors.first()))
 }
 
 fn of_doubt(doubt: Doubt) -> Problem {

@@ -1,9 +1,11 @@
 // Adds remarks to lines whose meaning is known, and expects the page to do the same with them.
 import random { Rng }
 import ./door { Door }
+import ./exclusions { Exclusions }
 import ./hold
+import ./listing { Listing }
 import ./problems
-import ./roll { Listing }
+import ./roll
 
 const lines: List<Text> = [
   "12 Oak St", "12 Broadway", "12 County Rd 9", "12 Oak St, NW", "12 Oak St Apt 1",
@@ -39,11 +41,11 @@ fn any_phone(edit rng: Rng) -> Text {
 data Meaning { doors: List<Door>, kept_out: List<Door>, unread: Size, warnings: Size, holds: Size }
 
 fn meaning(line: Str, town: Listing) -> Meaning {
-  (listed, excluded) = (Listing.read(line), Listing.read_exclusions(line, town))
+  (listed, excluded) = (Listing.read(line), Exclusions.read(line, town))
   Meaning {
     doors: listed.doors(),
     kept_out: excluded.doors(),
-    unread: town.unread_except(excluded).size,
+    unread: roll.unread_except(town, excluded).size,
     warnings: problems.in_addresses(listed).size + problems.in_exclusions(town, excluded).size,
     holds: hold.in_exclusions(town, excluded).size,
   }
@@ -85,7 +87,7 @@ test "whatever remark follows an exclusion, a plain house gets no leaflet" (seed
   remark = rng.sample(remark_pieces, rng.between(1, 3)).join(" ")
   for form in [" REMARK", ", REMARK", " (REMARK)", " - REMARK", "\tREMARK", " (dog) (REMARK)"] {
     line = "12 Oak St" + form.replace("REMARK", remark)
-    left = roll.eligible(listed.doors(), Listing.read_exclusions(line, listed).doors())
+    left = roll.eligible(listed.doors(), Exclusions.read(line, listed).doors())
     expect (line, left) == (line, listed.doors()[1..].list())
   }
 }

@@ -4,8 +4,8 @@ import ./block { BlockId }
 import ./door { Door }
 import ./effort { Tally }
 import ./limit { WalkLimit, estimate, in_seconds }
+import ./listing { Unread }
 import ./plan { Packet, Plan }
-import ./roll { Unread }
 import ./survey { Survey }
 import ./town { Town }
 

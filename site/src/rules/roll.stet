@@ -1,152 +1,10 @@
-// Works out which doors are eligible for a leaflet, from the addresses and the do-not-leaflet list.
-import ./address { Unreadable }
+// Works out what the do-not-leaflet list keeps out, and so which doors are eligible for a leaflet.
+import ./address
 import ./correction { Corrections }
-import ./directory { Directory }
-import ./door { Building, Door, DoorPart, unit_of }
-import ./line { Line, lines_of }
-import ./second_house
-
-pub data Entry { line: Line, door: Door }
-
-// A line of the addresses has its building here, if that much of it can be read.
-pub data Unread { line: Line, why: Unreadable, building: Building? = none }
-
-// A pasted list of addresses, with each line read or set aside. An exclusion may be both.
-pub data Listing { entries: List<Entry> = [], unread: List<Unread> = [] }
-
-pub fn Listing.read(text: Str) -> Listing {
-  var listing = Listing {}
-  for line in lines_of(text) {
-    doors = address.read(line.text) catch why {
-      listing.unread.push(Unread { line, why, building: address.building_of(line.text) })
-      continue
-    }
-
-    for door in doors { listing.entries.push(Entry { line, door }) }
-  }
-
-  listing
-}
-
-// Puts the buildings of each misspelled street on the one that was chosen for it.
-pub fn Listing.corrected(self, corrections: Corrections) -> Listing {
-  // No line is lost or changed, and nor is any part of a door but its street.
-  claim result.entries.size == @entries.size and result.unread.size == @unread.size
-  claim every at, entry in @entries {
-    result.entries[at].line == entry.line
-      and correction.is_read_as(corrections, entry.door, result.entries[at].door)
-  }
-
-  claim every at, unread in @unread {
-    result.unread[at].line == unread.line and result.unread[at].why == unread.why
-  }
-
-  Listing {
-    entries: @entries.map(entry => Entry {
-      ..entry,
-      door: correction.of_door(corrections, entry.door),
-    }),
-    unread: @unread.map(unread => Unread {
-      ..unread,
-      building: unread.building.map(it => correction.of_building(corrections, it)),
-    }),
-  }
-}
-
-// Reads the do-not-leaflet list, against the addresses as they're written. It's corrected as they
-// are, or a correction would send a leaflet to a door that both lists misspell.
-pub fn Listing.read_exclusions(
-  text: Str,
-  written: Listing,
-  corrections: Corrections = Map(),
-) -> Listing {
-  directory = Directory(written.buildings(), corrections)
-  houses = written.plain_houses(corrections)
-  var listing = Listing {}
-  for line in lines_of(text) {
-    var (doors, fault) = read_exclusion(line.text, directory)
-
-    // A remark can't always be told from a door, and a plain house has no other door to mean.
-    if doors.first() is some(door)
-        and not door.parts.is_empty()
-        and houses.has(correction.of_building(corrections, door.building)) {
-      fault = if is_year_on(line.text, door) { none } else { :door_of_house }
-      doors = [Door { building: door.building }]
-    }
-
-    for door in doors { listing.entries.push(Entry { line, door }) }
-    if fault is some(why) { listing.unread.push(Unread { line, why }) }
-  }
-
-  listing.corrected(corrections)
-}
-
-// Returns the buildings that are listed with no apartment, in any spelling, not even an unclear
-// one.
-fn Listing.plain_houses(self, corrections: Corrections) -> Set<Building> {
-  var houses = Set<Building>(), divided = @unread.filter_map(unread => unread.whole_building())
-  for entry in @entries {
-    if entry.door.parts.is_empty() {
-      houses.add(correction.of_building(corrections, entry.door.building))
-    } else {
-      divided.push(entry.door)
-    }
-  }
-
-  for door in divided {
-    houses.swap_remove(correction.of_building(corrections, door.building))
-  }
-
-  houses
-}
-
-// Spots the door that was read from "14 Oak St (2026)", which at a house is surely a remark.
-fn is_year_on(line: Str, door: Door) -> Bool {
-  name = unit_of(door.parts)
-  name.to_int() is some(1900..=2099) and line.contains("({name})")
-}
-
-// Returns what a line keeps out, and any fault to warn of. To be safe, a line that's only partly
-// read stands for each whole building that it may mean.
-fn read_exclusion(line: Str, directory: Directory) -> (List<Door>, Unreadable?) {
-  var fault: Unreadable? = none
-  doors = address.read(line) catch why {
-    fault = why
-    []
-  }
-
-  building = address.building_of(line)
-  is_on_known_street = building is some(it) and directory.has_street(it.street)
-  is_sure = building is some(it) and directory.is_sure_of(it)
-  fitting = if is_sure { [] } else { directory.buildings_beginning(line) }
-  var whole = fitting.map(it => Door { building: it })
-  if whole.is_empty() and building is some(it) { whole.push(Door { building: it }) }
-
-  if second_house.is_on(line, directory, is_read_cleanly: fault is none and is_on_known_street) {
-    return (whole, :several_addresses)
-  }
-
-  if not fitting.is_empty() { return (whole, :street_runs_on) }
-  match fault {
-    none => (doors, none)
-    some(:unknown_unit_word) => (whole, none)
-    some(:several_addresses) => (whole, :number_in_remark)
-    some(why) => (whole, why)
-  }
-}
-
-// Returns the whole building, for a line that can be read apart from its apartment.
-fn Unread.whole_building(self) -> Door? {
-  if not @why.is_about_unit() { return none }
-  Door { building: try @building }
-}
-
-pub fn Listing.doors(self) -> List<Door> { @entries.map(entry => entry.door) }
-
-// This has those whose apartments can't be read too.
-pub fn Listing.buildings(self) -> List<Building> {
-  @entries.map(entry => entry.door.building) + @unread.filter_map(unread => unread.building)
-}
+import ./door { Building, Door, DoorPart }
+import ./exclusions { Exclusions }
+import ./line { Line }
+import ./listing { Listing, Unread }
 
 spec fn has_all(parts: [DoorPart], others: [DoorPart]) -> Bool {
   every part in others { parts.has(part) }
@@ -165,7 +23,7 @@ pub spec fn is_excluded(door: Door, exclusions: [Door]) -> Bool {
 }
 
 // Correcting both lists gives no leaflet to a door that was excluded.
-pub proof fn excluded_doors_stay_out(excluded: Listing, corrections: Corrections, door: Door) {
+pub proof fn excluded_doors_stay_out(excluded: Exclusions, corrections: Corrections, door: Door) {
   require is_excluded(door, excluded.doors())
   claim is_excluded(correction.of_door(corrections, door), excluded.corrected(corrections).doors())
 }
@@ -225,27 +83,28 @@ fn keeps_out(exclusion: Door, door: Door) -> Bool {
     or door.parts.all(part => exclusion.parts.has(part))
 }
 
-// Returns the lines of exclusions that keep no door out, which often means that one is misspelled.
-pub fn idle_exclusions(listed: Listing, excluded: Listing) -> List<Line> {
+// Returns the lines of exclusions that name doors but keep none out, which often means that one is
+// misspelled.
+pub fn idle_exclusions(listed: Listing, excluded: Exclusions) -> List<Line> {
   known = by_building(listed.doors() + listed.unread.filter_map(unread => unread.whole_building()))
-  var working = Set<Line>(), idle = List<Line>()
-  for entry in excluded.entries {
-    there = known.get(entry.door.building) else continue
-    if there.any(door => keeps_out(entry.door, door)) { working.add(entry.line) }
-  }
-
-  for entry in excluded.entries {
-    if not working.has(entry.line) and idle.last() != entry.line { idle.push(entry.line) }
-  }
-
-  idle
+  excluded.lines
+    .filter(
+      it => not it.doors.is_empty() and not it.doors.any(asked => keeps_any_out(asked, known))
+    )
+    .map(it => it.line)
 }
 
-// Returns the unreadable lines that aren't excluded, either in the same words or by their building.
-pub fn Listing.unread_except(self, excluded: Listing) -> List<Unread> {
-  wordings = Set.of(excluded.unread.map(unread => address.wording(unread.line.text)))
+fn keeps_any_out(exclusion: Door, known: Map<Building, List<Door>>) -> Bool {
+  known.get(exclusion.building) is some(there) and there.any(door => keeps_out(exclusion, door))
+}
+
+// Returns the unreadable addresses that aren't excluded, either in the same words or by their
+// building.
+pub fn unread_except(listed: Listing, excluded: Exclusions) -> List<Unread> {
+  faulty = excluded.lines.filter(it => it.fault is not none)
+  wordings = Set.of(faulty.map(it => address.wording(it.line.text)))
   banned = Set.of(excluded.doors())
-  @unread.filter(
+  listed.unread.filter(
     unread => not wordings.has(address.wording(unread.line.text))
       and not is_in_banned_building(unread, banned)
   )

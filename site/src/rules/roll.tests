@@ -1,18 +1,12 @@
 fn eligible_labels(listed: Str, excluded: Str) -> List<Text> {
   addresses = Listing.read(listed)
-  eligible(addresses.doors(), Listing.read_exclusions(excluded, addresses).doors())
+  eligible(addresses.doors(), Exclusions.read(excluded, addresses).doors())
     .map(door => door.label())
 }
 
 fn unread_lines(listed: Str, excluded: Str) -> List<Text> {
   addresses = Listing.read(listed)
-  addresses.unread_except(Listing.read_exclusions(excluded, addresses)).map(it => it.line.text)
-}
-
-test "each line is read or set aside, under its own number" {
-  listing = Listing.read("1 Oak St\r\n\r\nthe mill\r\n3 Oak St Apts 1-2")
-  expect listing.entries.map(entry => entry.line.number) == [1, 4, 4]
-  expect listing.unread == [Unread { line: Line { number: 3, text: "the mill" }, why: :no_address }]
+  unread_except(addresses, Exclusions.read(excluded, addresses)).map(it => it.line.text)
 }
 
 test "a door that's listed twice is eligible once" {
@@ -40,8 +34,7 @@ test "a year in brackets is still a door where apartments are listed" {
 
 test "an exclusion that matches nothing is noticed, once" {
   listed = Listing.read("1 Oak St Apts 1-3\n5 Oak St Apt 3")
-  excluded =
-    Listing.read_exclusions("1 Oak St\n5 Oka St\n1 Oak St Apts 3-9\n5 Oak St Apts 1-2", listed)
+  excluded = Exclusions.read("1 Oak St\n5 Oka St\n1 Oak St Apts 3-9\n5 Oak St Apts 1-2", listed)
   expect idle_exclusions(listed, excluded).map(line => line.number) == [2, 4]
 }
 
@@ -57,9 +50,9 @@ test "an exclusion with an unknown word keeps its building out, and isn't idle" 
   expect eligible_labels("1 Oak St Apts 1-3\n3 Oak St", "1 Oak St, Berth 4") == ["3 Oak St"]
 
   listed = Listing.read("1 Oak St, Berth 5")
-  excluded = Listing.read_exclusions("1 Oak St, Berth 4", listed)
-  expect listed.unread_except(excluded) == []
-  expect excluded.unread == [] and idle_exclusions(listed, excluded) == []
+  excluded = Exclusions.read("1 Oak St, Berth 4", listed)
+  expect unread_except(listed, excluded) == []
+  expect excluded.lines[0].fault is none and idle_exclusions(listed, excluded) == []
 }
 
 test "an unreadable address is excluded though its apartment is written another way" {

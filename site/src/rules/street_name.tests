@@ -1,7 +1,8 @@
 // Makes up streets from their parts, writes them down as some hand might, and expects all three
 // lists to tell them apart.
 import random { Rng }
-import ./roll { Listing }
+import ./exclusions { Exclusions }
+import ./listing { Listing }
 import ./street_list { StreetList }
 
 // Each part is given as the page shows it, and then in its other spellings.
@@ -36,7 +37,7 @@ test "a street is shown by its own name, in all three lists, however it's writte
   listed = Listing.read("12 {written[0]} 3B")
   expect listed.doors().map(door => door.label()) == ["12 {shown} #3B"]
   expect StreetList.read("0 {written[1]}").blocks.map(block => block.street) == [shown]
-  expect Listing.read_exclusions("12 {written[2]} Apt 3B", listed).doors() == listed.doors()
+  expect Exclusions.read("12 {written[2]} Apt 3B", listed).doors() == listed.doors()
 }
 
 test "an exclusion keeps out its own street's house and no other's, even if it runs on" (
@@ -50,7 +51,7 @@ test "an exclusion keeps out its own street's house and no other's, even if it r
 
   at = rng.below(streets.size)
   remark = ["", " dog", ": dog", " dog in drive", " Hartford CT"][rng.below(5)]
-  excluded = Listing.read_exclusions("12 {streets[at]}{remark}", listed)
+  excluded = Exclusions.read("12 {streets[at]}{remark}", listed)
   expect excluded.doors() == [listed.doors()[at]]
 }
 

@@ -1,7 +1,9 @@
 // Starts from a door, writes it as some hand might, and expects the page to get that door back.
 import random
 import ./address
-import ./roll { Listing }
+import ./exclusions { Exclusions }
+import ./listing { Listing }
+import ./roll
 
 table Word  | text: Str {
   apt       | "Apt"
@@ -155,9 +157,9 @@ test "the doors to leaflet are those that were meant, less those that were meant
   }
 
   addresses = Listing.read(listed.map(it => it.line()).join("\n"))
-  exclusions = Listing.read_exclusions(excluded.map(it => it.line()).join("\n"), addresses)
+  exclusions = Exclusions.read(excluded.map(it => it.line()).join("\n"), addresses)
   expect roll.eligible(addresses.doors(), exclusions.doors()).map(door => door.label()) == wanted
-  expect addresses.unread_except(exclusions) == []
+  expect roll.unread_except(addresses, exclusions) == []
 }
 
 const remarks: List<Text> = [
@@ -170,7 +172,7 @@ test "an exclusion keeps its door out, whatever remark follows it" (name: Name, 
   listed = Listing.read(door)
   lines = remarks.flat_map(remark => ["{door}, {remark}", "{door} ({remark})", "{door} - {remark}"])
   expect lines.filter(
-    line => roll.eligible(listed.doors(), Listing.read_exclusions(line, listed).doors()) != []
+    line => roll.eligible(listed.doors(), Exclusions.read(line, listed).doors()) != []
   ) == []
 }
 
@@ -232,8 +234,8 @@ test "a numbered door with any other word is set aside, and never merged with an
     listing = Listing.read(line)
     expect listing.entries == []
     expect listing.unread.map(it => it.why.reason) == ["The apartment is missing or unclear"]
-    expect listing.unread_except(Listing.read_exclusions("12 Oak St", listing)) == []
-    expect Listing.read_exclusions(line, listing).doors().map(it => it.label()) == ["12 Oak St"]
+    expect roll.unread_except(listing, Exclusions.read("12 Oak St", listing)) == []
+    expect Exclusions.read(line, listing).doors().map(it => it.label()) == ["12 Oak St"]
   }
 }
 
@@ -245,7 +247,7 @@ test "an unreadable address is excluded by just the lines that name the same doo
   entry = Written { name: listed, place: :comma, case }
   exclusion = Written { name: excluded, place: each(Place.next, Place.comma), case: :mixed }
   addresses = Listing.read("12-{entry.line()}")
-  unread = addresses.unread_except(Listing.read_exclusions("12-{exclusion.line()}", addresses))
+  unread = roll.unread_except(addresses, Exclusions.read("12-{exclusion.line()}", addresses))
   expect unread.is_empty() == (entry.meant() == exclusion.meant())
 }
 
@@ -272,7 +274,7 @@ test "an exclusion covers a door just if either has all of the other's parts" (
   (has, asked) = (listed.names(), excluded.names())
   is_out = asked.all(it => has.has(it)) or has.all(it => asked.has(it))
   addresses = Listing.read("12 Oak St, {has.join(", ")}\n14 Oak St, {asked.join(", ")}")
-  exclusions = Listing.read_exclusions("12 Oak St {asked.reversed().join(" ")}", addresses)
+  exclusions = Exclusions.read("12 Oak St {asked.reversed().join(" ")}", addresses)
   expect roll.eligible(addresses.doors(), exclusions.doors()).map(door => door.building.number)
     == if is_out { [14].list() } else { [12, 14].list() }
   expect roll.idle_exclusions(addresses, exclusions).is_empty() == is_out

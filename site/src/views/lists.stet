@@ -50,7 +50,7 @@ pub view Lists() {
       label="Do not leaflet"
       text={desk.saved.exclusions}
       example="12 Oak St (dog)"
-      summary={desk.excluded.entries.size.with_noun("address", "addresses")}
+      summary={desk.excluded.doors().size.with_noun("address", "addresses")}
       problems={desk.exclusion_problems}
       on.write={desk.change(it => it.exclusions = copy value)}
     >
