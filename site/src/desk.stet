@@ -6,8 +6,8 @@ import ./map/drawing
 import ./map/road
 import ./map/shading
 import ./rules/balance
-import ./rules/campaign { Campaign }
 import ./rules/block { Block, BlockId }
+import ./rules/campaign { Campaign }
 import ./rules/correction { Corrections }
 import ./rules/deal { Assignment }
 import ./rules/edition
@@ -17,17 +17,17 @@ import ./rules/hold
 import ./rules/ledger
 import ./rules/limit { WalkLimit }
 import ./rules/listing { Listing }
-import ./rules/locked
+import ./rules/lock/fitting
+import ./rules/lock/reunion
+import ./rules/lock/succession
 import ./rules/merges
 import ./rules/packing
 import ./rules/plan { Plan }
-import ./rules/report
 import ./rules/problems
-import ./rules/reunion
+import ./rules/report
 import ./rules/roll
 import ./rules/split
 import ./rules/street_list { StreetList }
-import ./rules/succession
 import ./rules/survey { Survey }
 import ./rules/town { Town }
 import ./rules/volunteers { Volunteers }
@@ -76,9 +76,9 @@ live locked_blocks = if @interim.size == @saved_lock.size {
 }
 
 live restored: List<Assignment>? = if @limit is some(limit) {
-  locked.restore_within(@survey, @locked_blocks, @locked_holders, @volunteers, limit)
+  fitting.restore_within(@survey, @locked_blocks, @locked_holders, @volunteers, limit)
 } else {
-  locked.restore(@survey, @locked_blocks).map(kept => deal.one_each(kept))
+  fitting.restore(@survey, @locked_blocks).map(kept => deal.one_each(kept))
 }
 
 live fresh = if @limit is some(limit) {
@@ -176,8 +176,8 @@ fn change_corrections(make_change: pure fn(edit Campaign)) {
     change(it => it.interim = [])
   }
 
-  if @is_locked and locked.keeps_doors(@survey, wanted, @territories) { return }
-  blocks = locked.renewed(old_survey, wanted, carried(earlier))
+  if @is_locked and fitting.keeps_doors(@survey, wanted, @territories) { return }
+  blocks = fitting.renewed(old_survey, wanted, carried(earlier))
   if not reunion.lacks_a_street(@town, @saved_lock) { return save_lock(blocks, @locked_holders) }
 
   // A later correction may need the lock as it was printed, so this is saved beside it.
@@ -218,7 +218,7 @@ pub fn lock() { lock_as(@territories, @holders) }
 
 fn lock_as(chosen: [List<BlockId>], chosen_holders: [Size]) {
   if chosen.is_empty() { return }
-  save_lock(locked.renewed(@survey, chosen, @locked_blocks), chosen_holders)
+  save_lock(fitting.renewed(@survey, chosen, @locked_blocks), chosen_holders)
 }
 
 fn save_lock(blocks: [List<Block>], chosen_holders: [Size]) {

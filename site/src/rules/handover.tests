@@ -2,7 +2,7 @@ import graph
 import ./balance { propose }
 import ./block { Block }
 import ./helpers { houses, straight_street, survey_of }
-import ./locked
+import ./lock/fitting
 import ./made_up { Crew }
 
 // Blocks 0 to 2 are a street, and block 3 turns off the middle of block 1.
@@ -54,8 +54,8 @@ test "just the allowed moves are offered, and each is saved with no other door c
 
       var expected = owners(survey, territories)
       expected[block] = to
-      saved = locked.renewed(survey, after, saved)
-      territories = locked.restore(survey, saved) else []
+      saved = fitting.renewed(survey, after, saved)
+      territories = fitting.restore(survey, saved) else []
       expect owners(survey, territories) == expected
       made_up.expect_lawful(survey, territories)
     }

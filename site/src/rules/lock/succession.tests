@@ -1,8 +1,8 @@
 import random
-import ./balance
-import ./helpers { blocks_of, survey_of }
-import ./locked
-import ./made_up { Crew }
+import ../balance
+import ../helpers { blocks_of, survey_of }
+import ../made_up { Crew }
+import ./fitting
 
 // Packets are parted by semicolons, and "Aish" is read as "Ash". Returns each block's packet, or 0.
 fn packets_of(lock: Str, streets: Str) -> List<Int> {
@@ -45,7 +45,7 @@ test "mending takes no door from a territory, whether or not the lock is saved i
   first = survey_of(town.streets(), town.addresses)
   proposed = balance.propose(first, volunteers, seed, rounds: 10)
   printed = proposed.map(blocks => blocks.flat_map(block => first.doors[block]))
-  var lock = locked.renewed(first, proposed, []), given_up = List<Block>()
+  var lock = fitting.renewed(first, proposed, []), given_up = List<Block>()
   for step in 0..9 {
     match step % 3 {
       0 => town.narrow(edit rng)
@@ -55,7 +55,7 @@ test "mending takes no door from a territory, whether or not the lock is saved i
 
     survey = survey_of(town.streets(), town.addresses)
     now = carried(lock, given_up, survey.town.blocks, Map())
-    fitted = locked.restore(survey, now) else []
+    fitted = fitting.restore(survey, now) else []
     made_up.expect_lawful(survey, fitted)
     for at, doors in printed {
       expect doors.all(door => fitted[at].any(block => survey.doors[block].has(door)))
@@ -64,9 +64,9 @@ test "mending takes no door from a territory, whether or not the lock is saved i
     // Numbers that a locked block had aren't unused until it's saved without them.
     if step % 3 == 0 or rng.chance(0.5) {
       (lock, given_up) =
-        pruned(locked.renewed(survey, fitted, now), given_up, survey.town.blocks, Map())
+        pruned(fitting.renewed(survey, fitted, now), given_up, survey.town.blocks, Map())
       expect carried(lock, given_up, survey.town.blocks, Map()) == lock
-      expect locked.restore(survey, lock) == fitted
+      expect fitting.restore(survey, lock) == fitted
     }
   }
 }

@@ -1,11 +1,11 @@
 import graph
-import ./balance { propose }
-import ./effort { Pace }
-import ./helpers { houses, straight_street, survey_of }
-import ./listing { Listing }
-import ./made_up { Crew, Minutes }
-import ./packing
-import ./split
+import ../balance { propose }
+import ../effort { Pace }
+import ../helpers { houses, straight_street, survey_of }
+import ../listing { Listing }
+import ../made_up { Crew, Minutes }
+import ../packing
+import ../split
 
 // Locks an uneven split of a street's first four blocks, and fits it to these junctions.
 fn restored(streets: Str) -> List<Territory>? {

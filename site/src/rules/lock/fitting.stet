@@ -1,14 +1,14 @@
-// Once sheets are printed, a late change to the lists mustn't reshuffle everyone. So territories
-// can be locked, which saves their blocks by name.
-import ./block { Block, BlockId }
-import ./deal { Assignment }
-import ./growth { grow, none_taken, trimmed }
-import ./intake { leaves_none_out, take_in }
-import ./limit { WalkLimit, is_within }
-import ./survey { Survey }
-import ./territory { Territory, connected_part, is_connected }
-import ./town { Town }
-import ./volunteers { Volunteers }
+// Goes between territories and the named blocks of a lock. It says which blocks to save, and fits
+// saved ones to the lists as they are now.
+import ../block { Block, BlockId }
+import ../deal { Assignment }
+import ../growth { grow, none_taken, trimmed }
+import ../intake { leaves_none_out, take_in }
+import ../limit { WalkLimit, is_within }
+import ../survey { Survey }
+import ../territory { Territory, connected_part, is_connected }
+import ../town { Town }
+import ../volunteers { Volunteers }
 
 // Returns what to save in place of the earlier lock. That stays if there are no blocks to lock,
 // since an empty lock counts as none, and the town would be shared out afresh.

@@ -1,10 +1,10 @@
 // A street that's respelled in the junctions cuts its packets in pieces, and others take those in
 // meanwhile. This gives a packet back the blocks of its lock, as soon as it can reach them again.
-import ./block { Block }
-import ./locked { by_id, by_name, largest_part }
-import ./survey { Survey }
-import ./territory { Territory, all_or_none, connected_part, is_connected }
-import ./town { Town }
+import ../block { Block }
+import ../survey { Survey }
+import ../territory { Territory, all_or_none, connected_part, is_connected }
+import ../town { Town }
+import ./fitting { by_id, by_name, largest_part }
 
 // Whether a street of the lock may have been respelled.
 pub fn lacks_a_street(town: Town, lock: [List<Block>]) -> Bool {

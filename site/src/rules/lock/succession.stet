@@ -1,7 +1,7 @@
 // A lock saves blocks by their street and numbers, so a block that's mended would be lost to it.
 // This hands on a locked block's place to the new blocks that have its numbers.
-import ./block { Block }
-import ./correction { Corrections }
+import ../block { Block }
+import ../correction { Corrections }
 
 // A locked block that the junctions no longer have. `street` is what its own is now read as.
 data Gone { packet: Size, block: Block, street: Text, is_given_up: Bool }
