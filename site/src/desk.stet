@@ -6,9 +6,9 @@ import ./map/drawing
 import ./map/road
 import ./map/shading
 import ./rules/balance
-import ./rules/block { Block, BlockId }
+import ./rules/block { BlockId }
 import ./rules/campaign { Campaign }
-import ./rules/correction { Corrections }
+import ./rules/correction
 import ./rules/deal { Assignment }
 import ./rules/edition
 import ./rules/exclusions { Exclusions }
@@ -17,9 +17,7 @@ import ./rules/hold
 import ./rules/ledger
 import ./rules/limit { WalkLimit }
 import ./rules/listing { Listing }
-import ./rules/lock/fitting
-import ./rules/lock/reunion
-import ./rules/lock/succession
+import ./rules/lock/lock { Situation }
 import ./rules/merges
 import ./rules/packing
 import ./rules/plan { Plan }
@@ -48,10 +46,7 @@ pub live pace = @saved.pace
 live volunteers = @saved.volunteers
 pub live limit = @saved.limit
 live seed = @saved.seed
-live saved_lock = @saved.locked
-live given_up = @saved.given_up
-live interim = @saved.interim
-live locked_holders = @saved.holders
+live saved_lock = @saved.lock.value
 
 live street_lines = StreetList.read(@streets)
 pub live town = Town(@street_lines)
@@ -62,34 +57,25 @@ pub live excluded = Exclusions.read(@exclusions, @written, corrections: @correct
 pub live eligible = roll.eligible(@listed.doors(), @excluded.doors())
 pub live survey = Survey(@town, @eligible, @pace)
 
-fn carried(blocks: [List<Block>]) -> List<List<Block>> {
-  succession.carried(blocks, @given_up, @town.blocks, @corrections)
+live situation = Situation {
+  survey: @survey,
+  saved_corrections: @saved_corrections,
+  corrections_in_use: @corrections,
+  volunteers: @volunteers,
+  limit: @limit,
 }
 
-live carried_lock = carried(@saved_lock)
+live locked_packets = @saved_lock.fitted(@situation)
 
-// An interim that's in use has an entry for each locked packet.
-live locked_blocks = if @interim.size == @saved_lock.size {
-  reunion.with_interim(@town, @carried_lock, carried(@interim))
-} else {
-  @carried_lock
-}
-
-live restored: List<Assignment>? = if @limit is some(limit) {
-  fitting.restore_within(@survey, @locked_blocks, @locked_holders, @volunteers, limit)
-} else {
-  fitting.restore(@survey, @locked_blocks).map(kept => deal.one_each(kept))
-}
-
-live fresh = if @limit is some(limit) {
+live fresh_packets = if @limit is some(limit) {
   split.settled(@survey, packing.propose(@survey, @volunteers, limit, @seed), @volunteers, limit)
 } else {
   deal.one_each(balance.propose(@survey, @volunteers, @seed))
 }
 
-pub live is_locked = @restored is not none
-live packets = @restored else @fresh
-live territories = @packets.map(packet => packet.territory)
+pub live is_locked = @locked_packets is not none
+live packets = @locked_packets else @fresh_packets
+live territories = deal.territories_of(@packets)
 live holders = @packets.map(packet => packet.volunteer)
 pub live plan = Plan(@town, @eligible, @territories)
 
@@ -140,49 +126,20 @@ pub fn set_limit(minutes: WalkLimit?) {
 
 // This takes the place of any correction that the street has, which can't be in use.
 pub fn correct(misspelled: Text, chosen: Text) {
-  blocks = lock_for_correcting(misspelled, chosen)
-  change_corrections(it => {
-    it.corrections[misspelled] = chosen
-    it.locked = copy blocks
-  })
-}
-
-// The lock has to name the chosen street's blocks itself in two cases. One that another correction
-// has carried isn't this one's to take. And if this replaces a correction, the doors were locked
-// under the name that it chose, from which no correction leads.
-fn lock_for_correcting(misspelled: Text, chosen: Text) -> List<List<Block>> {
-  var renamed = Corrections()
-  if @saved_corrections.get(misspelled) is some(replaced) { renamed[replaced] = chosen }
-  if renamed.is_empty() and not @corrections.values().has(chosen) { return @saved_lock }
-  blocks = succession.carried(@carried_lock, @given_up, @town.blocks, renamed)
-  succession.with_street(@saved_lock, blocks, chosen)
+  change_corrections(it => it.corrections[misspelled] = chosen)
 }
 
 pub fn remove_correction(misspelled: Text) {
   change_corrections(it => it.corrections.retain((street, _) => street != misspelled))
 }
 
-// The doors decide where a late block goes, and which part a locked packet keeps if it's cut in
-// two. If a locked packet would lose a door that way, the locked ones are saved as they stood.
+// The lock needs the survey on both sides of the change. So the change is saved first, and the
+// stages above make the new one, which would be slow to work out twice in a large town.
 fn change_corrections(make_change: pure fn(edit Campaign)) {
-  if not @is_locked { return change(make_change) }
-  (old_survey, old_lock, earlier) = (copy @survey, copy @carried_lock, copy @locked_blocks)
-  var wanted = copy @territories[..earlier.size]
+  before = copy @situation
   change(make_change)
-
-  // A block that goes back to its own packet is no loss to one that only had it meanwhile.
-  if succession.has_gained(old_lock, @carried_lock) {
-    wanted = reunion.after_carrying(@survey, @carried_lock, wanted)
-    change(it => it.interim = [])
-  }
-
-  if @is_locked and fitting.keeps_doors(@survey, wanted, @territories) { return }
-  blocks = fitting.renewed(old_survey, wanted, carried(earlier))
-  if not reunion.lacks_a_street(@town, @saved_lock) { return save_lock(blocks, @locked_holders) }
-
-  // A later correction may need the lock as it was printed, so this is saved beside it.
-  (kept, _) = succession.pruned(blocks, @given_up, @town.blocks, @corrections)
-  change(it => it.interim = copy kept)
+  next = @saved_lock.after_correcting(before, @situation)
+  if next != @saved_lock { change(it => it.set_lock(next)) }
 }
 
 pub fn can_hand_over(block: BlockId, to: Size) -> Bool {
@@ -191,14 +148,15 @@ pub fn can_hand_over(block: BlockId, to: Size) -> Bool {
 
 // A move locks the territories, or the next search would undo it.
 pub fn hand_over(block: BlockId, to: Size) {
-  lock_as(handover.moved(@survey, @territories, block, to) else return, @holders)
+  moved = handover.moved(@survey, @territories, block, to) else return
+  lock_as(List.filled_by(moved.size, at => Assignment { ..@packets[at], territory: moved[at] }))
 }
 
 // Giving a packet away locks them too.
 pub fn give(packet: Size, volunteer: Size) {
-  var chosen_holders = copy @holders
-  chosen_holders[packet] = volunteer
-  lock_as(@territories, chosen_holders)
+  var given = copy @packets
+  given[packet].volunteer = volunteer
+  lock_as(given)
 }
 
 // The last volunteer with a locked packet, if this number would leave them out.
@@ -214,21 +172,12 @@ pub fn set_volunteers(count: Volunteers) {
   change(it => it.volunteers = count)
 }
 
-pub fn lock() { lock_as(@territories, @holders) }
+pub fn lock() { lock_as(@packets) }
 
-fn lock_as(chosen: [List<BlockId>], chosen_holders: [Size]) {
+fn lock_as(chosen: [Assignment]) {
   if chosen.is_empty() { return }
-  save_lock(fitting.renewed(@survey, chosen, @locked_blocks), chosen_holders)
-}
-
-fn save_lock(blocks: [List<Block>], chosen_holders: [Size]) {
-  (kept, spare) = succession.pruned(blocks, @given_up, @town.blocks, @corrections)
-  change(it => {
-    it.locked = copy kept
-    it.given_up = copy spare
-    it.interim = []
-    it.holders = chosen_holders
-  })
+  next = @saved_lock.renewed(@situation, chosen)
+  change(it => it.set_lock(next))
 }
 
 pub action unlock() {

@@ -4,7 +4,7 @@ import ../helpers {
   doors_by_packet, open_campaign, read_as, remove_correction, row_addresses, row_streets, workloads,
 }
 import ../rules/campaign { Campaign }
-import ../rules/helpers as towns { blocks_of }
+import ../rules/helpers as towns { blocks_of, lock_of }
 
 with test_tabs
 
@@ -41,8 +41,10 @@ test "a locked packet that a barrier has cut keeps the same part, whichever gain
     corrections: if is_removal { Map.of(["Oka St"], it => (Text(it), "Oak St")) } else { Map() },
     volunteers: 2,
     limit: each(none, some(60)),
-    locked: [blocks_of("0 Oak St, 100 Oak St"), blocks_of("200 Oak St, 300 Oak St")],
-    holders: [0, 1],
+    lock: lock_of(
+      [blocks_of("0 Oak St, 100 Oak St"), blocks_of("200 Oak St, 300 Oak St")],
+      holders: [0, 1],
+    ),
   })
 
   expect doors_by_packet(tab, 2)
@@ -62,8 +64,7 @@ test "a late block that has joined a locked packet stays there, though a correct
     streets: row_streets,
     volunteers: 2,
     limit: each(none, some(9)),
-    locked: [blocks_of("0 Oak St"), blocks_of("200 Oak St")],
-    holders: [0, 1],
+    lock: lock_of([blocks_of("0 Oak St"), blocks_of("200 Oak St")], holders: [0, 1]),
   })
 
   expect doors_by_packet(tab, 2) == ["1 101", "201 202"]

@@ -5,8 +5,8 @@ import ../helpers {
   ann_and_bob, change_campaign, doors_by_packet, downloaded_holders, open_campaign, open_town,
   read_as, remove_correction, rewrite_lists, sheet_loads,
 }
-import ../rules/block { Block }
 import ../rules/campaign { Campaign }
+import ../rules/helpers as towns { blocks_of, lock_of }
 import ../rules/limit { WalkLimit }
 import ../rules/made_up
 
@@ -82,12 +82,8 @@ test "it does so though the chosen street's own doors have joined another packet
     names: ann_and_bob,
     limit: each(none, some(60)),
   )
-  change_campaign(tab, it => {
-    it.locked = [["Oak St"].list(), ["Aish Rd", "Elm St"].list()].map(
-      streets => streets.map(street => Block { street, low: 0, high: 99 })
-    )
-    it.holders = [0, 1]
-  })
+  printed = [blocks_of("0 Oak St"), blocks_of("0 Aish Rd, 0 Elm St")]
+  change_campaign(tab, it => it.lock = lock_of(printed, holders: [0, 1]))
 
   rewrite_lists(tab, "0 Oak St, 0 Ash Rd\n0 Ash Rd, 0 Elm St")
   tab.click("Sheets")

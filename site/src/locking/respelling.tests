@@ -8,7 +8,7 @@ import ../helpers {
   remove_correction, sheet_loads, unplaced_addresses,
 }
 import ../rules/campaign { Campaign }
-import ../rules/helpers as towns { blocks_of }
+import ../rules/helpers as towns { blocks_of, lock_of }
 import ../rules/limit { WalkLimit }
 
 with test_tabs
@@ -142,12 +142,14 @@ fn both_respelled() -> BrowserTab {
       + "0 Bay St, 0 Ivy Ln\n0 Ivy Ln, 0 Oak St\n0 Elm Ave, 0 Bay St\n0 Fir Ln, 0 Bay St",
     volunteers: 3,
     limit: 60,
-    locked: [
-      blocks_of("0 Oak St, 0 Aish Rd, 0 Elm Ave"),
-      blocks_of("0 Yew Ln, 0 Bish Rd, 0 Fir Ln"),
-      blocks_of("0 Bay St"),
-    ],
-    holders: [0, 1, 2],
+    lock: lock_of(
+      [
+        blocks_of("0 Oak St, 0 Aish Rd, 0 Elm Ave"),
+        blocks_of("0 Yew Ln, 0 Bish Rd, 0 Fir Ln"),
+        blocks_of("0 Bay St"),
+      ],
+      holders: [0, 1, 2],
+    ),
   })
 }
 
@@ -186,7 +188,7 @@ test "a second correction to the same block doesn't take it from the first one's
     addresses: "1 Oak St\n2 Aish Rd\n3 Elm Ave\n4 Ahs Rd",
     streets: "0 Oak St, 0 Ash Rd\n0 Ash Rd, 0 Elm Ave",
     volunteers: 2,
-    locked: [blocks_of("0 Oak St, 0 Aish Rd"), blocks_of("0 Elm Ave, 0 Ahs Rd")],
+    lock: lock_of([blocks_of("0 Oak St, 0 Aish Rd"), blocks_of("0 Elm Ave, 0 Ahs Rd")]),
   })
 
   (first, second, corrected, removed) =
@@ -210,10 +212,10 @@ test "unlocking leaves nothing of what a correction held in place" {
   set_time_limit(120s)
   tab = both_respelled()
   read_as(tab, "Aish Rd", "Ash Rd")
-  change_campaign(tab, it => expect it.interim.size == 3)
+  change_campaign(tab, it => expect it.lock.value.interim.size == 3)
   tab.click("Unlock")
   tab.click("Share afresh")
-  change_campaign(tab, it => expect it.interim == [] and it.locked == [])
+  change_campaign(tab, it => expect it.lock == lock_of([]))
 }
 
 // A grid whose houses all have different numbers, so that a sheet's number says which door it is.

@@ -1,9 +1,10 @@
 // All that the organizer has entered. The rest of the page is worked out from this.
+import format { Flat }
 import json { Json }
-import ./block { Block }
 import ./correction { Corrections }
 import ./effort { Pace }
 import ./limit { WalkLimit }
+import ./lock/lock { Lock }
 import ./volunteers { Volunteers }
 
 pub data Campaign {
@@ -22,15 +23,8 @@ pub data Campaign {
   names: List<Text> = [],
   // Each seed gives another split of the same town.
   seed: u32 = 0,
-  // Each packet's blocks while the territories are locked, and otherwise empty.
-  locked: List<List<Block>> = [],
-  // Those of them that are only the numbers left over from a block that was mended.
-  given_up: List<Block> = [],
-  // The same packets as a correction left them, if it had to hold doors in place while the
-  // junctions lacked a locked street. The lock itself is then kept for that street's return.
-  interim: List<List<Block>> = [],
-  // Each locked packet's volunteer, which is only read if there's a limit.
-  holders: List<Size> = [],
+  // Its fields are saved among the campaign's own, where every version of the page looks for them.
+  lock: Flat<Lock> = Flat(Lock {}),
 }
 
 pub Campaign is Json
@@ -52,9 +46,6 @@ pub fn Campaign.set_name(edit self, volunteer: Size, name: Str) {
   @names[volunteer] = name
 }
 
-pub fn Campaign.unlock(edit self) {
-  @locked = []
-  @given_up = []
-  @interim = []
-  @holders = []
-}
+pub fn Campaign.set_lock(edit self, take lock: Lock) { @lock = Flat(lock) }
+
+pub fn Campaign.unlock(edit self) { @set_lock(Lock {}) }

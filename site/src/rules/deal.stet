@@ -7,6 +7,8 @@ import ./volunteers { Volunteers }
 // A packet's blocks, and who walks them. Volunteers count from 0.
 pub data Assignment { territory: Territory, volunteer: Size }
 
+pub fn territories_of(packets: [Assignment]) -> List<Territory> { packets.map(it => it.territory) }
+
 pub spec fn total_of(survey: Survey, packets: [Assignment], volunteer: Int) -> Int {
   packets.sum(packet => if packet.volunteer == volunteer {
     estimate(survey, packet.territory)

@@ -1,11 +1,13 @@
 // Opens a saved campaign. The first edition of the page shortened every word of a street's name, so
 // the "N St" of its locks and corrections may be North St, or N St, or both.
+import format { Flat }
 import json { Json }
 import ./block { Block }
 import ./campaign { Campaign }
 import ./correction { Corrections }
 import ./door { Building }
 import ./listing { Listing }
+import ./lock/lock { Lock }
 import ./street_list { StreetList }
 import ./street_name { spellings_of }
 
@@ -15,7 +17,7 @@ Saved is Json
 
 pub fn read(text: Str) -> Campaign? {
   campaign = try json.try_decode<Campaign>(text)
-  has_names = not campaign.locked.is_empty() or not campaign.corrections.is_empty()
+  has_names = not campaign.lock.value.packets.is_empty() or not campaign.corrections.is_empty()
   if has_names and json.try_decode<Saved>(text)?.edition == 1 {
     upgraded(campaign)
   } else {
@@ -25,18 +27,21 @@ pub fn read(text: Str) -> Campaign? {
 
 fn upgraded(campaign: Campaign) -> Campaign {
   blocks = StreetList.read(campaign.streets).blocks
-  known = Set.of(blocks)
-  locked = campaign.locked.map(packet => packet.flat_map(block => blocks_meant(block, known)))
-
-  // That edition kept a mended block in the lock, beside the one that had taken its numbers.
-  current = locked.flatten().filter(block => known.has(block))
   Campaign {
     ..campaign,
-    locked,
-    given_up: locked.flatten()
-      .filter(block => not known.has(block) and current.any(it => it.clashes_with(block))),
     corrections: corrections_meant(campaign, blocks),
+    lock: Flat(lock_meant(campaign.lock.value, Set.of(blocks))),
   }
+}
+
+fn lock_meant(lock: Lock, known: Set<Block>) -> Lock {
+  packets = lock.packets.map(packet => packet.flat_map(block => blocks_meant(block, known)))
+
+  // That edition kept a mended block in the lock, beside the one that had taken its numbers.
+  current = packets.flatten().filter(block => known.has(block))
+  given_up = packets.flatten()
+    .filter(block => not known.has(block) and current.any(it => it.clashes_with(block)))
+  Lock { ..lock, packets, given_up }
 }
 
 // A block that's off the junctions may come back in any spelling.

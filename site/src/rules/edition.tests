@@ -1,3 +1,4 @@
+import ./helpers { lock_of }
 import ./plain_text { plain_words }
 import ./street_name { shortened }
 
@@ -9,7 +10,7 @@ fn reopened(campaign: Campaign) -> Campaign {
 }
 
 fn locked_streets(campaign: Campaign) -> List<List<Text>> {
-  campaign.locked.map(blocks => blocks.map(block => copy block.street))
+  campaign.lock.value.packets.map(blocks => blocks.map(block => copy block.street))
 }
 
 fn block_on(street: Str) -> Block { Block { street, low: 0, high: 99 } }
@@ -31,7 +32,7 @@ test "an older lock and correction go on naming their street, whatever it's call
       chosen = reopened(Campaign {
         addresses: "1 Oka Ln",
         streets: "0 {written}",
-        locked: [[block_on(before)]],
+        lock: lock_of([[block_on(before)]]),
         corrections: corrected("Oka Ln", before),
       })
 
@@ -46,14 +47,16 @@ test "an older lock and correction go on naming their street, whatever it's call
 
 test "a block that stood for both streets is both, and so is one that's off the junctions" {
   streets = each("0 N St, 0 North St", "0 Oak St", "")
-  expect locked_streets(reopened(Campaign { streets, locked: [[block_on("N St")]] }))
+  expect locked_streets(reopened(Campaign { streets, lock: lock_of([[block_on("N St")]]) }))
     == [["N St", "North St"]]
 }
 
 test "each block goes to the street that has its numbers" {
   locked: List<List<Block>> = [[block_on("N St")], [Block { street: "N St", low: 100, high: 199 }]]
-  expect locked_streets(reopened(Campaign { streets: "0 North St, 100 N St", locked }))
-    == [["North St"], ["N St"]]
+  expect locked_streets(reopened(Campaign {
+    streets: "0 North St, 100 N St",
+    lock: lock_of(locked),
+  })) == [["North St"], ["N St"]]
 }
 
 test "a correction that covered both spellings still does" {
@@ -77,7 +80,7 @@ test "one that led to both streets leads to the one that has its doors, or is mo
 test "in today's campaigns, N St is just that" {
   campaign = Campaign {
     streets: "0 North St",
-    locked: [[block_on("N St")]],
+    lock: lock_of([[block_on("N St")]]),
     corrections: corrected("Oka St", "N St"),
   }
 
@@ -87,5 +90,6 @@ test "in today's campaigns, N St is just that" {
 test "a block that an older lock kept beside its successor has been given up" {
   (stale, waiting) = (Block { street: "Oak St", low: 1, high: 48 }, block_on("Elm St"))
   locked: List<List<Block>> = [[stale, waiting], [block_on("Oak St")]]
-  expect reopened(Campaign { streets: "0 Oak St", locked }).given_up == [stale]
+  expect reopened(Campaign { streets: "0 Oak St", lock: lock_of(locked) }).lock.value.given_up
+    == [stale]
 }

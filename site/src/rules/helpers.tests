@@ -1,6 +1,8 @@
+import format { Flat }
 import ./block { Block }
 import ./effort { Pace }
 import ./listing { Listing }
+import ./lock/lock { Lock }
 import ./street_list { StreetList }
 import ./survey { Survey }
 import ./town { Town }
@@ -10,6 +12,11 @@ pub fn survey_of(streets: Str, addresses: Str) -> Survey {
 }
 
 pub fn blocks_of(streets: Str) -> List<Block> { StreetList.read(streets).blocks }
+
+// A campaign's lock, with these packets and their volunteers.
+pub fn lock_of(packets: [List<Block>], holders: [Size] = []) -> Flat<Lock> {
+  Flat(Lock { packets, holders })
+}
 
 // The junctions of a straight street, whose blocks are numbered 0, 100, 200 and so on.
 pub fn straight_street(street: Str, blocks: Size) -> Text {

@@ -5,9 +5,9 @@ import ../helpers {
   oak_junction, open_campaign, open_lists, open_town, open_village, share_among, sheet_loads,
   totals, village_addresses, warned_lines,
 }
-import ../rules/block { Block }
 import ../rules/campaign { Campaign }
 import ../rules/effort { Pace }
+import ../rules/helpers as towns { blocks_of, lock_of }
 
 with test_tabs
 
@@ -171,7 +171,7 @@ test "whatever has been entered, it's still saved while the page asks about disc
     Campaign { volunteers: 3 },
     Campaign { pace: Pace { house: 60 } },
     Campaign { names: ["Ada"] },
-    Campaign { locked: [[Block { street: "Oak St", low: 0, high: 99 }]] },
+    Campaign { lock: lock_of([blocks_of("0 Oak St")]) },
   )
   tab = open_campaign(campaign)
   tab.click("Lists")

@@ -25,11 +25,12 @@ pub fn renewed(
 
   // A volunteer keeps the blocks that have no doors or no junctions just now, for when those
   // return.
-  held = Set.of(territories.flatten())
+  (held, known) = (Set.of(territories.flatten()), by_id(town, earlier))
   var saved = List<List<Block>>()
   for at, territory in territories {
     before = earlier.get(at) else []  // A late block may have started this packet.
-    idle = by_id(town, before).filter(block => not held.has(block) and not survey.has_doors(block))
+    idle =
+      (known.get(at) else []).filter(block => not held.has(block) and not survey.has_doors(block))
     kept = if territory.is_empty() {
       largest_part(survey, idle)
     } else {
@@ -63,8 +64,10 @@ pub fn by_name(town: Town, territories: [Territory]) -> List<List<Block>> {
 }
 
 // Leaves out the blocks that the junctions no longer have.
-pub fn by_id(town: Town, blocks: [Block]) -> Territory {
-  blocks.filter_map(block => BlockId(try town.blocks.find(block)))
+pub fn by_id(town: Town, packets: [List<Block>]) -> List<Territory> {
+  var ids = Map<Block, BlockId>()
+  for id, block in town.blocks { ids[block] = id }
+  packets.map(blocks => blocks.filter_map(block => ids.get(block)))
 }
 
 // Fits locked territories to the lists as they are now. Returns none if nothing is locked, or if
@@ -85,7 +88,7 @@ pub fn restore_within(
 }
 
 fn looked_up(town: Town, locked: [List<Block>]) -> List<Territory>? {
-  known = locked.map(blocks => by_id(town, blocks))
+  known = by_id(town, locked)
   if known.all(territory => territory.is_empty()) { none } else { known }
 }
 

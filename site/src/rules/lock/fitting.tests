@@ -1,5 +1,6 @@
 import graph
 import ../balance { propose }
+import ../deal { territories_of }
 import ../effort { Pace }
 import ../helpers { houses, straight_street, survey_of }
 import ../listing { Listing }
@@ -116,8 +117,6 @@ fn fresh(survey: Survey, volunteers: Crew, limit: Minutes, seed: Int) -> List<As
   proposed = packing.propose(survey, volunteers, limit, seed, rounds: 30)
   split.settled(survey, proposed, volunteers, limit)
 }
-
-fn territories_of(packets: [Assignment]) -> List<Territory> { packets.map(it => it.territory) }
 
 fn holders_of(packets: [Assignment]) -> List<Size> { packets.map(it => it.volunteer) }
 

@@ -6,18 +6,8 @@ import ../territory { Territory, all_or_none, connected_part, is_connected }
 import ../town { Town }
 import ./fitting { by_id, by_name, largest_part }
 
-// Whether a street of the lock may have been respelled.
-pub fn lacks_a_street(town: Town, lock: [List<Block>]) -> Bool {
-  streets = Set.of(town.blocks.map(block => copy block.street))
-  lock.flatten().any(block => not streets.has(block.street))
-}
-
 // Returns what the territories have to be, now that a correction has carried blocks into the lock.
-pub fn after_carrying(survey: Survey, lock: [List<Block>], stood: [Territory]) -> List<Territory> {
-  reunited(survey, lock.map(blocks => by_id(survey.town, blocks)), stood)
-}
-
-fn reunited(survey: Survey, lock: [Territory], stood: [Territory]) -> List<Territory> {
+pub fn reunited(survey: Survey, lock: [Territory], stood: [Territory]) -> List<Territory> {
   require lock.size == stood.size
 
   // However things stood, a packet whose lock is in one piece again gets all of it.
@@ -72,11 +62,8 @@ fn reunited(survey: Survey, lock: [Territory], stood: [Territory]) -> List<Terri
 pub fn with_interim(town: Town, lock: [List<Block>], interim: [List<Block>]) -> List<List<Block>> {
   require lock.size == interim.size
 
-  standing = interim.map(blocks => by_id(town, blocks))
-  cores = List.filled_by(
-    lock.size,
-    at => piece_in_hand(town, by_id(town, lock[at]), standing[at]) else [],
-  )
+  (own, standing) = (by_id(town, lock), by_id(town, interim))
+  cores = List.filled_by(lock.size, at => piece_in_hand(town, own[at], standing[at]) else [])
   present = by_name(town, given_back(cores, standing))
   List.filled_by(
     lock.size,

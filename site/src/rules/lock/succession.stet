@@ -150,27 +150,6 @@ pub fn carried(
   packets
 }
 
-// Whether any packet has a block in the later lock that it lacks in the earlier.
-pub fn has_gained(earlier: [List<Block>], later: [List<Block>]) -> Bool {
-  require earlier.size == later.size
-
-  for at, own in later {
-    if own.any(block => not earlier[at].has(block)) { return true }
-  }
-
-  false
-}
-
-// Returns the earlier lock with the blocks that it has gained on this street, and no others.
-pub fn with_street(earlier: [List<Block>], later: [List<Block>], street: Str) -> List<List<Block>> {
-  require earlier.size == later.size
-
-  List.filled_by(
-    later.size,
-    at => later[at].filter(block => block.street == street or earlier[at].has(block)),
-  )
-}
-
 spec fn are_the_gone(
   gone: [Gone],
   locked: [List<Block>],
