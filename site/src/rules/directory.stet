@@ -9,53 +9,49 @@ import ./plain_text { plain_words }
 import ./street_name
 
 // Each street is kept with its key, under its misspelled names too. `written` has the buildings as
-// the addresses spell them, and `buildings` has them once they're corrected.
+// the addresses spell them, and `buildings` has them once they're corrected, each with whether it's
+// a plain house.
 pub type Directory {
   streets: Map<Text, Key>,
   written: Set<Building>,
   written_streets: Set<Text>,
-  buildings: Set<Building>,
-  plain_houses: Set<Building>,
+  buildings: Map<Building, Bool>,
   corrections: Corrections,
 }
 
 pub fn Directory.new(addresses: Listing, corrections: Corrections) -> Directory {
   written = addresses.buildings()
-  buildings = written.map(building => correction.of_building(corrections, building))
-  listed = Set.of(buildings.map(building => copy building.street))
+  buildings = corrected_buildings(addresses, corrections)
+  listed = Set.of(buildings.map((building, _) => copy building.street))
   misspelled = corrections.filter((_, chosen) => listed.has(chosen))
   Directory {
     streets: Map.of(listed.keys() + misspelled.keys(), street => (copy street, Key(street))),
     written: Set.of(written),
     written_streets: Set.of(written.map(building => copy building.street)),
-    buildings: Set.of(buildings),
-    plain_houses: plain_houses(addresses, corrections),
+    buildings,
     corrections,
   }
 }
 
-// Returns the buildings that are listed with no apartment, in any spelling, not even an unclear
-// one.
-fn plain_houses(addresses: Listing, corrections: Corrections) -> Set<Building> {
-  var houses = Set<Building>()
-  var divided = addresses.unread.filter_map(unread => unread.whole_building())
+// A plain house has a door that was read, and no apartment in any spelling, not even an unclear one.
+fn corrected_buildings(addresses: Listing, corrections: Corrections) -> Map<Building, Bool> {
+  var is_plain = Map<Building, Bool>()
   for entry in addresses.entries {
-    if entry.door.parts.is_empty() {
-      houses.add(correction.of_building(corrections, entry.door.building))
-    } else {
-      divided.push(entry.door)
-    }
+    building = correction.of_building(corrections, entry.door.building)
+    edit is_house = is_plain.get_or_insert(building, true)
+    if not entry.door.parts.is_empty() { is_house = false }
   }
 
-  for door in divided {
-    houses.swap_remove(correction.of_building(corrections, door.building))
+  for unread in addresses.unread {
+    building = correction.of_building(corrections, unread.building else continue)
+    if unread.why.is_about_unit() or not is_plain.has(building) { is_plain[building] = false }
   }
 
-  houses
+  is_plain
 }
 
 pub fn Directory.is_plain_house(self, building: Building) -> Bool {
-  @plain_houses.has(correction.of_building(@corrections, building))
+  @buildings.get(correction.of_building(@corrections, building)) == true
 }
 
 pub fn Directory.has_street(self, street: Str) -> Bool { @streets.has(street) }

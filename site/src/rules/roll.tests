@@ -28,6 +28,12 @@ test "an excluded apartment keeps out a plain house, unless its building has apa
   expect eligible_labels("1 Oak St\n1 Oak St Apts A-F", asked) == ["1 Oak St"]
 }
 
+test "a line that's refused for another reason makes no house, and takes none away" {
+  refused = "1 Oak St, and 3 Oak St"
+  expect eligible_labels("1 Oak St\n{refused}", "1 Oak St Apt 3") == []
+  expect Exclusions.read("1 Oak St Apt 3", Listing.read(refused)).lines[0].fault is none
+}
+
 test "a year in brackets is still a door where apartments are listed" {
   expect eligible_labels("1 Oak St Apts 2025-2026", "1 Oak St (2026)") == ["1 Oak St #2025"]
 }
