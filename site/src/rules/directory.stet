@@ -33,7 +33,8 @@ pub fn Directory.new(addresses: Listing, corrections: Corrections) -> Directory 
   }
 }
 
-// A plain house has a door that was read, and no apartment in any spelling, not even an unclear one.
+// A plain house has a door that was read, and no apartment in any spelling, not even an unclear
+// one.
 fn corrected_buildings(addresses: Listing, corrections: Corrections) -> Map<Building, Bool> {
   var is_plain = Map<Building, Bool>()
   for entry in addresses.entries {
