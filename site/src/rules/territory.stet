@@ -36,7 +36,14 @@ pub proof fn all_or_none(town: Town, part: [BlockId], whole: [BlockId], size: In
 // Counts the meetings between a territory's blocks, once from each end. A round one has more than a
 // string does.
 pub fn links(town: Town, territory: Territory) -> Int {
-  territory.sum(block => town.neighbors[block].count(other => territory.has(other)))
+  // The searches spend much of their time here, so each meeting is looked for from one end only.
+  var meetings = 0
+  for at, block in territory {
+    earlier = territory[..at]
+    meetings += town.neighbors[block].count(other => earlier.has(other))
+  }
+
+  2 * meetings
 }
 
 // Returns the blocks that can be reached from the first without leaving the others. A connected
